@@ -1,0 +1,2 @@
+# respell
+Converts prose between regional spellings, from word families that you supply.

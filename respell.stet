@@ -1,0 +1,3 @@
+// Converts prose between regional spellings, from word families that the caller supplies.
+
+pub module
