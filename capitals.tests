@@ -1,0 +1,41 @@
+test "the three usual patterns carry over, wherever the spellings differ" {
+  (a, b) = each(("color", "colour"), ("estrogen", "oestrogen"), ("check", "cheque"), ("ax", "axe"))
+  (original, spelling) = each((a, b), (b, a))
+  expect recase(spelling, original) == spelling
+  expect recase(spelling, original.upper_ascii()) == spelling.upper_ascii()
+  expect recase(spelling, capitalized(original)) == capitalized(spelling)
+}
+
+fn capitalized(word: Str) -> Text { word[..1].upper_ascii() + word[1..] }
+
+test "an unusual capital stays on its letter" {
+  expect recase("colourblind", "ColorBlind") == "ColourBlind"
+  expect recase("colorblind", "colourBlind") == "colorBlind"
+  expect recase("paycheque", "payCheck") == "payCheque"
+  expect recase("colours", "COLORs") == "COLOURs"
+  expect recase("colour", "coloR") == "colouR"
+}
+
+test "letters outside ASCII have capitals too" {
+  expect recase("ótimo", "Óptimo") == "Ótimo"
+  expect recase("género", "GE\u{302}NERO") == "GÉNERO"
+  expect recase("straße", "STRASSE") == "STRASSE" and recase("strasse", "STRAßE") == "STRASSE"
+}
+
+type Letter = a | b | c
+type Written { letter: Letter, is_capital: Bool }
+
+test "any pattern changes only the case, and keeps the first letter's" (
+  first: Written,
+  rest: List<Written>,
+  letters: List<Letter>,
+) {
+  original = ([first] + rest)
+    .map(it => if it.is_capital { it.letter.name.upper_ascii() } else { "{it.letter.name}" })
+    .join("")
+  spelling = "a" + letters.map(letter => letter.name).join("")
+  recased = recase(spelling, original)
+  expect recased.lower_ascii() == spelling
+  expect recased.starts_with("A") == first.is_capital
+  expect recase(original.lower_ascii(), original) == original
+}
