@@ -1,0 +1,102 @@
+// The word families that the caller supplies, checked and indexed by spelling.
+
+import unicode
+import ./words
+
+// One word in one meaning, as each variety spells it. A spelling with two meanings, such as
+// "check", belongs to two families.
+pub data Family {
+  // One stem for each variety, in the lexicon's order.
+  stems: List<Text>,
+  // The endings that every variety shares. The bare stem is listed only if "" is among them.
+  endings: List<Text> = [""],
+  // Endings that differ, each with one spelling for each variety, such as ["s", "es"].
+  regional_endings: List<List<Text>> = [],
+}
+
+// A family is named by its position in the list, counted from 0.
+pub type LexiconError =
+  | no_varieties
+  | repeated_variety(Text)
+  | wrong_stem_count(family: Int)
+  | wrong_ending_count(family: Int)
+  | no_endings(family: Int)
+  | not_a_word(family: Int, text: Text)
+
+LexiconError is Shown {
+  fn text(self) -> Text {
+    match self {
+      :no_varieties => "a lexicon needs at least one variety"
+      :repeated_variety(name) => "the variety \"{name}\" is listed twice"
+      :wrong_stem_count(family) => "family {family} needs one stem for each variety"
+      :wrong_ending_count(family) =>
+        "each regional ending of family {family} needs one spelling for each variety"
+      :no_endings(family) => "family {family} has no endings (\"\" stands for the bare stem)"
+      :not_a_word(family, text) => "\"{text}\" in family {family} isn't a word"
+    }
+  }
+}
+
+// A family with one of its endings. Both lists have an item for each variety.
+internal data Form { spellings: List<Text>, keys: List<Text> }
+
+pub type Lexicon {
+  pub readonly varieties: List<Text>,
+  internal readonly forms: List<Form>,
+  // For each key, the positions of the forms that have it in any variety.
+  index: Map<Text, List<Size>>,
+}
+
+pub fn Lexicon.new(take varieties: List<Text>, families: [Family]) -> Lexicon fails LexiconError {
+  if varieties.is_empty() { fail :no_varieties }
+  for at, name in varieties {
+    if varieties[..at].has(name) { fail :repeated_variety(name) }
+  }
+
+  var forms = List<Form>(), index = Map<Text, List<Size>>()
+  for number, family in families { forms.append(forms_of(family, number, varieties.size)) }
+  for at, form in forms {
+    for key in Set.of(form.keys) { index.get_or_insert(key, []).push(at) }
+  }
+
+  Lexicon { varieties, forms, index }
+}
+
+fn forms_of(family: Family, number: Int, variety_count: Size) -> List<Form> fails LexiconError {
+  if family.stems.size != variety_count { fail :wrong_stem_count(number) }
+  if family.regional_endings.any(ending => ending.size != variety_count) {
+    fail :wrong_ending_count(number)
+  }
+
+  endings = family.endings.map(it => List.filled(variety_count, it)) + family.regional_endings
+  if endings.is_empty() { fail :no_endings(number) }
+
+  var forms = List<Form>()
+  for ending in endings {
+    var spellings = List<Text>()
+    for variety, stem in family.stems {
+      written = stem + ending[variety]
+      spellings.push(spelling_of(written) else fail :not_a_word(number, written))
+    }
+
+    forms.push(Form { keys: spellings.map(spelling => words.key(spelling)), spellings })
+  }
+
+  forms
+}
+
+// Returns none for what could never be found in a text. A possessive needn't be listed, but may be.
+fn spelling_of(written: Str) -> Text? {
+  lower = unicode.lower(written)
+  found = words.split(lower)
+  [word] = found else return none
+  if word.start > 0 or lower[word.end..] is not "" | "'" | "’" | "'s" | "’s" { return none }
+  word.text(lower)
+}
+
+// Returns the positions in `forms` of all that the word could be, which is none if it isn't listed.
+internal fn Lexicon.find(self, key: Str) -> [Size] {
+  from self
+
+  @index.get(key) else []
+}

@@ -1,0 +1,57 @@
+fn lexicon_of(family: Family) -> Lexicon { Lexicon.new(["US", "GB"], [family]) }
+
+fn Lexicon.spellings(self, key: Str) -> List<Text> {
+  @find(key).map(at => @forms[at].spellings.join("/"))
+}
+
+test "each stem takes each ending, and is found from either variety" {
+  lexicon = lexicon_of(Family { stems: ["Color", "colour"], endings: ["", "s"] })
+  expect lexicon.spellings("color") == ["color/colour"]
+  expect lexicon.spellings("colours") == ["colors/colours"]
+  expect lexicon.spellings("colored").is_empty()
+}
+
+test "an ending may differ by variety, and a stem needn't be a word" {
+  lexicon = lexicon_of(Family {
+    stems: ["center", "centr"],
+    endings: ["ed"],
+    regional_endings: [["", "e"]],
+  })
+
+  expect lexicon.spellings("centered") == ["centered/centred"]
+  expect lexicon.spellings("centre") == ["center/centre"]
+  expect lexicon.spellings("centr").is_empty()
+}
+
+test "a spelling may belong to two families" {
+  lexicon = Lexicon.new(
+    ["US", "GB"],
+    [Family { stems: ["check", "cheque"] }, Family { stems: ["check", "check"] }],
+  )
+
+  expect lexicon.spellings("check") == ["check/cheque", "check/check"]
+  expect lexicon.spellings("cheque") == ["check/cheque"]
+}
+
+test "a possessive ending lists the word itself" {
+  lexicon = lexicon_of(Family { stems: ["color", "colour"], endings: ["'s", "s’"] })
+  expect lexicon.spellings("color") == ["color/colour"]
+  expect lexicon.spellings("colors") == ["colors/colours"]
+}
+
+test "the varieties must exist and differ" {
+  expect Lexicon.new([], []) fails :no_varieties
+  expect Lexicon.new(["US", "GB", "US"], []) fails :repeated_variety("US")
+}
+
+test "a family must spell something in every variety" {
+  stems: List<Text> = ["color", "colour"]
+  expect lexicon_of(Family { stems: ["color"] }) fails :wrong_stem_count(0)
+  expect lexicon_of(Family { stems, regional_endings: [["s"]] }) fails :wrong_ending_count(0)
+  expect lexicon_of(Family { stems, endings: [] }) fails :no_endings(0)
+}
+
+test "a spelling that no text could match is refused" {
+  stem = each("", " colour", "colour ", "colour.", "colour, color")
+  expect lexicon_of(Family { stems: ["color", stem] }) fails :not_a_word(0, stem)
+}
