@@ -1,0 +1,52 @@
+// Applies changes to a text, and leaves the rest of it alone.
+
+// A listed word as the original text has it. The offsets count bytes, and lines are counted from 1.
+pub data Occurrence { word: Text, start: Size, end: Size, line: Int }
+
+pub data Change { at: Occurrence, replacement: Text }
+
+internal fn apply(text: Str, changes: [Change]) -> Text {
+  require are_in_order(changes, text.size)
+  claim result.bytes == changed(text.bytes, changes)
+
+  var output = "", copied = 0
+  for done, change in changes {
+    invariant copied == last_end(changes[..done])
+    invariant output.bytes == through_last(text.bytes, changes[..done])
+
+    output.add(text[copied..change.at.start])
+    output.add(change.replacement)
+    copied = change.at.end
+  }
+
+  output.add(text[copied..])
+  output
+}
+
+// Each change lies inside the text, and after the one before it.
+internal fn are_in_order(changes: [Change], size: Size) -> Bool {
+  (changes.all(change => change.at.start < change.at.end <= size))
+    and every i in 1..changes.size { changes[i - 1].at.end <= changes[i].at.start }
+}
+
+// The text with each change's replacement in the place of its word.
+internal spec fn changed(text: [u8], changes: [Change]) -> [u8] {
+  through_last(text, changes) + between(text, last_end(changes), text.size)
+}
+
+// The same, but only as far as the end of the last replacement.
+spec fn through_last(text: [u8], changes: [Change]) -> [u8] {
+  last = changes.last() else return []
+  earlier = changes[..changes.size - 1]
+  through_last(text, earlier)
+    + between(text, last_end(earlier), last.at.start)
+    + last.replacement.bytes
+}
+
+spec fn last_end(changes: [Change]) -> Int {
+  if changes.last() is some(last) { last.at.end } else { 0 }
+}
+
+spec fn between(text: [u8], start: Int, end: Int) -> [u8] {
+  if 0 <= start <= end <= text.size { text[start..end] } else { [] }
+}
