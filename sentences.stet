@@ -1,0 +1,66 @@
+// Finds where sentences start. Where that's unclear, the sentence is taken to go on, since a
+// capital in the middle of one is then spared as a name.
+
+import unicode
+import ./words { Word }
+
+// Abbreviations that come before a name, so that their period doesn't end the sentence.
+const titles: Set<Text> = Set.of([
+  "capt", "col", "dr", "fr", "ft", "gen", "gov", "hon", "lt", "maj", "messrs", "mr", "mrs", "ms",
+  "mt", "mx", "pres", "prof", "rep", "rev", "sen", "sgt", "st", "vs",
+])
+
+// A text with its words, and whether each of them opens a sentence.
+internal type Prose {
+  internal readonly text: Str,
+  internal readonly words: List<Word>,
+  internal readonly opens_sentence: List<Bool>,
+} where opens_sentence.size == words.size
+
+internal fn Prose.new(text: Str) -> Prose {
+  found = words.split(text)
+  opens_sentence = List.filled_by(found.size, at => {
+    at == 0 or ends_sentence(found[at - 1].text(text), text[found[at - 1].end..found[at].start])
+  })
+
+  Prose { text, words: found, opens_sentence }
+}
+
+internal fn Prose.word(self, at: Size) -> Str { @words[at].text(@text) }
+
+// Returns what lies between a word and the one before it.
+internal fn Prose.gap_before(self, at: Size) -> Str {
+  @text[if at == 0 { 0 } else { @words[at - 1].end }..@words[at].start]
+}
+
+// `gap` is what lies between the word and the next one.
+fn ends_sentence(word: Str, gap: Str) -> Bool {
+  if starts_block(gap) { return true }
+
+  var has_stop = false, is_question_or_cry = false
+  for (at, c) in unicode.char_indices(gap) {
+    match c {
+      '.' | '…' => has_stop = at > 0 or not is_abbreviation(word)
+      '?' | '!' => (has_stop, is_question_or_cry) = (true, true)
+      ',' | ';' | ':' => has_stop = false
+      // A sentence often goes on after a quoted question, as in: "Why?" Gray asked.
+      '"' | '\'' | '”' | '’' | '»' => if is_question_or_cry { has_stop = false }
+      else => if has_stop and c.is_space() { return true }
+    }
+  }
+
+  false
+}
+
+// A single letter is an initial, or the end of something like "U.S." or "e.g.".
+fn is_abbreviation(word: Str) -> Bool {
+  (word.char_count() == 1 and word != "I" and word.char_list().all(unicode.is_letter))
+    or titles.has(words.key(word))
+}
+
+// A line break alone may only be wrapping, so it takes a blank line, a bullet or a heading's mark.
+fn starts_block(gap: Str) -> Bool {
+  (_, after_break) = gap.cut('\n')
+  rest = after_break else return false
+  rest.has('\n') or ["- ", "* ", "+ ", "• ", "#"].any(mark => rest.trim_start().starts_with(mark))
+}
