@@ -12,6 +12,8 @@ pub data Family {
   endings: List<Text> = [""],
   // Endings that differ, each with one spelling for each variety, such as ["s", "es"].
   regional_endings: List<List<Text>> = [],
+  // Whole words that point to this meaning, where another family shares a spelling with this one.
+  clues: List<Text> = [],
 }
 
 // A family is named by its position in the list, counted from 0.
@@ -22,6 +24,7 @@ pub type LexiconError =
   | wrong_ending_count(family: Int)
   | no_endings(family: Int)
   | not_a_word(family: Int, text: Text)
+  | no_other_meaning(family: Int, word: Text)
 
 LexiconError is Shown {
   fn text(self) -> Text {
@@ -33,12 +36,14 @@ LexiconError is Shown {
         "each regional ending of family {family} needs one spelling for each variety"
       :no_endings(family) => "family {family} has no endings (\"\" stands for the bare stem)"
       :not_a_word(family, text) => "\"{text}\" in family {family} isn't a word"
+      :no_other_meaning(family, word) =>
+        "family {family} has clues, but no other family gives \"{word}\" a second meaning"
     }
   }
 }
 
 // A family with one of its endings. Both lists have an item for each variety.
-internal data Form { spellings: List<Text>, keys: List<Text> }
+internal data Form { family: Int, spellings: List<Text>, keys: List<Text>, clues: Set<Text> }
 
 pub type Lexicon {
   pub readonly varieties: List<Text>,
@@ -59,7 +64,20 @@ pub fn Lexicon.new(take varieties: List<Text>, families: [Family]) -> Lexicon fa
     for key in Set.of(form.keys) { index.get_or_insert(key, []).push(at) }
   }
 
-  Lexicon { varieties, forms, index }
+  lexicon = Lexicon { varieties, forms, index }
+  if lexicon.forms.first_where(form => lexicon.would_ignore_clues(form)) is some(form) {
+    fail :no_other_meaning(form.family, form.spellings[0])
+  }
+
+  lexicon
+}
+
+// A word with one meaning always changes. So if only the bank's "checks" were listed, "she checks
+// the oil" would become "she cheques the oil", though its clues show that the caller knew better.
+fn Lexicon.would_ignore_clues(self, form: Form) -> Bool {
+  not form.clues.is_empty()
+    and form.keys.any(key => key != form.keys[0])
+    and form.keys.all(key => @find(key).all(other => @forms[other].family == form.family))
 }
 
 fn forms_of(family: Family, number: Int, variety_count: Size) -> List<Form> fails LexiconError {
@@ -71,6 +89,11 @@ fn forms_of(family: Family, number: Int, variety_count: Size) -> List<Form> fail
   endings = family.endings.map(it => List.filled(variety_count, it)) + family.regional_endings
   if endings.is_empty() { fail :no_endings(number) }
 
+  var clues = Set<Text>()
+  for clue in family.clues {
+    clues.add(words.key(spelling_of(clue) else fail :not_a_word(number, clue)))
+  }
+
   var forms = List<Form>()
   for ending in endings {
     var spellings = List<Text>()
@@ -79,7 +102,8 @@ fn forms_of(family: Family, number: Int, variety_count: Size) -> List<Form> fail
       spellings.push(spelling_of(written) else fail :not_a_word(number, written))
     }
 
-    forms.push(Form { keys: spellings.map(spelling => words.key(spelling)), spellings })
+    keys = spellings.map(spelling => words.key(spelling))
+    forms.push(Form { family: number, spellings, keys, clues })
   }
 
   forms
@@ -87,7 +111,7 @@ fn forms_of(family: Family, number: Int, variety_count: Size) -> List<Form> fail
 
 // Returns none for what could never be found in a text. A possessive needn't be listed, but may be.
 fn spelling_of(written: Str) -> Text? {
-  lower = unicode.lower(written)
+  lower = unicode.nfc(unicode.lower(written))
   found = words.split(lower)
   [word] = found else return none
   if word.start > 0 or lower[word.end..] is not "" | "'" | "’" | "'s" | "’s" { return none }

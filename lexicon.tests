@@ -55,3 +55,15 @@ test "a spelling that no text could match is refused" {
   stem = each("", " colour", "colour ", "colour.", "colour, color")
   expect lexicon_of(Family { stems: ["color", stem] }) fails :not_a_word(0, stem)
 }
+
+test "a clue that no word could match is refused" {
+  family = Family { stems: ["check", "cheque"], clues: ["credit card"] }
+  expect lexicon_of(family) fails :not_a_word(0, "credit card")
+}
+
+test "clues are refused for a word that would change whatever they said" {
+  bank = Family { stems: ["check", "cheque"], endings: ["", "s"], clues: ["bank"] }
+  verify = Family { stems: ["check", "check"] }
+  expect lexicon_of(bank) fails :no_other_meaning(0, "check")
+  expect Lexicon.new(["US", "GB"], [verify, bank]) fails :no_other_meaning(1, "checks")
+}

@@ -2,19 +2,26 @@
 
 pub module
 
-import ./capitals
 import ./changes
 import ./lexicon as lexicons
-import ./words
+import ./mentions
+import ./sentences { Prose }
 
 pub type Family = lexicons.Family
 pub type Lexicon = lexicons.Lexicon
 pub type LexiconError = lexicons.LexiconError
 pub type Occurrence = changes.Occurrence
 pub type Change = changes.Change
+pub type Doubt = mentions.Doubt
+pub type DoubtReason = mentions.DoubtReason
+
+pub data Options {
+  // How many words away a clue may be, on either side. It must also be in the same sentence.
+  clue_distance: Size = 5,
+}
 
 // Each list is in the order of the original text, and its offsets refer to that text.
-pub data Conversion { text: Text, changes: List<Change> }
+pub data Conversion { text: Text, changes: List<Change>, doubts: List<Doubt> }
 
 pub type ConvertError = unknown_variety(Text)
 
@@ -27,20 +34,22 @@ ConvertError is Shown {
 }
 
 // Converts a text to the variety named `target`.
-pub fn convert(text: Str, lexicon: Lexicon, target: Str) -> Conversion fails ConvertError {
-  variety = lexicon.varieties.find(target) else fail :unknown_variety(target)
-
-  var made = List<Change>()
-  for word in words.split(text) {
-    written = word.text(text)
-    key = words.key(written)
-    [only] = lexicon.find(key) else continue
-    form = lexicon.forms[only]
-    if form.keys[variety] == key { continue }
-
-    at = Occurrence { word: written, start: word.start, end: word.end, line: word.line }
-    made.push(Change { at, replacement: capitals.recase(form.spellings[variety], written) })
+pub fn convert(
+  text: Str,
+  lexicon: Lexicon,
+  target: Str,
+  options: Options = Options {},
+) -> Conversion fails ConvertError {
+  request = mentions.Request {
+    target: lexicon.varieties.find(target) else fail :unknown_variety(target),
+    clue_distance: options.clue_distance,
   }
 
-  Conversion { text: changes.apply(text, made), changes: made }
+  found = mentions.find(Prose.new(text), lexicon, request)
+  made = found.filter_map(mention => mention.change())
+  Conversion {
+    text: changes.apply(text, made),
+    changes: made,
+    doubts: found.filter_map(mention => mention.doubt()),
+  }
 }

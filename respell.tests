@@ -6,6 +6,8 @@ fn english() -> Lexicon {
       Family { stems: ["harbor", "harbour", "harbour"] },
       Family { stems: ["gray", "grey", "grey"] },
       Family { stems: ["organiz", "organis", "organiz"], endings: ["e", "ed", "ing"] },
+      Family { stems: ["check", "cheque", "cheque"], endings: ["", "s"], clues: ["bank", "Cash"] },
+      Family { stems: ["check", "check", "check"], endings: ["", "s", "ed"], clues: ["oil"] },
     ],
   )
 }
@@ -36,3 +38,42 @@ test "each change is reported where it was in the original" {
 }
 
 expect convert("color", english(), "AU") fails :unknown_variety("AU")
+
+// Gives the converted text, and the reason for each doubt.
+fn outcome(text: Str, options: Options = Options {}) -> (Text, List<DoubtReason>) {
+  conversion = convert(text, english(), "GB", options)
+  (conversion.text, conversion.doubts.map(doubt => doubt.reason))
+}
+
+test "a clue on either side settles a word" {
+  expect outcome("CASH the check") == ("CASH the cheque", [])
+  expect outcome("Checks from the bank's vault") == ("Cheques from the bank's vault", [])
+  expect outcome("check the oil") == ("check the oil", [])
+}
+
+test "a word with no clue is flagged, with its choices" {
+  at = Occurrence { word: "Check", start: 0, end: 5, line: 1 }
+  conversion = convert("Check the banknote", english(), "GB")
+  expect conversion.text == "Check the banknote"
+  expect conversion.doubts == [Doubt { at, choices: ["Cheque", "Check"], reason: :no_clue }]
+}
+
+test "clues for two targets leave a doubt, even at two against one" {
+  expect outcome("bank cash check oil") == ("bank cash check oil", [:conflicting_clues])
+}
+
+test "a word whose meanings agree on the target needs no clue" {
+  conversion = convert("check the cheque for oil", english(), "US")
+  expect conversion.text == "check the check for oil" and conversion.doubts.is_empty()
+}
+
+test "a clue reaches five words, or as far as the caller says" {
+  expect outcome("bank 1 2 3 4 check 1 2 3 4 5 oil").0 == "bank 1 2 3 4 cheque 1 2 3 4 5 oil"
+  expect outcome("oil 1 2 3 4 5 check 1 2 3 4 bank").0 == "oil 1 2 3 4 5 cheque 1 2 3 4 bank"
+  expect outcome("cash the check", Options { clue_distance: 1 }) == ("cash the check", [:no_clue])
+}
+
+test "a clue doesn't reach into another sentence" {
+  text = each("We had no cash. Check it.", "Go and check. Cash is short.", "cash\n\ncheck")
+  expect outcome(text) == (text, [:no_clue])
+}
