@@ -29,6 +29,11 @@ internal fn are_in_order(changes: [Change], size: Size) -> Bool {
     and every i in 1..changes.size { changes[i - 1].at.end <= changes[i].at.start }
 }
 
+// The change touches none of the bytes from `start` up to `end`.
+internal spec fn misses(change: Change, start: Int, end: Int) -> Bool {
+  max(change.at.start, start) >= min(change.at.end, end)
+}
+
 // The text with each change's replacement in the place of its word.
 internal spec fn changed(text: [u8], changes: [Change]) -> [u8] {
   through_last(text, changes) + between(text, last_end(changes), text.size)

@@ -4,6 +4,7 @@ import ./capitals
 import ./changes { Change, Occurrence }
 import ./choice { Candidate }
 import ./lexicon { Lexicon }
+import ./protection { Protection, SpareReason }
 import ./sentences { Prose }
 import ./words
 
@@ -12,13 +13,25 @@ pub type DoubtReason = no_clue | conflicting_clues
 // A word that was left as it was. Its choices are in the lexicon's order, and have its capitals.
 pub data Doubt { at: Occurrence, choices: List<Text>, reason: DoubtReason }
 
+// A word that would have been changed or flagged, had it not been protected.
+pub data Spared { at: Occurrence, reason: SpareReason }
+
 // A variety is given by its position in the lexicon.
 internal data Request { target: Size, clue_distance: Size }
 
 // A listed word in the text.
-internal data Mention { at: Occurrence, candidates: List<Candidate> }
+internal data Mention { at: Occurrence, candidates: List<Candidate>, protected_as: SpareReason? }
 
-internal fn find(prose: Prose, lexicon: Lexicon, request: Request) -> List<Mention> {
+internal fn find(
+  prose: Prose,
+  protection: Protection,
+  lexicon: Lexicon,
+  request: Request,
+) -> List<Mention> {
+  claim every mention in result {
+    (mention.protected_as is none) == protection.is_clear(mention.at.start, mention.at.end)
+  }
+
   var found = List<Mention>()
   for position, word in prose.words {
     written = prose.word(position)
@@ -26,7 +39,12 @@ internal fn find(prose: Prose, lexicon: Lexicon, request: Request) -> List<Menti
     meanings = lexicon.find(key)
     if meanings.is_empty() { continue }
 
-    nearby = if meanings.size > 1 { keys_near(prose, position, request.clue_distance) } else { [] }
+    nearby = if meanings.size > 1 {
+      keys_near(prose, protection, position, request.clue_distance)
+    } else {
+      []
+    }
+
     candidates = meanings.map(meaning => {
       form = lexicon.forms[meaning]
       spelling: Text = if form.keys[request.target] == key {
@@ -39,39 +57,47 @@ internal fn find(prose: Prose, lexicon: Lexicon, request: Request) -> List<Menti
     })
 
     at = Occurrence { word: written, start: word.start, end: word.end, line: word.line }
-    found.push(Mention { at, candidates })
+    found.push(Mention { at, candidates, protected_as: protection.reason(at.start, at.end) })
   }
 
   found
 }
 
-// Returns the keys of the words that are near enough to this one to be its clues.
-fn keys_near(prose: Prose, position: Size, distance: Size) -> List<Text> {
-  var keys = List<Text>()
-  for before in reverse max(position - distance, 0)..position {
-    if prose.opens_sentence[before + 1] { break }
-    keys.push(words.key(prose.word(before)))
-  }
+// Returns the keys of the words that are near enough to this one to be its clues. A protected word
+// is never a clue, since "Mr Cash" says nothing about money.
+fn keys_near(prose: Prose, protection: Protection, position: Size, distance: Size) -> List<Text> {
+  var first = position, last = position
+  while position - first < distance and not prose.opens_sentence[first] { first -= 1 }
+  while last - position < distance and prose.opens_sentence.get(last + 1) == false { last += 1 }
 
-  for after in position + 1..min(position + 1 + distance, prose.words.size) {
-    if prose.opens_sentence[after] { break }
-    keys.push(words.key(prose.word(after)))
+  var keys = List<Text>()
+  for other in first..=last {
+    word = prose.words[other]
+    if other != position and protection.reason(word.start, word.end) is none {
+      keys.push(words.key(prose.word(other)))
+    }
   }
 
   keys
 }
 
 internal fn Mention.change(self) -> Change? {
+  if @protected_as is not none { return none }
   replacement = try choice.choose(@candidates)
   if replacement == @at.word { none } else { Change { at: @at, replacement } }
 }
 
 internal fn Mention.doubt(self) -> Doubt? {
-  if choice.choose(@candidates) is not none { return none }
+  if @protected_as is not none or choice.choose(@candidates) is not none { return none }
 
   Doubt {
     at: @at,
     choices: Set.of(@candidates.map(candidate => candidate.spelling)).keys(),
     reason: if choice.has_any_clue(@candidates) { :conflicting_clues } else { :no_clue },
   }
+}
+
+internal fn Mention.spared(self) -> Spared? {
+  reason = try @protected_as
+  if choice.choose(@candidates) == @at.word { none } else { Spared { at: @at, reason } }
 }

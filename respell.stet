@@ -5,6 +5,7 @@ pub module
 import ./changes
 import ./lexicon as lexicons
 import ./mentions
+import ./protection { Passage, Protection }
 import ./sentences { Prose }
 
 pub type Family = lexicons.Family
@@ -14,21 +15,27 @@ pub type Occurrence = changes.Occurrence
 pub type Change = changes.Change
 pub type Doubt = mentions.Doubt
 pub type DoubtReason = mentions.DoubtReason
+pub type Spared = mentions.Spared
+pub type SpareReason = protection.SpareReason
+pub type Span = protection.Span
 
 pub data Options {
   // How many words away a clue may be, on either side. It must also be in the same sentence.
   clue_distance: Size = 5,
+  // More passages to protect, such as markup or a quotation that's only marked by its indent.
+  protected: List<Span> = [],
 }
 
 // Each list is in the order of the original text, and its offsets refer to that text.
-pub data Conversion { text: Text, changes: List<Change>, doubts: List<Doubt> }
+pub data Conversion { text: Text, changes: List<Change>, doubts: List<Doubt>, spared: List<Spared> }
 
-pub type ConvertError = unknown_variety(Text)
+pub type ConvertError = unknown_variety(Text) | bad_span(Span)
 
 ConvertError is Shown {
   fn text(self) -> Text {
     match self {
       :unknown_variety(name) => "the lexicon has no variety named \"{name}\""
+      :bad_span(span) => "bytes {span.start} to {span.end} aren't a range of the text"
     }
   }
 }
@@ -40,16 +47,39 @@ pub fn convert(
   target: Str,
   options: Options = Options {},
 ) -> Conversion fails ConvertError {
+  claim if succeeds {
+    result.text.bytes == changes.changed(text.bytes, result.changes)
+  }
+
+  claim if succeeds {
+    every passage in protected_passages(Prose.new(text), options) {
+      every change in result.changes {
+        changes.misses(change, passage.span.start, passage.span.end)
+      }
+    }
+  }
+
+  for span in options.protected {
+    if text.slice(span.start, span.end) is none { fail :bad_span(span) }
+  }
+
   request = mentions.Request {
     target: lexicon.varieties.find(target) else fail :unknown_variety(target),
     clue_distance: options.clue_distance,
   }
 
-  found = mentions.find(Prose.new(text), lexicon, request)
+  prose = Prose.new(text)
+  protected = Protection.new(text.size, protected_passages(prose, options))
+  found = mentions.find(prose, protected, lexicon, request)
   made = found.filter_map(mention => mention.change())
   Conversion {
     text: changes.apply(text, made),
     changes: made,
     doubts: found.filter_map(mention => mention.doubt()),
+    spared: found.filter_map(mention => mention.spared()),
   }
+}
+
+fn protected_passages(_prose: Prose, options: Options) -> List<Passage> {
+  options.protected.map(span => Passage { span, reason: :marked })
 }

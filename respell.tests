@@ -77,3 +77,25 @@ test "a clue doesn't reach into another sentence" {
   text = each("We had no cash. Check it.", "Go and check. Cash is short.", "cash\n\ncheck")
   expect outcome(text) == (text, [:no_clue])
 }
+
+fn marking(start: Size, end: Size) -> Options { Options { protected: [Span { start, end }] } }
+
+test "a word is spared if any of it is in a passage that the caller marks" {
+  expect outcome("color color color", marking(5, 12)).0 == "colour color colour"
+  expect outcome("color color color", marking(4, 7)).0 == "color color colour"
+  expect outcome("color", marking(2, 2)).0 == "colour"
+}
+
+test "a protected word is reported as spared only if it would have been changed or flagged" {
+  conversion = convert("color colour check", english(), "GB", marking(0, 18))
+  expect conversion.spared.map(it => (it.at.word, it.reason))
+    == [("color", :marked), ("check", :marked)]
+  expect conversion.doubts.is_empty()
+}
+
+expect outcome("cash check", marking(0, 4)) == ("cash check", [:no_clue])
+
+test "a marked passage must be a range of the text" {
+  (start, end) = each((0, 3), (2, 0), (0, 1))
+  expect outcome("é", marking(start, end)) fails :bad_span(Span { start, end })
+}

@@ -1,0 +1,46 @@
+// Records which parts of a text must come through as they were written.
+
+pub type SpareReason = marked
+
+// A range of bytes, from `start` up to but not including `end`.
+pub data Span { start: Size, end: Size }
+
+internal data Passage { span: Span, reason: SpareReason }
+
+// Holds a reason for each protected byte of a text, so passages may overlap and come in any order.
+internal type Protection { reasons: List<SpareReason?> }
+
+// Where passages overlap, the later one gives the reason.
+internal fn Protection.new(size: Size, passages: [Passage]) -> Protection {
+  claim every passage in passages { result.covers(passage.span) }
+
+  var reasons = List<SpareReason?>.filled(size, none)
+  for passage in passages {
+    for at in passage.span.start..passage.span.end { reasons[at] = passage.reason }
+  }
+
+  Protection { reasons }
+}
+
+// Says why the bytes are protected, if any one of them is.
+internal fn Protection.reason(self, start: Size, end: Size) -> SpareReason? {
+  claim (result is none) == @is_clear(start, end)
+
+  for at in start..end {
+    if @reasons[at] is some(reason) { return reason }
+  }
+
+  none
+}
+
+internal spec fn Protection.covers(self, span: Span) -> Bool {
+  every at in span.start..span.end { @has(at) }
+}
+
+internal spec fn Protection.is_clear(self, start: Int, end: Int) -> Bool {
+  every at in start..end { not @has(at) }
+}
+
+spec fn Protection.has(self, at: Int) -> Bool {
+  0 <= at < @reasons.size and @reasons[at] is not none
+}
