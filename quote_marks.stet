@@ -1,0 +1,122 @@
+// Finds quotation marks, and works out from their neighbors which way each one faces.
+
+import unicode
+import ./words
+
+// A mark only pairs with another of its own kind.
+internal type Kind = double | single | double_angle | single_angle
+
+internal type Role =
+  | opens
+  | closes
+  | toggles    // It closes a quotation if one is open, and otherwise opens one.
+  | may_open   // It may be an apostrophe, as in '90s.
+  | may_close  // It may be an apostrophe or a unit, as in neighbors' and 5".
+
+internal data Mark {
+  start: Size,
+  end: Size,
+  kind: Kind,
+  role: Role,
+  starts_line: Bool,
+  paragraph_end: Size,
+}
+
+// Words that follow an apostrophe where letters were left out.
+const elisions: Set<Text> = Set.of([
+  "bout", "cause", "cos", "d", "em", "ll", "n", "neath", "round", "s", "til", "till", "tis", "twas",
+  "twere", "twill", "twould",
+])
+
+table kind_of(c: Char) -> Kind? {
+  '"' or '“' or '”' or '„'  => :double
+  '\'' or '‘' or '’' or '‚' => :single
+  '«' or '»'                => :double_angle
+  '‹' or '›'                => :single_angle
+  else                      => none
+}
+
+internal fn find(text: Str) -> List<Mark> {
+  angles_point_in = has_inward_angles(text)
+  var marks = List<Mark>(), paragraph_end = 0
+  for (start, c) in unicode.char_indices(text) {
+    kind = kind_of(c) else continue
+    end = start + c.utf8_size()
+    (before, after) = (text[..start], text[end..])
+    role: Role = match kind {
+      :double => double_role(c, before, after)
+      :single => single_role(c, before, after) else continue
+      :double_angle | :single_angle => if (c is '»' | '›') == angles_point_in {
+        :opens
+      } else {
+        :closes
+      }
+    }
+
+    if start >= paragraph_end { paragraph_end = end + paragraph_size(after) }
+    starts_line = before.trim_end_chars(ascii_set(" \t")).ends_with("\n")
+    marks.push(Mark { start, end, kind, role, starts_line, paragraph_end })
+  }
+
+  marks
+}
+
+// Spaces can't show which way these face, since French puts one on each side. So the first in the
+// text tells « this » style from »this« one.
+fn has_inward_angles(text: Str) -> Bool {
+  (before, after) = text.cut_text("»")
+  not before.contains("«") and tightness(first_char(after else "")) > 0
+}
+
+fn double_role(c: Char, before: Str, after: Str) -> Role {
+  if last_char(before).is_digit() { :may_close } else { role_by_spacing(c, before, after) }
+}
+
+// Returns none for what can only be an apostrophe.
+fn single_role(c: Char, before: Str, after: Str) -> Role? {
+  previous = last_char(before).lower_ascii()
+  if words.is_word_char(previous) and words.is_word_char(first_char(after)) { return none }
+
+  // These end a plural's possessive, goin', o' and a length in feet.
+  if previous is 's' | 'n' | 'o' | '0'..='9' { return :may_close }
+  role = role_by_spacing(c, before, after)
+  if role is not :opens { return role }
+  if c == '’' { return none }
+
+  (word, _) = unicode.split_prefix_where(after, words.is_word_char)
+  if first_char(word).is_digit() or elisions.has(word.lower_ascii()) { :may_open } else { :opens }
+}
+
+// A mark sits tighter against what it quotes than against what's outside. That matters more than
+// its shape, since “ opens a quotation in English and closes one in German.
+fn role_by_spacing(c: Char, before: Str, after: Str) -> Role {
+  (left, right) = (tightness(last_char(before)), tightness(first_char(after)))
+  if c is '„' | '‚' or left < right { return :opens }
+  if left > right or c is '”' | '’' { :closes } else { :toggles }
+}
+
+fn tightness(neighbor: Char) -> Int {
+  if neighbor.is_space() { 0 } else if words.is_word_char(neighbor) { 2 } else { 1 }
+}
+
+// Either end of the text counts as a space.
+fn first_char(text: Str) -> Char {
+  var rest = text
+  rest.next_char() else ' '
+}
+
+fn last_char(text: Str) -> Char {
+  var rest = text
+  rest.next_back() else ' '
+}
+
+// Counts the bytes up to the first blank line, not counting the line that the text starts in.
+fn paragraph_size(text: Str) -> Size {
+  var size = 0
+  for line in text.split('\n') {
+    if size > 0 and line.is_blank() { return size }
+    size += line.size + 1
+  }
+
+  text.size
+}
