@@ -6,6 +6,7 @@ import ./changes
 import ./lexicon as lexicons
 import ./mentions
 import ./protection { Passage, Protection }
+import ./quotations
 import ./sentences { Prose }
 
 pub type Family = lexicons.Family
@@ -80,6 +81,6 @@ pub fn convert(
   }
 }
 
-fn protected_passages(_prose: Prose, options: Options) -> List<Passage> {
-  options.protected.map(span => Passage { span, reason: :marked })
+fn protected_passages(prose: Prose, options: Options) -> List<Passage> {
+  quotations.find(prose.text) + options.protected.map(span => Passage { span, reason: :marked })
 }

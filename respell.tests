@@ -99,3 +99,18 @@ test "a marked passage must be a range of the text" {
   (start, end) = each((0, 3), (2, 0), (0, 1))
   expect outcome("é", marking(start, end)) fails :bad_span(Span { start, end })
 }
+
+fn spared(text: Str, options: Options = Options {}) -> List<(Text, SpareReason)> {
+  convert(text, english(), "GB", options).spared.map(it => (it.at.word, it.reason))
+}
+
+test "quotations are spared, and the words around them aren't" {
+  text = "color “gray check” color 'the boys' harbor' color \"colors"
+  expect outcome(text) == ("colour “gray check” colour 'the boys' harbor' colour \"colors", [])
+  expect spared(text) == [
+    ("gray", :quotation),
+    ("check", :quotation),
+    ("harbor", :quotation),
+    ("colors", :unclosed_quotation),
+  ]
+}

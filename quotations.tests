@@ -1,0 +1,39 @@
+fn quoted(text: Str) -> List<Text> { find(text).map(it => "{text[it.span.start..it.span.end]}") }
+
+expect quoted("a \"b\" c “d” e 'f' g « h » i") == ["\"b\"", "“d”", "'f'", "« h »"]
+expect quoted("said:\"...a?\", b \" c \" d") == ["\"...a?\"", "\" c \""]
+
+test "a quotation holds the ones inside it" {
+  expect quoted("a “b “c” d” e") == ["“b “c” d”"]
+  expect quoted("a \"b 'c' d\" e") == ["\"b 'c' d\"", "'c'"]
+}
+
+test "an apostrophe or a unit doesn't open a quotation" {
+  expect quoted("'Tis the '90s, and he's got 'em").is_empty()
+  expect quoted("the neighbors' 5\" nail and the cats' 6\" bed").is_empty()
+  expect quoted("In the '90s we said 'a' a lot") == ["'a'"]
+}
+
+test "an apostrophe or a unit doesn't close one early" {
+  inner = each("'the neighbors' cat'", "‘I’m goin’ home’", "\"a 5\" nail\"", "'Tis the '90s.'")
+  expect quoted("x {inner} y") == [inner]
+}
+
+test "a mark that might be an apostrophe closes a quotation if nothing better does" {
+  expect quoted("'yes' or 'no' then\n\nthe boys' turn") == ["'yes'", "'no'"]
+}
+
+test "a speech may reopen in each paragraph" {
+  expect quoted("x \"a\n\n\"b\" y") == ["\"a\n", "\"b\""]
+  expect quoted("x \"a\n\"b\" y") == ["\"a\n\"b\""]
+}
+
+test "a quotation may run across paragraphs without reopening" {
+  expect quoted("x “a\n\nb\n\nc” y") == ["“a\n\nb\n\nc”"]
+  expect quoted("x 'a\n\nthe boys' b.' y") == ["'a\n\nthe boys' b.'"]
+}
+
+test "a quotation that's never closed ends with its paragraph" {
+  expect find("x \"a\n\nb")
+    == [Passage { span: Span { start: 2, end: 5 }, reason: :unclosed_quotation }]
+}
