@@ -1,6 +1,6 @@
 // Records which parts of a text must come through as they were written.
 
-pub type SpareReason = marked | quotation | unclosed_quotation
+pub type SpareReason = marked | quotation | unclosed_quotation | listed_name
 
 // A range of bytes, from `start` up to but not including `end`.
 pub data Span { start: Size, end: Size }

@@ -5,6 +5,7 @@ pub module
 import ./changes
 import ./lexicon as lexicons
 import ./mentions
+import ./names
 import ./protection { Passage, Protection }
 import ./quotations
 import ./sentences { Prose }
@@ -21,6 +22,8 @@ pub type SpareReason = protection.SpareReason
 pub type Span = protection.Span
 
 pub data Options {
+  // Names to protect, wherever they appear as listed or in all capitals.
+  names: List<Text> = [],
   // How many words away a clue may be, on either side. It must also be in the same sentence.
   clue_distance: Size = 5,
   // More passages to protect, such as markup or a quotation that's only marked by its indent.
@@ -82,5 +85,7 @@ pub fn convert(
 }
 
 fn protected_passages(prose: Prose, options: Options) -> List<Passage> {
-  quotations.find(prose.text) + options.protected.map(span => Passage { span, reason: :marked })
+  quotations.find(prose.text)
+    + names.listed(prose, options.names)
+    + options.protected.map(span => Passage { span, reason: :marked })
 }

@@ -114,3 +114,9 @@ test "quotations are spared, and the words around them aren't" {
     ("colors", :unclosed_quotation),
   ]
 }
+
+test "listed names are spared" {
+  options = Options { names: ["Pearl Harbor"] }
+  expect outcome("PEARL HARBOR is a harbor", options).0 == "PEARL HARBOR is a harbour"
+  expect spared("Pearl Harbor", options) == [("Harbor", :listed_name)]
+}
