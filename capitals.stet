@@ -3,7 +3,7 @@
 import unicode
 import ./words
 
-internal fn is_capital(c: Char) -> Bool { unicode.lower_char(c) != c }
+fn is_capital(c: Char) -> Bool { unicode.lower_char(c) != c }
 
 // This leaves out ß, which has no single capital and so appears in words such as "STRAßE".
 fn is_small(c: Char) -> Bool { unicode.upper_char(c) != c }
@@ -11,6 +11,12 @@ fn is_small(c: Char) -> Bool { unicode.upper_char(c) != c }
 fn is_all_capitals(word: Str) -> Bool {
   letters = word.char_list()
   letters.count(is_capital) > 1 and not letters.any(is_small)
+}
+
+// The word starts with a capital, and has a small letter after it.
+internal fn is_capitalized(word: Str) -> Bool {
+  var rest = word
+  rest.next_char() is some(first) and is_capital(first) and rest.char_list().any(is_small)
 }
 
 // Writes `spelling`, which is in lower case, with the capitals of `original`.

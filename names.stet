@@ -1,9 +1,11 @@
 // Finds the names in prose.
 
 import unicode
+import ./capitals
 import ./phrases { Phrases }
 import ./protection { Passage, Span }
 import ./sentences { Prose }
+import ./words
 
 // A name is found as it's listed, or in all capitals. So "Gray" doesn't protect the color gray.
 internal fn listed(prose: Prose, names: [Text]) -> List<Passage> {
@@ -20,4 +22,76 @@ internal fn listed(prose: Prose, names: [Text]) -> List<Passage> {
   }
 
   passages
+}
+
+// Guesses at names from their capitals. A word in all capitals gives nothing to go on.
+internal fn likely(prose: Prose) -> List<Passage> {
+  var known = Set<Text>()
+  for at in 0..prose.words.size {
+    if is_plainly_name(prose, at) { known.add(words.key(prose.word(at))) }
+  }
+
+  var passages = List<Passage>()
+  for at, word in prose.words {
+    if not capitals.is_capitalized(prose.word(at)) { continue }
+
+    // Any word has a capital when it opens a sentence, so there it takes another sign.
+    if not prose.opens_sentence[at]
+        or leads_into_name(prose, at)
+        or known.has(words.key(prose.word(at))) {
+      passages.push(Passage {
+        span: Span { start: word.start, end: word.end },
+        reason: :likely_name,
+      })
+    }
+  }
+
+  passages
+}
+
+// Nothing else explains the word's capital, as a colon or a quotation mark before it would.
+fn is_plainly_name(prose: Prose, at: Size) -> Bool {
+  not prose.opens_sentence[at]
+    and capitals.is_capitalized(prose.word(at))
+    and unicode.trim(prose.gap_before(at)) is "" | "." | ","
+}
+
+// As in "Labor Day", "Gray's Anatomy" and "Centers for Disease Control".
+fn leads_into_name(prose: Prose, at: Size) -> Bool {
+  var next = at + 1
+  if is_joined(prose, next) and prose.word(next) is "of" | "for" { next += 1 }
+  is_joined(prose, next) and capitals.is_capitalized(prose.word(next))
+}
+
+// There's a word at this position, and it could be part of one name with the word before it.
+fn is_joined(prose: Prose, at: Size) -> Bool {
+  prose.opens_sentence.get(at) == false
+    and unicode.trim(prose.gap_before(at)) is "" | "-" | "&" | "'s" | "’s"
+}
+
+// Finds web and mail addresses and file names, which would stop working if they were respelled.
+internal fn addresses(text: Str) -> List<Passage> {
+  var passages = List<Passage>(), start = 0
+  for (at, c) in unicode.char_indices(text + " ") {
+    if not (c.is_space() or c == '—') { continue }
+    if is_address(text[start..at]) {
+      passages.push(Passage { span: Span { start, end: at }, reason: :address })
+    }
+
+    start = at + c.utf8_size()
+  }
+
+  passages
+}
+
+fn is_address(run: Str) -> Bool {
+  run.contains("://")
+    or run.has('@')
+    or run.has('\\')
+    or run.starts_with("/")
+    or any at in 1..run.size - 1 {
+      run[at] == '.'
+        and (run[at - 1].is_letter() or run[at - 1].is_digit())
+        and run[at + 1].is_letter()
+    }
 }

@@ -22,3 +22,30 @@ test "listed names may overlap" {
   expect found("Gray Harbor Center", ["Gray", "Gray Harbor", "Harbor Center", ""])
     == ["Gray Harbor", "Harbor Center"]
 }
+
+fn guessed(text: Str) -> Text { texts(text, likely(Prose.new(text))).join(" ") }
+
+test "a capital inside a sentence marks a name" {
+  expect guessed("We saw Pearl\nHarbor with Dr. Gray, in COLOR") == "Pearl Harbor Dr Gray"
+}
+
+test "a capital that opens a sentence doesn't, by itself" {
+  expect guessed("Color matters. Color I like. Color TV. Color of note.\n\nColor\n\nText") == ""
+}
+
+test "a word that opens a sentence is a name if it leads into one" {
+  expect guessed("Labor Day came. Gray’s Anatomy sold. Centers for Disease Control agreed.")
+    == "Labor Day Gray Anatomy Centers Disease Control"
+  expect guessed("Color, Ann said") == "Ann"
+}
+
+test "a word that opens a sentence is a name if it's plainly one elsewhere" {
+  expect guessed("Gray spoke. We thanked Gray.") == "Gray Gray"
+  expect guessed("Gray skies. She said, \"Gray is dull.\"") == "Gray"
+}
+
+test "addresses are found whole" {
+  address = each("http://a/color", "(www.a.org/?b=color),", "color@a", "color.png", "/etc/color")
+  text = "color/gray...see—{address} 1.5-liter"
+  expect texts(text, addresses(text)) == [address]
+}

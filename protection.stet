@@ -1,6 +1,12 @@
 // Records which parts of a text must come through as they were written.
 
-pub type SpareReason = marked | quotation | unclosed_quotation | listed_name
+pub type SpareReason =
+  | marked  // It's in one of the caller's spans.
+  | listed_name
+  | likely_name  // Its capital suggests a name.
+  | address      // It's in a web or mail address, or a file's name.
+  | quotation
+  | unclosed_quotation  // It follows a quotation mark that nothing closes, in the same paragraph.
 
 // A range of bytes, from `start` up to but not including `end`.
 pub data Span { start: Size, end: Size }

@@ -24,6 +24,8 @@ pub type Span = protection.Span
 pub data Options {
   // Names to protect, wherever they appear as listed or in all capitals.
   names: List<Text> = [],
+  // Whether capitals may show that a word is a name. Turn it off for headings in Title Case.
+  guesses_names: Bool = true,
   // How many words away a clue may be, on either side. It must also be in the same sentence.
   clue_distance: Size = 5,
   // More passages to protect, such as markup or a quotation that's only marked by its indent.
@@ -84,8 +86,12 @@ pub fn convert(
   }
 }
 
+// The surest kinds come last, so that theirs is the reason that's reported.
 fn protected_passages(prose: Prose, options: Options) -> List<Passage> {
-  quotations.find(prose.text)
-    + names.listed(prose, options.names)
-    + options.protected.map(span => Passage { span, reason: :marked })
+  var passages = if options.guesses_names { names.likely(prose) } else { List<Passage>() }
+  passages.append(names.addresses(prose.text))
+  passages.append(quotations.find(prose.text))
+  passages.append(names.listed(prose, options.names))
+  passages.append(options.protected.map(span => Passage { span, reason: :marked }))
+  passages
 }

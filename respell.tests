@@ -120,3 +120,14 @@ test "listed names are spared" {
   expect outcome("PEARL HARBOR is a harbor", options).0 == "PEARL HARBOR is a harbour"
   expect spared("Pearl Harbor", options) == [("Harbor", :listed_name)]
 }
+
+test "likely names and addresses are spared" {
+  text = "Gray skies met Mr Cash at Pearl Harbor to check color.org"
+  expect outcome(text) == ("Grey skies met Mr Cash at Pearl Harbor to check color.org", [:no_clue])
+  expect spared(text) == [("Harbor", :likely_name), ("color", :address)]
+}
+
+test "with guessing off, a heading is converted apart from its listed names" {
+  options = Options { guesses_names: false, names: ["Pearl Harbor"] }
+  expect outcome("The Color of Pearl Harbor", options).0 == "The Colour of Pearl Harbor"
+}
