@@ -3,9 +3,10 @@
 import ./capitals
 import ./changes { Change, Occurrence }
 import ./choice { Candidate }
-import ./lexicon { Lexicon }
+import ./lexicon { Form, Lexicon }
 import ./protection { Protection, SpareReason }
 import ./sentences { Prose }
+import ./varieties { Usage }
 import ./words
 
 pub type DoubtReason = no_clue | conflicting_clues
@@ -20,7 +21,16 @@ pub data Spared { at: Occurrence, reason: SpareReason }
 internal data Request { target: Size, clue_distance: Size }
 
 // A listed word in the text.
-internal data Mention { at: Occurrence, candidates: List<Candidate>, protected_as: SpareReason? }
+internal data Mention {
+  at: Occurrence,
+  protected_as: SpareReason?,
+  candidates: List<Candidate>,
+  // The varieties that spell it this way, or none if they all do.
+  only_in: List<Text>?,
+}
+
+// One thing that a word could mean.
+data Meaning { form: read Form, has_clue: Bool }
 
 internal fn find(
   prose: Prose,
@@ -36,31 +46,54 @@ internal fn find(
   for position, word in prose.words {
     written = prose.word(position)
     key = words.key(written)
-    meanings = lexicon.find(key)
-    if meanings.is_empty() { continue }
+    forms = lexicon.find(key)
+    if forms.is_empty() { continue }
 
-    nearby = if meanings.size > 1 {
+    nearby = if forms.size > 1 {
       keys_near(prose, protection, position, request.clue_distance)
     } else {
       []
     }
 
-    candidates = meanings.map(meaning => {
-      form = lexicon.forms[meaning]
-      spelling: Text = if form.keys[request.target] == key {
-        written
-      } else {
-        capitals.recase(form.spellings[request.target], written)
+    meanings = forms.map(at => {
+      Meaning {
+        form: lexicon.forms[at],
+        has_clue: nearby.any(it => lexicon.forms[at].clues.has(it)),
       }
-
-      Candidate { spelling, has_clue: nearby.any(other => form.clues.has(other)) }
     })
 
-    at = Occurrence { word: written, start: word.start, end: word.end, line: word.line }
-    found.push(Mention { at, candidates, protected_as: protection.reason(at.start, at.end) })
+    found.push(Mention {
+      at: Occurrence { word: written, start: word.start, end: word.end, line: word.line },
+      protected_as: protection.reason(word.start, word.end),
+      candidates: meanings.map(meaning => meaning.candidate(written, key, request.target)),
+      only_in: varieties_with(key, meanings, lexicon),
+    })
   }
 
   found
+}
+
+fn Meaning.candidate(self, written: Str, key: Str, target: Size) -> Candidate {
+  spelling: Text = if @form.keys[target] == key {
+    written
+  } else {
+    capitals.recase(@form.spellings[target], written)
+  }
+
+  Candidate { spelling, has_clue: @has_clue }
+}
+
+// Clues count here too: "check" is spelled the same everywhere, but "cash a check" is American.
+fn varieties_with(key: Str, meanings: [Meaning], lexicon: Lexicon) -> List<Text>? {
+  has_any_clue = meanings.any(meaning => meaning.has_clue)
+  var names = List<Text>()
+  for variety, name in lexicon.varieties {
+    if meanings.any(it => it.has_clue == has_any_clue and it.form.keys[variety] == key) {
+      names.push(name)
+    }
+  }
+
+  if names.size == lexicon.varieties.size { none } else { names }
 }
 
 // Returns the keys of the words that are near enough to this one to be its clues. A protected word
@@ -100,4 +133,9 @@ internal fn Mention.doubt(self) -> Doubt? {
 internal fn Mention.spared(self) -> Spared? {
   reason = try @protected_as
   if choice.choose(@candidates) == @at.word { none } else { Spared { at: @at, reason } }
+}
+
+// A name or a quotation says nothing about how the author spells.
+internal fn Mention.usage(self) -> Usage? {
+  if @protected_as is not none { none } else { Usage { at: @at, varieties: try @only_in } }
 }

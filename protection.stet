@@ -50,3 +50,11 @@ internal spec fn Protection.is_clear(self, start: Int, end: Int) -> Bool {
 spec fn Protection.has(self, at: Int) -> Bool {
   0 <= at < @reasons.size and @reasons[at] is not none
 }
+
+internal proof fn clear_misses_covered(protection: Protection, start: Size, end: Size, span: Span) {
+  require protection.is_clear(start, end), protection.covers(span)
+  claim max(start, span.start) >= min(end, span.end)
+
+  spec first = max(start, span.start)
+  prove if first < min(end, span.end) { protection.has(first) }
+}

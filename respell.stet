@@ -9,6 +9,7 @@ import ./names
 import ./protection { Passage, Protection }
 import ./quotations
 import ./sentences { Prose }
+import ./varieties
 
 pub type Family = lexicons.Family
 pub type Lexicon = lexicons.Lexicon
@@ -20,6 +21,8 @@ pub type DoubtReason = mentions.DoubtReason
 pub type Spared = mentions.Spared
 pub type SpareReason = protection.SpareReason
 pub type Span = protection.Span
+pub type Variety = varieties.Variety
+pub type Usage = varieties.Usage
 
 pub data Options {
   // Names to protect, wherever they appear as listed or in all capitals.
@@ -33,7 +36,15 @@ pub data Options {
 }
 
 // Each list is in the order of the original text, and its offsets refer to that text.
-pub data Conversion { text: Text, changes: List<Change>, doubts: List<Doubt>, spared: List<Spared> }
+pub data Conversion {
+  text: Text,
+  changes: List<Change>,
+  doubts: List<Doubt>,
+  spared: List<Spared>,
+  // The original's variety, and the words in it that belong to another.
+  variety: Variety,
+  inconsistencies: List<Usage>,
+}
 
 pub type ConvertError = unknown_variety(Text) | bad_span(Span)
 
@@ -75,14 +86,38 @@ pub fn convert(
   }
 
   prose = Prose.new(text)
-  protected = Protection.new(text.size, protected_passages(prose, options))
+  convert_around(protected_passages(prose, options), prose, lexicon, request)
+}
+
+fn convert_around(
+  passages: [Passage],
+  prose: Prose,
+  lexicon: Lexicon,
+  request: mentions.Request,
+) -> Conversion {
+  claim result.text.bytes == changes.changed(prose.text.bytes, result.changes)
+  claim every passage in passages {
+    every change in result.changes { changes.misses(change, passage.span.start, passage.span.end) }
+  }
+
+  protected = Protection.new(prose.text.size, passages)
   found = mentions.find(prose, protected, lexicon, request)
   made = found.filter_map(mention => mention.change())
+  prove every change in made { protected.is_clear(change.at.start, change.at.end) }
+  prove every passage in passages {
+    every change in made { changes.misses(change, passage.span.start, passage.span.end) }
+  } by {
+    protection.clear_misses_covered(protected, change.at.start, change.at.end, passage.span)
+  }
+
+  usages = found.filter_map(mention => mention.usage())
   Conversion {
-    text: changes.apply(text, made),
+    text: changes.apply(prose.text, made),
     changes: made,
     doubts: found.filter_map(mention => mention.doubt()),
     spared: found.filter_map(mention => mention.spared()),
+    variety: varieties.identify(usages, lexicon.varieties),
+    inconsistencies: varieties.inconsistencies(usages, lexicon.varieties),
   }
 }
 

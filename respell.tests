@@ -131,3 +131,35 @@ test "with guessing off, a heading is converted apart from its listed names" {
   options = Options { guesses_names: false, names: ["Pearl Harbor"] }
   expect outcome("The Color of Pearl Harbor", options).0 == "The Colour of Pearl Harbor"
 }
+
+// Gives the text's variety, and the words that depart from it.
+fn survey(text: Str) -> (Variety, List<Text>) {
+  conversion = convert(text, english(), each("US", "GB"))
+  (conversion.variety, conversion.inconsistencies.map(usage => usage.at.word))
+}
+
+test "the variety is the one that most words fit" {
+  expect survey("gray color") == (:identified("US"), [])
+  expect survey("organize colours") == (:identified("CA"), [])
+  expect survey("organise grey colors") == (:identified("GB"), ["colors"])
+}
+
+test "an inconsistency says which varieties it belongs to" {
+  at = Occurrence { word: "grey", start: 13, end: 17, line: 1 }
+  expect convert("color harbor grey", english(), "GB").inconsistencies
+    == [Usage { at, varieties: ["GB", "CA"] }]
+}
+
+test "a tie is reported as one, and is inconsistent only if the text is mixed" {
+  expect survey("grey colour") == (:tied(["GB", "CA"]), [])
+  expect survey("gray colour") == (:tied(["US", "GB", "CA"]), ["gray", "colour"])
+}
+
+test "shared spellings, names and quotations are no evidence" {
+  expect survey(each("", "checked a check", "at Pearl Harbor", "\"color\"")) == (:unknown, [])
+}
+
+test "a clue can make a shared spelling regional" {
+  expect survey("organise a grey bank check") == (:identified("GB"), ["check"])
+  expect survey("organise a grey oil check") == (:identified("GB"), [])
+}
