@@ -18,7 +18,7 @@ pub data Doubt { at: Occurrence, choices: List<Text>, reason: DoubtReason }
 pub data Spared { at: Occurrence, reason: SpareReason }
 
 // A variety is given by its position in the lexicon.
-internal data Request { target: Size, clue_distance: Size }
+internal data Request { target: Size, source: Size?, clue_distance: Size }
 
 // A listed word in the text.
 internal data Mention {
@@ -46,7 +46,7 @@ internal fn find(
   for position, word in prose.words {
     written = prose.word(position)
     key = words.key(written)
-    forms = lexicon.find(key)
+    forms = possible_forms(key, lexicon, request.source)
     if forms.is_empty() { continue }
 
     nearby = if forms.size > 1 {
@@ -71,6 +71,14 @@ internal fn find(
   }
 
   found
+}
+
+// A word has only the meanings that its stated variety gives it, unless that has none for it.
+fn possible_forms(key: Str, lexicon: Lexicon, source: Size?) -> List<Size> {
+  forms = lexicon.find(key)
+  variety = source else return forms
+  native = forms.filter(at => lexicon.forms[at].keys[variety] == key)
+  if native.is_empty() { forms } else { native }
 }
 
 fn Meaning.candidate(self, written: Str, key: Str, target: Size) -> Candidate {

@@ -29,6 +29,9 @@ pub data Options {
   names: List<Text> = [],
   // Whether capitals may show that a word is a name. Turn it off for headings in Title Case.
   guesses_names: Bool = true,
+  // The variety that the text is written in, if you know it. That rules out meanings: a British
+  // "check" is never a cheque, so it needs no clue.
+  source: Text? = none,
   // How many words away a clue may be, on either side. It must also be in the same sentence.
   clue_distance: Size = 5,
   // More passages to protect, such as markup or a quotation that's only marked by its indent.
@@ -81,12 +84,17 @@ pub fn convert(
   }
 
   request = mentions.Request {
-    target: lexicon.varieties.find(target) else fail :unknown_variety(target),
+    target: position_of(target, lexicon),
+    source: if options.source is some(name) { position_of(name, lexicon) } else { none },
     clue_distance: options.clue_distance,
   }
 
   prose = Prose.new(text)
   convert_around(protected_passages(prose, options), prose, lexicon, request)
+}
+
+fn position_of(variety: Str, lexicon: Lexicon) -> Size fails ConvertError {
+  lexicon.varieties.find(variety) else fail :unknown_variety(variety)
 }
 
 fn convert_around(

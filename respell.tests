@@ -163,3 +163,16 @@ test "a clue can make a shared spelling regional" {
   expect survey("organise a grey bank check") == (:identified("GB"), ["check"])
   expect survey("organise a grey oil check") == (:identified("GB"), [])
 }
+
+test "a stated source rules out meanings, and stray words still change" {
+  text = "check with the bank. Then check the color"
+  expect outcome(text, Options { source: "CA" })
+    == ("check with the bank. Then check the colour", [])
+  expect outcome(text, Options { source: "US" })
+    == ("cheque with the bank. Then check the colour", [:no_clue])
+  expect outcome(text, Options { source: "AU" }) fails :unknown_variety("AU")
+}
+
+test "the identified variety rules out nothing" {
+  expect outcome("organise a grey check") == ("organise a grey check", [:no_clue])
+}
