@@ -1,18 +1,20 @@
 // The word families that the caller supplies, checked and indexed by spelling.
 
 import unicode
+import ./phrases { Phrases }
 import ./words
 
 // One word in one meaning, as each variety spells it. A spelling with two meanings, such as
 // "check", belongs to two families.
 pub data Family {
-  // One stem for each variety, in the lexicon's order.
+  // One stem for each variety, in the lexicon's order. It may have hyphens or spaces, as in
+  // "co-operat" and "per cent".
   stems: List<Text>,
   // The endings that every variety shares. The bare stem is listed only if "" is among them.
   endings: List<Text> = [""],
   // Endings that differ, each with one spelling for each variety, such as ["s", "es"].
   regional_endings: List<List<Text>> = [],
-  // Whole words that point to this meaning, where another family shares a spelling with this one.
+  // Single words that point to this meaning, where another family shares a spelling with this one.
   clues: List<Text> = [],
 }
 
@@ -35,7 +37,8 @@ LexiconError is Shown {
       :wrong_ending_count(family) =>
         "each regional ending of family {family} needs one spelling for each variety"
       :no_endings(family) => "family {family} has no endings (\"\" stands for the bare stem)"
-      :not_a_word(family, text) => "\"{text}\" in family {family} isn't a word"
+      :not_a_word(family, text) =>
+        "\"{text}\" in family {family} isn't a word that a text could match"
       :no_other_meaning(family, word) =>
         "family {family} has clues, but no other family gives \"{word}\" a second meaning"
     }
@@ -48,6 +51,7 @@ internal data Form { family: Int, spellings: List<Text>, keys: List<Text>, clues
 pub type Lexicon {
   pub readonly varieties: List<Text>,
   internal readonly forms: List<Form>,
+  internal readonly phrases: Phrases,
   // For each key, the positions of the forms that have it in any variety.
   index: Map<Text, List<Size>>,
 }
@@ -64,7 +68,10 @@ pub fn Lexicon.new(take varieties: List<Text>, families: [Family]) -> Lexicon fa
     for key in Set.of(form.keys) { index.get_or_insert(key, []).push(at) }
   }
 
-  lexicon = Lexicon { varieties, forms, index }
+  var phrases = Phrases.new(ignores_case: true)
+  for key, _ in index { phrases.add(key) }
+
+  lexicon = Lexicon { varieties, forms, phrases, index }
   if lexicon.forms.first_where(form => lexicon.would_ignore_clues(form)) is some(form) {
     fail :no_other_meaning(form.family, form.spellings[0])
   }
@@ -91,7 +98,9 @@ fn forms_of(family: Family, number: Int, variety_count: Size) -> List<Form> fail
 
   var clues = Set<Text>()
   for clue in family.clues {
-    clues.add(words.key(spelling_of(clue) else fail :not_a_word(number, clue)))
+    word = spelling_of(clue) else fail :not_a_word(number, clue)
+    if words.split(word).size > 1 { fail :not_a_word(number, clue) }
+    clues.add(words.key(word))
   }
 
   var forms = List<Form>()
@@ -113,9 +122,13 @@ fn forms_of(family: Family, number: Int, variety_count: Size) -> List<Form> fail
 fn spelling_of(written: Str) -> Text? {
   lower = unicode.nfc(unicode.lower(written))
   found = words.split(lower)
-  [word] = found else return none
-  if word.start > 0 or lower[word.end..] is not "" | "'" | "’" | "'s" | "’s" { return none }
-  word.text(lower)
+  end = (try found.last()).end
+  if found[0].start > 0 or lower[end..] is not "" | "'" | "’" | "'s" | "’s" { return none }
+  for at in 1..found.size {
+    if lower[found[at - 1].end..found[at].start] is not " " | "-" { return none }
+  }
+
+  lower[..end]
 }
 
 // Returns the positions in `forms` of all that the word could be, which is none if it isn't listed.

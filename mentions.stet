@@ -4,6 +4,7 @@ import ./capitals
 import ./changes { Change, Occurrence }
 import ./choice { Candidate }
 import ./lexicon { Form, Lexicon }
+import ./phrases { Match }
 import ./protection { Protection, SpareReason }
 import ./sentences { Prose }
 import ./varieties { Usage }
@@ -42,15 +43,17 @@ internal fn find(
     (mention.protected_as is none) == protection.is_clear(mention.at.start, mention.at.end)
   }
 
-  var found = List<Mention>()
-  for position, word in prose.words {
-    written = prose.word(position)
-    key = words.key(written)
-    forms = possible_forms(key, lexicon, request.source)
-    if forms.is_empty() { continue }
+  var found = List<Mention>(), next = 0
+  for first, word in prose.words {
+    if first < next { continue }
+    Match { key, last } = lexicon.phrases.longest(prose, first) else continue
+    next = last + 1
 
+    end = prose.words[last].end
+    written = prose.text[word.start..end]
+    forms = possible_forms(key, lexicon, request.source)
     nearby = if forms.size > 1 {
-      keys_near(prose, protection, position, request.clue_distance)
+      keys_near(prose, protection, first, last, request.clue_distance)
     } else {
       []
     }
@@ -63,8 +66,8 @@ internal fn find(
     })
 
     found.push(Mention {
-      at: Occurrence { word: written, start: word.start, end: word.end, line: word.line },
-      protected_as: protection.reason(word.start, word.end),
+      at: Occurrence { word: written, start: word.start, end, line: word.line },
+      protected_as: protection.reason(word.start, end),
       candidates: meanings.map(meaning => meaning.candidate(written, key, request.target)),
       only_in: varieties_with(key, meanings, lexicon),
     })
@@ -104,18 +107,24 @@ fn varieties_with(key: Str, meanings: [Meaning], lexicon: Lexicon) -> List<Text>
   if names.size == lexicon.varieties.size { none } else { names }
 }
 
-// Returns the keys of the words that are near enough to this one to be its clues. A protected word
-// is never a clue, since "Mr Cash" says nothing about money.
-fn keys_near(prose: Prose, protection: Protection, position: Size, distance: Size) -> List<Text> {
-  var first = position, last = position
-  while position - first < distance and not prose.opens_sentence[first] { first -= 1 }
-  while last - position < distance and prose.opens_sentence.get(last + 1) == false { last += 1 }
+// Returns the keys of the words that are near enough to `first..=last` to be its clues. A protected
+// word is never a clue, since "Mr Cash" says nothing about money.
+fn keys_near(
+  prose: Prose,
+  protection: Protection,
+  first: Size,
+  last: Size,
+  distance: Size,
+) -> List<Text> {
+  var low = first, high = last
+  while first - low < distance and not prose.opens_sentence[low] { low -= 1 }
+  while high - last < distance and prose.opens_sentence.get(high + 1) == false { high += 1 }
 
   var keys = List<Text>()
-  for other in first..=last {
-    word = prose.words[other]
-    if other != position and protection.reason(word.start, word.end) is none {
-      keys.push(words.key(prose.word(other)))
+  for at in low..=high {
+    word = prose.words[at]
+    if not first <= at <= last and protection.reason(word.start, word.end) is none {
+      keys.push(words.key(prose.word(at)))
     }
   }
 

@@ -15,8 +15,8 @@ internal data Match { key: Text, last: Size }
 
 internal fn Phrases.new(ignores_case: Bool) -> Phrases { Phrases { ignores_case } }
 
-// Returns the phrase's key. Anything before its first word or after its last is left out.
-internal fn Phrases.add(edit self, phrase: Str) -> ignorable Text {
+// Anything before the phrase's first word or after its last is left out.
+internal fn Phrases.add(edit self, phrase: Str) {
   prose = Prose.new(phrase)
   var key = ""
   for at in 0..prose.words.size {
@@ -29,7 +29,6 @@ internal fn Phrases.add(edit self, phrase: Str) -> ignorable Text {
   }
 
   @keys.add(key)
-  key
 }
 
 // Finds the longest phrase that starts with the word at `first`.

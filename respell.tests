@@ -6,6 +6,8 @@ fn english() -> Lexicon {
       Family { stems: ["harbor", "harbour", "harbour"] },
       Family { stems: ["gray", "grey", "grey"] },
       Family { stems: ["organiz", "organis", "organiz"], endings: ["e", "ed", "ing"] },
+      Family { stems: ["cooperat", "co-operat", "co-operat"], endings: ["e", "ion"] },
+      Family { stems: ["percent", "per cent", "per cent"] },
       Family { stems: ["check", "cheque", "cheque"], endings: ["", "s"], clues: ["bank", "Cash"] },
       Family { stems: ["check", "check", "check"], endings: ["", "s", "ed"], clues: ["oil"] },
     ],
@@ -175,4 +177,25 @@ test "a stated source rules out meanings, and stray words still change" {
 
 test "the identified variety rules out nothing" {
   expect outcome("organise a grey check") == ("organise a grey check", [:no_clue])
+}
+
+test "a spelling may have a hyphen or a space" {
+  (american, british) = ("Cooperate 5 PERCENT", "Co-operate 5 PER CENT")
+  expect to_british(american) == british
+  expect convert(british, english(), "US").text == american
+  expect convert("co\u{2011}operate per\ncent", english(), "US").text == "cooperate percent"
+}
+
+test "its parts alone aren't listed words" {
+  text = "operate per century, per. Cent, per\n\ncent, per-cent"
+  expect convert(text, english(), "US").text == text
+}
+
+test "the longest listed spelling wins" {
+  lexicon = Lexicon.new(
+    ["US", "GB"],
+    [Family { stems: ["color", "colour"] }, Family { stems: ["colorblind", "colour-blind"] }],
+  )
+
+  expect convert("colour-blind colour-fast", lexicon, "US").text == "colorblind color-fast"
 }
