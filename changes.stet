@@ -55,3 +55,47 @@ spec fn last_end(changes: [Change]) -> Int {
 spec fn between(text: [u8], start: Int, end: Int) -> [u8] {
   if 0 <= start <= end <= text.size { text[start..end] } else { [] }
 }
+
+// The bytes of `text` from `start` up to `end` are in `output`, where the changes moved them to.
+internal spec fn survives(
+  text: [u8],
+  output: [u8],
+  changes: [Change],
+  start: Int,
+  end: Int,
+) -> Bool {
+  0 <= start <= end <= text.size and appears_at(output, text[start..end], moved(start, changes))
+}
+
+// Where the byte at `at` is once the changes are made, if they leave it alone.
+spec fn moved(at: Int, changes: [Change]) -> Int {
+  at + changes.sum(it => if it.at.end <= at {
+    it.replacement.size - (it.at.end - it.at.start)
+  } else {
+    0
+  })
+}
+
+// A passage that every change misses is in the new text, byte for byte.
+internal proof fn passage_survives(text: [u8], changes: [Change], start: Size, end: Size) {
+  require are_in_order(changes, text.size), start < end <= text.size
+  require every change in changes { misses(change, start, end) }
+  claim survives(text, changed(text, changes), changes, start, end)
+
+  passage_so_far(text, changes, start, end)
+}
+
+// The passage is either still to be copied, or in what's been written.
+proof fn passage_so_far(text: [u8], changes: [Change], start: Size, end: Size) {
+  require are_in_order(changes, text.size), start < end <= text.size
+  require every change in changes { misses(change, start, end) }
+  claim if last_end(changes) <= start {
+    moved(start, changes) == through_last(text, changes).size + start - last_end(changes)
+  } else {
+    appears_at(through_last(text, changes), text[start..end], moved(start, changes))
+  }
+
+  if not changes.is_empty() {
+    passage_so_far(text, changes[..changes.size - 1], start, end)
+  }
+}

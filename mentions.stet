@@ -132,12 +132,33 @@ fn keys_near(
 }
 
 internal fn Mention.change(self) -> Change? {
+  claim if result is some(change) {
+    change.at == @at
+      and @protected_as is none
+      and choice.is_settled_as(@candidates, change.replacement)
+  }
+
+  claim if @protected_as is none {
+    every it in @candidates {
+      if choice.is_settled_as(@candidates, it.spelling) and it.spelling != @at.word {
+        result?.replacement == it.spelling
+      }
+    }
+  }
+
   if @protected_as is not none { return none }
   replacement = try choice.choose(@candidates)
   if replacement == @at.word { none } else { Change { at: @at, replacement } }
 }
 
 internal fn Mention.doubt(self) -> Doubt? {
+  claim (result is not none)
+    == (@protected_as is none
+      and every it in @candidates { not choice.is_settled_as(@candidates, it.spelling) })
+  claim if result is some(doubt) {
+    doubt.at == @at and every it in @candidates { doubt.choices.has(it.spelling) }
+  }
+
   if @protected_as is not none or choice.choose(@candidates) is not none { return none }
 
   Doubt {

@@ -19,6 +19,7 @@ internal type Protection { reasons: List<SpareReason?> }
 // Where passages overlap, the later one gives the reason.
 internal fn Protection.new(size: Size, passages: [Passage]) -> Protection {
   claim every passage in passages { result.covers(passage.span) }
+  claim result.reasons.size == size
 
   var reasons = List<SpareReason?>.filled(size, none)
   for passage in passages {
@@ -47,7 +48,7 @@ internal spec fn Protection.is_clear(self, start: Int, end: Int) -> Bool {
   every at in start..end { not @has(at) }
 }
 
-spec fn Protection.has(self, at: Int) -> Bool {
+internal spec fn Protection.has(self, at: Int) -> Bool {
   0 <= at < @reasons.size and @reasons[at] is not none
 }
 

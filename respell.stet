@@ -73,9 +73,7 @@ pub fn convert(
 
   claim if succeeds {
     every passage in protected_passages(Prose.new(text), options) {
-      every change in result.changes {
-        changes.misses(change, passage.span.start, passage.span.end)
-      }
+      is_intact(passage.span, text, result)
     }
   }
 
@@ -104,9 +102,7 @@ fn convert_around(
   request: mentions.Request,
 ) -> Conversion {
   claim result.text.bytes == changes.changed(prose.text.bytes, result.changes)
-  claim every passage in passages {
-    every change in result.changes { changes.misses(change, passage.span.start, passage.span.end) }
-  }
+  claim every passage in passages { is_intact(passage.span, prose.text, result) }
 
   protected = Protection.new(prose.text.size, passages)
   found = mentions.find(prose, protected, lexicon, request)
@@ -118,9 +114,23 @@ fn convert_around(
     protection.clear_misses_covered(protected, change.at.start, change.at.end, passage.span)
   }
 
+  converted = changes.apply(prose.text, made)
+  prove every passage in passages {
+    if passage.span.start < passage.span.end {
+      changes.survives(
+        prose.text.bytes, converted.bytes, made, passage.span.start, passage.span.end,
+      )
+    }
+  } by {
+    if passage.span.start < passage.span.end {
+      prove protected.has(passage.span.end - 1)
+      changes.passage_survives(prose.text.bytes, made, passage.span.start, passage.span.end)
+    }
+  }
+
   usages = found.filter_map(mention => mention.usage())
   Conversion {
-    text: changes.apply(prose.text, made),
+    text: converted,
     changes: made,
     doubts: found.filter_map(mention => mention.doubt()),
     spared: found.filter_map(mention => mention.spared()),
@@ -137,4 +147,14 @@ fn protected_passages(prose: Prose, options: Options) -> List<Passage> {
   passages.append(names.listed(prose, options.names))
   passages.append(options.protected.map(span => Passage { span, reason: :marked }))
   passages
+}
+
+// No change touches the passage, and the new text has it byte for byte, at the matching place.
+spec fn is_intact(span: Span, original: Str, conversion: Conversion) -> Bool {
+  (every change in conversion.changes { changes.misses(change, span.start, span.end) })
+    and if span.start < span.end {
+      changes.survives(
+        original.bytes, conversion.text.bytes, conversion.changes, span.start, span.end,
+      )
+    }
 }
