@@ -7,6 +7,7 @@ pub data Change { at: Occurrence, replacement: Text }
 
 internal fn apply(text: Str, changes: [Change]) -> Text {
   require are_in_order(changes, text.size)
+  require changes.all(it => text.is_boundary(it.at.start) and text.is_boundary(it.at.end))
   claim result.bytes == changed(text.bytes, changes)
 
   var output = "", copied = 0

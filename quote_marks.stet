@@ -1,7 +1,7 @@
 // Finds quotation marks, and works out from their neighbors which way each one faces.
 
 import unicode
-import ./words
+import ./words { first_char, last_char }
 
 // A mark only pairs with another of its own kind.
 internal type Kind = double | single | double_angle | single_angle
@@ -97,17 +97,6 @@ fn role_by_spacing(c: Char, before: Str, after: Str) -> Role {
 
 fn tightness(neighbor: Char) -> Int {
   if neighbor.is_space() { 0 } else if words.is_word_char(neighbor) { 2 } else { 1 }
-}
-
-// Either end of the text counts as a space.
-fn first_char(text: Str) -> Char {
-  var rest = text
-  rest.next_char() else ' '
-}
-
-fn last_char(text: Str) -> Char {
-  var rest = text
-  rest.next_back() else ' '
 }
 
 // Counts the bytes up to the first blank line, not counting the line that the text starts in.

@@ -9,6 +9,7 @@ internal data Word { start: Size, end: Size, line: Int } where start < end
 
 internal fn Word.text(self, text: Str) -> Str {
   from text
+  require text.is_boundary(@start), text.is_boundary(@end)
 
   text[@start..@end]
 }
@@ -34,7 +35,15 @@ internal fn split(text: Str) -> List<Word> {
 fn word_size(text: Str) -> Size {
   var end = 0
   for (at, c) in unicode.char_indices(text) {
-    if is_word_char(c) { end = at + c.utf8_size() } else if not is_joiner(c) { break }
+    after = at + c.utf8_size()
+    if is_word_char(c) {
+      end = after
+    } else if c is '\'' | '’' {
+      // Anywhere but between two letters, it could be a quotation mark.
+      if at > end or not is_word_char(first_char(text[after..])) { break }
+    } else if not is_joiner(c) {
+      break
+    }
   }
 
   end
@@ -47,10 +56,19 @@ internal fn is_word_char(c: Char) -> Bool {
     or unicode.category(c) is :nonspacing_mark | :spacing_mark | :enclosing_mark
 }
 
-// These are part of a word only when they're inside it, as in "o'clock" and "text_color". The last
-// four are invisible: the soft hyphen and Unicode's joiners.
-fn is_joiner(c: Char) -> Bool {
-  c is '\'' | '’' | '_' | '\u{ad}' | '\u{200c}' | '\u{200d}' | '\u{2060}'
+// These are part of a word only when they're inside it, as in "text_color". The last four are
+// invisible: the soft hyphen and Unicode's joiners.
+fn is_joiner(c: Char) -> Bool { c is '_' | '\u{ad}' | '\u{200c}' | '\u{200d}' | '\u{2060}' }
+
+// Either end of the text counts as a space.
+internal fn first_char(text: Str) -> Char {
+  var rest = text
+  rest.next_char() else ' '
+}
+
+internal fn last_char(text: Str) -> Char {
+  var rest = text
+  rest.next_back() else ' '
 }
 
 fn without_possessive(word: Str) -> Str {

@@ -11,6 +11,8 @@ test "digits, accents and joiners don't split a word" {
   expect texts("'{word}'") == [word]
 }
 
+expect texts("a_'b c'_d e''f") == ["a", "b", "c", "d", "e", "f"]
+
 test "a possessive is left out of its word" {
   expect texts("neighbor's NEIGHBOR’S neighbors' s") == ["neighbor", "NEIGHBOR", "neighbors", "s"]
 }
