@@ -10,14 +10,20 @@ internal fn find(text: Str) -> List<Passage> {
 }
 
 fn pair_up(marks: [Mark]) -> List<Passage> {
-  var passages = List<Passage>(), at = 0
+  var passages = List<Passage>(), at = 0, last_closer: Mark? = none
   while at < marks.size {
     opener = marks[at]
     at += 1
+    if opener.role is :closes and last_closer?.paragraph_end == opener.paragraph_end {
+      // A closing mark is left over, so the one before it closed too soon, as in 'my ol' color'.
+      passages[passages.size - 1].span.end = opener.end
+    }
+
     if opener.role is :closes | :may_close { continue }
 
     (closer, used) = find_closer(opener, marks[at..])
     at += used
+    last_closer = closer
     if closer is some(mark) {
       passages.push(Passage {
         span: Span { start: opener.start, end: mark.end },

@@ -23,6 +23,12 @@ test "a mark that might be an apostrophe closes a quotation if nothing better do
   expect quoted("'yes' or 'no' then\n\nthe boys' turn") == ["'yes'", "'no'"]
 }
 
+test "a leftover closing mark extends the quotation before it, in the same paragraph" {
+  expect quoted("x 'my ol' color' y\n\nol' z") == ["'my ol' color'"]
+}
+
+expect quoted("note 1“a” b") == ["“a”"]
+
 test "a speech may reopen in each paragraph" {
   expect quoted("x \"a\n\n\"b\" y") == ["\"a\n", "\"b\""]
   expect quoted("x \"a\n\"b\" y") == ["\"a\n\"b\""]

@@ -69,7 +69,8 @@ fn has_inward_angles(text: Str) -> Bool {
 }
 
 fn double_role(c: Char, before: Str, after: Str) -> Role {
-  if last_char(before).is_digit() { :may_close } else { role_by_spacing(c, before, after) }
+  may_be_inches = c is '"' | '”' and last_char(before).is_digit()
+  if may_be_inches { :may_close } else { role_by_spacing(c, before, after) }
 }
 
 // Returns none for what can only be an apostrophe.
