@@ -13,6 +13,8 @@ internal fn apply(text: Str, changes: [Change]) -> Text {
   var output = "", copied = 0
   for done, change in changes {
     invariant copied == last_end(changes[..done])
+
+    // The output is final as far as the last replacement that's been made.
     invariant output.bytes == through_last(text.bytes, changes[..done])
 
     output.add(text[copied..change.at.start])

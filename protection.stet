@@ -55,7 +55,4 @@ internal spec fn Protection.has(self, at: Int) -> Bool {
 internal proof fn clear_misses_covered(protection: Protection, start: Size, end: Size, span: Span) {
   require protection.is_clear(start, end), protection.covers(span)
   claim max(start, span.start) >= min(end, span.end)
-
-  spec first = max(start, span.start)
-  prove if first < min(end, span.end) { protection.has(first) }
 }

@@ -67,6 +67,11 @@ pub fn convert(
   target: Str,
   options: Options = Options {},
 ) -> Conversion fails ConvertError {
+  claim succeeds
+    == (lexicon.varieties.has(target)
+      and (if options.source is some(name) { lexicon.varieties.has(name) })
+      and every span in options.protected { text.slice(span.start, span.end) is not none })
+
   claim if succeeds {
     result.text.bytes == changes.changed(text.bytes, result.changes)
   }
@@ -107,7 +112,6 @@ fn convert_around(
   protected = Protection.new(prose.text.size, passages)
   found = mentions.find(prose, protected, lexicon, request)
   made = found.filter_map(mention => mention.change())
-  prove every change in made { protected.is_clear(change.at.start, change.at.end) }
   prove every passage in passages {
     every change in made { changes.misses(change, passage.span.start, passage.span.end) }
   } by {
@@ -123,7 +127,6 @@ fn convert_around(
     }
   } by {
     if passage.span.start < passage.span.end {
-      prove protected.has(passage.span.end - 1)
       changes.passage_survives(prose.text.bytes, made, passage.span.start, passage.span.end)
     }
   }
