@@ -14,3 +14,16 @@ SPEC.md leaves these open. Each has the answer that the package uses today.
 4. A word with several possible targets changes only when nearby clues favor exactly one. Otherwise I'm told about it.
 5. The variety that's reported is the one that most of my words fit, and a tie is never passed off as an answer.
 6. If my text mixes varieties I'm told where, and if it doesn't I get no false alarm.
+
+## Other rules
+- Digits, accents, and an inner apostrophe or underscore are part of a word. A hyphen isn't, so "color-blind" becomes "colour-blind". Where listed spellings start at the same word, the longest wins.
+- A word matches whatever its case, its Unicode normal form or its soft hyphens. A soft hyphen or a line break inside a word that changes is lost with it.
+- An unusual capital stays on its letter, so "ColorBlind" becomes "ColourBlind".
+- A sentence ends at `.`, `…`, `?` or `!` before a space, at a blank line, and before a bullet or a `#` heading. It doesn't end at a single line break, an initial, a common title such as "Dr.", or a quoted question or exclamation.
+- A capitalized word that opens a sentence is a name if another follows it ("Labor Day", "Centers for Disease Control"), or if it's capitalized inside a sentence elsewhere in the text.
+- A listed name may be wrapped across lines, but not across paragraphs.
+- An address is a run without spaces that has `://`, `@`, a backslash, a leading `/`, or a dot between a letter or digit and a letter.
+- A quotation that's never closed is protected to the end of its paragraph. Where a mark could be an apostrophe or the end of a quotation, the longer quotation is taken.
+- A protected word is never a clue, and is no evidence of the text's variety. It still counts toward a clue's distance.
+- A clue can make a shared spelling regional: "cash a check" counts as American.
+- With a stated source, a word that the source doesn't have is still converted. The variety and the inconsistencies are still worked out from the text.
