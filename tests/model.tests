@@ -1,17 +1,73 @@
-// Checks the package against a plain model of SPEC.md. Each text is built from pieces, so the model
-// knows what's a word, a name or a quotation without having to parse anything.
+// Checks all that `convert` returns against a plain model of SPEC.md and NOTES.md. Each text is
+// built from pieces, so the model knows its words, sentences and quotations without parsing
+// anything.
 
-import respell { Family, Lexicon, Options }
+import respell { Change, Conversion, Doubt, Family, Lexicon, Occurrence, Options, Span }
+import respell { SpareReason, Spared, Usage, Variety }
 
-table Word | spelling: Str {
-  color    | "color"
-  colour   | "colour"
-  colorful | "colorful"
-  check    | "check"
-  cheque   | "cheque"
-  bank     | "bank"
-  oil      | "oil"
-  boys     | "boys"
+table Region | label: Str {
+  us         | "US"
+  gb         | "GB"
+  ca         | "CA"
+}
+
+fn lexicon() -> Lexicon {
+  Lexicon.new(
+    ["US", "GB", "CA"],
+    [
+      Family { stems: ["color", "colour", "colour"], endings: ["", "s"] },
+      Family { stems: ["organiz", "organis", "organiz"], endings: ["e"] },
+      Family {
+        stems: ["center", "centr", "centr"],
+        endings: ["ed"],
+        regional_endings: [["s", "es", "es"]],
+      },
+      Family { stems: ["percent", "per cent", "per cent"] },
+      Family { stems: ["colorblind", "colour-blind", "colour-blind"] },
+      Family { stems: ["check", "cheque", "cheque"], endings: ["", "s"], clues: ["bank", "cash"] },
+      Family { stems: ["check", "check", "check"], endings: ["", "s"], clues: ["oil"] },
+      Family { stems: ["check", "tick", "check"], clues: ["box", "cash"] },
+    ],
+  )
+}
+
+// The same families, written out in full.
+type Entry { spellings: List<Text>, clues: List<Text> = [] }
+
+const entries: List<Entry> = [
+  Entry { spellings: ["color", "colour", "colour"] },
+  Entry { spellings: ["colors", "colours", "colours"] },
+  Entry { spellings: ["organize", "organise", "organize"] },
+  Entry { spellings: ["centered", "centred", "centred"] },
+  Entry { spellings: ["centers", "centres", "centres"] },
+  Entry { spellings: ["percent", "per cent", "per cent"] },
+  Entry { spellings: ["colorblind", "colour-blind", "colour-blind"] },
+  Entry { spellings: ["check", "cheque", "cheque"], clues: ["bank", "cash"] },
+  Entry { spellings: ["checks", "cheques", "cheques"], clues: ["bank", "cash"] },
+  Entry { spellings: ["check", "check", "check"], clues: ["oil"] },
+  Entry { spellings: ["checks", "checks", "checks"], clues: ["oil"] },
+  Entry { spellings: ["check", "tick", "check"], clues: ["box", "cash"] },
+]
+
+// Some of these aren't listed, though they look as if they were.
+const vocabulary: List<Text> = (
+  "check bank oil color colour checks cash box cheque cheques tick "
+    + "colors organize organise centered centres center colorful discolor colorblind blind "
+    + "percent per cent café"
+).split(' ').map(word => "{word}")
+
+type Word = Int where 0 <= it < vocabulary.size
+type Case = small | capitalized | shouted
+
+table Gap    | written: Str | ends_sentence: Bool {
+  space      | " "          | false
+  wrapped    | "\r\n  "     | false
+  hyphen     | "-"          | false
+  comma      | ", "         | false
+  possessive | "’s "        | false
+  full_stop  | ". "         | true
+  question   | "? "         | true
+  paragraph  | "\n\n"       | true
 }
 
 table Style | open: Str | close: Str {
@@ -23,166 +79,265 @@ table Style | open: Str | close: Str {
   french    | "« "      | " »"
 }
 
-type Piece = small(Word) | shouted(Word) | name(Word) | quoted(Style, Word, Word) | full_stop
+type Piece =
+  | word(Word)
+  | cased(Word, Case, Gap)
+  | per_cent(Case, Gap)
+  | colour_blind(Case, Gap)
+  // A word with several meanings, and then another word at some distance before or after it.
+  | check_then(Distance, Word)
+  | then_check(Word, Distance)
+  | quoted(Style, Word, Word)
+  | address(Word)
 
-// A word of the text, with what's written on either side of it.
-type Token { before: Str, word: Word, after: Str, piece: Piece, sentence: Int }
+type Distance = Int where 0 <= it <= 7
 
-fn tokens_of(pieces: [Piece]) -> List<Token> {
-  var tokens = List<Token>(), sentence = 0
-  for piece in pieces {
-    token = Token { before: "", word: :boys, after: "", piece, sentence }
-    match piece {
-      :small(word) | :shouted(word) => tokens.push(Token { ..token, word })
-      // A plain word comes first, so that the name never opens a sentence.
-      :name(word) =>
-        tokens.extend([Token { ..token, piece: :small(:boys) }, Token { ..token, word }])
-      :quoted(style, first, last) => {
-        tokens.push(Token { ..token, before: style.open, word: first })
-        tokens.push(Token { ..token, word: last, after: style.close })
-      }
-      :full_stop => {
-        tokens.push(Token { ..token, after: "." })
-        sentence += 1
-      }
+// A word of the text, with what's written on either side of it, and the gap that follows.
+type Token {
+  word: Text,
+  case: Case = :small,
+  before: Text = "",
+  after: Text = "",
+  gap: Gap = :space,
+  inside: SpareReason? = none,
+}
+
+fn plain(word: Str) -> Token { Token { word } }
+
+fn tokens_of(piece: Piece) -> List<Token> {
+  match piece {
+    :word(word) => [plain(vocabulary[word])]
+    :cased(word, case, gap) => [Token { word: vocabulary[word], case, gap }]
+    :per_cent(case, gap) => pair("per", "cent", case, gap)
+    :colour_blind(case, gap) => pair("colour", "blind", case, gap)
+    :check_then(distance, word) =>
+      [plain("check")] + List.filled(distance, plain("and")) + [plain(vocabulary[word])]
+    :then_check(word, distance) =>
+      [plain(vocabulary[word])] + List.filled(distance, plain("and")) + [plain("check")]
+    :quoted(style, first, last) => [
+      plain("and"),
+      Token { word: vocabulary[first], before: style.open, inside: :quotation },
+      Token { word: vocabulary[last], after: style.close, inside: :quotation },
+    ]
+    :address(word) => [
+      plain("and"),
+      Token { word: vocabulary[word], before: "@", inside: :address },
+    ]
+  }
+}
+
+fn pair(first: Str, second: Str, case: Case, gap: Gap) -> List<Token> {
+  [
+    Token { word: first, case, gap },
+    Token { word: second, case: if case is :shouted { case } else { :small } },
+  ]
+}
+
+fn in_case(word: Str, case: Case) -> Text {
+  match case {
+    :small => word
+    :capitalized => word[..1].upper_ascii() + word[1..]
+    :shouted => word.upper_ascii().replace("é", "É")
+  }
+}
+
+// A text, with the place of each of its tokens' words.
+type Page { text: Text, tokens: List<Token>, spans: List<Span> }
+
+fn Page.new(pieces: [Piece]) -> Page {
+  tokens = pieces.flat_map(tokens_of)
+  var text = "", spans = List<Span>()
+  for token in tokens {
+    text.add(token.before)
+    start = text.size
+    text.add(in_case(token.word, token.case))
+    spans.push(Span { start, end: text.size })
+    text.add(token.after + token.gap.written)
+  }
+
+  Page { text, tokens, spans }
+}
+
+fn Page.opens_sentence(self, at: Int) -> Bool { at == 0 or @tokens[at - 1].gap.ends_sentence }
+
+// The token comes straight after one of these gaps, with no mark in between.
+fn Page.follows(self, at: Int, gaps: [Gap]) -> Bool {
+  0 < at < @tokens.size
+    and gaps.has(@tokens[at - 1].gap)
+    and (@tokens[at - 1].after + @tokens[at].before).is_empty()
+}
+
+fn Page.is_likely_name(self, at: Int) -> Bool {
+  leads_into_name = @follows(at + 1, [:space, :wrapped, :hyphen, :possessive])
+    and @tokens[at + 1].case is :capitalized
+  is_name_elsewhere = any other, token in @tokens {
+    token.word == @tokens[at].word
+      and token.case is :capitalized
+      and @follows(other, [:space, :wrapped, :comma])
+  }
+
+  @tokens[at].case is :capitalized
+    and (not @opens_sentence(at) or leads_into_name or is_name_elsewhere)
+}
+
+// Says why a byte of a token's word is protected, if it is.
+fn Page.reason_at(self, at: Int, byte: Int, options: Options) -> SpareReason? {
+  token = @tokens[at]
+  is_listed = token.case is not :small and options.names.has(in_case(token.word, :capitalized))
+  if options.protected.any(span => span.start <= byte < span.end) { return :marked }
+  if is_listed { return :listed_name }
+  if token.inside is some(reason) { return reason }
+  if options.guesses_names and @is_likely_name(at) { :likely_name } else { none }
+}
+
+// Gives the reason for the first protected byte of the tokens, or of a gap between them.
+fn Page.reason(self, first: Int, last: Int, options: Options) -> SpareReason? {
+  for byte in @spans[first].start..@spans[last].end {
+    if @spans.find_where(span => span.start <= byte < span.end) is some(at) {
+      if @reason_at(at, byte, options) is some(reason) { return reason }
+    } else if options.protected.any(span => span.start <= byte < span.end) {
+      return :marked
     }
   }
 
-  tokens
+  none
 }
 
-fn Token.is_protected(self) -> Bool { @piece is :name(_) | :quoted(_, _, _) }
+fn Page.has_clue(self, entry: Entry, first: Int, last: Int, options: Options) -> Bool {
+  any at, token in @tokens {
+    entry.clues.has(token.word)
+      and 0 < max(first - at, at - last) <= options.clue_distance
+      and (every between in min(at, first)..max(at, last) { not @opens_sentence(between + 1) })
+      and @reason(at, at, options) is none
+  }
+}
 
-fn Token.written_as(self, word: Word) -> Text {
-  letters: Text = match @piece {
-    :shouted(_) => word.spelling.upper_ascii()
-    :name(_) => word.spelling[..1].upper_ascii() + word.spelling[1..]
-    else => word.spelling
+// Gives the spelling that starts at a token, and its last token.
+fn Page.spelling_at(self, at: Int) -> (Text, Int) {
+  word = @tokens[at].word
+  if word == "per" and @follows(at + 1, [:space, :wrapped]) and @tokens[at + 1].word == "cent" {
+    return ("per cent", at + 1)
   }
 
-  "{@before}{letters}{@after}"
-}
-
-fn is_near(tokens: [Token], at: Int, clue: Word) -> Bool {
-  for other, token in tokens {
-    is_close = (other - at).abs() <= 5 and token.sentence == tokens[at].sentence
-    if is_close and token.word == clue and not token.is_protected() { return true }
+  if word == "colour" and @follows(at + 1, [:hyphen]) and @tokens[at + 1].word == "blind" {
+    return ("colour-blind", at + 1)
   }
 
-  false
+  (word, at)
 }
 
-fn lexicon() -> Lexicon {
-  Lexicon.new(
-    ["US", "GB"],
-    [
-      Family { stems: ["color", "colour"] },
-      Family { stems: ["check", "cheque"], clues: ["bank"] },
-      Family { stems: ["check", "check"], clues: ["oil"] },
-    ],
-  )
+// A spelling of two words keeps its second one, and each has its own capitals.
+fn Page.respelled(self, spelling: Str, first: Int, last: Int) -> Text {
+  (case, last_case) = (@tokens[first].case, @tokens[last].case)
+  if first == last { return in_case(spelling, case) }
+
+  split = spelling.size - @tokens[last].word.size
+  in_case(spelling[..split], case) + in_case(spelling[split..], last_case)
 }
 
-test "the text, the doubts and the variety agree with the model" (
-  pieces: List<Piece>,
-  to_british: Bool,
-) {
-  tokens = tokens_of(pieces)
-  var wanted = List<Text>(), doubts = 0, american = 0, british = 0
-  for at, token in tokens {
-    (near_bank, near_oil) = (is_near(tokens, at, :bank), is_near(tokens, at, :oil))
-    var word = token.word
-    if not token.is_protected() {
-      if word is :color or (word is :check and near_bank and not near_oil) { american += 1 }
-      if word is :colour | :cheque { british += 1 }
-      if to_british and word is :check and near_bank == near_oil { doubts += 1 }
-      word = match word {
-        :color | :colour => if to_british { :colour } else { :color }
-        :check if to_british and near_bank and not near_oil => :cheque
-        :cheque if not to_british => :check
-        else => word
-      }
+fn modeled(page: Page, target: Region, source: Region?, options: Options) -> Conversion {
+  var changes = List<Change>(), doubts = List<Doubt>(), spared = List<Spared>()
+  var usages = List<Usage>(), next = 0
+  for first in 0..page.tokens.size {
+    if first < next { continue }
+    (spelling, last) = page.spelling_at(first)
+    next = last + 1
+
+    listed = entries.filter(entry => entry.spellings.has(spelling))
+    if listed.is_empty() { continue }
+    native = listed.filter(entry => source is some(it) and entry.spellings[Int(it)] == spelling)
+    possible = if native.is_empty() { listed } else { native }
+    favored = possible.filter(entry => page.has_clue(entry, first, last, options))
+    likely = if favored.is_empty() { possible } else { favored }
+
+    (start, end) = (page.spans[first].start, page.spans[last].end)
+    line = page.text[..start].count("\n") + 1
+    at = Occurrence { word: page.text[start..end], start, end, line }
+    targets = spellings_in(target, likely)
+    if page.reason(first, last, options) is some(reason) {
+      if targets != [spelling] { spared.push(Spared { at, reason }) }
+      continue
     }
 
-    wanted.push(token.written_as(word))
+    if targets.size > 1 {
+      doubts.push(Doubt {
+        at,
+        choices: spellings_in(target, possible).map(it => page.respelled(it, first, last)),
+        reason: if favored.is_empty() { :no_clue } else { :conflicting_clues },
+      })
+    } else if targets != [spelling] {
+      changes.push(Change { at, replacement: page.respelled(targets[0], first, last) })
+    }
+
+    fitting = Region.all.filter(region => spellings_in(region, likely).has(spelling))
+    if fitting.size < 3 {
+      usages.push(Usage { at, varieties: fitting.map(it => "{it.label}") })
+    }
   }
 
-  text = tokens.map(token => token.written_as(token.word)).join(" ")
-  conversion = respell.convert(text, lexicon(), if to_british { "GB" } else { "US" })
-  expect conversion.text == wanted.join(" ")
-  expect conversion.doubts.size == doubts
-  if american + british == 0 {
-    expect conversion.variety == :unknown and conversion.inconsistencies.is_empty()
-  } else if american == british {
-    expect conversion.variety == :tied(["US", "GB"])
-    expect conversion.inconsistencies.size == american + british
+  var text = page.text
+  for change in reverse changes {
+    text = text[..change.at.start] + change.replacement + text[change.at.end..]
+  }
+
+  leaders = leaders_of(usages)
+  variety: Variety = if usages.is_empty() {
+    :unknown
+  } else if leaders is [only] {
+    :identified(only)
   } else {
-    expect conversion.variety == :identified(if american > british { "US" } else { "GB" })
-    expect conversion.inconsistencies.size == min(american, british)
-  }
-}
-
-const scraps: List<Text> = [
-  "color",
-  "Color",
-  "COLOR",
-  "check",
-  "bank",
-  "Dr",
-  "s",
-  "5",
-  "é",
-  "\u{301}",
-  "\u{ad}",
-  "\u{a0}",
-  " ",
-  " ",
-  "\n",
-  "\r\n",
-  ".",
-  "?",
-  "-",
-  "—",
-  "_",
-  "@",
-  "\"",
-  "'",
-  "“",
-  "”",
-  "„",
-  "‘",
-  "’",
-  "«",
-  "»",
-]
-
-test "any jumble of words and marks is converted, and converts back" (picks: List<u8>, name: Text) {
-  text = picks.map(pick => scraps[Int(pick) % scraps.size]).join("")
-  options = Options { names: [name] }
-  conversion = respell.convert(text, lexicon(), "GB", options)
-  for change in conversion.changes {
-    at = change.at
-    expect text[at.start..at.end] == at.word and at.line == text[..at.start].count("\n") + 1
-    expect at.word.replace("\u{ad}", "").lower_ascii() is "color" | "check"
-    expect not (text.get(at.start - 1) else ' ').is_letter()
-      and not (text.get(at.end) else ' ').is_letter()
+    :tied(leaders)
   }
 
-  // The name is left out on the way back, where it could be a word that the conversion wrote.
-  expect respell.convert(conversion.text, lexicon(), "US").text == text
+  inconsistencies = usages.filter(usage => leaders.any(it => not usage.varieties.has(it)))
+  Conversion { text, changes, doubts, spared, variety, inconsistencies }
 }
 
-test "any text and any family are accepted or refused without a panic" (
-  text: Text,
-  stem: Text,
-  ending: Text,
+fn spellings_in(region: Region, meanings: [Entry]) -> List<Text> {
+  var spellings = List<Text>()
+  for entry in meanings { spellings.push_unique(entry.spellings[Int(region)]) }
+  spellings
+}
+
+fn leaders_of(usages: [Usage]) -> List<Text> {
+  names = Region.all.map(region => "{region.label}")
+  scores = names.map(name => (name, usages.count(usage => usage.varieties.has(name))))
+  scores.filter(it => scores.all(other => other.1 <= it.1)).map(it => it.0)
+}
+
+// A span to protect, which may start or end inside a word or a gap, or be empty.
+type Marking { start: u16, size: Distance }
+
+fn Marking.span_in(self, text: Str) -> Span {
+  start = text.first_bytes(Int(@start) % (text.size + 1)).size
+  Span { start, end: text.first_bytes(start + @size).size }
+}
+
+test "everything that's returned agrees with the model" (
+  pieces: List<Piece>,
+  target: Region,
+  source: Region?,
+  clue_distance: Distance?,
+  guesses_names: Bool,
+  name: Word?,
+  markings: List<Marking>,
 ) {
-  made = Lexicon.new(["A", "B"], [Family { stems: [stem, "b"], endings: [ending] }]) catch e {
-    expect e is :not_a_word(0, _)
-    return
+  page = Page.new(pieces)
+  var options = Options {
+    guesses_names,
+    protected: markings.first_items(3).map(marking => marking.span_in(page.text)),
   }
 
-  expect respell.convert("{stem}{ending}", made, "B", Options { guesses_names: false }).spared
-    .is_empty()
-  _ = respell.convert(text, made, "A")
+  if source is some(region) { options.source = region.label }
+  if clue_distance is some(distance) { options.clue_distance = distance }
+  if name is some(word) { options.names.push(in_case(vocabulary[word], :capitalized)) }
+
+  wanted = modeled(page, target, source, Options { ..options, clue_distance: clue_distance else 5 })
+  conversion = respell.convert(page.text, lexicon(), target.label, options)
+  expect conversion.text == wanted.text
+  expect conversion.changes == wanted.changes
+  expect conversion.doubts == wanted.doubts
+  expect conversion.spared == wanted.spared
+  expect conversion.variety == wanted.variety
+  expect conversion.inconsistencies == wanted.inconsistencies
 }

@@ -1,0 +1,79 @@
+// Gives the package text that nobody would write.
+
+import respell { Family, Lexicon, Options }
+
+fn lexicon() -> Lexicon {
+  Lexicon.new(
+    ["US", "GB"],
+    [
+      Family { stems: ["color", "colour"] },
+      Family { stems: ["check", "cheque"], clues: ["bank"] },
+      Family { stems: ["check", "check"], clues: ["oil"] },
+    ],
+  )
+}
+
+const scraps: List<Text> = [
+  "color",
+  "Color",
+  "COLOR",
+  "check",
+  "bank",
+  "Dr",
+  "s",
+  "5",
+  "é",
+  "\u{301}",
+  "\u{ad}",
+  "\u{a0}",
+  " ",
+  " ",
+  "\n",
+  "\r\n",
+  ".",
+  "?",
+  "-",
+  "—",
+  "_",
+  "@",
+  "\"",
+  "'",
+  "“",
+  "”",
+  "„",
+  "‘",
+  "’",
+  "«",
+  "»",
+]
+
+test "any jumble of words and marks is converted, and converts back" (picks: List<u8>, name: Text) {
+  text = picks.map(pick => scraps[Int(pick) % scraps.size]).join("")
+  options = Options { names: [name] }
+  conversion = respell.convert(text, lexicon(), "GB", options)
+  for change in conversion.changes {
+    at = change.at
+    expect text[at.start..at.end] == at.word and at.line == text[..at.start].count("\n") + 1
+    expect at.word.replace("\u{ad}", "").lower_ascii() is "color" | "check"
+    expect not (text.get(at.start - 1) else ' ').is_letter()
+      and not (text.get(at.end) else ' ').is_letter()
+  }
+
+  // The name is left out on the way back, where it could be a word that the conversion wrote.
+  expect respell.convert(conversion.text, lexicon(), "US").text == text
+}
+
+test "any text and any family are accepted or refused without a panic" (
+  text: Text,
+  stem: Text,
+  ending: Text,
+) {
+  made = Lexicon.new(["A", "B"], [Family { stems: [stem, "b"], endings: [ending] }]) catch e {
+    expect e is :not_a_word(0, _)
+    return
+  }
+
+  expect respell.convert("{stem}{ending}", made, "B", Options { guesses_names: false }).spared
+    .is_empty()
+  _ = respell.convert(text, made, "A")
+}
