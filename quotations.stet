@@ -10,18 +10,21 @@ internal fn find(text: Str) -> List<Passage> {
 }
 
 fn pair_up(marks: [Mark]) -> List<Passage> {
+  closable = count_closable(marks)
   var passages = List<Passage>(), at = 0, last_closer: Mark? = none
   while at < marks.size {
     opener = marks[at]
+    can_be_closed = closable[at] > 0
     at += 1
     if opener.role is :closes and last_closer?.paragraph_end == opener.paragraph_end {
-      // A closing mark is left over, so the one before it closed too soon, as in 'my ol' color'.
+      // A closing mark is left over, so the one before it closed too soon, as in 'my dar' color'.
       passages[passages.size - 1].span.end = opener.end
     }
 
     if opener.role is :closes | :may_close { continue }
+    if opener.role is :may_open and not can_be_closed { continue }
 
-    (closer, used) = find_closer(opener, marks[at..])
+    (closer, used) = find_closer(opener, marks[at..], closable[at..])
     at += used
     last_closer = closer
     if closer is some(mark) {
@@ -29,7 +32,7 @@ fn pair_up(marks: [Mark]) -> List<Passage> {
         span: Span { start: opener.start, end: mark.end },
         reason: :quotation,
       })
-    } else if opener.role is not :may_open {
+    } else {
       // This is usual in a long speech, where only the last paragraph has a closing mark.
       span = Span { start: opener.start, end: opener.paragraph_end }
       passages.push(Passage { span, reason: :unclosed_quotation })
@@ -39,30 +42,45 @@ fn pair_up(marks: [Mark]) -> List<Passage> {
   passages
 }
 
-// Returns the mark that closes the quotation, if one does, and how many of `marks` were used up.
-fn find_closer(opener: Mark, marks: [Mark]) -> (Mark?, Size) {
-  // A mark that may be an apostrophe only closes the quotation if no better one follows it.
-  var fallback: Mark? = none, depth = 1
-  for at, mark in marks {
-    is_in_later_paragraph = mark.start >= opener.paragraph_end
-    is_over = if fallback is some(last) {
-      mark.start >= last.paragraph_end or mark.role is :opens | :toggles
-    } else if opener.role is :may_open {
-      is_in_later_paragraph or mark.role is :opens
+// For each mark, counts the open quotations that the rest of its paragraph could still close.
+fn count_closable(marks: [Mark]) -> List<Int> {
+  var counts = List.filled(marks.size, 0), count = 0
+  for at, mark in reverse marks {
+    if marks.get(at + 1)?.paragraph_end != mark.paragraph_end { count = 0 }
+    counts[at] = count
+    count = if mark.role is :toggles and count > 0 {
+      count - 1
     } else {
-      is_in_later_paragraph and mark.role is :opens | :toggles
-    }
-
-    if is_over { return (fallback, at) }
-
-    match mark.role {
-      // At the start of a line, the mark only shows that the same speech goes on.
-      :opens => if not mark.starts_line { depth += 1 }
-      :closes | :toggles => if depth > 1 { depth -= 1 } else { return (mark, at + 1) }
-      :may_close => if depth > 1 { depth -= 1 } else { fallback = mark }
-      :may_open => {}
+      max(count - steps(mark).0, 0)
     }
   }
 
-  (fallback, marks.size)
+  counts
+}
+
+// The least and the most that a mark can add to the depth, inside a quotation.
+fn steps(mark: Mark) -> (Int, Int) {
+  match mark.role {
+    // At the start of a line, the mark may only show that the same speech goes on.
+    :opens => (if mark.starts_line { 0 } else { 1 }, 1)
+    :closes | :toggles => (-1, -1)
+    :either => (-1, 1)
+    :may_open => (0, 1)
+    :may_close => (-1, 0)
+  }
+}
+
+// Returns the mark that closes the quotation, if one does, and how many of `marks` were used up.
+fn find_closer(opener: Mark, marks: [Mark], closable: [Int]) -> (Mark?, Size) {
+  var depth = 1
+  for at, mark in marks {
+    if mark.start >= opener.paragraph_end and mark.role is :opens | :toggles { return (none, at) }
+
+    // A mark is read so as to leave as many quotations open as the later marks can close.
+    (least, most) = steps(mark)
+    depth = closable[at].clamp(depth + least, depth + most)
+    if depth == 0 { return (mark, at + 1) }
+  }
+
+  (none, marks.size)
 }

@@ -23,8 +23,24 @@ test "a mark that might be an apostrophe closes a quotation if nothing better do
   expect quoted("'yes' or 'no' then\n\nthe boys' turn") == ["'yes'", "'no'"]
 }
 
+test "an apostrophe doesn't close one early, whatever comes between it and the end" {
+  inner = each(
+    "'the boys’ color “b 'c' d” e'",
+    "'the boys’ color!'",
+    "'my ol’ colors'",
+    "'5 colors “a 'b' c” d'",
+  )
+
+  expect quoted(each("x {inner} y", "({inner})", "x—{inner}—y")).has(inner)
+}
+
+test "quotations with punctuation around their marks are kept apart" {
+  expect quoted("\"a?\", b (\"...c?\") d (\"[e]\")") == ["\"a?\"", "\"...c?\"", "\"[e]\""]
+}
+
 test "a leftover closing mark extends the quotation before it, in the same paragraph" {
-  expect quoted("x 'my ol' color' y\n\nol' z") == ["'my ol' color'"]
+  word = each("ol", "dar")
+  expect quoted("x 'my {word}' color' y\n\n{word}' z") == ["'my {word}' color'"]
 }
 
 expect quoted("note 1“a” b") == ["“a”"]

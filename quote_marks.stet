@@ -10,6 +10,7 @@ internal type Role =
   | opens
   | closes
   | toggles    // It closes a quotation if one is open, and otherwise opens one.
+  | either     // It has punctuation on both sides, so it may open or close one at any depth.
   | may_open   // It may be an apostrophe, as in '90s.
   | may_close  // It may be an apostrophe or a unit, as in neighbors' and 5".
 
@@ -27,6 +28,9 @@ const elisions: Set<Text> = Set.of([
   "bout", "cause", "cos", "d", "em", "ll", "n", "neath", "round", "s", "til", "till", "tis", "twas",
   "twere", "twill", "twould",
 ])
+
+// Words that lose their last letters to an apostrophe, besides those that end in s, n or o.
+const clippings: Set<Text> = Set.of(["lil", "ol", "th", "wi"])
 
 table kind_of(c: Char) -> Kind? {
   '"' or '“' or '”' or '„'  => :double
@@ -80,6 +84,9 @@ fn single_role(c: Char, before: Str, after: Str) -> Role? {
 
   // These end a plural's possessive, goin', o' and a length in feet.
   if previous is 's' | 'n' | 'o' | '0'..='9' { return :may_close }
+  (_, word_before) = unicode.split_suffix_where(before, words.is_word_char)
+  if clippings.has(word_before.lower_ascii()) { return :may_close }
+
   role = role_by_spacing(c, before, after)
   if role is not :opens { return role }
   if c == '’' { return none }
@@ -93,7 +100,14 @@ fn single_role(c: Char, before: Str, after: Str) -> Role? {
 fn role_by_spacing(c: Char, before: Str, after: Str) -> Role {
   (left, right) = (tightness(last_char(before)), tightness(first_char(after)))
   if c is '„' | '‚' or left < right { return :opens }
-  if left > right or c is '”' | '’' { :closes } else { :toggles }
+  if left > right or c is '”' | '’' { return :closes }
+  if left == 1 { role_in_punctuation(last_char(before), first_char(after)) } else { :toggles }
+}
+
+fn role_in_punctuation(previous: Char, next: Char) -> Role {
+  looks_open = previous is '(' | '[' | '{'
+  looks_closed = next is ')' | ']' | '}' | ',' | ';' | ':'
+  if looks_open == looks_closed { :either } else if looks_open { :opens } else { :closes }
 }
 
 fn tightness(neighbor: Char) -> Int {

@@ -9,6 +9,7 @@ expect roles("don't, don’t, ’tis") == ""
 expect roles("'Tis the '90s") == "may_open may_open"
 expect roles("the neighbors' 5\" nail") == "may_close may_close"
 expect roles("a \" b \" c") == "toggles toggles"
+expect roles("a—\"...b?\"—c (\"...d?\")") == "either either opens closes"
 expect roles("More » «a»") == "closes opens closes"
 
 test "a mark knows where its paragraph ends, and whether it starts a line" {

@@ -1,0 +1,95 @@
+// Builds quotations from pieces, so that where each one starts and ends is known.
+
+import respell { Family, Lexicon, Options }
+
+table Style  | open: Str | close: Str {
+  straight   | "\""      | "\""
+  curly      | "“"       | "”"
+  single     | "'"       | "'"
+  british    | "‘"       | "’"
+  german     | "„"       | "“"
+  low_single | "‚"       | "‘"
+  french     | "« "      | " »"
+  angled     | "‹"       | "›"
+}
+
+// What comes straight before the opening mark, and straight after the closing one.
+table Setting | before: Str | after: Str {
+  spaced      | ""          | ""
+  comma       | ""          | ","
+  bracketed   | "("         | ")"
+  dashed      | "so—"       | "—so"
+  reported    | "said:"     | "."
+}
+
+table Opening | written: Str {
+  word        | "color"
+  ellipsis    | "...color"
+  bracket     | "[gray] color"
+  number      | "5 colors"
+  elision     | "Tis color"
+}
+
+table Ending | written: Str {
+  word       | " color"
+  plural     | " colors"
+  number     | " color 5"
+  stop       | " color."
+  comma      | " color,"
+  question   | " color?"
+  dash       | " color—"
+}
+
+table Filler        | written: Str {
+  word              | " color"
+  sentence          | ". Color"
+  punctuation       | ", (color); color: color!"
+  line_break        | "\ncolor"
+  contraction       | " don't color"
+  possessive        | " color’s"
+  plural_possessive | " colors' color"
+  curly_possessive  | " colors’ color"
+  dropped_g         | " goin’ color"
+  clipped           | " ol' color"
+  elision           | " 'em color"
+  curly_elision     | " ’tis color"
+  decade            | " '90s color"
+  both_sides        | " rock 'n' color"
+  inches            | " 5\" color"
+}
+
+// A word of its own may be left out at either end, so that an inner mark touches the outer one.
+type Quotation { style: Style, opening: Opening?, parts: List<Part>, ending: Ending? }
+type Part = filler(Filler) | inner(Quotation, Setting)
+
+fn Quotation.written(self, setting: Setting) -> Text {
+  parts = @parts.map(part => match part {
+    :filler(filler) => "{filler.written}"
+    :inner(inner, around) => " {inner.written(around)}"
+  })
+
+  opening = if @parts.first() is some(:inner(_, _)) { @opening } else { @opening else :word }
+  inside = "{opening?.written else ""}{parts.join("")}{@ending?.written else ""}"
+  "{setting.before}{@style.open}{inside.trim()}{@style.close}{setting.after}"
+}
+
+fn to_british(text: Str) -> Text {
+  lexicon = Lexicon.new(["US", "GB"], [Family { stems: ["color", "colour"], endings: ["", "s"] }])
+  respell.convert(text, lexicon, "GB", Options { guesses_names: false }).text
+}
+
+test "a quotation stays whole, whatever it holds" (quotation: Quotation, setting: Setting) {
+  written = quotation.written(setting)
+  expect to_british("color {written} color") == "colour {written} colour"
+}
+
+test "each of several quotations stays whole" (quotations: List<(Quotation, Setting, Filler)>) {
+  var text = "", wanted = List<Text>()
+  for (quotation, setting, filler) in quotations {
+    wanted.push(quotation.written(setting))
+    text.add("{quotation.written(setting)} and{filler.written} ")
+  }
+
+  converted = to_british(text)
+  for written in wanted { expect converted.count(written) == text.count(written) }
+}
