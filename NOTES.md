@@ -23,7 +23,8 @@ SPEC.md leaves these open. Each has the answer that the package uses today.
 - A capitalized word that opens a sentence is a name if another follows it ("Labor Day", "Centers for Disease Control"), or if it's capitalized inside a sentence elsewhere in the text.
 - A listed name may be wrapped across lines, but not across paragraphs.
 - An address is a run without spaces that has `://`, `@`, a backslash, a leading `/`, or a dot between a letter or digit and a letter.
-- A quotation that's never closed is protected to the end of its paragraph. Where a mark could be an apostrophe or the end of a quotation, the longer quotation is taken.
+- A quotation that's never closed is protected to the end of its paragraph. Where a mark could be an apostrophe or the end of a quotation, the longer quotation is taken: it goes on if a later mark in the paragraph could close it, or if the next paragraph starts with the same kind of mark.
+- A mark could be an apostrophe after s, n, o or a digit, after a common clipped word such as "ol'", and before a digit or a common elision such as "'em".
 - A protected word is never a clue, and is no evidence of the text's variety. It still counts toward a clue's distance.
 - A clue can make a shared spelling regional: "cash a check" counts as American.
 - With a stated source, a word that the source doesn't have is still converted. The variety and the inconsistencies are still worked out from the text.

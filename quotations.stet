@@ -46,7 +46,11 @@ fn pair_up(marks: [Mark]) -> List<Passage> {
 fn count_closable(marks: [Mark]) -> List<Int> {
   var counts = List.filled(marks.size, 0), count = 0
   for at, mark in reverse marks {
-    if marks.get(at + 1)?.paragraph_end != mark.paragraph_end { count = 0 }
+    if marks.get(at + 1)?.paragraph_end != mark.paragraph_end {
+      // A speech that goes on in the next paragraph needs no closing mark in this one.
+      count = if mark.is_reopened { 1 } else { 0 }
+    }
+
     counts[at] = count
     count = if mark.role is :toggles and count > 0 {
       count - 1
@@ -74,7 +78,8 @@ fn steps(mark: Mark) -> (Int, Int) {
 fn find_closer(opener: Mark, marks: [Mark], closable: [Int]) -> (Mark?, Size) {
   var depth = 1
   for at, mark in marks {
-    if mark.start >= opener.paragraph_end and mark.role is :opens | :toggles { return (none, at) }
+    starts_anew = mark.role is :opens | :toggles or (mark.role is :may_open and opener.is_reopened)
+    if starts_anew and mark.start >= opener.paragraph_end { return (none, at) }
 
     // A mark is read so as to leave as many quotations open as the later marks can close.
     (least, most) = steps(mark)

@@ -50,8 +50,15 @@ test "a speech may reopen in each paragraph" {
   expect quoted("x \"a\n\"b\" y") == ["\"a\n\"b\""]
 }
 
+test "an apostrophe doesn't close a speech that reopens" {
+  expect quoted("x 'the boys' a.\n\n'b.' y") == ["'the boys' a.\n", "'b.'"]
+  expect quoted("x 'the boys' a.\n'b.' y") == ["'the boys' a.\n'b.'"]
+  expect quoted("x 'a.' the boys' b.\n\n'c.' y") == ["'a.'", "'c.'"]
+}
+
 test "a quotation may run across paragraphs without reopening" {
   expect quoted("x “a\n\nb\n\nc” y") == ["“a\n\nb\n\nc”"]
+  expect quoted("x « a\n\n» b » y") == ["« a\n\n» b »"]
   expect quoted("x 'a\n\nthe boys' b.' y") == ["'a\n\nthe boys' b.'"]
 }
 

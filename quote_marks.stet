@@ -21,6 +21,8 @@ internal data Mark {
   role: Role,
   starts_line: Bool,
   paragraph_end: Size,
+  // The next paragraph starts with a mark of the same kind, as it does where a speech goes on.
+  is_reopened: Bool,
 }
 
 // Words that follow an apostrophe where letters were left out.
@@ -42,7 +44,7 @@ table kind_of(c: Char) -> Kind? {
 
 internal fn find(text: Str) -> List<Mark> {
   angles_point_in = has_inward_angles(text)
-  var marks = List<Mark>(), paragraph_end = 0
+  var marks = List<Mark>(), paragraph_end = 0, next_paragraph_kind: Kind? = none
   for (start, c) in unicode.char_indices(text) {
     kind = kind_of(c) else continue
     end = start + c.utf8_size()
@@ -57,9 +59,14 @@ internal fn find(text: Str) -> List<Mark> {
       }
     }
 
-    if start >= paragraph_end { paragraph_end = end + paragraph_size(after) }
+    if start >= paragraph_end {
+      paragraph_end = end + paragraph_size(after)
+      next_paragraph_kind = kind_of(first_char(text[paragraph_end..].trim_start()))
+    }
+
+    is_reopened = next_paragraph_kind == kind
     starts_line = before.trim_end_chars(ascii_set(" \t")).ends_with("\n")
-    marks.push(Mark { start, end, kind, role, starts_line, paragraph_end })
+    marks.push(Mark { start, end, kind, role, starts_line, paragraph_end, is_reopened })
   }
 
   marks

@@ -63,6 +63,10 @@ type Quotation { style: Style, opening: Opening?, parts: List<Part>, ending: End
 type Part = filler(Filler) | inner(Quotation, Setting)
 
 fn Quotation.written(self, setting: Setting) -> Text {
+  "{setting.before}{@unclosed()}{@style.close}{setting.after}"
+}
+
+fn Quotation.unclosed(self) -> Text {
   parts = @parts.map(part => match part {
     :filler(filler) => "{filler.written}"
     :inner(inner, around) => " {inner.written(around)}"
@@ -70,7 +74,7 @@ fn Quotation.written(self, setting: Setting) -> Text {
 
   opening = if @parts.first() is some(:inner(_, _)) { @opening } else { @opening else :word }
   inside = "{opening?.written else ""}{parts.join("")}{@ending?.written else ""}"
-  "{setting.before}{@style.open}{inside.trim()}{@style.close}{setting.after}"
+  "{@style.open}{inside.trim()}"
 }
 
 fn to_british(text: Str) -> Text {
@@ -92,4 +96,13 @@ test "each of several quotations stays whole" (quotations: List<(Quotation, Sett
 
   converted = to_british(text)
   for written in wanted { expect converted.count(written) == text.count(written) }
+}
+
+test "a speech stays whole when only its last paragraph is closed" (
+  paragraphs: List<Quotation>,
+  last: Quotation,
+) {
+  speech = (paragraphs + [last]).map(it => Quotation { ..it, style: last.style }.unclosed())
+  written = "{speech.join("\n\n")}{last.style.close}"
+  expect to_british("color {written} color") == "colour {written} colour"
 }
