@@ -39,3 +39,21 @@ test "any pattern changes only the case, and keeps the first letter's" (
   expect recased.starts_with("A") == first.is_capital
   expect recase(original.lower_ascii(), original) == original
 }
+
+test "a capital stays on its letter when the spellings differ in two places" {
+  expect recase("colourcentre", "ColorCenter") == "ColourCentre"
+  expect recase("color-centered", "colour-Centred") == "color-Centered"
+}
+
+test "new letters in a run of capitals are capitals" {
+  expect recase("cheques", "CHECKs") == "CHEQUEs" and recase("axes", "AXs") == "AXEs"
+  expect recase("cheque-book", "CHECK-book") == "CHEQUE-book"
+  expect recase("colour-centred", "COLOR-centered") == "COLOUR-centred"
+}
+
+test "a spelling in Title Case has a capital for each of its words" {
+  expect recase("anti-oestrogen", "Anti-Estrogen") == "Anti-Oestrogen"
+  expect recase("color center", "Colour\n  Centre") == "Color Center"
+  expect recase("percent", "Per Cent") == "Percent" and recase("per cent", "Percent") == "Per cent"
+  expect recase("cooperate", "Co\u{2011}Operate") == "Cooperate"
+}

@@ -82,8 +82,8 @@ table Style | open: Str | close: Str {
 type Piece =
   | word(Word)
   | cased(Word, Case, Gap)
-  | per_cent(Case, Gap)
-  | colour_blind(Case, Gap)
+  | per_cent(Case, Gap, Case)
+  | colour_blind(Case, Gap, Case)
   // A word with several meanings, and then another word at some distance before or after it.
   | check_then(Distance, Word)
   | then_check(Word, Distance)
@@ -108,8 +108,14 @@ fn tokens_of(piece: Piece) -> List<Token> {
   match piece {
     :word(word) => [plain(vocabulary[word])]
     :cased(word, case, gap) => [Token { word: vocabulary[word], case, gap }]
-    :per_cent(case, gap) => pair("per", "cent", case, gap)
-    :colour_blind(case, gap) => pair("colour", "blind", case, gap)
+    :per_cent(case, gap, last_case) => [
+      Token { word: "per", case, gap },
+      Token { word: "cent", case: last_case },
+    ]
+    :colour_blind(case, gap, last_case) => [
+      Token { word: "colour", case, gap },
+      Token { word: "blind", case: last_case },
+    ]
     :check_then(distance, word) =>
       [plain("check")] + List.filled(distance, plain("and")) + [plain(vocabulary[word])]
     :then_check(word, distance) =>
@@ -124,13 +130,6 @@ fn tokens_of(piece: Piece) -> List<Token> {
       Token { word: vocabulary[word], before: "@", inside: :address },
     ]
   }
-}
-
-fn pair(first: Str, second: Str, case: Case, gap: Gap) -> List<Token> {
-  [
-    Token { word: first, case, gap },
-    Token { word: second, case: if case is :shouted { case } else { :small } },
-  ]
 }
 
 fn in_case(word: Str, case: Case) -> Text {
@@ -226,10 +225,11 @@ fn Page.spelling_at(self, at: Int) -> (Text, Int) {
   (word, at)
 }
 
-// A spelling of two words keeps its second one, and each has its own capitals.
+// Here a spelling of two words only changes into one word, which ends with the second.
 fn Page.respelled(self, spelling: Str, first: Int, last: Int) -> Text {
   (case, last_case) = (@tokens[first].case, @tokens[last].case)
-  if first == last { return in_case(spelling, case) }
+  is_title_case = case is :capitalized and last_case is :capitalized
+  if first == last or is_title_case { return in_case(spelling, case) }
 
   split = spelling.size - @tokens[last].word.size
   in_case(spelling[..split], case) + in_case(spelling[split..], last_case)
