@@ -3,10 +3,18 @@
 import unicode
 import ./words
 
-fn is_capital(c: Char) -> Bool { unicode.lower_char(c) != c }
+fn is_capital(c: Char) -> Bool {
+  claim if Int(c) < 128 { result == (c is 'A'..='Z') }
+
+  unicode.lower_char(c) != c
+}
 
 // This leaves out ß, which has no single capital and so appears in words such as "STRAßE".
-fn is_small(c: Char) -> Bool { unicode.upper_char(c) != c }
+fn is_small(c: Char) -> Bool {
+  claim if Int(c) < 128 { result == (c is 'a'..='z') }
+
+  unicode.upper_char(c) != c
+}
 
 fn is_all_capitals(letters: [Char]) -> Bool {
   letters.count(is_capital) > 1 and not letters.any(is_small)
@@ -32,24 +40,34 @@ internal fn is_capitalized(word: Str) -> Bool {
 
 // Writes `spelling`, which is in lower case, with the capitals of `original`.
 internal fn recase(spelling: Str, original: Str) -> Text {
+  claim has_capitals_of(result, spelling, original)
+
   model = words.normalize(original).char_list()
   if is_all_capitals(model) { return unicode.upper(spelling) }
 
   letters = spelling.char_list()
-  is_title = is_title_case(model)
-  shared = Shared.new(model, letters)
+  pattern = pattern_for(letters, model)
   var recased = ""
   for at, letter in letters {
-    needs_capital = if is_title {
-      starts_word(letters, at)
-    } else {
-      follows_capital(model, letters, shared, at)
-    }
+    invariant recased.chars.remaining() == range_list(0, at).map(i => cased(letters[i], pattern[i]))
 
-    recased.push_char(if needs_capital { unicode.title_char(letter) } else { letter })
+    recased.push_char(if pattern[at] { unicode.title_char(letter) } else { letter })
   }
 
   recased
+}
+
+// Says which of the letters need a capital.
+fn pattern_for(letters: [Char], model: [Char]) -> List<Bool> {
+  claim result.size == letters.size
+  claim every at in 0..letters.size { is_allowed(result[at], model, letters, at) }
+
+  if is_title_case(model) {
+    return List.filled_by(letters.size, at => starts_word(letters, at))
+  }
+
+  shared = Shared.new(model, letters)
+  List.filled_by(letters.size, at => follows_capital(model, letters, shared, at))
 }
 
 // How many letters two words have in common at each end, whatever their case. The first letters
@@ -57,9 +75,13 @@ internal fn recase(spelling: Str, original: Str) -> Text {
 data Shared { beginning: Size, ending: Size }
 
 fn Shared.new(a: [Char], b: [Char]) -> Shared {
+  claim is_shared(result, a, b)
+
   size = min(a.size, b.size)
   var beginning = 1, ending = 0
   while 1 + ending < size and is_same_letter(a[a.size - 1 - ending], b[b.size - 1 - ending]) {
+    invariant ending == 0 or ends_alike(a, b, ending)
+
     ending += 1
   }
 
@@ -72,6 +94,9 @@ fn is_same_letter(a: Char, b: Char) -> Bool { unicode.fold_char(a) == unicode.fo
 // Says whether `letters[at]` stands for a capital of the model. So the B of "ColorBlind" stays on
 // its letter.
 fn follows_capital(model: [Char], letters: [Char], shared: Shared, at: Size) -> Bool {
+  proved require is_shared(shared, model, letters), at < letters.size
+  claim if not is_title_case(model) { is_allowed(result, model, letters, at) }
+
   if at < shared.beginning { return is_capital(model[at]) }
   if at >= letters.size - shared.ending { return is_capital(model[model.size - letters.size + at]) }
 
@@ -97,4 +122,77 @@ fn nearest(letters: [Char], letter: Char, at: Int) -> Size {
   }
 
   best else min(at, letters.size - 1)
+}
+
+// `recased` is `spelling` with the pattern of capitals that `original` has.
+internal spec fn has_capitals_of(recased: Str, spelling: Str, original: Str) -> Bool {
+  model = words.normalize(original).chars.remaining()
+  (letters, written) = (spelling.chars.remaining(), recased.chars.remaining())
+  if model.count(is_capital) > 1 and not model.any(is_small) {
+    return recased == unicode.upper(spelling)
+  }
+
+  written.size == letters.size and every at, letter in letters {
+    (written[at] == cased(letter, true) and is_allowed(true, model, letters, at))
+      or (written[at] == letter and is_allowed(false, model, letters, at))
+  }
+}
+
+// Says whether `letters[at]` may be written as a capital, or as it's listed. That's left open only
+// where the two words are spelled differently and the model has an unusual capital.
+spec fn is_allowed(as_capital: Bool, model: [Char], letters: [Char], at: Int) -> Bool {
+  require 0 <= at < letters.size
+
+  if at == 0 {
+    return as_capital == (model.size > 0 and is_capital(model[0]))
+  }
+
+  if every i in 1..model.size { not is_capital(model[i]) } { return not as_capital }
+  if every i in 0..model.size { is_capital(model[i]) == is_initial(model, i) } {
+    return as_capital == is_initial(letters, at)
+  }
+
+  if ends_alike(model, letters, letters.size - at) {
+    return as_capital == is_capital(model[model.size - letters.size + at])
+  }
+
+  if begins_alike(model, letters, at + 1) and not ends_alike(model, letters, model.size - at) {
+    return as_capital == is_capital(model[at])
+  }
+
+  true
+}
+
+// The first letters needn't be alike, since one always stands for the other.
+spec fn begins_alike(a: [Char], b: [Char], size: Int) -> Bool {
+  size <= min(a.size, b.size) and every i in 1..size { is_alike(a[i], b[i]) }
+}
+
+spec fn ends_alike(a: [Char], b: [Char], size: Int) -> Bool {
+  0 <= size < min(a.size, b.size)
+    and every i in a.size - size..a.size { is_alike(a[i], b[b.size - a.size + i]) }
+}
+
+spec fn cased(letter: Char, as_capital: Bool) -> Char {
+  if as_capital { unicode.title_char(letter) } else { letter }
+}
+
+spec fn is_initial(letters: [Char], at: Int) -> Bool {
+  require 0 <= at < letters.size
+
+  at == 0 or (is_separator(letters[at - 1]) and not is_separator(letters[at]))
+}
+
+spec fn is_alike(a: Char, b: Char) -> Bool { unicode.fold_char(a) == unicode.fold_char(b) }
+
+// Each end is as long as it can be, and the ending has the first pick.
+spec fn is_shared(shared: Shared, a: [Char], b: [Char]) -> Bool {
+  (beginning, ending) = (shared.beginning, shared.ending)
+  size = min(a.size, b.size)
+  (size == 0 and beginning == 1 and ending == 0)
+    or (beginning >= 1
+      and beginning + ending <= size
+      and ends_alike(a, b, ending)
+      and (ending + 1 == size or not is_alike(a[a.size - 1 - ending], b[b.size - 1 - ending]))
+      and (beginning + ending == size or not is_alike(a[beginning], b[beginning])))
 }
