@@ -16,8 +16,11 @@ internal type Prose {
   internal readonly words: List<Word>,
   internal readonly opens_sentence: List<Bool>,
 } where opens_sentence.size == words.size
+  claim words.are_words_of(@text, @words)
 
 internal fn Prose.new(text: Str) -> Prose {
+  claim result.text == text
+
   found = words.split(text)
   opens_sentence = List.filled_by(found.size, at => {
     at == 0 or ends_sentence(found[at - 1].text(text), text[found[at - 1].end..found[at].start])

@@ -16,37 +16,103 @@ internal fn Word.text(self, text: Str) -> Str {
 
 // A possessive 's belongs to no word, so that "neighbor's" is found under "neighbor".
 internal fn split(text: Str) -> List<Word> {
-  var words = List<Word>(), rest = text, line = 1
-  while not rest.is_empty() {
-    (gap, from_word) = unicode.split_prefix_where(rest, c => not is_word_char(c))
-    line += gap.count("\n")
-    size = word_size(from_word)
-    if size == 0 { break }
+  claim are_words_of(text, result)
 
-    start = text.size - from_word.size
-    words.push(Word { start, end: start + without_possessive(from_word[..size]).size, line })
-    rest = from_word[size..]
+  // The harm to avoid is taking part of a word, such as the "color" of "discolor", for a word.
+  claim every word in result { stands_alone(text, word.start, word.end) } by {
+    word_stands_alone(text, word.start, word.end)
   }
 
-  words
+  var words = List<Word>(), done = 0, line = 1
+  loop {
+    invariant done <= text.size and not is_in_run(text, done)
+    invariant every word in words { is_word(text, word.start, word.end) and word.end <= done }
+    invariant every i in 0..words.size {
+      every j in i + 1..words.size { words[i].end <= words[j].start }
+    }
+
+    invariant every at in 0..done {
+      if is_letter_at(text, at) {
+        any word in words { has_letter(text, word, at) }
+      }
+    }
+
+    start = next_letter(text, done)
+    if start == text.size { return words }
+    prove not is_in_run(text, start)
+
+    line += text[done..start].count("\n")
+    done = run_end(text, start)
+    words.push(Word { start, end: without_possessive(text, start, done), line })
+  }
 }
 
-// Returns the size in bytes of the word that the text starts with.
-fn word_size(text: Str) -> Size {
-  var end = 0
-  for (at, c) in unicode.char_indices(text) {
-    after = at + c.utf8_size()
-    if is_word_char(c) {
-      end = after
-    } else if c is '\'' | '’' {
-      // Anywhere but between two letters, it could be a quotation mark.
-      if at > end or not is_word_char(first_char(text[after..])) { break }
-    } else if not is_joiner(c) {
-      break
-    }
+// Returns the text's size if there's none.
+fn next_letter(text: Str, start: Size) -> Size {
+  proved require start <= text.size
+  claim start <= result <= text.size and (result == text.size or is_letter_at(text, result))
+  claim every at in start..result { not is_letter_at(text, at) }
+
+  var at = start
+  while at < text.size {
+    invariant start <= at <= text.size and every i in start..at { not is_letter_at(text, i) }
+
+    (c, size) = char_at(text, at)
+    if is_word_char(c) { break }
+    at += size
   }
 
-  end
+  at
+}
+
+// Returns the end of the letters that are tied to the one at `start`.
+fn run_end(text: Str, start: Size) -> Size {
+  proved require is_letter_at(text, start)
+  claim start < result <= text.size and not is_in_run(text, result)
+  claim every at in start + 1..result { is_in_run(text, at) }
+
+  var last = start
+  loop {
+    invariant start <= last and is_letter_at(text, last)
+    invariant every at in start + 1..after(text, last) { is_in_run(text, at) }
+
+    end = last + char_at(text, last).1
+    next = tied_letter(text, last, end) else return end
+    last = next
+  }
+}
+
+// Finds the letter that goes on from the one in `last..end`, if one does.
+fn tied_letter(text: Str, last: Size, end: Size) -> Size? {
+  proved require is_letter_at(text, last), end == after(text, last)
+  claim if result is some(next) { last < next and are_tied(text, last, next) }
+  claim if result is none {
+    every next in end..text.size { not are_tied(text, last, next) }
+  }
+
+  var at = end
+  while at < text.size {
+    invariant end <= at <= text.size
+    invariant every i in end..at { not is_letter_at(text, i) and is_joiner_at(text, i) }
+
+    (c, size) = char_at(text, at)
+    if is_word_char(c) { return at }
+    if c is '\'' | '’' {
+      // Anywhere but between two letters, it could be a quotation mark.
+      is_inner = at == end and at + size < text.size and is_word_char(char_at(text, at + size).0)
+      return if is_inner { at + size } else { none }
+    }
+
+    if not is_joiner(c) { break }
+    at += size
+  }
+
+  none
+}
+
+// Returns the character and its size in bytes.
+fn char_at(text: Str, at: Size) -> (Char, Size) {
+  text.decode_char(at) else panic("words are scanned a whole character at a time")
 }
 
 internal fn is_word_char(c: Char) -> Bool {
@@ -71,9 +137,19 @@ internal fn last_char(text: Str) -> Char {
   rest.next_back() else ' '
 }
 
-fn without_possessive(word: Str) -> Str {
-  before_s = word.strip_suffix("s") else word.strip_suffix("S") else return word
-  before_s.strip_suffix("'") else before_s.strip_suffix("’") else word
+// Returns where the run's possessive starts, or else its end.
+fn without_possessive(text: Str, start: Size, end: Size) -> Size {
+  proved require start < end <= text.size
+  claim start < result <= end
+  claim if result == end {
+    every at in start + 1..end { not is_possessive(text, at, end) }
+  } else {
+    is_possessive(text, result, end)
+  }
+
+  if text[end - 1] is not 's' | 'S' { return end }
+  stem = text.bytes[start + 1..max(end - 1, start + 1)]
+  if stem.ends_with("'") { end - 2 } else if stem.ends_with("’") { end - 4 } else { end }
 }
 
 // Removes the differences that come from how a word was typed, apart from its capitals.
@@ -85,4 +161,92 @@ internal fn normalize(word: Str) -> Text {
 // Two words are the same word if their keys are equal.
 internal fn key(word: Str) -> Text {
   if word.is_ascii() { word.lower_ascii() } else { unicode.fold_simple(normalize(word)) }
+}
+
+// The list has each of the text's words, in order, and nothing else.
+internal spec fn are_words_of(text: Str, words: [Word]) -> Bool {
+  (every word in words { is_word(text, word.start, word.end) })
+    and (every i in 0..words.size {
+      every j in i + 1..words.size { words[i].end <= words[j].start }
+    })
+    and every at in 0..text.size {
+      if is_letter_at(text, at) {
+        any word in words { has_letter(text, word, at) }
+      }
+    }
+}
+
+// The letter at `at` is in the word, or in its possessive.
+spec fn has_letter(text: Str, word: Word, at: Int) -> Bool {
+  word.start <= at
+    and (at < word.end or any end in at + 1..=word.end + 4 { is_possessive(text, word.end, end) })
+}
+
+// The bytes are a whole run of letters, less any possessive.
+internal spec fn is_word(text: Str, start: Int, end: Int) -> Bool {
+  (is_run(text, start, end) and every at in start + 1..end { not is_possessive(text, at, end) })
+    or (start < end and any run_end in end..=end + 4 {
+      is_run(text, start, run_end) and is_possessive(text, end, run_end)
+    })
+}
+
+spec fn is_possessive(text: Str, start: Int, end: Int) -> Bool {
+  0 <= start < end <= text.size
+    and text[end - 1] is 's' | 'S'
+    and (text.bytes[start..end - 1] == "'".bytes or text.bytes[start..end - 1] == "’".bytes)
+}
+
+spec fn is_run(text: Str, start: Int, end: Int) -> Bool {
+  is_letter_at(text, start)
+    and start < end <= text.size
+    and not is_in_run(text, start)
+    and not is_in_run(text, end)
+    and every at in start + 1..end { is_in_run(text, at) }
+}
+
+// A cut here would split a letter, or part two letters that are tied.
+spec fn is_in_run(text: Str, at: Int) -> Bool {
+  any a in 0..at {
+    any b in a..text.size { are_tied(text, a, b) and at < after(text, b) }
+  }
+}
+
+// The letters are the same one, or neighbors with only joiners or one apostrophe between them.
+spec fn are_tied(text: Str, a: Int, b: Int) -> Bool {
+  gap = after(text, a)
+  is_letter_at(text, a)
+    and is_letter_at(text, b)
+    and (every at in gap..b { not is_letter_at(text, at) })
+    and ((every at in gap..b { is_joiner_at(text, at) })
+      or (char_of(text, gap) is some('\'' | '’') and b == after(text, gap)))
+}
+
+// Digits and accents count as letters.
+spec fn is_letter_at(text: Str, at: Int) -> Bool {
+  char_of(text, at) is some(c) and is_word_char(c)
+}
+
+// This is also true of a byte in the middle of a character.
+spec fn is_joiner_at(text: Str, at: Int) -> Bool {
+  if char_of(text, at) is some(c) { is_joiner(c) }
+}
+
+spec fn char_of(text: Str, at: Int) -> Char? {
+  if 0 <= at < text.size { text.decode_char(at)?.0 } else { none }
+}
+
+spec fn after(text: Str, at: Int) -> Int {
+  if 0 <= at < text.size { at + utf8_width(text[at]) } else { at }
+}
+
+// No ASCII letter or digit touches the bytes on either side.
+internal spec fn stands_alone(text: Str, start: Int, end: Int) -> Bool {
+  every at in [start - 1, end] {
+    if 0 <= at < text.size { text[at] is not 'a'..='z' | 'A'..='Z' | '0'..='9' }
+  }
+}
+
+internal proof fn word_stands_alone(text: Str, start: Size, end: Size) {
+  require is_word(text, start, end)
+  claim stands_alone(text, start, end)
 }
