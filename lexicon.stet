@@ -69,7 +69,7 @@ pub fn Lexicon.new(take varieties: List<Text>, families: [Family]) -> Lexicon fa
   }
 
   var phrases = Phrases.new(ignores_case: true)
-  for key, _ in index { phrases.add(key) }
+  for key, _ in index { phrases.add_key(key) }
 
   lexicon = Lexicon { varieties, forms, phrases, index }
   if lexicon.forms.first_where(form => lexicon.would_ignore_clues(form)) is some(form) {

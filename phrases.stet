@@ -4,11 +4,16 @@ import ./sentences { Prose }
 import ./words
 
 internal type Phrases {
-  ignores_case: Bool,
-  keys: Set<Text> = Set(),
+  internal readonly ignores_case: Bool,
+  internal readonly keys: Set<Text> = Set(),
   // The keys of each phrase's first word, its first two words and so on, short of the whole.
   prefixes: Set<Text> = Set(),
 }
+  claim every key in @keys {
+    every at in 0..key.size {
+      if key[at] is ' ' | '-' { has_bytes(@prefixes, key.bytes[..at]) }
+    }
+  }
 
 // A phrase that was found, and the position of its last word.
 internal data Match { key: Text, last: Size }
@@ -28,19 +33,63 @@ internal fn Phrases.add(edit self, phrase: Str) {
     key.add(@word_key(prose.word(at)))
   }
 
+  @add_key(key)
+}
+
+// Adds a phrase by its key, which is enough if only spaces and hyphens come between its words.
+internal fn Phrases.add_key(edit self, key: Str) {
+  claim @ignores_case == old @ignores_case
+  claim every other: Text { @keys.has(other) == (other == key or (old @keys).has(other)) }
+
+  for at, byte in key.bytes {
+    invariant every known in old @prefixes { @prefixes.has(known) }
+    invariant every i in 0..at {
+      if key[i] is ' ' | '-' { has_bytes(@prefixes, key.bytes[..i]) }
+    }
+
+    if byte is ' ' | '-' { @prefixes.add(key[..at]) }
+  }
+
   @keys.add(key)
 }
 
 // Finds the longest phrase that starts with the word at `first`.
 internal fn Phrases.longest(self, prose: Prose, first: Size) -> Match? {
+  claim if result is some(found) {
+    first <= found.last < prose.words.size
+      and found.key.bytes == @key_of(prose, first, found.last)
+      and @keys.has(found.key)
+  }
+
+  claim every last in first..prose.words.size {
+    if @has_phrase(prose, first, last) { result is some(found) and found.last >= last }
+  }
+
   var found: Match? = none, key = @word_key(prose.word(first))
   for last in first..prose.words.size {
+    invariant key.bytes == @key_of(prose, first, max(first, last - 1))
+    invariant if found is some(it) {
+      first <= it.last < last
+        and it.key.bytes == @key_of(prose, first, it.last)
+        and @keys.has(it.key)
+    }
+
+    invariant every earlier in first..last {
+      if @has_phrase(prose, first, earlier) { found is some(it) and it.last >= earlier }
+    }
+
     if last > first {
       key.add(gap_key(prose.gap_before(last)) + @word_key(prose.word(last)))
     }
 
     if @keys.has(key) { found = Match { key, last } }
-    if not @prefixes.has(key) { break }
+    if not @prefixes.has(key) {
+      prove every later in last + 1..prose.words.size { not @has_phrase(prose, first, later) } by {
+        if @has_phrase(prose, first, later) { start_is_prefix(self, prose, first, last, later) }
+      }
+
+      break
+    }
   }
 
   found
@@ -64,4 +113,48 @@ fn gap_key(gap: Str) -> Text {
   }
 
   key
+}
+
+// The words `first..=last` are a listed phrase, with a space or a hyphen between each two.
+internal spec fn Phrases.has_phrase(self, prose: Prose, first: Int, last: Int) -> Bool {
+  require 0 <= first <= last < prose.words.size
+
+  has_bytes(@keys, @key_of(prose, first, last))
+    and every at in first + 1..=last { gap_key(prose.gap_before(at)) is " " | "-" }
+}
+
+// The key of the words `first..=last`, with what lies between them.
+internal spec fn Phrases.key_of(self, prose: Prose, first: Int, last: Int) -> [u8] {
+  require 0 <= first <= last < prose.words.size
+  decreases last
+
+  key = @word_key(prose.word(last)).bytes
+  if last == first { return key }
+  @key_of(prose, first, last - 1) + gap_key(prose.gap_before(last)).bytes + key
+}
+
+spec fn has_bytes(texts: Set<Text>, bytes: [u8]) -> Bool {
+  any text in texts { text.bytes == bytes }
+}
+
+// So the search can stop at the first words that aren't among the prefixes.
+proof fn start_is_prefix(phrases: Phrases, prose: Prose, first: Size, last: Size, later: Size) {
+  require first <= last < later < prose.words.size, phrases.has_phrase(prose, first, later)
+  claim has_bytes(phrases.prefixes, phrases.key_of(prose, first, last))
+
+  key_goes_on(phrases, prose, first, last, later)
+  (start, whole) = (phrases.key_of(prose, first, last), phrases.key_of(prose, first, later))
+  prove gap_key(prose.gap_before(last + 1)) is " " | "-"
+  prove start.size < whole.size and whole[start.size] is ' ' | '-'
+  prove whole[..start.size] == start
+}
+
+// A longer phrase's key starts with a shorter one's, and then the gap that follows it.
+proof fn key_goes_on(phrases: Phrases, prose: Prose, first: Size, last: Size, later: Size) {
+  require first <= last < later < prose.words.size
+  claim (
+    phrases.key_of(prose, first, last) + gap_key(prose.gap_before(last + 1)).bytes
+  ).is_prefix_of(phrases.key_of(prose, first, later))
+
+  if later > last + 1 { key_goes_on(phrases, prose, first, last, later - 1) }
 }

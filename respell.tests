@@ -199,3 +199,10 @@ test "the longest listed spelling wins" {
 
   expect convert("colour-blind colour-fast", lexicon, "US").text == "colorblind color-fast"
 }
+
+test "a spelling is found whole when it ends like a possessive" {
+  lexicon = Lexicon.new(["A", "B"], [Family { stems: ["it's", "its"], endings: ["'s"] }])
+  conversion = convert("it it's's", lexicon, "B")
+  expect conversion.doubts.is_empty() and conversion.inconsistencies.is_empty()
+  expect conversion.text == "it its's"
+}

@@ -17,6 +17,9 @@ internal type Prose {
   internal readonly opens_sentence: List<Bool>,
 } where opens_sentence.size == words.size
   claim words.are_words_of(@text, @words)
+  claim every word in @words {
+    @text.is_boundary(word.start) and @text.is_boundary(word.end)
+  }
 
 internal fn Prose.new(text: Str) -> Prose {
   claim result.text == text

@@ -17,6 +17,7 @@ internal fn Word.text(self, text: Str) -> Str {
 // A possessive 's belongs to no word, so that "neighbor's" is found under "neighbor".
 internal fn split(text: Str) -> List<Word> {
   claim are_words_of(text, result)
+  claim every word in result { text.is_boundary(word.start) and text.is_boundary(word.end) }
 
   // The harm to avoid is taking part of a word, such as the "color" of "discolor", for a word.
   claim every word in result { stands_alone(text, word.start, word.end) } by {
@@ -27,6 +28,7 @@ internal fn split(text: Str) -> List<Word> {
   loop {
     invariant done <= text.size and not is_in_run(text, done)
     invariant every word in words { is_word(text, word.start, word.end) and word.end <= done }
+    invariant every word in words { text.is_boundary(word.start) and text.is_boundary(word.end) }
     invariant every i in 0..words.size {
       every j in i + 1..words.size { words[i].end <= words[j].start }
     }
@@ -68,7 +70,7 @@ fn next_letter(text: Str, start: Size) -> Size {
 // Returns the end of the letters that are tied to the one at `start`.
 fn run_end(text: Str, start: Size) -> Size {
   proved require is_letter_at(text, start)
-  claim start < result <= text.size and not is_in_run(text, result)
+  claim start < result <= text.size and text.is_boundary(result) and not is_in_run(text, result)
   claim every at in start + 1..result { is_in_run(text, at) }
 
   var last = start
@@ -112,6 +114,11 @@ fn tied_letter(text: Str, last: Size, end: Size) -> Size? {
 
 // Returns the character and its size in bytes.
 fn char_at(text: Str, at: Size) -> (Char, Size) {
+  claim text.is_boundary(at + result.1) by {
+    utf8_chars_cut(text, at)
+    utf8_rest(text[at..])
+  }
+
   text.decode_char(at) else panic("words are scanned a whole character at a time")
 }
 
