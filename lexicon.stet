@@ -55,28 +55,74 @@ pub type Lexicon {
   // For each key, the positions of the forms that have it in any variety.
   index: Map<Text, List<Size>>,
 }
+  claim not @varieties.is_empty()
+  claim every i in 0..@varieties.size { not @varieties[..i].has(@varieties[i]) }
+  claim every form in @forms { form.is_complete(@varieties.size) }
+  claim is_index_of(@index, @forms)
+  claim @phrases.ignores_case
+  claim every key: Text {
+    @phrases.keys.has(key) == @forms.any(form => form.keys.has(key))
+  }
 
 pub fn Lexicon.new(take varieties: List<Text>, families: [Family]) -> Lexicon fails LexiconError {
+  // The lexicon has each stem with each of its endings, and nothing else.
+  claim if succeeds {
+    result.varieties == old varieties and are_forms_of(result.forms, families)
+  }
+
   if varieties.is_empty() { fail :no_varieties }
   for at, name in varieties {
     if varieties[..at].has(name) { fail :repeated_variety(name) }
   }
 
-  var forms = List<Form>(), index = Map<Text, List<Size>>()
-  for number, family in families { forms.append(forms_of(family, number, varieties.size)) }
-  for at, form in forms {
-    for key in Set.of(form.keys) { index.get_or_insert(key, []).push(at) }
-  }
-
-  var phrases = Phrases.new(ignores_case: true)
-  for key, _ in index { phrases.add_key(key) }
-
-  lexicon = Lexicon { varieties, forms, phrases, index }
+  forms = all_forms(families, varieties.size)
+  index = index_of(forms)
+  lexicon = Lexicon { varieties, forms, phrases: phrases_of(index.keys()), index }
   if lexicon.forms.first_where(form => lexicon.would_ignore_clues(form)) is some(form) {
     fail :no_other_meaning(form.family, form.spellings[0])
   }
 
   lexicon
+}
+
+fn index_of(forms: [Form]) -> Map<Text, List<Size>> {
+  claim is_index_of(result, forms)
+
+  var index = Map<Text, List<Size>>()
+  for at, form in forms {
+    invariant has_only_keys_of(index, forms)
+    invariant every i in 0..at {
+      every key in forms[i].keys { is_under(index, key, i) }
+    }
+
+    for done, key in form.keys {
+      invariant has_only_keys_of(index, forms)
+      invariant every i in 0..at {
+        every other in forms[i].keys { is_under(index, other, i) }
+      }
+
+      invariant every i in 0..done { is_under(index, form.keys[i], at) }
+
+      edit places = index.get_or_insert(key, [])
+      if places.last() != at { places.push(at) }
+    }
+  }
+
+  index
+}
+
+fn phrases_of(keys: [Text]) -> Phrases {
+  claim result.ignores_case and every key: Text { result.keys.has(key) == keys.has(key) }
+
+  var phrases = Phrases.new(ignores_case: true)
+  for done, key in keys {
+    invariant phrases.ignores_case
+    invariant every other: Text { phrases.keys.has(other) == keys[..done].has(other) }
+
+    phrases.add_key(key)
+  }
+
+  phrases
 }
 
 // A word with one meaning always changes. So if only the bank's "checks" were listed, "she checks
@@ -87,7 +133,29 @@ fn Lexicon.would_ignore_clues(self, form: Form) -> Bool {
     and form.keys.all(key => @find(key).all(other => @forms[other].family == form.family))
 }
 
+fn all_forms(families: [Family], variety_count: Size) -> List<Form> fails LexiconError {
+  claim if succeeds { are_forms_of(result, families) }
+  claim if succeeds {
+    every form in result { form.is_complete(variety_count) }
+  }
+
+  var forms = List<Form>()
+  for number, family in families {
+    invariant are_forms_of(forms, families[..number])
+    invariant every form in forms { form.is_complete(variety_count) }
+
+    forms.append(forms_of(family, number, variety_count))
+  }
+
+  forms
+}
+
 fn forms_of(family: Family, number: Int, variety_count: Size) -> List<Form> fails LexiconError {
+  claim if succeeds {
+    result.size == family.ending_count()
+      and every at, form in result { form.is_complete(variety_count) and form.is_of(family, at) }
+  }
+
   if family.stems.size != variety_count { fail :wrong_stem_count(number) }
   if family.regional_endings.any(ending => ending.size != variety_count) {
     fail :wrong_ending_count(number)
@@ -96,19 +164,19 @@ fn forms_of(family: Family, number: Int, variety_count: Size) -> List<Form> fail
   endings = family.endings.map(it => List.filled(variety_count, it)) + family.regional_endings
   if endings.is_empty() { fail :no_endings(number) }
 
-  var clues = Set<Text>()
-  for clue in family.clues {
-    word = spelling_of(clue) else fail :not_a_word(number, clue)
-    if words.split(word).size > 1 { fail :not_a_word(number, clue) }
-    clues.add(words.key(word))
-  }
-
+  clues = keys_of_clues(family, number)
   var forms = List<Form>()
-  for ending in endings {
+  for done, ending in endings {
+    invariant forms.size == done
+    invariant every at, form in forms { form.is_complete(variety_count) and form.is_of(family, at) }
+
     var spellings = List<Text>()
     for variety, stem in family.stems {
-      written = stem + ending[variety]
-      spellings.push(spelling_of(written) else fail :not_a_word(number, written))
+      invariant spellings.size == variety
+      invariant every i in 0..variety { joined(family.stems[i], ending[i]) == spellings[i] }
+
+      spelling = joined(stem, ending[variety]) else fail :not_a_word(number, stem + ending[variety])
+      spellings.push(spelling)
     }
 
     keys = spellings.map(spelling => words.key(spelling))
@@ -117,6 +185,21 @@ fn forms_of(family: Family, number: Int, variety_count: Size) -> List<Form> fail
 
   forms
 }
+
+fn keys_of_clues(family: Family, number: Int) -> Set<Text> fails LexiconError {
+  claim if succeeds { are_clues_of(result, family) }
+
+  var keys = Set<Text>()
+  for clue in family.clues { keys.add(clue_key(clue) else fail :not_a_word(number, clue)) }
+  keys
+}
+
+fn clue_key(clue: Str) -> Text? {
+  word = try spelling_of(clue)
+  if words.split(word).size > 1 { none } else { words.key(word) }
+}
+
+fn joined(stem: Str, ending: Str) -> Text? { spelling_of(stem + ending) }
 
 // Returns none for what could never be found in a text. A possessive needn't be listed, but may be.
 fn spelling_of(written: Str) -> Text? {
@@ -134,6 +217,67 @@ fn spelling_of(written: Str) -> Text? {
 // Returns the positions in `forms` of all that the word could be, which is none if it isn't listed.
 internal fn Lexicon.find(self, key: Str) -> [Size] {
   from self
+  claim every at in result { at < @forms.size and @forms[at].keys.has(key) }
+  claim every at, form in @forms {
+    if form.keys.has(key) { result.has(at) }
+  }
 
   @index.get(key) else []
+}
+
+spec fn are_forms_of(forms: [Form], families: [Family]) -> Bool {
+  (every form in forms {
+    any family in families {
+      any ending in 0..family.ending_count() { form.is_of(family, ending) }
+    }
+  })
+    and every family in families {
+      every ending in 0..family.ending_count() {
+        any form in forms { form.is_of(family, ending) }
+      }
+    }
+}
+
+// The shared endings are counted first, and then the regional ones.
+spec fn Family.ending_count(self) -> Int { @endings.size + @regional_endings.size }
+
+spec fn Family.ending(self, ending: Int, variety: Int) -> Text? {
+  @endings.get(ending) else @regional_endings.get(ending - @endings.size)?.get(variety)
+}
+
+spec fn Form.is_of(self, family: Family, ending: Int) -> Bool {
+  @spellings.size == family.stems.size
+    and are_clues_of(@clues, family)
+    and every variety, stem in family.stems {
+      family.ending(ending, variety) is some(it) and joined(stem, it) == @spellings[variety]
+    }
+}
+
+spec fn are_clues_of(keys: Set<Text>, family: Family) -> Bool {
+  (every clue in family.clues { clue_key(clue) is some(key) and keys.has(key) })
+    and every key in keys {
+      any clue in family.clues { clue_key(clue) == key }
+    }
+}
+
+spec fn Form.is_complete(self, variety_count: Int) -> Bool {
+  @spellings.size == variety_count
+    and @keys.size == variety_count
+    and every variety, spelling in @spellings { @keys[variety] == words.key(spelling) }
+}
+
+spec fn is_index_of(index: Map<Text, List<Size>>, forms: [Form]) -> Bool {
+  has_only_keys_of(index, forms) and every at, form in forms {
+    every key in form.keys { is_under(index, key, at) }
+  }
+}
+
+spec fn has_only_keys_of(index: Map<Text, List<Size>>, forms: [Form]) -> Bool {
+  every key, places in index {
+    not places.is_empty() and every at in places { at < forms.size and forms[at].keys.has(key) }
+  }
+}
+
+spec fn is_under(index: Map<Text, List<Size>>, key: Text, at: Int) -> Bool {
+  index.get(key) is some(places) and any place in places { place == at }
 }
