@@ -1,11 +1,13 @@
 // Finds the listed words in a text, and decides what becomes of each.
 
+part mention_rules
+
 import ./capitals
 import ./changes { Change, Occurrence }
 import ./choice { Candidate }
-import ./lexicon { Form, Lexicon }
+import ./lexicon { Lexicon }
 import ./phrases { Match }
-import ./protection { Protection, SpareReason }
+import ./protection as protections { Passage, Protection, SpareReason }
 import ./sentences { Prose }
 import ./varieties { Usage }
 import ./words
@@ -21,6 +23,14 @@ pub data Spared { at: Occurrence, reason: SpareReason }
 // A variety is given by its position in the lexicon.
 internal data Request { target: Size, source: Size?, clue_distance: Size }
 
+// All that decides what becomes of a text's words.
+internal data Search {
+  prose: read Prose,
+  passages: [Passage],
+  lexicon: read Lexicon,
+  request: Request,
+}
+
 // A listed word in the text.
 internal data Mention {
   at: Occurrence,
@@ -30,101 +40,168 @@ internal data Mention {
   only_in: List<Text>?,
 }
 
-// One thing that a word could mean.
-data Meaning { form: read Form, has_clue: Bool }
+// One thing that a word could mean, by its position among the lexicon's forms.
+data Meaning { form: Size, has_clue: Bool }
 
-internal fn find(
-  prose: Prose,
-  protection: Protection,
-  lexicon: Lexicon,
-  request: Request,
-) -> List<Mention> {
-  claim every mention in result {
-    (mention.protected_as is none) == protection.is_clear(mention.at.start, mention.at.end)
-  }
+internal fn find(search: Search) -> List<Mention> {
+  proved require search.has_known_varieties()
+  claim search.has_just(result)
 
+  prose = search.prose
+  protection = Protection.new(prose.text.size, search.passages)
   var found = List<Mention>(), next = 0
-  for first, word in prose.words {
+  for first in 0..prose.words.size {
+    invariant next <= prose.words.size
+    invariant every mention in found { search.has(mention) }
+    invariant are_apart(found)
+    invariant every mention in found { next > 0 and mention.at.end <= prose.words[next - 1].end }
+    invariant every i in 0..next { search.is_accounted_for(i, found) }
+    invariant every i in 0..first { search.is_accounted_for(i, found) }
+
     if first < next { continue }
-    Match { key, last } = lexicon.phrases.longest(prose, first) else continue
+    Match { key, last } = search.lexicon.phrases.longest(prose, first) else continue
     next = last + 1
-
-    end = prose.words[last].end
-    written = prose.text[word.start..end]
-    forms = possible_forms(key, lexicon, request.source)
-    nearby = if forms.size > 1 {
-      keys_near(prose, protection, first, last, request.clue_distance)
-    } else {
-      []
-    }
-
-    meanings = forms.map(at => {
-      Meaning {
-        form: lexicon.forms[at],
-        has_clue: nearby.any(it => lexicon.forms[at].clues.has(it)),
-      }
-    })
-
-    found.push(Mention {
-      at: Occurrence { word: written, start: word.start, end, line: word.line },
-      protected_as: protection.reason(word.start, end),
-      candidates: meanings.map(meaning => meaning.candidate(written, key, request.target)),
-      only_in: varieties_with(key, meanings, lexicon),
-    })
+    found.push(search.mention(protection, Place { first, last, key }))
   }
 
   found
 }
 
+// A run of words, and the key that they're listed under.
+data Place { first: Size, last: Size, key: Text }
+
+fn Search.mention(self, protection: Protection, place: Place) -> Mention {
+  proved require @has_known_varieties(), protection.is_of(@passages), @is_longest(place)
+  claim @is_mention_at(result, place)
+
+  (start, end) = (@prose.words[place.first].start, @prose.words[place.last].end)
+  written: Text = @prose.text[start..end]
+  meanings = @meanings(protection, place)
+  candidates = meanings.map(meaning => @candidate(meaning, written, place.key))
+  Mention {
+    at: Occurrence { word: written, start, end, line: @prose.words[place.first].line },
+    protected_as: protection.reason(start, end),
+    candidates,
+    only_in: @varieties_with(place.key, meanings),
+  }
+}
+
+fn Search.meanings(self, protection: Protection, place: Place) -> List<Meaning> {
+  proved require @has_known_varieties(), protection.is_of(@passages), @is_longest(place)
+  claim @are_meanings(result, place)
+
+  forms = @possible_forms(place.key)
+  nearby = if forms.size > 1 { @keys_near(protection, place) } else { [] }
+  forms.map(form => Meaning {
+    form,
+    has_clue: nearby.any(it => @lexicon.forms[form].clues.has(it)),
+  })
+}
+
 // A word has only the meanings that its stated variety gives it, unless that has none for it.
-fn possible_forms(key: Str, lexicon: Lexicon, source: Size?) -> List<Size> {
-  forms = lexicon.find(key)
-  variety = source else return forms
-  native = forms.filter(at => lexicon.forms[at].keys[variety] == key)
+fn Search.possible_forms(self, key: Text) -> List<Size> {
+  proved require @has_known_varieties()
+  claim every form in result { @could_mean(key, form) }
+  claim every form in 0..@lexicon.forms.size {
+    if @could_mean(key, form) { result.has(form) }
+  }
+
+  forms = @lexicon.find(key)
+  variety = @request.source else return forms
+  native = forms.filter(at => @lexicon.forms[at].keys[variety] == key)
   if native.is_empty() { forms } else { native }
 }
 
-fn Meaning.candidate(self, written: Str, key: Str, target: Size) -> Candidate {
-  spelling: Text = if @form.keys[target] == key {
+fn Search.candidate(self, meaning: Meaning, written: Text, key: Text) -> Candidate {
+  claim @is_candidate(result, meaning, written, key)
+
+  form = @lexicon.forms[meaning.form]
+  spelling: Text = if form.keys[@request.target] == key {
     written
   } else {
-    capitals.recase(@form.spellings[target], written)
+    capitals.recase(form.spellings[@request.target], written)
   }
 
-  Candidate { spelling, has_clue: @has_clue }
+  Candidate { spelling, has_clue: meaning.has_clue }
 }
 
 // Clues count here too: "check" is spelled the same everywhere, but "cash a check" is American.
-fn varieties_with(key: Str, meanings: [Meaning], lexicon: Lexicon) -> List<Text>? {
+fn Search.varieties_with(self, key: Text, meanings: [Meaning]) -> List<Text>? {
+  proved require every meaning in meanings { meaning.form < @lexicon.forms.size }
+  claim @are_varieties_with(result, key, meanings)
+
   has_any_clue = meanings.any(meaning => meaning.has_clue)
   var names = List<Text>()
-  for variety, name in lexicon.varieties {
-    if meanings.any(it => it.has_clue == has_any_clue and it.form.keys[variety] == key) {
-      names.push(name)
+  for variety, name in @lexicon.varieties {
+    invariant names.size <= variety
+      and (names.size == variety) == every i in 0..variety { @fits(key, meanings, i) }
+    invariant every known in names {
+      any i in 0..variety { @lexicon.varieties[i] == known and @fits(key, meanings, i) }
+    }
+
+    invariant every i in 0..variety {
+      if @fits(key, meanings, i) { names.has(@lexicon.varieties[i]) }
+    }
+
+    fits = meanings.any(it => {
+      it.has_clue == has_any_clue and @lexicon.forms[it.form].keys[variety] == key
+    })
+
+    if fits { names.push(name) }
+  }
+
+  if names.size == @lexicon.varieties.size { none } else { names }
+}
+
+// Returns the keys of the words that are near enough to be clues. A protected word is never a clue,
+// since "Mr Cash" says nothing about money.
+fn Search.keys_near(self, protection: Protection, place: Place) -> List<Text> {
+  proved require protection.is_of(@passages), place.first <= place.last < @prose.words.size
+  claim every key in result {
+    any at in 0..@prose.words.size {
+      @could_be_clue(at, place) and key == words.key(@prose.word(at))
     }
   }
 
-  if names.size == lexicon.varieties.size { none } else { names }
-}
+  claim every at in 0..@prose.words.size {
+    if @could_be_clue(at, place) { result.has(words.key(@prose.word(at))) }
+  }
 
-// Returns the keys of the words that are near enough to `first..=last` to be its clues. A protected
-// word is never a clue, since "Mr Cash" says nothing about money.
-fn keys_near(
-  prose: Prose,
-  protection: Protection,
-  first: Size,
-  last: Size,
-  distance: Size,
-) -> List<Text> {
+  (first, last, distance) = (place.first, place.last, @request.clue_distance)
   var low = first, high = last
-  while first - low < distance and not prose.opens_sentence[low] { low -= 1 }
-  while high - last < distance and prose.opens_sentence.get(high + 1) == false { high += 1 }
+  while first - low < distance and not @prose.opens_sentence[low] {
+    invariant 0 <= low <= first and first - low <= distance and @is_one_sentence(low, first)
+
+    low -= 1
+  }
+
+  while high - last < distance and @prose.opens_sentence.get(high + 1) == false {
+    invariant last <= high < @prose.words.size
+      and high - last <= distance
+      and @is_one_sentence(last, high)
+
+    high += 1
+  }
+
+  prove every at in 0..@prose.words.size {
+    @is_near(at, place) == (low <= at < first or last < at <= high)
+  }
 
   var keys = List<Text>()
-  for at in low..=high {
-    word = prose.words[at]
+  for at in low..high + 1 {
+    invariant every key in keys {
+      any i in low..at {
+        @could_be_clue(i, place) and key == words.key(@prose.word(i))
+      }
+    }
+
+    invariant every i in low..at {
+      if @could_be_clue(i, place) { keys.has(words.key(@prose.word(i))) }
+    }
+
+    word = @prose.words[at]
     if not first <= at <= last and protection.reason(word.start, word.end) is none {
-      keys.push(words.key(prose.word(at)))
+      keys.push(words.key(@prose.word(at)))
     }
   }
 

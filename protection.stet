@@ -18,7 +18,7 @@ internal type Protection { reasons: List<SpareReason?> }
 
 // Where passages overlap, the later one gives the reason.
 internal fn Protection.new(size: Size, passages: [Passage]) -> Protection {
-  claim every passage in passages { result.covers(passage.span) }
+  claim result.is_of(passages)
   claim result.reasons.size == size
 
   var reasons = List<SpareReason?>.filled(size, none)
@@ -32,6 +32,9 @@ internal fn Protection.new(size: Size, passages: [Passage]) -> Protection {
 // Says why the bytes are protected, if any one of them is.
 internal fn Protection.reason(self, start: Size, end: Size) -> SpareReason? {
   claim (result is none) == @is_clear(start, end)
+  claim every passages: List<Passage> {
+    if @is_of(passages) { is_reason(result, passages, start, end) }
+  }
 
   for at in start..end {
     if @reasons[at] is some(reason) { return reason }
@@ -52,7 +55,31 @@ internal spec fn Protection.has(self, at: Int) -> Bool {
   0 <= at < @reasons.size and @reasons[at] is not none
 }
 
-internal proof fn clear_misses_covered(protection: Protection, start: Size, end: Size, span: Span) {
-  require protection.is_clear(start, end), protection.covers(span)
-  claim max(start, span.start) >= min(end, span.end)
+// The protected bytes are just those of the passages, each for a reason that one of them gives.
+internal spec fn Protection.is_of(self, passages: [Passage]) -> Bool {
+  (every passage in passages { @covers(passage.span) }) and every at, reason in @reasons {
+    reason is none or any passage in passages {
+      passage.span.start <= at < passage.span.end and passage.reason == reason
+    }
+  }
+}
+
+// The reason is that of a passage which overlaps the bytes, or is none if no passage does.
+internal spec fn is_reason(
+  reason: SpareReason?,
+  passages: [Passage],
+  start: Int,
+  end: Int,
+) -> Bool {
+  if reason is none {
+    every passage in passages { not overlaps(passage.span, start, end) }
+  } else {
+    any passage in passages {
+      overlaps(passage.span, start, end) and passage.reason == reason
+    }
+  }
+}
+
+spec fn overlaps(span: Span, start: Int, end: Int) -> Bool {
+  max(start, span.start) < min(end, span.end)
 }

@@ -6,7 +6,7 @@ import ./changes
 import ./lexicon as lexicons
 import ./mentions
 import ./names
-import ./protection { Passage, Protection }
+import ./protection { Passage }
 import ./quotations
 import ./sentences { Prose }
 import ./varieties
@@ -106,16 +106,14 @@ fn convert_around(
   lexicon: Lexicon,
   request: mentions.Request,
 ) -> Conversion {
+  proved require mentions.Search { prose, passages, lexicon, request }.has_known_varieties()
   claim result.text.bytes == changes.changed(prose.text.bytes, result.changes)
   claim every passage in passages { is_intact(passage.span, prose.text, result) }
 
-  protected = Protection.new(prose.text.size, passages)
-  found = mentions.find(prose, protected, lexicon, request)
+  found = mentions.find(mentions.Search { prose, passages, lexicon, request })
   made = found.filter_map(mention => mention.change())
   prove every passage in passages {
     every change in made { changes.misses(change, passage.span.start, passage.span.end) }
-  } by {
-    protection.clear_misses_covered(protected, change.at.start, change.at.end, passage.span)
   }
 
   converted = changes.apply(prose.text, made)

@@ -1,0 +1,152 @@
+// Says which mentions a text has. These are the terms that the claims use, and none of them runs.
+
+part of mentions
+
+// The list has each of the text's mentions, in order, and nothing else.
+internal spec fn Search.has_just(self, mentions: [Mention]) -> Bool {
+  (every mention in mentions { @has(mention) })
+    and are_apart(mentions)
+    and every at in 0..@prose.words.size { @is_accounted_for(at, mentions) }
+}
+
+spec fn are_apart(mentions: [Mention]) -> Bool {
+  every i in 0..mentions.size {
+    every j in i + 1..mentions.size { mentions[i].at.end <= mentions[j].at.start }
+  }
+}
+
+// If a listed spelling starts at this word, then the word is in a mention.
+spec fn Search.is_accounted_for(self, at: Int, mentions: [Mention]) -> Bool {
+  require 0 <= at < @prose.words.size
+
+  (every last in at..@prose.words.size { not @lexicon.phrases.has_phrase(@prose, at, last) })
+    or any mention in mentions { mention.at.start <= @prose.words[at].start < mention.at.end }
+}
+
+internal spec fn Search.has(self, mention: Mention) -> Bool {
+  @has_known_varieties()
+    and any place: Place { @is_longest(place) and @is_mention_at(mention, place) }
+}
+
+internal spec fn Search.has_known_varieties(self) -> Bool {
+  @request.target < @lexicon.varieties.size
+    and if @request.source is some(source) { source < @lexicon.varieties.size }
+}
+
+// The words are a listed spelling, and no longer one starts where they do.
+spec fn Search.is_longest(self, place: Place) -> Bool {
+  place.first <= place.last < @prose.words.size
+    and place.key.bytes == @lexicon.phrases.key_of(@prose, place.first, place.last)
+    and (any form in @lexicon.forms { form.keys.has(place.key) })
+    and every later in place.last + 1..@prose.words.size {
+      not @lexicon.phrases.has_phrase(@prose, place.first, later)
+    }
+}
+
+spec fn Search.is_mention_at(self, mention: Mention, place: Place) -> Bool {
+  require @has_known_varieties(), place.first <= place.last < @prose.words.size
+
+  at = mention.at
+  at.start == @prose.words[place.first].start
+    and at.end == @prose.words[place.last].end
+    and at.start < at.end <= @prose.text.size
+    and at.word.bytes == @prose.text.bytes[at.start..at.end]
+    and protections.is_reason(mention.protected_as, @passages, at.start, at.end)
+    and any meanings: List<Meaning> {
+      @are_meanings(meanings, place)
+        and mention.candidates.size == meanings.size
+        and (every i, meaning in meanings {
+          @is_candidate(mention.candidates[i], meaning, at.word, place.key)
+        })
+        and @are_varieties_with(mention.only_in, place.key, meanings)
+    }
+}
+
+// These are all that the words could mean. Clues needn't be sought where there's only one.
+spec fn Search.are_meanings(self, meanings: [Meaning], place: Place) -> Bool {
+  (every meaning in meanings { @could_mean(place.key, meaning.form) })
+    and (every form in 0..@lexicon.forms.size {
+      if @could_mean(place.key, form) {
+        any meaning in meanings { meaning.form == form }
+      }
+    })
+    and (meanings.size == 1
+      or every meaning in meanings { meaning.has_clue == @has_clue(meaning.form, place) })
+}
+
+// The form has this spelling: in the stated source if any form does, and otherwise in any variety.
+spec fn Search.could_mean(self, key: Text, form: Int) -> Bool {
+  0 <= form < @lexicon.forms.size
+    and @lexicon.forms[form].keys.has(key)
+    and if @request.source is some(source) {
+      @lexicon.forms[form].keys.get(source) == key
+        or every other in @lexicon.forms { other.keys.get(source) != key }
+    }
+}
+
+spec fn Search.has_clue(self, form: Int, place: Place) -> Bool {
+  0 <= form < @lexicon.forms.size and any at in 0..@prose.words.size {
+    @could_be_clue(at, place) and @lexicon.forms[form].clues.has(words.key(@prose.word(at)))
+  }
+}
+
+spec fn Search.could_be_clue(self, at: Int, place: Place) -> Bool {
+  require 0 <= at < @prose.words.size
+
+  word = @prose.words[at]
+  @is_near(at, place) and protections.is_reason(none, @passages, word.start, word.end)
+}
+
+spec fn Search.is_near(self, at: Int, place: Place) -> Bool {
+  (0 < place.first - at <= @request.clue_distance and @is_one_sentence(at, place.first))
+    or (0 < at - place.last <= @request.clue_distance and @is_one_sentence(place.last, at))
+}
+
+spec fn Search.is_one_sentence(self, first: Int, last: Int) -> Bool {
+  every at in first + 1..last + 1 { @prose.opens_sentence.get(at) == false }
+}
+
+// A word that the target already spells this way is left as it was typed.
+spec fn Search.is_candidate(
+  self,
+  candidate: Candidate,
+  meaning: Meaning,
+  written: Text,
+  key: Text,
+) -> Bool {
+  form = @lexicon.forms.get(meaning.form) else return false
+  spelling = form.spellings.get(@request.target) else return false
+  candidate.has_clue == meaning.has_clue
+    and if form.keys.get(@request.target) == key {
+      candidate.spelling == written
+    } else {
+      capitals.has_capitals_of(candidate.spelling, spelling, written)
+    }
+}
+
+// `names` has the varieties that the word fits, or is none if it fits them all.
+spec fn Search.are_varieties_with(
+  self,
+  names: List<Text>?,
+  key: Text,
+  meanings: [Meaning],
+) -> Bool {
+  all = @lexicon.varieties
+  (names is none) == (every variety in 0..all.size { @fits(key, meanings, variety) })
+    and if names is some(fitting) {
+      (every name in fitting {
+        any variety in 0..all.size { all[variety] == name and @fits(key, meanings, variety) }
+      })
+        and every variety, name in all {
+          if @fits(key, meanings, variety) { fitting.has(name) }
+        }
+    }
+}
+
+// The variety has this spelling, for a meaning that clues favor if they favor any.
+spec fn Search.fits(self, key: Text, meanings: [Meaning], variety: Int) -> Bool {
+  any meaning in meanings {
+    @lexicon.forms.get(meaning.form)?.keys.get(variety) == key
+      and (meaning.has_clue or every other in meanings { not other.has_clue })
+  }
+}
