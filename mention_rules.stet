@@ -1,4 +1,5 @@
-// Says which mentions a text has. These are the terms that the claims use, and none of them runs.
+// Says which mentions a text has, and what must become of each. These are the terms that the claims
+// use, and none of them runs.
 
 part of mentions
 
@@ -148,5 +149,63 @@ spec fn Search.fits(self, key: Text, meanings: [Meaning], variety: Int) -> Bool 
   any meaning in meanings {
     @lexicon.forms.get(meaning.form)?.keys.get(variety) == key
       and (meaning.has_clue or every other in meanings { not other.has_clue })
+  }
+}
+
+// There's one change for each mention that needs one, in the same order, and no other.
+internal spec fn are_changes_in(made: [Change], mentions: [Mention]) -> Bool {
+  due = mentions.filter(mention => mention.needs_change())
+  made.size == due.size and every i, mention in due { mention.is_changed_by(made[i]) }
+}
+
+spec fn Mention.needs_change(self) -> Bool {
+  @protected_as is none and @is_settled() and not choice.is_settled_as(@candidates, @at.word)
+}
+
+spec fn Mention.is_settled(self) -> Bool {
+  any it in @candidates { choice.is_settled_as(@candidates, it.spelling) }
+}
+
+spec fn Mention.is_changed_by(self, change: Change) -> Bool {
+  change.at == @at and choice.is_settled_as(@candidates, change.replacement)
+}
+
+internal spec fn are_doubts_in(doubts: [Doubt], mentions: [Mention]) -> Bool {
+  due = mentions.filter(mention => mention.is_doubtful())
+  doubts.size == due.size and every i, mention in due { mention.is_flagged_by(doubts[i]) }
+}
+
+spec fn Mention.is_doubtful(self) -> Bool { @protected_as is none and not @is_settled() }
+
+spec fn Mention.is_flagged_by(self, doubt: Doubt) -> Bool {
+  doubt.at == @at
+    and (every it in @candidates { doubt.choices.has(it.spelling) })
+    and (every spelling in doubt.choices {
+      any it in @candidates { it.spelling == spelling }
+    })
+    and (doubt.reason is :no_clue) == every it in @candidates { not it.has_clue }
+}
+
+internal spec fn are_spared_in(spared: [Spared], mentions: [Mention]) -> Bool {
+  due = mentions.filter(mention => mention.is_spared())
+  spared.size == due.size and every i, mention in due {
+    spared[i].at == mention.at and spared[i].reason == mention.protected_as
+  }
+}
+
+spec fn Mention.is_spared(self) -> Bool {
+  @protected_as is not none and not choice.is_settled_as(@candidates, @at.word)
+}
+
+// The unprotected words that only some of the varieties have.
+internal spec fn evidence_in(mentions: [Mention]) -> [Usage] {
+  mentions.filter_map(mention => mention.evidence())
+}
+
+spec fn Mention.evidence(self) -> Usage? {
+  if @protected_as is none and @only_in is some(varieties) {
+    Usage { at: @at, varieties }
+  } else {
+    none
   }
 }

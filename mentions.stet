@@ -208,33 +208,42 @@ fn Search.keys_near(self, protection: Protection, place: Place) -> List<Text> {
   keys
 }
 
-internal fn Mention.change(self) -> Change? {
-  claim if result is some(change) {
-    change.at == @at
-      and @protected_as is none
-      and choice.is_settled_as(@candidates, change.replacement)
-  }
+internal fn changes_in(mentions: [Mention]) -> List<Change> {
+  claim are_changes_in(result, mentions)
 
-  claim if @protected_as is none {
-    every it in @candidates {
-      if choice.is_settled_as(@candidates, it.spelling) and it.spelling != @at.word {
-        result?.replacement == it.spelling
-      }
-    }
-  }
+  mentions.filter_map(mention => mention.change())
+}
+
+internal fn doubts_in(mentions: [Mention]) -> List<Doubt> {
+  claim are_doubts_in(result, mentions)
+
+  mentions.filter_map(mention => mention.doubt())
+}
+
+internal fn spared_in(mentions: [Mention]) -> List<Spared> {
+  claim are_spared_in(result, mentions)
+
+  mentions.filter_map(mention => mention.spared())
+}
+
+internal fn usages_in(mentions: [Mention]) -> List<Usage> {
+  claim result == evidence_in(mentions)
+
+  mentions.filter_map(mention => mention.usage())
+}
+
+fn Mention.change(self) -> Change? {
+  claim (result is not none) == @needs_change()
+  claim if result is some(change) { @is_changed_by(change) }
 
   if @protected_as is not none { return none }
   replacement = try choice.choose(@candidates)
   if replacement == @at.word { none } else { Change { at: @at, replacement } }
 }
 
-internal fn Mention.doubt(self) -> Doubt? {
-  claim (result is not none)
-    == (@protected_as is none
-      and every it in @candidates { not choice.is_settled_as(@candidates, it.spelling) })
-  claim if result is some(doubt) {
-    doubt.at == @at and every it in @candidates { doubt.choices.has(it.spelling) }
-  }
+fn Mention.doubt(self) -> Doubt? {
+  claim (result is not none) == @is_doubtful()
+  claim if result is some(doubt) { @is_flagged_by(doubt) }
 
   if @protected_as is not none or choice.choose(@candidates) is not none { return none }
 
@@ -245,12 +254,17 @@ internal fn Mention.doubt(self) -> Doubt? {
   }
 }
 
-internal fn Mention.spared(self) -> Spared? {
+fn Mention.spared(self) -> Spared? {
+  claim (result is not none) == @is_spared()
+  claim if result is some(spared) { spared.at == @at and spared.reason == @protected_as }
+
   reason = try @protected_as
   if choice.choose(@candidates) == @at.word { none } else { Spared { at: @at, reason } }
 }
 
 // A name or a quotation says nothing about how the author spells.
-internal fn Mention.usage(self) -> Usage? {
+fn Mention.usage(self) -> Usage? {
+  claim result == @evidence()
+
   if @protected_as is not none { none } else { Usage { at: @at, varieties: try @only_in } }
 }

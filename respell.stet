@@ -4,7 +4,7 @@ pub module
 
 import ./changes
 import ./lexicon as lexicons
-import ./mentions
+import ./mentions { Mention, Request, Search }
 import ./names
 import ./protection { Passage }
 import ./quotations
@@ -82,36 +82,48 @@ pub fn convert(
     }
   }
 
+  // Each list has just what the rules call for, given the text's words and those passages.
+  claim if succeeds {
+    is_outcome_of(result, Search {
+      prose: Prose.new(text),
+      passages: protected_passages(Prose.new(text), options),
+      lexicon,
+      request: Request {
+        target: lexicon.varieties.find(target) else 0,
+        source: if options.source is some(name) { lexicon.varieties.find(name) } else { none },
+        clue_distance: options.clue_distance,
+      },
+    })
+  }
+
   for span in options.protected {
     if text.slice(span.start, span.end) is none { fail :bad_span(span) }
   }
 
-  request = mentions.Request {
+  request = Request {
     target: position_of(target, lexicon),
     source: if options.source is some(name) { position_of(name, lexicon) } else { none },
     clue_distance: options.clue_distance,
   }
 
   prose = Prose.new(text)
-  convert_around(protected_passages(prose, options), prose, lexicon, request)
+  passages = protected_passages(prose, options)
+  convert_around(Search { prose, passages, lexicon, request })
 }
 
 fn position_of(variety: Str, lexicon: Lexicon) -> Size fails ConvertError {
   lexicon.varieties.find(variety) else fail :unknown_variety(variety)
 }
 
-fn convert_around(
-  passages: [Passage],
-  prose: Prose,
-  lexicon: Lexicon,
-  request: mentions.Request,
-) -> Conversion {
-  proved require mentions.Search { prose, passages, lexicon, request }.has_known_varieties()
-  claim result.text.bytes == changes.changed(prose.text.bytes, result.changes)
-  claim every passage in passages { is_intact(passage.span, prose.text, result) }
+fn convert_around(search: Search) -> Conversion {
+  proved require search.has_known_varieties()
+  claim result.text.bytes == changes.changed(search.prose.text.bytes, result.changes)
+  claim every passage in search.passages { is_intact(passage.span, search.prose.text, result) }
+  claim is_outcome_of(result, search)
 
-  found = mentions.find(mentions.Search { prose, passages, lexicon, request })
-  made = found.filter_map(mention => mention.change())
+  (prose, passages, lexicon) = (search.prose, search.passages, search.lexicon)
+  found = mentions.find(search)
+  made = mentions.changes_in(found)
   prove every passage in passages {
     every change in made { changes.misses(change, passage.span.start, passage.span.end) }
   }
@@ -129,12 +141,12 @@ fn convert_around(
     }
   }
 
-  usages = found.filter_map(mention => mention.usage())
+  usages = mentions.usages_in(found)
   Conversion {
     text: converted,
     changes: made,
-    doubts: found.filter_map(mention => mention.doubt()),
-    spared: found.filter_map(mention => mention.spared()),
+    doubts: mentions.doubts_in(found),
+    spared: mentions.spared_in(found),
     variety: varieties.identify(usages, lexicon.varieties),
     inconsistencies: varieties.inconsistencies(usages, lexicon.varieties),
   }
@@ -158,4 +170,20 @@ spec fn is_intact(span: Span, original: Str, conversion: Conversion) -> Bool {
         original.bytes, conversion.text.bytes, conversion.changes, span.start, span.end,
       )
     }
+}
+
+spec fn is_outcome_of(conversion: Conversion, search: Search) -> Bool {
+  any found: List<Mention> {
+    search.has_just(found) and reports_on(conversion, found, search.lexicon.varieties)
+  }
+}
+
+spec fn reports_on(conversion: Conversion, found: [Mention], names: [Text]) -> Bool {
+  evidence = mentions.evidence_in(found)
+  mentions.are_changes_in(conversion.changes, found)
+    and mentions.are_doubts_in(conversion.doubts, found)
+    and mentions.are_spared_in(conversion.spared, found)
+    and varieties.is_variety_of(conversion.variety, evidence, names)
+    and conversion.inconsistencies == varieties.strays(evidence, names)
+    and conversion.inconsistencies.is_empty() == varieties.is_unmixed(evidence, names)
 }

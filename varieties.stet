@@ -11,16 +11,7 @@ pub type Variety =
   | tied(List<Text>)  // The text is evenly mixed, or has only words that these varieties share.
 
 internal fn identify(usages: [Usage], names: [Text]) -> Variety {
-  claim (result is :unknown) == usages.is_empty()
-  claim if result is :identified(winner) {
-    names.has(winner) and every other in names {
-      other == winner or score(usages, other) < score(usages, winner)
-    }
-  }
-
-  claim if result is :tied(tied) {
-    (every name in names { tied.has(name) == is_leader(usages, names, name) }) and tied.size != 1
-  }
+  claim is_variety_of(result, usages, names)
 
   if usages.is_empty() { return :unknown }
   best = leaders(usages, names)
@@ -31,16 +22,18 @@ internal fn identify(usages: [Usage], names: [Text]) -> Variety {
 // no telling which side is the stray one, so both are returned.
 internal fn inconsistencies(usages: [Usage], names: [Text]) -> List<Usage> {
   require not names.is_empty()
-  claim result == usages.filter(usage => any name in names {
-    is_leader(usages, names, name) and not usage.varieties.has(name)
-  })
+  claim result == strays(usages, names)
 
   // A mixed text is never passed as clean, and a clean one raises no alarm.
-  claim result.is_empty() == any name in names {
-    every usage in usages { usage.varieties.has(name) }
-  }
+  claim result.is_empty() == is_unmixed(usages, names)
 
   best = leaders(usages, names)
+
+  // Without this step, the first claim takes a long search.
+  prove every usage in usages {
+    best.any(name => not usage.varieties.has(name)) == is_stray(usage, usages, names)
+  }
+
   usages.filter(usage => best.any(name => not usage.varieties.has(name)))
 }
 
@@ -57,6 +50,35 @@ fn count_fitting(usages: [Usage], name: Text) -> Int {
   claim result == score(usages, name)
 
   usages.count(usage => usage.varieties.has(name))
+}
+
+internal spec fn is_variety_of(variety: Variety, usages: [Usage], names: [Text]) -> Bool {
+  match variety {
+    :unknown => usages.is_empty()
+    :identified(winner) => not usages.is_empty() and names.has(winner) and every other in names {
+      other == winner or score(usages, other) < score(usages, winner)
+    }
+    :tied(tied) => not usages.is_empty()
+      and tied.size != 1
+      and (every name in tied { names.has(name) })
+      and every name in names { tied.has(name) == is_leader(usages, names, name) }
+  }
+}
+
+internal spec fn strays(usages: [Usage], names: [Text]) -> [Usage] {
+  usages.filter(usage => is_stray(usage, usages, names))
+}
+
+spec fn is_stray(usage: Usage, usages: [Usage], names: [Text]) -> Bool {
+  any name in names {
+    is_leader(usages, names, name) and not usage.varieties.has(name)
+  }
+}
+
+internal spec fn is_unmixed(usages: [Usage], names: [Text]) -> Bool {
+  any name in names {
+    every usage in usages { usage.varieties.has(name) }
+  }
 }
 
 spec fn score(usages: [Usage], name: Text) -> Int {
