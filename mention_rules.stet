@@ -209,3 +209,48 @@ spec fn Mention.evidence(self) -> Usage? {
     none
   }
 }
+
+// The change is to whole words that a form lists, and gives that form's spelling their capitals.
+internal spec fn is_respelling(
+  change: Change,
+  prose: Prose,
+  lexicon: Lexicon,
+  target: Int,
+) -> Bool {
+  at = change.at
+  any place: Place {
+    place.first <= place.last < prose.words.size
+      and at.start == prose.words[place.first].start
+      and at.end == prose.words[place.last].end
+      and at.start < at.end <= prose.text.size
+      and at.word.bytes == prose.text.bytes[at.start..at.end]
+      and place.key.bytes == lexicon.phrases.key_of(prose, place.first, place.last)
+      and any form in lexicon.forms {
+        form.keys.has(place.key)
+          and form.spellings.get(target) is some(spelling)
+          and capitals.has_capitals_of(change.replacement, spelling, at.word)
+      }
+  }
+}
+
+internal spec fn is_harmless(change: Change, search: Search) -> Bool {
+  words.stands_alone(search.prose.text, change.at.start, change.at.end)
+    and is_respelling(change, search.prose, search.lexicon, search.request.target)
+}
+
+internal proof fn change_is_harmless(
+  change: Change,
+  made: [Change],
+  found: [Mention],
+  search: Search,
+) {
+  require search.has_just(found), are_changes_in(made, found), made.has(change)
+  claim is_harmless(change, search)
+
+  prove any mention in found { mention.needs_change() and mention.is_changed_by(change) }
+  prove every word in search.prose.words {
+    words.stands_alone(search.prose.text, word.start, word.end)
+  } by {
+    words.word_stands_alone(search.prose.text, word.start, word.end)
+  }
+}

@@ -10,6 +10,7 @@ import ./protection { Passage }
 import ./quotations
 import ./sentences { Prose }
 import ./varieties
+import ./words
 
 pub type Family = lexicons.Family
 pub type Lexicon = lexicons.Lexicon
@@ -96,6 +97,19 @@ pub fn convert(
     })
   }
 
+  // The harm to avoid is a change to part of a word, to a word or a spelling that wasn't listed, to
+  // a word's capitals, or to what the caller marked.
+  claim if succeeds and lexicon.varieties.find(target) is some(variety) {
+    every change in result.changes {
+      words.stands_alone(text, change.at.start, change.at.end)
+        and mentions.is_respelling(change, Prose.new(text), lexicon, variety)
+    }
+  }
+
+  claim if succeeds {
+    every span in options.protected { is_intact(span, text, result) }
+  }
+
   for span in options.protected {
     if text.slice(span.start, span.end) is none { fail :bad_span(span) }
   }
@@ -120,12 +134,17 @@ fn convert_around(search: Search) -> Conversion {
   claim result.text.bytes == changes.changed(search.prose.text.bytes, result.changes)
   claim every passage in search.passages { is_intact(passage.span, search.prose.text, result) }
   claim is_outcome_of(result, search)
+  claim every change in result.changes { mentions.is_harmless(change, search) }
 
   (prose, passages, lexicon) = (search.prose, search.passages, search.lexicon)
   found = mentions.find(search)
   made = mentions.changes_in(found)
   prove every passage in passages {
     every change in made { changes.misses(change, passage.span.start, passage.span.end) }
+  }
+
+  prove every change in made { mentions.is_harmless(change, search) } by {
+    mentions.change_is_harmless(change, made, found, search)
   }
 
   converted = changes.apply(prose.text, made)
@@ -154,6 +173,26 @@ fn convert_around(search: Search) -> Conversion {
 
 // The surest kinds come last, so that theirs is the reason that's reported.
 fn protected_passages(prose: Prose, options: Options) -> List<Passage> {
+  claim every span in options.protected {
+    any passage in result { passage.span == span }
+  }
+
+  claim every passage in names.addresses(prose.text) { result.has(passage) }
+  claim every passage in quotations.find(prose.text) { result.has(passage) }
+  claim every passage in names.listed(prose, options.names) { result.has(passage) }
+  claim if options.guesses_names {
+    every passage in names.likely(prose) { result.has(passage) }
+  }
+
+  // Nothing else is protected.
+  claim every passage in result {
+    (passage.reason is :marked and options.protected.has(passage.span))
+      or names.addresses(prose.text).has(passage)
+      or quotations.find(prose.text).has(passage)
+      or names.listed(prose, options.names).has(passage)
+      or (options.guesses_names and names.likely(prose).has(passage))
+  }
+
   var passages = if options.guesses_names { names.likely(prose) } else { List<Passage>() }
   passages.append(names.addresses(prose.text))
   passages.append(quotations.find(prose.text))
