@@ -167,7 +167,10 @@ internal fn normalize(word: Str) -> Text {
 
 // Two words are the same word if their keys are equal.
 internal fn key(word: Str) -> Text {
-  if word.is_ascii() { word.lower_ascii() } else { unicode.fold_simple(normalize(word)) }
+  if word.is_ascii() { return word.lower_ascii() }
+
+  // İ has no one letter to fold to, and a lexicon keeps it in lower case, as an i with a dot.
+  unicode.fold_simple(normalize(word).replace("İ", "i\u{307}"))
 }
 
 // The list has each of the text's words, in order, and nothing else.

@@ -1,6 +1,7 @@
 // Gives the package text that nobody would write.
 
 import respell { Family, Lexicon, Options }
+import unicode
 
 fn lexicon() -> Lexicon {
   Lexicon.new(
@@ -76,4 +77,27 @@ test "any text and any family are accepted or refused without a panic" (
   expect respell.convert("{stem}{ending}", made, "B", Options { guesses_names: false }).spared
     .is_empty()
   _ = respell.convert(text, made, "A")
+}
+
+test "a spelling with any cased letter is found as listed, decomposed and in either case" {
+  var missed = List<Text>()
+  for code in Set.of(unicode.case_pairs()) {
+    letter = Char.of(u32(code)) else panic("these are all characters")
+    if not unicode.is_letter(letter) { continue }
+
+    made = Lexicon.new(["A", "B"], [Family { stems: ["a{letter}", "b"] }])
+    for typed in [letter, unicode.lower_char(letter), unicode.upper_char(letter)] {
+      text = "a{typed} {unicode.nfd("a{typed}")}"
+      if respell.convert(text, made, "B").text != "b b" { missed.push("{letter}:{typed}") }
+    }
+  }
+
+  expect missed == []
+}
+
+// Only Turkish and its neighbors pair these with i and I, so Unicode doesn't.
+test "a dotted capital I and a dotless small one are found as listed" {
+  stem = each("İz", "ız")
+  made = Lexicon.new(["A", "B"], [Family { stems: [stem, "b"] }])
+  expect respell.convert("{stem} iz", made, "B").text.lower_ascii() == "b iz"
 }
