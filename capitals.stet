@@ -43,6 +43,7 @@ internal fn recase(spelling: Str, original: Str) -> Text {
   claim has_capitals_of(result, spelling, original)
 
   model = words.normalize(original).char_list()
+  if not model.any(is_capital) { return spelling }
   if is_all_capitals(model) { return unicode.upper(spelling) }
 
   letters = spelling.char_list()
@@ -100,10 +101,18 @@ fn follows_capital(model: [Char], letters: [Char], shared: Shared, at: Size) -> 
   if at < shared.beginning { return is_capital(model[at]) }
   if at >= letters.size - shared.ending { return is_capital(model[model.size - letters.size + at]) }
 
-  (before, after) = (model[..shared.beginning], model[model.size - shared.ending..])
   replaced = model[shared.beginning..model.size - shared.ending]
-  if replaced.is_empty() { return is_in_capitals(before, after) }
-  is_capital(replaced[nearest(replaced, letters[at], at - shared.beginning)])
+  if nearest(replaced, letters[at], at - shared.beginning) is some(same) {
+    return is_capital(replaced[same])
+  }
+
+  // It's a new letter, which either takes the place of one that's gone, or is added.
+  place = shared.beginning + min(at - shared.beginning, max(replaced.size - 1, 0))
+  is_added = replaced.is_empty()
+    or letters[shared.beginning..letters.size - shared.ending].any(
+      letter => is_same_letter(letter, model[place])
+    )
+  if is_added { is_in_capitals(model[..place], model[place..]) } else { is_capital(model[place]) }
 }
 
 // A letter that's added here would continue a run of capitals. A first capital alone isn't a run.
@@ -113,15 +122,15 @@ fn is_in_capitals(before: [Char], after: [Char]) -> Bool {
       or (after.size > 0 and is_capital(after[0])))
 }
 
-// Finds the nearest place to `at` that has this letter, or else the nearest place of all.
-fn nearest(letters: [Char], letter: Char, at: Int) -> Size {
+// Finds the nearest place to `at` that has this letter.
+fn nearest(letters: [Char], letter: Char, at: Int) -> Size? {
   var best: Size? = none
   for place, other in letters {
     is_nearer = if best is some(so_far) { (place - at).abs() < (so_far - at).abs() } else { true }
     if is_nearer and is_same_letter(other, letter) { best = place }
   }
 
-  best else min(at, letters.size - 1)
+  best
 }
 
 // `recased` is `spelling` with the pattern of capitals that `original` has.

@@ -43,6 +43,7 @@ test "any pattern changes only the case, and keeps the first letter's" (
 test "a capital stays on its letter when the spellings differ in two places" {
   expect recase("colourcentre", "ColorCenter") == "ColourCentre"
   expect recase("color-centered", "colour-Centred") == "color-Centered"
+  expect recase("xyazwa", "xyZw") == "xyaZwa" and recase("pretick", "preCheck") == "preTick"
 }
 
 test "new letters in a run of capitals are capitals" {
@@ -57,3 +58,15 @@ test "a spelling in Title Case has a capital for each of its words" {
   expect recase("percent", "Per Cent") == "Percent" and recase("per cent", "Percent") == "Per cent"
   expect recase("cooperate", "Co\u{2011}Operate") == "Cooperate"
 }
+
+// The claim on `recase` leaves these letters' case open.
+test "a capital stays on its letter, whatever is added on either side of it" (
+  before: List<Letter>,
+  after: List<Letter>,
+) {
+  (left, right) = (before.map(it => it.name).join(""), after.map(it => it.name).join(""))
+  (short, long) = ("xyZw", "xy{left}Zw{right}")
+  expect recase(long.lower_ascii(), short) == long and recase(short.lower_ascii(), long) == short
+}
+
+expect recase("colour", "") == "colour"
