@@ -67,3 +67,15 @@ test "clues are refused for a word that would change whatever they said" {
   expect lexicon_of(bank) fails :no_other_meaning(0, "check")
   expect Lexicon.new(["US", "GB"], [verify, bank]) fails :no_other_meaning(1, "checks")
 }
+
+test "a clue must be a word" {
+  clue = each("", "bank.", "co-op")
+  expect lexicon_of(Family { stems: ["a", "b"], clues: [clue] }) fails :not_a_word(0, clue)
+}
+
+test "an error's message names the family and the text at fault" {
+  expect "{LexiconError.not_a_word(2, "a.")}"
+    == "\"a.\" in family 2 isn't a word that a text could match"
+  expect "{LexiconError.no_other_meaning(1, "check")}"
+    == "family 1 has clues, but no other family gives \"check\" a second meaning"
+}

@@ -206,3 +206,16 @@ test "a spelling is found whole when it ends like a possessive" {
   expect conversion.doubts.is_empty() and conversion.inconsistencies.is_empty()
   expect conversion.text == "it its's"
 }
+
+expect "{ConvertError.unknown_variety("AU")}" == "the lexicon has no variety named \"AU\""
+
+expect "{ConvertError.bad_span(Span { start: 2, end: 0 })}"
+  == "bytes 2 to 0 aren't a range of the text"
+
+// Work that grew with the square of a paragraph's size would take this past its time limit.
+test "a very long paragraph is converted" {
+  set_time_limit(120s)
+  (piece, changes) =
+    each(("'yes' color ", 1), ("'5 color ", 1), ("\"color ", 0), ("bank check ", 1))
+  expect convert(piece.repeat(100_000), english(), "GB").changes.size == changes * 100_000
+}
