@@ -115,12 +115,7 @@ fn phrases_of(keys: [Text]) -> Phrases {
   claim result.ignores_case and every key: Text { result.keys.has(key) == keys.has(key) }
 
   var phrases = Phrases.new(ignores_case: true)
-  for done, key in keys {
-    invariant phrases.ignores_case
-    invariant every other: Text { phrases.keys.has(other) == keys[..done].has(other) }
-
-    phrases.add_key(key)
-  }
+  for key in keys { phrases.add_key(key) }
 
   phrases
 }
@@ -140,12 +135,7 @@ fn all_forms(families: [Family], variety_count: Size) -> List<Form> fails Lexico
   }
 
   var forms = List<Form>()
-  for number, family in families {
-    invariant are_forms_of(forms, families[..number])
-    invariant every form in forms { form.is_complete(variety_count) }
-
-    forms.append(forms_of(family, number, variety_count))
-  }
+  for number, family in families { forms.append(forms_of(family, number, variety_count)) }
 
   forms
 }

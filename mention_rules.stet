@@ -247,7 +247,24 @@ internal proof fn change_is_harmless(
   require search.has_just(found), are_changes_in(made, found), made.has(change)
   claim is_harmless(change, search)
 
+  // The change is some mention's, and any mention's change is harmless.
   prove any mention in found { mention.needs_change() and mention.is_changed_by(change) }
+  prove every mention in found {
+    if mention.needs_change() and mention.is_changed_by(change) { is_harmless(change, search) }
+  } by {
+    respelling_is_harmless(change, mention, search)
+  }
+}
+
+proof fn respelling_is_harmless(change: Change, mention: Mention, search: Search) {
+  require search.has(mention), mention.needs_change(), mention.is_changed_by(change)
+  claim is_harmless(change, search)
+
+  // The replacement is a candidate other than the word itself, so it's a listed spelling.
+  prove change.replacement != mention.at.word
+  prove any candidate in mention.candidates { candidate.spelling == change.replacement }
+
+  // A mention starts and ends where words do.
   prove every word in search.prose.words {
     words.stands_alone(search.prose.text, word.start, word.end)
   } by {

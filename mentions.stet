@@ -51,8 +51,9 @@ internal fn find(search: Search) -> List<Mention> {
   protection = Protection.new(prose.text.size, search.passages)
   var found = List<Mention>(), next = 0
   for first in 0..prose.words.size {
-    invariant next <= prose.words.size
+    // What's been found is right and in order, and no listed word has been passed over.
     invariant every mention in found { search.has(mention) }
+    invariant next <= prose.words.size
     invariant are_apart(found)
     invariant every mention in found { next > 0 and mention.at.end <= prose.words[next - 1].end }
     invariant every i in 0..next { search.is_accounted_for(i, found) }
@@ -135,13 +136,6 @@ fn Search.varieties_with(self, key: Text, meanings: [Meaning]) -> List<Text>? {
   for variety, name in @lexicon.varieties {
     invariant names.size <= variety
       and (names.size == variety) == every i in 0..variety { @fits(key, meanings, i) }
-    invariant every known in names {
-      any i in 0..variety { @lexicon.varieties[i] == known and @fits(key, meanings, i) }
-    }
-
-    invariant every i in 0..variety {
-      if @fits(key, meanings, i) { names.has(@lexicon.varieties[i]) }
-    }
 
     fits = meanings.any(it => {
       it.has_clue == has_any_clue and @lexicon.forms[it.form].keys[variety] == key
@@ -183,18 +177,13 @@ fn Search.keys_near(self, protection: Protection, place: Place) -> List<Text> {
     high += 1
   }
 
+  // The two loops reached just the words that are near.
   prove every at in 0..@prose.words.size {
     @is_near(at, place) == (low <= at < first or last < at <= high)
   }
 
   var keys = List<Text>()
   for at in low..high + 1 {
-    invariant every key in keys {
-      any i in low..at {
-        @could_be_clue(i, place) and key == words.key(@prose.word(i))
-      }
-    }
-
     invariant every i in low..at {
       if @could_be_clue(i, place) { keys.has(words.key(@prose.word(i))) }
     }

@@ -42,7 +42,6 @@ internal fn Phrases.add_key(edit self, key: Str) {
   claim every other: Text { @keys.has(other) == (other == key or (old @keys).has(other)) }
 
   for at, byte in key.bytes {
-    invariant every known in old @prefixes { @prefixes.has(known) }
     invariant every i in 0..at {
       if key[i] is ' ' | '-' { has_bytes(@prefixes, key.bytes[..i]) }
     }
@@ -144,9 +143,7 @@ proof fn start_is_prefix(phrases: Phrases, prose: Prose, first: Size, last: Size
 
   key_goes_on(phrases, prose, first, last, later)
   (start, whole) = (phrases.key_of(prose, first, last), phrases.key_of(prose, first, later))
-  prove gap_key(prose.gap_before(last + 1)) is " " | "-"
   prove start.size < whole.size and whole[start.size] is ' ' | '-'
-  prove whole[..start.size] == start
 }
 
 // A longer phrase's key starts with a shorter one's, and then the gap that follows it.

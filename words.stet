@@ -28,10 +28,6 @@ internal fn split(text: Str) -> List<Word> {
   loop {
     invariant done <= text.size and not is_in_run(text, done)
     invariant every word in words { is_word(text, word.start, word.end) and word.end <= done }
-    invariant every word in words { text.is_boundary(word.start) and text.is_boundary(word.end) }
-    invariant every i in 0..words.size {
-      every j in i + 1..words.size { words[i].end <= words[j].start }
-    }
 
     invariant every at in 0..done {
       if is_letter_at(text, at) {
@@ -41,7 +37,6 @@ internal fn split(text: Str) -> List<Word> {
 
     start = next_letter(text, done)
     if start == text.size { return words }
-    prove not is_in_run(text, start)
 
     line += text[done..start].count("\n")
     done = run_end(text, start)
@@ -57,8 +52,6 @@ fn next_letter(text: Str, start: Size) -> Size {
 
   var at = start
   while at < text.size {
-    invariant start <= at <= text.size and every i in start..at { not is_letter_at(text, i) }
-
     (c, size) = char_at(text, at)
     if is_word_char(c) { break }
     at += size
@@ -75,9 +68,6 @@ fn run_end(text: Str, start: Size) -> Size {
 
   var last = start
   loop {
-    invariant start <= last and is_letter_at(text, last)
-    invariant every at in start + 1..after(text, last) { is_in_run(text, at) }
-
     end = last + char_at(text, last).1
     next = tied_letter(text, last, end) else return end
     last = next
