@@ -58,15 +58,34 @@ A spelling with two meanings takes two families, like "check" above. It's conver
 | `source` | `none` | States the original's variety, which rules out meanings: a British "check" is never a cheque. |
 | `clue_distance` | `5` | How many words away a clue may be, within the sentence. |
 
-Quotations in "…", '…', “…”, ‘…’, „…“, «…» and their like are always protected, and so are web and mail addresses and file names. The text is read as plain prose, and the guesses about names and apostrophes are tuned for English. A name that's in all capitals, or that only ever stands alone at the start of a sentence, looks like any other word, so list it. [NOTES.md](NOTES.md) has the finer rules.
+Quotations in "…", '…', “…”, ‘…’, „…“, «…» and their like are always protected, and so are web and mail addresses and file names. The text is read as plain prose, and the guesses about names and apostrophes are tuned for English. A name that's in all capitals, or that only ever stands alone at the start of a sentence, looks like any other word, so list it. An apostrophe can still pass for the end of a quotation if it follows a rare clipped word, or if the quotation runs into another paragraph without reopening, so mark those. [NOTES.md](NOTES.md) has the finer rules.
 
 Ten megabytes of prose take about half a second and 130 MB.
 
 ## What's proved
-- The new text is exactly the original with the reported changes made. Every other byte is kept.
-- Each passage that was found to be a name, an address or a quotation, or that you marked, is in the new text byte for byte. Finding the passages is only tested.
-- Given a word's possible targets and which of them have a clue nearby, an unprotected word takes a spelling exactly when that's its only target or the only one that clues favor. Otherwise it's flagged, with all its choices. Finding the targets and the clues is only tested.
-- Given the varieties that each word fits, an identified variety fits more words than any other, and a tie lists every leader. Inconsistencies are reported exactly when no one variety fits all the words. Working out what each word fits is only tested.
-- `convert` fails only for an unknown variety, or a span that isn't a range of the text.
+These hold for every call of `convert` that returns, and are about the `Conversion` that you get.
 
-That only whole listed words change, and that they keep their capitals, is tested: by examples, by generated texts, and against a plain model in tests/model.tests. That changes are in order and never overlap is checked on every call, as are indexes and arithmetic.
+- **The text.** The new text is exactly the original with the reported changes made. Every other byte is kept.
+- **Only whole listed words change.** Each change is to whole words that a family lists, and writes that family's spelling for the target. A lexicon has each stem with each of its endings and its family's clues, and nothing else.
+- **No listed word is missed.** Every word of the text is looked up, and the longest listed spelling that starts there is taken.
+- **They keep their capitals.** Small letters, a first capital, all capitals and Title Case carry over. Any other capital stays on its letter as far as the two spellings begin or end alike.
+- **Meanings.** An unprotected word takes a spelling exactly when that's its only target, or the only one that clues favor. Otherwise it's in `doubts`, with just its choices and the right reason. The targets are those of all the families that have the word, less any that a stated source rules out. The clues are the unprotected words within `clue_distance`, in the same sentence.
+- **Protection.** Each span that you marked, and each passage that was found to be a name, an address or a quotation, is in the new text byte for byte. Nothing else is protected. `spared` has just the words there that would have been changed or flagged, each with the reason of a passage that it touches.
+- **The variety.** An identified variety fits more of the unprotected words than any other, and a tie lists just the leaders. `inconsistencies` has just the words that a leader doesn't fit, and is empty exactly when one variety fits them all.
+- **Failure.** `convert` fails exactly when a variety is unknown, or a span isn't a range of the text.
+
+The claims are at the top of `convert` in respell.stet, and most of their terms are in mention_rules.stet.
+
+## What's only tested
+The proofs take the first four of these as given, so a mistake in one would leave them true.
+
+- Finding names, addresses and quotations, and where sentences start.
+- When two spellings are the same word: case, normal forms, soft hyphens, and the kinds of space and hyphen.
+- Which characters are letters, joiners, separators and capitals, apart from ASCII's letters and digits.
+- Joining a stem to its ending in lower case, and which families `Lexicon.new` accepts.
+- The case of the letters where two spellings differ, in a word with an unusual capital.
+- Line numbers, the order of a doubt's choices, and which reason is given where passages overlap.
+
+tests/model.tests compares every field of the result with a plain model, on generated texts and options. tests/quotations.tests generates quotations that hold punctuation, apostrophes and other quotations. tests/jumbles.tests tries text that nobody would write.
+
+That changes are in order and never overlap is also checked on every call, as are indexes and arithmetic. It isn't proved that a call never panics.
