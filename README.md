@@ -67,7 +67,7 @@ These hold for every call of `convert` that returns, and are about the `Conversi
 
 - **The text.** The new text is exactly the original with the reported changes made. Every other byte is kept.
 - **Only whole listed words change.** Each change is to whole words that a family lists, and writes that family's spelling for the target. A lexicon has each stem with each of its endings and its family's clues, and nothing else.
-- **No listed word is missed.** Every word of the text is looked up, and the longest listed spelling that starts there is taken.
+- **No listed word is missed.** The text is read from the left, and wherever listed spellings start, the longest is taken.
 - **They keep their capitals.** Small letters, a first capital, all capitals and Title Case carry over. Any other capital stays on its letter as far as the two spellings begin or end alike.
 - **Meanings.** An unprotected word takes a spelling exactly when that's its only target, or the only one that clues favor. Otherwise it's in `doubts`, with just its choices and the right reason. The targets are those of all the families that have the word, less any that a stated source rules out. The clues are the unprotected words within `clue_distance`, in the same sentence.
 - **Protection.** Each span that you marked, and each passage that was found to be a name, an address or a quotation, is in the new text byte for byte. Nothing else is protected. `spared` has just the words there that would have been changed or flagged, each with the reason of a passage that it touches.
