@@ -87,7 +87,7 @@ type Piece =
   // A word with several meanings, and then another word at some distance before or after it.
   | check_then(Distance, Word)
   | then_check(Word, Distance)
-  | quoted(Style, Word, Word)
+  | quoted(Gap, Style, Word, Word)
   | address(Word)
 
 type Distance = Int where 0 <= it <= 7
@@ -120,10 +120,16 @@ fn tokens_of(piece: Piece) -> List<Token> {
       [plain("check")] + List.filled(distance, plain("and")) + [plain(vocabulary[word])]
     :then_check(word, distance) =>
       [plain(vocabulary[word])] + List.filled(distance, plain("and")) + [plain("check")]
-    :quoted(style, first, last) => [
-      plain("and"),
+    :quoted(gap, style, first, last) => [
+      Token { word: "and", gap },
       Token { word: vocabulary[first], before: style.open, inside: :quotation },
-      Token { word: vocabulary[last], after: style.close, inside: :quotation },
+      Token {
+        word: vocabulary[last],
+        after: style.close,
+        // It ends here whatever comes later, as a phrase or as a speech that punctuation follows.
+        gap: if gap is :space | :wrapped | :possessive { :space } else { :comma },
+        inside: :quotation,
+      },
     ]
     :address(word) => [
       plain("and"),

@@ -106,3 +106,68 @@ test "a speech stays whole when only its last paragraph is closed" (
   written = "{speech.join("\n\n")}{last.style.close}"
   expect to_british("color {written} color") == "colour {written} colour"
 }
+
+// The quotation is followed by a word, and then by another that starts a line or a paragraph.
+fn expect_ends_at_its_mark(lead: Str, quotation: Quotation, after: Str, next: Quotation) {
+  style = quotation.style
+  following = each(
+    "\n\n{Quotation { ..next, style }.written(:spaced)}",
+    "\n{Quotation { style, opening: :word, parts: [], ending: next.ending }.written(:spaced)}",
+  )
+
+  written = "{lead}{quotation.written(:spaced)}{after}"
+  expect to_british("{written} color.{following} color") == "{written} colour.{following} colour"
+}
+
+test "a quoted phrase ends at its mark, whatever follows" (phrase: Quotation, next: Quotation) {
+  expect_ends_at_its_mark(each("so ", "so\n"), phrase, each("", ","), next)
+}
+
+test "a speech ends at its mark if punctuation follows" (speech: Quotation, next: Quotation) {
+  expect_ends_at_its_mark(each("", "said: "), speech, each(",", ".", "—so"), next)
+}
+
+// Puts a word before each quotation or elision inside it, so that none of them is a speech.
+fn Quotation.without_speeches(self) -> Quotation {
+  var parts = List<Part>()
+  for part in @parts {
+    parts.push(:filler(:word))
+    parts.push(match part {
+      :filler(_) => part
+      :inner(inner, _) => :inner(inner.without_speeches(), :spaced)
+    })
+  }
+
+  Quotation { ..self, opening: @opening else :word, parts }
+}
+
+test "a paragraph of quoted phrases converts alike, however it's wrapped and whatever follows" (
+  first: Quotation,
+  others: List<Quotation>,
+  fillers: List<Filler>,
+  wraps: List<Bool>,
+  next: Quotation?,
+) {
+  var line = ""
+  for at, phrase in [first] + others {
+    written = Quotation { ..phrase, style: first.style }.without_speeches().written(:spaced)
+    line.add("color{fillers.get(at)?.written else ""} {written} ")
+  }
+
+  line = "{line}color{fillers.last()?.written else ""}".replace("\n", " ")
+  var text = ""
+  for at, word in line.split(' ').list() {
+    if at > 0 {
+      text.add(if wraps.get(at % max(wraps.size, 1)) == true { "\n" } else { " " })
+    }
+
+    text.add(word)
+  }
+
+  if next is some(it) {
+    text.add("\n\n{Quotation { ..it, style: first.style }.written(:spaced)}")
+  }
+
+  (paragraph, _) = to_british(text).cut_text("\n\n")
+  expect paragraph.replace("\n", " ") == to_british(line)
+}
