@@ -51,9 +51,36 @@ test "a speech may reopen in each paragraph" {
 }
 
 test "an apostrophe doesn't close a speech that reopens" {
-  expect quoted("x 'the boys' a.\n\n'b.' y") == ["'the boys' a.\n", "'b.'"]
-  expect quoted("x 'the boys' a.\n'b.' y") == ["'the boys' a.\n'b.'"]
+  expect quoted("x: 'the boys' a.\n\n'b.' y") == ["'the boys' a.\n", "'b.'"]
+  expect quoted("x: 'the boys' a.\n'b.' y") == ["'the boys' a.\n'b.'"]
+  expect quoted("x\n\n'the boys'\na.\n\n'b.' y") == ["'the boys'\na.\n", "'b.'"]
   expect quoted("x 'a.' the boys' b.\n\n'c.' y") == ["'a.'", "'c.'"]
+}
+
+test "a quotation that opens straight after a word isn't carried past a mark" {
+  (lead, gap) = (each("x ", "x\n", "é\u{a0}", "5 \r\n\t"), each("\n\n", "\n"))
+  expect quoted("{lead}'the boys' a.{gap}'b.' y") == ["'the boys'", "'b.'"]
+}
+
+test "a speech isn't carried past a mark that punctuation follows" {
+  speech = each("'the boys'", "'the boys' a.\n'b'", "'a 'yes' b'", "'get 'em a'", "'a?'")
+  expect quoted("{speech}. y\n\n'c.' y") == [speech, "'c.'"]
+}
+
+test "an inner quotation doesn't close one that reopens, wherever its line wraps" {
+  paragraph = "'a{each(" ", "\n")}'{each("b", "yes")}'{each("", ",")} c.\n"
+  expect quoted("{each("", "x ")}{paragraph}\n'd.' y") == [paragraph, "'d.'"]
+}
+
+test "an elision near a closed phrase opens nothing, whatever follows" {
+  text = each("x '90s x 'yes' y", "x '90s x\n'yes' y", "x 'yes' x '90s y")
+  expect quoted("{text}.{each("\n\n", "\n")}'b.' y") == ["'yes'", "'b.'"]
+}
+
+test "a quotation that starts like an elision is protected if it reopens" {
+  (lead, start) = (each("", "x ", "x 'a.' "), "'5 of 'em a.\n")
+  expect quoted("{lead}{start}\n'b.' y").has(start)
+  expect quoted("{lead}{start}'b.' y").has("{start}'b.'")
 }
 
 test "a quotation may run across paragraphs without reopening" {

@@ -20,6 +20,9 @@ internal data Mark {
   kind: Kind,
   role: Role,
   starts_line: Bool,
+  // It comes straight after a word of its paragraph, with only spaces or a line break between.
+  follows_word: Bool,
+  precedes_space: Bool,
   paragraph_end: Size,
   // The next paragraph starts with a mark of the same kind, as it does where a speech goes on.
   is_reopened: Bool,
@@ -64,12 +67,26 @@ internal fn find(text: Str) -> List<Mark> {
       next_paragraph_kind = kind_of(first_char(text[paragraph_end..].trim_start()))
     }
 
-    is_reopened = next_paragraph_kind == kind
-    starts_line = before.trim_end_chars(ascii_set(" \t")).ends_with("\n")
-    marks.push(Mark { start, end, kind, role, starts_line, paragraph_end, is_reopened })
+    marks.push(Mark {
+      start,
+      end,
+      kind,
+      role,
+      starts_line: before.trim_end_chars(ascii_set(" \t")).ends_with("\n"),
+      follows_word: ends_with_word(before),
+      precedes_space: first_char(after).is_space(),
+      paragraph_end,
+      is_reopened: next_paragraph_kind == kind,
+    })
   }
 
   marks
+}
+
+// Spaces and one line break may come after the word, but not a blank line.
+fn ends_with_word(text: Str) -> Bool {
+  (rest, gap) = unicode.split_suffix_where(text, c => c.is_space())
+  words.is_word_char(last_char(rest)) and gap.count("\n") <= 1
 }
 
 // Spaces can't show which way these face, since French puts one on each side. So the first in the

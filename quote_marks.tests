@@ -17,3 +17,9 @@ test "a mark knows where its paragraph ends, and whether it starts a line" {
   expect marks.map(mark => mark.paragraph_end) == [11, 11, 11, 15]
   expect marks.map(mark => mark.starts_line) == [false, false, true, false]
 }
+
+test "a mark knows whether it follows a word of its paragraph, and whether a space follows it" {
+  marks = find("\"a\", \"b\"\nc\r\n \"d\"\u{a0}e\r\n \r\n\"f")
+  expect marks.map(mark => mark.follows_word) == [false, true, false, true, true, true, false]
+  expect marks.map(mark => mark.precedes_space) == [false, false, false, true, false, true, false]
+}

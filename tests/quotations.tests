@@ -2,15 +2,17 @@
 
 import respell { Family, Lexicon, Options }
 
-table Style  | open: Str | close: Str {
-  straight   | "\""      | "\""
-  curly      | "“"       | "”"
-  single     | "'"       | "'"
-  british    | "‘"       | "’"
-  german     | "„"       | "“"
-  low_single | "‚"       | "‘"
-  french     | "« "      | " »"
-  angled     | "‹"       | "›"
+type Kind = double | single | double_angle | single_angle
+
+table Style  | open: Str | close: Str | kind: Kind {
+  straight   | "\""      | "\""       | :double
+  curly      | "“"       | "”"        | :double
+  single     | "'"       | "'"        | :single
+  british    | "‘"       | "’"        | :single
+  german     | "„"       | "“"        | :double
+  low_single | "‚"       | "‘"        | :single
+  french     | "« "      | " »"       | :double_angle
+  angled     | "‹"       | "›"        | :single_angle
 }
 
 // What comes straight before the opening mark, and straight after the closing one.
@@ -62,14 +64,16 @@ table Filler        | written: Str {
 type Quotation { style: Style, opening: Opening?, parts: List<Part>, ending: Ending? }
 type Part = filler(Filler) | inner(Quotation, Setting)
 
-fn Quotation.written(self, setting: Setting) -> Text {
-  "{setting.before}{@unclosed()}{@style.close}{setting.after}"
+// Each closing mark of the kind `spaced` gets a space and a word after it.
+fn Quotation.written(self, setting: Setting, spaced: Kind? = none) -> Text {
+  padding = if spaced == @style.kind { " color" } else { "" }
+  "{setting.before}{@unclosed(spaced)}{@style.close}{padding}{setting.after}"
 }
 
-fn Quotation.unclosed(self) -> Text {
+fn Quotation.unclosed(self, spaced: Kind?) -> Text {
   parts = @parts.map(part => match part {
     :filler(filler) => "{filler.written}"
-    :inner(inner, around) => " {inner.written(around)}"
+    :inner(inner, around) => " {inner.written(around, spaced)}"
   })
 
   opening = if @parts.first() is some(:inner(_, _)) { @opening } else { @opening else :word }
@@ -102,8 +106,21 @@ test "a speech stays whole when only its last paragraph is closed" (
   paragraphs: List<Quotation>,
   last: Quotation,
 ) {
-  speech = (paragraphs + [last]).map(it => Quotation { ..it, style: last.style }.unclosed())
-  written = "{speech.join("\n\n")}{last.style.close}"
+  // A mark that could close the speech does close it, unless a space follows.
+  style = last.style
+  unclosed = paragraphs.map(it => Quotation { ..it, style }.unclosed(spaced: style.kind))
+  written = (unclosed + [last.written(:spaced)]).join("\n\n")
+  lead = each(": ", "\n\n")
+  expect to_british("color{lead}{written} color") == "colour{lead}{written} colour"
+}
+
+test "a quotation with no mark that could close it goes on after a word too" (
+  opening: Opening,
+  ending: Ending,
+  last: Quotation,
+) {
+  first = Quotation { style: last.style, opening, parts: [], ending }
+  written = "{first.unclosed(spaced: none)}\n\n{last.written(:spaced)}"
   expect to_british("color {written} color") == "colour {written} colour"
 }
 
@@ -151,7 +168,7 @@ test "a paragraph of quoted phrases converts alike, however it's wrapped and wha
   var line = ""
   for at, phrase in [first] + others {
     written = Quotation { ..phrase, style: first.style }.without_speeches().written(:spaced)
-    line.add("color{fillers.get(at)?.written else ""} {written} ")
+    line.add("color{fillers.get(at)?.written else ""} color {written} ")
   }
 
   line = "{line}color{fillers.last()?.written else ""}".replace("\n", " ")
