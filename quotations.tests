@@ -93,3 +93,7 @@ test "a quotation that's never closed ends with its paragraph" {
   expect find("x \"a\n\nb")
     == [Passage { span: Span { start: 2, end: 5 }, reason: :unclosed_quotation }]
 }
+
+test "a closing mark with a space on each side counts, whatever the next paragraph starts with" {
+  expect quoted("x ' the boys' a ' y\n\n' b ' y") == ["' the boys' a '", "' b '"]
+}
