@@ -97,3 +97,15 @@ test "a quotation that's never closed ends with its paragraph" {
 test "a closing mark with a space on each side counts, whatever the next paragraph starts with" {
   expect quoted("x ' the boys' a ' y\n\n' b ' y") == ["' the boys' a '", "' b '"]
 }
+
+test "the next paragraph never shortens a closed quotation, and never lengthens a phrase" {
+  // There's one for each role, and the first two may open the quotation.
+  marks: List<Text> = [" 'a", " ' a", " a' a", " a?'.", " '5", " as' a", " as', a", ""]
+  lead = each("x", "x:")
+  text = lead + each(marks.first_items(2)) + each(marks) + each(marks) + each(marks)
+  alone = find(text)[0]
+  followed = find("{text}\n\n'b'")[0]
+  if alone.reason is :quotation {
+    expect followed == alone or (lead == "x:" and followed.span.end >= alone.span.end)
+  }
+}
