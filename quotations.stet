@@ -73,7 +73,8 @@ fn count_closable(marks: [Mark]) -> List<Closable> {
       resumes_next = mark.is_reopened
     }
 
-    counts[at] = Closable { alone, if_resumed, resumes_next }
+    // A mark that toggles may use up the resumption, but can still close what it would alone.
+    counts[at] = Closable { alone, if_resumed: max(if_resumed, alone), resumes_next }
     alone = closable_before(mark, alone, may_resume: false)
     if_resumed = closable_before(mark, if_resumed, may_resume: mark.starts_line)
     if mark.role is not :may_open { resumes_next = starts_speech_line(mark) }
