@@ -1,21 +1,22 @@
 # Notes
 
 ## Open questions
-SPEC.md leaves these open. Each has the answer that the package uses today.
-- **What is a name?** One that the caller lists, an address, or a word whose capital doesn't come from opening a sentence. So a heading in Title Case is spared too.
-- **How near is "nearby"?** Five words on either side, in the same sentence. The caller can change the five.
-- **When do clues "favor exactly one" target?** When one target has a clue nearby and no other has. Two clues against one is still flagged.
-- **Should the identified variety decide what a word means?** No. One stray "grey" would make an American text look British, and its every "check" would pass unflagged. A caller who knows the variety can state it.
+None.
 
 ## Rules that must always hold
-1. Names and quotations come through exactly as I wrote them.
+1. Names and quotations come through exactly as I wrote them. That covers a speech, and a quotation that's closed in its own paragraph, apart from the limits that README.md gives.
 2. Only whole words that I listed change. Every other byte stays as it was.
 3. A changed word keeps its pattern of capitals.
 4. A word with several possible targets changes only when nearby clues favor exactly one. Otherwise I'm told about it.
 5. The variety that's reported is the one that most of my words fit, and a tie is never passed off as an answer.
 6. If my text mixes varieties I'm told where, and if it doesn't I get no false alarm.
+7. Whether the words after a closed, quoted phrase are converted doesn't depend on how the next paragraph starts, or where lines wrap.
 
 ## Other rules
+- A name is one that the caller lists, an address, or a word whose capital doesn't come from opening a sentence. So a heading in Title Case is spared too.
+- A clue is nearby if it's within five words on either side, in the same sentence. The caller can change the five.
+- Clues favor exactly one target when that one has a clue nearby and no other has. Two clues against one is still flagged.
+- The identified variety never decides what a word means. One stray "grey" would make an American text look British, and its every "check" would pass unflagged. A caller who knows the variety can state it.
 - Digits, accents, and an inner apostrophe or underscore are part of a word. A hyphen isn't, so "color-blind" becomes "colour-blind". Where listed spellings start at the same word, the longest wins.
 - A word matches whatever its case, its Unicode normal form or its soft hyphens. Case is Unicode's, so İ and ı don't match i and I. A soft hyphen or a line break inside a word that changes is lost with it.
 - An unusual capital stays on its letter, so "ColorBlind" becomes "ColourBlind". New letters in a run of capitals are capitals, as in "CHEQUEs".
@@ -24,7 +25,11 @@ SPEC.md leaves these open. Each has the answer that the package uses today.
 - A capitalized word that opens a sentence is a name if another follows it ("Labor Day", "Centers for Disease Control"), or if it's capitalized inside a sentence elsewhere in the text.
 - A listed name may be wrapped across lines, but not across paragraphs.
 - An address is a run without spaces that has `://`, `@`, a backslash, a leading `/`, or a dot between a letter or digit and a letter.
-- A quotation that's never closed is protected to the end of its paragraph. Where a mark could be an apostrophe or the end of a quotation, the longer quotation is taken: it goes on if a later mark in the paragraph could close it, or if the next paragraph starts with the same kind of mark.
+- A quotation that's never closed is protected to the end of its paragraph. Where a mark could be an apostrophe or the end of a quotation, the longer quotation is taken: it goes on if a later mark in the paragraph could close it.
+- A quotation is a speech unless it opens straight after a word of its paragraph, with only spaces or a line break between. Then it's a phrase. Any punctuation between makes it a speech, even the apostrophe of "boys'".
+- An opening mark of the same kind, at the start of the next paragraph or of a later line, carries a quotation past a mark that could close it only if the quotation is a speech, and a space or a line break follows that mark.
+- A mark could close a quotation if it would with nothing after its paragraph. But a phrase that wraps to the start of a line, inside a quotation that reopens later, closes only itself.
+- Straight after a word, a mark that could be an elision, as in "the '90s", opens a quotation if its paragraph could close it. Otherwise it does so only if no quotation of its kind comes before it in the paragraph, and the next mark, apart from elisions, could reopen a speech on a later line or in the next paragraph.
 - A mark could be an apostrophe after s, n, o or a digit, after a common clipped word such as "ol'", and before a digit or a common elision such as "'em".
 - A protected word is never a clue, and is no evidence of the text's variety. It still counts toward a clue's distance.
 - A clue can make a shared spelling regional: "cash a check" counts as American.

@@ -58,9 +58,39 @@ A spelling with two meanings takes two families, like "check" above. It's conver
 | `source` | `none` | States the original's variety, which rules out meanings: a British "check" is never a cheque. |
 | `clue_distance` | `5` | How many words away a clue may be, within the sentence. |
 
-Quotations in "…", '…', “…”, ‘…’, „…“, «…» and their like are always protected, and so are web and mail addresses and file names. The text is read as plain prose, and the guesses about names and apostrophes are tuned for English. A name that's in all capitals, or that only ever stands alone at the start of a sentence, looks like any other word, so list it. An apostrophe can still pass for the end of a quotation if it follows a rare clipped word, or if the quotation runs into another paragraph without reopening, so mark those. [NOTES.md](NOTES.md) has the finer rules.
+Quotations in "…", '…', “…”, ‘…’, „…“, «…» and their like are always protected, and so are web and mail addresses and file names. The text is read as plain prose, and the guesses about names and apostrophes are tuned for English. A name that's in all capitals, or that only ever stands alone at the start of a sentence, looks like any other word, so list it. [NOTES.md](NOTES.md) has the finer rules.
 
-Ten megabytes of prose take about half a second and 130 MB.
+Ten megabytes of prose take about half a second and 140 MB.
+
+## Where a quotation ends
+The mark in `boys’` or `13”` could close a quotation, or be an apostrophe or a unit. A later closing mark in the paragraph always gives the longer quotation, and a quotation with no mark that could close it is protected to the end of its paragraph.
+
+An opening mark at the start of the next paragraph, or of a later line, carries a quotation past a mark that could close it only when both of these are true:
+
+- The quotation is a speech: it doesn't open straight after a word of its paragraph, with only spaces or a line break between.
+- The mark that could close it is followed by a space or a line break.
+
+Below, ¶ is a blank line. The same goes where a later line starts with the mark.
+
+**What can still be spared needlessly.** These words are listed in `spared`, and don't count toward the variety or the inconsistencies.
+
+| The words after | As in |
+|-|-|
+| A doubtful closing mark, up to a later mark in the paragraph that could close it too | `He said ‘yes’ to the colour of the boys’ room.` |
+| A closed speech that has a doubtful mark, when a space follows it and a quotation starts the next paragraph. Anything that opens after punctuation is a speech, even inside another quotation. | `‘Come in’ said a neighbour.¶‘No.’` |
+| An elision that passes for an opening mark. After a word, that takes a later mark that could close it, or a paragraph with no other quotation of its kind. | `In the '90s it was grey.¶'No.'` |
+
+**What you must mark yourself,** with `protected`. These quotations end too soon, so the rest is converted, and only `changes` shows it.
+
+| A quotation that | As in |
+|-|-|
+| Opens straight after a word, has a mark that could close it, and is only closed after it reopens. A heading on the line above counts as a word. | `He said that ‘the boys’ colours ran.¶‘All did.’` |
+| Is a speech that reopens later, and has punctuation straight after a mark that could close it | `‘They are the boys’, and grey.¶‘All are.’` |
+| Does the same with an inner quotation of its own kind of marks, if there's also a doubtful mark or the inner one starts a line | `‘I like ‘the boys’ room’, in grey.¶‘I do.’` |
+| Opens after a word, starts like an elision, and shares its paragraph with another quotation of its kind but isn't closed there | `It was 'odd' that '5 were grey.¶'All are.'` |
+| Has an apostrophe, and runs into another paragraph without reopening | `‘The boys’ colours ran.¶All did.’` |
+| Has an apostrophe after a rare clipped word, and no sure closing mark later in its paragraph | `‘My dar’ grey cats’` |
+| Holds a quotation of its own kind whose marks have a space on each side | `"I like " grey " best"` |
 
 ## What's proved
 These hold for every call of `convert` that returns, and are about the `Conversion` that you get.
@@ -86,6 +116,6 @@ The proofs take the first four of these as given, so a mistake in one would leav
 - The case of the letters where two spellings differ, in a word with an unusual capital.
 - Line numbers, the order of a doubt's choices, and which reason is given where passages overlap.
 
-tests/model.tests compares every field of the result with a plain model, on generated texts and options. tests/quotations.tests generates quotations that hold punctuation, apostrophes and other quotations. tests/jumbles.tests tries text that nobody would write.
+tests/model.tests compares every field of the result with a plain model, on generated texts and options. tests/quotations.tests generates quotations that hold punctuation, apostrophes and other quotations, and checks that a closed phrase ends at its mark, however the text wraps and whatever follows. tests/jumbles.tests tries text that nobody would write.
 
 That changes are in order and never overlap is also checked on every call, as are indexes and arithmetic. It isn't proved that a call never panics.

@@ -63,3 +63,30 @@ test "a quotation with no mark that could close it is protected" {
   expect outcome("He said that ‘the colour is grey.\n\n‘So is the harbour.’ The centre agreed.")
     == (["centre"], ["colour", "grey", "harbour"])
 }
+
+// These two are the examples in README.md, and change with it.
+test "a word can still be spared needlessly" {
+  text = each(
+    "He said ‘yes’ to the colour of the boys’ room.",
+    "‘Come in’ said a neighbour.\n\n‘No.’",
+    "In the '90s it was grey.\n\n'No.'",
+  )
+
+  (changed, spared) = outcome(text)
+  expect changed.is_empty() and spared.size == 1
+}
+
+test "a quotation that ends too soon has to be marked" {
+  text = each(
+    "He said that ‘the boys’ colours ran.\n\n‘All did.’",
+    "‘They are the boys’, and grey.\n\n‘All are.’",
+    "‘I like ‘the boys’ room’, in grey.\n\n‘I do.’",
+    "It was 'odd' that '5 were grey.\n\n'All are.'",
+    "‘The boys’ colours ran.\n\nAll did.’",
+    "‘My dar’ grey cats’",
+    "\"I like \" grey \" best\"",
+  )
+
+  (changed, spared) = outcome(text)
+  expect changed.size == 1 and spared.is_empty()
+}
