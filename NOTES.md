@@ -1,7 +1,7 @@
 # Notes
 
 ## Open questions
-None.
+- **Does rule 7 hold where the phrase lies within what may be another, longer quotation?** Today it gives way to rule 1. In `‘Yes’ he said, calling it ‘odd’ in the centre.`, a speech may be going on, so "centre" is spared if the next paragraph starts with a mark. The same goes for a speech inside the phrase, and for a lone elision such as "'90s" beside a phrase in double marks.
 
 ## Rules that must always hold
 1. Names and quotations come through exactly as I wrote them. That covers a speech, and a quotation that's closed in its own paragraph, apart from the limits that README.md gives.

@@ -63,7 +63,7 @@ Quotations in "…", '…', “…”, ‘…’, „…“, «…» and their l
 Ten megabytes of prose take about half a second and 140 MB.
 
 ## Where a quotation ends
-The mark in `boys’` or `13”` could close a quotation, or be an apostrophe or a unit. A later closing mark in the paragraph always gives the longer quotation, and a quotation with no mark that could close it is protected to the end of its paragraph.
+The mark in `boys’` or `13”` could close a quotation, or be an apostrophe or a unit. A later closing mark in the paragraph gives the longer quotation, and a quotation with no mark that could close it is protected to the end of its paragraph.
 
 An opening mark at the start of the next paragraph, or of a later line, carries a quotation past a mark that could close it only when both of these are true:
 
