@@ -44,6 +44,8 @@ test "a word that opens a sentence is a name if it's plainly one elsewhere" {
   expect guessed("Gray skies. She said, \"Gray is dull.\"") == "Gray"
 }
 
+expect guessed("\"It is odd,\" Gray said. Gray left.") == "Gray Gray"
+
 test "addresses are found whole" {
   address = each("http://a/color", "(www.a.org/?b=color),", "color@a", "color.png", "/etc/color")
   text = "color/gray...see—{address} 1.5-liter"
