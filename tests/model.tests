@@ -176,9 +176,7 @@ fn Page.is_likely_name(self, at: Int) -> Bool {
   leads_into_name = @follows(at + 1, [:space, :wrapped, :hyphen, :possessive])
     and @tokens[at + 1].case is :capitalized
   is_name_elsewhere = any other, token in @tokens {
-    token.word == @tokens[at].word
-      and token.case is :capitalized
-      and @follows(other, [:space, :wrapped, :comma])
+    token.word == @tokens[at].word and token.case is :capitalized and not @opens_sentence(other)
   }
 
   @tokens[at].case is :capitalized
