@@ -4,6 +4,7 @@ import unicode
 import ./capitals
 import ./phrases { Phrases }
 import ./protection { Passage, Span }
+import ./quote_marks
 import ./sentences { Prose }
 import ./words
 
@@ -49,11 +50,12 @@ internal fn likely(prose: Prose) -> List<Passage> {
   passages
 }
 
-// Nothing else explains the word's capital, as a colon or a quotation mark before it would.
+// Nothing else explains the word's capital, as a colon or an opening mark before it would.
 fn is_plainly_name(prose: Prose, at: Size) -> Bool {
   not prose.opens_sentence[at]
     and capitals.is_capitalized(prose.word(at))
-    and unicode.trim(prose.gap_before(at)) is "" | "." | ","
+    and not prose.gap_before(at).has(':')
+    and not quote_marks.ends_with_opener(prose.gap_before(at))
 }
 
 // As in "Labor Day", "Gray's Anatomy" and "Centers for Disease Control".

@@ -83,6 +83,12 @@ internal fn find(text: Str) -> List<Mark> {
   marks
 }
 
+// Says whether the word after this gap looks like the first of a quotation.
+internal fn ends_with_opener(gap: Str) -> Bool {
+  (rest, _) = unicode.split_suffix_where(gap, c => c is '.' | '…')
+  kind_of(last_char(rest)) is not none or last_char(unicode.trim(rest)) is '«' | '‹'
+}
+
 // Spaces and one line break may come after the word, but not a blank line.
 fn ends_with_word(text: Str) -> Bool {
   (rest, gap) = unicode.split_suffix_where(text, c => c.is_space())
