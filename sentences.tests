@@ -18,6 +18,8 @@ test "an abbreviation or a number doesn't end a sentence" {
   expect openers("It is 3.5 Meters") == "It"
 }
 
+expect openers("Ask John I. Gray, E\u{301}. Gray or Adm. Gray") == "Ask"
+
 expect openers("\"Why?\" Gray asked") == "Why"
 
 test "a blank line or a bullet starts a sentence, and a wrapped line doesn't" {
