@@ -1,6 +1,7 @@
 // Sets names in all sorts of prose, and checks that they come through as written.
 
 import respell { Family, Lexicon, Options }
+import unicode
 
 fn to_british(text: Str, options: Options = Options {}) -> Text {
   families = [("gray", "grey"), ("center", "centre")].map(((us, gb)) => Family {
@@ -24,4 +25,27 @@ test "a name inside a sentence is known at the start of another, whatever is bef
 test "a capital after a colon or an opening mark doesn't show a name" {
   aside = each(": Gray", ", \"Gray\"", "—‘Gray’", " « Gray »", " („Gray“)", " \"a\" \"...Gray\"")
   expect to_british("Gray is dull. So we said{aside}") == "Grey is dull. So we said{aside}"
+}
+
+test "any capital can be an initial, however it's typed" {
+  before = each("Ann", "Dr.", "A.")
+  var missed = List<Text>()
+  for code in Set.of(unicode.case_pairs()) {
+    letter = Char.of(u32(code)) else panic("these are all characters")
+    if not unicode.is_upper(letter) or not unicode.is_letter(letter) { continue }
+
+    for initial in ["{letter}", unicode.nfd("{letter}")] {
+      text = "We met {before} {initial}. Gray."
+      if to_british(text) != text { missed.push(initial) }
+    }
+  }
+
+  expect missed == []
+}
+
+test "a name is spared after the ranks and titles that news reports abbreviate" {
+  titles = "Adm Amb Atty Brig Capt Cdr Cllr Cmdr Col Cpl Det Dr Drs Gen Gov Insp Lt Maj Mlle Mme "
+    + "Mr Mrs Ms Msgr Prof Pte Pvt Rep Reps Rev Sen Sens Sgt Spc Supt"
+  text = "We met {each(titles.split(' ').list())}. Gray."
+  expect to_british(text) == text
 }
