@@ -21,7 +21,7 @@
 - A word matches whatever its case, its Unicode normal form or its soft hyphens. Case is Unicode's, so İ and ı don't match i and I. A soft hyphen or a line break inside a word that changes is lost with it.
 - An unusual capital stays on its letter, so "ColorBlind" becomes "ColourBlind". New letters in a run of capitals are capitals, as in "CHEQUEs".
 - A spelling of several words in Title Case stays in Title Case, so "Per Cent" becomes "Percent".
-- A sentence ends at `.`, `…`, `?` or `!` before a space, at a blank line, and before a bullet or a `#` heading. It doesn't end at a single line break, an initial, a common title such as "Dr.", or a quoted question or exclamation.
+- A sentence ends at `.`, `…`, `?` or `!` before a space, at a blank line, and before a bullet or a `#` heading. It doesn't end at a single line break, an initial, a common title such as "Dr.", or a quoted question or exclamation. "I." is an initial unless it follows a word that starts with a small letter.
 - A capitalized word that opens a sentence is a name if another follows it ("Labor Day", "Centers for Disease Control"), or if it's capitalized inside a sentence elsewhere in the text, other than after a colon or an opening quotation mark.
 - A listed name may be wrapped across lines, but not across paragraphs.
 - An address is a run without spaces that has `://`, `@`, a backslash, a leading `/`, or a dot between a letter or digit and a letter.

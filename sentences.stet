@@ -6,8 +6,10 @@ import ./words { Word }
 
 // Abbreviations that come before a name, so that their period doesn't end the sentence.
 const titles: Set<Text> = Set.of([
-  "capt", "col", "dr", "fr", "ft", "gen", "gov", "hon", "lt", "maj", "messrs", "mr", "mrs", "ms",
-  "mt", "mx", "pres", "prof", "rep", "rev", "sen", "sgt", "st", "vs",
+  "adm", "amb", "atty", "brig", "capt", "cdr", "cllr", "cmdr", "col", "cpl", "det", "dr", "drs",
+  "fr", "ft", "gen", "gov", "hon", "insp", "lt", "maj", "messrs", "mlle", "mme", "mr", "mrs", "ms",
+  "msgr", "mt", "mx", "pres", "prof", "pte", "pvt", "rep", "reps", "rev", "sen", "sens", "sgt",
+  "spc", "st", "supt", "vs",
 ])
 
 // A text with its words, and whether each of them opens a sentence.
@@ -26,7 +28,9 @@ internal fn Prose.new(text: Str) -> Prose {
 
   found = words.split(text)
   opens_sentence = List.filled_by(found.size, at => {
-    at == 0 or ends_sentence(found[at - 1].text(text), text[found[at - 1].end..found[at].start])
+    if at == 0 { return true }
+    previous = if at > 1 { found[at - 2].text(text) } else { "" }
+    ends_sentence(previous, found[at - 1].text(text), text[found[at - 1].end..found[at].start])
   })
 
   Prose { text, words: found, opens_sentence }
@@ -39,14 +43,14 @@ internal fn Prose.gap_before(self, at: Size) -> Str {
   @text[if at == 0 { 0 } else { @words[at - 1].end }..@words[at].start]
 }
 
-// `gap` is what lies between the word and the next one.
-fn ends_sentence(word: Str, gap: Str) -> Bool {
+// `previous` is the word before `word`, and `gap` is what lies between `word` and the next one.
+fn ends_sentence(previous: Str, word: Str, gap: Str) -> Bool {
   if starts_block(gap) { return true }
 
   var has_stop = false, is_question_or_cry = false
   for (at, c) in unicode.char_indices(gap) {
     match c {
-      '.' | '…' => has_stop = at > 0 or not is_abbreviation(word)
+      '.' | '…' => has_stop = at > 0 or not is_abbreviation(previous, word)
       '?' | '!' => (has_stop, is_question_or_cry) = (true, true)
       ',' | ';' | ':' => has_stop = false
       // A sentence often goes on after a quoted question, as in: "Why?" Gray asked.
@@ -59,9 +63,10 @@ fn ends_sentence(word: Str, gap: Str) -> Bool {
 }
 
 // A single letter is an initial, or the end of something like "U.S." or "e.g.".
-fn is_abbreviation(word: Str) -> Bool {
-  (word.char_count() == 1 and word != "I" and word.char_list().all(unicode.is_letter))
-    or titles.has(words.key(word))
+fn is_abbreviation(previous: Str, word: Str) -> Bool {
+  // This tells "so do I." from "John I. Gray".
+  if word == "I" { return not unicode.is_lower(words.first_char(previous)) }
+  words.is_one_letter(word) or titles.has(words.key(word))
 }
 
 // A line break alone may only be wrapping, so it takes a blank line, a bullet or a heading's mark.

@@ -134,6 +134,11 @@ internal fn last_char(text: Str) -> Char {
   rest.next_back() else ' '
 }
 
+// The letter may have accents.
+internal fn is_one_letter(word: Str) -> Bool {
+  unicode.is_letter(first_char(word)) and unicode.first_graphemes(word, 1).size == word.size
+}
+
 // Returns where the run's possessive starts, or else its end.
 fn without_possessive(text: Str, start: Size, end: Size) -> Size {
   proved require start < end <= text.size
