@@ -39,6 +39,9 @@ test "a word that opens a sentence is a name if it leads into one" {
   expect guessed("Color, Ann said") == "Ann"
 }
 
+expect guessed("Gray J. Smith spoke. Neighbors’ Alliance met. Center for the Arts shut.")
+  == "Gray Smith Neighbors Alliance Center Arts"
+
 test "a word that opens a sentence is a name if it's plainly one elsewhere" {
   expect guessed("Gray spoke. We thanked Gray.") == "Gray Gray"
   expect guessed("Gray skies. She said, \"Gray is dull.\"") == "Gray"
