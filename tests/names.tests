@@ -49,3 +49,39 @@ test "a name is spared after the ranks and titles that news reports abbreviate" 
   text = "We met {each(titles.split(' ').list())}. Gray."
   expect to_british(text) == text
 }
+
+const joins: List<Text> = [
+  " ",
+  "\r\n",
+  "\u{a0}",
+  "-",
+  "\u{2010}",
+  "\u{2011}",
+  "–",
+  " & ",
+  "'s ",
+  "’s ",
+  "s' ",
+  "s’ ",
+  " of ",
+  " for ",
+  " of the ",
+  " for the ",
+  " J. ",
+  " J ",
+  " I. ",
+  " J.R. ",
+  " J. E\u{301}. ",
+  " J.-P. ",
+]
+
+test "a name of several words is spared at the start of a sentence, however they're joined" {
+  text = "{each("", "It ended. ")}Center{each(joins)}Smith came."
+  expect to_british(text) == text
+}
+
+test "the first word of a sentence is converted if no name is joined to it" {
+  rest =
+    each(" I like.", ", Ann said.", " of the town.", " 'Ann' now.", " the Thames.", ". Ann came.")
+  expect to_british("Center{rest}") == "Centre{rest}"
+}
