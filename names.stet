@@ -58,17 +58,31 @@ fn is_plainly_name(prose: Prose, at: Size) -> Bool {
     and not quote_marks.ends_with_opener(prose.gap_before(at))
 }
 
-// As in "Labor Day", "Gray's Anatomy" and "Centers for Disease Control".
+// As in "Labor Day", "Gray J. Smith", "Gray's Anatomy" and "Center for the Arts".
 fn leads_into_name(prose: Prose, at: Size) -> Bool {
   var next = at + 1
-  if is_joined(prose, next) and prose.word(next) is "of" | "for" { next += 1 }
+  if is_joined(prose, next) and prose.word(next) is "of" | "for" {
+    next += 1
+    if is_joined(prose, next) and prose.word(next) == "the" { next += 1 }
+  }
+
+  while is_joined(prose, next) and is_initial(prose.word(next)) { next += 1 }
   is_joined(prose, next) and capitals.is_capitalized(prose.word(next))
 }
 
 // There's a word at this position, and it could be part of one name with the word before it.
 fn is_joined(prose: Prose, at: Size) -> Bool {
-  prose.opens_sentence.get(at) == false
-    and unicode.trim(prose.gap_before(at)) is "" | "-" | "&" | "'s" | "’s"
+  if prose.opens_sentence.get(at) != false { return false }
+
+  gap = prose.gap_before(at)
+  link = unicode.trim(gap)
+  link is "" | "-" | "\u{2010}" | "\u{2011}" | "–" | "&" | "'s" | "’s"
+    or (link is "'" | "’" and gap.starts_with(link))
+    or (link is "." | ".-" and is_initial(prose.word(at - 1)))
+}
+
+fn is_initial(word: Str) -> Bool {
+  words.is_one_letter(word) and unicode.is_upper(words.first_char(word))
 }
 
 // Finds web and mail addresses and file names, which would stop working if they were respelled.
