@@ -13,6 +13,8 @@ test "a listed name may be wrapped, but not split by a stop or a paragraph" {
   expect found(text, ["Pearl Harbor"]) == ["Pearl\r\n  Harbor", "Pearl\u{a0}Harbor"]
 }
 
+expect found("GRAY-\nHARBOR CENTER", ["Gray-Harbor Center"]) == ["GRAY-\nHARBOR CENTER"]
+
 test "a listed name may have punctuation" {
   (name, text) = each(("Gray's Color", "GRAY’S COLOR"), ("Color & Co.", "Color & Co"))
   expect found(text, [name]) == [text]
