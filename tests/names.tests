@@ -85,3 +85,27 @@ test "the first word of a sentence is converted if no name is joined to it" {
     each(" I like.", ", Ann said.", " of the town.", " 'Ann' now.", " the Thames.", ". Ann came.")
   expect to_british("Center{rest}") == "Centre{rest}"
 }
+
+table Link | written: Str {
+  space    | " "
+  hyphen   | "-"
+  slash    | "/"
+  dash     | "—"
+  period   | "."
+  and_sign | " & "
+  comma    | ", "
+  hanging  | "- "
+}
+
+test "a listed name is spared wherever its lines wrap" (first: Link, rest: List<(Link, Bool)>) {
+  line_break = each("\n", " \r\n  ")
+  var name = "Gray", wrapped = "Gray"
+  for (link, wraps) in [(first, true)] + rest {
+    name.add("{link.written}Center")
+    wrapped.add(if wraps { link.written.trim_end() + line_break } else { "{link.written}" })
+    wrapped.add("Center")
+  }
+
+  options = Options { names: [name], guesses_names: false }
+  expect to_british("gray {wrapped} gray", options) == "grey {wrapped} grey"
+}
