@@ -59,7 +59,7 @@ pub type Lexicon {
   claim every i in 0..@varieties.size { not @varieties[..i].has(@varieties[i]) }
   claim every form in @forms { form.is_complete(@varieties.size) }
   claim is_index_of(@index, @forms)
-  claim @phrases.ignores_case
+  claim @phrases.kind is :spellings
   claim every key: Text {
     @phrases.keys.has(key) == @forms.any(form => form.keys.has(key))
   }
@@ -112,9 +112,9 @@ fn index_of(forms: [Form]) -> Map<Text, List<Size>> {
 }
 
 fn phrases_of(keys: [Text]) -> Phrases {
-  claim result.ignores_case and every key: Text { result.keys.has(key) == keys.has(key) }
+  claim result.kind is :spellings and every key: Text { result.keys.has(key) == keys.has(key) }
 
-  var phrases = Phrases.new(ignores_case: true)
+  var phrases = Phrases.new(:spellings)
   for key in keys { phrases.add_key(key) }
 
   phrases

@@ -10,7 +10,7 @@ import ./words
 
 // A name is found as it's listed, or in all capitals. So "Gray" doesn't protect the color gray.
 internal fn listed(prose: Prose, names: [Text]) -> List<Passage> {
-  var known = Phrases.new(ignores_case: false), passages = List<Passage>()
+  var known = Phrases.new(:names), passages = List<Passage>()
   for name in names {
     known.add(name)
     known.add(unicode.upper(name))

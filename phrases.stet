@@ -3,8 +3,11 @@
 import ./sentences { Prose }
 import ./words
 
+// Spellings match in any case. Names match whatever spaces are beside their punctuation.
+internal type Kind = spellings | names
+
 internal type Phrases {
-  internal readonly ignores_case: Bool,
+  internal readonly kind: Kind,
   internal readonly keys: Set<Text> = Set(),
   // The keys of each phrase's first word, its first two words and so on, short of the whole.
   prefixes: Set<Text> = Set(),
@@ -18,7 +21,7 @@ internal type Phrases {
 // A phrase that was found, and the position of its last word.
 internal data Match { key: Text, last: Size }
 
-internal fn Phrases.new(ignores_case: Bool) -> Phrases { Phrases { ignores_case } }
+internal fn Phrases.new(kind: Kind) -> Phrases { Phrases { kind } }
 
 // Anything before the phrase's first word or after its last is left out.
 internal fn Phrases.add(edit self, phrase: Str) {
@@ -27,7 +30,7 @@ internal fn Phrases.add(edit self, phrase: Str) {
   for at in 0..prose.words.size {
     if at > 0 {
       @prefixes.add(key)
-      key.add(gap_key(prose.gap_before(at)))
+      key.add(@gap_key(prose.gap_before(at)))
     }
 
     key.add(@word_key(prose.word(at)))
@@ -38,7 +41,7 @@ internal fn Phrases.add(edit self, phrase: Str) {
 
 // Adds a phrase by its key, which is enough if only spaces and hyphens come between its words.
 internal fn Phrases.add_key(edit self, key: Str) {
-  claim @ignores_case == old @ignores_case
+  claim @kind == old @kind
   claim every other: Text { @keys.has(other) == (other == key or (old @keys).has(other)) }
 
   for at, byte in key.bytes {
@@ -78,7 +81,7 @@ internal fn Phrases.longest(self, prose: Prose, first: Size) -> Match? {
     }
 
     if last > first {
-      key.add(gap_key(prose.gap_before(last)) + @word_key(prose.word(last)))
+      key.add(@gap_key(prose.gap_before(last)) + @word_key(prose.word(last)))
     }
 
     if @keys.has(key) { found = Match { key, last } }
@@ -95,11 +98,11 @@ internal fn Phrases.longest(self, prose: Prose, first: Size) -> Match? {
 }
 
 fn Phrases.word_key(self, word: Str) -> Text {
-  if @ignores_case { words.key(word) } else { words.normalize(word) }
+  if @kind is :spellings { words.key(word) } else { words.normalize(word) }
 }
 
 // Any run of spaces is like one, unless it ends a paragraph. Unicode's hyphens are like ASCII's.
-fn gap_key(gap: Str) -> Text {
+fn Phrases.gap_key(self, gap: Str) -> Text {
   if gap.count("\n") > 1 { return "\n\n" }
 
   var key = ""
@@ -111,7 +114,8 @@ fn gap_key(gap: Str) -> Text {
     }
   }
 
-  key
+  // A line may wrap after a name's hyphen or slash, where it has no space.
+  if @kind is :names and key != " " { key.replace(" ", "") } else { key }
 }
 
 // The words `first..=last` are a listed phrase, with a space or a hyphen between each two.
@@ -119,7 +123,7 @@ internal spec fn Phrases.has_phrase(self, prose: Prose, first: Int, last: Int) -
   require 0 <= first <= last < prose.words.size
 
   has_bytes(@keys, @key_of(prose, first, last))
-    and every at in first + 1..=last { gap_key(prose.gap_before(at)) is " " | "-" }
+    and every at in first + 1..=last { @gap_key(prose.gap_before(at)) is " " | "-" }
 }
 
 // The key of the words `first..=last`, with what lies between them.
@@ -129,7 +133,7 @@ internal spec fn Phrases.key_of(self, prose: Prose, first: Int, last: Int) -> [u
 
   key = @word_key(prose.word(last)).bytes
   if last == first { return key }
-  @key_of(prose, first, last - 1) + gap_key(prose.gap_before(last)).bytes + key
+  @key_of(prose, first, last - 1) + @gap_key(prose.gap_before(last)).bytes + key
 }
 
 spec fn has_bytes(texts: Set<Text>, bytes: [u8]) -> Bool {
@@ -150,7 +154,7 @@ proof fn start_is_prefix(phrases: Phrases, prose: Prose, first: Size, last: Size
 proof fn key_goes_on(phrases: Phrases, prose: Prose, first: Size, last: Size, later: Size) {
   require first <= last < later < prose.words.size
   claim (
-    phrases.key_of(prose, first, last) + gap_key(prose.gap_before(last + 1)).bytes
+    phrases.key_of(prose, first, last) + phrases.gap_key(prose.gap_before(last + 1)).bytes
   ).is_prefix_of(phrases.key_of(prose, first, later))
 
   if later > last + 1 { key_goes_on(phrases, prose, first, last, later - 1) }
