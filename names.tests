@@ -56,3 +56,8 @@ test "addresses are found whole" {
   text = "color/gray...see—{address} 1.5-liter"
   expect texts(text, addresses(text)) == [address]
 }
+
+test "a file's name may have accents, and a path may be bracketed or relative" {
+  address = each("color-café.png", "(/etc/color)", "~/color")
+  expect texts(address, addresses(address)) == [address]
+}
