@@ -109,3 +109,26 @@ test "a listed name is spared wherever its lines wrap" (first: Link, rest: List<
   options = Options { names: [name], guesses_names: false }
   expect to_british("gray {wrapped} gray", options) == "grey {wrapped} grey"
 }
+
+test "an address is spared in any alphabet, whatever is around it" {
+  part = each("a", "5", "é", "e\u{301}", "я", "色")
+  address = each(
+    "gray-{part}.png",
+    "gray-{part}(1).png",
+    "gray.{part.replace("5", "m4a")}",
+    "gray@{part}",
+    "https://{part}/gray",
+    "C:\\{part}\\gray",
+    "{each("/", "~/", "./", "../")}{part}/gray",
+  )
+
+  (before, after) =
+    each(("", ""), ("", "."), ("(", ")"), ("[", "],"), ("<", ">"), ("`", "`"), ("**", "**"))
+  written = "{before}{address}{after}"
+  expect to_british("gray {written} gray") == "grey {written} grey"
+}
+
+test "prose with a slash or a dot isn't an address" {
+  text = each("gray/white", "(white)/gray", "$1.50/gray", "€/gray", "gray...so", "gray.12")
+  expect to_british(text) == text.replace("gray", "grey")
+}
