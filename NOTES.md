@@ -24,7 +24,7 @@
 - A sentence ends at `.`, `…`, `?` or `!` before a space, at a blank line, and before a bullet or a `#` heading. It doesn't end at a single line break, an initial, a common title such as "Dr.", or a quoted question or exclamation. "I." is an initial unless it follows a word that starts with a small letter.
 - A capitalized word that opens a sentence is a name if another follows it, even after initials, "of", "for", "of the" or "for the" ("Labor Day", "Gray J. Smith", "Center for the Arts"), or if it's capitalized inside a sentence elsewhere in the text, other than after a colon or an opening quotation mark.
 - A listed name may be wrapped across lines, but not across paragraphs. Spaces beside its punctuation don't matter.
-- An address is a run without spaces that has `://`, `@`, a backslash, a leading `/`, or a dot between a letter or digit and a letter.
+- An address is a run without spaces that has `://`, `@`, a backslash, a leading `/`, `~/`, `./` or `../`, or a dot between a letter, a digit or `)` and a letter. Opening brackets, backticks, `*` and `_` may come before a path.
 - A quotation that's never closed is protected to the end of its paragraph. Where a mark could be an apostrophe or the end of a quotation, the longer quotation is taken: it goes on if a later mark in the paragraph could close it.
 - A quotation is a speech unless it opens straight after a word of its paragraph, with only spaces or a line break between. Then it's a phrase. Any punctuation between makes it a speech, even the apostrophe of "boys'".
 - An opening mark of the same kind, at the start of the next paragraph or of a later line, carries a quotation past a mark that could close it only if the quotation is a speech, and a space or a line break follows that mark.

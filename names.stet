@@ -8,6 +8,9 @@ import ./quote_marks
 import ./sentences { Prose }
 import ./words
 
+// What may come before the first slash of a path: brackets, markup, and the start of ~/ or ../.
+const before_path = ascii_set("([\{<`*_~.")
+
 // A name is found as it's listed, or in all capitals. So "Gray" doesn't protect the color gray.
 internal fn listed(prose: Prose, names: [Text]) -> List<Passage> {
   var known = Phrases.new(:names), passages = List<Passage>()
@@ -104,10 +107,12 @@ fn is_address(run: Str) -> Bool {
   run.contains("://")
     or run.has('@')
     or run.has('\\')
-    or run.starts_with("/")
-    or any at in 1..run.size - 1 {
-      run[at] == '.'
-        and (run[at - 1].is_letter() or run[at - 1].is_digit())
-        and run[at + 1].is_letter()
-    }
+    or run.trim_start_chars(before_path).starts_with("/")
+    or any at in 1..run.size - 1 { run[at] == '.' and is_inner_dot(run[..at], run[at + 1..]) }
+}
+
+// As in "color.png" and "color(1).png".
+fn is_inner_dot(before: Str, after: Str) -> Bool {
+  previous = words.last_char(before)
+  (words.is_word_char(previous) or previous == ')') and unicode.is_letter(words.first_char(after))
 }
