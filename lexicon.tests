@@ -79,3 +79,5 @@ test "an error's message names the family and the text at fault" {
   expect "{LexiconError.no_other_meaning(1, "check")}"
     == "family 1 has clues, but no other family gives \"check\" a second meaning"
 }
+
+expect lexicon_of(Family { stems: ["drugstore", "chemist's"] }) fails :not_a_word(0, "chemist's")
