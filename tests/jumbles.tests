@@ -101,3 +101,21 @@ test "a dotted capital I and a dotless small one are found as listed" {
   made = Lexicon.new(["A", "B"], [Family { stems: [stem, "b"] }])
   expect respell.convert("{stem} iz", made, "B").text.lower_ascii() == "b iz"
 }
+
+test "a family is refused, or each of its spellings converts to just the other" {
+  tails: List<Text> = ["", "s", "'s", "’S", "'", "s’", "-s", " s", "'d", "."]
+  (a, b) = ("chemist{each(tails)}", "drugstore{each(tails)}")
+  made = Lexicon.new(["A", "B"], [Family { stems: [a, b] }]) catch e {
+    expect e is :not_a_word(0, _)
+    expect [a, b].any(
+      it => it.ends_with(".") or plain(it).ends_with("'") or plain(it).ends_with("'s")
+    )
+    return
+  }
+
+  options = Options { guesses_names: false }
+  expect plain(respell.convert(a, made, "B", options).text) == plain(b)
+  expect plain(respell.convert(b, made, "A", options).text) == plain(a)
+}
+
+fn plain(text: Str) -> Text { text.lower_ascii().replace("’", "'") }
