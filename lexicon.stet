@@ -169,6 +169,8 @@ fn forms_of(family: Family, number: Int, variety_count: Size) -> List<Form> fail
       spellings.push(spelling)
     }
 
+    if odd_possessive(family.stems, ending) is some(written) { fail :not_a_word(number, written) }
+
     keys = spellings.map(spelling => words.key(spelling))
     forms.push(Form { family: number, spellings, keys, clues })
   }
@@ -190,6 +192,20 @@ fn clue_key(clue: Str) -> Text? {
 }
 
 fn joined(stem: Str, ending: Str) -> Text? { spelling_of(stem + ending) }
+
+// A text keeps its own possessives, so one can't be added or taken away. With "drugstore" and
+// "chemist's" listed, every chemist would become a drugstore.
+fn odd_possessive(stems: [Text], ending: [Text]) -> Text? {
+  written = List.filled_by(stems.size, variety => stems[variety] + ending[variety])
+  written.first_where(it => {
+    possessive_of(it) != "" and written.any(other => possessive_of(other) != possessive_of(it))
+  })
+}
+
+fn possessive_of(written: Str) -> Text {
+  last = words.split(written).last() else panic("it was accepted as a spelling")
+  words.key(written[last.end..])
+}
 
 // Returns none for what could never be found in a text. A possessive needn't be listed, but may be.
 fn spelling_of(written: Str) -> Text? {
