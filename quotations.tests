@@ -109,3 +109,5 @@ test "the next paragraph never shortens a closed quotation, and never lengthens 
     expect followed == alone or (lead == "x:" and followed.span.end >= alone.span.end)
   }
 }
+
+expect quoted("a \u{201f}b” c ‛d’ e 「f」 g") == ["\u{201f}b”", "‛d’", "「f」"]

@@ -21,6 +21,7 @@ test "an abbreviation or a number doesn't end a sentence" {
 expect openers("Ask John I. Gray, E\u{301}. Gray or Adm. Gray") == "Ask"
 
 expect openers("\"Why?\" Gray asked") == "Why"
+expect openers("„Why?“ Gray asked") == "Why" and openers("« Why ? » Gray asked") == "Why"
 
 test "a blank line or a bullet starts a sentence, and a wrapped line doesn't" {
   text = "Title\n \nPearl\nHarbor\n  - First\n* Second\n## Third".replace("\n", each("\n", "\r\n"))
