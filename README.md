@@ -58,7 +58,7 @@ A spelling with two meanings takes two families, like "check" above. It's conver
 | `source` | `none` | States the original's variety, which rules out meanings: a British "check" is never a cheque. |
 | `clue_distance` | `5` | How many words away a clue may be, within the sentence. |
 
-Quotations in "…", '…', “…”, ‘…’, „…“, «…» and their like are always protected, and so are web and mail addresses and file names. The text is read as plain prose, and the guesses about names and apostrophes are tuned for English. A name that's in all capitals, or that only ever stands alone at the start of a sentence, looks like any other word, so list it. [NOTES.md](NOTES.md) has the finer rules.
+Quotations in "…", '…', “…”, ‘…’, „…“, «…», 「…」 and Unicode's other quotation marks are always protected, and so are web and mail addresses and file names. The text is read as plain prose, and the guesses about names and apostrophes are tuned for English. A name that's in all capitals, or that only ever stands alone at the start of a sentence, looks like any other word, so list it. [NOTES.md](NOTES.md) has the finer rules.
 
 Ten megabytes of prose take about half a second and 140 MB.
 

@@ -4,7 +4,7 @@ import unicode
 import ./words { first_char, last_char }
 
 // A mark only pairs with another of its own kind.
-internal type Kind = double | single | double_angle | single_angle
+internal type Kind = double | single | double_angle | single_angle | corner
 
 internal type Role =
   | opens
@@ -38,12 +38,15 @@ const elisions: Set<Text> = Set.of([
 const clippings: Set<Text> = Set.of(["lil", "ol", "th", "wi"])
 
 table kind_of(c: Char) -> Kind? {
-  '"' or '“' or '”' or '„'  => :double
-  '\'' or '‘' or '’' or '‚' => :single
-  '«' or '»'                => :double_angle
-  '‹' or '›'                => :single_angle
-  else                      => none
+  '"' or '“' or '”' or '„' or '\u{201f}' or '⹂' or '\u{ff02}' => :double
+  '\'' or '‘' or '’' or '‚' or '‛' or '\u{ff07}' => :single
+  '«' or '»' => :double_angle
+  '‹' or '›' => :single_angle
+  '「'..='』' or '｢' or '｣' or '﹁'..='﹄' or '\u{301d}'..='\u{301f}' => :corner
+  else       => none
 }
+
+internal fn is_mark(c: Char) -> Bool { kind_of(c) is not none }
 
 internal fn find(text: Str) -> List<Mark> {
   angles_point_in = has_inward_angles(text)
@@ -60,6 +63,7 @@ internal fn find(text: Str) -> List<Mark> {
       } else {
         :closes
       }
+      :corner => if unicode.category(c) is :open_punctuation { :opens } else { :closes }
     }
 
     if start >= paragraph_end {
@@ -86,7 +90,7 @@ internal fn find(text: Str) -> List<Mark> {
 // Says whether the word after this gap looks like the first of a quotation.
 internal fn ends_with_opener(gap: Str) -> Bool {
   (rest, _) = unicode.split_suffix_where(gap, c => c is '.' | '…')
-  kind_of(last_char(rest)) is not none or last_char(unicode.trim(rest)) is '«' | '‹'
+  is_mark(last_char(rest)) or last_char(unicode.trim(rest)) is '«' | '‹'
 }
 
 // Spaces and one line break may come after the word, but not a blank line.

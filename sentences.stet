@@ -2,6 +2,7 @@
 // capital in the middle of one is then spared as a name.
 
 import unicode
+import ./quote_marks
 import ./words { Word }
 
 // Abbreviations that come before a name, so that their period doesn't end the sentence.
@@ -54,12 +55,24 @@ fn ends_sentence(previous: Str, word: Str, gap: Str) -> Bool {
       '?' | '!' => (has_stop, is_question_or_cry) = (true, true)
       ',' | ';' | ':' => has_stop = false
       // A sentence often goes on after a quoted question, as in: "Why?" Gray asked.
-      '"' | '\'' | '”' | '’' | '»' => if is_question_or_cry { has_stop = false }
-      else => if has_stop and c.is_space() { return true }
+      else => if has_stop and is_question_or_cry and starts_with_closer(gap[at..]) {
+        has_stop = false
+      } else if has_stop and c.is_space() {
+        return true
+      }
     }
   }
 
   false
+}
+
+// French has a space on each side of its closing mark. In German, » opens and has none after it.
+fn starts_with_closer(rest: Str) -> Bool {
+  var after_spaces = unicode.split_prefix_where(rest, c => c.is_space()).1
+  quote_marks.is_mark(words.first_char(rest))
+    or (after_spaces.next_char() is some('»' | '›')
+      and after_spaces.next_char() is some(next)
+      and next.is_space())
 }
 
 // A single letter is an initial, or the end of something like "U.S." or "e.g.".
