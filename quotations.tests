@@ -111,3 +111,5 @@ test "the next paragraph never shortens a closed quotation, and never lengthens 
 }
 
 expect quoted("a \u{201f}b” c ‛d’ e 「f」 g") == ["\u{201f}b”", "‛d’", "「f」"]
+
+expect quoted("a (“ b ”) c") == ["“ b ”"] and quoted("said:\" b\" c") == ["\" b\""]
