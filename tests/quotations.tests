@@ -188,3 +188,16 @@ test "a paragraph of quoted phrases converts alike, however it's wrapped and wha
   (paragraph, _) = to_british(text).cut_text("\n\n")
   expect paragraph.replace("\n", " ") == to_british(line)
 }
+
+test "a quotation stays whole if there's a space inside either of its marks" {
+  (style, setting) = (each(Style.all), each(Setting.all))
+  (left, right) = each((" ", ""), ("", " "), (" ", " "))
+
+  // README.md has this limit: the second mark looks just like that of "—and so".
+  if style is :straight | :single and setting is :dashed and left == right { return }
+
+  inside = "{left}color{each(Ending.all).written}{right}"
+  written = "{setting.before}{style.open}{inside}{style.close}{setting.after}"
+  earlier = each("", "{style.open}so{style.close} ")
+  expect to_british("color {earlier}{written} so") == "colour {earlier}{written} so"
+}
