@@ -90,6 +90,8 @@ Below, ¶ is a blank line. The same goes where a later line starts with the mark
 | Opens after a word, starts like an elision, and shares its paragraph with another quotation of its kind but isn't closed there | `It was 'odd' that '5 were grey.¶'All are.'` |
 | Has an apostrophe, and runs into another paragraph without reopening | `‘The boys’ colours ran.¶All did.’` |
 | Has an apostrophe after a rare clipped word, and no sure closing mark later in its paragraph | `‘My dar’ grey cats’` |
+| Has straight marks, each with a space inside it and a dash outside | `so—" grey "—so` |
+| Has a space inside its opening mark and a dash or a comma outside, and lies between two doubtful marks | `‘Yes’ so—‘ grey cats’` |
 | Holds a quotation of its own kind whose marks have a space on each side | `"I like " grey " best"` |
 
 ## What's proved

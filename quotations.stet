@@ -18,15 +18,14 @@ fn pair_up(marks: [Mark]) -> List<Passage> {
   while at < marks.size {
     opener = marks[at]
     follows_quotation = last_closer?.paragraph_end == opener.paragraph_end
-    can_be_closed = can_close(opener, closable[at], follows_quotation)
+    does_open = opens_quotation(opener, closable[at], follows_quotation)
     at += 1
     if opener.role is :closes and follows_quotation {
       // A closing mark is left over, so the one before it closed too soon, as in 'my dar' color'.
       passages[passages.size - 1].span.end = opener.end
     }
 
-    if opener.role is :closes | :may_close { continue }
-    if opener.role is :may_open and not can_be_closed { continue }
+    if not does_open { continue }
 
     (closer, used) = find_closer(opener, marks[at..], closable[at..])
     at += used
@@ -44,6 +43,18 @@ fn pair_up(marks: [Mark]) -> List<Passage> {
   }
 
   passages
+}
+
+// Says whether a mark that's outside any quotation opens one.
+fn opens_quotation(mark: Mark, closable: Closable, follows_quotation: Bool) -> Bool {
+  match mark.role {
+    :opens | :toggles | :either => true
+    :may_open => can_close(mark, closable, follows_quotation)
+    // It has nothing to close, so it may only be spaced oddly, as in: so," no". But a single mark
+    // after a word is likelier to be an apostrophe.
+    :closes => closable.alone > 0 and not (mark.kind is :single and mark.follows_word)
+    :may_close => false
+  }
 }
 
 // A resumption can stand in for the closing mark of a speech, or of a quotation that nothing closes

@@ -133,9 +133,23 @@ fn single_role(c: Char, before: Str, after: Str) -> Role? {
 // its shape, since “ opens a quotation in English and closes one in German.
 fn role_by_spacing(c: Char, before: Str, after: Str) -> Role {
   (left, right) = (tightness(last_char(before)), tightness(first_char(after)))
-  if c is '„' | '‚' or left < right { return :opens }
-  if left > right or c is '”' | '’' { return :closes }
+  if c is '„' | '‚' { return :opens }
+
+  // A closing mark with a space before it may still have punctuation after it: (“ so ”).
+  if left == 0 and right == 1 and (c is '”' | '’' or starts_with_stop(after)) { return :closes }
+  if left < right { return :opens }
+  if c is '”' | '’' { return :closes }
+  if left > right {
+    return if last_char(before) is '(' | '[' | '{' | ':' { :either } else { :closes }
+  }
+
   if left == 1 { role_in_punctuation(last_char(before), first_char(after)) } else { :toggles }
+}
+
+// The text starts with punctuation that ends a phrase, which an ellipsis needn't.
+fn starts_with_stop(text: Str) -> Bool {
+  rest = text.trim_start_chars(ascii_set(".,;:!?)]}"))
+  rest.size < text.size and first_char(rest).is_space() and not text.starts_with("..")
 }
 
 fn role_in_punctuation(previous: Char, next: Char) -> Role {

@@ -84,6 +84,8 @@ test "a quotation that ends too soon has to be marked" {
     "It was 'odd' that '5 were grey.\n\n'All are.'",
     "‘The boys’ colours ran.\n\nAll did.’",
     "‘My dar’ grey cats’",
+    "‘Yes’ so—‘ grey cats’",
+    "so—\" grey \"—so",
     "\"I like \" grey \" best\"",
   )
 

@@ -190,14 +190,20 @@ test "a paragraph of quoted phrases converts alike, however it's wrapped and wha
 }
 
 test "a quotation stays whole if there's a space inside either of its marks" {
-  (style, setting) = (each(Style.all), each(Setting.all))
+  (style, setting, ending) = (each(Style.all), each(Setting.all), each(Ending.all))
   (left, right) = each((" ", ""), ("", " "), (" ", " "))
+  (earlier, is_doubtful) = each(
+    ("", false),
+    ("{style.open}it{style.close} ", false),
+    ("{style.open}so{style.close} ", style.kind is :single),
+  )
 
-  // README.md has this limit: the second mark looks just like that of "—and so".
-  if style is :straight | :single and setting is :dashed and left == right { return }
+  // README.md has these limits, since the marks look just like those of "But—" and "—and so".
+  if setting is :dashed and left == " " {
+    if is_doubtful or (style is :straight | :single and right == " ") { return }
+  }
 
-  inside = "{left}color{each(Ending.all).written}{right}"
-  written = "{setting.before}{style.open}{inside}{style.close}{setting.after}"
-  earlier = each("", "{style.open}so{style.close} ")
-  expect to_british("color {earlier}{written} so") == "colour {earlier}{written} so"
+  written = "{setting.before}{style.open}{left}color{ending.written}{right}{style.close}"
+  text = "{earlier}{written}{setting.after}"
+  expect to_british("color {text} so") == "colour {text} so"
 }
