@@ -113,3 +113,5 @@ test "the next paragraph never shortens a closed quotation, and never lengthens 
 expect quoted("a \u{201f}b” c ‛d’ e 「f」 g") == ["\u{201f}b”", "‛d’", "「f」"]
 
 expect quoted("a (“ b ”) c") == ["“ b ”"] and quoted("said:\" b\" c") == ["\" b\""]
+
+expect quoted("a ›b‹ c") == ["›b‹"] and quoted("More ». a «b» c") == ["«b»"]
