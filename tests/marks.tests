@@ -4,7 +4,7 @@ import respell { Family, Lexicon }
 import unicode
 
 const pairs: List<Text> = (
-  "\"|\",'|',“|”,‘|’,„|“,‚|‘,”|”,\u{201f}|”,‛|’,⹂|\u{201f},«|»,‹|›,»|«,« | »,‹ | ›,"
+  "\"|\",'|',“|”,‘|’,„|“,‚|‘,”|”,\u{201f}|”,‛|’,⹂|\u{201f},«|»,‹|›,»|«,›|‹,« | »,‹ | ›,"
     + "「|」,『|』,｢|｣,﹁|﹂,﹃|﹄,\u{301d}|\u{301e},\u{301d}|\u{301f},\u{ff02}|\u{ff02},＇|＇"
 ).split(',').map(pair => "{pair}")
 
@@ -29,4 +29,19 @@ test "the sentence goes on after a question in any pair of marks, and not after 
   (inside, name) = each(("Why?", "Gray"), ("Go!", "Gray"), ("Go.", "Grey"))
   quotation = each(pairs).replace("|", inside)
   expect to_british("{quotation} Gray led") == "{quotation} {name} led"
+}
+
+const angles: List<Text> = ["«|»", "‹|›", "»|«", "›|‹"]
+
+test "angle marks protect what they hold, whatever came in an earlier paragraph" {
+  earlier = each(angles + ["« | »", "| ».", "(| »)", "| ›,", "« |"]).replace("|", "so")
+  quotation = each(angles).replace("|", each("gray", "gray!", "...gray", "5 gray 5"))
+  expect to_british("{earlier}\n\nso {quotation}").ends_with(quotation)
+}
+
+test "a stray arrow doesn't turn a text's angle marks around" {
+  earlier = each("More »", "More ».", "(More »)", "More ›,")
+  quotation = each("«gray»", "« gray »", "‹ gray ›", "«...gray!»")
+  expect to_british("{earlier}\n\ngray ({quotation}) gray")
+    == "{earlier}\n\ngrey ({quotation}) grey"
 }
