@@ -92,6 +92,7 @@ Below, ¶ is a blank line. The same goes where a later line starts with the mark
 | Has an apostrophe after a rare clipped word, and no sure closing mark later in its paragraph | `‘My dar’ grey cats’` |
 | Has straight marks, each with a space inside it and a dash outside | `so—" grey "—so` |
 | Has a space inside its opening mark and a dash or a comma outside, and lies between two doubtful marks | `‘Yes’ so—‘ grey cats’` |
+| Is in angle marks that face the other way from the text's first, and has spaces or punctuation inside both | `»Yes« to « grey »` |
 | Holds a quotation of its own kind whose marks have a space on each side | `"I like " grey " best"` |
 
 ## What's proved

@@ -49,7 +49,7 @@ table kind_of(c: Char) -> Kind? {
 internal fn is_mark(c: Char) -> Bool { kind_of(c) is not none }
 
 internal fn find(text: Str) -> List<Mark> {
-  angles_point_in = has_inward_angles(text)
+  (doubles_point_in, singles_point_in) = (points_in(text, "«", "»"), points_in(text, "‹", "›"))
   var marks = List<Mark>(), paragraph_end = 0, next_paragraph_kind: Kind? = none
   for (start, c) in unicode.char_indices(text) {
     kind = kind_of(c) else continue
@@ -58,11 +58,8 @@ internal fn find(text: Str) -> List<Mark> {
     role: Role = match kind {
       :double => double_role(c, before, after)
       :single => single_role(c, before, after) else continue
-      :double_angle | :single_angle => if (c is '»' | '›') == angles_point_in {
-        :opens
-      } else {
-        :closes
-      }
+      :double_angle => angle_role(c, before, after, doubles_point_in)
+      :single_angle => angle_role(c, before, after, singles_point_in)
       :corner => if unicode.category(c) is :open_punctuation { :opens } else { :closes }
     }
 
@@ -99,11 +96,24 @@ fn ends_with_word(text: Str) -> Bool {
   words.is_word_char(last_char(rest)) and gap.count("\n") <= 1
 }
 
-// Spaces can't show which way these face, since French puts one on each side. So the first in the
-// text tells « this » style from »this« one.
-fn has_inward_angles(text: Str) -> Bool {
-  (before, after) = text.cut_text("»")
-  not before.contains("«") and tightness(first_char(after else "")) > 0
+// The first angle mark in the text tells »this« style from « this » one.
+fn points_in(text: Str, left_mark: Str, right_mark: Str) -> Bool {
+  (before, rest) = text.cut_text(right_mark)
+  after = rest else return false
+  not before.contains(left_mark)
+    and tightness(first_char(after)) > 0
+    and not starts_with_stop(after)
+}
+
+// The text's style decides only where spacing can't, as when French puts a space on each side.
+fn angle_role(c: Char, before: Str, after: Str, style_points_in: Bool) -> Role {
+  // A digit after a mark may be a footnote's number.
+  next = first_char(after)
+  (left, right) = (tightness(last_char(before)), if next.is_digit() { 1 } else { tightness(next) })
+  points_right = c is '»' | '›'
+  if left < right and (right == 2 or not points_right) { return :opens }
+  if left > right and (left == 2 or points_right) { return :closes }
+  if points_right == style_points_in { :opens } else { :closes }
 }
 
 fn double_role(c: Char, before: Str, after: Str) -> Role {

@@ -85,6 +85,7 @@ test "a quotation that ends too soon has to be marked" {
     "‘The boys’ colours ran.\n\nAll did.’",
     "‘My dar’ grey cats’",
     "‘Yes’ so—‘ grey cats’",
+    "»Yes« to « grey »",
     "so—\" grey \"—so",
     "\"I like \" grey \" best\"",
   )
