@@ -57,6 +57,8 @@ test "an apostrophe doesn't close a speech that reopens" {
   expect quoted("x 'a.' the boys' b.\n\n'c.' y") == ["'a.'", "'c.'"]
 }
 
+expect quoted("‘the boys’ a.\n\n\u{2003}‘b.’") == ["‘the boys’ a.\n", "‘b.’"]
+
 test "a quotation that opens straight after a word isn't carried past a mark" {
   (lead, gap) = (each("x ", "x\n", "é\u{a0}", "5 \r\n\t"), each("\n\n", "\n"))
   expect quoted("{lead}'the boys' a.{gap}'b.' y") == ["'the boys'", "'b.'"]
