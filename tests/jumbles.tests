@@ -119,3 +119,15 @@ test "a family is refused, or each of its spellings converts to just the other" 
 }
 
 fn plain(text: Str) -> Text { text.lower_ascii().replace("’", "'") }
+
+const lines: List<Text> = [
+  "", " ", "so \"color", "‘the boys’ color", " ‘color.’ color", "color” color", " - check", "bank",
+  " Color",
+]
+
+test "any kind of space reads like a plain one" (picks: List<u8>) {
+  text = picks.map(pick => lines[Int(pick) % lines.size]).join("\n")
+  space = each("\t", "\u{a0}", "\u{2003}", "\u{202f}", "\u{3000}")
+  expect respell.convert(text.replace(" ", space), lexicon(), "GB").text.replace(space, " ")
+    == respell.convert(text, lexicon(), "GB").text
+}
