@@ -65,7 +65,7 @@ internal fn find(text: Str) -> List<Mark> {
 
     if start >= paragraph_end {
       paragraph_end = end + paragraph_size(after)
-      next_paragraph_kind = kind_of(first_char(text[paragraph_end..].trim_start()))
+      next_paragraph_kind = kind_of(first_char(words.after_spaces(text[paragraph_end..])))
     }
 
     marks.push(Mark {
@@ -73,7 +73,7 @@ internal fn find(text: Str) -> List<Mark> {
       end,
       kind,
       role,
-      starts_line: before.trim_end_chars(ascii_set(" \t")).ends_with("\n"),
+      starts_line: unicode.split_suffix_where(before, it => it.is_space()).1.has('\n'),
       follows_word: ends_with_word(before),
       precedes_space: first_char(after).is_space(),
       paragraph_end,
@@ -176,7 +176,7 @@ fn tightness(neighbor: Char) -> Int {
 fn paragraph_size(text: Str) -> Size {
   var size = 0
   for line in text.split('\n') {
-    if size > 0 and line.is_blank() { return size }
+    if size > 0 and words.after_spaces(line).is_empty() { return size }
     size += line.size + 1
   }
 

@@ -68,10 +68,10 @@ fn ends_sentence(previous: Str, word: Str, gap: Str) -> Bool {
 
 // French has a space on each side of its closing mark. In German, » opens and has none after it.
 fn starts_with_closer(rest: Str) -> Bool {
-  var after_spaces = unicode.split_prefix_where(rest, c => c.is_space()).1
+  var spaced = words.after_spaces(rest)
   quote_marks.is_mark(words.first_char(rest))
-    or (after_spaces.next_char() is some('»' | '›')
-      and after_spaces.next_char() is some(next)
+    or (spaced.next_char() is some('»' | '›')
+      and spaced.next_char() is some(next)
       and next.is_space())
 }
 
@@ -86,5 +86,10 @@ fn is_abbreviation(previous: Str, word: Str) -> Bool {
 fn starts_block(gap: Str) -> Bool {
   (_, after_break) = gap.cut('\n')
   rest = after_break else return false
-  rest.has('\n') or ["- ", "* ", "+ ", "• ", "#"].any(mark => rest.trim_start().starts_with(mark))
+  var line = words.after_spaces(rest)
+  rest.has('\n') or match line.next_char() {
+    some('-' | '*' | '+' | '•') => line.next_char() is some(next) and next.is_space()
+    some('#') => true
+    else => false
+  }
 }

@@ -134,6 +134,13 @@ internal fn last_char(text: Str) -> Char {
   rest.next_back() else ' '
 }
 
+// Unlike `trim_start`, this knows all of Unicode's spaces.
+internal fn after_spaces(text: Str) -> Str {
+  from text
+
+  unicode.split_prefix_where(text, c => c.is_space()).1
+}
+
 // The letter may have accents.
 internal fn is_one_letter(word: Str) -> Bool {
   unicode.is_letter(first_char(word)) and unicode.first_graphemes(word, 1).size == word.size
