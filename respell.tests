@@ -29,6 +29,8 @@ test "only whole listed words change" {
   expect to_british("color-blind, color's (_gray_)\r\n") == "colour-blind, colour's (_grey_)\r\n"
 }
 
+expect to_british("dis\u{ad}\ncolor, color\u{ad}\nful") == "dis\u{ad}\ncolor, color\u{ad}\nful"
+
 expect to_british("Color or COLOR or coLOR") == "Colour or COLOUR or coLOUR"
 expect to_british("") == ""
 
