@@ -131,3 +131,20 @@ test "any kind of space reads like a plain one" (picks: List<u8>) {
   expect respell.convert(text.replace(" ", space), lexicon(), "GB").text.replace(space, " ")
     == respell.convert(text, lexicon(), "GB").text
 }
+
+test "a soft hyphen never changes which words are found, even where a line breaks at it" {
+  word = each("color", "Color", "discolor", "colorful", "color's", "check")
+  (at, line_break) = (each(1..word.size), each("", "\n", " \r\n  "))
+  if word[at - 1] == '\'' or word[at] == '\'' { return }
+
+  text = "{word[..at]}\u{ad}{line_break}{word[at..]} bank color"
+  conversion = respell.convert(text, lexicon(), "GB")
+  expect conversion.text.replace("\u{ad}{line_break}", "")
+    == respell.convert("{word} bank color", lexicon(), "GB").text
+  expect conversion.changes.last()?.at.line == text.lines().size
+}
+
+test "a soft hyphen doesn't join words across a space or a paragraph" {
+  text = "color\u{ad}{each(" ", "\n\n", "\n- ")}color"
+  expect respell.convert(text, lexicon(), "GB").changes.size == 2
+}
