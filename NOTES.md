@@ -18,7 +18,7 @@
 - Clues favor exactly one target when that one has a clue nearby and no other has. Two clues against one is still flagged.
 - The identified variety never decides what a word means. One stray "grey" would make an American text look British, and its every "check" would pass unflagged. A caller who knows the variety can state it.
 - Digits, accents, and an inner apostrophe or underscore are part of a word. A hyphen isn't, so "color-blind" becomes "colour-blind". Where listed spellings start at the same word, the longest wins.
-- A word matches whatever its case, its Unicode normal form or its soft hyphens. Case is Unicode's, so İ and ı don't match i and I. A soft hyphen or a line break inside a word that changes is lost with it.
+- A word matches whatever its case, its Unicode normal form or its soft hyphens. Case is Unicode's, so İ and ı don't match i and I. A word goes on past a line break that follows a soft hyphen. A soft hyphen or a line break inside a word that changes is lost with it.
 - An unusual capital stays on its letter, so "ColorBlind" becomes "ColourBlind". New letters in a run of capitals are capitals, as in "CHEQUEs".
 - A spelling of several words in Title Case stays in Title Case, so "Per Cent" becomes "Percent".
 - A sentence ends at `.`, `…`, `?` or `!` before a space, at a blank line, and before a bullet or a `#` heading. It doesn't end at a single line break, an initial, a common title such as "Dr.", or a quoted question or exclamation. "I." is an initial unless it follows a word that starts with a small letter.

@@ -38,7 +38,7 @@ internal fn split(text: Str) -> List<Word> {
     start = next_letter(text, done)
     if start == text.size { return words }
 
-    line += text[done..start].count("\n")
+    line += text[(words.last()?.start else 0)..start].count("\n")
     done = run_end(text, start)
     words.push(Word { start, end: without_possessive(text, start, done), line })
   }
@@ -82,6 +82,11 @@ fn tied_letter(text: Str, last: Size, end: Size) -> Size? {
     every next in end..text.size { not are_tied(text, last, next) }
   }
 
+  if text.bytes[end..].starts_with(soft_hyphen) {
+    next = next_letter(text, end)
+    if next < text.size and is_hyphenation(text.bytes[end..next]) { return next }
+  }
+
   var at = end
   while at < text.size {
     invariant end <= at <= text.size
@@ -122,6 +127,14 @@ internal fn is_word_char(c: Char) -> Bool {
 // These are part of a word only when they're inside it, as in "text_color". The last four are
 // invisible: the soft hyphen and Unicode's joiners.
 fn is_joiner(c: Char) -> Bool { c is '_' | '\u{ad}' | '\u{200c}' | '\u{200d}' | '\u{2060}' }
+
+// The gap is a soft hyphen and the end of its line, so the word goes on in the next.
+fn is_hyphenation(gap: [u8]) -> Bool {
+  gap.starts_with(soft_hyphen)
+    and gap[soft_hyphen.size..].utf8() is some(rest)
+    and rest.count("\n") == 1
+    and after_spaces(rest).is_empty()
+}
 
 // Either end of the text counts as a space.
 internal fn first_char(text: Str) -> Char {
@@ -164,7 +177,18 @@ fn without_possessive(text: Str, start: Size, end: Size) -> Size {
 // Removes the differences that come from how a word was typed, apart from its capitals.
 internal fn normalize(word: Str) -> Text {
   if word.is_ascii() { return word }
-  unicode.nfc(word.replace(soft_hyphen, "").replace("’", "'"))
+  unicode.nfc(without_soft_hyphens(word).replace("’", "'"))
+}
+
+// Where a word was broken at one, the line break goes too.
+fn without_soft_hyphens(word: Str) -> Text {
+  var whole = ""
+  for piece in word.split_text(soft_hyphen) {
+    (spaces, rest) = unicode.split_prefix_where(piece, c => c.is_space())
+    whole.add(if spaces.has('\n') and is_word_char(first_char(rest)) { rest } else { piece })
+  }
+
+  whole
 }
 
 // Two words are the same word if their keys are equal.
@@ -223,14 +247,16 @@ spec fn is_in_run(text: Str, at: Int) -> Bool {
   }
 }
 
-// The letters are the same one, or neighbors with only joiners or one apostrophe between them.
+// The letters are the same one, or neighbors with only joiners, one apostrophe or a hyphenation
+// between them.
 spec fn are_tied(text: Str, a: Int, b: Int) -> Bool {
   gap = after(text, a)
   is_letter_at(text, a)
     and is_letter_at(text, b)
     and (every at in gap..b { not is_letter_at(text, at) })
     and ((every at in gap..b { is_joiner_at(text, at) })
-      or (char_of(text, gap) is some('\'' | '’') and b == after(text, gap)))
+      or (char_of(text, gap) is some('\'' | '’') and b == after(text, gap))
+      or (gap <= b and is_hyphenation(text.bytes[gap..b])))
 }
 
 // Digits and accents count as letters.
