@@ -117,3 +117,8 @@ expect quoted("a \u{201f}b” c ‛d’ e 「f」 g") == ["\u{201f}b”", "‛d�
 expect quoted("a (“ b ”) c") == ["“ b ”"] and quoted("said:\" b\" c") == ["\" b\""]
 
 expect quoted("a ›b‹ c") == ["›b‹"] and quoted("More ». a «b» c") == ["«b»"]
+
+test "a quotation may start with punctuation and then a space" {
+  quotation = each("'|'", "‘|’", "\"|\"", "“|”").replace("|", "{each(". . .", "?", ",")} b")
+  expect quoted("a {quotation} c") == [quotation]
+}

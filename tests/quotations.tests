@@ -27,6 +27,7 @@ table Setting | before: Str | after: Str {
 table Opening | written: Str {
   word        | "color"
   ellipsis    | "...color"
+  spaced_dots | ". . . color"
   bracket     | "[gray] color"
   number      | "5 colors"
   elision     | "Tis color"
