@@ -26,7 +26,7 @@
 - A listed name may be wrapped across lines, but not across paragraphs. Spaces beside its punctuation don't matter.
 - An address is a run without spaces that has `://`, `@`, a backslash, a leading `/`, `~/`, `./` or `../`, or a dot between a letter, a digit or `)` and a letter. Opening brackets, backticks, `*` and `_` may come before a path.
 - A quotation that's never closed is protected to the end of its paragraph. Where a mark could be an apostrophe or the end of a quotation, the longer quotation is taken: it goes on if a later mark in the paragraph could close it.
-- A mark that's spaced like a closing one, with nothing to close, opens a quotation if its paragraph could close that. A single mark after a word doesn't.
+- A mark that's spaced like a closing one, with nothing to close, opens a quotation if its paragraph could close that. A single mark that ends a word doesn't.
 - An angle mark faces the way that its spacing shows. Where that could be « this » style or »this« one, the first mark of its kind in the text decides.
 - A quotation is a speech unless it opens straight after a word of its paragraph, with only spaces or a line break between. Then it's a phrase. Any punctuation between makes it a speech, even the apostrophe of "boys'".
 - An opening mark of the same kind, at the start of the next paragraph or of a later line, carries a quotation past a mark that could close it only if the quotation is a speech, and a space or a line break follows that mark.

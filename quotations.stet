@@ -51,8 +51,8 @@ fn opens_quotation(mark: Mark, closable: Closable, follows_quotation: Bool) -> B
     :opens | :toggles | :either => true
     :may_open => can_close(mark, closable, follows_quotation)
     // It has nothing to close, so it may only be spaced oddly, as in: so," no". But a single mark
-    // after a word is likelier to be an apostrophe.
-    :closes => closable.alone > 0 and not (mark.kind is :single and mark.follows_word)
+    // that ends a word is likelier to be an apostrophe.
+    :closes => closable.alone > 0 and not (mark.kind is :single and mark.ends_word)
     :may_close => false
   }
 }

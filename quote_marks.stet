@@ -22,6 +22,8 @@ internal data Mark {
   starts_line: Bool,
   // It comes straight after a word of its paragraph, with only spaces or a line break between.
   follows_word: Bool,
+  // The same, with nothing between.
+  ends_word: Bool,
   precedes_space: Bool,
   paragraph_end: Size,
   // The next paragraph starts with a mark of the same kind, as it does where a speech goes on.
@@ -75,6 +77,7 @@ internal fn find(text: Str) -> List<Mark> {
       role,
       starts_line: unicode.split_suffix_where(before, it => it.is_space()).1.has('\n'),
       follows_word: ends_with_word(before),
+      ends_word: words.is_word_char(last_char(before)),
       precedes_space: first_char(after).is_space(),
       paragraph_end,
       is_reopened: next_paragraph_kind == kind,
@@ -146,7 +149,10 @@ fn role_by_spacing(c: Char, before: Str, after: Str) -> Role {
   if c is '„' | '‚' { return :opens }
 
   // A closing mark with a space before it may still have punctuation after it: (“ so ”).
-  if left == 0 and right == 1 and (c is '”' | '’' or starts_with_stop(after)) { return :closes }
+  if left == 0 and (starts_with_stop(after) or (c is '”' | '’' and after.starts_with("—"))) {
+    return :closes
+  }
+
   if left < right { return :opens }
   if c is '”' | '’' { return :closes }
   if left > right {
@@ -159,7 +165,10 @@ fn role_by_spacing(c: Char, before: Str, after: Str) -> Role {
 // The text starts with punctuation that ends a phrase, which an ellipsis needn't.
 fn starts_with_stop(text: Str) -> Bool {
   rest = text.trim_start_chars(ascii_set(".,;:!?)]}"))
-  rest.size < text.size and first_char(rest).is_space() and not text.starts_with("..")
+  rest.size < text.size
+    and first_char(rest).is_space()
+    and not text.starts_with("..")
+    and not words.after_spaces(rest).starts_with(".")
 }
 
 fn role_in_punctuation(previous: Char, next: Char) -> Role {
