@@ -2,6 +2,12 @@
 
 ## Open questions
 - **Does rule 7 hold where the phrase lies within what may be another, longer quotation?** Today it gives way to rule 1. In `‘Yes’ he said, calling it ‘odd’ in the centre.`, a speech may be going on, so "centre" is spared if the next paragraph starts with a mark. The same goes for a speech inside the phrase, and for a lone elision such as "'90s" beside a phrase in double marks.
+- **Should a stated source hide a word that clues show to be another variety's?** Today it does. With the source GB, "cash a check" isn't changed, flagged or listed as inconsistent, since a British "check" is never a cheque. With no source it's all noticed. The clue could count toward the inconsistencies even so.
+- **Should a quotation run on to a leftover closing mark in a later paragraph?** Today the three kinds in README.md that run on without reopening must be marked. Running on would protect them, but one stray mark could then spare whole paragraphs.
+- **Should more words link the parts of a name?** Today "Center on Budget" and "Gray and Sons" are converted at the start of a sentence, and so is "Gray left" after "Gray Smith came". Sparing them would spare "Colors on Monday" too.
+- **Is a plain hyphen at the end of a line part of a word?** Today it separates two, so "dis-" and "color" changes its second half, and a wrapped "co-operate" isn't found. Joining them would miss a wrapped "color-blind".
+- **Should a lone CR or Unicode's separators end a line?** Today they're spaces, so such a text is one paragraph on line 1.
+- **Should listing only "mom's" and "mum's" list "mom" and "mum"?** Today it does, since a possessive is no part of a word. Such a family could be refused.
 
 ## Rules that must always hold
 1. Names and quotations come through exactly as I wrote them. That covers a speech, and a quotation that's closed in its own paragraph, apart from the limits that README.md gives.
@@ -14,6 +20,7 @@
 
 ## Other rules
 - A name is one that the caller lists, an address, or a word whose capital doesn't come from opening a sentence. So a heading in Title Case is spared too.
+- A line ends at LF or CR LF. Any of Unicode's spaces can indent a line, or fill a blank one.
 - A clue is nearby if it's within five words on either side, in the same sentence. The caller can change the five.
 - Clues favor exactly one target when that one has a clue nearby and no other has. Two clues against one is still flagged.
 - The identified variety never decides what a word means. One stray "grey" would make an American text look British, and its every "check" would pass unflagged. A caller who knows the variety can state it.
@@ -35,4 +42,4 @@
 - A mark could be an apostrophe after s, n, o or a digit, after a common clipped word such as "ol'", and before a digit or a common elision such as "'em".
 - A protected word is never a clue, and is no evidence of the text's variety. It still counts toward a clue's distance.
 - A clue can make a shared spelling regional: "cash a check" counts as American.
-- With a stated source, a word that the source doesn't have is still converted. The variety and the inconsistencies are still worked out from the text.
+- With a stated source, a word that the source doesn't have is still converted. The variety and the inconsistencies are still worked out from the text, but only from the meanings that the source leaves.

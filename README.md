@@ -58,7 +58,11 @@ A spelling with two meanings takes two families, like "check" above. It's conver
 | `source` | `none` | States the original's variety, which rules out meanings: a British "check" is never a cheque. |
 | `clue_distance` | `5` | How many words away a clue may be, within the sentence. |
 
-Quotations in "…", '…', “…”, ‘…’, „…“, «…», 「…」 and Unicode's other quotation marks are always protected, and so are web and mail addresses and file names. The text is read as plain prose, and the guesses about names and apostrophes are tuned for English. A name that's in all capitals, or that only ever stands alone at the start of a sentence, looks like any other word, so list it. [NOTES.md](NOTES.md) has the finer rules.
+Quotations in "…", '…', “…”, ‘…’, „…“, «…», 「…」 and Unicode's other quotation marks are protected, within the limits below, and so are web and mail addresses and file names. The text is read as plain prose, and the guesses about names and apostrophes are tuned for English. [NOTES.md](NOTES.md) has the finer rules.
+
+- **List a name** that's in all capitals, or whose word only ever opens a sentence. That word is known only when more of the name follows it, as in "Gray Smith" or "Center for the Arts". It's converted in "Gray left" and "Center on Budget".
+- **Mark an address** that could be prose, such as `src/color`, `.color`, `color.7z` or `10.0.0.1/color`.
+- **End lines with LF or CR LF,** and join words that a plain hyphen splits across lines. In "dis-" and then "color", the second half is converted.
 
 Ten megabytes of prose take about half a second and 140 MB.
 
@@ -78,9 +82,11 @@ Below, ¶ is a blank line. The same goes where a later line starts with the mark
 |-|-|
 | A doubtful closing mark, up to a later mark in the paragraph that could close it too | `He said ‘yes’ to the colour of the boys’ room.` |
 | A closed speech that has a doubtful mark, when a space follows it and a quotation starts the next paragraph. Anything that opens after punctuation is a speech, even inside another quotation. | `‘Come in’ said a neighbour.¶‘No.’` |
+| An opening mark that's never closed, up to a doubtful mark in a later paragraph, if no other quotation comes first | `He said ‘go.¶The colour of the boys’ room.` |
+| A closing mark with a footnote's number or a word straight after it, to the end of the paragraph | `“Go.”1 It was grey.` |
 | An elision that passes for an opening mark. After a word, that takes a later mark that could close it, or a paragraph with no other quotation of its kind. | `In the '90s it was grey.¶'No.'` |
 
-**What you must mark yourself,** with `protected`. These quotations end too soon, so the rest is converted, and only `changes` shows it.
+**What you must mark yourself,** with `protected`. These quotations are missed or end too soon, so their words are converted, and only `changes` shows it.
 
 | A quotation that | As in |
 |-|-|
@@ -89,6 +95,9 @@ Below, ¶ is a blank line. The same goes where a later line starts with the mark
 | Does the same with an inner quotation of its own kind of marks, if there's also a doubtful mark or the inner one starts a line | `‘I like ‘the boys’ room’, in grey.¶‘I do.’` |
 | Opens after a word, starts like an elision, and shares its paragraph with another quotation of its kind but isn't closed there | `It was 'odd' that '5 were grey.¶'All are.'` |
 | Has an apostrophe, and runs into another paragraph without reopening | `‘The boys’ colours ran.¶All did.’` |
+| Runs into another paragraph without reopening, and holds a quotation of its own kind there | `“It ran.¶The grey “dye” did.”` |
+| Starts like an elision, and runs into another paragraph without reopening | `‘1984 was grey.¶It was.’` |
+| Opens with ’ or with backticks, which aren't read as opening marks | `It was ’grey’.` |
 | Has an apostrophe after a rare clipped word, and no sure closing mark later in its paragraph | `‘My dar’ grey cats’` |
 | Has straight marks, each with a space inside it and a dash outside | `so—" grey "—so` |
 | Has a space inside its opening mark and a dash or a comma outside, and lies between two doubtful marks | `‘Yes’ so—‘ grey cats’` |
@@ -113,12 +122,12 @@ The claims are at the top of `convert` in respell.stet, and most of their terms 
 The proofs take the first four of these as given, so a mistake in one would leave them true.
 
 - Finding names, addresses and quotations, and where sentences start.
-- When two spellings are the same word: case, normal forms, soft hyphens, and the kinds of space and hyphen.
-- Which characters are letters, joiners, separators and capitals, apart from ASCII's letters and digits.
-- Joining a stem to its ending in lower case, and which families `Lexicon.new` accepts.
+- When two spellings are the same word: case, normal forms, soft hyphens, and the kinds of space and hyphen. The proof about capitals reads a word in that normal form too.
+- Which characters are letters, joiners, separators and capitals, apart from ASCII's letters and digits, and which gaps are a line break after a soft hyphen.
+- Joining a stem to its ending, in lower case and without a possessive, and which families `Lexicon.new` accepts.
 - The case of the letters where two spellings differ, in a word with an unusual capital.
 - Line numbers, the order of a doubt's choices, and which reason is given where passages overlap.
 
-tests/model.tests compares every field of the result with a plain model, on generated texts and options. tests/quotations.tests generates quotations that hold punctuation, apostrophes and other quotations, and checks that a closed phrase ends at its mark, however the text wraps and whatever follows. tests/jumbles.tests tries text that nobody would write.
+tests/model.tests compares every field of the result with a plain model, on generated texts and options. tests/quotations.tests generates quotations that hold punctuation, apostrophes and other quotations, and checks that a closed phrase ends at its mark, however the text wraps and whatever follows. tests/marks.tests tries each of Unicode's quotation marks, and tests/names.tests sets names and addresses among all sorts of punctuation. tests/jumbles.tests tries text that nobody would write.
 
 That changes are in order and never overlap is also checked on every call, as are indexes and arithmetic. It isn't proved that a call never panics.

@@ -64,11 +64,13 @@ test "a quotation with no mark that could close it is protected" {
     == (["centre"], ["colour", "grey", "harbour"])
 }
 
-// These two are the examples in README.md, and change with it.
+// These three are the examples in README.md, and change with it.
 test "a word can still be spared needlessly" {
   text = each(
     "He said ‘yes’ to the colour of the boys’ room.",
     "‘Come in’ said a neighbour.\n\n‘No.’",
+    "He said ‘go.\n\nThe colour of the boys’ room.",
+    "“Go.”1 It was grey.",
     "In the '90s it was grey.\n\n'No.'",
   )
 
@@ -83,6 +85,9 @@ test "a quotation that ends too soon has to be marked" {
     "‘I like ‘the boys’ room’, in grey.\n\n‘I do.’",
     "It was 'odd' that '5 were grey.\n\n'All are.'",
     "‘The boys’ colours ran.\n\nAll did.’",
+    "“It ran.\n\nThe grey “dye” did.”",
+    "‘1984 was grey.\n\nIt was.’",
+    "It was ’grey’.",
     "‘My dar’ grey cats’",
     "‘Yes’ so—‘ grey cats’",
     "»Yes« to « grey »",
@@ -92,4 +97,18 @@ test "a quotation that ends too soon has to be marked" {
 
   (changed, spared) = outcome(text)
   expect changed.size == 1 and spared.is_empty()
+}
+
+test "a name or an address that looks like prose has to be listed or marked" {
+  text = each(
+    "Gray Smith came. Gray left.",
+    "Center on Budget",
+    "src/color",
+    ".color",
+    "color.7z",
+    "10.0.0.1/color",
+    "dis-\ncolor",
+  )
+
+  expect outcome(text, "GB").0.size == 1
 }
