@@ -1,0 +1,30 @@
+// Checks what a stated source decides, and what it leaves to the text.
+
+import respell { Conversion, Options }
+import ./everyday
+
+fn from_british(text: Str, target: Str) -> Conversion {
+  respell.convert(text, everyday.lexicon(), target, Options { source: "GB" })
+}
+
+test "a word that clues show to be foreign is listed, though the source leaves it unchanged" {
+  text = "We cash a check. The colour is grey."
+  conversion = from_british(text, "GB")
+  expect conversion.text == text and conversion.doubts.is_empty()
+  expect conversion.variety == :identified("GB")
+  expect conversion.inconsistencies.map(it => (it.at.word, it.varieties)) == [("check", ["US"])]
+}
+
+test "a shared spelling with no clue isn't listed" {
+  text = "We check the colour."
+  conversion = from_british(text, "GB")
+  expect conversion.text == text and conversion.doubts.is_empty()
+  expect conversion.variety == :identified("GB") and conversion.inconsistencies.is_empty()
+}
+
+test "a stated source doesn't break a tie" {
+  conversion = from_british("We cash a check. It is grey.", "US")
+  expect conversion.text == "We cash a check. It is gray."
+  expect conversion.variety == :tied(["US", "GB"])
+  expect conversion.inconsistencies.map(it => it.at.word) == ["check", "grey"]
+}
