@@ -53,21 +53,25 @@ spec fn Search.is_mention_at(self, mention: Mention, place: Place) -> Bool {
     and at.start < at.end <= @prose.text.size
     and at.word.bytes == @prose.text.bytes[at.start..at.end]
     and protections.is_reason(mention.protected_as, @passages, at.start, at.end)
-    and any meanings: List<Meaning> {
-      @are_meanings(meanings, place)
+    and (any meanings: List<Meaning> {
+      @are_meanings(meanings, place, @request.source)
         and mention.candidates.size == meanings.size
-        and (every i, meaning in meanings {
+        and every i, meaning in meanings {
           @is_candidate(mention.candidates[i], meaning, at.word, place.key)
-        })
+        }
+    })
+    // A stated source has no say in which varieties the word fits.
+    and any meanings: List<Meaning> {
+      @are_meanings(meanings, place, none)
         and @are_varieties_with(mention.only_in, place.key, meanings)
     }
 }
 
 // These are all that the words could mean. Clues needn't be sought where there's only one.
-spec fn Search.are_meanings(self, meanings: [Meaning], place: Place) -> Bool {
-  (every meaning in meanings { @could_mean(place.key, meaning.form) })
+spec fn Search.are_meanings(self, meanings: [Meaning], place: Place, source: Size?) -> Bool {
+  (every meaning in meanings { @could_mean(place.key, meaning.form, source) })
     and (every form in 0..@lexicon.forms.size {
-      if @could_mean(place.key, form) {
+      if @could_mean(place.key, form, source) {
         any meaning in meanings { meaning.form == form }
       }
     })
@@ -75,13 +79,13 @@ spec fn Search.are_meanings(self, meanings: [Meaning], place: Place) -> Bool {
       or every meaning in meanings { meaning.has_clue == @has_clue(meaning.form, place) })
 }
 
-// The form has this spelling: in the stated source if any form does, and otherwise in any variety.
-spec fn Search.could_mean(self, key: Text, form: Int) -> Bool {
+// The form has this spelling: in the source if any form does, and otherwise in any variety.
+spec fn Search.could_mean(self, key: Text, form: Int, source: Size?) -> Bool {
   0 <= form < @lexicon.forms.size
     and @lexicon.forms[form].keys.has(key)
-    and if @request.source is some(source) {
-      @lexicon.forms[form].keys.get(source) == key
-        or every other in @lexicon.forms { other.keys.get(source) != key }
+    and if source is some(variety) {
+      @lexicon.forms[form].keys.get(variety) == key
+        or every other in @lexicon.forms { other.keys.get(variety) != key }
     }
 }
 

@@ -89,7 +89,7 @@ fn Search.mention(self, protection: Protection, place: Place) -> Mention {
 
 fn Search.meanings(self, protection: Protection, place: Place) -> List<Meaning> {
   proved require @has_known_varieties(), protection.is_of(@passages), @is_longest(place)
-  claim @are_meanings(result, place)
+  claim @are_meanings(result, place, @request.source)
 
   forms = @possible_forms(place.key)
   nearby = if forms.size > 1 { @keys_near(protection, place) } else { [] }
@@ -102,9 +102,9 @@ fn Search.meanings(self, protection: Protection, place: Place) -> List<Meaning> 
 // A word has only the meanings that its stated variety gives it, unless that has none for it.
 fn Search.possible_forms(self, key: Text) -> List<Size> {
   proved require @has_known_varieties()
-  claim every form in result { @could_mean(key, form) }
+  claim every form in result { @could_mean(key, form, @request.source) }
   claim every form in 0..@lexicon.forms.size {
-    if @could_mean(key, form) { result.has(form) }
+    if @could_mean(key, form, @request.source) { result.has(form) }
   }
 
   forms = @lexicon.find(key)

@@ -273,7 +273,10 @@ fn modeled(page: Page, target: Region, source: Region?, options: Options) -> Con
       changes.push(Change { at, replacement: page.respelled(targets[0], first, last) })
     }
 
-    fitting = Region.all.filter(region => spellings_in(region, likely).has(spelling))
+    // The source has no say in which varieties the word fits.
+    clued = listed.filter(entry => page.has_clue(entry, first, last, options))
+    meant = if clued.is_empty() { listed } else { clued }
+    fitting = Region.all.filter(region => spellings_in(region, meant).has(spelling))
     if fitting.size < 3 {
       usages.push(Usage { at, varieties: fitting.map(it => "{it.label}") })
     }

@@ -28,3 +28,17 @@ test "a stated source doesn't break a tie" {
   expect conversion.variety == :tied(["US", "GB"])
   expect conversion.inconsistencies.map(it => it.at.word) == ["check", "grey"]
 }
+
+const scraps: List<Text> = [
+  "check", "cheque", "bank", "oil", "license", "licence", "a", "to", "color", "grey", "Gray",
+  "\"cash\"", "so.",
+]
+
+test "stating a source never changes the variety or the inconsistencies" (picks: List<u8>) {
+  text = picks.map(pick => scraps[Int(pick) % scraps.size]).join(" ")
+  (lexicon, target) = (everyday.lexicon(), each("US", "GB"))
+  unstated = respell.convert(text, lexicon, target)
+  stated = respell.convert(text, lexicon, target, Options { source: each("US", "GB") })
+  expect stated.variety == unstated.variety
+  expect stated.inconsistencies == unstated.inconsistencies
+}
