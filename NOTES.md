@@ -2,7 +2,6 @@
 
 ## Open questions
 - **Does rule 7 hold where the phrase lies within what may be another, longer quotation?** Today it gives way to rule 1. In `‘Yes’ he said, calling it ‘odd’ in the centre.`, a speech may be going on, so "centre" is spared if the next paragraph starts with a mark. The same goes for a speech inside the phrase, and for a lone elision such as "'90s" beside a phrase in double marks.
-- **Should a stated source hide a word that clues show to be another variety's?** Today it does. With the source GB, "cash a check" isn't changed, flagged or listed as inconsistent, since a British "check" is never a cheque. With no source it's all noticed. The clue could count toward the inconsistencies even so.
 - **Should a quotation run on to a leftover closing mark in a later paragraph?** Today the three kinds in README.md that run on without reopening must be marked. Running on would protect them, but one stray mark could then spare whole paragraphs.
 - **Should more words link the parts of a name?** Today "Center on Budget" and "Gray and Sons" are converted at the start of a sentence, and so is "Gray left" after "Gray Smith came". Sparing them would spare "Colors on Monday" too.
 - **Is a plain hyphen at the end of a line part of a word?** Today it separates two, so "dis-" and "color" changes its second half, and a wrapped "co-operate" isn't found. Joining them would miss a wrapped "color-blind".
@@ -15,8 +14,9 @@
 3. A changed word keeps its pattern of capitals.
 4. A word with several possible targets changes only when nearby clues favor exactly one. Otherwise I'm told about it.
 5. The variety that's reported is the one that most of my words fit, and a tie is never passed off as an answer.
-6. If my text mixes varieties I'm told where, and if it doesn't I get no false alarm.
+6. If my text mixes varieties I'm told where, and if it doesn't I get no false alarm, unless a clue misleads.
 7. Whether the words after a closed, quoted phrase are converted doesn't depend on how the next paragraph starts, or where lines wrap.
+8. Stating the source never changes which variety or inconsistencies I'm told of.
 
 ## Other rules
 - A name is one that the caller lists, an address, or a word whose capital doesn't come from opening a sentence. So a heading in Title Case is spared too.
@@ -42,4 +42,4 @@
 - A mark could be an apostrophe after s, n, o or a digit, after a common clipped word such as "ol'", and before a digit or a common elision such as "'em".
 - A protected word is never a clue, and is no evidence of the text's variety. It still counts toward a clue's distance.
 - A clue can make a shared spelling regional: "cash a check" counts as American.
-- With a stated source, a word that the source doesn't have is still converted. The variety and the inconsistencies are still worked out from the text, but only from the meanings that the source leaves.
+- With a stated source, a word that the source doesn't have is still converted.

@@ -55,8 +55,10 @@ A spelling with two meanings takes two families, like "check" above. It's conver
 | `names` | `[]` | Protects these names, as listed or in all capitals. |
 | `guesses_names` | `true` | Takes a capital inside a sentence to mean a name. Turn it off for headings in Title Case, and for German. |
 | `protected` | `[]` | Protects these `Span`s of bytes, such as markup, code or an indented quotation. |
-| `source` | `none` | States the original's variety, which rules out meanings: a British "check" is never a cheque. |
+| `source` | `none` | States the original's variety, which rules out meanings when a word is converted: a British "check" is never changed to "cheque". |
 | `clue_distance` | `5` | How many words away a clue may be, within the sentence. |
+
+`variety` and `inconsistencies` are the same with any `source` as with none. So "We cash a check" is listed as American in a text that you state is British. A misleading clue, as in "check your bank balance", can then list a word that's right.
 
 Quotations in "…", '…', “…”, ‘…’, „…“, «…», 「…」 and Unicode's other quotation marks are protected, within the limits below, and so are web and mail addresses and file names. The text is read as plain prose, and the guesses about names and apostrophes are tuned for English. [NOTES.md](NOTES.md) has the finer rules.
 
@@ -113,7 +115,7 @@ These hold for every call of `convert` that returns, and are about the `Conversi
 - **They keep their capitals.** Small letters, a first capital, all capitals and Title Case carry over. Any other capital stays on its letter as far as the two spellings begin or end alike.
 - **Meanings.** An unprotected word takes a spelling exactly when that's its only target, or the only one that clues favor. Otherwise it's in `doubts`, with just its choices and the right reason. The targets are those of all the families that have the word, less any that a stated source rules out. The clues are the unprotected words within `clue_distance`, in the same sentence.
 - **Protection.** Each span that you marked, and each passage that was found to be a name, an address or a quotation, is in the new text byte for byte. Nothing else is protected. `spared` has just the words there that would have been changed or flagged, each with the reason of a passage that it touches.
-- **The variety.** An identified variety fits more of the unprotected words than any other, and a tie lists just the leaders. `inconsistencies` has just the words that a leader doesn't fit, and is empty exactly when one variety fits them all.
+- **The variety.** A word fits the varieties that have its spelling, for a meaning that clues favor if they favor any. A stated source rules out no meaning here. An identified variety fits more of the unprotected words than any other, and a tie lists just the leaders. `inconsistencies` has just the words that a leader doesn't fit, and is empty exactly when one variety fits them all.
 - **Failure.** `convert` fails exactly when a variety is unknown, or a span isn't a range of the text.
 
 The claims are at the top of `convert` in respell.stet, and most of their terms are in mention_rules.stet.
@@ -128,6 +130,6 @@ The proofs take the first four of these as given, so a mistake in one would leav
 - The case of the letters where two spellings differ, in a word with an unusual capital.
 - Line numbers, the order of a doubt's choices, and which reason is given where passages overlap.
 
-tests/model.tests compares every field of the result with a plain model, on generated texts and options. tests/quotations.tests generates quotations that hold punctuation, apostrophes and other quotations, and checks that a closed phrase ends at its mark, however the text wraps and whatever follows. tests/marks.tests tries each of Unicode's quotation marks, and tests/names.tests sets names and addresses among all sorts of punctuation. tests/jumbles.tests tries text that nobody would write.
+tests/model.tests compares every field of the result with a plain model, on generated texts and options. tests/sources.tests checks that `variety` and `inconsistencies` are exactly the same with a source as without. tests/quotations.tests generates quotations that hold punctuation, apostrophes and other quotations, and checks that a closed phrase ends at its mark, however the text wraps and whatever follows. tests/marks.tests tries each of Unicode's quotation marks, and tests/names.tests sets names and addresses among all sorts of punctuation. tests/jumbles.tests tries text that nobody would write.
 
 That changes are in order and never overlap is also checked on every call, as are indexes and arithmetic. It isn't proved that a call never panics.

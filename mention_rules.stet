@@ -53,18 +53,25 @@ spec fn Search.is_mention_at(self, mention: Mention, place: Place) -> Bool {
     and at.start < at.end <= @prose.text.size
     and at.word.bytes == @prose.text.bytes[at.start..at.end]
     and protections.is_reason(mention.protected_as, @passages, at.start, at.end)
-    and (any meanings: List<Meaning> {
-      @are_meanings(meanings, place, @request.source)
-        and mention.candidates.size == meanings.size
-        and every i, meaning in meanings {
-          @is_candidate(mention.candidates[i], meaning, at.word, place.key)
-        }
-    })
-    // A stated source has no say in which varieties the word fits.
-    and any meanings: List<Meaning> {
-      @are_meanings(meanings, place, none)
-        and @are_varieties_with(mention.only_in, place.key, meanings)
-    }
+    and @are_candidates(mention.candidates, at.word, place)
+    and @are_fitting_varieties(mention.only_in, place)
+}
+
+spec fn Search.are_candidates(self, candidates: [Candidate], written: Text, place: Place) -> Bool {
+  opaque
+
+  any meanings: List<Meaning> {
+    @are_meanings(meanings, place, @request.source)
+      and candidates.size == meanings.size
+      and every i, meaning in meanings { @is_candidate(candidates[i], meaning, written, place.key) }
+  }
+}
+
+// A stated source has no say in which varieties a word fits.
+spec fn Search.are_fitting_varieties(self, names: List<Text>?, place: Place) -> Bool {
+  any meanings: List<Meaning> {
+    @are_meanings(meanings, place, none) and @are_varieties_with(names, place.key, meanings)
+  }
 }
 
 // These are all that the words could mean. Clues needn't be sought where there's only one.

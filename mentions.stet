@@ -78,7 +78,7 @@ fn Search.mention(self, protection: Protection, place: Place) -> Mention {
   (start, end) = (@prose.words[place.first].start, @prose.words[place.last].end)
   written: Text = @prose.text[start..end]
   meanings = @meanings(protection, place)
-  candidates = meanings.map(meaning => @candidate(meaning, written, place.key))
+  candidates = @candidates(@left_by_source(meanings, place), written, place)
   Mention {
     at: Occurrence { word: written, start, end, line: @prose.words[place.first].line },
     protected_as: protection.reason(start, end),
@@ -89,9 +89,9 @@ fn Search.mention(self, protection: Protection, place: Place) -> Mention {
 
 fn Search.meanings(self, protection: Protection, place: Place) -> List<Meaning> {
   proved require @has_known_varieties(), protection.is_of(@passages), @is_longest(place)
-  claim @are_meanings(result, place, @request.source)
+  claim @are_meanings(result, place, none)
 
-  forms = @possible_forms(place.key)
+  forms = @lexicon.find(place.key)
   nearby = if forms.size > 1 { @keys_near(protection, place) } else { [] }
   forms.map(form => Meaning {
     form,
@@ -99,18 +99,21 @@ fn Search.meanings(self, protection: Protection, place: Place) -> List<Meaning> 
   })
 }
 
-// A word has only the meanings that its stated variety gives it, unless that has none for it.
-fn Search.possible_forms(self, key: Text) -> List<Size> {
-  proved require @has_known_varieties()
-  claim every form in result { @could_mean(key, form, @request.source) }
-  claim every form in 0..@lexicon.forms.size {
-    if @could_mean(key, form, @request.source) { result.has(form) }
-  }
+// A word is converted only by the meanings that its stated variety gives it, if there are any.
+fn Search.left_by_source(self, meanings: [Meaning], place: Place) -> List<Meaning> {
+  proved require @has_known_varieties(), @are_meanings(meanings, place, none)
+  claim @are_meanings(result, place, @request.source)
 
-  forms = @lexicon.find(key)
-  variety = @request.source else return forms
-  native = forms.filter(at => @lexicon.forms[at].keys[variety] == key)
-  if native.is_empty() { forms } else { native }
+  variety = @request.source else return meanings
+  native = meanings.filter(it => @lexicon.forms[it.form].keys[variety] == place.key)
+  if native.is_empty() { meanings } else { native }
+}
+
+fn Search.candidates(self, meanings: [Meaning], written: Text, place: Place) -> List<Candidate> {
+  proved require @are_meanings(meanings, place, @request.source)
+  claim @are_candidates(result, written, place)
+
+  meanings.map(meaning => @candidate(meaning, written, place.key))
 }
 
 fn Search.candidate(self, meaning: Meaning, written: Text, key: Text) -> Candidate {

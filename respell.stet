@@ -31,7 +31,8 @@ pub data Options {
   // Whether capitals may show that a word is a name. Turn it off for headings in Title Case.
   guesses_names: Bool = true,
   // The variety that the text is written in, if you know it. That rules out meanings: a British
-  // "check" is never a cheque, so it needs no clue.
+  // "check" is never a cheque, so it needs no clue. It has no effect on the variety or the
+  // inconsistencies that are reported.
   source: Text? = none,
   // How many words away a clue may be, on either side. It must also be in the same sentence.
   clue_distance: Size = 5,
