@@ -36,3 +36,129 @@ test "a name that opens an item is spared by the usual rules" {
   expect conversion.spared.map(it => (it.at.word, it.reason))
     == [("Gray", :likely_name), ("Gray", :likely_name), ("Gray", :likely_name)]
 }
+
+// Gives the words that changed, the words that were flagged and the words that were spared.
+fn outcome(text: Str) -> (List<Text>, List<Text>, List<Text>) {
+  conversion = to_british(text)
+  (
+    conversion.changes.map(it => it.at.word),
+    conversion.doubts.map(it => it.at.word),
+    conversion.spared.map(it => it.at.word),
+  )
+}
+
+fn all_labels() -> List<Text> {
+  units: List<Text> = ["", "i", "ii", "iii", "iv", "v", "vi", "vii", "viii", "ix"]
+  var marks: List<Text> = ["007", "é", "E\u{301}", "я", "١٢"]
+  for number in 0..1000 { marks.push("{number}") }
+  for letter in "abcdefghijklmnopqrstuvwxyz".chars { marks.push("{letter}") }
+  for number in 1..40 { marks.push("x".repeat(number / 10) + units[number % 10]) }
+
+  var labels: List<Text> = ["1.2", "4.1.3", "10.20.30.40", "1910.1200"]
+  for mark in marks { labels.extend(["{mark})", "({mark})"]) }
+  labels + labels.map(label => label.upper_ascii())
+}
+
+test "every label ends the sentence before it, opens another and is no clue" {
+  lexicon = everyday.lexicon()
+  missed = all_labels().filter(label => {
+    text = "{label} Color the bank\n{label} Check a color\n{label} License"
+    conversion = respell.convert(text, lexicon, "GB")
+    conversion.changes.size != 2 or conversion.doubts.size != 2
+  })
+
+  expect missed == []
+}
+
+const items: List<Text> = [
+  "Color it",
+  "Gray Smith",
+  "Gray left.",
+  "we met Gray",
+  "Center for the Arts",
+  "the bank",
+  "Check it",
+  "License it",
+  "\"Color\" it",
+  "*Color* it",
+  "the oil and\nGray",
+  "",
+]
+
+const some_labels: List<Text> = ["1)", "(a)", "A)", "(XIV)", "4.1.3"]
+
+test "a list reads the same with labels as with bullets" (picks: List<(u8, u8)>) {
+  lead = each("", "We cash\n \n", "We cash: \n", "We cash.\n", "Do we cash?\n", "\"We cash.\"\n")
+  (indent, space, line_end) =
+    each(("", " ", "\n"), ("  ", "\t", "\r\n"), ("\u{2003}", "\u{a0}", "\n"))
+  var labeled = "{lead}", bulleted = "{lead}"
+  for (label, item) in picks.first_items(8) {
+    rest = "{space}{items[Int(item) % items.size]}\n"
+    labeled.add(indent + some_labels[Int(label) % some_labels.size] + rest)
+    bulleted.add("{indent}-{rest}")
+  }
+
+  expect outcome(labeled.replace("\n", line_end)) == outcome(bulleted.replace("\n", line_end))
+}
+
+test "an initial may open an item" {
+  text = "{each(some_labels)} {each("I", "J")}. Gray spoke"
+  expect to_british(text).text == text
+}
+
+test "other kinds of label are read as prose" {
+  label = each(
+    "1234) ",
+    "ab) ",
+    "xl) ",
+    "Xi) ",
+    "1a) ",
+    "a. ",
+    "[1] ",
+    "(1 ",
+    "((1) ",
+    "1)) ",
+    "1 ",
+    "1: ",
+    "(1.2) ",
+    "1.2) ",
+    "1..2 ",
+    ".2 ",
+    "1.2a ",
+    "1)",
+    "1)\n",
+    "1)\r\n",
+    "- 1) ",
+    "## 1.2 ",
+    "1) (a) ",
+    "So. 1) ",
+    "So:\r1) ",
+    "So:\u{2028}1) ",
+  )
+
+  expect outcome("{label}Color it") == ([], [], ["Color"])
+}
+
+test "a list ends with its paragraph, and not before" {
+  expect outcome("1) Go\n{each("", " ", "\u{a0}\r")}\nWe wrote to\n(2) Gray") == ([], [], ["Gray"])
+  expect outcome("1) Go\n{each("and on", "—", "* * *")}\n2) Color it") == (["Color"], [], [])
+}
+
+// None of these ends a sentence, or ends its line in a colon.
+const leads: List<Text> = [
+  "to", "to,", "to;", "to: one", "Dr.", "J.", "e.g.", "Inc.,", "\"Why?\"", "to —", "to\n—", "3.5",
+]
+
+test "a name in prose is spared wherever a line wraps before a number" (
+  picks: List<(u8, u8, Bool)>,
+) {
+  var text = "{each("", "1) A list\n\n", "Names:\n", "It ended.\n")}We wrote"
+  for (lead, label, wraps) in picks {
+    text.add(" {leads[Int(lead) % leads.size]}{if wraps { "\n" } else { " " }}")
+    text.add("{some_labels[Int(label) % some_labels.size]} Gray")
+  }
+
+  expect to_british(text).text == text
+}
+
+expect outcome("We need\n(a) license") == (["license"], [], [])

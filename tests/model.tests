@@ -26,7 +26,7 @@ fn lexicon() -> Lexicon {
       Family { stems: ["colorblind", "colour-blind", "colour-blind"] },
       Family { stems: ["check", "cheque", "cheque"], endings: ["", "s"], clues: ["bank", "cash"] },
       Family { stems: ["check", "check", "check"], endings: ["", "s"], clues: ["oil"] },
-      Family { stems: ["check", "tick", "check"], clues: ["box", "cash"] },
+      Family { stems: ["check", "tick", "check"], clues: ["box", "cash", "a"] },
     ],
   )
 }
@@ -46,7 +46,7 @@ const entries: List<Entry> = [
   Entry { spellings: ["checks", "cheques", "cheques"], clues: ["bank", "cash"] },
   Entry { spellings: ["check", "check", "check"], clues: ["oil"] },
   Entry { spellings: ["checks", "checks", "checks"], clues: ["oil"] },
-  Entry { spellings: ["check", "tick", "check"], clues: ["box", "cash"] },
+  Entry { spellings: ["check", "tick", "check"], clues: ["box", "cash", "a"] },
 ]
 
 // Some of these aren't listed, though they look as if they were.
@@ -68,6 +68,15 @@ table Gap    | written: Str | ends_sentence: Bool {
   full_stop  | ". "         | true
   question   | "? "         | true
   paragraph  | "\n\n"       | true
+  stop_line  | ".\n"        | true
+  colon_line | ":\n"        | false
+}
+
+// The letter is also a clue, where it isn't a label that counts.
+table Label | open: Str | word: Str {
+  number    | ""        | "12"
+  letter    | "("       | "a"
+  numeral   | "("       | "iv"
 }
 
 table Style | open: Str | close: Str {
@@ -89,6 +98,7 @@ type Piece =
   | then_check(Word, Distance)
   | quoted(Gap, Style, Word, Word)
   | address(Word)
+  | labeled(Gap, Label, Word, Case)
 
 type Distance = Int where 0 <= it <= 7
 
@@ -100,6 +110,7 @@ type Token {
   after: Text = "",
   gap: Gap = :space,
   inside: SpareReason? = none,
+  looks_like_label: Bool = false,
 }
 
 fn plain(word: Str) -> Token { Token { word } }
@@ -135,6 +146,11 @@ fn tokens_of(piece: Piece) -> List<Token> {
       plain("and"),
       Token { word: vocabulary[word], before: "@", inside: :address },
     ]
+    :labeled(gap, label, word, case) => [
+      Token { word: "and", gap },
+      Token { word: label.word, before: label.open, after: ")", looks_like_label: true },
+      Token { word: vocabulary[word], case },
+    ]
   }
 }
 
@@ -146,8 +162,8 @@ fn in_case(word: Str, case: Case) -> Text {
   }
 }
 
-// A text, with the place of each of its tokens' words.
-type Page { text: Text, tokens: List<Token>, spans: List<Span> }
+// A text, with the place of each of its tokens' words, and the positions of the labels that count.
+type Page { text: Text, tokens: List<Token>, spans: List<Span>, labels: List<Int> }
 
 fn Page.new(pieces: [Piece]) -> Page {
   tokens = pieces.flat_map(tokens_of)
@@ -160,10 +176,26 @@ fn Page.new(pieces: [Piece]) -> Page {
     text.add(token.after + token.gap.written)
   }
 
-  Page { text, tokens, spans }
+  Page { text, tokens, spans, labels: labels_in(tokens) }
 }
 
-fn Page.opens_sentence(self, at: Int) -> Bool { at == 0 or @tokens[at - 1].gap.ends_sentence }
+fn labels_in(tokens: [Token]) -> List<Int> {
+  var labels = List<Int>()
+  for at, token in tokens {
+    if not token.looks_like_label { continue }
+    gap = tokens[at - 1].gap
+    follows_label = labels.any(earlier => tokens[earlier..at].all(it => it.gap is not :paragraph))
+    if gap is :paragraph | :colon_line | :stop_line or (gap is :wrapped and follows_label) {
+      labels.push(at)
+    }
+  }
+
+  labels
+}
+
+fn Page.opens_sentence(self, at: Int) -> Bool {
+  at == 0 or @tokens[at - 1].gap.ends_sentence or @labels.has(at) or @labels.has(at - 1)
+}
 
 // The token comes straight after one of these gaps, with no mark in between.
 fn Page.follows(self, at: Int, gaps: [Gap]) -> Bool {
@@ -176,7 +208,10 @@ fn Page.is_likely_name(self, at: Int) -> Bool {
   leads_into_name = @follows(at + 1, [:space, :wrapped, :hyphen, :possessive])
     and @tokens[at + 1].case is :capitalized
   is_name_elsewhere = any other, token in @tokens {
-    token.word == @tokens[at].word and token.case is :capitalized and not @opens_sentence(other)
+    token.word == @tokens[at].word
+      and token.case is :capitalized
+      and not @opens_sentence(other)
+      and @tokens[other - 1].gap is not :colon_line
   }
 
   @tokens[at].case is :capitalized
@@ -209,6 +244,7 @@ fn Page.reason(self, first: Int, last: Int, options: Options) -> SpareReason? {
 fn Page.has_clue(self, entry: Entry, first: Int, last: Int, options: Options) -> Bool {
   any at, token in @tokens {
     entry.clues.has(token.word)
+      and not @labels.has(at)
       and 0 < max(first - at, at - last) <= options.clue_distance
       and (every between in min(at, first)..max(at, last) { not @opens_sentence(between + 1) })
       and @reason(at, at, options) is none
