@@ -1,6 +1,7 @@
 # Notes
 
 ## Open questions
+- **Should a decimal that opens a sentence start a list?** Today it does at the start of a line, since "1.5" is a section number. So in "1.5 million people wrote to", with "(1) Gray" on the next line, both labels count and "Gray" is converted. Rule 9 holds only if that paragraph is taken to have a list. Asking for a capital after a section number would spare the name, but would miss "1.2 the supplier shall".
 - **Does rule 7 hold where the phrase lies within what may be another, longer quotation?** Today it gives way to rule 1. In `‘Yes’ he said, calling it ‘odd’ in the centre.`, a speech may be going on, so "centre" is spared if the next paragraph starts with a mark. The same goes for a speech inside the phrase, and for a lone elision such as "'90s" beside a phrase in double marks.
 - **Should a quotation run on to a leftover closing mark in a later paragraph?** Today the three kinds in README.md that run on without reopening must be marked. Running on would protect them, but one stray mark could then spare whole paragraphs.
 - **Should more words link the parts of a name?** Today "Center on Budget" and "Gray and Sons" are converted at the start of a sentence, and so is "Gray left" after "Gray Smith came". Sparing them would spare "Colors on Monday" too.
@@ -17,6 +18,7 @@
 6. If my text mixes varieties I'm told where, and if it doesn't I get no false alarm, unless a clue misleads.
 7. Whether the words after a closed, quoted phrase are converted doesn't depend on how the next paragraph starts, or where lines wrap.
 8. Stating the source never changes which variety or inconsistencies I'm told of.
+9. In a paragraph that has no list, a name inside a sentence comes through as I wrote it, even if the line wraps just before a bracketed number.
 
 ## Other rules
 - A name is one that the caller lists, an address, or a word whose capital doesn't come from opening a sentence. So a heading in Title Case is spared too.
@@ -28,7 +30,9 @@
 - A word matches whatever its case, its Unicode normal form or its soft hyphens. Case is Unicode's, so İ and ı don't match i and I. A word goes on past a line break that follows a soft hyphen. A soft hyphen or a line break inside a word that changes is lost with it.
 - An unusual capital stays on its letter, so "ColorBlind" becomes "ColourBlind". New letters in a run of capitals are capitals, as in "CHEQUEs".
 - A spelling of several words in Title Case stays in Title Case, so "Per Cent" becomes "Percent".
-- A sentence ends at `.`, `…`, `?` or `!` before a space, at a blank line, and before a bullet or a `#` heading. It doesn't end at a single line break, an initial, a common title such as "Dr.", or a quoted question or exclamation. "I." is an initial unless it follows a word that starts with a small letter.
+- A sentence ends at `.`, `…`, `?` or `!` before a space, at a blank line or one that has no word, and before a bullet, a label that counts or a `#` heading. It doesn't end at a single line break, an initial, a common title such as "Dr.", or a quoted question or exclamation. "I." is an initial unless it follows a word that starts with a small letter.
+- A label's letter and digits may be of any script. Its Roman numeral is any run of i, v and x, all small or all capitals. The parts of a section number may have any number of digits. A line break isn't the space after a label.
+- For a label to count, a line that has no word, such as `-----`, neither ends a sentence nor ends a paragraph. A label with no word before it in its paragraph starts that paragraph.
 - A capitalized word that opens a sentence is a name if another follows it, even after initials, "of", "for", "of the" or "for the" ("Labor Day", "Gray J. Smith", "Center for the Arts"), or if it's capitalized inside a sentence elsewhere in the text, other than after a colon or an opening quotation mark.
 - A listed name may be wrapped across lines, but not across paragraphs. Spaces beside its punctuation don't matter.
 - An address is a run without spaces that has `://`, `@`, a backslash, a leading `/`, `~/`, `./` or `../`, or a dot between a letter, a digit or `)` and a letter. Opening brackets, backticks, `*` and `_` may come before a path.

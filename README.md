@@ -68,6 +68,14 @@ Quotations in "…", '…', “…”, ‘…’, „…“, «…», 「…」 
 
 Ten megabytes of prose take about half a second and 140 MB.
 
+## Lists
+A list's label acts like a bullet. The sentence before it ends, and the word after it opens a new one, so "Color" is converted in `1) Color the page`, unless the usual signs show that it's a name. The label itself is never a clue.
+
+- **A label** stands at the start of a line, after any indent, and has a space after it. It's a number of up to three digits, one letter, or a Roman numeral made of i, v and x in either case, followed by `)` or in round brackets. A section number such as `1.2` or `4.1.3` is a label too.
+- **It counts** only if it starts its paragraph, or the line before ends in a colon or ends a sentence, or an earlier label of its paragraph counted. Otherwise it's wrapped prose. So leave a blank line between a heading and its list.
+- **Other kinds of label are read as prose,** such as `a.`, `[1]`, `1a)`, `(1.2)`, and one after a bullet or a `#`. A capitalized word after one is taken for a name, and is spared wherever else it opens a sentence too. `1.` needs no rule, since its period ends a sentence.
+- **A decimal looks like a section number.** A paragraph that starts with "1.5 million" is read as a list, so list any name that follows a label at the start of one of its lines.
+
 ## Where a quotation ends
 The mark in `boys’` or `13”` could close a quotation, or be an apostrophe or a unit. A later closing mark in the paragraph gives the longer quotation, and a quotation with no mark that could close it is protected to the end of its paragraph.
 
@@ -123,13 +131,13 @@ The claims are at the top of `convert` in respell.stet, and most of their terms 
 ## What's only tested
 The proofs take the first four of these as given, so a mistake in one would leave them true.
 
-- Finding names, addresses and quotations, and where sentences start.
+- Finding names, addresses and quotations, and where sentences start, which takes in finding a list's labels.
 - When two spellings are the same word: case, normal forms, soft hyphens, and the kinds of space and hyphen. The proof about capitals reads a word in that normal form too.
 - Which characters are letters, joiners, separators and capitals, apart from ASCII's letters and digits, and which gaps are a line break after a soft hyphen.
 - Joining a stem to its ending, in lower case and without a possessive, and which families `Lexicon.new` accepts.
 - The case of the letters where two spellings differ, in a word with an unusual capital.
 - Line numbers, the order of a doubt's choices, and which reason is given where passages overlap.
 
-tests/model.tests compares every field of the result with a plain model, on generated texts and options. tests/sources.tests checks that `variety` and `inconsistencies` are exactly the same with a source as without. tests/quotations.tests generates quotations that hold punctuation, apostrophes and other quotations, and checks that a closed phrase ends at its mark, however the text wraps and whatever follows. tests/marks.tests tries each of Unicode's quotation marks, and tests/names.tests sets names and addresses among all sorts of punctuation. tests/jumbles.tests tries text that nobody would write.
+tests/model.tests compares every field of the result with a plain model, on generated texts and options. tests/sources.tests checks that `variety` and `inconsistencies` are exactly the same with a source as without. tests/quotations.tests generates quotations that hold punctuation, apostrophes and other quotations, and checks that a closed phrase ends at its mark, however the text wraps and whatever follows. tests/marks.tests tries each of Unicode's quotation marks, and tests/names.tests sets names and addresses among all sorts of punctuation. tests/lists.tests tries each kind of label, compares lists with their bulleted forms, and wraps prose before bracketed numbers. tests/jumbles.tests tries text that nobody would write.
 
 That changes are in order and never overlap is also checked on every call, as are indexes and arithmetic. It isn't proved that a call never panics.

@@ -2,6 +2,7 @@
 // capital in the middle of one is then spared as a name.
 
 import unicode
+import ./labels
 import ./quote_marks
 import ./words { Word }
 
@@ -28,13 +29,7 @@ internal fn Prose.new(text: Str) -> Prose {
   claim result.text == text
 
   found = words.split(text)
-  opens_sentence = List.filled_by(found.size, at => {
-    if at == 0 { return true }
-    previous = if at > 1 { found[at - 2].text(text) } else { "" }
-    ends_sentence(previous, found[at - 1].text(text), text[found[at - 1].end..found[at].start])
-  })
-
-  Prose { text, words: found, opens_sentence }
+  Prose { text, words: found, opens_sentence: sentence_starts(text, found) }
 }
 
 internal fn Prose.word(self, at: Size) -> Str { @words[at].text(@text) }
@@ -44,10 +39,45 @@ internal fn Prose.gap_before(self, at: Size) -> Str {
   @text[if at == 0 { 0 } else { @words[at - 1].end }..@words[at].start]
 }
 
-// `previous` is the word before `word`, and `gap` is what lies between `word` and the next one.
-fn ends_sentence(previous: Str, word: Str, gap: Str) -> Bool {
-  if starts_block(gap) { return true }
+// Says whether each word opens a sentence. Each word of a list's label is a sentence by itself, so
+// that it's never a clue or part of a name.
+fn sentence_starts(text: Str, found: [Word]) -> List<Bool> {
+  var starts = List<Bool>(), is_in_list = false, label_end = 0
+  var previous: Str = "", last: Str = "", gap_start = 0
+  for at, word in found {
+    gap = text[gap_start..word.start]
+    follows_label = at > 0 and gap_start <= label_end
+    follows_stop = at == 0 or has_final_stop(previous, last, gap)
 
+    (line_before, line) = gap.cut_last('\n')
+    if at == 0 or line is not none {
+      starts_paragraph = has_blank_line(gap)
+      if starts_paragraph { is_in_list = false }
+
+      // Where it wouldn't count, what looks like a label is wrapped prose.
+      follows_colon = unicode.trim(line_before).ends_with(":")
+      would_count = starts_paragraph or follows_colon or follows_stop or is_in_list
+      if would_count and labels.end_of(text, word.start - (line else gap).size) is some(end) {
+        (is_in_list, label_end) = (true, end)
+      }
+    }
+
+    is_label = word.end <= label_end
+    starts.push(is_label or follows_label or follows_stop or starts_block(gap))
+    (previous, last, gap_start) = (last, if is_label { "" } else { word.text(text) }, word.end)
+  }
+
+  starts
+}
+
+fn has_blank_line(gap: Str) -> Bool {
+  after_break = gap.cut('\n').1 else return false
+  (whole_lines, rest) = after_break.cut_last('\n')
+  rest is not none and whole_lines.split('\n').any(line => words.after_spaces(line).is_empty())
+}
+
+// `previous` is the word before `word`, and `gap` is what lies between `word` and the next one.
+fn has_final_stop(previous: Str, word: Str, gap: Str) -> Bool {
   var has_stop = false, is_question_or_cry = false
   for (at, c) in unicode.char_indices(gap) {
     match c {

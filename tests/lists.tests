@@ -162,3 +162,7 @@ test "a name in prose is spared wherever a line wraps before a number" (
 }
 
 expect outcome("We need\n(a) license") == (["license"], [], [])
+
+// These two are the limits in README.md, and change with it.
+expect outcome("# Steps\n1) Color it") == ([], [], ["Color"])
+expect outcome("1.5 million people wrote to\n(1) Gray") == (["Gray"], [], [])
