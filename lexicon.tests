@@ -81,3 +81,12 @@ test "an error's message names the family and the text at fault" {
 }
 
 expect lexicon_of(Family { stems: ["drugstore", "chemist's"] }) fails :not_a_word(0, "chemist's")
+
+test "a family whose possessives differ is told so" {
+  _ = lexicon_of(Family { stems: ["drugstore", "chemist's"] }) catch e {
+    expect "{e}".contains("chemist's") and "{e}".contains("possessive")
+    return
+  }
+
+  panic("the family was accepted")
+}
