@@ -118,6 +118,48 @@ test "a family is refused, or each of its spellings converts to just the other" 
   expect plain(respell.convert(b, made, "A", options).text) == plain(a)
 }
 
+// Gives the message, for a lexicon whose second family is this one.
+fn refusal(family: Family) -> Text? {
+  _ = Lexicon.new(["A", "B"], [Family { stems: ["a", "b"] }, family]) catch e { return "{e}" }
+  none
+}
+
+test "a refusal names the family, a spelling at fault and the true reason" {
+  // Each tail is given with its possessive, or with none if no text could match it.
+  tails: List<(Text, Text?)> = [
+    ("", ""),
+    ("s", ""),
+    ("-s", ""),
+    ("'d", ""),
+    ("'s", "'s"),
+    ("’S", "'s"),
+    ("'", "'"),
+    ("s’", "'"),
+    (".", none),
+    ("''", none),
+    (" 's", none),
+  ]
+
+  ((a, of_a), (b, of_b)) = (each(tails), each(tails))
+  message = refusal(
+    each(
+      Family { stems: ["chemist{a}", "drugstore{b}"] },
+      Family { stems: ["chemist", "drugstore"], regional_endings: [[a, b]] },
+    )
+  )
+
+  are_words = of_a is not none and of_b is not none
+  expect (message is none) == (are_words and of_a == of_b)
+  said = message else return
+  expect said.contains("family 1")
+  expect said.contains("isn't a word") == not are_words
+  expect said.contains("differ in their possessive or final apostrophe") == are_words
+  expect [("chemist{a}", of_a), ("drugstore{b}", of_b)].any(((spelling, possessive)) => {
+    said.contains("\"{spelling}\"")
+      and if are_words { possessive != "" } else { possessive is none }
+  })
+}
+
 fn plain(text: Str) -> Text { text.lower_ascii().replace("’", "'") }
 
 const lines: List<Text> = [
