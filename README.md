@@ -32,7 +32,7 @@ A `Family` is one word in one meaning. Build the `Lexicon` once, and use it for 
 | Field | What it holds |
 |-|-|
 | `stems` | One stem for each variety, in the lexicon's order. It may have a hyphen or a space, as in "per cent". |
-| `endings` | The endings that all varieties share. `""` is the bare stem, and the default. Possessives are found without being listed, and stay as written. So a family such as "drugstore" and "chemist's" is refused. |
+| `endings` | The endings that all varieties share. `""` is the bare stem, and the default. Possessives are found without being listed, and stay as written. So a family such as "drugstore" and "chemist's" is refused, with `:different_possessives`. |
 | `regional_endings` | Endings that differ. With the stems "center" and "centr", `[["", "e"], ["s", "es"]]` gives center/centre and centers/centres. |
 | `clues` | Single words that point to this meaning. They match whole, in any case, so list each form and spelling that you want. |
 

@@ -27,6 +27,7 @@ pub type LexiconError =
   | no_endings(family: Int)
   | not_a_word(family: Int, text: Text)
   | no_other_meaning(family: Int, word: Text)
+  | different_possessives(family: Int, spelling: Text)
 
 LexiconError is Shown {
   fn text(self) -> Text {
@@ -41,6 +42,9 @@ LexiconError is Shown {
         "\"{text}\" in family {family} isn't a word that a text could match"
       :no_other_meaning(family, word) =>
         "family {family} has clues, but no other family gives \"{word}\" a second meaning"
+      :different_possessives(family, spelling) =>
+        "the spellings of family {family} differ in their possessive or final apostrophe: "
+          + "\"{spelling}\" has one that another lacks"
     }
   }
 }
@@ -169,7 +173,9 @@ fn forms_of(family: Family, number: Int, variety_count: Size) -> List<Form> fail
       spellings.push(spelling)
     }
 
-    if odd_possessive(family.stems, ending) is some(written) { fail :not_a_word(number, written) }
+    if odd_possessive(family.stems, ending) is some(written) {
+      fail :different_possessives(number, written)
+    }
 
     keys = spellings.map(spelling => words.key(spelling))
     forms.push(Form { family: number, spellings, keys, clues })

@@ -80,7 +80,10 @@ test "an error's message names the family and the text at fault" {
     == "family 1 has clues, but no other family gives \"check\" a second meaning"
 }
 
-expect lexicon_of(Family { stems: ["drugstore", "chemist's"] }) fails :not_a_word(0, "chemist's")
+expect lexicon_of(Family { stems: ["drugstore", "chemist's"] }) fails :different_possessives(
+  0,
+  "chemist's",
+)
 
 test "a family whose possessives differ is told so" {
   _ = lexicon_of(Family { stems: ["drugstore", "chemist's"] }) catch e {

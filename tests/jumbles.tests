@@ -70,7 +70,8 @@ test "any text and any family are accepted or refused without a panic" (
   ending: Text,
 ) {
   made = Lexicon.new(["A", "B"], [Family { stems: [stem, "b"], endings: [ending] }]) catch e {
-    expect e is :not_a_word(0, _)
+    has_apostrophe = plain(stem + ending).has('\'')
+    expect e is :not_a_word(0, _) or (e is :different_possessives(0, _) and has_apostrophe)
     return
   }
 
@@ -106,7 +107,8 @@ test "a family is refused, or each of its spellings converts to just the other" 
   tails: List<Text> = ["", "s", "'s", "’S", "'", "s’", "-s", " s", "'d", "."]
   (a, b) = ("chemist{each(tails)}", "drugstore{each(tails)}")
   made = Lexicon.new(["A", "B"], [Family { stems: [a, b] }]) catch e {
-    expect e is :not_a_word(0, _)
+    has_stop = [a, b].any(it => it.ends_with("."))
+    expect if has_stop { e is :not_a_word(0, _) } else { e is :different_possessives(0, _) }
     expect [a, b].any(
       it => it.ends_with(".") or plain(it).ends_with("'") or plain(it).ends_with("'s")
     )
