@@ -2,12 +2,6 @@
 
 ## Open questions
 - **Should a decimal that opens a sentence start a list?** Today it does at the start of a line, since "1.5" is a section number. So in "1.5 million people wrote to", with "(1) Gray" on the next line, both labels count and "Gray" is converted. Rule 9 holds only if that paragraph is taken to have a list. Asking for a capital after a section number would spare the name, but would miss "1.2 the supplier shall".
-- **Does rule 7 hold where the phrase lies within what may be another, longer quotation?** Today it gives way to rule 1. In `‘Yes’ he said, calling it ‘odd’ in the centre.`, a speech may be going on, so "centre" is spared if the next paragraph starts with a mark. The same goes for a speech inside the phrase, and for a lone elision such as "'90s" beside a phrase in double marks.
-- **Should a quotation run on to a leftover closing mark in a later paragraph?** Today the three kinds in README.md that run on without reopening must be marked. Running on would protect them, but one stray mark could then spare whole paragraphs.
-- **Should more words link the parts of a name?** Today "Center on Budget" and "Gray and Sons" are converted at the start of a sentence, and so is "Gray left" after "Gray Smith came". Sparing them would spare "Colors on Monday" too.
-- **Is a plain hyphen at the end of a line part of a word?** Today it separates two, so "dis-" and "color" changes its second half, and a wrapped "co-operate" isn't found. Joining them would miss a wrapped "color-blind".
-- **Should a lone CR or Unicode's separators end a line?** Today they're spaces, so such a text is one paragraph on line 1.
-- **Should listing only "mom's" and "mum's" list "mom" and "mum"?** Today it does, since a possessive is no part of a word. Such a family could be refused.
 
 ## Rules that must always hold
 1. Names and quotations come through exactly as I wrote them. That covers a speech, and a quotation that's closed in its own paragraph, apart from the limits that README.md gives.
@@ -16,27 +10,29 @@
 4. A word with several possible targets changes only when nearby clues favor exactly one. Otherwise I'm told about it.
 5. The variety that's reported is the one that most of my words fit, and a tie is never passed off as an answer.
 6. If my text mixes varieties I'm told where, and if it doesn't I get no false alarm, unless a clue misleads.
-7. Whether the words after a closed, quoted phrase are converted doesn't depend on how the next paragraph starts, or where lines wrap.
+7. Whether the words after a closed, quoted phrase are converted doesn't depend on how the next paragraph starts, or where lines wrap. This gives way to rule 1 where the phrase lies within what may be a longer quotation, since a spared word is reported, and a misquotation gets printed.
 8. Stating the source never changes which variety or inconsistencies I'm told of.
 9. In a paragraph that has no list, a name inside a sentence comes through as I wrote it, even if the line wraps just before a bracketed number.
 
 ## Other rules
 - A name is one that the caller lists, an address, or a word whose capital doesn't come from opening a sentence. So a heading in Title Case is spared too.
-- A line ends at LF or CR LF. Any of Unicode's spaces can indent a line, or fill a blank one.
+- Only LF and CR LF end a line. A lone CR and Unicode's separators are spaces. Any of Unicode's spaces can indent a line, or fill a blank one.
 - A clue is nearby if it's within five words on either side, in the same sentence. The caller can change the five.
 - Clues favor exactly one target when that one has a clue nearby and no other has. Two clues against one is still flagged.
 - The identified variety never decides what a word means. One stray "grey" would make an American text look British, and its every "check" would pass unflagged. A caller who knows the variety can state it.
-- Digits, accents, and an inner apostrophe or underscore are part of a word. A hyphen isn't, so "color-blind" becomes "colour-blind". Where listed spellings start at the same word, the longest wins.
+- Digits, accents, and an inner apostrophe or underscore are part of a word. A hyphen isn't, so "color-blind" becomes "colour-blind". It separates two words at the end of a line too, so a wrapped "co-operate" isn't found. Where listed spellings start at the same word, the longest wins.
 - A word matches whatever its case, its Unicode normal form or its soft hyphens. Case is Unicode's, so İ and ı don't match i and I. A word goes on past a line break that follows a soft hyphen. A soft hyphen or a line break inside a word that changes is lost with it.
+- Listing a possessive lists its word, so "mom's" and "mum's" list "mom" and "mum".
 - An unusual capital stays on its letter, so "ColorBlind" becomes "ColourBlind". New letters in a run of capitals are capitals, as in "CHEQUEs".
 - A spelling of several words in Title Case stays in Title Case, so "Per Cent" becomes "Percent".
 - A sentence ends at `.`, `…`, `?` or `!` before a space, at a blank line or one that has no word, and before a bullet, a label that counts or a `#` heading. It doesn't end at a single line break, an initial, a common title such as "Dr.", or a quoted question or exclamation. "I." is an initial unless it follows a word that starts with a small letter.
 - A label's letter and digits may be of any script. Its Roman numeral is any run of i, v and x, all small or all capitals. The parts of a section number may have any number of digits. A line break isn't the space after a label.
 - For a label to count, a line that has no word, such as `-----`, neither ends a sentence nor ends a paragraph. A label with no word before it in its paragraph starts that paragraph.
-- A capitalized word that opens a sentence is a name if another follows it, even after initials, "of", "for", "of the" or "for the" ("Labor Day", "Gray J. Smith", "Center for the Arts"), or if it's capitalized inside a sentence elsewhere in the text, other than after a colon or an opening quotation mark.
+- A capitalized word that opens a sentence is a name if another follows it, even after initials, "of", "for", "of the" or "for the" ("Labor Day", "Gray J. Smith", "Center for the Arts"), or if it's capitalized inside a sentence elsewhere in the text, other than after a colon or an opening quotation mark. No other words link the parts of a name, so "Center on Budget" and "Gray and Sons" are converted there.
 - A listed name may be wrapped across lines, but not across paragraphs. Spaces beside its punctuation don't matter.
 - An address is a run without spaces that has `://`, `@`, a backslash, a leading `/`, `~/`, `./` or `../`, or a dot between a letter, a digit or `)` and a letter. Opening brackets, backticks, `*` and `_` may come before a path.
 - A quotation that's never closed is protected to the end of its paragraph. Where a mark could be an apostrophe or the end of a quotation, the longer quotation is taken: it goes on if a later mark in the paragraph could close it.
+- A quotation doesn't run on to a leftover closing mark in a later paragraph in the three cases that README.md lists as running on without reopening. Those must be marked.
 - A mark that's spaced like a closing one, with nothing to close, opens a quotation if its paragraph could close that. A single mark that ends a word doesn't.
 - An angle mark faces the way that its spacing shows. Where that could be « this » style or »this« one, the first mark of its kind in the text decides.
 - A quotation is a speech unless it opens straight after a word of its paragraph, with only spaces or a line break between. Then it's a phrase. Any punctuation between makes it a speech, even the apostrophe of "boys'".

@@ -92,6 +92,7 @@ Below, ¶ is a blank line. The same goes where a later line starts with the mark
 |-|-|
 | A doubtful closing mark, up to a later mark in the paragraph that could close it too | `He said ‘yes’ to the colour of the boys’ room.` |
 | A closed speech that has a doubtful mark, when a space follows it and a quotation starts the next paragraph. Anything that opens after punctuation is a speech, even inside another quotation. | `‘Come in’ said a neighbour.¶‘No.’` |
+| A closed phrase that lies within what may be a longer quotation, when a quotation starts the next paragraph | `‘Yes’ he said, calling it ‘odd’ in the centre.¶‘No.’` |
 | An opening mark that's never closed, up to a doubtful mark in a later paragraph, if no other quotation comes first | `He said ‘go.¶The colour of the boys’ room.` |
 | A closing mark with a footnote's number or a word straight after it, to the end of the paragraph | `“Go.”1 It was grey.` |
 | An elision that passes for an opening mark. After a word, that takes a later mark that could close it, or a paragraph with no other quotation of its kind. | `In the '90s it was grey.¶'No.'` |

@@ -69,6 +69,7 @@ test "a word can still be spared needlessly" {
   text = each(
     "He said ‘yes’ to the colour of the boys’ room.",
     "‘Come in’ said a neighbour.\n\n‘No.’",
+    "‘Yes’ he said, calling it ‘odd’ in the centre.\n\n‘No.’",
     "He said ‘go.\n\nThe colour of the boys’ room.",
     "“Go.”1 It was grey.",
     "In the '90s it was grey.\n\n'No.'",
@@ -103,6 +104,7 @@ test "a name or an address that looks like prose has to be listed or marked" {
   text = each(
     "Gray Smith came. Gray left.",
     "Center on Budget",
+    "Gray and Sons",
     "src/color",
     ".color",
     "color.7z",
