@@ -73,7 +73,7 @@ A list's label acts like a bullet. The sentence before it ends, and the word aft
 
 - **A label** stands at the start of a line, after any indent, and has a space after it. It's a number of up to three digits, one letter, or a Roman numeral made of i, v and x in either case, followed by `)` or in round brackets. A section number such as `1.2` or `4.1.3` is a label too.
 - **It counts** only if it starts its paragraph, or the line before ends in a colon or ends a sentence, or an earlier label of its paragraph counted. Otherwise it's wrapped prose. So leave a blank line between a heading and its list.
-- **Other kinds of label are read as prose,** such as `a.`, `[1]`, `1a)`, `(1.2)`, and one after a bullet or a `#`. A capitalized word after one is taken for a name, and is spared wherever else it opens a sentence too. `1.` needs no rule, since its period ends a sentence.
+- **Other kinds of label are read as prose,** such as `a.`, `[1]`, `1a)`, `(1.2)`, and one after a bullet or a `#`. A capitalized word after one may be taken for a name, and then be spared wherever else it opens a sentence too. `1.` needs no rule, since its period ends a sentence.
 - **A decimal looks like a section number.** A paragraph that starts with "1.5 million" is read as a list, so list any name that follows a label at the start of one of its lines.
 
 ## Where a quotation ends
