@@ -1,7 +1,7 @@
 # Notes
 
 ## Open questions
-- **Should a decimal that opens a sentence start a list?** Today it does at the start of a line, since "1.5" is a section number. So in "1.5 million people wrote to", with "(1) Gray" on the next line, both labels count and "Gray" is converted. Rule 9 holds only if that paragraph is taken to have a list. Asking for a capital after a section number would spare the name, but would miss "1.2 the supplier shall".
+None.
 
 ## Rules that must always hold
 1. Names and quotations come through exactly as I wrote them. That covers a speech, and a quotation that's closed in its own paragraph, apart from the limits that README.md gives.
@@ -12,7 +12,10 @@
 6. If my text mixes varieties I'm told where, and if it doesn't I get no false alarm, unless a clue misleads.
 7. Whether the words after a closed, quoted phrase are converted doesn't depend on how the next paragraph starts, or where lines wrap. This gives way to rule 1 where the phrase lies within what may be a longer quotation, since a spared word is reported, and a misquotation gets printed.
 8. Stating the source never changes which variety or inconsistencies I'm told of.
-9. In a paragraph that has no list, a name inside a sentence comes through as I wrote it, even if the line wraps just before a bracketed number.
+9. In a paragraph that has no list, a name inside a sentence comes through as I wrote it, even if the line wraps just before a bracketed number. A decimal that opens a paragraph is a label, so that paragraph has a list.
+10. In Markdown, code and tags come through exactly as I wrote them, and every link on the page leads where it did.
+11. What's inside a piece of code never affects how the prose around it is converted.
+12. Nothing about Markdown has a say in how plain text is converted.
 
 ## Other rules
 - A name is one that the caller lists, an address, or a word whose capital doesn't come from opening a sentence. So a heading in Title Case is spared too.
@@ -43,3 +46,10 @@
 - A protected word is never a clue, and is no evidence of the text's variety. It still counts toward a clue's distance.
 - A clue can make a shared spelling regional: "cash a check" counts as American.
 - With a stated source, a word that the source doesn't have is still converted.
+
+## Other rules for Markdown
+- A page is read as CommonMark has it, with GitHub's tables, and is never refused. A form that's read more simply gets more protection, never less.
+- Front matter, code, tags, comments, links' targets and titles, labels and definitions are spared as markup, and a block quotation as a quotation.
+- A heading that the page links to is spared as a linked heading, unless it ends in its own id.
+- The rest is read as its reader sees it, by the rules for plain text.
+- Where reasons overlap, the caller's spans come first, then markup, then a linked heading.
