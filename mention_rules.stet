@@ -7,7 +7,7 @@ part of mentions
 internal spec fn Search.has_just(self, mentions: [Mention]) -> Bool {
   (every mention in mentions { @has(mention) })
     and are_apart(mentions)
-    and every at in 0..@prose.words.size { @is_accounted_for(at, mentions) }
+    and every at in 0..@document.written.words.size { @is_accounted_for(at, mentions) }
 }
 
 spec fn are_apart(mentions: [Mention]) -> Bool {
@@ -18,10 +18,14 @@ spec fn are_apart(mentions: [Mention]) -> Bool {
 
 // If a listed spelling starts at this word, then the word is in a mention.
 spec fn Search.is_accounted_for(self, at: Int, mentions: [Mention]) -> Bool {
-  require 0 <= at < @prose.words.size
+  require 0 <= at < @document.written.words.size
 
-  (every last in at..@prose.words.size { not @lexicon.phrases.has_phrase(@prose, at, last) })
-    or any mention in mentions { mention.at.start <= @prose.words[at].start < mention.at.end }
+  (every last in at..@document.written.words.size {
+    not @lexicon.phrases.has_phrase(@document.written, at, last)
+  })
+    or any mention in mentions {
+      mention.at.start <= @document.written.words[at].start < mention.at.end
+    }
 }
 
 internal spec fn Search.has(self, mention: Mention) -> Bool {
@@ -36,22 +40,22 @@ internal spec fn Search.has_known_varieties(self) -> Bool {
 
 // The words are a listed spelling, and no longer one starts where they do.
 spec fn Search.is_longest(self, place: Place) -> Bool {
-  place.first <= place.last < @prose.words.size
-    and place.key.bytes == @lexicon.phrases.key_of(@prose, place.first, place.last)
+  place.first <= place.last < @document.written.words.size
+    and place.key.bytes == @lexicon.phrases.key_of(@document.written, place.first, place.last)
     and (any form in @lexicon.forms { form.keys.has(place.key) })
-    and every later in place.last + 1..@prose.words.size {
-      not @lexicon.phrases.has_phrase(@prose, place.first, later)
+    and every later in place.last + 1..@document.written.words.size {
+      not @lexicon.phrases.has_phrase(@document.written, place.first, later)
     }
 }
 
 spec fn Search.is_mention_at(self, mention: Mention, place: Place) -> Bool {
-  require @has_known_varieties(), place.first <= place.last < @prose.words.size
+  require @has_known_varieties(), place.first <= place.last < @document.written.words.size
 
   at = mention.at
-  at.start == @prose.words[place.first].start
-    and at.end == @prose.words[place.last].end
-    and at.start < at.end <= @prose.text.size
-    and at.word.bytes == @prose.text.bytes[at.start..at.end]
+  at.start == @document.written.words[place.first].start
+    and at.end == @document.written.words[place.last].end
+    and at.start < at.end <= @document.written.text.size
+    and at.word.bytes == @document.written.text.bytes[at.start..at.end]
     and protections.is_reason(mention.protected_as, @passages, at.start, at.end)
     and @are_candidates(mention.candidates, at.word, place)
     and @are_fitting_varieties(mention.only_in, place)
@@ -97,25 +101,31 @@ spec fn Search.could_mean(self, key: Text, form: Int, source: Size?) -> Bool {
 }
 
 spec fn Search.has_clue(self, form: Int, place: Place) -> Bool {
-  0 <= form < @lexicon.forms.size and any at in 0..@prose.words.size {
-    @could_be_clue(at, place) and @lexicon.forms[form].clues.has(words.key(@prose.word(at)))
+  0 <= form < @lexicon.forms.size and any at in 0..@document.seen().words.size {
+    @could_be_clue(at, place)
+      and @lexicon.forms[form].clues.has(words.key(@document.seen().word(at)))
   }
 }
 
 spec fn Search.could_be_clue(self, at: Int, place: Place) -> Bool {
-  require 0 <= at < @prose.words.size
+  require 0 <= at < @document.seen().words.size
 
-  word = @prose.words[at]
+  word = @document.source(at)
   @is_near(at, place) and protections.is_reason(none, @passages, word.start, word.end)
 }
 
+// `at` counts the words that the reader sees. Nothing is near a word that isn't seen.
 spec fn Search.is_near(self, at: Int, place: Place) -> Bool {
-  (0 < place.first - at <= @request.clue_distance and @is_one_sentence(at, place.first))
-    or (0 < at - place.last <= @request.clue_distance and @is_one_sentence(place.last, at))
+  if not place.first <= place.last < @document.written.words.size { return false }
+
+  first = @document.position(place.first) else return false
+  last = @document.position(place.last) else return false
+  (0 < first - at <= @request.clue_distance and @is_one_sentence(at, first))
+    or (0 < at - last <= @request.clue_distance and @is_one_sentence(last, at))
 }
 
 spec fn Search.is_one_sentence(self, first: Int, last: Int) -> Bool {
-  every at in first + 1..last + 1 { @prose.opens_sentence.get(at) == false }
+  every at in first + 1..last + 1 { @document.seen().opens_sentence.get(at) == false }
 }
 
 // A word that the target already spells this way is left as it was typed.
@@ -245,8 +255,8 @@ internal spec fn is_respelling(
 }
 
 internal spec fn is_harmless(change: Change, search: Search) -> Bool {
-  words.stands_alone(search.prose.text, change.at.start, change.at.end)
-    and is_respelling(change, search.prose, search.lexicon, search.request.target)
+  words.stands_alone(search.document.written.text, change.at.start, change.at.end)
+    and is_respelling(change, search.document.written, search.lexicon, search.request.target)
 }
 
 internal proof fn change_is_harmless(
@@ -276,9 +286,9 @@ proof fn respelling_is_harmless(change: Change, mention: Mention, search: Search
   prove any candidate in mention.candidates { candidate.spelling == change.replacement }
 
   // A mention starts and ends where words do.
-  prove every word in search.prose.words {
-    words.stands_alone(search.prose.text, word.start, word.end)
+  prove every word in search.document.written.words {
+    words.stands_alone(search.document.written.text, word.start, word.end)
   } by {
-    words.word_stands_alone(search.prose.text, word.start, word.end)
+    words.word_stands_alone(search.document.written.text, word.start, word.end)
   }
 }

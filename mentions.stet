@@ -5,6 +5,7 @@ part mention_rules
 import ./capitals
 import ./changes { Change, Occurrence }
 import ./choice { Candidate }
+import ./documents { Document }
 import ./lexicon { Lexicon }
 import ./phrases { Match }
 import ./protection as protections { Passage, Protection, SpareReason }
@@ -25,7 +26,7 @@ internal data Request { target: Size, source: Size?, clue_distance: Size }
 
 // All that decides what becomes of a text's words.
 internal data Search {
-  prose: read Prose,
+  document: read Document,
   passages: [Passage],
   lexicon: read Lexicon,
   request: Request,
@@ -47,7 +48,7 @@ internal fn find(search: Search) -> List<Mention> {
   proved require search.has_known_varieties()
   claim search.has_just(result)
 
-  prose = search.prose
+  prose = search.document.written
   protection = Protection.new(prose.text.size, search.passages)
   var found = List<Mention>(), next = 0
   for first in 0..prose.words.size {
@@ -75,12 +76,13 @@ fn Search.mention(self, protection: Protection, place: Place) -> Mention {
   proved require @has_known_varieties(), protection.is_of(@passages), @is_longest(place)
   claim @is_mention_at(result, place)
 
-  (start, end) = (@prose.words[place.first].start, @prose.words[place.last].end)
-  written: Text = @prose.text[start..end]
+  (start, end) =
+    (@document.written.words[place.first].start, @document.written.words[place.last].end)
+  written: Text = @document.written.text[start..end]
   meanings = @meanings(protection, place)
   candidates = @candidates(@left_by_source(meanings, place), written, place)
   Mention {
-    at: Occurrence { word: written, start, end, line: @prose.words[place.first].line },
+    at: Occurrence { word: written, start, end, line: @document.written.words[place.first].line },
     protected_as: protection.reason(start, end),
     candidates,
     only_in: @varieties_with(place.key, meanings),
@@ -153,27 +155,30 @@ fn Search.varieties_with(self, key: Text, meanings: [Meaning]) -> List<Text>? {
 // Returns the keys of the words that are near enough to be clues. A protected word is never a clue,
 // since "Mr Cash" says nothing about money.
 fn Search.keys_near(self, protection: Protection, place: Place) -> List<Text> {
-  proved require protection.is_of(@passages), place.first <= place.last < @prose.words.size
+  proved require protection.is_of(@passages),
+    place.first <= place.last < @document.written.words.size
   claim every key in result {
-    any at in 0..@prose.words.size {
-      @could_be_clue(at, place) and key == words.key(@prose.word(at))
+    any at in 0..@document.seen().words.size {
+      @could_be_clue(at, place) and key == words.key(@document.seen().word(at))
     }
   }
 
-  claim every at in 0..@prose.words.size {
-    if @could_be_clue(at, place) { result.has(words.key(@prose.word(at))) }
+  claim every at in 0..@document.seen().words.size {
+    if @could_be_clue(at, place) { result.has(words.key(@document.seen().word(at))) }
   }
 
-  (first, last, distance) = (place.first, place.last, @request.clue_distance)
+  first = @document.position(place.first) else return []
+  last = @document.position(place.last) else return []
+  (seen, distance) = (@document.seen(), @request.clue_distance)
   var low = first, high = last
-  while first - low < distance and not @prose.opens_sentence[low] {
+  while first - low < distance and not seen.opens_sentence[low] {
     invariant 0 <= low <= first and first - low <= distance and @is_one_sentence(low, first)
 
     low -= 1
   }
 
-  while high - last < distance and @prose.opens_sentence.get(high + 1) == false {
-    invariant last <= high < @prose.words.size
+  while high - last < distance and seen.opens_sentence.get(high + 1) == false {
+    invariant last <= high < seen.words.size
       and high - last <= distance
       and @is_one_sentence(last, high)
 
@@ -181,19 +186,19 @@ fn Search.keys_near(self, protection: Protection, place: Place) -> List<Text> {
   }
 
   // The two loops reached just the words that are near.
-  prove every at in 0..@prose.words.size {
+  prove every at in 0..seen.words.size {
     @is_near(at, place) == (low <= at < first or last < at <= high)
   }
 
   var keys = List<Text>()
   for at in low..high + 1 {
     invariant every i in low..at {
-      if @could_be_clue(i, place) { keys.has(words.key(@prose.word(i))) }
+      if @could_be_clue(i, place) { keys.has(words.key(seen.word(i))) }
     }
 
-    word = @prose.words[at]
-    if not first <= at <= last and protection.reason(word.start, word.end) is none {
-      keys.push(words.key(@prose.word(at)))
+    word = @document.source(at)
+    if (at < first or last < at) and protection.reason(word.start, word.end) is none {
+      keys.push(words.key(seen.word(at)))
     }
   }
 

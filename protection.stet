@@ -7,6 +7,7 @@ pub type SpareReason =
   | address      // It's in a web or mail address, or a file's name.
   | quotation
   | unclosed_quotation  // It follows a quotation mark that nothing closes, in the same paragraph.
+  | markup              // It's in a Markdown page's code, tags or other markup.
 
 // A range of bytes, from `start` up to but not including `end`.
 pub data Span { start: Size, end: Size }

@@ -3,12 +3,11 @@
 pub module
 
 import ./changes
+import ./documents { Document }
 import ./lexicon as lexicons
+import ./markdown/pages { Page }
 import ./mentions { Mention, Request, Search }
-import ./names
 import ./protection { Passage }
-import ./quotations
-import ./sentences { Prose }
 import ./varieties
 import ./words
 
@@ -25,6 +24,8 @@ pub type Span = protection.Span
 pub type Variety = varieties.Variety
 pub type Usage = varieties.Usage
 
+pub type Format = plain | markdown
+
 pub data Options {
   // Names to protect, wherever they appear as listed or in all capitals.
   names: List<Text> = [],
@@ -38,6 +39,8 @@ pub data Options {
   clue_distance: Size = 5,
   // More passages to protect, such as markup or a quotation that's only marked by its indent.
   protected: List<Span> = [],
+  // Markdown has its markup protected, and the rest is read as its reader sees it.
+  format: Format = :plain,
 }
 
 // Each list is in the order of the original text, and its offsets refer to that text.
@@ -69,6 +72,9 @@ pub fn convert(
   target: Str,
   options: Options = Options {},
 ) -> Conversion fails ConvertError {
+  spec its_page = page_of(text, options.format)
+  spec its_document = Document.new(text, its_page)
+
   claim succeeds
     == (lexicon.varieties.has(target)
       and (if options.source is some(name) { lexicon.varieties.has(name) })
@@ -79,7 +85,7 @@ pub fn convert(
   }
 
   claim if succeeds {
-    every passage in protected_passages(Prose.new(text), options) {
+    every passage in protected_passages(its_document, options) {
       is_intact(passage.span, text, result)
     }
   }
@@ -87,8 +93,8 @@ pub fn convert(
   // Each list has just what the rules call for, given the text's words and those passages.
   claim if succeeds {
     is_outcome_of(result, Search {
-      prose: Prose.new(text),
-      passages: protected_passages(Prose.new(text), options),
+      document: its_document,
+      passages: protected_passages(its_document, options),
       lexicon,
       request: Request {
         target: lexicon.varieties.find(target) else 0,
@@ -103,7 +109,7 @@ pub fn convert(
   claim if succeeds and lexicon.varieties.find(target) is some(variety) {
     every change in result.changes {
       words.stands_alone(text, change.at.start, change.at.end)
-        and mentions.is_respelling(change, Prose.new(text), lexicon, variety)
+        and mentions.is_respelling(change, its_document.written, lexicon, variety)
     }
   }
 
@@ -121,9 +127,17 @@ pub fn convert(
     clue_distance: options.clue_distance,
   }
 
-  prose = Prose.new(text)
-  passages = protected_passages(prose, options)
-  convert_around(Search { prose, passages, lexicon, request })
+  page = page_of(text, options.format)
+  document = Document.new(text, page)
+  passages = protected_passages(document, options)
+  convert_around(Search { document, passages, lexicon, request })
+}
+
+fn page_of(text: Str, format: Format) -> Page? {
+  match format {
+    :plain => none
+    :markdown => Page.new(text)
+  }
 }
 
 fn position_of(variety: Str, lexicon: Lexicon) -> Size fails ConvertError {
@@ -132,12 +146,15 @@ fn position_of(variety: Str, lexicon: Lexicon) -> Size fails ConvertError {
 
 fn convert_around(search: Search) -> Conversion {
   proved require search.has_known_varieties()
-  claim result.text.bytes == changes.changed(search.prose.text.bytes, result.changes)
-  claim every passage in search.passages { is_intact(passage.span, search.prose.text, result) }
+  claim result.text.bytes == changes.changed(search.document.written.text.bytes, result.changes)
+  claim every passage in search.passages {
+    is_intact(passage.span, search.document.written.text, result)
+  }
+
   claim is_outcome_of(result, search)
   claim every change in result.changes { mentions.is_harmless(change, search) }
 
-  (prose, passages, lexicon) = (search.prose, search.passages, search.lexicon)
+  (prose, passages, lexicon) = (search.document.written, search.passages, search.lexicon)
   found = mentions.find(search)
   made = mentions.changes_in(found)
   prove every passage in passages {
@@ -173,31 +190,34 @@ fn convert_around(search: Search) -> Conversion {
 }
 
 // The surest kinds come last, so that theirs is the reason that's reported.
-fn protected_passages(prose: Prose, options: Options) -> List<Passage> {
+fn protected_passages(document: Document, options: Options) -> List<Passage> {
   claim every span in options.protected {
     any passage in result { passage.span == span }
   }
 
-  claim every passage in names.addresses(prose.text) { result.has(passage) }
-  claim every passage in quotations.find(prose.text) { result.has(passage) }
-  claim every passage in names.listed(prose, options.names) { result.has(passage) }
+  claim every passage in document.addresses() { result.has(passage) }
+  claim every passage in document.quotations() { result.has(passage) }
+  claim every passage in document.listed_names(options.names) { result.has(passage) }
+  claim every passage in document.structure() { result.has(passage) }
   claim if options.guesses_names {
-    every passage in names.likely(prose) { result.has(passage) }
+    every passage in document.likely_names() { result.has(passage) }
   }
 
   // Nothing else is protected.
   claim every passage in result {
     (passage.reason is :marked and options.protected.has(passage.span))
-      or names.addresses(prose.text).has(passage)
-      or quotations.find(prose.text).has(passage)
-      or names.listed(prose, options.names).has(passage)
-      or (options.guesses_names and names.likely(prose).has(passage))
+      or document.addresses().has(passage)
+      or document.quotations().has(passage)
+      or document.listed_names(options.names).has(passage)
+      or document.structure().has(passage)
+      or (options.guesses_names and document.likely_names().has(passage))
   }
 
-  var passages = if options.guesses_names { names.likely(prose) } else { List<Passage>() }
-  passages.append(names.addresses(prose.text))
-  passages.append(quotations.find(prose.text))
-  passages.append(names.listed(prose, options.names))
+  var passages = if options.guesses_names { document.likely_names() } else { List<Passage>() }
+  passages.append(document.addresses())
+  passages.append(document.quotations())
+  passages.append(document.listed_names(options.names))
+  passages.append(document.structure())
   passages.append(options.protected.map(span => Passage { span, reason: :marked }))
   passages
 }

@@ -1,0 +1,71 @@
+// Holds a text both as it's written and as its reader sees it. Listed words are found and changed
+// in the first. Sentences, clues, names and quotations are found in the second.
+
+import ./markdown/pages { Page }
+import ./names
+import ./protection { Passage, Span }
+import ./quotations
+import ./sentences { Prose }
+
+// Plain text has no rendering, since it's seen just as it's written.
+internal type Document { internal readonly written: Prose, rendering: Rendering? }
+
+// `sources` has the bytes of the page that each word of `seen` shows.
+type Rendering { page: read Page, seen: Prose, sources: List<Span> }
+  where sources.size == seen.words.size
+
+internal fn Document.new(text: Str, markdown: Page?) -> Document {
+  claim result.written.text == text
+
+  page = markdown else return Document { written: Prose.new(text), rendering: none }
+  seen = Prose.new(page.view.text)
+  sources = seen.words.map(word => page.view.source(Span { start: word.start, end: word.end }))
+  Document { written: Prose.new(text), rendering: Rendering { page, seen, sources } }
+}
+
+internal fn Document.seen(self) -> read Prose {
+  if @rendering is some(rendering) { rendering.seen } else { @written }
+}
+
+// Finds a written word among the words that are seen.
+internal fn Document.position(self, written: Size) -> Size? {
+  require written < @written.words.size
+  claim if result is some(at) { at < @seen().words.size }
+
+  rendering = @rendering else return written
+  word = @written.words[written]
+  at = rendering.sources.partition_point(source => source.end <= word.start)
+  if (try rendering.sources.get(at)).start < word.end { at } else { none }
+}
+
+// Gives the bytes that a seen word is written in.
+internal fn Document.source(self, seen: Size) -> Span {
+  require seen < @seen().words.size
+
+  if @rendering is some(rendering) { return rendering.sources[seen] }
+  Span { start: @written.words[seen].start, end: @written.words[seen].end }
+}
+
+internal fn Document.likely_names(self) -> List<Passage> { @as_written(names.likely(@seen())) }
+
+internal fn Document.listed_names(self, listed: [Text]) -> List<Passage> {
+  @as_written(names.listed(@seen(), listed))
+}
+
+internal fn Document.addresses(self) -> List<Passage> { @as_written(names.addresses(@seen().text)) }
+
+internal fn Document.quotations(self) -> List<Passage> {
+  @as_written(quotations.find(@seen().text))
+}
+
+// Moves passages of the text that's seen to where they're written.
+fn Document.as_written(self, take passages: List<Passage>) -> List<Passage> {
+  rendering = @rendering else return passages
+  passages.map(it => Passage { ..it, span: rendering.page.view.source(it.span) })
+}
+
+// The passages that a change would break the page in.
+internal fn Document.structure(self) -> List<Passage> {
+  rendering = @rendering else return []
+  rendering.page.markup
+}

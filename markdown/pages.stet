@@ -1,0 +1,19 @@
+// Reads a Markdown page, as CommonMark has it, with GitHub's tables.
+
+import ../protection { Passage }
+import ./blocks
+import ./roles { Roles }
+import ./views { View }
+
+pub data Page { view: View, markup: List<Passage> }
+
+pub fn Page.new(text: Str) -> Page {
+  outline = blocks.outline(text.bytes)
+  var roles = Roles.new(outline.bytes)
+  for block in outline.blocks { roles.set(block.span.start, block.span.end, :prose) }
+
+  Page {
+    view: View.new(roles, outline.blocks),
+    markup: roles.markup().map(span => Passage { span, reason: :markup }),
+  }
+}

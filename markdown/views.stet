@@ -1,0 +1,66 @@
+// Writes out a Markdown page as the plain text that its reader sees, so that the rules for plain
+// text can be applied to it.
+
+import ../protection { Span }
+import ./blocks { Block }
+import ./roles { Roles }
+
+pub type View { pub readonly text: Text = "", pieces: List<Piece> = [] }
+
+// A part of the view's text, which ends at `seen_end`, and the bytes of the page that it shows.
+type Piece { seen_end: Size, source: Span }
+
+internal fn View.new(roles: Roles, blocks: [Block]) -> View {
+  var view = View {}
+  for at, block in blocks {
+    if at > 0 { view.insert("\n\n") }
+    view.add_block(roles, block.span)
+  }
+
+  view
+}
+
+fn View.add_block(edit self, roles: Roles, span: Span) {
+  var start = span.start
+  while start < span.end {
+    var end = start + 1
+    match roles.of[start] {
+      :unseen => {}
+      :prose => {
+        while end < span.end and roles.is_prose(end) { end += 1 }
+        text = roles.bytes[start..end].utf8() else panic("markup ends between characters")
+        @add(text, Span { start, end })
+      }
+    }
+
+    start = end
+  }
+}
+
+fn View.add(edit self, text: Str, source: Span) {
+  @text.add(text)
+  @pieces.push(Piece { seen_end: @text.size, source })
+}
+
+// Adds text that the page doesn't have.
+fn View.insert(edit self, text: Str) {
+  end = @pieces.last()?.source.end else 0
+  @add(text, Span { start: end, end })
+}
+
+// Gives the bytes of the page that a part of the text shows, with any markup among them.
+pub fn View.source(self, seen: Span) -> Span {
+  require seen.start < seen.end <= @text.size
+
+  Span { start: @source_of_byte(seen.start).start, end: @source_of_byte(seen.end - 1).end }
+}
+
+fn View.source_of_byte(self, seen: Size) -> Span {
+  at = @pieces.partition_point(piece => piece.seen_end <= seen)
+  seen_start = if at == 0 { 0 } else { @pieces[at - 1].seen_end }
+  Piece { seen_end, source } = @pieces[at]
+  if seen_end - seen_start != source.end - source.start { return source }
+
+  start = source.start + seen - seen_start
+  Span { start, end: start + 1 }
+}
