@@ -55,7 +55,8 @@ internal fn Document.listed_names(self, listed: [Text]) -> List<Passage> {
 internal fn Document.addresses(self) -> List<Passage> { @as_written(names.addresses(@seen().text)) }
 
 internal fn Document.quotations(self) -> List<Passage> {
-  @as_written(quotations.find(@seen().text))
+  in_marks = @as_written(quotations.find(@seen().text))
+  if @rendering is some(rendering) { in_marks + rendering.page.quotations } else { in_marks }
 }
 
 // Moves passages of the text that's seen to where they're written.

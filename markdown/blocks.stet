@@ -1,17 +1,25 @@
 // Splits a Markdown page into the blocks that hold text. All that lies between them is markup.
 
 import ../protection { Span }
-import ./lines { Fence, Line, blanks }
+import ./containers { Containers }
+import ./lines { Fence, Line, Marker, blanks }
 
 const byte_order_mark = "\u{feff}"
 const line_ends = ascii_set("\r\n")
 
 internal type Kind = paragraph
 
-internal data Block { kind: Kind, span: Span }
+internal data Block {
+  kind: Kind,
+  span: Span,
+  is_quoted: Bool,
+  // The marker of the list item that starts with this block.
+  marker: Marker?,
+}
 
 internal data Outline {
-  // The page, with an LF at the end of each line. Offsets in it are the page's own.
+  // The page, with an LF at the end of each line, and spaces for the marks that carry on a block
+  // quotation. So each block's text is all in one piece, at the page's own offsets.
   bytes: List<u8>,
   blocks: List<Block> = [],
 }
@@ -19,7 +27,7 @@ internal data Outline {
 // What the next line may go on with.
 type Open = nothing | paragraph(Block) | fence(Fence)
 
-type Reader { outline: Outline, open: Open = :nothing }
+type Reader { outline: Outline, containers: Containers = Containers.new(), open: Open = :nothing }
 
 internal fn outline(page: [u8]) -> Outline {
   var reader = Reader { outline: Outline { bytes: copy page } }
@@ -65,24 +73,49 @@ fn body_start(page: [u8]) -> Size {
   first
 }
 
-fn Reader.read(edit self, line: Line) {
-  if @open is :fence(fence) {
+fn Reader.read(edit self, take line: Line) {
+  start = line.start
+  var depth = @containers.enter(edit line)
+  if @open is :fence(fence) and depth == @containers.depth() {
     if line.closes(fence) { @close() }
     return
   }
 
-  @read_leaf(line)
+  @outline.bytes[start..line.at].fill(' ')
+  while containers.start(edit line, @is_in_paragraph(depth)) is some(container) {
+    @close()
+    @containers.truncate(depth)
+    @containers.push(container)
+    depth += 1
+  }
+
+  @read_leaf(line, depth)
 }
 
-fn Reader.read_leaf(edit self, line: Line) {
+// A paragraph is open, and the line has the marks and indents of all that it's inside.
+fn Reader.is_in_paragraph(self, depth: Size) -> Bool {
+  @open is :paragraph(_) and depth == @containers.depth()
+}
+
+// Reads the rest of a line that's inside `depth` containers.
+fn Reader.read_leaf(edit self, line: Line, depth: Size) {
   leaf = leaf_of(line, follows_paragraph: @open is :paragraph(_))
+
+  // A paragraph goes on even where the line leaves out its containers' marks.
   if leaf is :text and edit @open is :paragraph(paragraph) {
     paragraph.span.end = line.end()
     return
   }
 
   @close()
-  block = Block { kind: :paragraph, span: Span { start: line.at, end: line.end() } }
+  @containers.truncate(depth)
+  block = Block {
+    kind: :paragraph,
+    span: Span { start: line.at, end: line.end() },
+    is_quoted: @containers.is_quoted(),
+    marker: if leaf is :blank { none } else { @containers.fill() },
+  }
+
   match leaf {
     :blank | :markup => {}
     :fence(fence) => @open = :fence(fence)
@@ -100,12 +133,23 @@ fn leaf_of(line: Line, follows_paragraph: Bool) -> Leaf {
   }
 
   if line.fence() is some(fence) { return :fence(fence) }
-  :text
+  if line.is_rule() { :markup } else { :text }
 }
 
 fn Reader.close(edit self) {
   match replace(edit @open, :nothing) {
     :nothing | :fence(_) => {}
-    :paragraph(paragraph) => @outline.blocks.push(paragraph)
+    :paragraph(paragraph) => @add_paragraph(paragraph)
   }
+}
+
+fn Reader.add_paragraph(edit self, take paragraph: Block) {
+  // A task's box is part of its bullet.
+  text = @outline.bytes[paragraph.span.start..paragraph.span.end]
+  if paragraph.marker is not none
+      and text is ['[', ' ' | 'x' | 'X', ']', ' ' | '\t' | '\r' | '\n', ..] {
+    paragraph.span.start = paragraph.span.end - text[3..].trim_start().size
+  }
+
+  @outline.blocks.push(paragraph)
 }

@@ -1,24 +1,32 @@
 // Knows the lines that start and end Markdown's blocks, by their shape.
 
 internal const blanks = ascii_set(" \t")
+const digits = ascii_set("0123456789")
 
 // An indent of this many columns makes a line code.
 const code_indent = 4
 const tab_size = 4
+const max_item_digits = 9
 
 // A line, as far as it's been read.
 internal type Line {
   // The page, up to the end of the line.
   bytes: [u8],
+  internal readonly start: Size,
   // The offset and the column of the next byte that isn't blank.
   internal readonly at: Size,
   column: Int = 0,
   // The column that the indent is measured from.
   margin: Int = 0,
+  // From here on the line has only blanks and one kind of mark. It's found once, and not for each
+  // of a line's bullets.
+  rule_start: Size,
 }
 
 internal fn Line.new(page: [u8], start: Size, end: Size) -> Line {
-  var line = Line { bytes: page[..end], at: start }
+  text = page[start..end].trim_end_chars(blanks)
+  other = text.find_last_where(byte => byte != text.last() and not blanks.has(byte))
+  var line = Line { bytes: page[..end], start, at: start, rule_start: start + (other else -1) + 1 }
   line.skip_blanks()
   line
 }
@@ -30,6 +38,13 @@ fn Line.skip_blanks(edit self) {
   }
 }
 
+fn Line.skip_mark(edit self, size: Size) {
+  @at += size
+  @column += size
+  @margin = @column
+  @skip_blanks()
+}
+
 internal fn Line.rest(self) -> [u8] { @bytes[@at..] }
 internal fn Line.end(self) -> Size { @bytes.size }
 internal fn Line.is_blank(self) -> Bool { @at == @bytes.size }
@@ -38,6 +53,51 @@ internal fn Line.is_indented(self) -> Bool { @column - @margin >= code_indent }
 // Counts the bytes at the start that are `mark`.
 internal fn run_size(bytes: [u8], mark: u8) -> Size {
   bytes.find_where(byte => byte != mark) else bytes.size
+}
+
+internal fn Line.skip_indent(edit self, columns: Int) -> Bool {
+  if @column - @margin < columns { return false }
+  @margin += columns
+  true
+}
+
+internal fn Line.skip_quote_mark(edit self) -> Bool {
+  if @is_indented() or not @rest().starts_with(">") { return false }
+  @skip_mark(1)
+  _ = @skip_indent(1)
+  true
+}
+
+// A label is a number with a bracket. One with a period reads like a bullet.
+internal type Marker = bullet | label
+
+// Moves past the marker of a list's item, and gives the item's indent too.
+internal fn Line.skip_marker(edit self, interrupts_paragraph: Bool) -> (Int, Marker)? {
+  if @is_indented() or @is_rule() { return none }
+
+  number_size = @rest().skip(0, digits)
+  mark = try @rest().get(number_size)
+  after = @rest()[number_size + 1..]
+  is_mark = if number_size == 0 { mark is '-' | '+' | '*' } else { mark is '.' | ')' }
+  if not is_mark or number_size > max_item_digits or not blanks.has(after.first() else ' ') {
+    return none
+  }
+
+  if interrupts_paragraph {
+    is_first = number_size == 0 or @rest()[..number_size].to_int() == 1
+    if not is_first or after.skip(0, blanks) == after.size { return none }
+  }
+
+  outer_margin = @margin
+  @skip_mark(number_size + 1)
+  @margin = if @is_blank() or @is_indented() { @margin + 1 } else { @column }
+  (@margin - outer_margin, if mark == ')' { :label } else { :bullet })
+}
+
+// As in "---" and "* * *".
+internal fn Line.is_rule(self) -> Bool {
+  mark = @rest().first() else return false
+  @at >= @rule_start and mark is '-' | '*' | '_' and @rest().count(byte => byte == mark) >= 3
 }
 
 internal data Fence { mark: u8, size: Size }

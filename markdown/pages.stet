@@ -5,7 +5,7 @@ import ./blocks
 import ./roles { Roles }
 import ./views { View }
 
-pub data Page { view: View, markup: List<Passage> }
+pub data Page { view: View, markup: List<Passage>, quotations: List<Passage> }
 
 pub fn Page.new(text: Str) -> Page {
   outline = blocks.outline(text.bytes)
@@ -15,5 +15,8 @@ pub fn Page.new(text: Str) -> Page {
   Page {
     view: View.new(roles, outline.blocks),
     markup: roles.markup().map(span => Passage { span, reason: :markup }),
+    quotations: outline.blocks
+      .filter(block => block.is_quoted)
+      .map(block => Passage { span: block.span, reason: :quotation }),
   }
 }

@@ -13,11 +13,31 @@ type Piece { seen_end: Size, source: Span }
 internal fn View.new(roles: Roles, blocks: [Block]) -> View {
   var view = View {}
   for at, block in blocks {
-    if at > 0 { view.insert("\n\n") }
+    if at > 0 {
+      view.insert(break_between(blocks[at - 1], block, roles.bytes))
+    }
+
+    if block.kind is :paragraph and block.marker is some(marker) {
+      view.insert(if marker is :label { "1) " } else { "- " })
+    }
+
     view.add_block(roles, block.span)
   }
 
   view
+}
+
+// As in plain text, a list's item starts a sentence, but it takes a blank line to start a
+// paragraph.
+fn break_between(last: Block, next: Block, page: [u8]) -> Str {
+  is_same_paragraph = last.kind is :paragraph
+    and next.kind is :paragraph
+    and next.marker is not none
+    and last.is_quoted == next.is_quoted
+    and page[last.span.end..next.span.start].count(byte => byte == '\n') == 1
+
+  // The colon makes the label count, as the reader sees that it does.
+  if not is_same_paragraph { "\n\n" } else if next.marker == :label { " :\n" } else { "\n" }
 }
 
 fn View.add_block(edit self, roles: Roles, span: Span) {

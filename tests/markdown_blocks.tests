@@ -36,3 +36,71 @@ test "a span refers to the page, and comes before markup" {
 test "text is plain unless it's said to be Markdown" {
   expect respell.convert("    color", pages.lexicon(), "GB").text == "    colour"
 }
+
+test "a list item's indented paragraph is prose, among code that isn't" {
+  conversion = convert(
+    "---\nlayout: center\n---\nColor it gray.\n\n~~~\ncolor: gray\n~~~\n\n    center it\n\n"
+      + "- Item\n\n    The color."
+  )
+
+  expect conversion.changes.map(it => (it.at.word, it.at.line))
+    == [("Color", 4), ("gray", 4), ("color", 14)]
+  expect conversion.spared.map(it => (it.at.line, it.reason))
+    == [(2, :markup), (7, :markup), (7, :markup), (10, :markup)]
+}
+
+test "code in a list is measured from its item's indent" {
+  page = each(
+    "- gray\n\n     gray\n\n      color",
+    "10. gray\n\n       gray\n\n        color",
+    "-     color\n\n  gray",
+    "-\tgray\n\n\tgray\n\n\t\tcolor",
+    "- a\n  - b\n\n      gray\n\n        color\n\n  gray",
+    "- ```\n  color\n\n  ```\n  gray",
+    "1. a\n\n    ~~~\n    color\n    ~~~\n    gray",
+    "- ```\n  color\ngray",
+    "- a\ngray\n\n    gray",
+    "- a\n\ngray\n\n    color",
+    "-\n\n    color",
+    "-\n    gray",
+    "* * *\n    color",
+    "a\n2. gray\n\n    color",
+    "1234567890. gray\n\n            color",
+  )
+
+  expect_spares_color(page.replace("\n", each("\n", "\r\n")))
+}
+
+test "a block quotation takes in the rest of its paragraph" {
+  page = "> The colour was grey,\nshe said of the centre.\n\nThe color is gray."
+  conversion = convert(page, "US")
+  expect conversion.text == page
+  expect spared(conversion) == "colour:quotation grey:quotation centre:quotation"
+  expect conversion.variety == :identified("US") and conversion.inconsistencies.is_empty()
+}
+
+test "a block quotation is a paragraph of its own" {
+  expect_spares_color(
+    each(
+      "gray\n> color\n>> color\n\nGray",
+      "> \"color\n- gray",
+      "> color\n>\nGray",
+      "- > color\n  color\n\n  gray",
+      "> - color\n>\n>     color",
+      "> ```\ngray",
+    ),
+    "quotation",
+  )
+}
+
+expect spared(convert("> ~~~\n> color\n> ~~~\n>\n>     color\n> gray"))
+  == "color:markup color:markup gray:quotation"
+
+test "an item starts a sentence, whatever comes before it" {
+  expect_spares_color("Steps\n{each("-", "1.", "1)", "- [x]", "1. [ ]", "- 1)")} Gray it")
+  expect_spares_color("1) One\n(a) Gray it")
+}
+
+expect spared(convert("[x] Color")) == "Color:likely_name"
+expect spared(convert("We wrote to\n2) Gray")) == "Gray:likely_name"
+expect spared(convert("- \"So\n- color\n\n- gray")) == "color:unclosed_quotation"
