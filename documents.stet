@@ -20,7 +20,10 @@ internal fn Document.new(text: Str, markdown: Page?) -> Document {
   page = markdown else return Document { written: Prose.new(text), rendering: none }
   seen = Prose.new(page.view.text)
   sources = seen.words.map(word => page.view.source(Span { start: word.start, end: word.end }))
-  Document { written: Prose.new(text), rendering: Rendering { page, seen, sources } }
+  Document {
+    written: Prose.new(text, page.block_edges),
+    rendering: Rendering { page, seen, sources },
+  }
 }
 
 internal fn Document.seen(self) -> read Prose {

@@ -19,17 +19,19 @@ internal type Prose {
   internal readonly text: Str,
   internal readonly words: List<Word>,
   internal readonly opens_sentence: List<Bool>,
+  // The offsets, in order, where a paragraph starts or ends though there may be no blank line.
+  edges: [Size],
 } where opens_sentence.size == words.size
   claim words.are_words_of(@text, @words)
   claim every word in @words {
     @text.is_boundary(word.start) and @text.is_boundary(word.end)
   }
 
-internal fn Prose.new(text: Str) -> Prose {
+internal fn Prose.new(text: Str, edges: [Size] = []) -> Prose {
   claim result.text == text
 
   found = words.split(text)
-  Prose { text, words: found, opens_sentence: sentence_starts(text, found) }
+  Prose { text, words: found, opens_sentence: sentence_starts(text, found), edges }
 }
 
 internal fn Prose.word(self, at: Size) -> Str { @words[at].text(@text) }
@@ -37,6 +39,14 @@ internal fn Prose.word(self, at: Size) -> Str { @words[at].text(@text) }
 // Returns what lies between a word and the one before it.
 internal fn Prose.gap_before(self, at: Size) -> Str {
   @text[if at == 0 { 0 } else { @words[at - 1].end }..@words[at].start]
+}
+
+// The same, but a paragraph's edge reads as a blank line, so that no phrase runs across it.
+internal fn Prose.link_before(self, at: Size) -> Str {
+  gap = @gap_before(at)
+  start = @words[at].start
+  next_edge = @edges.get(@edges.partition_point(edge => edge < start - gap.size))
+  if next_edge is some(edge) and edge <= start { "\n\n" } else { gap }
 }
 
 // Says whether each word opens a sentence. Each word of a list's label is a sentence by itself, so

@@ -3,11 +3,12 @@
 import ../protection { Span }
 import ./containers { Containers }
 import ./lines { Fence, Line, Marker, blanks }
+import ./tables
 
 const byte_order_mark = "\u{feff}"
 const line_ends = ascii_set("\r\n")
 
-internal type Kind = paragraph
+internal type Kind = paragraph | heading | header_cell | cell
 
 internal data Block {
   kind: Kind,
@@ -25,7 +26,7 @@ internal data Outline {
 }
 
 // What the next line may go on with.
-type Open = nothing | paragraph(Block) | fence(Fence)
+type Open = nothing | paragraph(Block) | fence(Fence) | rows
 
 type Reader { outline: Outline, containers: Containers = Containers.new(), open: Open = :nothing }
 
@@ -89,6 +90,7 @@ fn Reader.read(edit self, take line: Line) {
     depth += 1
   }
 
+  if @is_in_paragraph(depth) and @read_underline(line) { return }
   @read_leaf(line, depth)
 }
 
@@ -97,8 +99,42 @@ fn Reader.is_in_paragraph(self, depth: Size) -> Bool {
   @open is :paragraph(_) and depth == @containers.depth()
 }
 
+// Says whether the line makes the open paragraph a heading, or its last line a table's header.
+fn Reader.read_underline(edit self, line: Line) -> Bool {
+  :paragraph(paragraph) = @open else return false
+  if line.is_indented() { return false }
+  if not line.is_underline() { return @start_table(paragraph, line) }
+
+  @outline.blocks.push(Block { ..paragraph, kind: :heading })
+  @open = :nothing
+  true
+}
+
+fn Reader.start_table(edit self, paragraph: Block, line: Line) -> Bool {
+  columns = tables.count_columns(line.rest()) else return false
+  Span { start, end } = paragraph.span
+  header = Span { start: start + (@outline.bytes[start..end].find_last('\n') else -1) + 1, end }
+  if tables.cells(@outline.bytes, header).size != columns { return false }
+
+  size = @outline.bytes[start..header.start].trim_end().size
+  if size > 0 {
+    @add_paragraph(Block { ..paragraph, span: Span { start, end: start + size } })
+  }
+
+  @add_row(header, :header_cell)
+  @open = :rows
+  true
+}
+
+fn Reader.add_row(edit self, row: Span, kind: Kind) {
+  for span in tables.cells(@outline.bytes, row) {
+    @outline.blocks.push(Block { kind, span, is_quoted: @containers.is_quoted(), marker: none })
+  }
+}
+
 // Reads the rest of a line that's inside `depth` containers.
 fn Reader.read_leaf(edit self, line: Line, depth: Size) {
+  rest = Span { start: line.at, end: line.end() }
   leaf = leaf_of(line, follows_paragraph: @open is :paragraph(_))
 
   // A paragraph goes on even where the line leaves out its containers' marks.
@@ -107,24 +143,30 @@ fn Reader.read_leaf(edit self, line: Line, depth: Size) {
     return
   }
 
+  if leaf is :text and @open is :rows and depth == @containers.depth() {
+    @add_row(rest, :cell)
+    return
+  }
+
   @close()
   @containers.truncate(depth)
   block = Block {
     kind: :paragraph,
-    span: Span { start: line.at, end: line.end() },
+    span: rest,
     is_quoted: @containers.is_quoted(),
     marker: if leaf is :blank { none } else { @containers.fill() },
   }
 
   match leaf {
     :blank | :markup => {}
+    :heading(span) => @outline.blocks.push(Block { ..block, kind: :heading, span })
     :fence(fence) => @open = :fence(fence)
     :text => @open = :paragraph(block)
   }
 }
 
 // What a line holds, or starts.
-type Leaf = blank | markup | fence(Fence) | text
+type Leaf = blank | markup | heading(Span) | fence(Fence) | text
 
 fn leaf_of(line: Line, follows_paragraph: Bool) -> Leaf {
   if line.is_blank() { return :blank }
@@ -132,13 +174,14 @@ fn leaf_of(line: Line, follows_paragraph: Bool) -> Leaf {
     return if follows_paragraph { :text } else { :markup }
   }
 
+  if line.heading() is some(text) { return :heading(text) }
   if line.fence() is some(fence) { return :fence(fence) }
   if line.is_rule() { :markup } else { :text }
 }
 
 fn Reader.close(edit self) {
   match replace(edit @open, :nothing) {
-    :nothing | :fence(_) => {}
+    :nothing | :fence(_) | :rows => {}
     :paragraph(paragraph) => @add_paragraph(paragraph)
   }
 }

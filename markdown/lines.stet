@@ -1,5 +1,7 @@
 // Knows the lines that start and end Markdown's blocks, by their shape.
 
+import ../protection { Span }
+
 internal const blanks = ascii_set(" \t")
 const digits = ascii_set("0123456789")
 
@@ -98,6 +100,28 @@ internal fn Line.skip_marker(edit self, interrupts_paragraph: Bool) -> (Int, Mar
 internal fn Line.is_rule(self) -> Bool {
   mark = @rest().first() else return false
   @at >= @rule_start and mark is '-' | '*' | '_' and @rest().count(byte => byte == mark) >= 3
+}
+
+// Under a paragraph, this makes it a heading.
+internal fn Line.is_underline(self) -> Bool {
+  marks = @rest().trim_end_chars(blanks)
+  marks is ['=' | '-', ..] and run_size(marks, marks[0]) == marks.size
+}
+
+// Gives the text of a heading such as "## Title ##".
+internal fn Line.heading(self) -> Span? {
+  level = run_size(@rest(), '#')
+  text = @rest()[level..].trim_end_chars(blanks)
+  if not 1 <= level <= 6 or not blanks.has(text.first() else ' ') { return none }
+
+  unclosed = text.trim_end_chars("#")
+  size = if blanks.has(unclosed.last() else ' ') { unclosed.size } else { text.size }
+  trimmed(@bytes, @at + level, @at + level + size)
+}
+
+internal fn trimmed(page: [u8], start: Size, end: Size) -> Span {
+  first = page[..end].skip(start, blanks)
+  Span { start: first, end: first + page[first..end].trim_end_chars(blanks).size }
 }
 
 internal data Fence { mark: u8, size: Size }

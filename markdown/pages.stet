@@ -5,7 +5,12 @@ import ./blocks
 import ./roles { Roles }
 import ./views { View }
 
-pub data Page { view: View, markup: List<Passage>, quotations: List<Passage> }
+pub data Page {
+  view: View,
+  block_edges: List<Size>,
+  markup: List<Passage>,
+  quotations: List<Passage>,
+}
 
 pub fn Page.new(text: Str) -> Page {
   outline = blocks.outline(text.bytes)
@@ -14,6 +19,7 @@ pub fn Page.new(text: Str) -> Page {
 
   Page {
     view: View.new(roles, outline.blocks),
+    block_edges: outline.blocks.flat_map(block => [block.span.start, block.span.end]),
     markup: roles.markup().map(span => Passage { span, reason: :markup }),
     quotations: outline.blocks
       .filter(block => block.is_quoted)

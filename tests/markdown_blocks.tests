@@ -104,3 +104,40 @@ test "an item starts a sentence, whatever comes before it" {
 expect spared(convert("[x] Color")) == "Color:likely_name"
 expect spared(convert("We wrote to\n2) Gray")) == "Gray:likely_name"
 expect spared(convert("- \"So\n- color\n\n- gray")) == "color:unclosed_quotation"
+
+test "a heading and a table's cell are each a paragraph of their own" {
+  expect_spares_color(
+    each(
+      "So \"color\n# Gray \"color #\nGray",
+      "So \"color\ncolor\n===\nGray",
+      "- ###### Gray \"color\n  Gray",
+      "So \"color\n| Gray \"color | Gray |\n|:-|-:|\n| \"color \\| color | Gray |\nGray",
+      "- \"color | Gray\n  --- | :-:\n  \"color | Gray",
+    ),
+    "unclosed_quotation",
+  )
+}
+
+test "what only looks like a heading or a table isn't one" {
+  expect_spares_color(
+    each(
+      "\"So\n####### color\n#color\ncolor",
+      "\"So\n    ===\ncolor",
+      "- \"So\n===\ncolor",
+      "\"So | color\n|-|\ncolor",
+      "a | b\n-|-\n\n\"So | color",
+    ),
+    "unclosed_quotation",
+  )
+}
+
+test "code may come straight after a heading or a table" {
+  expect_spares_color("{each("# gray", "gray\n--", "gray|a\n-|-")}\n    color")
+}
+
+test "a spelling of several words may wrap, but doesn't run from one block to another" {
+  page = each("# Ten per\ncent", "    per\ncent", "# per\n    cent", "a|b\n-|-\na|per\ncent|b")
+  conversion = convert(page, "US")
+  expect conversion.text == page and conversion.spared.is_empty()
+  expect convert("- ten per\n  cent", "US").text == "- ten percent"
+}
