@@ -49,7 +49,10 @@ internal fn Document.source(self, seen: Size) -> Span {
   Span { start: @written.words[seen].start, end: @written.words[seen].end }
 }
 
-internal fn Document.likely_names(self) -> List<Passage> { @as_written(names.likely(@seen())) }
+internal fn Document.likely_names(self) -> List<Passage> {
+  rendering = @rendering else return names.likely(@written)
+  @as_written(names.likely(rendering.seen, rendering.page.view.titles))
+}
 
 internal fn Document.listed_names(self, listed: [Text]) -> List<Passage> {
   @as_written(names.listed(@seen(), listed))

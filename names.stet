@@ -28,11 +28,18 @@ internal fn listed(prose: Prose, names: [Text]) -> List<Passage> {
   passages
 }
 
-// Guesses at names from their capitals. A word in all capitals gives nothing to go on.
-internal fn likely(prose: Prose) -> List<Passage> {
-  var known = Set<Text>()
-  for at in 0..prose.words.size {
-    if is_plainly_name(prose, at) { known.add(words.key(prose.word(at))) }
+// Guesses at names from their capitals. A word in all capitals gives nothing to go on. A
+// capital in one of the titles, which are in order, says nothing about the word outside that title.
+internal fn likely(prose: Prose, titles: [Span] = []) -> List<Passage> {
+  var known = Set<Text>(), known_in_title = Set<(Size, Text)>()
+  for at, word in prose.words {
+    if not is_plainly_name(prose, at) { continue }
+    key = words.key(prose.word(at))
+    if title_at(word.start, titles) is some(title) {
+      known_in_title.add((title, key))
+    } else {
+      known.add(key)
+    }
   }
 
   var passages = List<Passage>()
@@ -42,7 +49,9 @@ internal fn likely(prose: Prose) -> List<Passage> {
     // Any word has a capital when it opens a sentence, so there it takes another sign.
     if not prose.opens_sentence[at]
         or leads_into_name(prose, at)
-        or known.has(words.key(prose.word(at))) {
+        or known.has(words.key(prose.word(at)))
+        or (title_at(word.start, titles) is some(title)
+          and known_in_title.has((title, words.key(prose.word(at))))) {
       passages.push(Passage {
         span: Span { start: word.start, end: word.end },
         reason: :likely_name,
@@ -51,6 +60,11 @@ internal fn likely(prose: Prose) -> List<Passage> {
   }
 
   passages
+}
+
+fn title_at(offset: Size, titles: [Span]) -> Size? {
+  at = titles.partition_point(title => title.end <= offset)
+  if (try titles.get(at)).start <= offset { at } else { none }
 }
 
 // Nothing else explains the word's capital, as a colon or an opening mark before it would.

@@ -5,7 +5,12 @@ import ../protection { Span }
 import ./blocks { Block }
 import ./roles { Roles }
 
-pub type View { pub readonly text: Text = "", pieces: List<Piece> = [] }
+pub type View {
+  pub readonly text: Text = "",
+  // The parts of the text that are headings, or tables' header rows.
+  pub readonly titles: List<Span> = [],
+  pieces: List<Piece> = [],
+}
 
 // A part of the view's text, which ends at `seen_end`, and the bytes of the page that it shows.
 type Piece { seen_end: Size, source: Span }
@@ -21,7 +26,15 @@ internal fn View.new(roles: Roles, blocks: [Block]) -> View {
       view.insert(if marker is :label { "1) " } else { "- " })
     }
 
+    start = view.text.size
     view.add_block(roles, block.span)
+    if block.kind is :header_cell
+        and at > 0
+        and lines_between(blocks[at - 1], block, roles.bytes) == 0 {
+      view.titles[view.titles.size - 1].end = view.text.size
+    } else if block.kind is :heading | :header_cell {
+      view.titles.push(Span { start, end: view.text.size })
+    }
   }
 
   view
@@ -34,10 +47,14 @@ fn break_between(last: Block, next: Block, page: [u8]) -> Str {
     and next.kind is :paragraph
     and next.marker is not none
     and last.is_quoted == next.is_quoted
-    and page[last.span.end..next.span.start].count(byte => byte == '\n') == 1
+    and lines_between(last, next, page) == 1
 
   // The colon makes the label count, as the reader sees that it does.
   if not is_same_paragraph { "\n\n" } else if next.marker == :label { " :\n" } else { "\n" }
+}
+
+fn lines_between(last: Block, next: Block, page: [u8]) -> Int {
+  page[last.span.end..next.span.start].count(byte => byte == '\n')
 }
 
 fn View.add_block(edit self, roles: Roles, span: Span) {

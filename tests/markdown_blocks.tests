@@ -141,3 +141,31 @@ test "a spelling of several words may wrap, but doesn't run from one block to an
   expect conversion.text == page and conversion.spared.is_empty()
   expect convert("- ten per\n  cent", "US").text == "- ten percent"
 }
+
+test "a page in Title Case has its other words converted" {
+  conversion = convert(
+    "# Choosing a Color\nColor matters.\n\n| Item | Use |\n|-|-|\n| Gray | Center it |\n\n"
+      + "- [x] Organize it"
+  )
+
+  expect conversion.text
+    == "# Choosing a Color\nColour matters.\n\n| Item | Use |\n|-|-|\n| Grey | Centre it |\n\n"
+      + "- [x] Organise it"
+  expect spared(conversion) == "Color:likely_name"
+}
+
+test "a capital in a heading or a header row makes a name only there" {
+  expect_spares_color(
+    each(
+      "# Color met Mr Color",
+      "Color | Mr Color\n-|-",
+      "# Color it\nAsk Color.",
+      "a | b\n-|-\nAsk Color | b\n\nColor left.",
+    ),
+    "likely_name",
+  )
+
+  title = each("# A Color", "A Color\n=", "b | A Color\n-|-")
+  expect convert("Color|b\n-|-\n\n{title}\n# Color\nColor").text
+    == "Colour|b\n-|-\n\n{title}\n# Colour\nColour"
+}
