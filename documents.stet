@@ -58,7 +58,10 @@ internal fn Document.listed_names(self, listed: [Text]) -> List<Passage> {
   @as_written(names.listed(@seen(), listed))
 }
 
-internal fn Document.addresses(self) -> List<Passage> { @as_written(names.addresses(@seen().text)) }
+internal fn Document.addresses(self) -> List<Passage> {
+  rendering = @rendering else return names.addresses(@written.text)
+  @as_written(names.addresses(rendering.page.view.unspaced()))
+}
 
 internal fn Document.quotations(self) -> List<Passage> {
   in_marks = @as_written(quotations.find(@seen().text))
@@ -74,5 +77,18 @@ fn Document.as_written(self, take passages: List<Passage>) -> List<Passage> {
 // The passages that a change would break the page in.
 internal fn Document.structure(self) -> List<Passage> {
   rendering = @rendering else return []
-  rendering.page.markup
+  rendering.page.markup + rendering.words_with_markup()
+}
+
+// As it's written, "text\_color" seems to be two words, but to change one would change part of a
+// word.
+fn Rendering.words_with_markup(self) -> List<Passage> {
+  var passages = List<Passage>()
+  for at, span in @sources {
+    if span.end - span.start != @seen.word(at).size {
+      passages.push(Passage { span, reason: :markup })
+    }
+  }
+
+  passages
 }

@@ -126,7 +126,9 @@ internal fn is_word_char(c: Char) -> Bool {
 
 // These are part of a word only when they're inside it, as in "text_color". The last four are
 // invisible: the soft hyphen and Unicode's joiners.
-fn is_joiner(c: Char) -> Bool { c is '_' | '\u{ad}' | '\u{200c}' | '\u{200d}' | '\u{2060}' }
+internal fn is_joiner(c: Char) -> Bool {
+  c is '_' | '\u{ad}' | '\u{200c}' | '\u{200d}' | '\u{2060}'
+}
 
 // The gap is a soft hyphen and the end of its line, so the word goes on in the next.
 fn is_hyphenation(gap: [u8]) -> Bool {

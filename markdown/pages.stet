@@ -2,7 +2,7 @@
 
 import ../protection { Passage }
 import ./blocks
-import ./roles { Roles }
+import ./inlines
 import ./views { View }
 
 pub data Page {
@@ -14,9 +14,7 @@ pub data Page {
 
 pub fn Page.new(text: Str) -> Page {
   outline = blocks.outline(text.bytes)
-  var roles = Roles.new(outline.bytes)
-  for block in outline.blocks { roles.set(block.span.start, block.span.end, :prose) }
-
+  roles = inlines.scan(outline)
   Page {
     view: View.new(roles, outline.blocks),
     block_edges: outline.blocks.flat_map(block => [block.span.start, block.span.end]),

@@ -2,18 +2,48 @@
 // be prose.
 
 import ../protection { Span }
+import ./escapes
 
-internal type Role = prose | unseen
+internal type Role =
+  | prose
+  | unseen  // It takes up no room, but separates words.
+  | escape  // It's part of how one character is written, so it doesn't even do that.
+  | entity  // It starts a reference to a character.
+  | word    // It starts something that counts as one word, such as code.
 
-internal data Roles { bytes: [u8], of: List<Role> }
+internal data Roles { bytes: [u8], of: List<Role>, is_code: List<Bool> }
 
 internal fn Roles.new(bytes: [u8]) -> Roles {
-  Roles { bytes, of: List.filled(bytes.size, Role.unseen) }
+  Roles { bytes, of: List.filled(bytes.size, Role.unseen), is_code: List.filled(bytes.size, false) }
 }
 
 internal fn Roles.set(edit self, start: Size, end: Size, role: Role) { @of[start..end].fill(role) }
 
-internal fn Roles.is_prose(self, at: Size) -> Bool { @of[at] is :prose }
+// Marks a piece of markup. Its first byte's role says what's seen in its place.
+internal fn Roles.hide(edit self, start: Size, end: Size, seen_as: Role = :unseen) {
+  @set(start, end, :unseen)
+  @of[start] = seen_as
+}
+
+internal fn Roles.set_code(edit self, start: Size, end: Size) { @is_code[start..end].fill(true) }
+
+internal fn Roles.is_prose(self, at: Size) -> Bool { @of[at] is :prose and not @is_code[at] }
+
+// Gives the end of the bytes that are read together with the one at `start`.
+internal fn Roles.run_end(self, start: Size, limit: Size) -> Size {
+  var end = start + 1
+  while end < limit and @of[end] == @of[start] and @is_code[end] == @is_code[start] { end += 1 }
+  end
+}
+
+// Gives the characters that such a run shows.
+internal fn Roles.text(self, start: Size, end: Size) -> Text {
+  match @of[start] {
+    :prose => @bytes[start..end].utf8() else panic("markup ends between characters")
+    :entity => (escapes.entity(@bytes, start) else panic("it was read as one")).0.replace("\n", " ")
+    :unseen | :escape | :word => ""
+  }
+}
 
 // Gives each run of bytes that aren't prose.
 internal fn Roles.markup(self) -> List<Span> {

@@ -2,14 +2,23 @@
 // text can be applied to it.
 
 import ../protection { Span }
+import ../words
 import ./blocks { Block }
 import ./roles { Roles }
+
+// This is seen in the place of code. It isn't an initial, a title, a numeral or part of any name.
+const stand_in = "qqq"
+
+// This space, which prose has no use for, goes between words that only markup separates.
+const seam = "\u{b}"
 
 pub type View {
   pub readonly text: Text = "",
   // The parts of the text that are headings, or tables' header rows.
   pub readonly titles: List<Span> = [],
   pieces: List<Piece> = [],
+  follows_markup: Bool = false,
+  follows_stand_in: Bool = false,
 }
 
 // A part of the view's text, which ends at `seen_end`, and the bytes of the page that it shows.
@@ -60,23 +69,45 @@ fn lines_between(last: Block, next: Block, page: [u8]) -> Int {
 fn View.add_block(edit self, roles: Roles, span: Span) {
   var start = span.start
   while start < span.end {
-    var end = start + 1
-    match roles.of[start] {
-      :unseen => {}
-      :prose => {
-        while end < span.end and roles.is_prose(end) { end += 1 }
-        text = roles.bytes[start..end].utf8() else panic("markup ends between characters")
-        @add(text, Span { start, end })
-      }
-    }
-
+    end = roles.run_end(start, span.end)
+    source = Span { start, end }
+    if roles.is_code[start] { @add_code(source) } else { @add_run(roles, source) }
     start = end
   }
 }
 
+fn View.add_run(edit self, roles: Roles, source: Span) {
+  match roles.of[source.start] {
+    :prose | :entity => @add_text(roles.text(source.start, source.end), source)
+    :unseen => @follows_markup = true
+    :escape => {}
+    :word => {
+      @follows_markup = true
+      @add_text(stand_in, source)
+      (@follows_markup, @follows_stand_in) = (true, true)
+    }
+  }
+}
+
+// The words in code are where its stand-in is, and have the clues that are near that.
+fn View.add_code(edit self, source: Span) {
+  if @follows_stand_in { @pieces[@pieces.size - 1].source.end = source.end }
+}
+
+fn View.add_text(edit self, text: Str, source: Span) {
+  if @follows_markup and could_join(words.last_char(@text)) and could_join(words.first_char(text)) {
+    @insert(seam)
+  }
+
+  @add(text, source)
+}
+
+fn could_join(c: Char) -> Bool { words.is_word_char(c) or words.is_joiner(c) }
+
 fn View.add(edit self, text: Str, source: Span) {
   @text.add(text)
   @pieces.push(Piece { seen_end: @text.size, source })
+  (@follows_markup, @follows_stand_in) = (false, false)
 }
 
 // Adds text that the page doesn't have.
@@ -84,6 +115,9 @@ fn View.insert(edit self, text: Str) {
   end = @pieces.last()?.source.end else 0
   @add(text, Span { start: end, end })
 }
+
+// The text with a space only where the reader sees one, so that markup doesn't split an address.
+pub fn View.unspaced(self) -> Text { @text.replace(seam, "-") }
 
 // Gives the bytes of the page that a part of the text shows, with any markup among them.
 pub fn View.source(self, seen: Span) -> Span {
