@@ -4,11 +4,12 @@ import ../protection { Span }
 import ./containers { Containers }
 import ./lines { Fence, Line, Marker, blanks }
 import ./tables
+import ./tags { BlockEnd }
 
 const byte_order_mark = "\u{feff}"
 const line_ends = ascii_set("\r\n")
 
-internal type Kind = paragraph | heading | header_cell | cell
+internal type Kind = paragraph | heading | header_cell | cell | html
 
 internal data Block {
   kind: Kind,
@@ -26,7 +27,7 @@ internal data Outline {
 }
 
 // What the next line may go on with.
-type Open = nothing | paragraph(Block) | fence(Fence) | rows
+type Open = nothing | paragraph(Block) | fence(Fence) | rows | html(Block, BlockEnd)
 
 type Reader { outline: Outline, containers: Containers = Containers.new(), open: Open = :nothing }
 
@@ -83,6 +84,11 @@ fn Reader.read(edit self, take line: Line) {
   }
 
   @outline.bytes[start..line.at].fill(' ')
+  if @open is :html(_, _) and depth == @containers.depth() {
+    @read_html(line)
+    return
+  }
+
   while containers.start(edit line, @is_in_paragraph(depth)) is some(container) {
     @close()
     @containers.truncate(depth)
@@ -92,6 +98,13 @@ fn Reader.read(edit self, take line: Line) {
 
   if @is_in_paragraph(depth) and @read_underline(line) { return }
   @read_leaf(line, depth)
+}
+
+fn Reader.read_html(edit self, line: Line) {
+  if edit @open is :html(block, end) {
+    block.span.end = line.end()
+    if end.is_in(line.rest()) { @close() }
+  }
 }
 
 // A paragraph is open, and the line has the marks and indents of all that it's inside.
@@ -161,12 +174,16 @@ fn Reader.read_leaf(edit self, line: Line, depth: Size) {
     :blank | :markup => {}
     :heading(span) => @outline.blocks.push(Block { ..block, kind: :heading, span })
     :fence(fence) => @open = :fence(fence)
+    :html(end) => {
+      @open = :html(Block { ..block, kind: :html }, end)
+      @read_html(line)
+    }
     :text => @open = :paragraph(block)
   }
 }
 
 // What a line holds, or starts.
-type Leaf = blank | markup | heading(Span) | fence(Fence) | text
+type Leaf = blank | markup | heading(Span) | fence(Fence) | html(BlockEnd) | text
 
 fn leaf_of(line: Line, follows_paragraph: Bool) -> Leaf {
   if line.is_blank() { return :blank }
@@ -176,6 +193,7 @@ fn leaf_of(line: Line, follows_paragraph: Bool) -> Leaf {
 
   if line.heading() is some(text) { return :heading(text) }
   if line.fence() is some(fence) { return :fence(fence) }
+  if tags.block_start(line.rest(), follows_paragraph) is some(end) { return :html(end) }
   if line.is_rule() { :markup } else { :text }
 }
 
@@ -183,6 +201,7 @@ fn Reader.close(edit self) {
   match replace(edit @open, :nothing) {
     :nothing | :fence(_) | :rows => {}
     :paragraph(paragraph) => @add_paragraph(paragraph)
+    :html(block, _) => @outline.blocks.push(block)
   }
 }
 

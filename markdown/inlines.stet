@@ -5,11 +5,23 @@ import ./backticks { Backticks }
 import ./blocks { Outline }
 import ./escapes
 import ./lines
-import ./roles { Roles }
+import ./roles { Role, Roles }
+import ./tags { Comment, Tag }
 
-const marks = ascii_set("\\&`")
+const marks = ascii_set("\\&`<")
 
-type Scanner { roles: Roles, block: BlockState }
+type Scanner {
+  roles: Roles,
+  block: BlockState,
+  // The kinds of comment that have no end in the rest of this block.
+  endless: List<Comment> = [],
+  // These two may run on from one block to another.
+  code_element: Element? = none,
+  comment_end: Size = 0,
+}
+
+// An open element, where its contents start, and how many of its kind are open.
+data Element { name: Text, start: Size, depth: Int = 1 }
 
 // What's known of the text that's being read.
 type BlockState {
@@ -25,10 +37,12 @@ internal fn scan(outline: Outline) -> Roles {
   }
 
   for block in outline.blocks {
+    scanner.endless.clear()
     scanner.roles.set(block.span.start, block.span.end, :prose)
-    scanner.read_text(block.span)
+    if block.kind is :html { scanner.read_html(block.span) } else { scanner.read_text(block.span) }
   }
 
+  scanner.end_code(outline.bytes.size)
   take scanner.roles
 }
 
@@ -42,6 +56,7 @@ fn Scanner.read_text(edit self, span: Span) {
     at = match bytes[start] {
       '\\' => @read_backslash(start)
       '&' => @read_entity(start)
+      '<' => @read_angle(start)
       else => @read_code(start)
     }
   }
@@ -69,4 +84,94 @@ fn Scanner.read_code(edit self, start: Size) -> Size {
   @roles.set_code(start + size, closer)
   @roles.hide(closer, closer + size)
   closer + size
+}
+
+fn Scanner.read_angle(edit self, start: Size) -> Size {
+  @read_well_formed(@block.bytes, start) else start + 1
+}
+
+// Reads what CommonMark would take for a tag or a comment in a paragraph.
+fn Scanner.read_well_formed(edit self, bytes: [u8], start: Size) -> Size? {
+  comment =
+    tags.comment_at(bytes[start..]) else return @read_tag(try tags.read_well_formed(bytes, start))
+  if @endless.has(comment) { return none }
+  end = comment.end(bytes, start) else {
+    @endless.push(comment)
+    return none
+  }
+
+  @roles.hide(start, end)
+  end
+}
+
+// CommonMark leaves such a block to the browser, so nothing in it can hide a tag. The text between
+// its tags is read for Markdown's marks all the same, in case its author meant them.
+fn Scanner.read_html(edit self, span: Span) {
+  bytes = @roles.bytes[..span.end]
+  var text_start = span.start, at = span.start
+  while at < span.end {
+    start = at + bytes[at..].find_or_end('<')
+    is_text = @code_element is none
+    end = if start == span.end { start } else { @read_markup_in_html(bytes, start) }
+    at = end else start + 1
+    if end is none and at < span.end { continue }
+
+    if is_text { @read_text(Span { start: text_start, end: start }) }
+    text_start = at
+  }
+}
+
+fn Scanner.read_markup_in_html(edit self, bytes: [u8], start: Size) -> Size? {
+  if @is_in_script() and not bytes[start..].starts_with("</") { return none }
+
+  // The "<" of "a<b" mustn't take in the code's closing tag.
+  if @code_element is not none { return @read_well_formed(bytes, start) }
+
+  comment = tags.comment_at(bytes[start..]) else return @read_tag(try tags.read(bytes, start))
+  if @read_well_formed(bytes, start) is some(end) { return end }
+
+  @roles.hide(start, bytes.size)
+  if comment is :ordinary and @comment_end < bytes.size {
+    @comment_end = comment.end(@roles.bytes, start) else @roles.bytes.size
+    @roles.set_code(bytes.size, @comment_end)
+  }
+
+  bytes.size
+}
+
+// A script or a style sheet has no elements inside it.
+fn Scanner.is_in_script(self) -> Bool {
+  @code_element is some(element) and element.name is "script" | "style"
+}
+
+fn Scanner.read_tag(edit self, tag: Tag) -> Size {
+  @roles.hide(tag.start, tag.end, role_of(tag))
+  if tag.is_closing { @close_element(tag) } else if not @is_in_script() { @open_element(tag) }
+
+  tag.end
+}
+
+fn role_of(tag: Tag) -> Role {
+  if tag.name == "pre" { return :paragraph_break }
+  if tag.name == "code" and not tag.is_closing { return :word }
+  if tag.leaves_gap() { :space } else { :unseen }
+}
+
+fn Scanner.open_element(edit self, tag: Tag) {
+  if edit @code_element is some(element) {
+    if element.name == tag.name { element.depth += 1 }
+  } else if tag.name is "code" | "pre" | "script" | "style" {
+    @code_element = Element { name: tag.name, start: tag.end }
+  }
+}
+
+fn Scanner.close_element(edit self, tag: Tag) {
+  if edit @code_element is some(element) and element.name == tag.name {
+    element.depth -= 1
+    if element.depth == 0 { @end_code(tag.start) }
+  }
+}
+
+fn Scanner.end_code(edit self, end: Size) {
+  if @code_element.take() is some(element) { @roles.set_code(element.start, end) }
 }

@@ -10,6 +10,8 @@ internal type Role =
   | escape  // It's part of how one character is written, so it doesn't even do that.
   | entity  // It starts a reference to a character.
   | word    // It starts something that counts as one word, such as code.
+  | space
+  | paragraph_break
 
 internal data Roles { bytes: [u8], of: List<Role>, is_code: List<Bool> }
 
@@ -41,7 +43,7 @@ internal fn Roles.text(self, start: Size, end: Size) -> Text {
   match @of[start] {
     :prose => @bytes[start..end].utf8() else panic("markup ends between characters")
     :entity => (escapes.entity(@bytes, start) else panic("it was read as one")).0.replace("\n", " ")
-    :unseen | :escape | :word => ""
+    :unseen | :escape | :word | :space | :paragraph_break => ""
   }
 }
 

@@ -17,6 +17,7 @@ pub type View {
   // The parts of the text that are headings, or tables' header rows.
   pub readonly titles: List<Span> = [],
   pieces: List<Piece> = [],
+  is_line_blank: Bool = true,
   follows_markup: Bool = false,
   follows_stand_in: Bool = false,
 }
@@ -81,6 +82,8 @@ fn View.add_run(edit self, roles: Roles, source: Span) {
     :prose | :entity => @add_text(roles.text(source.start, source.end), source)
     :unseen => @follows_markup = true
     :escape => {}
+    :space => @insert(" ")
+    :paragraph_break => @insert("\n\n")
     :word => {
       @follows_markup = true
       @add_text(stand_in, source)
@@ -105,10 +108,20 @@ fn View.add_text(edit self, text: Str, source: Span) {
 fn could_join(c: Char) -> Bool { words.is_word_char(c) or words.is_joiner(c) }
 
 fn View.add(edit self, text: Str, source: Span) {
-  @text.add(text)
+  // A line that has only markup mustn't pass for a blank one.
+  ends_blank_line = @is_line_blank and is_blank(text.cut('\n').0)
+  if ends_blank_line { @text.add(text.replace_first("\n", " ")) } else { @text.add(text) }
+  @is_line_blank = if text.cut_last('\n').1 is some(line) {
+    is_blank(line)
+  } else {
+    ends_blank_line
+  }
+
   @pieces.push(Piece { seen_end: @text.size, source })
   (@follows_markup, @follows_stand_in) = (false, false)
 }
+
+fn is_blank(text: Str) -> Bool { words.after_spaces(text).is_empty() }
 
 // Adds text that the page doesn't have.
 fn View.insert(edit self, text: Str) {
