@@ -3,6 +3,7 @@
 import ../protection { Span }
 import ./containers { Containers }
 import ./lines { Fence, Line, Marker, blanks }
+import ./links { Definition }
 import ./tables
 import ./tags { BlockEnd }
 
@@ -24,6 +25,7 @@ internal data Outline {
   // quotation. So each block's text is all in one piece, at the page's own offsets.
   bytes: List<u8>,
   blocks: List<Block> = [],
+  definitions: List<Definition> = [],
 }
 
 // What the next line may go on with.
@@ -118,7 +120,8 @@ fn Reader.read_underline(edit self, line: Line) -> Bool {
   if line.is_indented() { return false }
   if not line.is_underline() { return @start_table(paragraph, line) }
 
-  @outline.blocks.push(Block { ..paragraph, kind: :heading })
+  if @text_start(paragraph) == paragraph.span.end { return false }
+  @add_paragraph(Block { ..paragraph, kind: :heading })
   @open = :nothing
   true
 }
@@ -128,6 +131,7 @@ fn Reader.start_table(edit self, paragraph: Block, line: Line) -> Bool {
   Span { start, end } = paragraph.span
   header = Span { start: start + (@outline.bytes[start..end].find_last('\n') else -1) + 1, end }
   if tables.cells(@outline.bytes, header).size != columns { return false }
+  if @text_start(paragraph) == end { return false }
 
   size = @outline.bytes[start..header.start].trim_end().size
   if size > 0 {
@@ -206,12 +210,33 @@ fn Reader.close(edit self) {
 }
 
 fn Reader.add_paragraph(edit self, take paragraph: Block) {
+  for definition in take @definitions(paragraph) {
+    paragraph.span.start = definition.end
+    @outline.definitions.push(definition)
+  }
+
   // A task's box is part of its bullet.
   text = @outline.bytes[paragraph.span.start..paragraph.span.end]
-  if paragraph.marker is not none
+  if paragraph.kind is :paragraph
+      and paragraph.marker is not none
       and text is ['[', ' ' | 'x' | 'X', ']', ' ' | '\t' | '\r' | '\n', ..] {
     paragraph.span.start = paragraph.span.end - text[3..].trim_start().size
   }
 
   @outline.blocks.push(paragraph)
+}
+
+// Any definitions come at the start of a paragraph, and aren't part of its text.
+fn Reader.definitions(self, paragraph: Block) -> List<Definition> {
+  bytes = @outline.bytes[..paragraph.span.end]
+  var found = List<Definition>()
+  while links.definition(bytes, found.last()?.end else paragraph.span.start) is some(definition) {
+    found.push(definition)
+  }
+
+  found
+}
+
+fn Reader.text_start(self, paragraph: Block) -> Size {
+  @definitions(paragraph).last()?.end else paragraph.span.start
 }

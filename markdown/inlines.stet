@@ -5,13 +5,15 @@ import ./backticks { Backticks }
 import ./blocks { Outline }
 import ./escapes
 import ./lines
+import ./links { Targets }
 import ./roles { Role, Roles }
 import ./tags { Comment, Tag }
 
-const marks = ascii_set("\\&`<")
+const marks = ascii_set("\\&`<![]")
 
 type Scanner {
   roles: Roles,
+  labels: Set<Text>,
   block: BlockState,
   // The kinds of comment that have no end in the rest of this block.
   endless: List<Comment> = [],
@@ -28,11 +30,19 @@ type BlockState {
   // The page, up to the end of that text.
   bytes: [u8],
   backticks: Backticks = Backticks {},
+  targets: Targets = Targets {},
+  brackets: List<Bracket> = [],
+  // A link can't hold another, so only an image can still start before this.
+  last_link: Size = 0,
 }
+
+// A "[" that hasn't been closed.
+data Bracket { at: Size, is_image: Bool }
 
 internal fn scan(outline: Outline) -> Roles {
   var scanner = Scanner {
     roles: Roles.new(outline.bytes),
+    labels: Set.of(outline.definitions.map(it => it.label)),
     block: BlockState { bytes: outline.bytes },
   }
 
@@ -57,6 +67,8 @@ fn Scanner.read_text(edit self, span: Span) {
       '\\' => @read_backslash(start)
       '&' => @read_entity(start)
       '<' => @read_angle(start)
+      '!' | '[' => @open_bracket(start)
+      ']' => @close_bracket(start) else start + 1
       else => @read_code(start)
     }
   }
@@ -80,14 +92,50 @@ fn Scanner.read_entity(edit self, start: Size) -> Size {
 fn Scanner.read_code(edit self, start: Size) -> Size {
   size = lines.run_size(@block.bytes[start..], '`')
   closer = @block.backticks.find(@block.bytes, start + size, size) else return start + size
-  @roles.hide(start, start + size, :word)
-  @roles.set_code(start + size, closer)
-  @roles.hide(closer, closer + size)
+  @roles.set_word(start, closer + size, mark_size: size)
   closer + size
 }
 
+fn Scanner.open_bracket(edit self, start: Size) -> Size {
+  at = if @block.bytes[start] == '!' { start + 1 } else { start }
+  if @block.bytes.get(at) != '[' { return at }
+  @block.brackets.push(Bracket { at, is_image: at > start })
+  at + 1
+}
+
+// Returns none if the brackets make no link or image.
+fn Scanner.close_bracket(edit self, last: Size) -> Size? {
+  Bracket { at: first, is_image } = try @block.brackets.pop()
+  if not is_image and first < @block.last_link { return none }
+
+  pointer = @block.targets.read_in_brackets(@block.bytes, last + 1)
+  end = try (pointer?.end else @read_reference(first, last + 1))
+  @roles.hide(if is_image { first - 1 } else { first }, first + 1)
+  @roles.hide(last, end)
+  if not is_image { @block.last_link = first }
+  end
+}
+
+// Reads "[text][label]", "[label][]" or "[label]", given the first pair of brackets.
+fn Scanner.read_reference(edit self, start: Size, end: Size) -> Size? {
+  bytes = @block.bytes
+  if links.label_end(bytes, end) is some(label_end) {
+    return if @labels.has(links.key(bytes, end, label_end)) { label_end } else { none }
+  }
+
+  if links.label_end(bytes, start) != end or not @labels.has(links.key(bytes, start, end)) {
+    return none
+  }
+
+  @roles.set_label(start + 1, end - 1)
+  if bytes[end..].starts_with("[]") { end + 2 } else { end }
+}
+
 fn Scanner.read_angle(edit self, start: Size) -> Size {
-  @read_well_formed(@block.bytes, start) else start + 1
+  end = links.autolink_end(@block.bytes, start)
+    else return @read_well_formed(@block.bytes, start) else start + 1
+  @roles.set_word(start, end, mark_size: 1)
+  end
 }
 
 // Reads what CommonMark would take for a tag or a comment in a paragraph.

@@ -1,11 +1,15 @@
 // Records what each byte of a Markdown page is to its reader. A byte is markup until it's shown to
 // be prose.
 
+import unicode
 import ../protection { Span }
+import ../quote_marks
+import ../words
 import ./escapes
 
 internal type Role =
   | prose
+  | label   // It's seen like prose, but a link depends on its spelling.
   | unseen  // It takes up no room, but separates words.
   | escape  // It's part of how one character is written, so it doesn't even do that.
   | entity  // It starts a reference to a character.
@@ -27,7 +31,30 @@ internal fn Roles.hide(edit self, start: Size, end: Size, seen_as: Role = :unsee
   @of[start] = seen_as
 }
 
+// As in all markup, a quotation mark in a label opens and closes nothing.
+internal fn Roles.set_label(edit self, start: Size, end: Size) {
+  label = @bytes[start..end].utf8() else panic("a label lies between brackets")
+  for (at, c) in unicode.char_indices(label) {
+    if @of[start + at] is not :prose { continue }
+    next = at + c.utf8_size()
+    is_in_word = words.is_word_char(words.last_char(label[..at]))
+      and words.is_word_char(words.first_char(label[next..]))
+    @set(
+      start + at,
+      start + next,
+      if quote_marks.is_mark(c) and not is_in_word { :unseen } else { :label },
+    )
+  }
+}
+
 internal fn Roles.set_code(edit self, start: Size, end: Size) { @is_code[start..end].fill(true) }
+
+// Marks code that counts as one word, and the marks on either side of it.
+internal fn Roles.set_word(edit self, start: Size, end: Size, mark_size: Size) {
+  @hide(start, start + mark_size, :word)
+  @set_code(start + mark_size, end - mark_size)
+  @hide(end - mark_size, end)
+}
 
 internal fn Roles.is_prose(self, at: Size) -> Bool { @of[at] is :prose and not @is_code[at] }
 
@@ -41,7 +68,7 @@ internal fn Roles.run_end(self, start: Size, limit: Size) -> Size {
 // Gives the characters that such a run shows.
 internal fn Roles.text(self, start: Size, end: Size) -> Text {
   match @of[start] {
-    :prose => @bytes[start..end].utf8() else panic("markup ends between characters")
+    :prose | :label => @bytes[start..end].utf8() else panic("markup ends between characters")
     :entity => (escapes.entity(@bytes, start) else panic("it was read as one")).0.replace("\n", " ")
     :unseen | :escape | :word | :space | :paragraph_break => ""
   }

@@ -79,7 +79,7 @@ fn View.add_block(edit self, roles: Roles, span: Span) {
 
 fn View.add_run(edit self, roles: Roles, source: Span) {
   match roles.of[source.start] {
-    :prose | :entity => @add_text(roles.text(source.start, source.end), source)
+    :prose | :label | :entity => @add_text(roles.text(source.start, source.end), source)
     :unseen => @follows_markup = true
     :escape => {}
     :space => @insert(" ")
