@@ -3,13 +3,14 @@
 import ../protection { Span }
 import ./backticks { Backticks }
 import ./blocks { Outline }
+import ./emphasis { Run }
 import ./escapes
 import ./lines
 import ./links { Targets }
 import ./roles { Role, Roles }
 import ./tags { Comment, Tag }
 
-const marks = ascii_set("\\&`<![]")
+const marks = ascii_set("\\&`<![]*_")
 
 type Scanner {
   roles: Roles,
@@ -32,12 +33,13 @@ type BlockState {
   backticks: Backticks = Backticks {},
   targets: Targets = Targets {},
   brackets: List<Bracket> = [],
+  runs: List<Run> = [],
   // A link can't hold another, so only an image can still start before this.
   last_link: Size = 0,
 }
 
-// A "[" that hasn't been closed.
-data Bracket { at: Size, is_image: Bool }
+// A "[" that hasn't been closed, and how many runs of emphasis marks come before it.
+data Bracket { at: Size, is_image: Bool, runs: Size }
 
 internal fn scan(outline: Outline) -> Roles {
   var scanner = Scanner {
@@ -69,9 +71,18 @@ fn Scanner.read_text(edit self, span: Span) {
       '<' => @read_angle(start)
       '!' | '[' => @open_bracket(start)
       ']' => @close_bracket(start) else start + 1
+      '*' | '_' => @read_emphasis(span.start, start)
       else => @read_code(start)
     }
   }
+
+  emphasis.hide_pairs(replace(edit @block.runs, []), edit @roles)
+}
+
+fn Scanner.read_emphasis(edit self, text_start: Size, start: Size) -> Size {
+  run = emphasis.run_at(@block.bytes, text_start, start)
+  @block.runs.push(run)
+  run.end
 }
 
 // At the end of a line, a backslash is a line break.
@@ -99,19 +110,20 @@ fn Scanner.read_code(edit self, start: Size) -> Size {
 fn Scanner.open_bracket(edit self, start: Size) -> Size {
   at = if @block.bytes[start] == '!' { start + 1 } else { start }
   if @block.bytes.get(at) != '[' { return at }
-  @block.brackets.push(Bracket { at, is_image: at > start })
+  @block.brackets.push(Bracket { at, is_image: at > start, runs: @block.runs.size })
   at + 1
 }
 
 // Returns none if the brackets make no link or image.
 fn Scanner.close_bracket(edit self, last: Size) -> Size? {
-  Bracket { at: first, is_image } = try @block.brackets.pop()
+  Bracket { at: first, is_image, runs } = try @block.brackets.pop()
   if not is_image and first < @block.last_link { return none }
 
   pointer = @block.targets.read_in_brackets(@block.bytes, last + 1)
   end = try (pointer?.end else @read_reference(first, last + 1))
   @roles.hide(if is_image { first - 1 } else { first }, first + 1)
   @roles.hide(last, end)
+  emphasis.hide_pairs(@block.runs.split_off(runs), edit @roles)
   if not is_image { @block.last_link = first }
   end
 }
