@@ -74,10 +74,11 @@ fn Document.as_written(self, take passages: List<Passage>) -> List<Passage> {
   passages.map(it => Passage { ..it, span: rendering.page.view.source(it.span) })
 }
 
-// The passages that a change would break the page in.
+// The passages that a change would break the page in. Markup comes last, as the surer reason.
 internal fn Document.structure(self) -> List<Passage> {
   rendering = @rendering else return []
-  rendering.page.markup + rendering.words_with_markup()
+  linked = rendering.page.headings.linked.map(span => Passage { span, reason: :linked_heading })
+  linked + rendering.page.markup + rendering.words_with_markup()
 }
 
 // As it's written, "text\_color" seems to be two words, but to change one would change part of a

@@ -8,6 +8,7 @@ pub type SpareReason =
   | quotation
   | unclosed_quotation  // It follows a quotation mark that nothing closes, in the same paragraph.
   | markup              // It's in a Markdown page's code, tags or other markup.
+  | linked_heading      // Respelling its heading would break a link on the page.
 
 // A range of bytes, from `start` up to but not including `end`.
 pub data Span { start: Size, end: Size }

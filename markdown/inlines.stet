@@ -5,6 +5,7 @@ import ./backticks { Backticks }
 import ./blocks { Outline }
 import ./emphasis { Run }
 import ./escapes
+import ./headings { Sightings }
 import ./lines
 import ./links { Targets }
 import ./roles { Role, Roles }
@@ -14,6 +15,7 @@ const marks = ascii_set("\\&`<![]*_")
 
 type Scanner {
   roles: Roles,
+  sightings: Sightings = Sightings {},
   labels: Set<Text>,
   block: BlockState,
   // The kinds of comment that have no end in the rest of this block.
@@ -41,21 +43,25 @@ type BlockState {
 // A "[" that hasn't been closed, and how many runs of emphasis marks come before it.
 data Bracket { at: Size, is_image: Bool, runs: Size }
 
-internal fn scan(outline: Outline) -> Roles {
+internal fn scan(outline: Outline) -> (Roles, Sightings) {
   var scanner = Scanner {
     roles: Roles.new(outline.bytes),
     labels: Set.of(outline.definitions.map(it => it.label)),
     block: BlockState { bytes: outline.bytes },
   }
 
+  for it in outline.definitions { scanner.sightings.add_target(outline.bytes, it.target) }
   for block in outline.blocks {
     scanner.endless.clear()
     scanner.roles.set(block.span.start, block.span.end, :prose)
     if block.kind is :html { scanner.read_html(block.span) } else { scanner.read_text(block.span) }
+    if block.kind is :heading {
+      scanner.sightings.add_heading(block.span, edit scanner.roles)
+    }
   }
 
   scanner.end_code(outline.bytes.size)
-  take scanner.roles
+  (take scanner.roles, take scanner.sightings)
 }
 
 fn Scanner.read_text(edit self, span: Span) {
@@ -103,7 +109,9 @@ fn Scanner.read_entity(edit self, start: Size) -> Size {
 fn Scanner.read_code(edit self, start: Size) -> Size {
   size = lines.run_size(@block.bytes[start..], '`')
   closer = @block.backticks.find(@block.bytes, start + size, size) else return start + size
-  @roles.set_word(start, closer + size, mark_size: size)
+  code = @block.bytes[start + size..closer]
+  is_padded = code.starts_with(" ") and code.ends_with(" ") and not code.trim().is_empty()
+  @roles.set_word(start, closer + size, mark_size: if is_padded { size + 1 } else { size })
   closer + size
 }
 
@@ -121,10 +129,17 @@ fn Scanner.close_bracket(edit self, last: Size) -> Size? {
 
   pointer = @block.targets.read_in_brackets(@block.bytes, last + 1)
   end = try (pointer?.end else @read_reference(first, last + 1))
-  @roles.hide(if is_image { first - 1 } else { first }, first + 1)
-  @roles.hide(last, end)
+  if pointer is some(it) { @sightings.add_target(@block.bytes, it.target) }
   emphasis.hide_pairs(@block.runs.split_off(runs), edit @roles)
-  if not is_image { @block.last_link = first }
+  if is_image {
+    @roles.hide(first - 1, first + 1, :image_start)
+    @roles.hide(last, end, :image_end)
+  } else {
+    @roles.hide(first, first + 1)
+    @roles.hide(last, end)
+    @block.last_link = first
+  }
+
   end
 }
 
@@ -206,6 +221,7 @@ fn Scanner.is_in_script(self) -> Bool {
 
 fn Scanner.read_tag(edit self, tag: Tag) -> Size {
   @roles.hide(tag.start, tag.end, role_of(tag))
+  if not @is_in_script() { @sightings.add_tag(@roles.bytes, tag) }
   if tag.is_closing { @close_element(tag) } else if not @is_in_script() { @open_element(tag) }
 
   tag.end

@@ -16,6 +16,8 @@ internal type Role =
   | word    // It starts something that counts as one word, such as code.
   | space
   | paragraph_break
+  | image_start  // These two are unseen, and lie around an image's description.
+  | image_end
 
 internal data Roles { bytes: [u8], of: List<Role>, is_code: List<Bool> }
 
@@ -70,7 +72,7 @@ internal fn Roles.text(self, start: Size, end: Size) -> Text {
   match @of[start] {
     :prose | :label => @bytes[start..end].utf8() else panic("markup ends between characters")
     :entity => (escapes.entity(@bytes, start) else panic("it was read as one")).0.replace("\n", " ")
-    :unseen | :escape | :word | :space | :paragraph_break => ""
+    :unseen | :escape | :word | :space | :paragraph_break | :image_start | :image_end => ""
   }
 }
 

@@ -1,6 +1,7 @@
 // Knows HTML's tags and comments by their shape, and the blocks that they start.
 
 import html/scan
+import ../protection { Span }
 
 internal const spaces = ascii_set(" \t\r\n\u{c}")
 const tag_name = ascii_set_where(c => c is 'a'..='z' | 'A'..='Z' | '0'..='9' | '-')
@@ -22,7 +23,13 @@ const block_elements: Set<Text> = Set.of([
 ])
 
 // Its name is in small letters.
-internal data Tag { name: Text, is_closing: Bool, start: Size, end: Size }
+internal data Tag {
+  name: Text,
+  is_closing: Bool,
+  start: Size,
+  end: Size,
+  attributes: List<scan.Attribute>,
+}
 
 // Reads the tag at a "<" as a browser would. If it's never closed, it takes up all the bytes.
 internal fn read(bytes: [u8], start: Size) -> Tag? {
@@ -34,7 +41,14 @@ internal fn read(bytes: [u8], start: Size) -> Tag? {
     is_closing: bytes[start + 1] == '/',
     start,
     end: found?.end else bytes.size,
+    attributes,
   }
+}
+
+internal fn Tag.value(self, bytes: [u8], name: Str) -> Span? {
+  found =
+    try @attributes.first_where(it => bytes[it.name_start..it.name_end].equals_no_case_ascii(name))
+  Span { start: found.value_start, end: found.value_end }
 }
 
 fn name_start(bytes: [u8], start: Size) -> Size? {

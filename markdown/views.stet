@@ -80,7 +80,7 @@ fn View.add_block(edit self, roles: Roles, span: Span) {
 fn View.add_run(edit self, roles: Roles, source: Span) {
   match roles.of[source.start] {
     :prose | :label | :entity => @add_text(roles.text(source.start, source.end), source)
-    :unseen => @follows_markup = true
+    :unseen | :image_start | :image_end => @follows_markup = true
     :escape => {}
     :space => @insert(" ")
     :paragraph_break => @insert("\n\n")

@@ -1,0 +1,131 @@
+// Finds the headings that a page's own links point to.
+
+import html
+import unicode
+import ../protection { Span }
+import ../words
+import ./roles { Roles }
+import ./tags { Tag }
+
+// What's gathered while a page is read.
+internal data Sightings {
+  // What follows the "#" of each target that starts with one.
+  fragments: Set<Text> = Set(),
+  // The text of each heading that has no id of its own.
+  headings: List<Span> = [],
+  open_heading: Size? = none,
+}
+
+internal fn Sightings.add_target(edit self, bytes: [u8], target: Span) {
+  written = bytes[target.start..target.end].utf8_lossy()
+  address = html.unescape_attribute(written.trim().replace("\\", ""))
+  fragment = address.strip_prefix("#") else return
+
+  // Sites differ on whether an anchor keeps an emoji, and on whether a link's capitals matter.
+  var key = ""
+  for c in small_letters(fragment.percent_decode_lenient().utf8_lossy()).chars {
+    if Int(c) < 128 or words.is_word_char(c) { key.push_char(c) }
+  }
+
+  @fragments.add(key)
+}
+
+fn small_letters(text: Str) -> Text {
+  if text.is_ascii() { text.lower_ascii() } else { unicode.nfc(unicode.lower(text)) }
+}
+
+internal fn Sightings.add_tag(edit self, bytes: [u8], tag: Tag) {
+  if tag.value(bytes, "href") is some(target) { @add_target(bytes, target) }
+  if tag.name.bytes is not ['h', '1'..='6'] { return }
+
+  if not tag.is_closing {
+    @open_heading = tag.end
+  } else if @open_heading.take() is some(start) {
+    @headings.push(Span { start, end: tag.start })
+  }
+}
+
+// Takes a heading whose other markup has been found, and hides its id if it ends in one.
+internal fn Sightings.add_heading(edit self, heading: Span, edit roles: Roles) {
+  if id_start(heading, roles) is some(start) {
+    roles.hide(start, heading.end)
+  } else {
+    @headings.push(heading)
+  }
+}
+
+fn id_start(heading: Span, roles: Roles) -> Size? {
+  (before, rest) = (try roles.bytes[heading.start..heading.end].strip_suffix("}")).cut_last('{')
+  (start, id) = (heading.start + before.size, try rest)
+  is_id = id is ['#', _, ..] and id[1] != ' ' and not id.has('}')
+  if is_id and roles.is_prose(start) and not before.ends_with("\\") { start } else { none }
+}
+
+// A heading, with the pieces of text that it shows.
+type Heading { span: Span, parts: List<Part> }
+data Part { text: Text, describes_image: Bool }
+
+fn Heading.new(span: Span, roles: Roles) -> Heading {
+  var parts = List<Part>(), start = span.start, images = 0
+  while start < span.end {
+    end = roles.run_end(start, span.end)
+    if roles.of[start] is :image_start { images += 1 }
+    if roles.of[start] is :image_end { images -= end - start }
+    text = roles.text(start, end)
+    if not text.is_empty() { parts.push(Part { text, describes_image: images > 0 }) }
+    start = end
+  }
+
+  Heading { span, parts }
+}
+
+// Sites differ on an image's description, on the space that an image or a tag leaves at either end,
+// and on a no-break space. So a heading may have several anchors.
+fn anchors_of(parts: [Part]) -> List<Text> {
+  var described = "", visible = ""
+  for part in parts {
+    described.add(part.text)
+    if not part.describes_image { visible.add(part.text) }
+  }
+
+  var texts: List<Str> = [visible]
+  texts.push_unique(visible.trim())
+  texts.push_unique(described.trim())
+  var anchors = texts.map(anchor_of)
+  if visible.contains("\u{a0}") { anchors.push(anchor_of(visible.replace("\u{a0}", ""))) }
+  anchors
+}
+
+fn anchor_of(text: Str) -> Text {
+  line: Text = if text.has('\n') { text.lines().map(it => it.trim()).join(" ") } else { text }
+  var anchor = ""
+  for c in small_letters(line).chars {
+    if c.is_space() { anchor.push('-') }
+    if c is '-' | '_' or words.is_word_char(c) { anchor.push_char(c) }
+  }
+
+  anchor
+}
+
+fn without_repeat(fragment: Str) -> Str {
+  (anchor, number) = fragment.cut_last('-')
+  is_repeat =
+    number is some(digits) and not digits.is_empty() and digits.bytes.all(it => it.is_digit())
+  if is_repeat { anchor } else { fragment }
+}
+
+pub type Headings { pub readonly linked: List<Span> = [] }
+
+internal fn Headings.new(sightings: Sightings, roles: Roles) -> Headings {
+  var found = Headings {}
+  if sightings.fragments.is_empty() { return found }
+
+  repeated = Set.of(sightings.fragments.map(it => "{without_repeat(it)}"))
+  for span in sightings.headings {
+    heading = Heading.new(span, roles)
+    wanted = anchors_of(heading.parts).filter(it => sightings.fragments.has(it) or repeated.has(it))
+    if not wanted.is_empty() { found.linked.push(span) }
+  }
+
+  found
+}
