@@ -1,6 +1,7 @@
 // Holds a text both as it's written and as its reader sees it. Listed words are found and changed
 // in the first. Sentences, clues, names and quotations are found in the second.
 
+import ./markdown/headings { Headings }
 import ./markdown/pages { Page }
 import ./names
 import ./protection { Passage, Span }
@@ -73,6 +74,8 @@ fn Document.as_written(self, take passages: List<Passage>) -> List<Passage> {
   rendering = @rendering else return passages
   passages.map(it => Passage { ..it, span: rendering.page.view.source(it.span) })
 }
+
+internal fn Document.headings(self) -> read Headings? { (try @rendering).page.headings }
 
 // The passages that a change would break the page in. Markup comes last, as the surer reason.
 internal fn Document.structure(self) -> List<Passage> {

@@ -74,6 +74,11 @@ pub fn convert(
 ) -> Conversion fails ConvertError {
   spec its_page = page_of(text, options.format)
   spec its_document = Document.new(text, its_page)
+  spec its_request = Request {
+    target: lexicon.varieties.find(target) else 0,
+    source: if options.source is some(name) { lexicon.varieties.find(name) } else { none },
+    clue_distance: options.clue_distance,
+  }
 
   claim succeeds
     == (lexicon.varieties.has(target)
@@ -85,7 +90,7 @@ pub fn convert(
   }
 
   claim if succeeds {
-    every passage in protected_passages(its_document, options) {
+    every passage in all_passages(its_document, lexicon, its_request, options) {
       is_intact(passage.span, text, result)
     }
   }
@@ -94,13 +99,9 @@ pub fn convert(
   claim if succeeds {
     is_outcome_of(result, Search {
       document: its_document,
-      passages: protected_passages(its_document, options),
+      passages: all_passages(its_document, lexicon, its_request, options),
       lexicon,
-      request: Request {
-        target: lexicon.varieties.find(target) else 0,
-        source: if options.source is some(name) { lexicon.varieties.find(name) } else { none },
-        clue_distance: options.clue_distance,
-      },
+      request: its_request,
     })
   }
 
@@ -129,7 +130,7 @@ pub fn convert(
 
   page = page_of(text, options.format)
   document = Document.new(text, page)
-  passages = protected_passages(document, options)
+  passages = all_passages(document, lexicon, request, options)
   convert_around(Search { document, passages, lexicon, request })
 }
 
@@ -187,6 +188,30 @@ fn convert_around(search: Search) -> Conversion {
     variety: varieties.identify(usages, lexicon.varieties),
     inconsistencies: varieties.inconsistencies(usages, lexicon.varieties),
   }
+}
+
+fn all_passages(
+  document: Document,
+  lexicon: Lexicon,
+  request: Request,
+  options: Options,
+) -> List<Passage> {
+  proved require Search { document, passages: [], lexicon, request }.has_known_varieties()
+  claim every passage in protected_passages(document, options) { result.has(passage) }
+
+  // Only a Markdown page has any others, and those are headings.
+  claim every passage in result {
+    protected_passages(document, options).has(passage)
+      or (document.headings() is not none and passage.reason is :linked_heading)
+  }
+
+  passages = protected_passages(document, options)
+  headings = document.headings() else return passages
+  if not headings.may_have_rivals() { return passages }
+
+  // Whether a heading would take another's links depends on what it would become.
+  trial = mentions.changes_in(mentions.find(Search { document, passages, lexicon, request }))
+  headings.rivals(trial).map(span => Passage { span, reason: :linked_heading }) + passages
 }
 
 // The surest kinds come last, so that theirs is the reason that's reported.

@@ -2,6 +2,7 @@
 
 import html
 import unicode
+import ../changes as edits { Change }
 import ../protection { Span }
 import ../words
 import ./roles { Roles }
@@ -13,6 +14,8 @@ internal data Sightings {
   fragments: Set<Text> = Set(),
   // The text of each heading that has no id of its own.
   headings: List<Span> = [],
+  // The last offset that has each id.
+  ids: Map<Text, Size> = Map(),
   open_heading: Size? = none,
 }
 
@@ -20,14 +23,17 @@ internal fn Sightings.add_target(edit self, bytes: [u8], target: Span) {
   written = bytes[target.start..target.end].utf8_lossy()
   address = html.unescape_attribute(written.trim().replace("\\", ""))
   fragment = address.strip_prefix("#") else return
+  @fragments.add(key_of(fragment.percent_decode_lenient()))
+}
 
-  // Sites differ on whether an anchor keeps an emoji, and on whether a link's capitals matter.
+// Sites differ on whether an anchor keeps an emoji, and on whether a link's capitals matter.
+fn key_of(fragment: [u8]) -> Text {
   var key = ""
-  for c in small_letters(fragment.percent_decode_lenient().utf8_lossy()).chars {
+  for c in small_letters(fragment.utf8_lossy()).chars {
     if Int(c) < 128 or words.is_word_char(c) { key.push_char(c) }
   }
 
-  @fragments.add(key)
+  key
 }
 
 fn small_letters(text: Str) -> Text {
@@ -36,6 +42,10 @@ fn small_letters(text: Str) -> Text {
 
 internal fn Sightings.add_tag(edit self, bytes: [u8], tag: Tag) {
   if tag.value(bytes, "href") is some(target) { @add_target(bytes, target) }
+  for attribute in ["id", "name"] {
+    if tag.value(bytes, attribute) is some(id) { @ids[key_of(bytes[id.start..id.end])] = tag.start }
+  }
+
   if tag.name.bytes is not ['h', '1'..='6'] { return }
 
   if not tag.is_closing {
@@ -49,6 +59,7 @@ internal fn Sightings.add_tag(edit self, bytes: [u8], tag: Tag) {
 internal fn Sightings.add_heading(edit self, heading: Span, edit roles: Roles) {
   if id_start(heading, roles) is some(start) {
     roles.hide(start, heading.end)
+    @ids[key_of(roles.bytes[start + 2..heading.end - 1].cut(' ').0)] = start
   } else {
     @headings.push(heading)
   }
@@ -63,7 +74,7 @@ fn id_start(heading: Span, roles: Roles) -> Size? {
 
 // A heading, with the pieces of text that it shows.
 type Heading { span: Span, parts: List<Part> }
-data Part { text: Text, describes_image: Bool }
+data Part { text: Text, source: Span, describes_image: Bool }
 
 fn Heading.new(span: Span, roles: Roles) -> Heading {
   var parts = List<Part>(), start = span.start, images = 0
@@ -72,7 +83,10 @@ fn Heading.new(span: Span, roles: Roles) -> Heading {
     if roles.of[start] is :image_start { images += 1 }
     if roles.of[start] is :image_end { images -= end - start }
     text = roles.text(start, end)
-    if not text.is_empty() { parts.push(Part { text, describes_image: images > 0 }) }
+    if not text.is_empty() {
+      parts.push(Part { text, source: Span { start, end }, describes_image: images > 0 })
+    }
+
     start = end
   }
 
@@ -114,18 +128,64 @@ fn without_repeat(fragment: Str) -> Str {
   if is_repeat { anchor } else { fragment }
 }
 
-pub type Headings { pub readonly linked: List<Span> = [] }
+pub type Headings {
+  pub readonly linked: List<Span> = [],
+  others: List<Heading> = [],
+  // For each anchor that a link depends on, the offset of the last place that it may lead to.
+  taken: Map<Text, Size> = Map(),
+}
 
 internal fn Headings.new(sightings: Sightings, roles: Roles) -> Headings {
   var found = Headings {}
   if sightings.fragments.is_empty() { return found }
 
   repeated = Set.of(sightings.fragments.map(it => "{without_repeat(it)}"))
+  var places = copy sightings.ids
   for span in sightings.headings {
     heading = Heading.new(span, roles)
     wanted = anchors_of(heading.parts).filter(it => sightings.fragments.has(it) or repeated.has(it))
-    if not wanted.is_empty() { found.linked.push(span) }
+    for anchor in wanted { keep_last(edit places, anchor, span.start) }
+    if wanted.is_empty() { found.others.push(heading) } else { found.linked.push(span) }
+  }
+
+  for fragment in sightings.fragments {
+    anchors: List<Str> = [fragment, without_repeat(fragment)]
+    last = anchors.filter_map(it => places.get(it)).max() else continue
+    for anchor in anchors { keep_last(edit found.taken, anchor, last) }
   }
 
   found
+}
+
+fn keep_last(edit offsets: Map<Text, Size>, anchor: Str, offset: Size) {
+  offsets[anchor] = max(offset, offsets.get(anchor) else offset)
+}
+
+pub fn Headings.may_have_rivals(self) -> Bool { not @others.is_empty() and not @taken.is_empty() }
+
+// A link leads to the first place that has its anchor. So if "Color" were respelled, it would take
+// the links of a later "Colour". This finds the headings that these changes would do that to.
+pub fn Headings.rivals(self, changes: [Change]) -> List<Span> {
+  @others.filter_map(heading => {
+    if within(heading.span, changes).is_empty() { return none }
+    anchors = anchors_of(heading.parts.map(part => part.respelled(within(part.source, changes))))
+    is_rival = anchors.any(it => @taken.get(it) is some(last) and heading.span.end <= last)
+    if is_rival { heading.span } else { none }
+  })
+}
+
+fn within(span: Span, changes: [Change]) -> [Change] {
+  later = changes[changes.partition_point(it => it.at.start < span.start)..]
+  later[..later.partition_point(it => it.at.end <= span.end)]
+}
+
+// Only prose changes, and a part that's prose has just the bytes of its source.
+fn Part.respelled(self, changes: [Change]) -> Part {
+  var text = "", copied = 0
+  for change in changes {
+    text.add(@text[copied..change.at.start - @source.start] + change.replacement)
+    copied = change.at.end - @source.start
+  }
+
+  Part { ..self, text: text + @text[copied..] }
 }

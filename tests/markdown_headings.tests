@@ -82,3 +82,17 @@ test "the caller's spans come first, then markup, then a linked heading" {
   expect spared(convert(page, "GB", options))
     .starts_with("color:marked gray:markup Harbor:linked_heading labor:linked_heading")
 }
+
+test "a heading isn't respelled into the anchor of a later place that's linked" {
+  later = each(
+    "# Colour it\n[a](#colour-it)",
+    "# Colour it\n# Colour it\n[a](#colour-it-1)",
+    "# A \{#colour-it}\n[a](#colour-it)",
+    "<a id=colour-it></a> [a](#colour-it)",
+  )
+
+  expect_spares_color("# Gray\n# *Color* `it`\n{later} gray", "linked_heading")
+  expect convert("{later}\n# Color it").text == "{later}\n# Colour it"
+}
+
+expect convert("# Color\n# Colour\n# A\n[a](#a)").text == "# Colour\n# Colour\n# A\n[a](#a)"
