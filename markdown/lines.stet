@@ -92,7 +92,10 @@ internal fn Line.skip_marker(edit self, interrupts_paragraph: Bool) -> (Int, Mar
 
   outer_margin = @margin
   @skip_mark(number_size + 1)
-  @margin = if @is_blank() or @is_indented() { @margin + 1 } else { @column }
+
+  // One space belongs to the marker. So do any more, unless there are enough of them to start code.
+  @margin += 1
+  if not (@is_blank() or @is_indented()) { @margin = @column }
   (@margin - outer_margin, if mark == ')' { :label } else { :bullet })
 }
 

@@ -53,6 +53,7 @@ test "code in a list is measured from its item's indent" {
   page = each(
     "- gray\n\n     gray\n\n      color",
     "10. gray\n\n       gray\n\n        color",
+    "-    gray\n\n        gray\n\n    color",
     "-     color\n\n  gray",
     "-\tgray\n\n\tgray\n\n\t\tcolor",
     "- a\n  - b\n\n      gray\n\n        color\n\n  gray",
