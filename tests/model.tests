@@ -3,7 +3,7 @@
 // anything.
 
 import respell { Change, Conversion, Doubt, Family, Lexicon, Occurrence, Options, Span }
-import respell { SpareReason, Spared, Usage, Variety }
+import respell { Format, SpareReason, Spared, Usage, Variety }
 
 table Region | label: Str {
   us         | "US"
@@ -88,6 +88,17 @@ table Style | open: Str | close: Str {
   french    | "« "      | " »"
 }
 
+// Markup around a word. What's hidden in it would be clues, stops and quotation marks if it were
+// seen.
+table Markup | open: Str     | close: Str {
+  emphasis   | "*"           | "*"
+  strong     | "__"          | "__"
+  link       | "["           | "](a.b/bank 'Oil. \"Box')"
+  image      | "!["          | "](<cash? it>)"
+  tag        | "<b a='oil'>" | "</b><!-- “bank. -->"
+  code       | "`\"Cash. "   | " oil?`"
+}
+
 type Piece =
   | word(Word)
   | cased(Word, Case, Gap)
@@ -111,6 +122,15 @@ type Token {
   gap: Gap = :space,
   inside: SpareReason? = none,
   looks_like_label: Bool = false,
+  markup: Markup? = none,
+}
+
+fn Token.in_markup(self, markup: Markup) -> Token {
+  if markup is :code {
+    Token { ..self, markup, case: :small, inside: :markup }
+  } else {
+    Token { ..self, markup }
+  }
 }
 
 fn plain(word: Str) -> Token { Token { word } }
@@ -165,15 +185,20 @@ fn in_case(word: Str, case: Case) -> Text {
 // A text, with the place of each of its tokens' words, and the positions of the labels that count.
 type Page { text: Text, tokens: List<Token>, spans: List<Span>, labels: List<Int> }
 
-fn Page.new(pieces: [Piece]) -> Page {
-  tokens = pieces.flat_map(tokens_of)
+fn Page.new(pieces: [Piece], markups: [Markup?]) -> Page {
+  var tokens = pieces.flat_map(tokens_of)
+  for at in 0..tokens.size {
+    if markups.is_empty() or tokens[at].looks_like_label { continue }
+    if markups[at % markups.size] is some(markup) { tokens[at] = tokens[at].in_markup(markup) }
+  }
+
   var text = "", spans = List<Span>()
   for token in tokens {
-    text.add(token.before)
+    text.add(token.before + (token.markup?.open else ""))
     start = text.size
     text.add(in_case(token.word, token.case))
     spans.push(Span { start, end: text.size })
-    text.add(token.after + token.gap.written)
+    text.add((token.markup?.close else "") + token.after + token.gap.written)
   }
 
   Page { text, tokens, spans, labels: labels_in(tokens) }
@@ -254,6 +279,8 @@ fn Page.has_clue(self, entry: Entry, first: Int, last: Int, options: Options) ->
 // Gives the spelling that starts at a token, and its last token.
 fn Page.spelling_at(self, at: Int) -> (Text, Int) {
   word = @tokens[at].word
+  if @tokens[at..].first_items(2).any(it => it.markup is not none) { return (word, at) }
+
   if word == "per" and @follows(at + 1, [:space, :wrapped]) and @tokens[at + 1].word == "cent" {
     return ("per cent", at + 1)
   }
@@ -364,9 +391,12 @@ test "everything that's returned agrees with the model" (
   guesses_names: Bool,
   name: Word?,
   markings: List<Marking>,
+  markups: List<Markup?>,
 ) {
-  page = Page.new(pieces)
+  format = each(Format.all)
+  page = Page.new(pieces, if format is :markdown { markups } else { [] })
   var options = Options {
+    format,
     guesses_names,
     protected: markings.first_items(3).map(marking => marking.span_in(page.text)),
   }

@@ -1,0 +1,64 @@
+// Gives the package Markdown that nobody would write.
+
+import respell { Conversion }
+import ./pages { convert }
+
+const scraps: List<Text> = (
+  "color,Color,check,bank,é,s,1, , ,    ,\t,\n,\n,\n\n,\r\n,\r,\u{a0},.,\",',“,”,\\,&amp;,&eacute;,"
+    + "- ,1) ,> ,# ,---,===,~~~,|,\n-|-\n,[x] ,\{#color},*,**,_,`,``,[,![,],](,(,),#color,]: ,<,>,"
+    + "<b ,<b>,<p>,<h1>,</h1>,<code>,</code>,<pre>,</pre>,<style>,<!--,-->,<ab:,[a](#color)"
+).split(',').map(scrap => "{scrap}")
+
+fn jumble(picks: [u8]) -> Text { picks.map(pick => scraps[Int(pick) % scraps.size]).join("") }
+
+test "any jumble is converted, at the page's own lines and offsets, and converts back" (
+  picks: List<u8>,
+) {
+  page = jumble(picks)
+  conversion = convert(page)
+  for at in conversion.changes.map(it => it.at) + conversion.spared.map(it => it.at) {
+    expect page[at.start..at.end] == at.word and at.line == page[..at.start].count("\n") + 1
+  }
+
+  expect convert(conversion.text, "US").text == page
+}
+
+fn outside_markup(conversion: Conversion) -> Text {
+  changes = conversion.changes.map(it => it.replacement)
+  doubts = conversion.doubts.map(it => (it.at.word, it.reason))
+  spared =
+    conversion.spared.filter(it => it.reason is not :markup).map(it => (it.at.word, it.reason))
+  "{changes} {doubts} {spared} {conversion.variety} {conversion.inconsistencies.map(it => it.at.word)}"
+}
+
+const prose: List<Text> = [
+  "color", "Color", "check", "cash", "grey", "so.", "\"a", "b\"", "'c", "d'",
+]
+
+// Each of these is one piece of code, whatever is put in it.
+fn as_code(inside: Str, form: Int) -> Text {
+  line = inside.replace("\r", " ").replace("\n", " ")
+  lines = inside.replace("\r", "\n")
+  match form {
+    0 => "`a{line.replace("`", "")}`"
+    1 => "\n```\n{lines.replace("`", "")}\n```\n"
+    2 => "\n\n    a{lines.replace("\n", "\n    ")}\n"
+    3 => "\n- ~~~\n  {lines.replace("~", "").replace("\n", "\n  ")}\n  ~~~\n"
+    else => "\n<script>{lines.replace("</pre>", "")}</script>\n"
+  }
+}
+
+test "code comes through as it is, and has no say in the prose around it" (
+  before: List<u8>,
+  inside: List<u8>,
+  after: List<u8>,
+) {
+  [left, right] = [before, after].map(
+    picks => picks.map(it => prose[Int(it) % prose.size]).join(" ")
+  ) else panic("there are two")
+  form = each(0..5)
+  code = as_code(jumble(inside), form)
+  conversion = convert(left + code + right)
+  expect conversion.text.contains(code)
+  expect outside_markup(conversion) == outside_markup(convert(left + as_code("", form) + right))
+}
