@@ -17,6 +17,7 @@ type Rendering { page: read Page, seen: Prose, sources: List<Span> }
 
 internal fn Document.new(text: Str, markdown: Page?) -> Document {
   claim result.written.text == text
+  claim if markdown is none { result.is_seen_as_written() }
 
   page = markdown else return Document { written: Prose.new(text), rendering: none }
   seen = Prose.new(page.view.text)
@@ -95,4 +96,14 @@ fn Rendering.words_with_markup(self) -> List<Passage> {
   }
 
   passages
+}
+
+// Each word is seen in its own place, and nothing is protected as markup or as a heading.
+spec fn Document.is_seen_as_written(self) -> Bool {
+  identical(@seen(), @written)
+    and @structure().is_empty()
+    and @headings() is none
+    and every at, word in @written.words {
+      @position(at) == at and @source(at) == Span { start: word.start, end: word.end }
+    }
 }

@@ -100,26 +100,26 @@ spec fn Search.could_mean(self, key: Text, form: Int, source: Size?) -> Bool {
     }
 }
 
+// Clues are sought among the words that the reader sees, so a word that isn't seen has none.
 spec fn Search.has_clue(self, form: Int, place: Place) -> Bool {
-  0 <= form < @lexicon.forms.size and any at in 0..@document.seen().words.size {
-    @could_be_clue(at, place)
-      and @lexicon.forms[form].clues.has(words.key(@document.seen().word(at)))
-  }
-}
-
-spec fn Search.could_be_clue(self, at: Int, place: Place) -> Bool {
-  require 0 <= at < @document.seen().words.size
-
-  word = @document.source(at)
-  @is_near(at, place) and protections.is_reason(none, @passages, word.start, word.end)
-}
-
-// `at` counts the words that the reader sees. Nothing is near a word that isn't seen.
-spec fn Search.is_near(self, at: Int, place: Place) -> Bool {
   if not place.first <= place.last < @document.written.words.size { return false }
 
   first = @document.position(place.first) else return false
   last = @document.position(place.last) else return false
+  0 <= form < @lexicon.forms.size and any at in 0..@document.seen().words.size {
+    @could_be_clue(at, first, last)
+      and @lexicon.forms[form].clues.has(words.key(@document.seen().word(at)))
+  }
+}
+
+spec fn Search.could_be_clue(self, at: Int, first: Int, last: Int) -> Bool {
+  require 0 <= at < @document.seen().words.size
+
+  word = @document.source(at)
+  @is_near(at, first, last) and protections.is_reason(none, @passages, word.start, word.end)
+}
+
+spec fn Search.is_near(self, at: Int, first: Int, last: Int) -> Bool {
   (0 < first - at <= @request.clue_distance and @is_one_sentence(at, first))
     or (0 < at - last <= @request.clue_distance and @is_one_sentence(last, at))
 }

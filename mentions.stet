@@ -94,7 +94,14 @@ fn Search.meanings(self, protection: Protection, place: Place) -> List<Meaning> 
   claim @are_meanings(result, place, none)
 
   forms = @lexicon.find(place.key)
-  nearby = if forms.size > 1 { @keys_near(protection, place) } else { [] }
+  nearby = if forms.size > 1
+      and @document.position(place.first) is some(first)
+      and @document.position(place.last) is some(last) {
+    @keys_near(protection, first, last)
+  } else {
+    []
+  }
+
   forms.map(form => Meaning {
     form,
     has_clue: nearby.any(it => @lexicon.forms[form].clues.has(it)),
@@ -154,21 +161,19 @@ fn Search.varieties_with(self, key: Text, meanings: [Meaning]) -> List<Text>? {
 
 // Returns the keys of the words that are near enough to be clues. A protected word is never a clue,
 // since "Mr Cash" says nothing about money.
-fn Search.keys_near(self, protection: Protection, place: Place) -> List<Text> {
-  proved require protection.is_of(@passages),
-    place.first <= place.last < @document.written.words.size
+fn Search.keys_near(self, protection: Protection, first: Size, last: Size) -> List<Text> {
+  proved require protection.is_of(@passages), last < @document.seen().words.size
+  require first <= last
   claim every key in result {
     any at in 0..@document.seen().words.size {
-      @could_be_clue(at, place) and key == words.key(@document.seen().word(at))
+      @could_be_clue(at, first, last) and key == words.key(@document.seen().word(at))
     }
   }
 
   claim every at in 0..@document.seen().words.size {
-    if @could_be_clue(at, place) { result.has(words.key(@document.seen().word(at))) }
+    if @could_be_clue(at, first, last) { result.has(words.key(@document.seen().word(at))) }
   }
 
-  first = @document.position(place.first) else return []
-  last = @document.position(place.last) else return []
   (seen, distance) = (@document.seen(), @request.clue_distance)
   var low = first, high = last
   while first - low < distance and not seen.opens_sentence[low] {
@@ -187,17 +192,17 @@ fn Search.keys_near(self, protection: Protection, place: Place) -> List<Text> {
 
   // The two loops reached just the words that are near.
   prove every at in 0..seen.words.size {
-    @is_near(at, place) == (low <= at < first or last < at <= high)
+    @is_near(at, first, last) == (low <= at < first or last < at <= high)
   }
 
   var keys = List<Text>()
   for at in low..high + 1 {
     invariant every i in low..at {
-      if @could_be_clue(i, place) { keys.has(words.key(seen.word(i))) }
+      if @could_be_clue(i, first, last) { keys.has(words.key(seen.word(i))) }
     }
 
     word = @document.source(at)
-    if (at < first or last < at) and protection.reason(word.start, word.end) is none {
+    if not first <= at <= last and protection.reason(word.start, word.end) is none {
       keys.push(words.key(seen.word(at)))
     }
   }
