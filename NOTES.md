@@ -1,7 +1,7 @@
 # Notes
 
 ## Open questions
-None.
+- **Should a word be spared where respelling it would make a new link?** Today `[color]` is prose on a page that defines only `[colour]`, so it changes and becomes a link. Inside another link's text, that undoes the outer link. A dead link to `#colour` can likewise start leading to a respelled "Color".
 
 ## Rules that must always hold
 1. Names and quotations come through exactly as I wrote them. That covers a speech, and a quotation that's closed in its own paragraph, apart from the limits that README.md gives.
@@ -13,8 +13,8 @@ None.
 7. Whether the words after a closed, quoted phrase are converted doesn't depend on how the next paragraph starts, or where lines wrap. This gives way to rule 1 where the phrase lies within what may be a longer quotation, since a spared word is reported, and a misquotation gets printed.
 8. Stating the source never changes which variety or inconsistencies I'm told of.
 9. In a paragraph that has no list, a name inside a sentence comes through as I wrote it, even if the line wraps just before a bracketed number. A decimal that opens a paragraph is a label, so that paragraph has a list.
-10. In Markdown, code and tags come through exactly as I wrote them, and every link on the page leads where it did.
-11. What's inside a piece of code never affects how the prose around it is converted.
+10. In Markdown, code and tags come through exactly as I wrote them, and every link on the page leads where it did, apart from the open question.
+11. What's inside a piece of code never affects how the prose around it is converted, apart from the soft hyphen that README.md gives as a limit. This gives way to rule 10: code in a heading is part of its anchor, and an `href` in a `pre` or `code` element is a link.
 12. Nothing about Markdown has a say in how plain text is converted.
 
 ## Other rules
@@ -50,6 +50,15 @@ None.
 ## Other rules for Markdown
 - A page is read as CommonMark has it, with GitHub's tables, and is never refused. A form that's read more simply gets more protection, never less.
 - Front matter, code, tags, comments, links' targets and titles, labels and definitions are spared as markup, and a block quotation as a quotation.
-- A heading that the page links to is spared as a linked heading, unless it ends in its own id.
+- A heading that the page links to is spared as a linked heading, unless it ends in its own id. So is one whose respelled anchor would take a link from a later heading, id or `name`.
 - The rest is read as its reader sees it, by the rules for plain text.
 - Where reasons overlap, the caller's spans come first, then markup, then a linked heading.
+- A list's item starts a sentence. As in plain text, it takes a blank line to start a paragraph, so an unclosed quotation runs on through a tight list.
+- A label counts at the start of a heading, since the reader doesn't see the `#`.
+- A `code` element and an address in angle brackets count as one word, like code in backticks. A `pre` element ends a paragraph, and a script or a style sheet takes up no room.
+- `<br>` and the tags of blocks, such as `<p>` and `<td>`, read as a space.
+- An escape or an entity reads as its character, so `&quot;` can open a quotation.
+- A label that's seen, as in `[Center]`, counts toward a clue's distance and can show that a word is a name.
+- A listed word that the reader doesn't see, or that's in a code block, has no clues.
+- A fence that isn't closed ends with its list item or block quotation, if it's in one.
+- A lone CR ends a line, as CommonMark says, but isn't counted in line numbers.

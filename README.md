@@ -57,16 +57,53 @@ A spelling with two meanings takes two families, like "check" above. It's conver
 | `protected` | `[]` | Protects these `Span`s of bytes, such as markup, code or an indented quotation. |
 | `source` | `none` | States the original's variety, which rules out meanings when a word is converted: a British "check" is never changed to "cheque". |
 | `clue_distance` | `5` | How many words away a clue may be, within the sentence. |
+| `format` | `:plain` | With `:markdown`, protects a page's markup and reads the rest as its reader sees it. See [Markdown](#markdown). |
 
 `variety` and `inconsistencies` are the same with any `source` as with none. So "We cash a check" is listed as American in a text that you state is British. A misleading clue, as in "check your bank balance", can then list a word that's right.
 
-Quotations in "…", '…', “…”, ‘…’, „…“, «…», 「…」 and Unicode's other quotation marks are protected, within the limits below, and so are web and mail addresses and file names. The text is read as plain prose, and the guesses about names and apostrophes are tuned for English. [NOTES.md](NOTES.md) has the finer rules.
+Quotations in "…", '…', “…”, ‘…’, „…“, «…», 「…」 and Unicode's other quotation marks are protected, within the limits below, and so are web and mail addresses and file names. The guesses about names and apostrophes are tuned for English. [NOTES.md](NOTES.md) has the finer rules.
 
 - **List a name** that's in all capitals, or whose word only ever opens a sentence. That word is known only when more of the name follows it, as in "Gray Smith" or "Center for the Arts". It's converted in "Gray left" and "Center on Budget".
 - **Mark an address** that could be prose, such as `src/color`, `.color`, `color.7z` or `10.0.0.1/color`.
 - **End lines with LF or CR LF,** and join words that a plain hyphen splits across lines. In "dis-" and then "color", the second half is converted.
 
 Ten megabytes of prose take about half a second and 140 MB.
+
+## Markdown
+With `Options { format: :markdown }`, the text is read as CommonMark, with GitHub's tables. No page is refused. The other options work as before, and lines and offsets refer to the original page.
+
+| Spared as | What |
+|-|-|
+| `:markup` | Front matter between `---` lines. Fenced code, indented code and code in backticks. HTML's tags, comments and entities, and everything in `code`, `pre`, `script` and `style`. A link's or an image's target and title, an address in angle brackets, a reference's label and its definition. |
+| `:linked_heading` | A heading that a link, a definition or an `href` on the page points to. Also one that would take a later heading's links if it were respelled, as "Color" would before a linked "Colour". |
+| `:quotation` | A block quotation. |
+
+Where reasons overlap, your own spans come first, then markup, then a linked heading.
+
+**Links from other pages aren't seen.** To keep those working, mark the heading or end it in its own id, such as `{#gray}`. A heading with an id may change, and its id never does.
+
+The rest is read as its reader sees it, by the rules for plain text:
+
+- Emphasis marks, tags, and a link's brackets and target take up no room, so `[Labor](x) Day` is a name. They still separate words, so `per *cent*` doesn't change.
+- Code in backticks counts as one word in small letters, and is never a clue. Quotation marks in markup open and close nothing.
+- A heading, a table's cell and a block quotation are each a paragraph of their own, and a code block ends a paragraph. A task's `[x]` is part of its bullet.
+- A capital in a heading or a table's header row doesn't make that word a name elsewhere.
+
+**Where more is protected than CommonMark calls for:**
+
+- In a block of HTML, backticks and links between two tags are read as they would be in a paragraph.
+- A `code`, `pre`, `script` or `style` element that's never closed runs to the end of the page, and so does such a comment in a block of HTML.
+- A word with an escape or an entity inside it, such as `text\_color`, is markup. So is one with markup beside an inner apostrophe, other than a possessive's.
+- A link points to a heading whatever its capitals, and with or without the heading's emoji and its images' descriptions. `<h1>` to `<h6>` can be linked headings too.
+
+**What you must mark yourself:**
+
+- Other extensions are prose, such as footnotes, math, `~~`, template tags and front matter between `+++` lines.
+- As on GitHub, a `|` ends a table's cell even between backticks, which leaves them unmatched. Write `\|`.
+- Brackets that make no link are prose, though respelling may make them one: `[color]` becomes `[colour]` on a page that defines only `[colour]`. Inside another link's text, that would undo the outer link.
+- A soft hyphen at the very end of a heading or of indented code joins its word to the first word of the next line, which then isn't converted.
+
+Ten megabytes of Markdown take under a second and up to 500 MB. The worst pages that were tried, of nothing but marks, took a second and a half and 1 GB.
 
 ## Lists
 A list's label acts like a bullet. The sentence before it ends, and the word after it opens a new one, so "Color" is converted in `1) Color the page`, unless the usual signs show that it's a name. The label itself is never a clue.
@@ -120,25 +157,26 @@ These hold for every call of `convert` that returns, and are about the `Conversi
 
 - **The text.** The new text is exactly the original with the reported changes made. Every other byte is kept.
 - **Only whole listed words change.** Each change is to whole words that a family lists, and writes that family's spelling for the target. A lexicon has each stem with each of its endings and its family's clues, and nothing else.
-- **No listed word is missed.** The text is read from the left, and wherever listed spellings start, the longest is taken.
+- **No listed word is missed.** The text is read from the left, and wherever listed spellings start, the longest is taken. In Markdown, a spelling doesn't run across markup or from one block to another.
 - **They keep their capitals.** Small letters, a first capital, all capitals and Title Case carry over. Any other capital stays on its letter as far as the two spellings begin or end alike.
-- **Meanings.** An unprotected word takes a spelling exactly when that's its only target, or the only one that clues favor. Otherwise it's in `doubts`, with just its choices and the right reason. The targets are those of all the families that have the word, less any that a stated source rules out. The clues are the unprotected words within `clue_distance`, in the same sentence.
-- **Protection.** Each span that you marked, and each passage that was found to be a name, an address or a quotation, is in the new text byte for byte. Nothing else is protected. `spared` has just the words there that would have been changed or flagged, each with the reason of a passage that it touches.
+- **Meanings.** An unprotected word takes a spelling exactly when that's its only target, or the only one that clues favor. Otherwise it's in `doubts`, with just its choices and the right reason. The targets are those of all the families that have the word, less any that a stated source rules out. The clues are the unprotected words within `clue_distance`, in the same sentence. In Markdown, those are among the words that were found to be seen.
+- **Protection.** Each span that you marked, and each passage that was found to be a name, an address, a quotation, markup or a heading that a link depends on, is in the new text byte for byte. Nothing else is protected. `spared` has just the words there that would have been changed or flagged, each with the reason of a passage that it touches.
 - **The variety.** A word fits the varieties that have its spelling, for a meaning that clues favor if they favor any. A stated source rules out no meaning here. An identified variety fits more of the unprotected words than any other, and a tie lists just the leaders. `inconsistencies` has just the words that a leader doesn't fit, and is empty exactly when one variety fits them all.
 - **Failure.** `convert` fails exactly when a variety is unknown, or a span isn't a range of the text.
 
 The claims are at the top of `convert` in respell.stet, and most of their terms are in mention_rules.stet.
 
 ## What's only tested
-The proofs take the first four of these as given, so a mistake in one would leave them true.
+The proofs take the first five of these as given, so a mistake in one would leave them true.
 
 - Finding names, addresses and quotations, and where sentences start, which takes in finding a list's labels.
+- Reading Markdown: finding its markup, its blocks and the headings that links depend on, and working out what its reader sees. So it's only tested that code, tags and links come through, and that code has no say in the prose around it.
 - When two spellings are the same word: case, normal forms, soft hyphens, and the kinds of space and hyphen. The proof about capitals reads a word in that normal form too.
 - Which characters are letters, joiners, separators and capitals, apart from ASCII's letters and digits, and which gaps are a line break after a soft hyphen.
 - Joining a stem to its ending, in lower case and without a possessive, and which families `Lexicon.new` accepts.
 - The case of the letters where two spellings differ, in a word with an unusual capital.
 - Line numbers, the order of a doubt's choices, and which reason is given where passages overlap.
 
-tests/model.tests compares every field of the result with a plain model, on generated texts and options. tests/sources.tests checks that `variety` and `inconsistencies` are exactly the same with a source as without. tests/quotations.tests generates quotations that hold punctuation, apostrophes and other quotations, and checks that a closed phrase ends at its mark, however the text wraps and whatever follows. tests/marks.tests tries each of Unicode's quotation marks, and tests/names.tests sets names and addresses among all sorts of punctuation. tests/lists.tests tries each kind of label, compares lists with their bulleted forms, and wraps prose before bracketed numbers. tests/jumbles.tests tries text that nobody would write.
+tests/model.tests compares every field of the result with a plain model, on generated texts and options, both plain and with markup around their words. tests/sources.tests checks that `variety` and `inconsistencies` are exactly the same with a source as without. tests/quotations.tests generates quotations that hold punctuation, apostrophes and other quotations, and checks that a closed phrase ends at its mark, however the text wraps and whatever follows. tests/marks.tests tries each of Unicode's quotation marks, and tests/names.tests sets names and addresses among all sorts of punctuation. tests/lists.tests tries each kind of label, compares lists with their bulleted forms, and wraps prose before bracketed numbers. tests/jumbles.tests tries text that nobody would write. The tests/markdown_*.tests files try each form of Markdown, and put jumbles of its marks inside code. test/large_pages.stet times pages of ten megabytes.
 
 That changes are in order and never overlap is also checked on every call, as are indexes and arithmetic. It isn't proved that a call never panics.

@@ -170,3 +170,5 @@ test "a capital in a heading or a header row makes a name only there" {
   expect convert("Color|b\n-|-\n\n{title}\n# Color\nColor").text
     == "Colour|b\n-|-\n\n{title}\n# Colour\nColour"
 }
+
+expect convert("# 1.2 Color it").text == "# 1.2 Colour it"

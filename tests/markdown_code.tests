@@ -47,3 +47,8 @@ test "an escape or an entity is read as its character" {
 test "part of a word doesn't change because an escape or an entity is beside it" {
   expect_spares_color("text\\_color color&eacute; dis&shy;color")
 }
+
+test "a word in backticks has the clues around it, and one that isn't seen has none" {
+  expect spared(convert("`check` the oil")) == ""
+  expect spared(convert("[oil](check)\n\n    check oil")) == "check:markup check:markup"
+}

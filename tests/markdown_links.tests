@@ -75,3 +75,6 @@ test "a label that's seen takes up room, but is no clue and opens no quotation" 
   expect convert("cash [a b c d's] e check{definitions}").doubts.size == 1
   expect_spares_color("[\"a] gray{definitions}")
 }
+
+// README.md gives this as a limit.
+expect convert("[color]\n\n[colour]: a").text == "[colour]\n\n[colour]: a"
