@@ -179,4 +179,4 @@ The proofs take the first five of these as given, so a mistake in one would leav
 
 tests/model.tests compares every field of the result with a plain model, on generated texts and options, both plain and with markup around their words. tests/sources.tests checks that `variety` and `inconsistencies` are exactly the same with a source as without. tests/quotations.tests generates quotations that hold punctuation, apostrophes and other quotations, and checks that a closed phrase ends at its mark, however the text wraps and whatever follows. tests/marks.tests tries each of Unicode's quotation marks, and tests/names.tests sets names and addresses among all sorts of punctuation. tests/lists.tests tries each kind of label, compares lists with their bulleted forms, and wraps prose before bracketed numbers. tests/jumbles.tests tries text that nobody would write. The tests/markdown_*.tests files try each form of Markdown, and put jumbles of its marks inside code. test/large_pages.stet times pages of ten megabytes.
 
-That changes are in order and never overlap is also checked on every call, as are indexes and arithmetic. It isn't proved that a call never panics.
+That changes are in order and never overlap, and that a spelling's words are seen in order, is also checked on every call, as are indexes and arithmetic. It isn't proved that a call never panics.

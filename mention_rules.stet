@@ -73,6 +73,8 @@ spec fn Search.are_candidates(self, candidates: [Candidate], written: Text, plac
 
 // A stated source has no say in which varieties a word fits.
 spec fn Search.are_fitting_varieties(self, names: List<Text>?, place: Place) -> Bool {
+  opaque
+
   any meanings: List<Meaning> {
     @are_meanings(meanings, place, none) and @are_varieties_with(names, place.key, meanings)
   }
@@ -88,6 +90,13 @@ spec fn Search.are_meanings(self, meanings: [Meaning], place: Place, source: Siz
     })
     and (meanings.size == 1
       or every meaning in meanings { meaning.has_clue == @has_clue(meaning.form, place) })
+}
+
+spec fn Search.are_right(self, lookups: [Lookup]) -> Bool {
+  every it in lookups {
+    it.place.first <= it.place.last < @document.written.words.size
+      and @are_meanings(it.meanings, it.place, none)
+  }
 }
 
 // The form has this spelling: in the source if any form does, and otherwise in any variety.

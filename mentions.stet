@@ -50,7 +50,7 @@ internal fn find(search: Search) -> List<Mention> {
 
   prose = search.document.written
   protection = Protection.new(prose.text.size, search.passages)
-  var found = List<Mention>(), next = 0
+  var found = List<Mention>(), recent = List<Lookup>(), next = 0
   for first in 0..prose.words.size {
     // What's been found is right and in order, and no listed word has been passed over.
     invariant every mention in found { search.has(mention) }
@@ -59,11 +59,13 @@ internal fn find(search: Search) -> List<Mention> {
     invariant every mention in found { next > 0 and mention.at.end <= prose.words[next - 1].end }
     invariant every i in 0..next { search.is_accounted_for(i, found) }
     invariant every i in 0..first { search.is_accounted_for(i, found) }
+    invariant search.are_right(recent)
 
     if first < next { continue }
     Match { key, last } = search.lexicon.phrases.longest(prose, first) else continue
     next = last + 1
-    found.push(search.mention(protection, Place { first, last, key }))
+    place = Place { first, last, key }
+    found.push(search.mention(protection, place, search.look_up(protection, place, edit recent)))
   }
 
   found
@@ -72,21 +74,54 @@ internal fn find(search: Search) -> List<Mention> {
 // A run of words, and the key that they're listed under.
 data Place { first: Size, last: Size, key: Text }
 
-fn Search.mention(self, protection: Protection, place: Place) -> Mention {
+fn Search.mention(self, protection: Protection, place: Place, meanings: [Meaning]) -> Mention {
   proved require @has_known_varieties(), protection.is_of(@passages), @is_longest(place)
+  proved require @are_meanings(meanings, place, none)
   claim @is_mention_at(result, place)
 
   (start, end) =
     (@document.written.words[place.first].start, @document.written.words[place.last].end)
   written: Text = @document.written.text[start..end]
-  meanings = @meanings(protection, place)
   candidates = @candidates(@left_by_source(meanings, place), written, place)
   Mention {
     at: Occurrence { word: written, start, end, line: @document.written.words[place.first].line },
     protected_as: protection.reason(start, end),
     candidates,
-    only_in: @varieties_with(place.key, meanings),
+    only_in: @fitting_varieties(meanings, place),
   }
+}
+
+data Lookup { place: Place, meanings: List<Meaning> }
+
+// All the words in a piece of code are seen as one, so they have the same neighbors. `recent` saves
+// reading those again each time that the code repeats a word.
+fn Search.look_up(
+  self,
+  protection: Protection,
+  place: Place,
+  edit recent: List<Lookup>,
+) -> List<Meaning> {
+  proved require @has_known_varieties(), protection.is_of(@passages), @is_longest(place)
+  proved require @are_right(recent)
+  claim @are_meanings(result, place, none)
+  claim @are_right(recent)
+
+  if recent.last() is some(it) and not @is_seen_with(it.place, place) { recent.clear() }
+  same = recent.find_where(it => it.place.key == place.key and @is_seen_with(it.place, place))
+  if same is some(at) { return recent[at].meanings }
+
+  meanings = @meanings(protection, place)
+  word = @document.written.words[place.first]
+  if meanings.size > 1 and protection.reason(word.start, word.end) is not none {
+    recent.push(Lookup { place, meanings })
+  }
+
+  meanings
+}
+
+fn Search.is_seen_with(self, one: Place, other: Place) -> Bool {
+  @document.position(one.first) == @document.position(other.first)
+    and @document.position(one.last) == @document.position(other.last)
 }
 
 fn Search.meanings(self, protection: Protection, place: Place) -> List<Meaning> {
@@ -136,6 +171,13 @@ fn Search.candidate(self, meaning: Meaning, written: Text, key: Text) -> Candida
   }
 
   Candidate { spelling, has_clue: meaning.has_clue }
+}
+
+fn Search.fitting_varieties(self, meanings: [Meaning], place: Place) -> List<Text>? {
+  proved require @are_meanings(meanings, place, none)
+  claim @are_fitting_varieties(result, place)
+
+  @varieties_with(place.key, meanings)
 }
 
 // Clues count here too: "check" is spelled the same everywhere, but "cash a check" is American.

@@ -15,10 +15,18 @@ const patterns: List<List<Text>> = [
   ["a <!--", "<?", "<a b=\"", "<ab:"],
   ["- ", "a", "\n", "> ", "a\n"],
   ["[a]: b\n", "|-|\n", "# color\n", "# colour\n[a](#colour)\n"],
+  ["a", "`", "check ", "`"],
 ]
 
 fn main() -> u8 {
-  lexicon = Lexicon.new(["US", "GB"], [Family { stems: ["color", "colour"] }])
+  lexicon = Lexicon.new(
+    ["US", "GB"],
+    [
+      Family { stems: ["color", "colour"] },
+      Family { stems: ["check", "cheque"], clues: ["bank"] },
+      Family { stems: ["check", "check"] },
+    ],
+  )
   for parts in patterns {
     page = parts.map(it => it.repeat(page_size / parts.size / it.size)).join("") + "\n\nA color"
     start = Clock.monotonic()
