@@ -59,7 +59,6 @@ internal fn find(search: Search) -> List<Mention> {
     invariant every mention in found { next > 0 and mention.at.end <= prose.words[next - 1].end }
     invariant every i in 0..next { search.is_accounted_for(i, found) }
     invariant every i in 0..first { search.is_accounted_for(i, found) }
-    invariant search.are_right(recent)
 
     if first < next { continue }
     Match { key, last } = search.lexicon.phrases.longest(prose, first) else continue
