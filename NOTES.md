@@ -1,7 +1,7 @@
 # Notes
 
 ## Open questions
-- **Should a word be spared where respelling it would make a new link?** Today `[color]` is prose on a page that defines only `[colour]`, so it changes and becomes a link. Inside another link's text, that undoes the outer link. A dead link to `#colour` can likewise start leading to a respelled "Color".
+None.
 
 ## Rules that must always hold
 1. Names and quotations come through exactly as I wrote them. That covers a speech, and a quotation that's closed in its own paragraph, apart from the limits that README.md gives.
@@ -13,18 +13,19 @@
 7. Whether the words after a closed, quoted phrase are converted doesn't depend on how the next paragraph starts, or where lines wrap. This gives way to rule 1 where the phrase lies within what may be a longer quotation, since a spared word is reported, and a misquotation gets printed.
 8. Stating the source never changes which variety or inconsistencies I'm told of.
 9. In a paragraph that has no list, a name inside a sentence comes through as I wrote it, even if the line wraps just before a bracketed number. A decimal that opens a paragraph is a label, so that paragraph has a list.
-10. In Markdown, code and tags come through exactly as I wrote them, and every link on the page leads where it did, apart from the open question.
-11. What's inside a piece of code never affects how the prose around it is converted, apart from the soft hyphen that README.md gives as a limit. This gives way to rule 10: code in a heading is part of its anchor, and an `href` in a `pre` or `code` element is a link.
+10. In Markdown, code and tags come through exactly as I wrote them, and every link on the page leads where it did. Respelling may make a new link, or bring a dead one to life, but never undoes one that works.
+11. What's inside a piece of code never affects how the prose around it is converted. This gives way to rule 10: code in a heading is part of its anchor, and an `href` in a `pre` or `code` element is a link.
 12. Nothing about Markdown has a say in how plain text is converted.
+13. Outside headings and header rows, the new text is the same whether or not headings in Title Case are converted.
 
 ## Other rules
-- A name is one that the caller lists, an address, or a word whose capital doesn't come from opening a sentence. So a heading in Title Case is spared too.
+- A name is one that the caller lists, an address, or a word whose capital doesn't come from opening a sentence. So a heading in Title Case is spared too, unless the caller asks for it to be converted.
 - Only LF and CR LF end a line. A lone CR and Unicode's separators are spaces. Any of Unicode's spaces can indent a line, or fill a blank one.
 - A clue is nearby if it's within five words on either side, in the same sentence. The caller can change the five.
 - Clues favor exactly one target when that one has a clue nearby and no other has. Two clues against one is still flagged.
 - The identified variety never decides what a word means. One stray "grey" would make an American text look British, and its every "check" would pass unflagged. A caller who knows the variety can state it.
 - Digits, accents, and an inner apostrophe or underscore are part of a word. A hyphen isn't, so "color-blind" becomes "colour-blind". It separates two words at the end of a line too, so a wrapped "co-operate" isn't found. Where listed spellings start at the same word, the longest wins.
-- A word matches whatever its case, its Unicode normal form or its soft hyphens. Case is Unicode's, so İ and ı don't match i and I. A word goes on past a line break that follows a soft hyphen. A soft hyphen or a line break inside a word that changes is lost with it.
+- A word matches whatever its case, its Unicode normal form or its soft hyphens. Case is Unicode's, so İ and ı don't match i and I. A word goes on past a line break that follows a soft hyphen, but in Markdown never into or out of a block of text, such as a paragraph, a heading or a cell. A soft hyphen or a line break inside a word that changes is lost with it.
 - Listing a possessive lists its word, so "mom's" and "mum's" list "mom" and "mum".
 - An unusual capital stays on its letter, so "ColorBlind" becomes "ColourBlind". New letters in a run of capitals are capitals, as in "CHEQUEs".
 - A spelling of several words in Title Case stays in Title Case, so "Per Cent" becomes "Percent".
@@ -51,6 +52,7 @@
 - A page is read as CommonMark has it, with GitHub's tables, and is never refused. A form that's read more simply gets more protection, never less.
 - Front matter, code, tags, comments, links' targets and titles, labels and definitions are spared as markup, and a block quotation as a quotation.
 - A heading that the page links to is spared as a linked heading, unless it ends in its own id. So is one whose respelled anchor would take a link from a later heading, id or `name`.
+- A word in brackets is spared as markup if respelling it would make a link or an image that undoes a working one. Where several words of one label would change, they're all spared.
 - The rest is read as its reader sees it, by the rules for plain text.
 - Where reasons overlap, the caller's spans come first, then markup, then a linked heading.
 - A list's item starts a sentence. As in plain text, it takes a blank line to start a paragraph, so an unclosed quotation runs on through a tight list.
@@ -62,3 +64,9 @@
 - A listed word that the reader doesn't see, or that's in a code block, has no clues.
 - A fence that isn't closed ends with its list item or block quotation, if it's in one.
 - A lone CR ends a line, as CommonMark says, but isn't counted in line numbers.
+
+## Other rules for Title Case
+- A heading, or a cell of a header row, is in Title Case if each word that its reader sees has a capital or a digit. Code doesn't count, nor does a word straight after a hyphen, nor do the small words that README.md lists.
+- The capital or the digit may be anywhere in the word, as in "iPhone". Unicode's hyphens count as hyphens, and dashes don't.
+- When such a heading is converted, its own capitals show no names. A capitalized word in it is still a name if the text outside headings and header rows shows that it is.
+- A cell that isn't in Title Case is read just as it is with the option off, so the capitals of its whole row can still make a name there.
