@@ -86,7 +86,7 @@ The rest is read as its reader sees it, by the rules for plain text:
 
 - Emphasis marks, tags, and a link's brackets and target take up no room, so `[Labor](x) Day` is a name. They still separate words, so `per *cent*` doesn't change.
 - Code in backticks counts as one word in small letters, and is never a clue. Quotation marks in markup open and close nothing.
-- A heading, a table's cell and a block quotation are each a paragraph of their own, and a code block ends a paragraph. A task's `[x]` is part of its bullet.
+- A heading, a table's cell and a block quotation are each a paragraph of their own, and a code block ends a paragraph. A soft hyphen joins no word to one in another block. A task's `[x]` is part of its bullet.
 - A capital in a heading or a table's header row doesn't make that word a name elsewhere.
 
 **Where more is protected than CommonMark calls for:**
@@ -101,7 +101,6 @@ The rest is read as its reader sees it, by the rules for plain text:
 - Other extensions are prose, such as footnotes, math, `~~`, template tags and front matter between `+++` lines.
 - As on GitHub, a `|` ends a table's cell even between backticks, which leaves them unmatched. Write `\|`.
 - Brackets that make no link are prose, though respelling may make them one: `[color]` becomes `[colour]` on a page that defines only `[colour]`. Inside another link's text, that would undo the outer link.
-- A soft hyphen at the very end of a heading or of indented code joins its word to the first word of the next line, which then isn't converted.
 
 Ten megabytes of Markdown take under a second and up to 500 MB. The worst pages that were tried, of nothing but marks, took a second and a half and 1 GB.
 

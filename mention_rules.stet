@@ -298,6 +298,8 @@ proof fn respelling_is_harmless(change: Change, mention: Mention, search: Search
   prove every word in search.document.written.words {
     words.stands_alone(search.document.written.text, word.start, word.end)
   } by {
-    words.word_stands_alone(search.document.written.text, word.start, word.end)
+    words.word_stands_alone(
+      search.document.written.text, search.document.written.edges, word.start, word.end,
+    )
   }
 }

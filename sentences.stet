@@ -20,9 +20,9 @@ internal type Prose {
   internal readonly words: List<Word>,
   internal readonly opens_sentence: List<Bool>,
   // The offsets, in order, where a paragraph starts or ends though there may be no blank line.
-  edges: [Size],
+  internal readonly edges: [Size],
 } where opens_sentence.size == words.size
-  claim words.are_words_of(@text, @words)
+  claim words.are_words_of(@text, @edges, @words)
   claim every word in @words {
     @text.is_boundary(word.start) and @text.is_boundary(word.end)
   }
@@ -30,7 +30,7 @@ internal type Prose {
 internal fn Prose.new(text: Str, edges: [Size] = []) -> Prose {
   claim result.text == text
 
-  found = words.split(text)
+  found = words.split(text, edges)
   Prose { text, words: found, opens_sentence: sentence_starts(text, found), edges }
 }
 
@@ -45,8 +45,7 @@ internal fn Prose.gap_before(self, at: Size) -> Str {
 internal fn Prose.link_before(self, at: Size) -> Str {
   gap = @gap_before(at)
   start = @words[at].start
-  next_edge = @edges.get(@edges.partition_point(edge => edge < start - gap.size))
-  if next_edge is some(edge) and edge <= start { "\n\n" } else { gap }
+  if words.has_edge(@edges, start - gap.size, start) { "\n\n" } else { gap }
 }
 
 // Says whether each word opens a sentence. Each word of a list's label is a sentence by itself, so

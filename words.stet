@@ -14,20 +14,23 @@ internal fn Word.text(self, text: Str) -> Str {
   text[@start..@end]
 }
 
-// A possessive 's belongs to no word, so that "neighbor's" is found under "neighbor".
-internal fn split(text: Str) -> List<Word> {
-  claim are_words_of(text, result)
+// A possessive 's belongs to no word, so that "neighbor's" is found under "neighbor". The edges
+// are the offsets, in order, where a paragraph starts or ends though there may be no blank line.
+internal fn split(text: Str, edges: [Size] = []) -> List<Word> {
+  claim are_words_of(text, edges, result)
   claim every word in result { text.is_boundary(word.start) and text.is_boundary(word.end) }
 
   // The harm to avoid is taking part of a word, such as the "color" of "discolor", for a word.
   claim every word in result { stands_alone(text, word.start, word.end) } by {
-    word_stands_alone(text, word.start, word.end)
+    word_stands_alone(text, edges, word.start, word.end)
   }
 
   var words = List<Word>(), done = 0, line = 1
   loop {
-    invariant done <= text.size and not is_in_run(text, done)
-    invariant every word in words { is_word(text, word.start, word.end) and word.end <= done }
+    invariant done <= text.size and not is_in_run(text, edges, done)
+    invariant every word in words {
+      is_word(text, edges, word.start, word.end) and word.end <= done
+    }
 
     invariant every at in 0..done {
       if is_letter_at(text, at) {
@@ -39,7 +42,7 @@ internal fn split(text: Str) -> List<Word> {
     if start == text.size { return words }
 
     line += text[(words.last()?.start else 0)..start].count("\n")
-    done = run_end(text, start)
+    done = run_end(text, edges, start)
     words.push(Word { start, end: without_possessive(text, start, done), line })
   }
 }
@@ -61,30 +64,36 @@ fn next_letter(text: Str, start: Size) -> Size {
 }
 
 // Returns the end of the letters that are tied to the one at `start`.
-fn run_end(text: Str, start: Size) -> Size {
+fn run_end(text: Str, edges: [Size], start: Size) -> Size {
   proved require is_letter_at(text, start)
-  claim start < result <= text.size and text.is_boundary(result) and not is_in_run(text, result)
-  claim every at in start + 1..result { is_in_run(text, at) }
+  claim start < result <= text.size
+    and text.is_boundary(result)
+    and not is_in_run(text, edges, result)
+  claim every at in start + 1..result { is_in_run(text, edges, at) }
 
   var last = start
   loop {
     end = last + char_at(text, last).1
-    next = tied_letter(text, last, end) else return end
+    next = tied_letter(text, edges, last, end) else return end
     last = next
   }
 }
 
 // Finds the letter that goes on from the one in `last..end`, if one does.
-fn tied_letter(text: Str, last: Size, end: Size) -> Size? {
+fn tied_letter(text: Str, edges: [Size], last: Size, end: Size) -> Size? {
   proved require is_letter_at(text, last), end == after(text, last)
-  claim if result is some(next) { last < next and are_tied(text, last, next) }
+  claim if result is some(next) { last < next and are_tied(text, edges, last, next) }
   claim if result is none {
-    every next in end..text.size { not are_tied(text, last, next) }
+    every next in end..text.size { not are_tied(text, edges, last, next) }
   }
 
   if text.bytes[end..].starts_with(soft_hyphen) {
     next = next_letter(text, end)
-    if next < text.size and is_hyphenation(text.bytes[end..next]) { return next }
+    if next < text.size
+        and is_hyphenation(text.bytes[end..next])
+        and not has_edge(edges, end, next) {
+      return next
+    }
   }
 
   var at = end
@@ -136,6 +145,11 @@ fn is_hyphenation(gap: [u8]) -> Bool {
     and gap[soft_hyphen.size..].utf8() is some(rest)
     and rest.count("\n") == 1
     and after_spaces(rest).is_empty()
+}
+
+// One of the edges lies in `start..=end`.
+internal fn has_edge(edges: [Size], start: Int, end: Int) -> Bool {
+  edges.get(edges.partition_point(edge => edge < start)) is some(next) and next <= end
 }
 
 // Either end of the text counts as a space.
@@ -202,8 +216,8 @@ internal fn key(word: Str) -> Text {
 }
 
 // The list has each of the text's words, in order, and nothing else.
-internal spec fn are_words_of(text: Str, words: [Word]) -> Bool {
-  (every word in words { is_word(text, word.start, word.end) })
+internal spec fn are_words_of(text: Str, edges: [Size], words: [Word]) -> Bool {
+  (every word in words { is_word(text, edges, word.start, word.end) })
     and (every i in 0..words.size {
       every j in i + 1..words.size { words[i].end <= words[j].start }
     })
@@ -221,10 +235,11 @@ spec fn has_letter(text: Str, word: Word, at: Int) -> Bool {
 }
 
 // The bytes are a whole run of letters, less any possessive.
-internal spec fn is_word(text: Str, start: Int, end: Int) -> Bool {
-  (is_run(text, start, end) and every at in start + 1..end { not is_possessive(text, at, end) })
+internal spec fn is_word(text: Str, edges: [Size], start: Int, end: Int) -> Bool {
+  (is_run(text, edges, start, end)
+      and every at in start + 1..end { not is_possessive(text, at, end) })
     or (start < end and any run_end in end..=end + 4 {
-      is_run(text, start, run_end) and is_possessive(text, end, run_end)
+      is_run(text, edges, start, run_end) and is_possessive(text, end, run_end)
     })
 }
 
@@ -234,31 +249,31 @@ spec fn is_possessive(text: Str, start: Int, end: Int) -> Bool {
     and (text.bytes[start..end - 1] == "'".bytes or text.bytes[start..end - 1] == "’".bytes)
 }
 
-spec fn is_run(text: Str, start: Int, end: Int) -> Bool {
+spec fn is_run(text: Str, edges: [Size], start: Int, end: Int) -> Bool {
   is_letter_at(text, start)
     and start < end <= text.size
-    and not is_in_run(text, start)
-    and not is_in_run(text, end)
-    and every at in start + 1..end { is_in_run(text, at) }
+    and not is_in_run(text, edges, start)
+    and not is_in_run(text, edges, end)
+    and every at in start + 1..end { is_in_run(text, edges, at) }
 }
 
 // A cut here would split a letter, or part two letters that are tied.
-spec fn is_in_run(text: Str, at: Int) -> Bool {
+spec fn is_in_run(text: Str, edges: [Size], at: Int) -> Bool {
   any a in 0..at {
-    any b in a..text.size { are_tied(text, a, b) and at < after(text, b) }
+    any b in a..text.size { are_tied(text, edges, a, b) and at < after(text, b) }
   }
 }
 
 // The letters are the same one, or neighbors with only joiners, one apostrophe or a hyphenation
-// between them.
-spec fn are_tied(text: Str, a: Int, b: Int) -> Bool {
+// between them. A hyphenation doesn't reach across an edge.
+spec fn are_tied(text: Str, edges: [Size], a: Int, b: Int) -> Bool {
   gap = after(text, a)
   is_letter_at(text, a)
     and is_letter_at(text, b)
     and (every at in gap..b { not is_letter_at(text, at) })
     and ((every at in gap..b { is_joiner_at(text, at) })
       or (char_of(text, gap) is some('\'' | '’') and b == after(text, gap))
-      or (gap <= b and is_hyphenation(text.bytes[gap..b])))
+      or (gap <= b and is_hyphenation(text.bytes[gap..b]) and not has_edge(edges, gap, b)))
 }
 
 // Digits and accents count as letters.
@@ -286,7 +301,7 @@ internal spec fn stands_alone(text: Str, start: Int, end: Int) -> Bool {
   }
 }
 
-internal proof fn word_stands_alone(text: Str, start: Size, end: Size) {
-  require is_word(text, start, end)
+internal proof fn word_stands_alone(text: Str, edges: [Size], start: Size, end: Size) {
+  require is_word(text, edges, start, end)
   claim stands_alone(text, start, end)
 }

@@ -143,6 +143,35 @@ test "a spelling of several words may wrap, but doesn't run from one block to an
   expect convert("- ten per\n  cent", "US").text == "- ten percent"
 }
 
+test "a soft hyphen joins no word to one in another block" {
+  expect_spares_color(
+    each(
+      "Run:\n\n    x~\ngray it",
+      "    color~\n  gray~\n===",
+      "# A x~\ngray it",
+      "# A gray~ \ngray it",
+      "# A gray~\n    color",
+      "- ```\n  color~\ngray it",
+      "a|b\n-|-\na|gray~\ngray|b",
+      "[a]: color~\ngray it",
+      "# A gr~\nay",
+    )
+      .replace("~", "\u{ad}")
+      .replace("\n", each("\n", "\r\n"))
+  )
+}
+
+test "a soft hyphen still joins the lines of one block" {
+  (before, after) = each(("", ""), ("- ", ""), ("", "\n==="))
+  expect convert("{before}col\u{ad}\n  or{after}").text == "{before}colour{after}"
+  expect convert("{before}dis\u{ad}\n  color{after}").changes.is_empty()
+}
+
+test "the word after a soft hyphen that ends code or a heading is converted" {
+  before = each("Run:\n\n    x\u{ad}\n", "# A x\u{ad}\n")
+  expect convert("{before}color it").text == "{before}colour it"
+}
+
 test "a page in Title Case has its other words converted" {
   conversion = convert(
     "# Choosing a Color\nColor matters.\n\n| Item | Use |\n|-|-|\n| Gray | Center it |\n\n"
