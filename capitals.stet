@@ -3,7 +3,7 @@
 import unicode
 import ./words
 
-fn is_capital(c: Char) -> Bool {
+internal fn is_capital(c: Char) -> Bool {
   claim if Int(c) < 128 { result == (c is 'A'..='Z') }
 
   unicode.lower_char(c) != c

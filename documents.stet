@@ -3,6 +3,7 @@
 
 import ./markdown/headings { Headings }
 import ./markdown/pages { Page }
+import ./markdown/title_case
 import ./names
 import ./protection { Passage, Span }
 import ./quotations
@@ -51,9 +52,11 @@ internal fn Document.source(self, seen: Size) -> Span {
   Span { start: @written.words[seen].start, end: @written.words[seen].end }
 }
 
-internal fn Document.likely_names(self) -> List<Passage> {
+internal fn Document.likely_names(self, converts_title_case: Bool) -> List<Passage> {
   rendering = @rendering else return names.likely(@written)
-  @as_written(names.likely(rendering.seen, rendering.page.view.titles))
+  view = rendering.page.view
+  styled = if converts_title_case { title_case.headings(view, rendering.seen) } else { [] }
+  @as_written(names.likely(rendering.seen, view.titles, styled))
 }
 
 internal fn Document.listed_names(self, listed: [Text]) -> List<Passage> {

@@ -30,12 +30,13 @@ internal fn listed(prose: Prose, names: [Text]) -> List<Passage> {
 
 // Guesses at names from their capitals. A word in all capitals gives nothing to go on. A
 // capital in one of the titles, which are in order, says nothing about the word outside that title.
-internal fn likely(prose: Prose, titles: [Span] = []) -> List<Passage> {
+// In the parts of them that are `styled`, it takes the text outside the titles to show a name.
+internal fn likely(prose: Prose, titles: [Span] = [], styled: [Span] = []) -> List<Passage> {
   var known = Set<Text>(), known_in_title = Set<(Size, Text)>()
-  for at, word in prose.words {
+  for at in 0..prose.words.size {
     if not is_plainly_name(prose, at) { continue }
     key = words.key(prose.word(at))
-    if title_at(word.start, titles) is some(title) {
+    if prose.span(at).find_in(titles) is some(title) {
       known_in_title.add((title, key))
     } else {
       known.add(key)
@@ -43,28 +44,25 @@ internal fn likely(prose: Prose, titles: [Span] = []) -> List<Passage> {
   }
 
   var passages = List<Passage>()
-  for at, word in prose.words {
+  for at in 0..prose.words.size {
     if not capitals.is_capitalized(prose.word(at)) { continue }
 
-    // Any word has a capital when it opens a sentence, so there it takes another sign.
-    if not prose.opens_sentence[at]
+    span = prose.span(at)
+    is_name = if span.find_in(styled) is not none {
+      known.has(words.key(prose.word(at)))
+    } else {
+      // Any word has a capital when it opens a sentence, so there it takes another sign.
+      not prose.opens_sentence[at]
         or leads_into_name(prose, at)
         or known.has(words.key(prose.word(at)))
-        or (title_at(word.start, titles) is some(title)
-          and known_in_title.has((title, words.key(prose.word(at))))) {
-      passages.push(Passage {
-        span: Span { start: word.start, end: word.end },
-        reason: :likely_name,
-      })
+        or (span.find_in(titles) is some(title)
+          and known_in_title.has((title, words.key(prose.word(at)))))
     }
+
+    if is_name { passages.push(Passage { span, reason: :likely_name }) }
   }
 
   passages
-}
-
-fn title_at(offset: Size, titles: [Span]) -> Size? {
-  at = titles.partition_point(title => title.end <= offset)
-  if (try titles.get(at)).start <= offset { at } else { none }
 }
 
 // Nothing else explains the word's capital, as a colon or an opening mark before it would.

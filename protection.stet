@@ -13,6 +13,12 @@ pub type SpareReason =
 // A range of bytes, from `start` up to but not including `end`.
 pub data Span { start: Size, end: Size }
 
+// Finds the first of the spans that overlaps this one. They must be in order, and apart.
+internal fn Span.find_in(self, spans: [Span]) -> Size? {
+  at = spans.partition_point(span => span.end <= @start)
+  if (try spans.get(at)).start < @end { at } else { none }
+}
+
 internal data Passage { span: Span, reason: SpareReason }
 
 // Holds a reason for each protected byte of a text, so passages may overlap and come in any order.

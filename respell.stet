@@ -29,7 +29,8 @@ pub type Format = plain | markdown
 pub data Options {
   // Names to protect, wherever they appear as listed or in all capitals.
   names: List<Text> = [],
-  // Whether capitals may show that a word is a name. Turn it off for headings in Title Case.
+  // Whether capitals may show that a word is a name. Turn it off for German, or for plain text
+  // in Title Case.
   guesses_names: Bool = true,
   // The variety that the text is written in, if you know it. That rules out meanings: a British
   // "check" is never a cheque, so it needs no clue. It has no effect on the variety or the
@@ -41,6 +42,9 @@ pub data Options {
   protected: List<Span> = [],
   // Markdown has its markup protected, and the rest is read as its reader sees it.
   format: Format = :plain,
+  // Whether Markdown's headings and header cells that are in Title Case are converted like prose.
+  // Otherwise their capitals are taken to show names.
+  converts_title_case: Bool = false,
 }
 
 // Each list is in the order of the original text, and its offsets refer to that text.
@@ -225,7 +229,7 @@ fn protected_passages(document: Document, options: Options) -> List<Passage> {
   claim every passage in document.listed_names(options.names) { result.has(passage) }
   claim every passage in document.structure() { result.has(passage) }
   claim if options.guesses_names {
-    every passage in document.likely_names() { result.has(passage) }
+    every passage in document.likely_names(options.converts_title_case) { result.has(passage) }
   }
 
   // Nothing else is protected.
@@ -235,10 +239,15 @@ fn protected_passages(document: Document, options: Options) -> List<Passage> {
       or document.quotations().has(passage)
       or document.listed_names(options.names).has(passage)
       or document.structure().has(passage)
-      or (options.guesses_names and document.likely_names().has(passage))
+      or (options.guesses_names and document.likely_names(options.converts_title_case).has(passage))
   }
 
-  var passages = if options.guesses_names { document.likely_names() } else { List<Passage>() }
+  var passages = if options.guesses_names {
+    document.likely_names(options.converts_title_case)
+  } else {
+    List<Passage>()
+  }
+
   passages.append(document.addresses())
   passages.append(document.quotations())
   passages.append(document.listed_names(options.names))

@@ -3,6 +3,7 @@
 
 import unicode
 import ./labels
+import ./protection { Span }
 import ./quote_marks
 import ./words { Word }
 
@@ -35,6 +36,10 @@ internal fn Prose.new(text: Str, edges: [Size] = []) -> Prose {
 }
 
 internal fn Prose.word(self, at: Size) -> Str { @words[at].text(@text) }
+
+internal fn Prose.span(self, at: Size) -> Span {
+  Span { start: @words[at].start, end: @words[at].end }
+}
 
 // Returns what lies between a word and the one before it.
 internal fn Prose.gap_before(self, at: Size) -> Str {

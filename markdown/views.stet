@@ -16,6 +16,9 @@ pub type View {
   pub readonly text: Text = "",
   // The parts of the text that are headings, or tables' header rows.
   pub readonly titles: List<Span> = [],
+  // The same, but with each cell by itself.
+  pub readonly headings: List<Span> = [],
+  stand_ins: List<Span> = [],
   pieces: List<Piece> = [],
   is_line_blank: Bool = true,
   follows_markup: Bool = false,
@@ -38,11 +41,14 @@ internal fn View.new(roles: Roles, blocks: [Block]) -> View {
 
     start = view.text.size
     view.add_block(roles, block.span)
+    if block.kind is not :heading | :header_cell { continue }
+
+    view.headings.push(Span { start, end: view.text.size })
     if block.kind is :header_cell
         and at > 0
         and lines_between(blocks[at - 1], block, roles.bytes) == 0 {
       view.titles[view.titles.size - 1].end = view.text.size
-    } else if block.kind is :heading | :header_cell {
+    } else {
       view.titles.push(Span { start, end: view.text.size })
     }
   }
@@ -87,6 +93,7 @@ fn View.add_run(edit self, roles: Roles, source: Span) {
     :word => {
       @follows_markup = true
       @add_text(stand_in, source)
+      @stand_ins.push(Span { start: @text.size - stand_in.size, end: @text.size })
       (@follows_markup, @follows_stand_in) = (true, true)
     }
   }
@@ -131,6 +138,8 @@ fn View.insert(edit self, text: Str) {
 
 // The text with a space only where the reader sees one, so that markup doesn't split an address.
 pub fn View.unspaced(self) -> Text { @text.replace(seam, "-") }
+
+pub fn View.has_code(self, seen: Span) -> Bool { seen.find_in(@stand_ins) is not none }
 
 // Gives the bytes of the page that a part of the text shows, with any markup among them.
 pub fn View.source(self, seen: Span) -> Span {
