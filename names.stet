@@ -43,17 +43,18 @@ internal fn likely(prose: Prose, titles: [Span] = [], styled: [Span] = []) -> Li
     }
   }
 
+  openers = if styled.is_empty() { Set<Text>() } else { names_that_open(prose, titles) }
   var passages = List<Passage>()
   for at in 0..prose.words.size {
     if not capitals.is_capitalized(prose.word(at)) { continue }
 
     span = prose.span(at)
     is_name = if span.find_in(styled) is not none {
-      known.has(words.key(prose.word(at)))
+      known.has(words.key(prose.word(at))) or (name_from(prose, at) is some(it) and openers.has(it))
     } else {
       // Any word has a capital when it opens a sentence, so there it takes another sign.
       not prose.opens_sentence[at]
-        or leads_into_name(prose, at)
+        or next_in_name(prose, at) is not none
         or known.has(words.key(prose.word(at)))
         or (span.find_in(titles) is some(title)
           and known_in_title.has((title, words.key(prose.word(at)))))
@@ -73,8 +74,30 @@ fn is_plainly_name(prose: Prose, at: Size) -> Bool {
     and not quote_marks.ends_with_opener(prose.gap_before(at))
 }
 
-// As in "Labor Day", "Gray J. Smith", "Gray's Anatomy" and "Center for the Arts".
-fn leads_into_name(prose: Prose, at: Size) -> Bool {
+// Gives the names that open a sentence outside the titles.
+fn names_that_open(prose: Prose, titles: [Span]) -> Set<Text> {
+  var found = Set<Text>()
+  for at, opens_sentence in prose.opens_sentence {
+    if opens_sentence
+        and capitals.is_capitalized(prose.word(at))
+        and prose.span(at).find_in(titles) is none
+        and name_from(prose, at) is some(name) {
+      found.add(name)
+    }
+  }
+
+  found
+}
+
+// Gives a key for the name that a word leads into, such as "center arts".
+fn name_from(prose: Prose, at: Size) -> Text? {
+  next = try next_in_name(prose, at)
+  "{words.key(prose.word(at))} {words.key(prose.word(next))}"
+}
+
+// Finds the capitalized word that this one leads into, as in "Labor Day", "Gray J. Smith",
+// "Gray's Anatomy" and "Center for the Arts".
+fn next_in_name(prose: Prose, at: Size) -> Size? {
   var next = at + 1
   if is_joined(prose, next) and prose.word(next) is "of" | "for" {
     next += 1
@@ -82,7 +105,7 @@ fn leads_into_name(prose: Prose, at: Size) -> Bool {
   }
 
   while is_joined(prose, next) and is_initial(prose.word(next)) { next += 1 }
-  is_joined(prose, next) and capitals.is_capitalized(prose.word(next))
+  if is_joined(prose, next) and capitals.is_capitalized(prose.word(next)) { next } else { none }
 }
 
 // There's a word at this position, and it could be part of one name with the word before it.

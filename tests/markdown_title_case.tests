@@ -124,3 +124,16 @@ test "a word that the prose takes for a name is one in a heading too" {
 }
 
 expect convert("# Dark Gray\n\n# We asked Gray").text == "# Dark Grey\n\n# We asked Gray"
+
+test "a name that opens a sentence of the prose is spared where a heading repeats it" {
+  name = each("Gray Smith", "Gray J. Smith", "Gray's Anatomy", "Center for the Arts")
+  conversion = convert("# On {name}\n\n# The Gray Center Line\n\n{name} is here.")
+  expect conversion.text == "# On {name}\n\n# The Grey Centre Line\n\n{name} is here."
+  expect conversion.spared.map(it => it.at.line) == [1, 5]
+}
+
+// README.md gives these as limits.
+expect convert("# Gray Smith\n\n# Gray Smith is here").text
+  == "# Grey Smith\n\n# Gray Smith is here"
+
+expect convert("# Meet Dr. Gray").text == "# Meet Dr. Grey"
