@@ -1,6 +1,6 @@
 // Gives the package Markdown that nobody would write.
 
-import respell { Conversion }
+import respell { Conversion, Options }
 import ./pages { convert }
 
 const scraps: List<Text> = (
@@ -62,4 +62,36 @@ test "code comes through as it is, and has no say in the prose around it" (
   conversion = convert(left + code + right)
   expect conversion.text.contains(code)
   expect outside_markup(conversion) == outside_markup(convert(left + as_code("", form) + right))
+}
+
+const title_words: List<Text> = ("Color,Gray,Check,Cash,Per Cent,color,check,of,Mr.,`a`,\",\u{ad},[Color],[,](a),[a](#color-grey)").split(
+  ','
+).map(word => "{word}")
+
+// Each of the headings starts with "#", and no other line does.
+fn page_of(lines: [List<u8>]) -> Text {
+  var page = "[colour]: a\n"
+  for at, picks in lines {
+    text = picks.first_items(4).map(it => title_words[Int(it) % title_words.size]).join(" ")
+    page.add(match at % 4 {
+      0 => "# {text}\n"
+      2 => "\n#a | {text}\n-|-\n"
+      else => "{text}\n"
+    })
+  }
+
+  page
+}
+
+test "the option for Title Case changes nothing outside headings, or in plain text" (
+  lines: List<List<u8>>,
+) {
+  (page, options) = (page_of(lines), Options { converts_title_case: true })
+  target = each("US", "GB")
+  [with_option, without] = [convert(page, target, options), convert(page, target)].map(
+    it => it.text.lines().filter(line => not line.starts_with("#")).join("\n")
+  ) else panic("there are two")
+  expect with_option == without
+  expect respell.convert(page, pages.lexicon(), target, options)
+    == respell.convert(page, pages.lexicon(), target)
 }

@@ -110,6 +110,8 @@ type Piece =
   | quoted(Gap, Style, Word, Word)
   | address(Word)
   | labeled(Gap, Label, Word, Case)
+  // A heading, and whether the prose after it starts with the same words.
+  | heading(Word, Case, Gap, Word, Case, Bool)
 
 type Distance = Int where 0 <= it <= 7
 
@@ -122,6 +124,7 @@ type Token {
   gap: Gap = :space,
   inside: SpareReason? = none,
   looks_like_label: Bool = false,
+  is_in_heading: Bool = false,
   markup: Markup? = none,
 }
 
@@ -171,6 +174,27 @@ fn tokens_of(piece: Piece) -> List<Token> {
       Token { word: label.word, before: label.open, after: ")", looks_like_label: true },
       Token { word: vocabulary[word], case },
     ]
+    :heading(first, case, gap, last, last_case, is_repeated) => {
+      words = [
+        Token {
+          word: vocabulary[first],
+          case,
+          gap: if gap.written.has('\n') { :space } else { gap },
+        },
+        Token { word: vocabulary[last], case: last_case },
+      ]
+
+      heading = [
+        Token { word: "bank", case: :capitalized, before: "# " },
+        plain("and"),
+        words[0],
+        Token { ..words[1], gap: :paragraph },
+      ]
+
+      [Token { word: "and", gap: :paragraph }]
+        + heading.map(it => Token { ..it, is_in_heading: true })
+        + words.filter(_ => is_repeated)
+    }
   }
 }
 
@@ -229,18 +253,52 @@ fn Page.follows(self, at: Int, gaps: [Gap]) -> Bool {
     and (@tokens[at - 1].after + @tokens[at].before).is_empty()
 }
 
-fn Page.is_likely_name(self, at: Int) -> Bool {
-  leads_into_name = @follows(at + 1, [:space, :wrapped, :hyphen, :possessive])
+// Gives the first token of the heading that a token is in. Plain text has no headings.
+fn Page.heading_of(self, at: Int, options: Options) -> Int? {
+  if options.format is :plain or not @tokens[at].is_in_heading { return none }
+  @tokens[..at + 1].find_last_where(it => it.before == "# ")
+}
+
+fn Page.is_in_title_case(self, heading: Int, options: Options) -> Bool {
+  every at, token in @tokens {
+    @heading_of(at, options) != heading
+      or token.case is not :small
+      or token.markup == :code
+      or @follows(at, [:hyphen])
+      or token.word == "and"
+  }
+}
+
+fn Page.leads_into_name(self, at: Int) -> Bool {
+  @follows(at + 1, [:space, :wrapped, :hyphen, :possessive])
     and @tokens[at + 1].case is :capitalized
+}
+
+fn Page.is_likely_name(self, at: Int, options: Options) -> Bool {
+  if @tokens[at].case is not :capitalized { return false }
+
+  heading = @heading_of(at, options)
+  is_styled = options.converts_title_case and heading is some(it) and @is_in_title_case(it, options)
   is_name_elsewhere = any other, token in @tokens {
     token.word == @tokens[at].word
       and token.case is :capitalized
+      and (@heading_of(other, options) is none
+        or (@heading_of(other, options) == heading and not is_styled))
       and not @opens_sentence(other)
       and @tokens[other - 1].gap is not :colon_line
   }
 
-  @tokens[at].case is :capitalized
-    and (not @opens_sentence(at) or leads_into_name or is_name_elsewhere)
+  if is_name_elsewhere { return true }
+  if not is_styled { return not @opens_sentence(at) or @leads_into_name(at) }
+
+  @leads_into_name(at) and any other, token in @tokens {
+    token.word == @tokens[at].word
+      and token.case is :capitalized
+      and not token.is_in_heading
+      and @opens_sentence(other)
+      and @leads_into_name(other)
+      and @tokens[other + 1].word == @tokens[at + 1].word
+  }
 }
 
 // Says why a byte of a token's word is protected, if it is.
@@ -250,7 +308,7 @@ fn Page.reason_at(self, at: Int, byte: Int, options: Options) -> SpareReason? {
   if options.protected.any(span => span.start <= byte < span.end) { return :marked }
   if is_listed { return :listed_name }
   if token.inside is some(reason) { return reason }
-  if options.guesses_names and @is_likely_name(at) { :likely_name } else { none }
+  if options.guesses_names and @is_likely_name(at, options) { :likely_name } else { none }
 }
 
 // Gives the reason for the first protected byte of the tokens, or of a gap between them.
@@ -393,10 +451,11 @@ test "everything that's returned agrees with the model" (
   markings: List<Marking>,
   markups: List<Markup?>,
 ) {
-  format = each(Format.all)
+  (format, converts_title_case) = (each(Format.all), each(false, true))
   page = Page.new(pieces, if format is :markdown { markups } else { [] })
   var options = Options {
     format,
+    converts_title_case,
     guesses_names,
     protected: markings.first_items(3).map(marking => marking.span_in(page.text)),
   }
