@@ -74,13 +74,15 @@ With `Options { format: :markdown }`, the text is read as CommonMark, with GitHu
 
 | Spared as | What |
 |-|-|
-| `:markup` | Front matter between `---` lines. Fenced code, indented code and code in backticks. HTML's tags, comments and entities, and everything in `code`, `pre`, `script` and `style`. A link's or an image's target and title, an address in angle brackets, a reference's label and its definition. |
+| `:markup` | Front matter between `---` lines. Fenced code, indented code and code in backticks. HTML's tags, comments and entities, and everything in `code`, `pre`, `script` and `style`. A link's or an image's target and title, an address in angle brackets, a reference's label and its definition. A word in brackets that would undo a working link if it were respelled. |
 | `:linked_heading` | A heading that a link, a definition or an `href` on the page points to. Also one that would take a later heading's links if it were respelled, as "Color" would before a linked "Colour". |
 | `:quotation` | A block quotation. |
 
 Where reasons overlap, your own spans come first, then markup, then a linked heading.
 
 **Links from other pages aren't seen.** To keep those working, mark the heading or end it in its own id, such as `{#gray}`. A heading with an id may change, and its id never does.
+
+**Respelling may make a new link,** or bring a dead one to life: `[color]` becomes `[colour]` on a page that defines only `[colour]`. But it's spared in `[a [color] b](y)` and `[a][color](y)`, where the link to `y` would be lost.
 
 The rest is read as its reader sees it, by the rules for plain text:
 
@@ -100,7 +102,6 @@ The rest is read as its reader sees it, by the rules for plain text:
 
 - Other extensions are prose, such as footnotes, math, `~~`, template tags and front matter between `+++` lines.
 - As on GitHub, a `|` ends a table's cell even between backticks, which leaves them unmatched. Write `\|`.
-- Brackets that make no link are prose, though respelling may make them one: `[color]` becomes `[colour]` on a page that defines only `[colour]`. Inside another link's text, that would undo the outer link.
 
 Ten megabytes of Markdown take under a second and up to 500 MB. The worst pages that were tried, of nothing but marks, took a second and a half and 1 GB.
 

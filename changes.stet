@@ -1,5 +1,7 @@
 // Applies changes to a text, and leaves the rest of it alone.
 
+import ./protection { Span }
+
 // A listed word as the original text has it. The offsets count bytes, and lines are counted from 1.
 pub data Occurrence { word: Text, start: Size, end: Size, line: Int }
 
@@ -24,6 +26,12 @@ internal fn apply(text: Str, changes: [Change]) -> Text {
 
   output.add(text[copied..])
   output
+}
+
+// The changes must be in order.
+internal fn within(span: Span, changes: [Change]) -> [Change] {
+  later = changes[changes.partition_point(it => it.at.start < span.start)..]
+  later[..later.partition_point(it => it.at.end <= span.end)]
 }
 
 // Each change lies inside the text, and after the one before it.

@@ -1,7 +1,6 @@
 // Holds a text both as it's written and as its reader sees it. Listed words are found and changed
 // in the first. Sentences, clues, names and quotations are found in the second.
 
-import ./markdown/headings { Headings }
 import ./markdown/pages { Page }
 import ./markdown/title_case
 import ./names
@@ -79,7 +78,7 @@ fn Document.as_written(self, take passages: List<Passage>) -> List<Passage> {
   passages.map(it => Passage { ..it, span: rendering.page.view.source(it.span) })
 }
 
-internal fn Document.headings(self) -> read Headings? { (try @rendering).page.headings }
+internal fn Document.page(self) -> read Page? { (try @rendering).page }
 
 // The passages that a change would break the page in. Markup comes last, as the surer reason.
 internal fn Document.structure(self) -> List<Passage> {
@@ -105,7 +104,7 @@ fn Rendering.words_with_markup(self) -> List<Passage> {
 spec fn Document.is_seen_as_written(self) -> Bool {
   identical(@seen(), @written)
     and @structure().is_empty()
-    and @headings() is none
+    and @page() is none
     and every at, word in @written.words {
       @position(at) == at and @source(at) == Span { start: word.start, end: word.end }
     }

@@ -203,19 +203,25 @@ fn all_passages(
   proved require Search { document, passages: [], lexicon, request }.has_known_varieties()
   claim every passage in protected_passages(document, options) { result.has(passage) }
 
-  // Only a Markdown page has any others, and those are headings.
+  // Only a Markdown page has any others, and its links depend on those.
   claim every passage in result {
     protected_passages(document, options).has(passage)
-      or (document.headings() is not none and passage.reason is :linked_heading)
+      or (document.page() is not none and passage.reason is :markup | :linked_heading)
   }
 
-  passages = protected_passages(document, options)
-  headings = document.headings() else return passages
-  if not headings.may_have_rivals() { return passages }
+  var passages = protected_passages(document, options)
+  page = document.page() else return passages
 
-  // Whether a heading would take another's links depends on what it would become.
-  trial = mentions.changes_in(mentions.find(Search { document, passages, lexicon, request }))
-  headings.rivals(trial).map(span => Passage { span, reason: :linked_heading }) + passages
+  // Whether a link would break depends on what the words would become. A word that's spared stops
+  // being a clue, which may change that, so the trial is made again.
+  while page.may_lose_links() {
+    trial = mentions.changes_in(mentions.find(Search { document, passages, lexicon, request }))
+    breakers = page.link_breakers(document.written.text, trial)
+    if breakers.is_empty() { break }
+    passages = breakers + passages
+  }
+
+  passages
 }
 
 // The surest kinds come last, so that theirs is the reason that's reported.

@@ -167,16 +167,12 @@ pub fn Headings.may_have_rivals(self) -> Bool { not @others.is_empty() and not @
 // the links of a later "Colour". This finds the headings that these changes would do that to.
 pub fn Headings.rivals(self, changes: [Change]) -> List<Span> {
   @others.filter_map(heading => {
-    if within(heading.span, changes).is_empty() { return none }
-    anchors = anchors_of(heading.parts.map(part => part.respelled(within(part.source, changes))))
+    if edits.within(heading.span, changes).is_empty() { return none }
+    anchors =
+      anchors_of(heading.parts.map(part => part.respelled(edits.within(part.source, changes))))
     is_rival = anchors.any(it => @taken.get(it) is some(last) and heading.span.end <= last)
     if is_rival { heading.span } else { none }
   })
-}
-
-fn within(span: Span, changes: [Change]) -> [Change] {
-  later = changes[changes.partition_point(it => it.at.start < span.start)..]
-  later[..later.partition_point(it => it.at.end <= span.end)]
 }
 
 // Only prose changes, and a part that's prose has just the bytes of its source.

@@ -8,6 +8,7 @@ import ./escapes
 import ./headings { Sightings }
 import ./lines
 import ./links { Targets }
+import ./near_links { NearLinks, Pair }
 import ./roles { Role, Roles }
 import ./tags { Comment, Tag }
 
@@ -16,7 +17,7 @@ const marks = ascii_set("\\&`<![]*_")
 type Scanner {
   roles: Roles,
   sightings: Sightings = Sightings {},
-  labels: Set<Text>,
+  near_links: NearLinks,
   block: BlockState,
   // The kinds of comment that have no end in the rest of this block.
   endless: List<Comment> = [],
@@ -43,10 +44,10 @@ type BlockState {
 // A "[" that hasn't been closed, and how many runs of emphasis marks come before it.
 data Bracket { at: Size, is_image: Bool, runs: Size }
 
-internal fn scan(outline: Outline) -> (Roles, Sightings) {
+internal fn scan(outline: Outline) -> (Roles, Sightings, NearLinks) {
   var scanner = Scanner {
     roles: Roles.new(outline.bytes),
-    labels: Set.of(outline.definitions.map(it => it.label)),
+    near_links: NearLinks.new(Set.of(outline.definitions.map(it => it.label))),
     block: BlockState { bytes: outline.bytes },
   }
 
@@ -61,7 +62,8 @@ internal fn scan(outline: Outline) -> (Roles, Sightings) {
   }
 
   scanner.end_code(outline.bytes.size)
-  (take scanner.roles, take scanner.sightings)
+  scanner.near_links.finish(outline.bytes)
+  (take scanner.roles, take scanner.sightings, take scanner.near_links)
 }
 
 fn Scanner.read_text(edit self, span: Span) {
@@ -128,7 +130,12 @@ fn Scanner.close_bracket(edit self, last: Size) -> Size? {
   if not is_image and first < @block.last_link { return none }
 
   pointer = @block.targets.read_in_brackets(@block.bytes, last + 1)
-  end = try (pointer?.end else @read_reference(first, last + 1))
+  end = pointer?.end else @read_reference(first, last + 1) else {
+    @near_links.add_pair(Pair { first, last, limit: @block.bytes.size, is_image })
+    return none
+  }
+
+  @near_links.add_link(Span { start: first, end }, is_image)
   if pointer is some(it) { @sightings.add_target(@block.bytes, it.target) }
   emphasis.hide_pairs(@block.runs.split_off(runs), edit @roles)
   if is_image {
@@ -143,25 +150,20 @@ fn Scanner.close_bracket(edit self, last: Size) -> Size? {
   end
 }
 
-// Reads "[text][label]", "[label][]" or "[label]", given the first pair of brackets.
+// Returns none unless the brackets have or are a label that's defined.
 fn Scanner.read_reference(edit self, start: Size, end: Size) -> Size? {
-  bytes = @block.bytes
-  if links.label_end(bytes, end) is some(label_end) {
-    return if @labels.has(links.key(bytes, end, label_end)) { label_end } else { none }
-  }
-
-  if links.label_end(bytes, start) != end or not @labels.has(links.key(bytes, start, end)) {
-    return none
-  }
-
-  @roles.set_label(start + 1, end - 1)
-  if bytes[end..].starts_with("[]") { end + 2 } else { end }
+  reference = try links.reference(@block.bytes, start, end)
+  label = reference.label
+  if not @near_links.labels.has(links.key(@block.bytes, label.start, label.end)) { return none }
+  if label.start == start { @roles.set_label(start + 1, end - 1) }
+  reference.end
 }
 
 fn Scanner.read_angle(edit self, start: Size) -> Size {
   end = links.autolink_end(@block.bytes, start)
     else return @read_well_formed(@block.bytes, start) else start + 1
   @roles.set_word(start, end, mark_size: 1)
+  @near_links.add_opener(start)
   end
 }
 

@@ -40,7 +40,23 @@ fn next_line(bytes: [u8], at: Size) -> Size? {
   if bytes.get(end) is none | some('\r' | '\n') { bytes.skip(end, spaces) } else { none }
 }
 
-internal fn label_end(bytes: [u8], start: Size) -> Size? {
+// A label with its brackets, and where the link that it would make ends.
+internal data Reference { label: Span, end: Size }
+
+// Reads "[text][label]", "[label][]" or "[label]", given the first pair of brackets.
+internal fn reference(bytes: [u8], start: Size, end: Size) -> Reference? {
+  if label_end(bytes, end) is some(last) {
+    return Reference { label: Span { start: end, end: last }, end: last }
+  }
+
+  if label_end(bytes, start) != end { return none }
+  Reference {
+    label: Span { start, end },
+    end: if bytes[end..].starts_with("[]") { end + 2 } else { end },
+  }
+}
+
+fn label_end(bytes: [u8], start: Size) -> Size? {
   if bytes.get(start) != '[' { return none }
   last = try find_unescaped(bytes, start + 1, ascii_set("[]"))
   if bytes[last] == ']' and bytes.skip(start + 1, spaces) < last { last + 1 } else { none }

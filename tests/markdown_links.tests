@@ -76,5 +76,5 @@ test "a label that's seen takes up room, but is no clue and opens no quotation" 
   expect_spares_color("[\"a] gray{definitions}")
 }
 
-// README.md gives this as a limit.
+// Respelling may make a new link.
 expect convert("[color]\n\n[colour]: a").text == "[colour]\n\n[colour]: a"

@@ -1,0 +1,82 @@
+// Converts pages where respelling a word could make a new link.
+
+import respell { Family, Lexicon, Options }
+import ./pages { convert, expect_spares_color, spared }
+
+const definitions = "\n\n[colour]: x\n[a colour]: x\n[colour `]: x\n[b]: x"
+
+test "a word is spared where it would make a link inside another" {
+  options = Options { converts_title_case: each(false, true) }
+  conversion = convert("[a [color] b](y) and [color]\n\n[colour]: x", "GB", options)
+  expect conversion.text == "[a [color] b](y) and [colour]\n\n[colour]: x"
+  expect conversion.spared.map(it => (it.at.start, it.reason)) == [(4, :markup)]
+}
+
+test "each kind of new link would undo each kind of link around it" {
+  inner = each("[color]", "[A\ncolor][]", "[gray][COLOR]", "![gray [color]](y)", "[[color] gray]")
+  expect_spares_color("gray [gray {inner}]{each("(y)", "[b]")} gray{definitions}")
+}
+
+test "a new link mustn't take the start of the next one for its label" {
+  expect_spares_color(
+    each(
+      "[gray][color](y)",
+      "![gray][color][b]",
+      "[color][](y)",
+      "[a [gray] b][gray][color](y)\n\n[grey]: x",
+      "[gray][color `] a` [a](y) `a`",
+    ) + definitions
+  )
+}
+
+test "a new image mustn't hide a link or an image" {
+  expect_spares_color("![gray {each("[a](y)", "![b]", "<ab:c>")}][color]{definitions}")
+}
+
+test "a new link is made where it undoes none" {
+  page = each(
+    "[color] [a][color] [color][] ![color]",
+    "[a](y)[color] [color] [b] [color](y) [color][b]",
+    "[a][color][color](y)",
+    "[![color] ![a][color]](y)",
+    "![a [color] b](y) [![a](y)][color]",
+    "[a [color] b] [a [color] b][c] [[color] [a](y)](z)",
+    "[a [dark color] \\[color\\] b](y)",
+  )
+
+  expect convert(page + definitions).text == page.replace("color", "colour") + definitions
+}
+
+test "the words that a label depends on are all spared, and are no evidence of the variety" {
+  conversion =
+    convert("[a [gray color centre] b](y)\n\n[grey colour centre]: x\n[gray colour centre]: x")
+  expect spared(conversion) == "gray:markup color:markup gray:markup"
+  expect conversion.variety == :identified("GB")
+}
+
+test "a word that wouldn't change is reported as it was before" {
+  expect convert("[a [check] b](y)\n\n[cheque]: x").doubts.size == 1
+  expect spared(convert("[cash [check] b](y)\n\n[cheque]: x")) == "check:markup"
+  expect spared(convert("[a [Color] b](y){definitions}")) == "Color:likely_name"
+}
+
+test "a word in a Title Case heading is spared in the same way" {
+  page = "# [The [Color] Gray](y){definitions}"
+  conversion = convert(page, "GB", Options { converts_title_case: true })
+  expect conversion.text == page.replace("Gray", "Grey") and spared(conversion) == "Color:markup"
+}
+
+test "a word is spared if it would only change because a spared one is no longer a clue" {
+  lexicon = Lexicon.new(
+    ["US", "GB"],
+    [
+      Family { stems: ["color", "colour"] },
+      Family { stems: ["check", "cheque"], clues: ["cash"] },
+      Family { stems: ["check", "check"], clues: ["color"] },
+    ],
+  )
+
+  page = "[cash [check] [color]](y)\n\n[cheque]: x\n[colour]: x"
+  conversion = respell.convert(page, lexicon, "GB", Options { format: :markdown })
+  expect conversion.text == page and spared(conversion) == "check:markup color:markup"
+}
