@@ -49,7 +49,7 @@ internal fn likely(prose: Prose, titles: [Span] = [], styled: [Span] = []) -> Li
     if not capitals.is_capitalized(prose.word(at)) { continue }
 
     span = prose.span(at)
-    is_name = if span.find_in(styled) is not none {
+    is_name = if span.overlaps_any(styled) {
       known.has(words.key(prose.word(at))) or (name_from(prose, at) is some(it) and openers.has(it))
     } else {
       // Any word has a capital when it opens a sentence, so there it takes another sign.
@@ -80,7 +80,7 @@ fn names_that_open(prose: Prose, titles: [Span]) -> Set<Text> {
   for at, opens_sentence in prose.opens_sentence {
     if opens_sentence
         and capitals.is_capitalized(prose.word(at))
-        and prose.span(at).find_in(titles) is none
+        and not prose.span(at).overlaps_any(titles)
         and name_from(prose, at) is some(name) {
       found.add(name)
     }

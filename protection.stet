@@ -19,6 +19,8 @@ internal fn Span.find_in(self, spans: [Span]) -> Size? {
   if (try spans.get(at)).start < @end { at } else { none }
 }
 
+internal fn Span.overlaps_any(self, spans: [Span]) -> Bool { @find_in(spans) is not none }
+
 internal data Passage { span: Span, reason: SpareReason }
 
 // Holds a reason for each protected byte of a text, so passages may overlap and come in any order.

@@ -163,6 +163,11 @@ fn keep_last(edit offsets: Map<Text, Size>, anchor: Str, offset: Size) {
 
 pub fn Headings.may_have_rivals(self) -> Bool { not @others.is_empty() and not @taken.is_empty() }
 
+internal fn Headings.possible_rivals(self) -> List<Span> {
+  last = @taken.values().max() else return []
+  @others.filter(heading => heading.span.end <= last).map(heading => heading.span)
+}
+
 // A link leads to the first place that has its anchor. So if "Color" were respelled, it would take
 // the links of a later "Colour". This finds the headings that these changes would do that to.
 pub fn Headings.rivals(self, changes: [Change]) -> List<Span> {

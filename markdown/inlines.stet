@@ -62,7 +62,6 @@ internal fn scan(outline: Outline) -> (Roles, Sightings, NearLinks) {
   }
 
   scanner.end_code(outline.bytes.size)
-  scanner.near_links.finish(outline.bytes)
   (take scanner.roles, take scanner.sightings, take scanner.near_links)
 }
 
@@ -223,7 +222,11 @@ fn Scanner.is_in_script(self) -> Bool {
 
 fn Scanner.read_tag(edit self, tag: Tag) -> Size {
   @roles.hide(tag.start, tag.end, role_of(tag))
-  if not @is_in_script() { @sightings.add_tag(@roles.bytes, tag) }
+  if not @is_in_script() {
+    @sightings.add_tag(@roles.bytes, tag)
+    @near_links.add_tag(@roles.bytes, tag)
+  }
+
   if tag.is_closing { @close_element(tag) } else if not @is_in_script() { @open_element(tag) }
 
   tag.end

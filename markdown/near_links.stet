@@ -4,6 +4,7 @@ import ../changes as edits { Change }
 import ../protection { Span }
 import ./drafts { Draft }
 import ./links { Reference }
+import ./tags { Tag }
 
 // What could start or end markup, if a new link didn't take it in.
 const marks = ascii_set("[]<`")
@@ -14,9 +15,12 @@ internal data Pair { first: Size, last: Size, limit: Size, is_image: Bool }
 pub type NearLinks {
   // The keys of the labels that are defined.
   internal readonly labels: Set<Text>,
-  // The links that work, and the first byte of each link and image.
+  // The links that work, in Markdown and in HTML, and the first byte of each link and image.
   working: List<Span> = [],
+  elements: List<Span> = [],
   openers: List<Span> = [],
+  // The headings that could take a link from another place if their anchors changed.
+  headings: List<Span> = [],
   pairs: List<Pair> = [],
 }
 
@@ -31,13 +35,25 @@ internal fn NearLinks.add_opener(edit self, at: Size) {
   @openers.push(Span { start: at, end: at + 1 })
 }
 
+// As in a browser, an `a` element runs to the next such tag, or to the end of the page.
+internal fn NearLinks.add_tag(edit self, page: [u8], tag: Tag) {
+  if tag.name == "img" { @add_opener(tag.start) }
+  if tag.name != "a" { return }
+
+  if edit @elements.last() is some(last) { last.end = min(last.end, tag.start) }
+  if tag.is_closing or tag.value(page, "href") is none { return }
+  @add_opener(tag.start)
+  @elements.push(Span { start: tag.end, end: page.size })
+}
+
 internal fn NearLinks.add_pair(edit self, pair: Pair) {
   if not @labels.is_empty() { @pairs.push(pair) }
 }
 
 // Once the whole page has been read, this drops the pairs if none of them could do harm. That's so
 // of most pages, which then need no trial.
-internal fn NearLinks.finish(edit self, page: [u8]) {
+internal fn NearLinks.finish(edit self, page: [u8], take headings: List<Span>) {
+  @headings = headings
   @openers.sort_by_int(it => it.start)
   could_do_harm = @pairs.any(pair => {
     links.reference(page[..pair.limit], pair.first, pair.last + 1) is some(it)
@@ -55,8 +71,15 @@ fn NearLinks.would_undo_link(self, pair: Pair, bytes: [u8]) -> Bool {
   tail = Span { start: pair.last + 1, end: bytes.size }
 
   // A link can't hold another. It can hold an image, but an image hides all that's in it.
-  (not pair.is_image and whole.find_in(@working) is not none)
-    or (if pair.is_image { whole } else { tail }).find_in(@openers) is not none
+  if not pair.is_image and (whole.overlaps_any(@working) or whole.overlaps_any(@elements)) {
+    return true
+  }
+
+  // What's hidden is no longer a link, or a part of a heading's anchor.
+  hidden = if pair.is_image { whole } else { tail }
+  if hidden.start == hidden.end { return false }
+  hidden.overlaps_any(@openers)
+    or hidden.overlaps_any(@headings)
     or (tail.start < tail.end and bytes[tail.start + 1..tail.end - 1].find_in(marks) is not none)
 }
 

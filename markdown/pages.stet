@@ -19,10 +19,12 @@ pub data Page {
 
 pub fn Page.new(text: Str) -> Page {
   outline = blocks.outline(text.bytes)
-  (roles, sightings, near_links) = inlines.scan(outline)
+  var (roles, sightings, near_links) = inlines.scan(outline)
+  headings = Headings.new(sightings, roles)
+  near_links.finish(outline.bytes, headings.possible_rivals())
   Page {
     view: View.new(roles, outline.blocks),
-    headings: Headings.new(sightings, roles),
+    headings,
     near_links,
     block_edges: outline.blocks.flat_map(block => [block.span.start, block.span.end]),
     markup: roles.markup().map(span => Passage { span, reason: :markup }),

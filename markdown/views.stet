@@ -139,7 +139,7 @@ fn View.insert(edit self, text: Str) {
 // The text with a space only where the reader sees one, so that markup doesn't split an address.
 pub fn View.unspaced(self) -> Text { @text.replace(seam, "-") }
 
-pub fn View.has_code(self, seen: Span) -> Bool { seen.find_in(@stand_ins) is not none }
+pub fn View.has_code(self, seen: Span) -> Bool { seen.overlaps_any(@stand_ins) }
 
 // Gives the bytes of the page that a part of the text shows, with any markup among them.
 pub fn View.source(self, seen: Span) -> Span {

@@ -30,7 +30,30 @@ test "a new link mustn't take the start of the next one for its label" {
 }
 
 test "a new image mustn't hide a link or an image" {
-  expect_spares_color("![gray {each("[a](y)", "![b]", "<ab:c>")}][color]{definitions}")
+  expect_spares_color(
+    "![gray {each("[a](y)", "![b]", "<ab:c>", "<a href=y></a>", "<img src=y>")}][color]{definitions}"
+  )
+}
+
+test "a new link mustn't cut short a link in HTML" {
+  expect_spares_color(
+    each(
+      "<a href=y>gray [color] gray</a> [gray]",
+      "<a name=x>[gray] <A HREF=y>[color]<a>[gray]",
+      "<a href=y>\n\n[color]\n\n</a>",
+      "[gray <a href=y>gray][color]",
+    )
+      + definitions
+      + "\n[grey]: x"
+  )
+}
+
+test "a new link mustn't leave its heading with the anchor of a later one that's linked" {
+  link = "\n\n[a](#gr)"
+  expect_spares_color("# {each("[gr][color]", "gr![color]")}\n# Gr{link}{definitions}")
+
+  page = each("# Gr\n# [gr][color]", "# [color]\n# Gr") + link + definitions
+  expect convert(page).text == page.replace("color", "colour")
 }
 
 test "a new link is made where it undoes none" {
