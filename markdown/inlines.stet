@@ -129,11 +129,13 @@ fn Scanner.close_bracket(edit self, last: Size) -> Size? {
   if not is_image and first < @block.last_link { return none }
 
   pointer = @block.targets.read_in_brackets(@block.bytes, last + 1)
-  end = pointer?.end else @read_reference(first, last + 1) else {
-    @near_links.add_pair(Pair { first, last, limit: @block.bytes.size, is_image })
-    return none
+  link_end = pointer?.end else @read_reference(first, last + 1)
+  if pointer is none {
+    pair = Pair { first, last, limit: @block.bytes.size, is_image }
+    @near_links.add_pair(@block.bytes, pair, is_link: link_end is not none)
   }
 
+  end = try link_end
   @near_links.add_link(Span { start: first, end }, is_image)
   if pointer is some(it) { @sightings.add_target(@block.bytes, it.target) }
   emphasis.hide_pairs(@block.runs.split_off(runs), edit @roles)

@@ -3,14 +3,16 @@
 import ../changes as edits { Change }
 import ../protection { Span }
 import ./drafts { Draft }
-import ./links { Reference }
+import ./links { Reference, Targets }
 import ./tags { Tag }
 
 // What could start or end markup, if a new link didn't take it in.
 const marks = ascii_set("[]<`")
 
-// The offsets of two brackets that make no link, and the end of the text that they're in.
+// The offsets of two brackets that could make a new link, and the end of the text that they're in.
 internal data Pair { first: Size, last: Size, limit: Size, is_image: Bool }
+
+fn Pair.may_get_target(self, page: [u8]) -> Bool { page[@last + 1..@limit].starts_with("(") }
 
 pub type NearLinks {
   // The keys of the labels that are defined.
@@ -46,8 +48,8 @@ internal fn NearLinks.add_tag(edit self, page: [u8], tag: Tag) {
   @elements.push(Span { start: tag.end, end: page.size })
 }
 
-internal fn NearLinks.add_pair(edit self, pair: Pair) {
-  if not @labels.is_empty() { @pairs.push(pair) }
+internal fn NearLinks.add_pair(edit self, page: [u8], pair: Pair, is_link: Bool) {
+  if pair.may_get_target(page) or not (is_link or @labels.is_empty()) { @pairs.push(pair) }
 }
 
 // Once the whole page has been read, this drops the pairs if none of them could do harm. That's so
@@ -56,8 +58,9 @@ internal fn NearLinks.finish(edit self, page: [u8], take headings: List<Span>) {
   @headings = headings
   @openers.sort_by_int(it => it.start)
   could_do_harm = @pairs.any(pair => {
-    links.reference(page[..pair.limit], pair.first, pair.last + 1) is some(it)
-      and @would_undo_link(pair, page[..it.end])
+    (pair.may_get_target(page) and not @openers.is_empty())
+      or (links.reference(page[..pair.limit], pair.first, pair.last + 1) is some(it)
+        and @would_undo_link(pair, page[..it.end]))
   })
 
   if not could_do_harm { @pairs = [] }
@@ -88,12 +91,13 @@ pub fn NearLinks.words_to_spare(self, page: Str, changes: [Change]) -> List<Span
   if @is_empty() { return [] }
 
   draft = Draft.new(page, changes)
-  var causes = List<Span>(), done = 0, last_link = 0
+  var causes = List<Span>(), targets = Targets {}, done = 0, last_link = 0
   for pair in @pairs {
-    // A new link takes in the brackets of its label, and keeps those around it from making another.
+    // A new link takes in the brackets of its label or its target, and keeps those around it from
+    // making another.
     if pair.last < done or (not pair.is_image and pair.first < last_link) { continue }
 
-    NewLink { cause, end } = @new_link(pair, draft) else continue
+    NewLink { cause, end } = @new_link(pair, draft, edit targets) else continue
     done = end
     if @would_undo_link(pair, page.bytes[..end]) {
       causes.push(cause)
@@ -110,10 +114,17 @@ pub fn NearLinks.words_to_spare(self, page: Str, changes: [Change]) -> List<Span
 // The part of a link that respelling makes valid, and the link's end, at the original's offsets.
 data NewLink { cause: Span, end: Size }
 
-fn NearLinks.new_link(self, pair: Pair, draft: Draft) -> NewLink? {
+fn NearLinks.new_link(self, pair: Pair, draft: Draft, edit targets: Targets) -> NewLink? {
   bytes = draft.text.bytes[..draft.offset(pair.limit)]
-  Reference { label, end } =
-    try links.reference(bytes, draft.offset(pair.first), draft.offset(pair.last + 1))
+  (first, after) = (draft.offset(pair.first), draft.offset(pair.last + 1))
+
+  // "[a](per cent)" has no target, but "[a](percent)" does.
+  if targets.read_in_brackets(bytes, after) is some(pointer) {
+    end = draft.original(pointer.end)
+    return NewLink { cause: Span { start: pair.last + 1, end }, end }
+  }
+
+  Reference { label, end } = try links.reference(bytes, first, after)
   if not @labels.has(links.key(bytes, label.start, label.end)) { return none }
   NewLink {
     cause: Span { start: draft.original(label.start), end: draft.original(label.end) },

@@ -103,3 +103,16 @@ test "a word is spared if it would only change because a spared one is no longer
   conversion = respell.convert(page, lexicon, "GB", Options { format: :markdown })
   expect conversion.text == page and spared(conversion) == "check:markup color:markup"
 }
+
+test "a spelling keeps its space where a new target would undo a link" {
+  page = each("[a [c](_) d](y)", "[b](_)", "![b](_ 'c')", "[c](_ '[d](y)')", "![[c](y)](_)")
+      .replace("_", each("per cent", "a/per\ncent", "colo\u{ad}\nur"))
+    + definitions
+  conversion = convert(page, "US")
+  expect conversion.text == page and conversion.spared[0].reason is :markup
+}
+
+test "a spelling loses its space where that undoes no link" {
+  page = each("[c](per cent) [d](y)", "[b](per cent of it)", "[![c](per cent)](y)") + definitions
+  expect convert(page, "US").text == page.replace("per cent", "percent")
+}
