@@ -228,13 +228,7 @@ fn Reader.add_paragraph(edit self, take paragraph: Block) {
 
 // Any definitions come at the start of a paragraph, and aren't part of its text.
 fn Reader.definitions(self, paragraph: Block) -> List<Definition> {
-  bytes = @outline.bytes[..paragraph.span.end]
-  var found = List<Definition>()
-  while links.definition(bytes, found.last()?.end else paragraph.span.start) is some(definition) {
-    found.push(definition)
-  }
-
-  found
+  links.definitions(@outline.bytes[..paragraph.span.end], paragraph.span.start)
 }
 
 fn Reader.text_start(self, paragraph: Block) -> Size {

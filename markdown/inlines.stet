@@ -47,7 +47,7 @@ data Bracket { at: Size, is_image: Bool, runs: Size }
 internal fn scan(outline: Outline) -> (Roles, Sightings, NearLinks) {
   var scanner = Scanner {
     roles: Roles.new(outline.bytes),
-    near_links: NearLinks.new(Set.of(outline.definitions.map(it => it.label))),
+    near_links: NearLinks.new(outline),
     block: BlockState { bytes: outline.bytes },
   }
 

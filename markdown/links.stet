@@ -16,8 +16,22 @@ internal data Pointer { target: Span, end: Size }
 
 internal data Definition { label: Text, target: Span, end: Size }
 
+// Reads as many as follow one another.
+internal fn definitions(bytes: [u8], start: Size) -> List<Definition> {
+  var found = List<Definition>()
+  while definition(bytes, found.last()?.end else start) is some(next) { found.push(next) }
+  found
+}
+
+// There's a label and a colon, but what follows them makes no definition.
+internal fn is_near_definition(bytes: [u8], start: Size) -> Bool {
+  label_end(bytes, start) is some(colon)
+    and bytes.get(colon) == ':'
+    and definition(bytes, start) is none
+}
+
 // As in `[label]: target "title"`. It ends where the next line's text starts.
-internal fn definition(bytes: [u8], start: Size) -> Definition? {
+fn definition(bytes: [u8], start: Size) -> Definition? {
   colon = try label_end(bytes, start)
   if bytes.get(colon) != ':' { return none }
 

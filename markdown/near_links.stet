@@ -2,6 +2,7 @@
 
 import ../changes as edits { Change }
 import ../protection { Span }
+import ./blocks { Outline }
 import ./drafts { Draft }
 import ./links { Reference, Targets }
 import ./tags { Tag }
@@ -24,9 +25,20 @@ pub type NearLinks {
   // The headings that could take a link from another place if their anchors changed.
   headings: List<Span> = [],
   pairs: List<Pair> = [],
+  // The text of each block that starts like a definition, but isn't one.
+  near_definitions: List<Span> = [],
 }
 
-internal fn NearLinks.new(take labels: Set<Text>) -> NearLinks { NearLinks { labels } }
+internal fn NearLinks.new(outline: Outline) -> NearLinks {
+  NearLinks {
+    labels: Set.of(outline.definitions.map(it => it.label)),
+    near_definitions: outline.blocks.filter_map(block => {
+      is_near = block.kind is not :cell | :html
+        and links.is_near_definition(outline.bytes[..block.span.end], block.span.start)
+      if is_near { block.span } else { none }
+    }),
+  }
+}
 
 internal fn NearLinks.add_link(edit self, link: Span, is_image: Bool) {
   @add_opener(link.start)
@@ -49,7 +61,8 @@ internal fn NearLinks.add_tag(edit self, page: [u8], tag: Tag) {
 }
 
 internal fn NearLinks.add_pair(edit self, page: [u8], pair: Pair, is_link: Bool) {
-  if pair.may_get_target(page) or not (is_link or @labels.is_empty()) { @pairs.push(pair) }
+  may_get_label = not is_link and not (@labels.is_empty() and @near_definitions.is_empty())
+  if may_get_label or pair.may_get_target(page) { @pairs.push(pair) }
 }
 
 // Once the whole page has been read, this drops the pairs if none of them could do harm. That's so
@@ -64,9 +77,10 @@ internal fn NearLinks.finish(edit self, page: [u8], take headings: List<Span>) {
   })
 
   if not could_do_harm { @pairs = [] }
+  if @openers.is_empty() { @near_definitions = [] }
 }
 
-pub fn NearLinks.is_empty(self) -> Bool { @pairs.is_empty() }
+pub fn NearLinks.is_empty(self) -> Bool { @pairs.is_empty() and @near_definitions.is_empty() }
 
 // Says whether a working link would be lost if the pair made one that ends with these bytes.
 fn NearLinks.would_undo_link(self, pair: Pair, bytes: [u8]) -> Bool {
@@ -91,18 +105,15 @@ pub fn NearLinks.words_to_spare(self, page: Str, changes: [Change]) -> List<Span
   if @is_empty() { return [] }
 
   draft = Draft.new(page, changes)
-  var causes = List<Span>(), targets = Targets {}, done = 0, last_link = 0
-  for pair in @pairs {
-    // A new link takes in the brackets of its label or its target, and keeps those around it from
-    // making another.
-    if pair.last < done or (not pair.is_image and pair.first < last_link) { continue }
+  definitions = @near_definitions.filter_map(block => NewDefinitions.at(block, draft))
+  harmful = @harmful_links(page, draft, Set.of(definitions.flat_map(it => it.labels)))
+  blamed = Set.of(harmful.filter_map(link => link.label))
 
-    NewLink { cause, end } = @new_link(pair, draft, edit targets) else continue
-    done = end
-    if @would_undo_link(pair, page.bytes[..end]) {
-      causes.push(cause)
-    } else if not pair.is_image {
-      last_link = pair.first
+  // A new definition may also hide a link, or take the place of a later definition.
+  var causes = harmful.map(link => link.cause)
+  for it in definitions {
+    if it.span.overlaps_any(@openers) or it.labels.any(key => blamed.has(key) or @labels.has(key)) {
+      causes.push(it.span)
     }
   }
 
@@ -111,22 +122,55 @@ pub fn NearLinks.words_to_spare(self, page: Str, changes: [Change]) -> List<Span
   })
 }
 
-// The part of a link that respelling makes valid, and the link's end, at the original's offsets.
-data NewLink { cause: Span, end: Size }
+// What a block would define, as "[a]: per cent" would without its space. The span is the
+// original's.
+data NewDefinitions { labels: List<Text>, span: Span }
 
-fn NearLinks.new_link(self, pair: Pair, draft: Draft, edit targets: Targets) -> NewLink? {
+fn NewDefinitions.at(block: Span, draft: Draft) -> NewDefinitions? {
+  found = links.definitions(draft.text.bytes[..draft.offset(block.end)], draft.offset(block.start))
+  NewDefinitions {
+    labels: found.map(it => it.label),
+    span: Span { start: block.start, end: draft.original((try found.last()).end) },
+  }
+}
+
+// The cause is the link's label or its target. The offsets are the original's.
+data NewLink { label: Text?, cause: Span, end: Size }
+
+fn NearLinks.harmful_links(self, page: Str, draft: Draft, new_labels: Set<Text>) -> List<NewLink> {
+  var found = List<NewLink>(), targets = Targets {}, done = 0, last_link = 0
+  for pair in @pairs {
+    // A new link takes in the brackets of its label or its target, and keeps those around it from
+    // making another.
+    if pair.last < done or (not pair.is_image and pair.first < last_link) { continue }
+
+    link = NewLink.at(pair, draft, edit targets) else continue
+    if link.label is some(key) and not (@labels.has(key) or new_labels.has(key)) { continue }
+    done = link.end
+    if @would_undo_link(pair, page.bytes[..link.end]) {
+      found.push(link)
+    } else if not pair.is_image {
+      last_link = pair.first
+    }
+  }
+
+  found
+}
+
+// Reads the link that the pair would make in the draft, if every label were defined.
+fn NewLink.at(pair: Pair, draft: Draft, edit targets: Targets) -> NewLink? {
   bytes = draft.text.bytes[..draft.offset(pair.limit)]
   (first, after) = (draft.offset(pair.first), draft.offset(pair.last + 1))
 
   // "[a](per cent)" has no target, but "[a](percent)" does.
   if targets.read_in_brackets(bytes, after) is some(pointer) {
     end = draft.original(pointer.end)
-    return NewLink { cause: Span { start: pair.last + 1, end }, end }
+    return NewLink { label: none, cause: Span { start: pair.last + 1, end }, end }
   }
 
   Reference { label, end } = try links.reference(bytes, first, after)
-  if not @labels.has(links.key(bytes, label.start, label.end)) { return none }
   NewLink {
+    label: links.key(bytes, label.start, label.end),
     cause: Span { start: draft.original(label.start), end: draft.original(label.end) },
     end: draft.original(end),
   }

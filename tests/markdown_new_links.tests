@@ -116,3 +116,20 @@ test "a spelling loses its space where that undoes no link" {
   page = each("[c](per cent) [d](y)", "[b](per cent of it)", "[![c](per cent)](y)") + definitions
   expect convert(page, "US").text == page.replace("per cent", "percent")
 }
+
+test "a spelling keeps its space where a new definition would undo or redirect a link" {
+  page = each(
+    "[b]: per cent",
+    "[c]: per cent '[d](y)'",
+    "[c]: per cent\n\n[a [c] d](y)",
+    "[harbour]: per cent\n\n[harbor]\n\n[harbor]: y",
+  ) + definitions
+
+  conversion = convert(page, "US")
+  expect conversion.text == page and spared(conversion).contains("per cent:markup")
+}
+
+test "a new definition is made where it undoes no link" {
+  page = each("[c]: per cent\n[c] [d](y)", "[b]: per cent of it", "a\n[b]: per cent") + definitions
+  expect convert(page, "US").text == page.replace("per cent", "percent")
+}
