@@ -16,25 +16,39 @@ const patterns: List<List<Text>> = [
   ["- ", "a", "\n", "> ", "a\n"],
   ["[a]: b\n", "|-|\n", "# color\n", "# colour\n[a](#colour)\n"],
   ["a", "`", "check ", "`"],
+  ["# The `A` Color\n", "Color ", "\n\n", "Color Day. "],
+  ["[colour]: b\n", "[a [color] b](c)", "![", "[a](b)", "][color]", "[color]", "(b)"],
+  ["[a]: gray scale\n\n", "[b [a] c](d)"],
 ]
+
+// Each of its targets would be whole without the one space, and holds all the later ones.
+fn nested_targets() -> Text {
+  "[a](b) " + "[a](".repeat(page_size / 5) + "gray scale" + ")".repeat(page_size / 5)
+}
 
 fn main() -> u8 {
   lexicon = Lexicon.new(
     ["US", "GB"],
     [
       Family { stems: ["color", "colour"] },
+      Family { stems: ["gray scale", "greyscale"] },
       Family { stems: ["check", "cheque"], clues: ["bank"] },
       Family { stems: ["check", "check"] },
     ],
   )
   for parts in patterns {
-    page = parts.map(it => it.repeat(page_size / parts.size / it.size)).join("") + "\n\nA color"
-    start = Clock.monotonic()
-    conversion = respell.convert(page, lexicon, "GB", Options { format: :markdown })
-    time = Clock.monotonic() - start
-    Console.print("{parts}: {time}")
-    if time > time_limit or not conversion.text.ends_with("A colour") { return 1 }
+    page = parts.map(it => it.repeat(page_size / parts.size / it.size)).join("")
+    if not converts_in_time("{parts}", page, lexicon) { return 1 }
   }
 
-  0
+  if converts_in_time("nested targets", nested_targets(), lexicon) { 0 } else { 1 }
+}
+
+fn converts_in_time(name: Str, page: Str, lexicon: Lexicon) -> Bool {
+  options = Options { format: :markdown, converts_title_case: true }
+  start = Clock.monotonic()
+  conversion = respell.convert(page + "\n\nA color", lexicon, "GB", options)
+  time = Clock.monotonic() - start
+  Console.print("{name}: {time}")
+  time <= time_limit and conversion.text.ends_with("A colour")
 }
