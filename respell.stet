@@ -94,7 +94,7 @@ pub fn convert(
   }
 
   claim if succeeds {
-    every passage in all_passages(its_document, lexicon, its_request, options) {
+    every passage in findings_in(its_document, lexicon, its_request, options).passages {
       is_intact(passage.span, text, result)
     }
   }
@@ -103,7 +103,7 @@ pub fn convert(
   claim if succeeds {
     is_outcome_of(result, Search {
       document: its_document,
-      passages: all_passages(its_document, lexicon, its_request, options),
+      passages: findings_in(its_document, lexicon, its_request, options).passages,
       lexicon,
       request: its_request,
     })
@@ -134,8 +134,11 @@ pub fn convert(
 
   page = page_of(text, options.format)
   document = Document.new(text, page)
-  passages = all_passages(document, lexicon, request, options)
-  convert_around(Search { document, passages, lexicon, request })
+  findings = findings_in(document, lexicon, request, options)
+  convert_around(
+    Search { document, passages: findings.passages, lexicon, request },
+    findings.mentions,
+  )
 }
 
 fn page_of(text: Str, format: Format) -> Page? {
@@ -149,8 +152,8 @@ fn position_of(variety: Str, lexicon: Lexicon) -> Size fails ConvertError {
   lexicon.varieties.find(variety) else fail :unknown_variety(variety)
 }
 
-fn convert_around(search: Search) -> Conversion {
-  proved require search.has_known_varieties()
+fn convert_around(search: Search, found: [Mention]) -> Conversion {
+  proved require search.has_known_varieties(), search.has_just(found)
   claim result.text.bytes == changes.changed(search.document.written.text.bytes, result.changes)
   claim every passage in search.passages {
     is_intact(passage.span, search.document.written.text, result)
@@ -160,7 +163,6 @@ fn convert_around(search: Search) -> Conversion {
   claim every change in result.changes { mentions.is_harmless(change, search) }
 
   (prose, passages, lexicon) = (search.document.written, search.passages, search.lexicon)
-  found = mentions.find(search)
   made = mentions.changes_in(found)
   prove every passage in passages {
     every change in made { changes.misses(change, passage.span.start, passage.span.end) }
@@ -194,34 +196,40 @@ fn convert_around(search: Search) -> Conversion {
   }
 }
 
-fn all_passages(
+// All that's protected in a text, and the listed words that are found with that protection.
+data Findings { passages: List<Passage>, mentions: List<Mention> }
+
+fn findings_in(
   document: Document,
   lexicon: Lexicon,
   request: Request,
   options: Options,
-) -> List<Passage> {
+) -> Findings {
   proved require Search { document, passages: [], lexicon, request }.has_known_varieties()
-  claim every passage in protected_passages(document, options) { result.has(passage) }
+  claim Search { document, passages: result.passages, lexicon, request }.has_just(result.mentions)
+  claim every passage in protected_passages(document, options) { result.passages.has(passage) }
 
   // Only a Markdown page has any others, and its links depend on those.
-  claim every passage in result {
+  claim every passage in result.passages {
     protected_passages(document, options).has(passage)
       or (document.page() is not none and passage.reason is :markup | :linked_heading)
   }
 
-  var passages = protected_passages(document, options)
-  page = document.page() else return passages
-
   // Whether a link would break depends on what the words would become. A word that's spared stops
-  // being a clue, which may change that, so the trial is made again.
-  while page.may_lose_links() {
-    trial = mentions.changes_in(mentions.find(Search { document, passages, lexicon, request }))
-    breakers = page.link_breakers(document.written.text, trial)
-    if breakers.is_empty() { break }
+  // being a clue, which may change that for others, so they're all found again.
+  var passages = protected_passages(document, options)
+  loop {
+    found = mentions.find(Search { document, passages, lexicon, request })
+    breakers = link_breakers(document, found)
+    if breakers.is_empty() { return Findings { passages, mentions: found } }
     passages = breakers + passages
   }
+}
 
-  passages
+fn link_breakers(document: Document, found: [Mention]) -> List<Passage> {
+  page = document.page() else return []
+  if not page.may_lose_links() { return [] }
+  page.link_breakers(document.written.text, mentions.changes_in(found))
 }
 
 // The surest kinds come last, so that theirs is the reason that's reported.
