@@ -38,6 +38,12 @@ internal spec fn Search.has_known_varieties(self) -> Bool {
     and if @request.source is some(source) { source < @lexicon.varieties.size }
 }
 
+internal spec fn Search.has_passages_in_text(self) -> Bool {
+  every it in @passages {
+    if it.span.start < it.span.end { it.span.end <= @document.written.text.size }
+  }
+}
+
 // The words are a listed spelling, and no longer one starts where they do.
 spec fn Search.is_longest(self, place: Place) -> Bool {
   place.first <= place.last < @document.written.words.size
@@ -247,6 +253,8 @@ internal spec fn is_respelling(
   lexicon: Lexicon,
   target: Int,
 ) -> Bool {
+  opaque
+
   at = change.at
   any place: Place {
     place.first <= place.last < prose.words.size

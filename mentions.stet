@@ -47,6 +47,7 @@ data Meaning { form: Size, has_clue: Bool }
 internal fn find(search: Search) -> List<Mention> {
   proved require search.has_known_varieties()
   claim search.has_just(result)
+  claim search.has_passages_in_text()
 
   prose = search.document.written
   protection = Protection.new(prose.text.size, search.passages)

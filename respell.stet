@@ -135,10 +135,19 @@ pub fn convert(
   page = page_of(text, options.format)
   document = Document.new(text, page)
   findings = findings_in(document, lexicon, request, options)
-  convert_around(
-    Search { document, passages: findings.passages, lexicon, request },
-    findings.mentions,
-  )
+  search = Search { document, passages: findings.passages, lexicon, request }
+  prove identical(document, its_document) and request == its_request
+  prove every span in options.protected {
+    any passage in search.passages { passage.span == span }
+  }
+
+  conversion = convert_around(search, findings.mentions)
+  prove every change in conversion.changes {
+    mentions.is_respelling(change, document.written, lexicon, request.target)
+  }
+
+  prove every span in options.protected { is_intact(span, text, conversion) }
+  conversion
 }
 
 fn page_of(text: Str, format: Format) -> Page? {
@@ -153,7 +162,7 @@ fn position_of(variety: Str, lexicon: Lexicon) -> Size fails ConvertError {
 }
 
 fn convert_around(search: Search, found: [Mention]) -> Conversion {
-  proved require search.has_known_varieties(), search.has_just(found)
+  proved require search.has_known_varieties(), search.has_passages_in_text(), search.has_just(found)
   claim result.text.bytes == changes.changed(search.document.written.text.bytes, result.changes)
   claim every passage in search.passages {
     is_intact(passage.span, search.document.written.text, result)
@@ -207,6 +216,7 @@ fn findings_in(
 ) -> Findings {
   proved require Search { document, passages: [], lexicon, request }.has_known_varieties()
   claim Search { document, passages: result.passages, lexicon, request }.has_just(result.mentions)
+  claim Search { document, passages: result.passages, lexicon, request }.has_passages_in_text()
   claim every passage in protected_passages(document, options) { result.passages.has(passage) }
 
   // Only a Markdown page has any others, and its links depend on those.

@@ -97,7 +97,8 @@ fn NearLinks.would_undo_link(self, pair: Pair, bytes: [u8]) -> Bool {
   if hidden.start == hidden.end { return false }
   hidden.overlaps_any(@openers)
     or hidden.overlaps_any(@headings)
-    or (tail.start < tail.end and bytes[tail.start + 1..tail.end - 1].find_in(marks) is not none)
+    or (tail.start + 2 < tail.end
+      and bytes[tail.start + 1..tail.end - 1].find_in(marks) is not none)
 }
 
 // Gives the words that must be left out of these changes.
