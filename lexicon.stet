@@ -162,6 +162,8 @@ fn forms_of(family: Family, number: Int, variety_count: Size) -> List<Form> fail
   var forms = List<Form>()
   for done, ending in endings {
     invariant forms.size == done
+
+    // Each form so far is the family's, for the ending in its position.
     invariant every at, form in forms { form.is_complete(variety_count) and form.is_of(family, at) }
 
     var spellings = List<Text>()

@@ -56,8 +56,11 @@ internal fn find(search: Search) -> List<Mention> {
     // What's been found is right and in order, and no listed word has been passed over.
     invariant every mention in found { search.has(mention) }
     invariant next <= prose.words.size
+
+    // No two mentions overlap, since each starts after the last word that was used.
     invariant are_apart(found)
     invariant every mention in found { next > 0 and mention.at.end <= prose.words[next - 1].end }
+
     invariant every i in 0..next { search.is_accounted_for(i, found) }
     invariant every i in 0..first { search.is_accounted_for(i, found) }
 
@@ -225,6 +228,7 @@ fn Search.keys_near(self, protection: Protection, first: Size, last: Size) -> Li
   }
 
   while high - last < distance and seen.opens_sentence.get(high + 1) == false {
+    // As above, the words that have been reached are near, and in the same sentence.
     invariant last <= high < seen.words.size
       and high - last <= distance
       and @is_one_sentence(last, high)

@@ -137,10 +137,6 @@ pub fn convert(
   findings = findings_in(document, lexicon, request, options)
   search = Search { document, passages: findings.passages, lexicon, request }
   prove identical(document, its_document) and request == its_request
-  prove every span in options.protected {
-    any passage in search.passages { passage.span == span }
-  }
-
   conversion = convert_around(search, findings.mentions)
   prove every change in conversion.changes {
     mentions.is_respelling(change, document.written, lexicon, request.target)
@@ -218,6 +214,9 @@ fn findings_in(
   claim Search { document, passages: result.passages, lexicon, request }.has_just(result.mentions)
   claim Search { document, passages: result.passages, lexicon, request }.has_passages_in_text()
   claim every passage in protected_passages(document, options) { result.passages.has(passage) }
+  claim every span in options.protected {
+    any passage in result.passages { passage.span == span }
+  }
 
   // Only a Markdown page has any others, and its links depend on those.
   claim every passage in result.passages {
