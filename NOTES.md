@@ -52,7 +52,9 @@ None.
 - A page is read as CommonMark has it, with GitHub's tables, and is never refused. A form that's read more simply gets more protection, never less.
 - Front matter, code, tags, comments, links' targets and titles, labels and definitions are spared as markup, and a block quotation as a quotation.
 - A heading that the page links to is spared as a linked heading, unless it ends in its own id. So is one whose respelled anchor would take a link from a later heading, id or `name`.
-- A word in brackets is spared as markup if respelling it would make a link or an image that undoes a working one. Where several words of one label would change, they're all spared.
+- A word in brackets is spared as markup if respelling it would make a link or an image that undoes a working one. Where several words of one label or target would change, they're all spared. So is a spelling whose lost space would make a definition that undoes or redirects a link.
+- A link works if it's in Markdown's brackets, in angle brackets or in an `a` element with an `href`. An image counts as one, but a new link in its description doesn't undo it.
+- A word in brackets that wouldn't change anyway, such as a doubt or a name, is reported as it would be elsewhere.
 - The rest is read as its reader sees it, by the rules for plain text.
 - Where reasons overlap, the caller's spans come first, then markup, then a linked heading.
 - A list's item starts a sentence. As in plain text, it takes a blank line to start a paragraph, so an unclosed quotation runs on through a tight list.

@@ -53,11 +53,12 @@ A spelling with two meanings takes two families, like "check" above. It's conver
 | `Options` field | Default | What it does |
 |-|-|-|
 | `names` | `[]` | Protects these names, as listed or in all capitals. |
-| `guesses_names` | `true` | Takes a capital inside a sentence to mean a name. Turn it off for headings in Title Case, and for German. |
+| `guesses_names` | `true` | Takes a capital inside a sentence to mean a name. Turn it off for German, and for plain text in Title Case. |
 | `protected` | `[]` | Protects these `Span`s of bytes, such as markup, code or an indented quotation. |
 | `source` | `none` | States the original's variety, which rules out meanings when a word is converted: a British "check" is never changed to "cheque". |
 | `clue_distance` | `5` | How many words away a clue may be, within the sentence. |
 | `format` | `:plain` | With `:markdown`, protects a page's markup and reads the rest as its reader sees it. See [Markdown](#markdown). |
+| `converts_title_case` | `false` | Converts Markdown's headings that are in Title Case. See [Title Case](#title-case). |
 
 `variety` and `inconsistencies` are the same with any `source` as with none. So "We cash a check" is listed as American in a text that you state is British. A misleading clue, as in "check your bank balance", can then list a word that's right.
 
@@ -82,7 +83,7 @@ Where reasons overlap, your own spans come first, then markup, then a linked hea
 
 **Links from other pages aren't seen.** To keep those working, mark the heading or end it in its own id, such as `{#gray}`. A heading with an id may change, and its id never does.
 
-**Respelling may make a new link,** or bring a dead one to life: `[color]` becomes `[colour]` on a page that defines only `[colour]`. But it's spared in `[a [color] b](y)` and `[a][color](y)`, where the link to `y` would be lost.
+**Respelling may make a new link,** or bring a dead one to life: `[color]` becomes `[colour]` on a page that defines only `[colour]`. But it's spared in `[a [color] b](y)` and `[a][color](y)`, where the link to `y` would be lost. The same goes for a link in HTML, and for a spelling that would lose its space and so make a target or a definition, as in `[a](per cent)` or `[a]: per cent` where `[a]` is a link.
 
 The rest is read as its reader sees it, by the rules for plain text:
 
@@ -97,6 +98,7 @@ The rest is read as its reader sees it, by the rules for plain text:
 - A `code`, `pre`, `script` or `style` element that's never closed runs to the end of the page, and so does such a comment in a block of HTML.
 - A word with an escape or an entity inside it, such as `text\_color`, is markup. So is one with markup beside an inner apostrophe, other than a possessive's.
 - A link points to a heading whatever its capitals, and with or without the heading's emoji and its images' descriptions. `<h1>` to `<h6>` can be linked headings too.
+- A new link is taken to undo another if it's after an `<a href>` that's never closed, if its separate label or its target has a backtick, a `<` or a square bracket inside, or if it would hide part of a heading that comes before a linked place. A new definition is taken to if its label is already defined.
 
 **What you must mark yourself:**
 
@@ -104,6 +106,19 @@ The rest is read as its reader sees it, by the rules for plain text:
 - As on GitHub, a `|` ends a table's cell even between backticks, which leaves them unmatched. Write `\|`.
 
 Ten megabytes of Markdown take under a second and up to 500 MB. The worst pages that were tried, of nothing but marks, took a second and a half and 1 GB.
+
+## Title Case
+A capital inside a sentence usually means a name, so "Choosing a Color" is spared. With `Options { format: :markdown, converts_title_case: true }`, the capitals of such a heading are taken for style, and it's converted like the prose below it. Its words keep their capitals, can be clues, are flagged when doubtful, and count toward the variety and the inconsistencies.
+
+The option applies to headings that are underlined or marked with `#`, and to each cell of a table's header row. It does nothing in plain text, and the new text outside headings and header rows is the same with it as without.
+
+A heading is in Title Case if each word that its reader sees has a capital or a digit. Code doesn't count, nor does a word straight after a hyphen, nor do these: a, an, and, as, at, but, by, for, from, in, into, of, on, or, the, to, with. Any other heading is read as it is without the option.
+
+- **List a name** that's only in headings. "# Labor Day" and "# Meet Dr. Gray" are converted, and only `changes` shows it. A name is still guessed where the text outside headings and header rows shows it: the word is capitalized inside a sentence there, or opens one with the same name, as in "Labor Day is near".
+- **That guess can spare a common word.** "Click Color to begin", or "Dark Color" in a link or a table's body, keeps each heading's "Color" too.
+- **A linked heading is still spared,** unless it ends in its own id. So are listed names, addresses, quotations and markup. Links from other pages aren't seen, and break when their heading changes.
+- **One other word without a capital or a digit** makes a heading not Title Case. That may be "is" or "vs.", a word in an image's description or in a script without capitals, or a part that a dot or markup separates, as in "Node.js" and `1<sup>st</sup>`.
+- **Other headings aren't covered,** such as `<h2>`, `<th>` and a line in bold.
 
 ## Lists
 A list's label acts like a bullet. The sentence before it ends, and the word after it opens a new one, so "Color" is converted in `1) Color the page`, unless the usual signs show that it's a name. The label itself is never a clue.
@@ -160,7 +175,7 @@ These hold for every call of `convert` that returns, and are about the `Conversi
 - **No listed word is missed.** The text is read from the left, and wherever listed spellings start, the longest is taken. In Markdown, a spelling doesn't run across markup or from one block to another.
 - **They keep their capitals.** Small letters, a first capital, all capitals and Title Case carry over. Any other capital stays on its letter as far as the two spellings begin or end alike.
 - **Meanings.** An unprotected word takes a spelling exactly when that's its only target, or the only one that clues favor. Otherwise it's in `doubts`, with just its choices and the right reason. The targets are those of all the families that have the word, less any that a stated source rules out. The clues are the unprotected words within `clue_distance`, in the same sentence. In Markdown, those are among the words that were found to be seen.
-- **Protection.** Each span that you marked, and each passage that was found to be a name, an address, a quotation, markup or a heading that a link depends on, is in the new text byte for byte. Nothing else is protected. `spared` has just the words there that would have been changed or flagged, each with the reason of a passage that it touches.
+- **Protection.** Each span that you marked, and each passage that was found to be a name, an address, a quotation, markup, or a heading or a word that a link depends on, is in the new text byte for byte. Nothing else is protected. `spared` has just the words there that would have been changed or flagged, each with the reason of a passage that it touches.
 - **The variety.** A word fits the varieties that have its spelling, for a meaning that clues favor if they favor any. A stated source rules out no meaning here. An identified variety fits more of the unprotected words than any other, and a tie lists just the leaders. `inconsistencies` has just the words that a leader doesn't fit, and is empty exactly when one variety fits them all.
 - **Failure.** `convert` fails exactly when a variety is unknown, or a span isn't a range of the text.
 
@@ -169,14 +184,14 @@ The claims are at the top of `convert` in respell.stet, and most of their terms 
 ## What's only tested
 The proofs take the first five of these as given, so a mistake in one would leave them true.
 
-- Finding names, addresses and quotations, and where sentences start, which takes in finding a list's labels.
-- Reading Markdown: finding its markup, its blocks and the headings that links depend on, and working out what its reader sees. So it's only tested that code, tags and links come through, and that code has no say in the prose around it.
+- Finding names, addresses and quotations, and where sentences start, which takes in finding a list's labels and the headings in Title Case. So it's only tested that `converts_title_case` changes nothing outside them.
+- Reading Markdown: finding its markup, its blocks, and the headings and words that links depend on, and working out what its reader sees. So it's only tested that code, tags and links come through, and that code has no say in the prose around it.
 - When two spellings are the same word: case, normal forms, soft hyphens, and the kinds of space and hyphen. The proof about capitals reads a word in that normal form too.
 - Which characters are letters, joiners, separators and capitals, apart from ASCII's letters and digits, and which gaps are a line break after a soft hyphen.
 - Joining a stem to its ending, in lower case and without a possessive, and which families `Lexicon.new` accepts.
 - The case of the letters where two spellings differ, in a word with an unusual capital.
 - Line numbers, the order of a doubt's choices, and which reason is given where passages overlap.
 
-tests/model.tests compares every field of the result with a plain model, on generated texts and options, both plain and with markup around their words. tests/sources.tests checks that `variety` and `inconsistencies` are exactly the same with a source as without. tests/quotations.tests generates quotations that hold punctuation, apostrophes and other quotations, and checks that a closed phrase ends at its mark, however the text wraps and whatever follows. tests/marks.tests tries each of Unicode's quotation marks, and tests/names.tests sets names and addresses among all sorts of punctuation. tests/lists.tests tries each kind of label, compares lists with their bulleted forms, and wraps prose before bracketed numbers. tests/jumbles.tests tries text that nobody would write. The tests/markdown_*.tests files try each form of Markdown, and put jumbles of its marks inside code. test/large_pages.stet times pages of ten megabytes.
+tests/model.tests compares every field of the result with a plain model, on generated texts and options, both plain and with headings and markup. tests/sources.tests checks that `variety` and `inconsistencies` are exactly the same with a source as without. tests/quotations.tests generates quotations that hold punctuation, apostrophes and other quotations, and checks that a closed phrase ends at its mark, however the text wraps and whatever follows. tests/marks.tests tries each of Unicode's quotation marks, and tests/names.tests sets names and addresses among all sorts of punctuation. tests/lists.tests tries each kind of label, compares lists with their bulleted forms, and wraps prose before bracketed numbers. tests/jumbles.tests tries text that nobody would write. The tests/markdown_*.tests files try each form of Markdown, put jumbles of its marks inside code, and compare pages with `converts_title_case` on and off. markdown/near_links.tests reads converted jumbles of brackets again, to see that each link is still there. test/large_pages.stet times pages of ten megabytes.
 
 That changes are in order and never overlap, and that a spelling's words are seen in order, is also checked on every call, as are indexes and arithmetic. It isn't proved that a call never panics.
