@@ -110,8 +110,12 @@ pub fn NearLinks.words_to_spare(self, page: Str, changes: [Change]) -> List<Span
   harmful = @harmful_links(page, draft, Set.of(definitions.flat_map(it => it.labels)))
   blamed = Set.of(harmful.filter_map(link => link.label))
 
+  // Where a link needs a new definition, it's enough to spare that.
+  var causes = harmful
+    .filter(link => not (link.label is some(key) and not @labels.has(key)))
+    .map(link => link.cause)
+
   // A new definition may also hide a link, or take the place of a later definition.
-  var causes = harmful.map(link => link.cause)
   for it in definitions {
     if it.span.overlaps_any(@openers) or it.labels.any(key => blamed.has(key) or @labels.has(key)) {
       causes.push(it.span)

@@ -133,3 +133,9 @@ test "a new definition is made where it undoes no link" {
   page = each("[c]: per cent\n[c] [d](y)", "[b]: per cent of it", "a\n[b]: per cent") + definitions
   expect convert(page, "US").text == page.replace("per cent", "percent")
 }
+
+test "a heading that would become a definition is spared, and the prose is converted all the same" {
+  page = "[Color]: Per Cent\n===\n\n[a [colour] b](y)"
+  options = Options { converts_title_case: each(false, true) }
+  expect convert(page, "US", options).text == page.replace("colour", "color")
+}
