@@ -168,30 +168,33 @@ Below, ¶ is a blank line. The same goes where a later line starts with the mark
 | Holds a quotation of its own kind whose marks have a space on each side | `"I like " grey " best"` |
 
 ## What's proved
-These hold for every call of `convert` that returns, and are about the `Conversion` that you get.
+These hold for every call of `convert` that returns. They cover what's done with the words, names, quotations and markup that were found. Finding those is [only tested](#whats-only-tested), so it isn't proved that every name, quotation or link survives.
 
 - **The text.** The new text is exactly the original with the reported changes made. Every other byte is kept.
 - **Only whole listed words change.** Each change is to whole words that a family lists, and writes that family's spelling for the target. A lexicon has each stem with each of its endings and its family's clues, and nothing else.
-- **No listed word is missed.** The text is read from the left, and wherever listed spellings start, the longest is taken. In Markdown, a spelling doesn't run across markup or from one block to another.
-- **They keep their capitals.** Small letters, a first capital, all capitals and Title Case carry over. Any other capital stays on its letter as far as the two spellings begin or end alike.
-- **Meanings.** An unprotected word takes a spelling exactly when that's its only target, or the only one that clues favor. Otherwise it's in `doubts`, with just its choices and the right reason. The targets are those of all the families that have the word, less any that a stated source rules out. The clues are the unprotected words within `clue_distance`, in the same sentence. In Markdown, those are among the words that were found to be seen.
-- **Protection.** Each span that you marked, and each passage that was found to be a name, an address, a quotation, markup, or a heading or a word that a link depends on, is in the new text byte for byte. Nothing else is protected. `spared` has just the words there that would have been changed or flagged, each with the reason of a passage that it touches.
-- **The variety.** A word fits the varieties that have its spelling, for a meaning that clues favor if they favor any. A stated source rules out no meaning here. An identified variety fits more of the unprotected words than any other, and a tie lists just the leaders. `inconsistencies` has just the words that a leader doesn't fit, and is empty exactly when one variety fits them all.
+- **Each word is looked up.** The text is read from the left, and wherever listed spellings start, the longest is taken. A spelling that's split by markup, such as `per&nbsp;cent`, isn't found.
+- **A changed word keeps its capitals.** Small letters, a first capital and all capitals carry over, and so does a capital on each word of a spelling, as in "Per Cent". "Percent" has only a first capital, so it becomes "Per cent", even in a heading. Any other capital stays on its letter as far as the two spellings begin or end alike.
+- **Meanings.** An unprotected word takes a spelling exactly when that's its only target, or the only one that clues favor. Otherwise it's in `doubts`, with just its choices and the right reason. Its targets come from all the families that have it, less any that a stated source rules out. Clues are sought among just the unprotected words that the reader sees within `clue_distance`, in the same sentence.
+- **Protection.** Each span that you marked is in the new text byte for byte. So is each passage that was found to be a name, an address, a quotation, markup or a heading that a link points to. In plain text, nothing else is protected. `spared` has just the protected words that would have been changed or flagged, each with a reason that applies to it.
+- **The variety.** An identified variety fits more of the unprotected words than any other, and a tie lists just those that fit the most. `inconsistencies` has just the words that don't fit one of the reported varieties, and is empty exactly when one variety fits every unprotected word. A word fits the varieties that have its spelling. If clues favor some of its meanings, only those count.
 - **Failure.** `convert` fails exactly when a variety is unknown, or a span isn't a range of the text.
 
 The claims are at the top of `convert` in respell.stet, and most of their terms are in mention_rules.stet.
 
 ## What's only tested
-The proofs take the first five of these as given, so a mistake in one would leave them true.
+A mistake in any of these could give you a wrong answer, though all the proofs hold. [REVIEWS.md](REVIEWS.md) has the mistakes that were found.
 
-- Finding names, addresses and quotations, and where sentences start, which takes in finding a list's labels and the headings in Title Case. So it's only tested that `converts_title_case` changes nothing outside them.
-- Reading Markdown: finding its markup, its blocks, and the headings and words that links depend on, and working out what its reader sees. So it's only tested that code, tags and links come through, and that code has no say in the prose around it.
+- Finding addresses, quotations and names, even the names that you list.
+- Finding where sentences start, a list's labels, and the headings in Title Case. So it's only tested that `converts_title_case` changes nothing outside headings and header rows.
+- Reading Markdown: finding its markup, its blocks and its linked headings, and working out what its reader sees. So it's only tested that code, tags and links come through, that no spelling runs from one block to another, and that code has no say in the prose around it.
+- Sparing a word or a heading whose new spelling would undo or take another link, and sparing no others on that ground.
+- That stating a source leaves `variety` and `inconsistencies` the same. It's proved that the source doesn't change which varieties a word fits, but in Markdown it can change which words are spared for a link, and so which are counted.
 - When two spellings are the same word: case, normal forms, soft hyphens, and the kinds of space and hyphen. The proof about capitals reads a word in that normal form too.
 - Which characters are letters, joiners, separators and capitals, apart from ASCII's letters and digits, and which gaps are a line break after a soft hyphen.
 - Joining a stem to its ending, in lower case and without a possessive, and which families `Lexicon.new` accepts.
 - The case of the letters where two spellings differ, in a word with an unusual capital.
 - Line numbers, the order of a doubt's choices, and which reason is given where passages overlap.
 
-tests/model.tests compares every field of the result with a plain model, on generated texts and options, both plain and with headings and markup. tests/sources.tests checks that `variety` and `inconsistencies` are exactly the same with a source as without. tests/quotations.tests generates quotations that hold punctuation, apostrophes and other quotations, and checks that a closed phrase ends at its mark, however the text wraps and whatever follows. tests/marks.tests tries each of Unicode's quotation marks, and tests/names.tests sets names and addresses among all sorts of punctuation. tests/lists.tests tries each kind of label, compares lists with their bulleted forms, and wraps prose before bracketed numbers. tests/jumbles.tests tries text that nobody would write. The tests/markdown_*.tests files try each form of Markdown, put jumbles of its marks inside code, and compare pages with `converts_title_case` on and off. markdown/near_links.tests reads converted jumbles of brackets again, to see that each link is still there. test/large_pages.stet times pages of ten megabytes.
+tests/model.tests compares every field of the result with a plain model, on generated texts and options, both plain and with headings and markup. tests/sources.tests checks that, in plain text, `variety` and `inconsistencies` are exactly the same with a source as without. tests/quotations.tests generates quotations that hold punctuation, apostrophes and other quotations, and checks that a closed phrase ends at its mark, however the text wraps and whatever follows. tests/marks.tests tries each of Unicode's quotation marks, and tests/names.tests sets names and addresses among all sorts of punctuation. tests/lists.tests tries each kind of label, compares lists with their bulleted forms, and wraps prose before bracketed numbers. tests/jumbles.tests tries text that nobody would write. The tests/markdown_*.tests files try each form of Markdown, put jumbles of its marks inside code, and compare pages with `converts_title_case` on and off. markdown/near_links.tests reads converted jumbles of brackets again, to see that each link is still there. test/large_pages.stet times pages of ten megabytes.
 
 That changes are in order and never overlap, and that a spelling's words are seen in order, is also checked on every call, as are indexes and arithmetic. It isn't proved that a call never panics.
