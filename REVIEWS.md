@@ -50,3 +50,69 @@ Each of these follows a written rule or looks deliberate, but could hurt a user.
 - **Should `per&nbsp;cent` be found?** In Markdown it's neither converted to US nor reported.
 - **Should one clue be enough?** "Check your bank balance." becomes "Cheque your bank balance."
 - **Should `clue_distance` have a limit?** With a huge one, the time grows with the square of a sentence's length. 4,000 lines of "check it", with no period, took half a second.
+
+## 2027-01-07, a second review, at 5489ad3
+The code is the same as above, so those three bugs still stand. The families and the target are the same too. Each case is plain text with the default options, unless it says otherwise.
+
+### What I tried
+- About 90 cases by hand, where the first review didn't look: building the lexicon, footnotes' numbers, fractions, dashes in addresses, byte order marks and German.
+- 120,000 generated texts, half of them Markdown, in both directions and with varied options. None panicked, and every offset and line number was right. CR LF and decomposed accents changed no answer. A byte order mark did (bug 5). An extra final line break mattered in 28 pages, and the four that I read had a backslash at the end of a block of HTML. I didn't take that for a bug.
+- 60,000 texts with and without emphasis, links and tags around their words, with no difference.
+- 120,000 quotations built from a known answer. Four were converted, each in straight marks and starting with the smiley `:)`, as in `'x <1' and ':) gray!'—so`. That seemed too far from real copy to list below.
+- Long runs of accents, joiners, initials and marks, 200,000 spans, and 5,000 words with two meanings. None took over half a second. With 100 varieties, 200,000 listed words took 20 seconds, but no real user is likely to have so many.
+
+### Bugs, worst first
+**1. A quotation that has a fraction of an inch, or a possessive such as "Chavez’", can be misquoted.**
+
+| Input | What the program did | For comparison, this is spared |
+|-|-|-|
+| `“The 3½” gray disk is “fine” now.”` | It wrote "grey". It did so with straight marks too. | `“The 3½” gray disk is fine now.”` |
+| `‘Chavez’ gray car is ‘fine’ now.’` | It wrote "grey". | `‘Chavez’ gray car is fine now.’` |
+| `He said, “The 3½” gray disk is from 1984”.` | It wrote "grey". | The same with `3.5”` |
+
+Each should be unchanged, with "gray" in `spared`. Each is closed in its own paragraph, so rule 1 in NOTES.md covers it, and README.md says that a later closing mark gives the longer quotation. Its limit on rare clipped words applies only where no sure closing mark follows, and the first two have one. Only `changes` shows the misquotation.
+
+**2. A footnote's number can hide a whole quotation.** This takes single marks, and a quotation that starts with a number or a word such as "Round" or "Cause".
+
+- Input: `The sign read ‘20 gray cats.’1 It fell.` or `She sang ‘Round the gray harbor.’1 It ended.` In Markdown, also `She wrote ‘20 gray cats’<sup>1</sup> there.`, and the same with `[1](#n)`.
+- Each should be unchanged, by rule 1. README.md says that a footnote's number after a closing mark spares more, up to the end of the paragraph, as it does for `‘twenty gray cats’1` and `“20 gray cats.”1`.
+- The program wrote "grey" and "harbour" inside the quotations.
+
+**3. Listing a family with clues twice makes its word change with no clue.**
+
+- Input: a lexicon of just two copies of check/cheque with the clue "bank", as when two word lists are merged. The same goes if one has "bank" and the other "cash". The text is `Check the oil.`
+- `Lexicon.new` should fail with `:no_other_meaning`, as it does for one copy. README.md says that it refuses a family with clues whose words have no second meaning, "since those words would change whatever the clues said".
+- It accepted the lexicon, and `convert` gave `Cheque the oil.`, with no doubt.
+
+**4. An address or a file's name with an em dash in it is respelled.**
+
+- Input: `See https://example.com/paint—color today.`, as plain text or Markdown, or `Open color—paint.pdf now.`
+- Each should be unchanged, with "color" spared as an address, as it is with an en dash. README.md protects addresses and file names, and NOTES.md says that an address is a run without spaces.
+- The program gave `https://example.com/paint—colour` and `colour—paint.pdf`, which no longer lead anywhere.
+
+**5. A byte order mark changes how plain text's first line is read.** Some Windows programs start each file with one. Each input here has U+FEFF before it, and the right answer is the one that's given without it, since the reader sees the same text.
+
+| Input | The right answer | What the program did |
+|-|-|-|
+| `1) Run a check`, then `2) Go to the bank` on the next line | "check" is a doubt, since a label ends a sentence. As Markdown, it is one. | It wrote "cheque", from the next item's clue. |
+| `1) Color the page.`, then `2) Color the sky.` | Both change, as in README.md's own example. | It spared both as likely names. |
+| `/usr/color is it` | The path is spared. | It wrote `/usr/colour`. |
+
+**6. A German word in all capitals is a false sign of Swiss spelling.**
+
+- Input: the varieties DE and CH, the families straße/strasse and große/grosse, `guesses_names: false`, and `DIE GROSSE STRASSE¶Die Straße ist lang.` to DE.
+- The right answer is `:identified("DE")` with no inconsistency. Both varieties write "STRASSE", and it's what the program itself writes for "straße" in capitals. Rule 6 in NOTES.md rules out a false alarm, and README.md speaks of converting German.
+- The program gave `:identified("CH")`, and listed "Straße" as an inconsistency. The new text was right.
+
+### For the owner to decide
+Each of these follows a written rule or looks deliberate, but could hurt a user.
+
+- **Should a sentence end at a period with a footnote's number after it?** `Go to the bank.[1] Then check the door.` gets "cheque" from the sentence before, and so it does with `[^1]` or `<sup>1</sup>` in Markdown. In `It ran.[1] Color matters. Color is good.`, both words are spared as names.
+- **Should `regional_endings` turn off the default bare stem?** README.md's example, with the stems "center" and "centr", also lists center/centr unless `endings` is given. So every "center" is a doubt between "centr" and "centre".
+- **Should a listed name match in more styles?** With "McDonald Center" listed, `McDONALD CENTER` is converted. With "Center for the Arts" listed and `converts_title_case` on, so is `# Center For The Arts`.
+- **Should a word in all capitals carry on a name?** "Labor MP Smith said so." becomes "Labour MP Smith", which is another party.
+- **Is a GitHub alert a quotation?** The author's own words under `> [!NOTE]` are spared. In plain text it's the other way round, and a mail's quoted `> The color is gray.` is converted.
+- **Should a spelling be allowed an inner possessive?** "traveler's check" and "traveller's cheque" are refused, with `:not_a_word`.
+- **Should a lost space take a hard line break with it?** In Markdown, to US, "per" and "cent" with two spaces and a line break between become "percent" on one line.
+- **Should more of Markdown's extensions be known?** A wiki link `[[color]]`, a shortcode `:color:` and front matter that ends in `...` are respelled. So is `# The color` under GitHub's link `#user-content-the-color`.
+- **Should typesetters' characters be read?** "ﬂavor" with a ligature, and "colorʼs" with U+02BC, are neither converted nor reported. A zero-width space splits a word, so "discolor" with one after "dis" is respelled though it isn't listed.
