@@ -22,3 +22,44 @@ test "a clue doesn't cross its period" {
 
 expect convert("We went to Paris. Color it for 5 sec. Center it.").text
   == "We went to Paris. Colour it for 5 sec. Centre it."
+
+const abbreviations: List<Text> = [
+  "Jr", "Sr", "Bros", "Sec", "Revd", "Lieut", "Wm", "Inc", "Co", "Corp", "Ltd", "Univ", "Dept",
+  "Ave",
+]
+
+const gaps: List<Text> = [
+  ". ",
+  ".\n",
+  ".\u{a0}",
+  ".) ",
+  ". (",
+  ". \"",
+  "., ",
+  ".: ",
+  "... ",
+  ".? ",
+  ".\n\n",
+  ".\n- ",
+  ".\n# ",
+]
+
+test "names are found after each abbreviation just as they are after a title" {
+  (gap, format) = (each(gaps), each(Format.all))
+  expect spared(convert("Gray left. We met {each(abbreviations)}{gap}Gray there.", format))
+    == spared(convert("Gray left. We met Dr{gap}Gray there.", format))
+}
+
+test "clues stop at each abbreviation just as they do at any other word" {
+  (gap, (first, last)) = (each(gaps), each(("bank", "check"), ("check", "bank")))
+  expect convert("a {first} {each(abbreviations)}{gap}{last}").changes.size
+    == convert("a {first} Paris{gap}{last}").changes.size
+}
+
+test "an abbreviation has just its own capitals, and a period" {
+  word = each(abbreviations)
+  other = each("{word.lower_ascii()}.", "{word.upper_ascii()}.", "{word}…", "{word}!", "{word}'s.")
+  expect convert("We met {other} Gray is dull.").changes.size == 1
+}
+
+expect convert("Ask Acme Inc.\n1) Color it").text == "Ask Acme Inc.\n1) Colour it"

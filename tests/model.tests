@@ -109,6 +109,7 @@ type Piece =
   | then_check(Word, Distance)
   | quoted(Gap, Style, Word, Word)
   | address(Word)
+  | after_abbreviation(Case, Word, Case)
   | labeled(Gap, Label, Word, Case)
   // A heading, and whether the prose after it starts with the same words.
   | heading(Word, Case, Gap, Word, Case, Bool)
@@ -168,6 +169,10 @@ fn tokens_of(piece: Piece) -> List<Token> {
     :address(word) => [
       plain("and"),
       Token { word: vocabulary[word], before: "@", inside: :address },
+    ]
+    :after_abbreviation(its_case, word, case) => [
+      Token { word: "sec", case: its_case, gap: :full_stop },
+      Token { word: vocabulary[word], case },
     ]
     :labeled(gap, label, word, case) => [
       Token { word: "and", gap },
@@ -246,6 +251,13 @@ fn Page.opens_sentence(self, at: Int) -> Bool {
   at == 0 or @tokens[at - 1].gap.ends_sentence or @labels.has(at) or @labels.has(at - 1)
 }
 
+// After "Sec.", a capital shows a name, though clues stop there.
+fn Page.needs_capital(self, at: Int) -> Bool {
+  follows_abbreviation =
+    at > 0 and @tokens[at - 1].word == "sec" and @tokens[at - 1].case is :capitalized
+  @opens_sentence(at) and not follows_abbreviation
+}
+
 // The token comes straight after one of these gaps, with no mark in between.
 fn Page.follows(self, at: Int, gaps: [Gap]) -> Bool {
   0 < at < @tokens.size
@@ -284,18 +296,18 @@ fn Page.is_likely_name(self, at: Int, options: Options) -> Bool {
       and token.case is :capitalized
       and (@heading_of(other, options) is none
         or (@heading_of(other, options) == heading and not is_styled))
-      and not @opens_sentence(other)
+      and not @needs_capital(other)
       and @tokens[other - 1].gap is not :colon_line
   }
 
   if is_name_elsewhere { return true }
-  if not is_styled { return not @opens_sentence(at) or @leads_into_name(at) }
+  if not is_styled { return not @needs_capital(at) or @leads_into_name(at) }
 
   @leads_into_name(at) and any other, token in @tokens {
     token.word == @tokens[at].word
       and token.case is :capitalized
       and not token.is_in_heading
-      and @opens_sentence(other)
+      and @needs_capital(other)
       and @leads_into_name(other)
       and @tokens[other + 1].word == @tokens[at + 1].word
   }
