@@ -65,6 +65,7 @@ A spelling with two meanings takes two families, like "check" above. It's conver
 Quotations in "…", '…', “…”, ‘…’, „…“, «…», 「…」 and Unicode's other quotation marks are protected, within the limits below, and so are web and mail addresses and file names. The guesses about names and apostrophes are tuned for English. [NOTES.md](NOTES.md) has the finer rules.
 
 - **List a name** that's in all capitals, or whose word only ever opens a sentence. That word is known only when more of the name follows it, as in "Gray Smith" or "Center for the Arts". It's converted in "Gray left" and "Center on Budget".
+- **List a name after an unknown abbreviation,** whose period is taken to end the sentence. A capitalized word is a name after an initial, a common title such as "Dr.", and these, capitalized as here: Jr., Sr., Bros., Sec., Revd., Lieut., Wm., Inc., Co., Corp., Ltd., Univ., Dept., Ave. The period of those fourteen may also end a sentence, so clues don't cross it.
 - **Mark an address** that could be prose, such as `src/color`, `.color`, `color.7z` or `10.0.0.1/color`.
 - **End lines with LF or CR LF,** and join words that a plain hyphen splits across lines. In "dis-" and then "color", the second half is converted.
 

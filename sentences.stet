@@ -15,11 +15,22 @@ const titles: Set<Text> = Set.of([
   "spc", "st", "supt", "vs",
 ])
 
+// These may come before a name too, but their period may also end the sentence. They only count
+// with these capitals, since "5 sec." is no title.
+const name_parts: Set<Text> = Set.of([
+  "Ave", "Bros", "Co", "Corp", "Dept", "Inc", "Jr", "Lieut", "Ltd", "Revd", "Sec", "Sr", "Univ",
+  "Wm",
+])
+
+// Whether one sentence ends and another opens. Where that's only possible, both harms are avoided:
+// clues stop, and a capital still shows a name.
+internal type Boundary = no | maybe | yes
+
 // A text with its words, and whether each of them opens a sentence.
 internal type Prose {
   internal readonly text: Str,
   internal readonly words: List<Word>,
-  internal readonly opens_sentence: List<Bool>,
+  internal readonly opens_sentence: List<Boundary>,
   // The offsets, in order, where a paragraph starts or ends though there may be no blank line.
   internal readonly edges: [Size],
 } where opens_sentence.size == words.size
@@ -55,13 +66,13 @@ internal fn Prose.link_before(self, at: Size) -> Str {
 
 // Says whether each word opens a sentence. Each word of a list's label is a sentence by itself, so
 // that it's never a clue or part of a name.
-fn sentence_starts(text: Str, found: [Word]) -> List<Bool> {
-  var starts = List<Bool>(), is_in_list = false, label_end = 0
+fn sentence_starts(text: Str, found: [Word]) -> List<Boundary> {
+  var starts = List<Boundary>(), is_in_list = false, label_end = 0
   var previous: Str = "", last: Str = "", gap_start = 0
   for at, word in found {
     gap = text[gap_start..word.start]
     follows_label = at > 0 and gap_start <= label_end
-    follows_stop = at == 0 or has_final_stop(previous, last, gap)
+    stop: Boundary = if at == 0 { :yes } else { stop_in(previous, last, gap) }
 
     (line_before, line) = gap.cut_last('\n')
     if at == 0 or line is not none {
@@ -70,14 +81,14 @@ fn sentence_starts(text: Str, found: [Word]) -> List<Bool> {
 
       // Where it wouldn't count, what looks like a label is wrapped prose.
       follows_colon = unicode.trim(line_before).ends_with(":")
-      would_count = starts_paragraph or follows_colon or follows_stop or is_in_list
+      would_count = starts_paragraph or follows_colon or stop is not :no or is_in_list
       if would_count and labels.end_of(text, word.start - (line else gap).size) is some(end) {
         (is_in_list, label_end) = (true, end)
       }
     }
 
     is_label = word.end <= label_end
-    starts.push(is_label or follows_label or follows_stop or starts_block(gap))
+    starts.push(if is_label or follows_label or starts_block(gap) { :yes } else { stop })
     (previous, last, gap_start) = (last, if is_label { "" } else { word.text(text) }, word.end)
   }
 
@@ -91,11 +102,18 @@ fn has_blank_line(gap: Str) -> Bool {
 }
 
 // `previous` is the word before `word`, and `gap` is what lies between `word` and the next one.
-fn has_final_stop(previous: Str, word: Str, gap: Str) -> Bool {
+fn stop_in(previous: Str, word: Str, gap: Str) -> Boundary {
+  if not has_final_stop(gap, follows_abbreviation: false) { return :no }
+  if has_final_stop(gap, follows_abbreviation: true) { return :yes }
+  if is_abbreviation(previous, word) { return :no }
+  if gap.starts_with(".") and name_parts.has(words.normalize(word)) { :maybe } else { :yes }
+}
+
+fn has_final_stop(gap: Str, follows_abbreviation: Bool) -> Bool {
   var has_stop = false, is_question_or_cry = false
   for (at, c) in unicode.char_indices(gap) {
     match c {
-      '.' | '…' => has_stop = at > 0 or not is_abbreviation(previous, word)
+      '.' | '…' => has_stop = at > 0 or not follows_abbreviation
       '?' | '!' => (has_stop, is_question_or_cry) = (true, true)
       ',' | ';' | ':' => has_stop = false
       // A sentence often goes on after a quoted question, as in: "Why?" Gray asked.

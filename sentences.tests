@@ -2,7 +2,7 @@ fn openers(text: Str) -> Text {
   prose = Prose.new(text)
   var found = List<Text>()
   for at, opens in prose.opens_sentence {
-    if opens { found.push(prose.word(at)) }
+    if opens is :yes { found.push(prose.word(at)) }
   }
 
   found.join(" ")
