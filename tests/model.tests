@@ -96,6 +96,7 @@ table Markup | open: Str     | close: Str {
   link       | "["           | "](a.b/bank 'Oil. \"Box')"
   image      | "!["          | "](<cash? it>)"
   tag        | "<b a='oil'>" | "</b><!-- “bank. -->"
+  quotation  | "<q>"         | "</q>"
   code       | "`\"Cash. "   | " oil?`"
 }
 
@@ -132,6 +133,8 @@ type Token {
 fn Token.in_markup(self, markup: Markup) -> Token {
   if markup is :code {
     Token { ..self, markup, case: :small, inside: :markup }
+  } else if markup is :quotation {
+    Token { ..self, markup, inside: :quotation }
   } else {
     Token { ..self, markup }
   }
