@@ -17,6 +17,7 @@ None.
 11. What's inside a piece of code never affects how the prose around it is converted. This gives way to rule 10: code in a heading is part of its anchor, and an `href` in a `pre` or `code` element is a link.
 12. Nothing about Markdown has a say in how plain text is converted.
 13. Outside headings and header rows, the new text is the same whether or not headings in Title Case are converted.
+14. In Markdown, everything in a `blockquote` or `q` element comes through exactly as I wrote it.
 
 ## Other rules
 - A name is one that the caller lists, an address, or a word whose capital doesn't come from opening a sentence. So a heading in Title Case is spared too, unless the caller asks for it to be converted.
@@ -52,6 +53,7 @@ None.
 ## Other rules for Markdown
 - A page is read as CommonMark has it, with GitHub's tables, and is never refused. A form that's read more simply gets more protection, never less.
 - Front matter, code, tags, comments, links' targets and titles, labels and definitions are spared as markup, and a block quotation as a quotation.
+- A closing tag closes the latest open `blockquote` or `q` of its own name, even from a later paragraph. The paragraph of a `q` that's never closed is that of an unclosed quotation mark, but it also ends at the `</p>` of a `p` element that the `q` starts in. Closed or not, the reason is `:quotation`.
 - A heading that the page links to is spared as a linked heading, unless it ends in its own id. So is one whose respelled anchor would take a link from a later heading, id or `name`.
 - A word in brackets is spared as markup if respelling it would make a link or an image that undoes a working one. Where several words of one label or target would change, they're all spared. So is a spelling whose lost space would make a definition that undoes or redirects a link.
 - A link works if it's in Markdown's brackets, in angle brackets or in an `a` element with an `href`. An image counts as one, but a new link in its description doesn't undo it.

@@ -78,7 +78,7 @@ With `Options { format: :markdown }`, the text is read as CommonMark, with GitHu
 |-|-|
 | `:markup` | Front matter between `---` lines. Fenced code, indented code and code in backticks. HTML's tags, comments and entities, and everything in `code`, `pre`, `script` and `style`. A link's or an image's target and title, an address in angle brackets, a reference's label and its definition. A word in brackets that would undo a working link if it were respelled. |
 | `:linked_heading` | A heading that a link, a definition or an `href` on the page points to. Also one that would take a later heading's links if it were respelled, as "Color" would before a linked "Colour". |
-| `:quotation` | A block quotation. |
+| `:quotation` | A block quotation after `>`, and the prose in a `blockquote` or `q` element. If it's never closed, a `blockquote` runs to the end of the page, and a `q` to the end of its paragraph. A tag in code or a comment opens and closes nothing. |
 
 Where reasons overlap, your own spans come first, then markup, then a linked heading.
 

@@ -9,6 +9,7 @@ import ./headings { Sightings }
 import ./lines
 import ./links { Targets }
 import ./near_links { NearLinks, Pair }
+import ./quote_elements { QuoteElements }
 import ./roles { Role, Roles }
 import ./tags { Comment, Tag }
 
@@ -18,6 +19,7 @@ type Scanner {
   roles: Roles,
   sightings: Sightings = Sightings {},
   near_links: NearLinks,
+  quote_elements: QuoteElements = QuoteElements {},
   block: BlockState,
   // The kinds of comment that have no end in the rest of this block.
   endless: List<Comment> = [],
@@ -44,7 +46,7 @@ type BlockState {
 // A "[" that hasn't been closed, and how many runs of emphasis marks come before it.
 data Bracket { at: Size, is_image: Bool, runs: Size }
 
-internal fn scan(outline: Outline) -> (Roles, Sightings, NearLinks) {
+internal fn scan(outline: Outline) -> (Roles, Sightings, NearLinks, QuoteElements) {
   var scanner = Scanner {
     roles: Roles.new(outline.bytes),
     near_links: NearLinks.new(outline),
@@ -62,7 +64,7 @@ internal fn scan(outline: Outline) -> (Roles, Sightings, NearLinks) {
   }
 
   scanner.end_code(outline.bytes.size)
-  (take scanner.roles, take scanner.sightings, take scanner.near_links)
+  (take scanner.roles, take scanner.sightings, take scanner.near_links, take scanner.quote_elements)
 }
 
 fn Scanner.read_text(edit self, span: Span) {
@@ -227,6 +229,10 @@ fn Scanner.read_tag(edit self, tag: Tag) -> Size {
   if not @is_in_script() {
     @sightings.add_tag(@roles.bytes, tag)
     @near_links.add_tag(@roles.bytes, tag)
+  }
+
+  if @code_element is none and tag.start >= @comment_end {
+    @quote_elements.add_tag(@roles.bytes, tag)
   }
 
   if tag.is_closing { @close_element(tag) } else if not @is_in_script() { @open_element(tag) }

@@ -19,18 +19,19 @@ pub data Page {
 
 pub fn Page.new(text: Str) -> Page {
   outline = blocks.outline(text.bytes)
-  var (roles, sightings, near_links) = inlines.scan(outline)
+  var (roles, sightings, near_links, quote_elements) = inlines.scan(outline)
   headings = Headings.new(sightings, roles)
   near_links.finish(outline.bytes, headings.possible_rivals())
+  view = View.new(roles, outline.blocks)
+  quoted = outline.blocks.filter(block => block.is_quoted).map(block => block.span)
+    + quote_elements.spans(view, text.size)
   Page {
-    view: View.new(roles, outline.blocks),
+    view,
     headings,
     near_links,
     block_edges: outline.blocks.flat_map(block => [block.span.start, block.span.end]),
     markup: roles.markup().map(span => Passage { span, reason: :markup }),
-    quotations: outline.blocks
-      .filter(block => block.is_quoted)
-      .map(block => Passage { span: block.span, reason: :quotation }),
+    quotations: quoted.map(span => Passage { span, reason: :quotation }),
   }
 }
 

@@ -45,6 +45,13 @@ internal fn read(bytes: [u8], start: Size) -> Tag? {
   }
 }
 
+// A tag that its block cuts off has no `name`, though a browser would finish it in the next block.
+internal fn Tag.name_if_finished(self, bytes: [u8]) -> Text {
+  if not @name.is_empty() { return @name }
+  first = @start + if @is_closing { 2 } else { 1 }
+  bytes[first..bytes.skip(first, tag_name)].utf8_lossy().lower_ascii()
+}
+
 internal fn Tag.value(self, bytes: [u8], name: Str) -> Span? {
   found =
     try @attributes.first_where(it => bytes[it.name_start..it.name_end].equals_no_case_ascii(name))

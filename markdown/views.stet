@@ -20,6 +20,8 @@ pub type View {
   pub readonly headings: List<Span> = [],
   stand_ins: List<Span> = [],
   pieces: List<Piece> = [],
+  // The offset in the page where each paragraph of the text ends.
+  paragraph_ends: List<Size> = [],
   is_line_blank: Bool = true,
   follows_markup: Bool = false,
   follows_stand_in: Bool = false,
@@ -32,7 +34,8 @@ internal fn View.new(roles: Roles, blocks: [Block]) -> View {
   var view = View {}
   for at, block in blocks {
     if at > 0 {
-      view.insert(break_between(blocks[at - 1], block, roles.bytes))
+      gap = break_between(blocks[at - 1], block, roles.bytes)
+      if gap == "\n\n" { view.end_paragraph(blocks[at - 1].span.end) } else { view.insert(gap) }
     }
 
     if block.kind is :paragraph and block.marker is some(marker) {
@@ -53,6 +56,7 @@ internal fn View.new(roles: Roles, blocks: [Block]) -> View {
     }
   }
 
+  view.paragraph_ends.push(roles.bytes.size)
   view
 }
 
@@ -89,7 +93,7 @@ fn View.add_run(edit self, roles: Roles, source: Span) {
     :unseen | :image_start | :image_end => @follows_markup = true
     :escape => {}
     :space => @insert(" ")
-    :paragraph_break => @insert("\n\n")
+    :paragraph_break => @end_paragraph(source.start)
     :word => {
       @follows_markup = true
       @add_text(stand_in, source)
@@ -134,6 +138,16 @@ fn is_blank(text: Str) -> Bool { words.after_spaces(text).is_empty() }
 fn View.insert(edit self, text: Str) {
   end = @pieces.last()?.source.end else 0
   @add(text, Span { start: end, end })
+}
+
+fn View.end_paragraph(edit self, source_end: Size) {
+  @paragraph_ends.push(source_end)
+  @insert("\n\n")
+}
+
+// Gives the end of the paragraph that a byte of the page is in.
+internal fn View.paragraph_end(self, at: Size) -> Size {
+  @paragraph_ends[@paragraph_ends.partition_point(end => end <= at)]
 }
 
 // The text with a space only where the reader sees one, so that markup doesn't split an address.

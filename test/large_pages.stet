@@ -19,6 +19,7 @@ const patterns: List<List<Text>> = [
   ["# The `A` Color\n", "Color ", "\n\n", "Color Day. "],
   ["[colour]: b\n", "[a [color] b](c)", "![", "[a](b)", "][color]", "[color]", "(b)"],
   ["[a]: gray scale\n\n", "[b [a] c](d)"],
+  ["<blockquote>", "<q>", "<q>a<p>", "</q>", "</blockquote>", "</blockquote>"],
 ]
 
 // Each of its targets would be whole without the one space, and holds all the later ones.

@@ -106,3 +106,8 @@ test "a tag without its partner takes in no other paragraph" {
     "quotation",
   )
 }
+
+test "a tag opens its element even if the end of a block of HTML cuts it off" {
+  tag = each("<pre></pre><BLOCKQUOTE\nclass=a>", "<blockquote class=a\n\nid=b>")
+  expect_spares_color("{tag} color </blockquote> gray", "quotation")
+}
