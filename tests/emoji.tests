@@ -1,7 +1,8 @@
 // Converts texts whose emoji are typed with U+FE0F.
 
-import respell { Conversion, Options }
-import ./pages { convert, expect_spares_color }
+import respell { Conversion, Format, Options }
+import unicode
+import ./pages { convert }
 
 fn as_plain(text: Str) -> Conversion { respell.convert(text, pages.lexicon(), "GB") }
 
@@ -22,3 +23,103 @@ test "an emoji is no word, and no part of one" {
 }
 
 expect as_plain("⚠\u{fe0f} ‘The boys’ color ran.\n\n‘All did.’").changes.is_empty()
+
+// All that's reported for the text with this emoji for each 🎨, apart from offsets.
+fn outcome(text: Str, emoji: Str, options: Options) -> Text {
+  conversion = respell.convert(text.replace("🎨", emoji), pages.lexicon(), "GB", options)
+  changes = conversion.changes.map(it => (it.replacement, it.at.line))
+  doubts = conversion.doubts.map(it => (it.at.word, it.reason))
+  strays = conversion.inconsistencies.map(it => it.at.word)
+  "{changes} {doubts} {pages.spared(conversion)} {conversion.variety} {strays}"
+}
+
+test "each of Unicode's emoji reads alike" {
+  text = "# 🎨 Color\n\n🎨 Gray🎨gray, cash 🎨 a b c d check [it](#-color)"
+  options = Options { format: each(Format.all) }
+  wanted = outcome(text, "🎨", options)
+  ranges = unicode.property_ranges("Emoji") else panic("Unicode has this property")
+  for range in ranges.chunks(2) {
+    for code in range[0]..=range[1] {
+      base = Char.of(u32(code)) else panic("these are all characters")
+      expect outcome(text, "{base}\u{fe0f}", options) == wanted
+    }
+  }
+}
+
+// These start or end with a letter, a digit, a mark, some of Markdown's syntax or a hidden tag.
+const sequences: List<Text> = [
+  "⚠\u{fe0f}",
+  "⚠\u{fe0f}\u{fe0f}",
+  "‼\u{fe0f}",
+  "ℹ\u{fe0f}",
+  "Ⓜ\u{fe0f}",
+  "1\u{fe0f}\u{20e3}",
+  "1\u{20e3}\u{fe0f}",
+  "#\u{fe0f}\u{20e3}",
+  "*\u{fe0f}\u{20e3}",
+  "❤\u{fe0f}\u{200d}🔥",
+  "🏳\u{fe0f}\u{200d}⚧\u{fe0f}",
+  "🏴\u{e0067}\u{e0062}\u{e0073}\u{e0063}\u{e0074}\u{e007f}",
+]
+
+const scraps: List<Text> = (
+  "🎨,🎨,🎨,🎨,color,Color,Gray,check,bank,ol,em,s,1, , , ,\n,\n\n,.,. ,:,-,(,),\",',‘,’,”,«,»,"
+    + "\u{ad},# ,*,**,_,`,<b>"
+).split(',').map(scrap => "{scrap}")
+
+test "which emoji a jumble has never changes how it's converted" (picks: List<u8>) {
+  text = picks.map(pick => scraps[Int(pick) % scraps.size]).join("")
+  options = Options { format: each(Format.all), converts_title_case: true }
+  wanted = outcome(text, "🎨", options)
+  for emoji in sequences { expect outcome(text, emoji, options) == wanted }
+}
+
+test "each rule that looks at a neighboring character sees any emoji alike" {
+  text = each(
+    "color'🎨 🎨_color color\u{ad}\n🎨",
+    "a bank\n🎨 check",
+    "🎨) a\n2) Color",
+    "\"a 🎨\" color \"b\"\"",
+    "“a 🎨” color “b” c”",
+    "a 🎨'color'🎨 gray",
+    "a '🎨 color",
+    "a 'em🎨 color",
+    "‘🎨ol’ color\n\n‘a’",
+    "a »🎨 color« gray",
+    "color.🎨 🎨.color",
+    "🎨_Color_ Day. _Gray_🎨 a. _Labor_ Day",
+    "a 🎨b. Color* Day",
+    "*a. Color🎨 Day",
+    "*Color* Day *a. Gray*🎨 Day",
+    "bank.🎨<b>check",
+    "[a🎨'b] color 'c\n\n[a🎨'b]: x",
+    "# Color \{🎨}\n[a](#color-)",
+    "# Color\n[a](#🎨color)",
+  )
+
+  options = Options { format: each(Format.all) }
+  expect outcome(text, each(sequences), options) == outcome(text, "🎨", options)
+}
+
+test "a link protects its heading whichever parts of the emoji its anchor keeps" {
+  emoji = each(sequences)
+  (keeps_letters, keeps_marks) = (each(false, true), each(false, true))
+  var anchor = ""
+  for c in emoji.chars {
+    is_letter = unicode.is_letter(c) or c.is_digit()
+    is_mark = unicode.category(c) is :nonspacing_mark | :enclosing_mark
+    if keeps_letters and (is_letter or (is_mark and keeps_marks)) { anchor.push_char(c) }
+  }
+
+  expect convert("# {emoji} a_b color\n[a](#{anchor}-a_b-color)").changes.is_empty()
+  expect convert("# {emoji} color\n# {emoji} colour\n[a](#{anchor}-colour)").changes.is_empty()
+}
+
+test "a link protects its heading whether or not underscores beside an emoji are emphasis" {
+  anchor = each("color", "\u{fe0f}color", "\u{fe0f}_color_")
+  expect convert("# ⚠\u{fe0f}_color_\n[a](#{anchor})").changes.is_empty()
+}
+
+test "a selector that strays into a word doesn't split it" {
+  expect as_plain("dis{"\u{fe0f}".repeat(each(1..4))}color").changes.is_empty()
+}

@@ -70,6 +70,7 @@ table Gap    | written: Str | ends_sentence: Bool {
   paragraph  | "\n\n"       | true
   stop_line  | ".\n"        | true
   colon_line | ":\n"        | false
+  emoji      | "ℹ\u{fe0f} " | false
 }
 
 // The letter is also a clue, where it isn't a label that counts.
