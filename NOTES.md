@@ -18,6 +18,7 @@ None.
 12. Nothing about Markdown has a say in how plain text is converted.
 13. Outside headings and header rows, the new text is the same whether or not headings in Title Case are converted.
 14. In Markdown, everything in a `blockquote` or `q` element comes through exactly as I wrote it.
+15. Which emoji I use never changes how the prose around it is converted, unless a link depends on it.
 
 ## Other rules
 - A name is one that the caller lists, an address, or a word whose capital doesn't come from opening a sentence. So a heading in Title Case is spared too, unless the caller asks for it to be converted.
@@ -26,6 +27,7 @@ None.
 - Clues favor exactly one target when that one has a clue nearby and no other has. Two clues against one is still flagged.
 - The identified variety never decides what a word means. One stray "grey" would make an American text look British, and its every "check" would pass unflagged. A caller who knows the variety can state it.
 - Digits, accents, and an inner apostrophe or underscore are part of a word. A hyphen isn't, so "color-blind" becomes "colour-blind". It separates two words at the end of a line too, so a wrapped "co-operate" isn't found. Where listed spellings start at the same word, the longest wins.
+- U+FE0F is part of a word only after one of its ordinary letters. A digit, `#`, `*` or ℹ before it is an emoji, and without it is read as usual.
 - A word matches whatever its case, its Unicode normal form or its soft hyphens. Case is Unicode's, so İ and ı don't match i and I. A word goes on past a line break that follows a soft hyphen, but in Markdown never into or out of a block of text, such as a paragraph, a heading or a cell. A soft hyphen or a line break inside a word that changes is lost with it.
 - Listing a possessive lists its word, so "mom's" and "mum's" list "mom" and "mum".
 - An unusual capital stays on its letter, so "ColorBlind" becomes "ColourBlind". New letters in a run of capitals are capitals, as in "CHEQUEs".
@@ -61,6 +63,7 @@ None.
 - The rest is read as its reader sees it, by the rules for plain text.
 - Where reasons overlap, the caller's spans come first, then markup, then a linked heading.
 - A list's item starts a sentence. As in plain text, it takes a blank line to start a paragraph, so an unclosed quotation runs on through a tight list.
+- Emphasis marks pair beside any emoji as they do beside 🎨, and the star of *️⃣ is never one, though CommonMark reads those differently.
 - A label counts at the start of a heading, since the reader doesn't see the `#`.
 - A `code` element and an address in angle brackets count as one word, like code in backticks. A `pre` element ends a paragraph, and a script or a style sheet takes up no room.
 - `<br>` and the tags of blocks, such as `<p>` and `<td>`, read as a space.

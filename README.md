@@ -69,6 +69,8 @@ Quotations in "…", '…', “…”, ‘…’, „…“, «…», 「…」 
 - **Mark an address** that could be prose, such as `src/color`, `.color`, `color.7z` or `10.0.0.1/color`.
 - **End lines with LF or CR LF,** and join words that a plain hyphen splits across lines. In "dis-" and then "color", the second half is converted.
 
+An emoji is no word, and no part of one. That goes for any that's typed with U+FE0F too, such as ⚠️, ℹ️ and 1️⃣, in both formats. Without it, ℹ is a letter and a keycap's digit is a digit.
+
 Ten megabytes of prose take about half a second and 140 MB.
 
 ## Markdown
@@ -98,7 +100,7 @@ The rest is read as its reader sees it, by the rules for plain text:
 - In a block of HTML, backticks and links between two tags are read as they would be in a paragraph.
 - A `code`, `pre`, `script` or `style` element that's never closed runs to the end of the page, and so does such a comment in a block of HTML.
 - A word with an escape or an entity inside it, such as `text\_color`, is markup. So is one with markup beside an inner apostrophe, other than a possessive's.
-- A link points to a heading whatever its capitals, and with or without the heading's emoji and its images' descriptions. `<h1>` to `<h6>` can be linked headings too.
+- A link points to a heading whatever its capitals, and with or without the heading's emoji and its images' descriptions. If the heading has an emoji such as ⚠️, underscores don't matter either. `<h1>` to `<h6>` can be linked headings too.
 - A new link is taken to undo another if it's after an `<a href>` that's never closed, if its separate label or its target has a backtick, a `<` or a square bracket inside, or if it would hide part of a heading that comes before a linked place. A new definition is taken to if its label is already defined.
 
 **What you must mark yourself:**
@@ -191,7 +193,7 @@ A mistake in any of these could give you a wrong answer, though all the proofs h
 - Sparing a word or a heading whose new spelling would undo or take another link, and sparing no others on that ground.
 - That stating a source leaves `variety` and `inconsistencies` the same. It's proved that the source doesn't change which varieties a word fits, but in Markdown it can change which words are spared for a link, and so which are counted.
 - When two spellings are the same word: case, normal forms, soft hyphens, and the kinds of space and hyphen. The proof about capitals reads a word in that normal form too.
-- Which characters are letters, joiners, separators and capitals, apart from ASCII's letters and digits, and which gaps are a line break after a soft hyphen.
+- Which characters are letters, joiners, separators and capitals, apart from ASCII's letters and digits, which are parts of an emoji, and which gaps are a line break after a soft hyphen.
 - Joining a stem to its ending, in lower case and without a possessive, and which families `Lexicon.new` accepts.
 - The case of the letters where two spellings differ, in a word with an unusual capital.
 - Line numbers, the order of a doubt's choices, and which reason is given where passages overlap.

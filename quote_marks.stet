@@ -131,14 +131,13 @@ fn single_role(c: Char, before: Str, after: Str) -> Role? {
 
   // These end a plural's possessive, goin', o' and a length in feet.
   if previous is 's' | 'n' | 'o' | '0'..='9' { return :may_close }
-  (_, word_before) = unicode.split_suffix_where(before, words.is_word_char)
-  if clippings.has(word_before.lower_ascii()) { return :may_close }
+  if clippings.has(words.last_letters(before).lower_ascii()) { return :may_close }
 
   role = role_by_spacing(c, before, after)
   if role is not :opens { return role }
   if c == '’' { return none }
 
-  (word, _) = unicode.split_prefix_where(after, words.is_word_char)
+  word = words.first_letters(after)
   if first_char(word).is_digit() or elisions.has(word.lower_ascii()) { :may_open } else { :opens }
 }
 

@@ -149,9 +149,8 @@ fn starts_block(gap: Str) -> Bool {
   (_, after_break) = gap.cut('\n')
   rest = after_break else return false
   var line = words.after_spaces(rest)
-  rest.has('\n') or match line.next_char() {
-    some('-' | '*' | '+' | '•') => line.next_char() is some(next) and next.is_space()
-    some('#') => true
-    else => false
-  }
+  if rest.has('\n') or words.first_char(line) == '#' { return true }
+  line.next_char() is some('-' | '*' | '+' | '•')
+    and line.next_char() is some(next)
+    and next.is_space()
 }

@@ -1,6 +1,7 @@
 // Splits prose into words, and says when two of them are the same word.
 
 import unicode
+import ./emoji
 
 const soft_hyphen = "\u{ad}"
 
@@ -56,7 +57,7 @@ fn next_letter(text: Str, start: Size) -> Size {
   var at = start
   while at < text.size {
     (c, size) = char_at(text, at)
-    if is_word_char(c) { break }
+    if is_letter(c, text, at) { break }
     at += size
   }
 
@@ -102,10 +103,12 @@ fn tied_letter(text: Str, edges: [Size], last: Size, end: Size) -> Size? {
     invariant every i in end..at { not is_letter_at(text, i) and is_joiner_at(text, i) }
 
     (c, size) = char_at(text, at)
-    if is_word_char(c) { return at }
+    if is_letter(c, text, at) { return at }
     if c is '\'' | '’' {
       // Anywhere but between two letters, it could be a quotation mark.
-      is_inner = at == end and at + size < text.size and is_word_char(char_at(text, at + size).0)
+      is_inner = at == end
+        and at + size < text.size
+        and is_letter(char_at(text, at + size).0, text, at + size)
       return if is_inner { at + size } else { none }
     }
 
@@ -126,6 +129,11 @@ fn char_at(text: Str, at: Size) -> (Char, Size) {
   text.decode_char(at) else panic("words are scanned a whole character at a time")
 }
 
+// Says whether `c`, which is at `at` in the text, belongs to a word there.
+fn is_letter(c: Char, text: Str, at: Size) -> Bool {
+  c is 'a'..='z' | 'A'..='Z' or (is_word_char(c) and not emoji.has_part_at(text, at))
+}
+
 internal fn is_word_char(c: Char) -> Bool {
   if Int(c) < 128 { return c is 'a'..='z' | 'A'..='Z' | '0'..='9' }
   unicode.is_letter(c)
@@ -133,10 +141,10 @@ internal fn is_word_char(c: Char) -> Bool {
     or unicode.category(c) is :nonspacing_mark | :spacing_mark | :enclosing_mark
 }
 
-// These are part of a word only when they're inside it, as in "text_color". The last four are
-// invisible: the soft hyphen and Unicode's joiners.
+// These are part of a word only when they're inside it, as in "text_color". The last five are
+// invisible: the soft hyphen, Unicode's joiners and an emoji's selector.
 internal fn is_joiner(c: Char) -> Bool {
-  c is '_' | '\u{ad}' | '\u{200c}' | '\u{200d}' | '\u{2060}'
+  c is '_' | '\u{ad}' | '\u{200c}' | '\u{200d}' | '\u{2060}' | '\u{fe0f}'
 }
 
 // The gap is a soft hyphen and the end of its line, so the word goes on in the next.
@@ -152,15 +160,38 @@ internal fn has_edge(edges: [Size], start: Int, end: Int) -> Bool {
   edges.get(edges.partition_point(edge => edge < start)) is some(next) and next <= end
 }
 
-// Either end of the text counts as a space.
+// Either end of the text counts as a space, and part of an emoji as a whole one.
 internal fn first_char(text: Str) -> Char {
   var rest = text
-  rest.next_char() else ' '
+  c = rest.next_char() else return ' '
+  if emoji.has_part_at(text, 0) { emoji.stand_in } else { c }
 }
 
 internal fn last_char(text: Str) -> Char {
   var rest = text
-  rest.next_back() else ' '
+  c = rest.next_back() else return ' '
+  if emoji.has_part_at(text, rest.size) { emoji.stand_in } else { c }
+}
+
+internal fn first_letters(text: Str) -> Str {
+  from text
+
+  for (at, c) in unicode.char_indices(text) {
+    if not is_letter(c, text, at) { return text[..at] }
+  }
+
+  text
+}
+
+internal fn last_letters(text: Str) -> Str {
+  from text
+
+  var rest = text
+  while rest.next_back() is some(c) {
+    if not is_letter(c, text, rest.size) { return text[rest.size + c.utf8_size()..] }
+  }
+
+  text
 }
 
 // Unlike `trim_start`, this knows all of Unicode's spaces.
@@ -276,9 +307,9 @@ spec fn are_tied(text: Str, edges: [Size], a: Int, b: Int) -> Bool {
       or (gap <= b and is_hyphenation(text.bytes[gap..b]) and not has_edge(edges, gap, b)))
 }
 
-// Digits and accents count as letters.
+// Digits and accents count as letters, unless they're part of an emoji.
 spec fn is_letter_at(text: Str, at: Int) -> Bool {
-  char_of(text, at) is some(c) and is_word_char(c)
+  char_of(text, at) is some(c) and is_word_char(c) and not emoji.has_part_at(text, at)
 }
 
 // This is also true of a byte in the middle of a character.
@@ -294,10 +325,17 @@ spec fn after(text: Str, at: Int) -> Int {
   if 0 <= at < text.size { at + utf8_width(text[at]) } else { at }
 }
 
-// No ASCII letter or digit touches the bytes on either side.
+// No ASCII letter or digit touches the bytes on either side, other than a digit that starts an
+// emoji.
 internal spec fn stands_alone(text: Str, start: Int, end: Int) -> Bool {
   every at in [start - 1, end] {
-    if 0 <= at < text.size { text[at] is not 'a'..='z' | 'A'..='Z' | '0'..='9' }
+    if 0 <= at < text.size {
+      text[at] is not 'a'..='z' | 'A'..='Z'
+        and if text[at] is '0'..='9' {
+          text.bytes[at + 1..].starts_with("\u{fe0f}")
+            or text.bytes[at + 1..].starts_with("\u{20e3}\u{fe0f}")
+        }
+    }
   }
 }
 

@@ -1,16 +1,21 @@
 // Pairs the stars and underscores that mark emphasis. Those that are left over are prose.
 
 import unicode
+import ../emoji
 import ./lines
 import ./roles { Roles }
 
 // A run of one mark. `start..end` is the part that hasn't been paired, and `size` is the whole.
 internal data Run { mark: u8, start: Size, end: Size, size: Size, can_open: Bool, can_close: Bool }
 
-// The text lies from `text_start` to the end of the bytes.
-internal fn run_at(bytes: [u8], text_start: Size, start: Size) -> Run {
+// The text lies from `text_start` to the end of the bytes. A star that starts an emoji is in no
+// run.
+internal fn run_at(bytes: [u8], text_start: Size, start: Size) -> Run? {
   mark = bytes[start]
-  end = start + lines.run_size(bytes[start..], mark)
+  var end = start + lines.run_size(bytes[start..], mark)
+  if emoji.has_part_at(bytes, end - 1) { end -= 1 }
+  if end == start { return none }
+
   before = bytes[text_start..start]
   left = tightness(before, before.find_last_where(byte => byte is not 0x80..=0xbf) else 0)
   right = tightness(bytes, end)
@@ -28,6 +33,7 @@ internal fn run_at(bytes: [u8], text_start: Size, start: Size) -> Run {
 // A mark faces the neighbor that it sits tighter against.
 fn tightness(bytes: [u8], at: Size) -> Int {
   if at == bytes.size { return 0 }
+  if emoji.has_part_at(bytes, at) { return 1 }
   (c, _) = bytes.decode_char(at) else panic("a character starts here")
   if c.is_space() { 0 } else if unicode.is_punctuation_or_symbol(c) { 1 } else { 2 }
 }

@@ -3,6 +3,7 @@
 import html
 import unicode
 import ../changes as edits { Change }
+import ../emoji
 import ../protection { Span }
 import ../words
 import ./roles { Roles }
@@ -23,13 +24,37 @@ internal fn Sightings.add_target(edit self, bytes: [u8], target: Span) {
   written = bytes[target.start..target.end].utf8_lossy()
   address = html.unescape_attribute(written.trim().replace("\\", ""))
   fragment = address.strip_prefix("#") else return
-  @fragments.add(key_of(fragment.percent_decode_lenient()))
+  @fragments.extend(keys_of(fragment.percent_decode_lenient()))
+}
+
+fn Sightings.add_id(edit self, id: [u8], offset: Size) {
+  for key in keys_of(id) { @ids[key] = offset }
+}
+
+fn keys_of(fragment: [u8]) -> List<Text> {
+  text = fragment.utf8_lossy()
+  key = key_of(text)
+  var keys: List<Text> = [loosened(key), key]
+  if not text.is_ascii() { keys.push(key_of(emoji.with_stand_ins(text))) }
+  keys
+}
+
+// Where an emoji is several characters, sites differ on whether an anchor keeps its marks, and on
+// whether underscores beside it are emphasis. This key matches only a heading that has such an
+// emoji.
+fn loosened(key: Str) -> Text {
+  var loose = "{emoji.stand_in}"
+  for c in key.chars {
+    if c != '_' and not emoji.is_mark(c) { loose.push_char(c) }
+  }
+
+  loose
 }
 
 // Sites differ on whether an anchor keeps an emoji, and on whether a link's capitals matter.
-fn key_of(fragment: [u8]) -> Text {
+fn key_of(fragment: Str) -> Text {
   var key = ""
-  for c in small_letters(fragment.utf8_lossy()).chars {
+  for c in small_letters(fragment).chars {
     if Int(c) < 128 or words.is_word_char(c) { key.push_char(c) }
   }
 
@@ -43,7 +68,7 @@ fn small_letters(text: Str) -> Text {
 internal fn Sightings.add_tag(edit self, bytes: [u8], tag: Tag) {
   if tag.value(bytes, "href") is some(target) { @add_target(bytes, target) }
   for attribute in ["id", "name"] {
-    if tag.value(bytes, attribute) is some(id) { @ids[key_of(bytes[id.start..id.end])] = tag.start }
+    if tag.value(bytes, attribute) is some(id) { @add_id(bytes[id.start..id.end], tag.start) }
   }
 
   if tag.name.bytes is not ['h', '1'..='6'] { return }
@@ -59,7 +84,7 @@ internal fn Sightings.add_tag(edit self, bytes: [u8], tag: Tag) {
 internal fn Sightings.add_heading(edit self, heading: Span, edit roles: Roles) {
   if id_start(heading, roles) is some(start) {
     roles.hide(start, heading.end)
-    @ids[key_of(roles.bytes[start + 2..heading.end - 1].cut(' ').0)] = start
+    @add_id(roles.bytes[start + 2..heading.end - 1].cut(' ').0, start)
   } else {
     @headings.push(heading)
   }
@@ -68,7 +93,7 @@ internal fn Sightings.add_heading(edit self, heading: Span, edit roles: Roles) {
 fn id_start(heading: Span, roles: Roles) -> Size? {
   (before, rest) = (try roles.bytes[heading.start..heading.end].strip_suffix("}")).cut_last('{')
   (start, id) = (heading.start + before.size, try rest)
-  is_id = id is ['#', _, ..] and id[1] != ' ' and not id.has('}')
+  is_id = id is ['#', _, ..] and id[1] != ' ' and not id.has('}') and not emoji.has_part_at(id, 0)
   if is_id and roles.is_prose(start) and not before.ends_with("\\") { start } else { none }
 }
 
@@ -105,9 +130,17 @@ fn anchors_of(parts: [Part]) -> List<Text> {
   var texts: List<Str> = [visible]
   texts.push_unique(visible.trim())
   texts.push_unique(described.trim())
-  var anchors = texts.map(anchor_of)
-  if visible.contains("\u{a0}") { anchors.push(anchor_of(visible.replace("\u{a0}", ""))) }
+  var anchors = List<Text>()
+  for text in texts { add_anchors(edit anchors, text) }
+  if visible.contains("\u{a0}") { add_anchors(edit anchors, visible.replace("\u{a0}", "")) }
   anchors
+}
+
+fn add_anchors(edit anchors: List<Text>, text: Str) {
+  anchor = anchor_of(text)
+  simpler = emoji.with_stand_ins(text)
+  if simpler != text { anchors.append([loosened(anchor), anchor_of(simpler)]) }
+  anchors.push(anchor)
 }
 
 fn anchor_of(text: Str) -> Text {

@@ -89,7 +89,7 @@ fn Scanner.read_text(edit self, span: Span) {
 }
 
 fn Scanner.read_emphasis(edit self, text_start: Size, start: Size) -> Size {
-  run = emphasis.run_at(@block.bytes, text_start, start)
+  run = emphasis.run_at(@block.bytes, text_start, start) else return start + 1
   @block.runs.push(run)
   run.end
 }
