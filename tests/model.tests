@@ -97,6 +97,7 @@ table Markup | open: Str     | close: Str {
   link       | "["           | "](a.b/bank 'Oil. \"Box')"
   image      | "!["          | "](<cash? it>)"
   tag        | "<b a='oil'>" | "</b><!-- “bank. -->"
+  item_end   | ""            | "</li>"
   quotation  | "<q>"         | "</q>"
   code       | "`\"Cash. "   | " oil?`"
 }
@@ -111,6 +112,7 @@ type Piece =
   | then_check(Word, Distance)
   | quoted(Gap, Style, Word, Word)
   | address(Word)
+  | footnoted(Word, Word, Case)
   | after_abbreviation(Case, Word, Case)
   | labeled(Gap, Label, Word, Case)
   // A heading, and whether the prose after it starts with the same words.
@@ -127,6 +129,7 @@ type Token {
   gap: Gap = :space,
   inside: SpareReason? = none,
   looks_like_label: Bool = false,
+  is_footnote: Bool = false,
   is_in_heading: Bool = false,
   markup: Markup? = none,
 }
@@ -140,6 +143,8 @@ fn Token.in_markup(self, markup: Markup) -> Token {
     Token { ..self, markup }
   }
 }
+
+fn Token.ends_sentence(self) -> Bool { @gap.ends_sentence or @is_footnote or @markup == :item_end }
 
 fn plain(word: Str) -> Token { Token { word } }
 
@@ -177,6 +182,11 @@ fn tokens_of(piece: Piece) -> List<Token> {
     :after_abbreviation(its_case, word, case) => [
       Token { word: "sec", case: its_case, gap: :full_stop },
       Token { word: vocabulary[word], case },
+    ]
+    :footnoted(last, next, case) => [
+      plain(vocabulary[last]),
+      Token { word: "7", before: ".[", after: "]", is_footnote: true },
+      Token { word: vocabulary[next], case },
     ]
     :labeled(gap, label, word, case) => [
       Token { word: "and", gap },
@@ -221,7 +231,7 @@ type Page { text: Text, tokens: List<Token>, spans: List<Span>, labels: List<Int
 fn Page.new(pieces: [Piece], markups: [Markup?]) -> Page {
   var tokens = pieces.flat_map(tokens_of)
   for at in 0..tokens.size {
-    if markups.is_empty() or tokens[at].looks_like_label { continue }
+    if markups.is_empty() or tokens[at].looks_like_label or tokens[at].is_footnote { continue }
     if markups[at % markups.size] is some(markup) { tokens[at] = tokens[at].in_markup(markup) }
   }
 
@@ -243,7 +253,8 @@ fn labels_in(tokens: [Token]) -> List<Int> {
     if not token.looks_like_label { continue }
     gap = tokens[at - 1].gap
     follows_label = labels.any(earlier => tokens[earlier..at].all(it => it.gap is not :paragraph))
-    if gap is :paragraph | :colon_line | :stop_line or (gap is :wrapped and follows_label) {
+    if gap is :paragraph | :colon_line | :stop_line
+        or (gap is :wrapped and (follows_label or tokens[at - 1].ends_sentence())) {
       labels.push(at)
     }
   }
@@ -252,14 +263,14 @@ fn labels_in(tokens: [Token]) -> List<Int> {
 }
 
 fn Page.opens_sentence(self, at: Int) -> Bool {
-  at == 0 or @tokens[at - 1].gap.ends_sentence or @labels.has(at) or @labels.has(at - 1)
+  at == 0 or @tokens[at - 1].ends_sentence() or @labels.has(at) or @labels.has(at - 1)
 }
 
 // After "Sec.", a capital shows a name, though clues stop there.
 fn Page.needs_capital(self, at: Int) -> Bool {
   follows_abbreviation =
     at > 0 and @tokens[at - 1].word == "sec" and @tokens[at - 1].case is :capitalized
-  @opens_sentence(at) and not follows_abbreviation
+  @opens_sentence(at) and (not follows_abbreviation or @tokens[at - 1].markup == :item_end)
 }
 
 // The token comes straight after one of these gaps, with no mark in between.
@@ -287,6 +298,7 @@ fn Page.is_in_title_case(self, heading: Int, options: Options) -> Bool {
 
 fn Page.leads_into_name(self, at: Int) -> Bool {
   @follows(at + 1, [:space, :wrapped, :hyphen, :possessive])
+    and not @opens_sentence(at + 1)
     and @tokens[at + 1].case is :capitalized
 }
 

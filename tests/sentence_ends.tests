@@ -24,3 +24,106 @@ test "the tag of a block ends a sentence, and a line break's doesn't" {
   expect_colour_and_doubt(conversion)
   expect spared(conversion) == "Gray:likely_name"
 }
+
+// Any clue in the sentence is near enough, however many words its footnotes add.
+fn outcome(text: Str, format: Format = :markdown) -> Text {
+  conversion = respell.convert(text, pages.lexicon(), "GB", Options { format, clue_distance: 99 })
+  doubts = conversion.doubts.map(it => (it.at.word, it.reason))
+  "{conversion.changes.map(it => it.replacement)} {doubts} {spared(conversion)}"
+}
+
+// Footnotes go at the "|". Not all of these end a sentence.
+const endings: List<Text> = [
+  "so.|", "so?|", "so!|", "so…|", "(so.)|", "(so.|)", "“so.”|", "“so?”|", "“so?|”", "so.|,", "so,|",
+  "Dr.|", "Inc.|", "J.|", "do I.|", "Ann I.|", "Ann's.|",
+]
+
+const plain_notes: List<Text> = ["[1]", "[٢3]", "[^a]", "[^Dr]", "[^4]", "[^b:c,d-e]", "[^†]"]
+
+const markdown_notes: List<Text> = plain_notes + [
+  "<sup>5</sup>",
+  "<SUP id=a><a href=#b>67</a></SUP>",
+  "<sup>[1]</sup>",
+  "\\[8\\]",
+  "<sup>[9](#a)</sup>",
+]
+
+// With these, the brackets make links, and aren't seen.
+const definitions = "\n\n[٢3]: a\n[^a]: Ibid.\n[^4]: b\n[^b:c,d-e]: c"
+
+test "a sentence ends with footnotes just where it would without them" (
+  first: u8,
+  second: u8?,
+  format: Format,
+  is_defined: Bool,
+) {
+  forms = if format is :plain { plain_notes } else { markdown_notes }
+  notes = [some(first), second].filter_map(pick => forms[Int(try pick) % forms.size]).join("")
+  for ending in endings {
+    // This is how an image is written.
+    if format is :markdown and is_defined and ending == "so!|" and not notes.starts_with("[^") {
+      continue
+    }
+
+    for (before, after) in [
+      ("bank", " check"),
+      ("check", "\nbank"),
+      ("a", " Color"),
+      ("a", "\n1) Color"),
+    ] {
+      text = "{before} {ending}{after}{if is_defined { definitions } else { "" }}"
+      expect outcome(text.replace("|", notes), format) == outcome(text.replace("|", ""), format)
+    }
+  }
+}
+
+test "any other form of footnote keeps its sentence going" {
+  note = each(
+    "1",
+    "[a]",
+    "[1,2]",
+    "[^a b]",
+    "(1)",
+    "<sup>a</sup>",
+    "<sup>^a</sup>",
+    "<sup>1,2</sup>",
+    "<sub>1</sub>",
+    "<sup>1",
+  )
+
+  expect convert("bank so.{note} check").changes.size == 1
+}
+
+expect convert("bank.<sup>1</sup> Then check", :plain).changes.size == 1
+expect convert("bank.[1](#note) Then check").doubts.size == 1
+
+test "a footnote inside a sentence ends nothing, and counts toward a clue's distance" {
+  note = each("[1]", "[^a]", "<sup>1</sup>")
+  expect convert("bank{note} b c d check").changes.size == 1
+  expect convert("bank{note} b c d e check").doubts.size == 1
+}
+
+test "the tag of any block is like a period, whatever is beside it" {
+  name = each("p", "LI", "td", "th", "tr", "h2", "div", "dd", "hr", "figcaption", "summary", "pre")
+  tag = each("<{name} a='b'></{name}>", "</{name}>", "<{name.replace("pre", "ul")}>")
+  text = each(
+    "bank|check",
+    "check, *a*|<b>bank",
+    "a bank\n|\ncheck",
+    "Dr.|Color",
+    "Inc.|Color",
+    "Labor|Day",
+    "a|\n1) Color",
+    "bank `a`|`b` check",
+    "bank a\u{ad}|\nb check",
+    "“color|color” gray",
+  )
+
+  expect outcome(text.replace("|", tag)) == outcome(text.replace("|", " . "))
+}
+
+test "a block's tag in code or a comment ends nothing, and nor does any other tag" {
+  markup = each("`<p>`", "<code></p></code>", "<!-- <p> -->", "<br>", "</br>", "<span>")
+  expect convert("bank {markup} check").changes.size == 1
+  expect convert("bank <p> check", :plain).changes.size == 1
+}
