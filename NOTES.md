@@ -19,6 +19,7 @@ None.
 13. Outside headings and header rows, the new text is the same whether or not headings in Title Case are converted.
 14. In Markdown, everything in a `blockquote` or `q` element comes through exactly as I wrote it.
 15. Which emoji I use never changes how the prose around it is converted, unless a link depends on it.
+16. A clue never reaches a word across the tag of a block, or across a sentence's end that has one of the footnotes that README.md lists.
 
 ## Other rules
 - A name is one that the caller lists, an address, or a word whose capital doesn't come from opening a sentence. So a heading in Title Case is spared too, unless the caller asks for it to be converted.
@@ -33,6 +34,7 @@ None.
 - An unusual capital stays on its letter, so "ColorBlind" becomes "ColourBlind". New letters in a run of capitals are capitals, as in "CHEQUEs".
 - A spelling of several words in Title Case stays in Title Case, so "Per Cent" becomes "Percent".
 - A sentence ends at `.`, `…`, `?` or `!` before a space, at a blank line or one that has no word, and before a bullet, a label that counts or a `#` heading. It doesn't end at a single line break, an initial, a common title such as "Dr.", or a quoted question or exclamation. "I." is an initial unless it follows a word that starts with a small letter.
+- A footnote's number or label is still a word, and counts toward a clue's distance. Before the space, it's in the sentence that it follows. After the space, it opens the next.
 - For a label to count, a line that ends in "Inc." or another of README.md's abbreviations ends a sentence.
 - A label's letter and digits may be of any script. Its Roman numeral is any run of i, v and x, all small or all capitals. The parts of a section number may have any number of digits. A line break isn't the space after a label.
 - For a label to count, a line that has no word, such as `-----`, neither ends a sentence nor ends a paragraph. A label with no word before it in its paragraph starts that paragraph.
@@ -66,7 +68,8 @@ None.
 - Emphasis marks pair beside any emoji as they do beside 🎨, and the star of *️⃣ is never one, though CommonMark reads those differently.
 - A label counts at the start of a heading, since the reader doesn't see the `#`.
 - A `code` element and an address in angle brackets count as one word, like code in backticks. A `pre` element ends a paragraph, and a script or a style sheet takes up no room.
-- `<br>` and the tags of blocks, such as `<p>` and `<td>`, read as a space.
+- The blocks whose tags end a sentence are those in CommonMark's list. Apart from `pre`, they end no paragraph, so an unclosed quotation mark runs on past them.
+- A footnote in square brackets is one even if a definition or a target makes a link of it. `![^1]` is an exclamation mark and a footnote, but `![1]` is an image if CommonMark says so.
 - An escape or an entity reads as its character, so `&quot;` can open a quotation.
 - A label that's seen, as in `[Center]`, counts toward a clue's distance and can show that a word is a name.
 - A listed word that the reader doesn't see, or that's in a code block, has no clues.

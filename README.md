@@ -66,6 +66,7 @@ Quotations in "…", '…', “…”, ‘…’, „…“, «…», 「…」 
 
 - **List a name** that's in all capitals, or whose word only ever opens a sentence. That word is known only when more of the name follows it, as in "Gray Smith" or "Center for the Arts". It's converted in "Gray left" and "Center on Budget".
 - **List a name after an unknown abbreviation,** whose period is taken to end the sentence. A capitalized word is a name after an initial, a common title such as "Dr.", and these, capitalized as here: Jr., Sr., Bros., Sec., Revd., Lieut., Wm., Inc., Co., Corp., Ltd., Univ., Dept., Ave. The period of those fourteen may also end a sentence, so clues don't cross it.
+- **Only some footnotes let a sentence end,** when they come between its closing punctuation and the space: digits in square brackets, `[^label]` with no space in it, and in Markdown a `sup` element of digits. After any other form, such as `bank.1`, `bank.[a]` or `bank.[1,2]`, the sentence goes on. So a clue can cross, and the next word may be taken for a name.
 - **Mark an address** that could be prose, such as `src/color`, `.color`, `color.7z` or `10.0.0.1/color`.
 - **End lines with LF or CR LF,** and join words that a plain hyphen splits across lines. In "dis-" and then "color", the second half is converted.
 
@@ -90,7 +91,8 @@ Where reasons overlap, your own spans come first, then markup, then a linked hea
 
 The rest is read as its reader sees it, by the rules for plain text:
 
-- Emphasis marks, tags, and a link's brackets and target take up no room, so `[Labor](x) Day` is a name. They still separate words, so `per *cent*` doesn't change.
+- Emphasis marks, inline tags, and a link's brackets and target take up no room, so `[Labor](x) Day` is a name. They still separate words, so `per *cent*` doesn't change.
+- The opening or closing tag of a block, such as `p`, `li`, `td` or `h2`, ends a sentence. `<br>` is a space.
 - Code in backticks counts as one word in small letters, and is never a clue. Quotation marks in markup open and close nothing.
 - A heading, a table's cell and a block quotation are each a paragraph of their own, and a code block ends a paragraph. A soft hyphen joins no word to one in another block. A task's `[x]` is part of its bullet.
 - A capital in a heading or a table's header row doesn't make that word a name elsewhere.

@@ -20,7 +20,7 @@ internal fn Document.new(text: Str, markdown: Page?) -> Document {
   claim if markdown is none { result.is_seen_as_written() }
 
   page = markdown else return Document { written: Prose.new(text), rendering: none }
-  seen = Prose.new(page.view.text)
+  seen = Prose.new(page.view.text, hints: page.view.hints)
   sources = seen.words.map(word => page.view.source(Span { start: word.start, end: word.end }))
   Document {
     written: Prose.new(text, page.block_edges),

@@ -18,7 +18,9 @@ fn is_label(label: Str) -> Bool {
 
 fn is_section_number(label: Str) -> Bool { label.has('.') and label.split('.').all(is_number) }
 
-fn is_number(mark: Str) -> Bool { not mark.is_empty() and mark.chars.all(unicode.is_digit) }
+internal fn is_number(mark: Str) -> Bool {
+  not mark.is_empty() and mark.chars.all(unicode.is_digit)
+}
 
 // In mixed case it's likelier to be a name, such as "Xi".
 fn is_numeral(mark: Str) -> Bool {

@@ -2,6 +2,7 @@
 // capital in the middle of one is then spared as a name.
 
 import unicode
+import ./footnotes
 import ./labels
 import ./protection { Span }
 import ./quote_marks
@@ -39,11 +40,20 @@ internal type Prose {
     @text.is_boundary(word.start) and @text.is_boundary(word.end)
   }
 
-internal fn Prose.new(text: Str, edges: [Size] = []) -> Prose {
+// What a page's markup says about its sentences, though the text that's seen doesn't show it. Each
+// list is in order.
+internal data Hints {
+  // The offsets where a sentence ends, whatever its punctuation.
+  breaks: List<Size> = [],
+  footnotes: List<Span> = [],
+}
+
+internal fn Prose.new(text: Str, edges: [Size] = [], hints: Hints = Hints {}) -> Prose {
+  from text, edges
   claim result.text == text
 
   found = words.split(text, edges)
-  Prose { text, words: found, opens_sentence: sentence_starts(text, found), edges }
+  Prose { text, words: found, opens_sentence: sentence_starts(text, found, hints), edges }
 }
 
 internal fn Prose.word(self, at: Size) -> Str { @words[at].text(@text) }
@@ -66,13 +76,24 @@ internal fn Prose.link_before(self, at: Size) -> Str {
 
 // Says whether each word opens a sentence. Each word of a list's label is a sentence by itself, so
 // that it's never a clue or part of a name.
-fn sentence_starts(text: Str, found: [Word]) -> List<Boundary> {
+fn sentence_starts(text: Str, found: [Word], hints: Hints) -> List<Boundary> {
+  noted_gaps = footnotes.gaps(text, found, hints.footnotes)
+  var next_noted = 0, after_notes: (Size, Boundary) = (0, :no)
   var starts = List<Boundary>(), is_in_list = false, label_end = 0
   var previous: Str = "", last: Str = "", gap_start = 0
   for at, word in found {
     gap = text[gap_start..word.start]
     follows_label = at > 0 and gap_start <= label_end
-    stop: Boundary = if at == 0 { :yes } else { stop_in(previous, last, gap) }
+    follows_break = at == 0 or words.has_edge(hints.breaks, found[at - 1].start, word.start)
+    var stop: Boundary = if follows_break { :yes } else { stop_in(previous, last, gap) }
+
+    // A stop before footnotes takes effect after them, so their words stay in its sentence.
+    if noted_gaps.get(next_noted) is some(noted) and noted.word_before == at - 1 {
+      after_notes = (noted.word_after, stop_in(previous, last, noted.without_footnotes))
+      next_noted += 1
+    }
+
+    if stop is :no and after_notes.0 == at { stop = after_notes.1 }
 
     (line_before, line) = gap.cut_last('\n')
     if at == 0 or line is not none {

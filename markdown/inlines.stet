@@ -1,5 +1,6 @@
 // Finds the markup inside a page's blocks. Each block is read once, from the left.
 
+import ../footnotes
 import ../protection { Span }
 import ./backticks { Backticks }
 import ./blocks { Outline }
@@ -150,7 +151,16 @@ fn Scanner.close_bracket(edit self, last: Size) -> Size? {
     @block.last_link = first
   }
 
+  if footnotes.end_of(@block.bytes, first) == last + 1 { @mark_footnote(first, last, is_image) }
+
   end
+}
+
+// A footnote's definition may make a link of it, or an image of the "![^1]" in "No![^1]".
+fn Scanner.mark_footnote(edit self, first: Size, last: Size, is_image: Bool) {
+  if is_image and @block.bytes[first + 1] != '^' { return }
+  @roles.of[first] = :footnote_start
+  if not is_image { @roles.of[last] = :footnote_end }
 }
 
 // Returns none unless the brackets have or are a label that's defined.
@@ -243,7 +253,12 @@ fn Scanner.read_tag(edit self, tag: Tag) -> Size {
 fn role_of(tag: Tag) -> Role {
   if tag.name == "pre" { return :paragraph_break }
   if tag.name == "code" and not tag.is_closing { return :word }
-  if tag.leaves_gap() { :space } else { :unseen }
+  if tag.name == "br" { return :space }
+  if tag.name == "sup" {
+    return if tag.is_closing { :footnote_end } else { :footnote_start }
+  }
+
+  if tag.is_of_block() { :sentence_break } else { :unseen }
 }
 
 fn Scanner.open_element(edit self, tag: Tag) {

@@ -15,9 +15,12 @@ internal type Role =
   | entity  // It starts a reference to a character.
   | word    // It starts something that counts as one word, such as code.
   | space
+  | sentence_break
   | paragraph_break
   | image_start  // These two are unseen, and lie around an image's description.
   | image_end
+  | footnote_start  // So are these, which lie around what may be a footnote.
+  | footnote_end
 
 internal data Roles { bytes: [u8], of: List<Role>, is_code: List<Bool> }
 
@@ -72,7 +75,8 @@ internal fn Roles.text(self, start: Size, end: Size) -> Text {
   match @of[start] {
     :prose | :label => @bytes[start..end].utf8() else panic("markup ends between characters")
     :entity => (escapes.entity(@bytes, start) else panic("it was read as one")).0.replace("\n", " ")
-    :unseen | :escape | :word | :space | :paragraph_break | :image_start | :image_end => ""
+    :unseen | :escape | :word | :space | :sentence_break | :paragraph_break => ""
+    :image_start | :image_end | :footnote_start | :footnote_end => ""
   }
 }
 

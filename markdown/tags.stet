@@ -91,8 +91,7 @@ fn attribute_end(bytes: [u8], start: Size) -> Size? {
   if size > 0 { value + size } else { none }
 }
 
-// The reader sees the text on either side of it on different lines, or in different cells.
-internal fn Tag.leaves_gap(self) -> Bool { @name == "br" or block_elements.has(@name) }
+internal fn Tag.is_of_block(self) -> Bool { block_elements.has(@name) }
 
 // A comment, and the other forms that a browser hides like one.
 internal table Comment | opener: Str | closer: Str {

@@ -1,7 +1,9 @@
 // Writes out a Markdown page as the plain text that its reader sees, so that the rules for plain
 // text can be applied to it.
 
+import ../labels
 import ../protection { Span }
+import ../sentences { Hints }
 import ../words
 import ./blocks { Block }
 import ./roles { Roles }
@@ -18,6 +20,8 @@ pub type View {
   pub readonly titles: List<Span> = [],
   // The same, but with each cell by itself.
   pub readonly headings: List<Span> = [],
+  pub readonly hints: Hints = Hints {},
+  open_footnote: OpenFootnote? = none,
   stand_ins: List<Span> = [],
   pieces: List<Piece> = [],
   // The offset in the page where each paragraph of the text ends.
@@ -29,6 +33,9 @@ pub type View {
 
 // A part of the view's text, which ends at `seen_end`, and the bytes of the page that it shows.
 type Piece { seen_end: Size, source: Span }
+
+// Where it starts in the view's text. If it's not in brackets, it's a `sup` element.
+data OpenFootnote { start: Size, is_in_brackets: Bool }
 
 internal fn View.new(roles: Roles, blocks: [Block]) -> View {
   var view = View {}
@@ -90,9 +97,19 @@ fn View.add_block(edit self, roles: Roles, span: Span) {
 fn View.add_run(edit self, roles: Roles, source: Span) {
   match roles.of[source.start] {
     :prose | :label | :entity => @add_text(roles.text(source.start, source.end), source)
-    :unseen | :image_start | :image_end => @follows_markup = true
+    :unseen => @follows_markup = true
+    :image_start => {
+      if roles.of[source.end] is :footnote_start { @add_text("!", source) }
+      @follows_markup = true
+    }
+    :footnote_start => @start_footnote(is_in_brackets: roles.bytes[source.start] == '[')
+    :footnote_end | :image_end => @end_footnote()
     :escape => {}
     :space => @insert(" ")
+    :sentence_break => {
+      @hints.breaks.push(@text.size)
+      @insert(" ")
+    }
     :paragraph_break => @end_paragraph(source.start)
     :word => {
       @follows_markup = true
@@ -103,6 +120,19 @@ fn View.add_run(edit self, roles: Roles, source: Span) {
   }
 }
 
+fn View.start_footnote(edit self, is_in_brackets: Bool) {
+  @follows_markup = true
+  @open_footnote = OpenFootnote { start: @text.size, is_in_brackets }
+}
+
+fn View.end_footnote(edit self) {
+  @follows_markup = true
+  OpenFootnote { start, is_in_brackets } = @open_footnote.take() else return
+  if is_in_brackets or labels.is_number(@text[start..].replace(seam, "")) {
+    @hints.footnotes.push(Span { start, end: @text.size })
+  }
+}
+
 // The words in code are where its stand-in is, and have the clues that are near that.
 fn View.add_code(edit self, source: Span) {
   if @follows_stand_in { @pieces[@pieces.size - 1].source.end = source.end }
@@ -110,6 +140,11 @@ fn View.add_code(edit self, source: Span) {
 
 fn View.add_text(edit self, text: Str, source: Span) {
   if @follows_markup and could_join(words.last_char(@text)) and could_join(words.first_char(text)) {
+    // A seam mustn't pass for the space after a footnote.
+    if edit @hints.footnotes.last() is some(last) and last.end == @text.size {
+      last.end += seam.size
+    }
+
     @insert(seam)
   }
 

@@ -20,6 +20,8 @@ const patterns: List<List<Text>> = [
   ["[colour]: b\n", "[a [color] b](c)", "![", "[a](b)", "][color]", "[color]", "(b)"],
   ["[a]: gray scale\n\n", "[b [a] c](d)"],
   ["<blockquote>", "<q>", "<q>a<p>", "</q>", "</blockquote>", "</blockquote>"],
+  ["a.", "[1])", "[^a", "<sup>1</sup>", "<sup>1", "</sup>", "<li>a"],
+  ["# \u{26a0}\u{fe0f} color\n[a](#b)\n", "a", "\u{fe0f}", "*\u{fe0f}\u{20e3}"],
 ]
 
 // Each of its targets would be whole without the one space, and holds all the later ones.

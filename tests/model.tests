@@ -97,7 +97,7 @@ table Markup | open: Str     | close: Str {
   link       | "["           | "](a.b/bank 'Oil. \"Box')"
   image      | "!["          | "](<cash? it>)"
   tag        | "<b a='oil'>" | "</b><!-- “bank. -->"
-  item_end   | ""            | "</li>"
+  item_end   | "<i>"         | "</i></li>"
   quotation  | "<q>"         | "</q>"
   code       | "`\"Cash. "   | " oil?`"
 }
@@ -135,6 +135,9 @@ type Token {
 }
 
 fn Token.in_markup(self, markup: Markup) -> Token {
+  // A block would cut off a possessive or a closing mark, and so make other tokens than these.
+  if markup is :item_end and (@gap is :possessive or not @after.is_empty()) { return self }
+
   if markup is :code {
     Token { ..self, markup, case: :small, inside: :markup }
   } else if markup is :quotation {

@@ -34,11 +34,11 @@ fn outcome(text: Str, format: Format = :markdown) -> Text {
 
 // Footnotes go at the "|". Not all of these end a sentence.
 const endings: List<Text> = [
-  "so.|", "so?|", "so!|", "so…|", "(so.)|", "(so.|)", "“so.”|", "“so?”|", "“so?|”", "so.|,", "so,|",
-  "Dr.|", "Inc.|", "J.|", "do I.|", "Ann I.|", "Ann's.|",
+  "so.|", "so?|", "so!|", "so…|", "(so.)|", "(so.|)", "「so.」|", "「so?」|", "“so?|”", "so.|,",
+  "so,|", "Dr.|", "Inc.|", "J.|", "do I.|", "Ann I.|", "Ann's.|", "so !|", "« so. »|",
 ]
 
-const plain_notes: List<Text> = ["[1]", "[٢3]", "[^a]", "[^Dr]", "[^4]", "[^b:c,d-e]", "[^†]"]
+const plain_notes: List<Text> = ["[1]", "[3\u{662}]", "[^a]", "[^Dr]", "[^4]", "[^b:c,d-e]", "[^†]"]
 
 const markdown_notes: List<Text> = plain_notes + [
   "<sup>5</sup>",
@@ -49,7 +49,7 @@ const markdown_notes: List<Text> = plain_notes + [
 ]
 
 // With these, the brackets make links, and aren't seen.
-const definitions = "\n\n[٢3]: a\n[^a]: Ibid.\n[^4]: b\n[^b:c,d-e]: c"
+const definitions = "\n\n[3\u{662}]: a\n[^a]: Ibid.\n[^4]: b\n[^b:c,d-e]: c"
 
 test "a sentence ends with footnotes just where it would without them" (
   first: u8,
@@ -61,7 +61,11 @@ test "a sentence ends with footnotes just where it would without them" (
   notes = [some(first), second].filter_map(pick => forms[Int(try pick) % forms.size]).join("")
   for ending in endings {
     // This is how an image is written.
-    if format is :markdown and is_defined and ending == "so!|" and not notes.starts_with("[^") {
+    if format is :markdown
+        and is_defined
+        and ending.ends_with("!|")
+        and notes.starts_with("[")
+        and not notes.starts_with("[^") {
       continue
     }
 
@@ -95,7 +99,16 @@ test "any other form of footnote keeps its sentence going" {
 }
 
 expect convert("bank.<sup>1</sup> Then check", :plain).changes.size == 1
+expect convert("A bank “so.”[1] Then check").doubts.size == 1
+
+// README.md gives this limit, for a closing mark with a number straight after it.
+expect spared(convert("A bank “so.”<sup>1</sup> Then check")) == "check:unclosed_quotation"
 expect convert("bank.[1](#note) Then check").doubts.size == 1
+
+test "a footnote after the space opens the next sentence" {
+  text = "It ran.{each("", "[1]", "[^†]")}{each(" [2]", "\n[2]", " ([2])", " [^†][2]")} Gray ran.[3] Color it."
+  expect convert(text, each(Format.all)).changes.map(it => it.replacement) == ["Colour"]
+}
 
 test "a footnote inside a sentence ends nothing, and counts toward a clue's distance" {
   note = each("[1]", "[^a]", "<sup>1</sup>")
