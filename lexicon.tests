@@ -93,3 +93,13 @@ test "a family whose possessives differ is told so" {
 
   panic("the family was accepted")
 }
+
+test "a family with clues is refused twice as it is once, whatever clues its copy has" {
+  bank = Family { stems: ["check", "cheque"], clues: ["bank"] }
+  again = Family { ..bank, clues: each(["bank"], ["cash"], []) }
+  expect Lexicon.new(["US", "GB"], [bank, again]) fails :no_other_meaning(0, "check")
+  expect Lexicon.new(["US", "GB"], [Family { ..bank, clues: [] }, bank]) fails :no_other_meaning(
+    1,
+    "check",
+  )
+}
