@@ -74,6 +74,17 @@ pub fn Lexicon.new(take varieties: List<Text>, families: [Family]) -> Lexicon fa
     result.varieties == old varieties and are_forms_of(result.forms, families)
   }
 
+  // The harm to avoid is taking clues for a word that has no other spellings to choose from.
+  claim if succeeds {
+    every form in result.forms {
+      form.clues.is_empty()
+        or (every key in form.keys { key == form.keys[0] })
+        or any other in result.forms {
+          other.keys != form.keys and any key in form.keys { other.keys.has(key) }
+        }
+    }
+  }
+
   if varieties.is_empty() { fail :no_varieties }
   for at, name in varieties {
     if varieties[..at].has(name) { fail :repeated_variety(name) }

@@ -103,3 +103,41 @@ test "a family with clues is refused twice as it is once, whatever clues its cop
     "check",
   )
 }
+
+const word_lists: List<Family> = [
+  Family { stems: ["check", "cheque"] },
+  Family { stems: ["CHECK's", "Cheque's"] },
+  Family { stems: ["check", "cheque"], endings: ["", "s"] },
+  Family { stems: ["check", "check"] },
+  Family { stems: ["che", "che"], endings: [], regional_endings: [["ck", "que"], ["ck", "ck"]] },
+  Family { stems: ["color", "colour"] },
+]
+
+type Pick = Int where 0 <= it < word_lists.size
+
+fn refusal(families: [Family]) -> LexiconError? {
+  _ = Lexicon.new(["US", "GB"], families) catch e { return e }
+  none
+}
+
+test "repeating families never changes whether a lexicon is accepted" (
+  picks: List<(Pick, Bool)>,
+  repeats: List<(u8, Bool)>,
+) {
+  families = picks.first_items(3).map(((pick, has_clues)) => Family {
+    ..word_lists[pick],
+    clues: if has_clues { ["bank"] } else { [] },
+  })
+
+  copies = repeats.filter_map(((at, keeps_clues)) => {
+    family = try families.get(Int(at) % 3)
+    Family { ..family, clues: if keeps_clues { family.clues.map(_ => "cash") } else { [] } }
+  })
+
+  expect refusal(families + copies) == refusal(families)
+}
+
+test "the same spellings are no second meaning, however they're listed" {
+  bank = Family { ..word_lists[each(0, 1, 2, 4)], clues: ["bank"] }
+  expect refusal([bank, word_lists[each(0..3)]]) == :no_other_meaning(0, "check")
+}

@@ -221,3 +221,12 @@ test "a very long paragraph is converted" {
     each(("'yes' color ", 1), ("'5 color ", 1), ("\"color ", 0), ("bank check ", 1))
   expect convert(piece.repeat(100_000), english(), "GB").changes.size == changes * 100_000
 }
+
+test "beside a second meaning, each copy of a family brings its clues" {
+  bank = Family { stems: ["check", "cheque"], clues: ["bank"] }
+  oil = Family { stems: ["check", "check"], clues: ["oil"] }
+  repeated = Lexicon.new(["US", "GB"], [bank, Family { ..bank, clues: ["cash"] }, oil])
+  conversion = convert("Cash a check. Bank a check. Check it.", repeated, "GB")
+  expect conversion.text == "Cash a cheque. Bank a cheque. Check it."
+  expect conversion.doubts.map(it => it.at.word) == ["Check"]
+}
