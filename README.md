@@ -36,7 +36,7 @@ A `Family` is one word in one meaning. Build the `Lexicon` once, and use it for 
 | `regional_endings` | Endings that differ. With the stems "center" and "centr", `[["", "e"], ["s", "es"]]` gives center/centre and centers/centres. |
 | `clues` | Single words that point to this meaning. They match whole, in any case, so list each form and spelling that you want. |
 
-A spelling with two meanings takes two families, like "check" above. It's converted only if clues nearby favor exactly one target, and is flagged otherwise. `Lexicon.new` fails with a `LexiconError` for a malformed family, and for one with clues whose words have no second meaning, since those words would change whatever the clues said.
+A spelling with two meanings takes two families, like "check" above. It's converted only if clues nearby favor exactly one target, and is flagged otherwise. `Lexicon.new` fails with a `LexiconError` for a malformed family, and for one with clues whose words have no second meaning, since those words would change whatever the clues said. Repeating the same spellings gives no second meaning, whatever clues the copy has. Repeats are accepted where there's a real second meaning, where none has clues, or where every variety spells the word alike.
 
 ## What you get back
 `convert(text, lexicon, target, options)` returns a `Conversion`. Each word in its lists has an `at`, with the word as written, its line and its byte offsets in the original.
@@ -177,6 +177,7 @@ These hold for every call of `convert` that returns. They cover what's done with
 
 - **The text.** The new text is exactly the original with the reported changes made. Every other byte is kept.
 - **Only whole listed words change.** Each change is to whole words that a family lists, and writes that family's spelling for the target. A lexicon has each stem with each of its endings and its family's clues, and nothing else.
+- **Clues have something to decide.** In a lexicon that's accepted, a word that has clues, and that the varieties spell differently, shares a spelling with a listed word that isn't a repeat of it.
 - **Each word is looked up.** The text is read from the left, and wherever listed spellings start, the longest is taken. A spelling that's split by markup, such as `per&nbsp;cent`, isn't found.
 - **A changed word keeps its capitals.** Small letters, a first capital and all capitals carry over, and so does a capital on each word of a spelling, as in "Per Cent". "Percent" has only a first capital, so it becomes "Per cent", even in a heading. Any other capital stays on its letter as far as the two spellings begin or end alike.
 - **Meanings.** An unprotected word takes a spelling exactly when that's its only target, or the only one that clues favor. Otherwise it's in `doubts`, with just its choices and the right reason. Its targets come from all the families that have it, less any that a stated source rules out. Clues are sought among just the unprotected words that the reader sees within `clue_distance`, in the same sentence.
@@ -196,7 +197,7 @@ A mistake in any of these could give you a wrong answer, though all the proofs h
 - That stating a source leaves `variety` and `inconsistencies` the same. It's proved that the source doesn't change which varieties a word fits, but in Markdown it can change which words are spared for a link, and so which are counted.
 - When two spellings are the same word: case, normal forms, soft hyphens, and the kinds of space and hyphen. The proof about capitals reads a word in that normal form too.
 - Which characters are letters, joiners, separators and capitals, apart from ASCII's letters and digits, which are parts of an emoji, and which gaps are a line break after a soft hyphen.
-- Joining a stem to its ending, in lower case and without a possessive, and which families `Lexicon.new` accepts.
+- Joining a stem to its ending, in lower case and without a possessive, and the rest of which families `Lexicon.new` accepts, such as that a second meaning must come from another family.
 - The case of the letters where two spellings differ, in a word with an unusual capital.
 - Line numbers, the order of a doubt's choices, and which reason is given where passages overlap.
 

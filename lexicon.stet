@@ -140,7 +140,16 @@ fn phrases_of(keys: [Text]) -> Phrases {
 fn Lexicon.would_ignore_clues(self, form: Form) -> Bool {
   not form.clues.is_empty()
     and form.keys.any(key => key != form.keys[0])
-    and form.keys.all(key => @find(key).all(other => @forms[other].family == form.family))
+    and form.keys.all(key => @find(key).all(other => @is_same_meaning(form, @forms[other])))
+}
+
+// The forms are of one family, or of two that both list both of them.
+fn Lexicon.is_same_meaning(self, a: Form, b: Form) -> Bool {
+  a.family == b.family or a.keys == b.keys or (@lists(a.family, b) and @lists(b.family, a))
+}
+
+fn Lexicon.lists(self, family: Int, form: Form) -> Bool {
+  @find(form.keys[0]).any(at => @forms[at].family == family and @forms[at].keys == form.keys)
 }
 
 fn all_forms(families: [Family], variety_count: Size) -> List<Form> fails LexiconError {
