@@ -34,7 +34,7 @@ None.
 - An unusual capital stays on its letter, so "ColorBlind" becomes "ColourBlind". New letters in a run of capitals are capitals, as in "CHEQUEs".
 - A spelling of several words in Title Case stays in Title Case, so "Per Cent" becomes "Percent".
 - A sentence ends at `.`, `…`, `?` or `!` before a space, at a blank line or one that has no word, and before a bullet, a label that counts or a `#` heading. It doesn't end at a single line break, an initial, a common title such as "Dr.", or a quoted question or exclamation. "I." is an initial unless it follows a word that starts with a small letter.
-- A footnote's number or label is still a word, and counts toward a clue's distance. Before the space, it's in the sentence that it follows. After the space, it opens the next.
+- A footnote's number or label is still a word, and counts toward a clue's distance. Between a sentence's closing punctuation and the space, it shares no clues with either sentence. After the space, it opens the next.
 - For a label to count, a line that ends in "Inc." or another of README.md's abbreviations ends a sentence.
 - A label's letter and digits may be of any script. Its Roman numeral is any run of i, v and x, all small or all capitals. The parts of a section number may have any number of digits. A line break isn't the space after a label.
 - For a label to count, a line that has no word, such as `-----`, neither ends a sentence nor ends a paragraph. A label with no word before it in its paragraph starts that paragraph.

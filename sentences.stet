@@ -78,7 +78,7 @@ internal fn Prose.link_before(self, at: Size) -> Str {
 // that it's never a clue or part of a name.
 fn sentence_starts(text: Str, found: [Word], hints: Hints) -> List<Boundary> {
   noted_gaps = footnotes.gaps(text, found, hints.footnotes)
-  var next_noted = 0, after_notes: (Size, Boundary) = (0, :no)
+  var next_noted = 0, after_notes = 0, noted_stop: Boundary = :no
   var starts = List<Boundary>(), is_in_list = false, label_end = 0
   var previous: Str = "", last: Str = "", gap_start = 0
   for at, word in found {
@@ -87,13 +87,18 @@ fn sentence_starts(text: Str, found: [Word], hints: Hints) -> List<Boundary> {
     follows_break = at == 0 or words.has_edge(hints.breaks, found[at - 1].start, word.start)
     var stop: Boundary = if follows_break { :yes } else { stop_in(previous, last, gap) }
 
-    // A stop before footnotes takes effect after them, so their words stay in its sentence.
+    // A stop before footnotes opens the next sentence after them, but clues already end at it.
     if noted_gaps.get(next_noted) is some(noted) and noted.word_before == at - 1 {
-      after_notes = (noted.word_after, stop_in(previous, last, noted.without_footnotes))
+      (after_notes, noted_stop) =
+        (noted.word_after, stop_in(previous, last, noted.without_footnotes))
       next_noted += 1
     }
 
-    if stop is :no and after_notes.0 == at { stop = after_notes.1 }
+    if stop is :no and at == after_notes { stop = noted_stop }
+    is_in_last_notes = at < after_notes and noted_stop is not :no
+    if stop is :no and is_in_last_notes and stop_in(previous, last, gap + " ") is not :no {
+      stop = :maybe
+    }
 
     (line_before, line) = gap.cut_last('\n')
     if at == 0 or line is not none {

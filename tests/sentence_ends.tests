@@ -105,6 +105,11 @@ expect convert("A bank “so.”[1] Then check").doubts.size == 1
 expect spared(convert("A bank “so.”<sup>1</sup> Then check")) == "check:unclosed_quotation"
 expect convert("bank.[1](#note) Then check").doubts.size == 1
 
+test "a footnote's label shares no clues with the sentence on either side" {
+  text = each("A check.[^bank] A check", "A bank.[1][^check] A bank")
+  expect convert(text, each(Format.all)).changes.is_empty()
+}
+
 test "a footnote after the space opens the next sentence" {
   text = "It ran.{each("", "[1]", "[^†]")}{each(" [2]", "\n[2]", " ([2])", " [^†][2]")} Gray ran.[3] Color it."
   expect convert(text, each(Format.all)).changes.map(it => it.replacement) == ["Colour"]
