@@ -16,14 +16,18 @@ internal const stand_in: Char = '🎨'
 // Says whether the character at `at` is such a part. A symbol such as ⚠ is read rightly as it is.
 internal fn has_part_at(text: [u8], at: Size) -> Bool {
   (c, size) = text.decode_char(at) else return false
+  if not may_be_part(c) { return false }
+
   (before, after) = (text[..at], text[at + size..])
   match c {
     '\u{fe0f}' => not ends_with_letter(before)
     '\u{20e3}' => before.ends_with(selector) or after.starts_with(selector)
     '\u{e007f}' => true  // This ends the flag of a region, such as Scotland.
-    else => is_base(c) and (after.strip_prefix(keycap) else after).starts_with(selector)
+    else => (after.strip_prefix(keycap) else after).starts_with(selector)
   }
 }
+
+internal fn may_be_part(c: Char) -> Bool { is_base(c) or is_mark(c) or c == '\u{e007f}' }
 
 fn is_base(c: Char) -> Bool { c is '0'..='9' | '#' | '*' | 'ℹ' }
 

@@ -130,11 +130,11 @@ fn char_at(text: Str, at: Size) -> (Char, Size) {
 }
 
 // Says whether `c`, which is at `at` in the text, belongs to a word there.
-fn is_letter(c: Char, text: Str, at: Size) -> Bool {
-  c is 'a'..='z' | 'A'..='Z' or (is_word_char(c) and not emoji.has_part_at(text, at))
+inline fn is_letter(c: Char, text: Str, at: Size) -> Bool {
+  is_word_char(c) and not (emoji.may_be_part(c) and emoji.has_part_at(text, at))
 }
 
-internal fn is_word_char(c: Char) -> Bool {
+internal inline fn is_word_char(c: Char) -> Bool {
   if Int(c) < 128 { return c is 'a'..='z' | 'A'..='Z' | '0'..='9' }
   unicode.is_letter(c)
     or unicode.is_digit(c)
