@@ -9,9 +9,9 @@ None.
 3. A changed word keeps its pattern of capitals.
 4. A word with several possible targets changes only when nearby clues favor exactly one. Otherwise I'm told about it.
 5. The variety that's reported is the one that most of my words fit, and a tie is never passed off as an answer.
-6. If my text mixes varieties I'm told where, and if it doesn't I get no false alarm, unless a clue misleads.
+6. If my text mixes varieties I'm told where, and if it doesn't I get no false alarm, unless a clue misleads, or capitals hide a German ß.
 7. Whether the words after a closed, quoted phrase are converted doesn't depend on how the next paragraph starts, or where lines wrap. This gives way to rule 1 where the phrase lies within what may be a longer quotation, since a spared word is reported, and a misquotation gets printed.
-8. Stating the source never changes which variety or inconsistencies I'm told of.
+8. Stating the source never changes which variety or inconsistencies I'm told of. This gives way to rule 10 where the source decides whether a word must be spared for a link.
 9. In a paragraph that has no list, a name inside a sentence comes through as I wrote it, even if the line wraps just before a bracketed number. A decimal that opens a paragraph is a label, so that paragraph has a list.
 10. In Markdown, code and tags come through exactly as I wrote them, and every link on the page leads where it did. Respelling may make a new link, or bring a dead one to life, but never undoes one that works.
 11. What's inside a piece of code never affects how the prose around it is converted. This gives way to rule 10: code in a heading is part of its anchor, and an `href` in a `pre` or `code` element is a link.
@@ -40,8 +40,8 @@ None.
 - For a label to count, a line that has no word, such as `-----`, neither ends a sentence nor ends a paragraph. A label with no word before it in its paragraph starts that paragraph.
 - A capitalized word that opens a sentence is a name if another follows it, even after initials, "of", "for", "of the" or "for the" ("Labor Day", "Gray J. Smith", "Center for the Arts"), or if it's capitalized inside a sentence elsewhere in the text, other than after a colon or an opening quotation mark. No other words link the parts of a name, so "Center on Budget" and "Gray and Sons" are converted there.
 - A listed name may be wrapped across lines, but not across paragraphs. Spaces beside its punctuation don't matter.
-- An address is a run without spaces that has `://`, `@`, a backslash, a leading `/`, `~/`, `./` or `../`, or a dot between a letter, a digit or `)` and a letter. Opening brackets, backticks, `*` and `_` may come before a path.
-- A quotation that's never closed is protected to the end of its paragraph. Where a mark could be an apostrophe or the end of a quotation, the longer quotation is taken: it goes on if a later mark in the paragraph could close it.
+- An address is a run without spaces or em dashes that has `://`, `@`, a backslash, a leading `/`, `~/`, `./` or `../`, or a dot between a letter, a digit or `)` and a letter. Opening brackets, backticks, `*` and `_` may come before a path.
+- A quotation that's never closed is protected to the end of its paragraph. Where a mark could be an apostrophe or the end of a quotation, the longer quotation is taken: it goes on if a later mark in the paragraph could close it, apart from the limits that README.md gives.
 - A quotation doesn't run on to a leftover closing mark in a later paragraph in the three cases that README.md lists as running on without reopening. Those must be marked.
 - A mark that's spaced like a closing one, with nothing to close, opens a quotation if its paragraph could close that. A single mark that ends a word doesn't.
 - An angle mark faces the way that its spacing shows. Where that could be « this » style or »this« one, the first mark of its kind in the text decides.

@@ -60,14 +60,15 @@ A spelling with two meanings takes two families, like "check" above. It's conver
 | `format` | `:plain` | With `:markdown`, protects a page's markup and reads the rest as its reader sees it. See [Markdown](#markdown). |
 | `converts_title_case` | `false` | Converts Markdown's headings that are in Title Case. See [Title Case](#title-case). |
 
-`variety` and `inconsistencies` are the same with any `source` as with none. So "We cash a check" is listed as American in a text that you state is British. A misleading clue, as in "check your bank balance", can then list a word that's right.
+`variety` and `inconsistencies` are the same with any `source` as with none, except in Markdown where the source decides whether a word must be spared for a link, since a spared word isn't counted. So "We cash a check" is listed as American in a text that you state is British. A misleading clue, as in "check your bank balance", can then list a word that's right. So can German in all capitals, since "STRASSE" counts as the Swiss "strasse", and not as "straße". That can make the variety wrong too.
 
-Quotations in "…", '…', “…”, ‘…’, „…“, «…», 「…」 and Unicode's other quotation marks are protected, within the limits below, and so are web and mail addresses and file names. The guesses about names and apostrophes are tuned for English. [NOTES.md](NOTES.md) has the finer rules.
+Quotations in "…", '…', “…”, ‘…’, „…“, «…», 「…」 and Unicode's other quotation marks are protected, and so are web and mail addresses and file names, all within the limits below. The guesses about names and apostrophes are tuned for English. [NOTES.md](NOTES.md) has the finer rules.
 
 - **List a name** that's in all capitals, or whose word only ever opens a sentence. That word is known only when more of the name follows it, as in "Gray Smith" or "Center for the Arts". It's converted in "Gray left" and "Center on Budget".
 - **List a name after an unknown abbreviation,** whose period is taken to end the sentence. A capitalized word is a name after an initial, a common title such as "Dr.", and these, capitalized as here: Jr., Sr., Bros., Sec., Revd., Lieut., Wm., Inc., Co., Corp., Ltd., Univ., Dept., Ave. The period of those fourteen may also end a sentence, so clues don't cross it.
 - **Only some footnotes let a sentence end,** when they come between its closing punctuation and the space: digits in square brackets, `[^label]` with no space in it, and in Markdown a `sup` element of digits. After any other form, such as `bank.1`, `bank.[a]` or `bank.[1,2]`, the sentence goes on. So a clue can cross, and the next word may be taken for a name.
-- **Mark an address** that could be prose, such as `src/color`, `.color`, `color.7z` or `10.0.0.1/color`.
+- **Mark an address** that could be prose, such as `src/color`, `.color`, `color.7z` or `10.0.0.1/color`, and one with an em dash in it, such as `https://example.com/paint—color`.
+- **Remove a byte order mark from plain text.** It hides a label or a path at the start of the first line. The path is then respelled, and a list's item can take a clue from the next.
 - **End lines with LF or CR LF,** and join words that a plain hyphen splits across lines. In "dis-" and then "color", the second half is converted.
 
 An emoji is no word, and no part of one. That goes for any that's typed with U+FE0F too, such as ⚠️, ℹ️ and 1️⃣, in both formats. Without it, ℹ is a letter and a keycap's digit is a digit.
@@ -134,7 +135,7 @@ A list's label acts like a bullet. The sentence before it ends, and the word aft
 - **A decimal looks like a section number.** A paragraph that starts with "1.5 million" is read as a list, so list any name that follows a label at the start of one of its lines.
 
 ## Where a quotation ends
-The mark in `boys’` or `13”` could close a quotation, or be an apostrophe or a unit. A later closing mark in the paragraph gives the longer quotation, and a quotation with no mark that could close it is protected to the end of its paragraph.
+The mark in `boys’` or `13”` could close a quotation, or be an apostrophe or a unit. A later closing mark in the paragraph gives the longer quotation, within the limits below, and a quotation with no mark that could close it is protected to the end of its paragraph.
 
 An opening mark at the start of the next paragraph, or of a later line, carries a quotation past a mark that could close it only when both of these are true:
 
@@ -151,7 +152,7 @@ Below, ¶ is a blank line. The same goes where a later line starts with the mark
 | A closed speech that has a doubtful mark, when a space follows it and a quotation starts the next paragraph. Anything that opens after punctuation is a speech, even inside another quotation. | `‘Come in’ said a neighbour.¶‘No.’` |
 | A closed phrase that lies within what may be a longer quotation, when a quotation starts the next paragraph | `‘Yes’ he said, calling it ‘odd’ in the centre.¶‘No.’` |
 | An opening mark that's never closed, up to a doubtful mark in a later paragraph, if no other quotation comes first | `He said ‘go.¶The colour of the boys’ room.` |
-| A closing mark with a footnote's number or a word straight after it, to the end of the paragraph | `“Go.”1 It was grey.` |
+| A closing mark with a footnote's number or a word straight after it, to the end of the paragraph, unless that hides the quotation, as below | `“Go.”1 It was grey.` |
 | An elision that passes for an opening mark. After a word, that takes a later mark that could close it, or a paragraph with no other quotation of its kind. | `In the '90s it was grey.¶'No.'` |
 
 **What you must mark yourself,** with `protected`. These quotations are missed or end too soon, so their words are converted, and only `changes` shows it.
@@ -167,6 +168,8 @@ Below, ¶ is a blank line. The same goes where a later line starts with the mark
 | Starts like an elision, and runs into another paragraph without reopening | `‘1984 was grey.¶It was.’` |
 | Opens with ’ or with backticks, which aren't read as opening marks | `It was ’grey’.` |
 | Has an apostrophe after a rare clipped word, and no sure closing mark later in its paragraph | `‘My dar’ grey cats’` |
+| Has a mark after a fraction, or a possessive's apostrophe after a letter such as z, and then an inner quotation or only a doubtful closing mark | `“The 3½” gray disk is “fine” now.”`, `‘Chavez’ gray car is ‘fine’ now.’` |
+| Is in single marks, starts with a number or a word such as "Round", and has a footnote's number straight after it, even in a `sup` element or a link | `It read ‘20 gray cats.’1` |
 | Has straight marks, each with a space inside it and a dash outside | `so—" grey "—so` |
 | Has a space inside its opening mark and a dash or a comma outside, and lies between two doubtful marks | `‘Yes’ so—‘ grey cats’` |
 | Is in angle marks that face the other way from the text's first, and has spaces or punctuation inside both | `»Yes« to « grey »` |
@@ -185,22 +188,22 @@ These hold for every call of `convert` that returns. They cover what's done with
 - **The variety.** An identified variety fits more of the unprotected words than any other, and a tie lists just those that fit the most. `inconsistencies` has just the words that don't fit one of the reported varieties, and is empty exactly when one variety fits every unprotected word. A word fits the varieties that have its spelling. If clues favor some of its meanings, only those count.
 - **Failure.** `convert` fails exactly when a variety is unknown, or a span isn't a range of the text.
 
-The claims are at the top of `convert` in respell.stet, and most of their terms are in mention_rules.stet.
+The claims are at the top of `convert` in respell.stet, and most of their terms are in mention_rules.stet. Those about a lexicon are in lexicon.stet.
 
 ## What's only tested
 A mistake in any of these could give you a wrong answer, though all the proofs hold. [REVIEWS.md](REVIEWS.md) has the mistakes that were found.
 
 - Finding addresses, quotations and names, even the names that you list.
-- Finding where sentences start, a list's labels, and the headings in Title Case. So it's only tested that `converts_title_case` changes nothing outside headings and header rows.
-- Reading Markdown: finding its markup, its blocks and its linked headings, and working out what its reader sees. So it's only tested that code, tags and links come through, that no spelling runs from one block to another, and that code has no say in the prose around it.
+- Finding where sentences start, a list's labels, and the headings in Title Case. So it's only tested that clues stop at a block's tag or a footnoted period, and that `converts_title_case` changes nothing outside headings and header rows.
+- Reading Markdown: finding its markup, its blocks, its `blockquote` and `q` elements and its linked headings, and working out what its reader sees. So it's only tested that code, tags and links come through, that no spelling runs from one block to another, and that code has no say in the prose around it.
 - Sparing a word or a heading whose new spelling would undo or take another link, and sparing no others on that ground.
-- That stating a source leaves `variety` and `inconsistencies` the same. It's proved that the source doesn't change which varieties a word fits, but in Markdown it can change which words are spared for a link, and so which are counted.
+- That stating a source leaves `variety` and `inconsistencies` the same in plain text. It's proved that the source doesn't change which varieties a word fits, but in Markdown it can change which words are spared for a link, and so which are counted.
 - When two spellings are the same word: case, normal forms, soft hyphens, and the kinds of space and hyphen. The proof about capitals reads a word in that normal form too.
 - Which characters are letters, joiners, separators and capitals, apart from ASCII's letters and digits, which are parts of an emoji, and which gaps are a line break after a soft hyphen.
 - Joining a stem to its ending, in lower case and without a possessive, and the rest of which families `Lexicon.new` accepts, such as that a second meaning must come from another family.
 - The case of the letters where two spellings differ, in a word with an unusual capital.
 - Line numbers, the order of a doubt's choices, and which reason is given where passages overlap.
 
-tests/model.tests compares every field of the result with a plain model, on generated texts and options, both plain and with headings and markup. tests/sources.tests checks that, in plain text, `variety` and `inconsistencies` are exactly the same with a source as without. tests/quotations.tests generates quotations that hold punctuation, apostrophes and other quotations, and checks that a closed phrase ends at its mark, however the text wraps and whatever follows. tests/marks.tests tries each of Unicode's quotation marks, and tests/names.tests sets names and addresses among all sorts of punctuation. tests/lists.tests tries each kind of label, compares lists with their bulleted forms, and wraps prose before bracketed numbers. tests/jumbles.tests tries text that nobody would write. The tests/markdown_*.tests files try each form of Markdown, put jumbles of its marks inside code, and compare pages with `converts_title_case` on and off. markdown/near_links.tests reads converted jumbles of brackets again, to see that each link is still there. test/large_pages.stet times pages of ten megabytes.
+tests/model.tests compares every field of the result with a plain model, on generated texts and options, both plain and with headings and markup. tests/sources.tests checks that, in plain text, `variety` and `inconsistencies` are exactly the same with a source as without. tests/quotations.tests generates quotations that hold punctuation, apostrophes and other quotations, and checks that a closed phrase ends at its mark, however the text wraps and whatever follows. tests/marks.tests tries each of Unicode's quotation marks, and tests/names.tests sets names and addresses among all sorts of punctuation. tests/lists.tests tries each kind of label, compares lists with their bulleted forms, and wraps prose before bracketed numbers. tests/abbreviations.tests compares each abbreviation with a title, tests/sentence_ends.tests compares sentences with and without footnotes, and tests/emoji.tests swaps one emoji for another. tests/jumbles.tests tries text that nobody would write. The tests/markdown_*.tests files try each form of Markdown, put jumbles of its marks inside code, and compare pages with `converts_title_case` on and off. markdown/near_links.tests reads converted jumbles of brackets again, to see that each link is still there. test/large_pages.stet times pages of ten megabytes.
 
 That changes are in order and never overlap, and that a spelling's words are seen in order, is also checked on every call, as are indexes and arithmetic. It isn't proved that a call never panics.

@@ -1,4 +1,5 @@
 # Reviews
+Nothing below is still open. The first review's bugs 1 and 2 and the second's bug 3 are fixed, and README.md gives the others as limits. HTML's quotations are now spared, and its blocks and a period with a footnote now end a sentence. The owner settled each other question as the program answered it.
 
 ## 2027-01-07, at ea3eab5
 Below, ¶ is a blank line, and the target is GB. The families are color/colour, gray/grey, center/centre, harbor/harbour and percent/per cent, with check/cheque for "bank" and "cash", and check/check for "oil".

@@ -34,7 +34,7 @@ pub data Options {
   guesses_names: Bool = true,
   // The variety that the text is written in, if you know it. That rules out meanings: a British
   // "check" is never a cheque, so it needs no clue. It has no effect on the variety or the
-  // inconsistencies that are reported.
+  // inconsistencies that are reported, unless it decides whether a word is spared for a link.
   source: Text? = none,
   // How many words away a clue may be, on either side. It must also be in the same sentence.
   clue_distance: Size = 5,
