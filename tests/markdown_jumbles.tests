@@ -7,7 +7,7 @@ const scraps: List<Text> = (
   "color,Color,check,bank,é,s,1, , ,    ,\t,\n,\n,\n\n,\r\n,\r,\u{a0},.,\",',“,”,\\,&amp;,&eacute;,"
     + "- ,1) ,> ,# ,---,===,~~~,|,\n-|-\n,[x] ,\{#color},*,**,_,`,``,[,![,],](,(,),#color,]: ,<,>,"
     + "<b ,<b>,<p>,<h1>,</h1>,<code>,</code>,<pre>,</pre>,<style>,<!--,-->,<ab:,[a](#color)"
-    + ",\u{ad}"
+    + ",\u{ad},\u{fe0f},[^a],[^,[1],<sup>,</sup>,<q>,</q>,</p>,<blockquote>,</blockquote>"
 ).split(',').map(scrap => "{scrap}")
 
 fn jumble(picks: [u8]) -> Text { picks.map(pick => scraps[Int(pick) % scraps.size]).join("") }
