@@ -1,0 +1,81 @@
+// Shows the limits that README.md gives. These answers aren't what a user would want, so a change
+// may well improve on one. README.md then has to change with it.
+
+import respell { Family, Lexicon, Options }
+import ./pages { convert, spared }
+
+test "a quotation ends too soon at a fraction or a name's apostrophe, or is hidden by a footnote" {
+  text = each(
+    "“The 3½” gray disk is “fine” now.”",
+    "‘Chavez’ gray car is ‘fine’ now.’",
+    "It read ‘20 gray cats.’1",
+  )
+
+  conversion = respell.convert(text, pages.lexicon(), "GB")
+  expect conversion.text == text.replace("gray", "grey") and conversion.spared.is_empty()
+}
+
+test "an address ends at an em dash" {
+  expect respell.convert("See https://example.com/paint—color today.", pages.lexicon(), "GB").text
+    == "See https://example.com/paint—colour today."
+}
+
+test "a word in all capitals carries on no name, and a listed name matches in no mixed case" {
+  text = "Labor MP Smith left the McDONALD CENTER for the MCDONALD CENTER."
+  expect respell.convert(text, pages.lexicon(), "GB", Options { names: ["McDonald Center"] }).text
+    == "Labour MP Smith left the McDONALD CENTRE for the MCDONALD CENTER."
+}
+
+test "a byte order mark hides the first label of plain text" {
+  (mark, list) = ("\u{feff}", "1) Run a check\n2) Go to the bank")
+  expect respell.convert(mark + list, pages.lexicon(), "GB").text
+    == mark + list.replace("check", "cheque")
+
+  conversion = each(respell.convert(list, pages.lexicon(), "GB"), convert(mark + list))
+  expect conversion.changes.is_empty() and conversion.doubts.map(it => it.at.word) == ["check"]
+}
+
+test "German in all capitals counts as Swiss" {
+  german = Lexicon.new(
+    ["DE", "CH"],
+    [Family { stems: ["straße", "strasse"] }, Family { stems: ["große", "grosse"] }],
+  )
+
+  text = "DIE GROSSE STRASSE\n\nDie Straße ist lang."
+  conversion = respell.convert(text, german, "DE", Options { guesses_names: false })
+  expect conversion.text == text and conversion.variety == :identified("CH")
+  expect conversion.inconsistencies.map(it => it.at.word) == ["Straße"]
+}
+
+test "the source changes the variety where it decides whether a word is spared for a link" {
+  page = "# Cash a check\n\n# Cash a cheque\n\nThe colour is [here](#cash-a-cheque)."
+  unstated = convert(page)
+  expect unstated.text == page and spared(unstated) == "check:linked_heading"
+  expect unstated.variety == :identified("GB") and unstated.inconsistencies.is_empty()
+
+  stated = convert(page, "GB", Options { source: "GB" })
+  expect stated.text == page and stated.spared.is_empty()
+  expect stated.variety == :tied(["US", "GB"])
+  expect stated.inconsistencies.map(it => it.at.word) == ["check", "colour"]
+}
+
+test "an alert is a quotation, a key is prose, and a link by the page's own name isn't seen" {
+  conversion = convert(
+    "> [!NOTE]\n> The color.\n\nPress <kbd>gray</kbd>.\n\n"
+      + "# The center\n\n[Go](README.md#the-center)"
+  )
+
+  expect conversion.changes.map(it => (it.at.word, it.at.line)) == [("gray", 4), ("center", 6)]
+  expect spared(conversion) == "color:quotation center:markup"
+}
+
+test "regional endings leave the bare stem listed, unless the shared endings are given" {
+  family = Family { stems: ["center", "centr"], regional_endings: [["", "e"], ["s", "es"]] }
+  text = "The center and its centers."
+  without_stem = Lexicon.new(["US", "GB"], [Family { ..family, endings: [] }])
+  expect respell.convert(text, without_stem, "GB").text == "The centre and its centres."
+
+  conversion = respell.convert(text, Lexicon.new(["US", "GB"], [family]), "GB")
+  expect conversion.text == "The center and its centres."
+  expect conversion.doubts.map(it => it.at.word) == ["center"]
+}
