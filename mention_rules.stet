@@ -140,7 +140,7 @@ spec fn Search.is_near(self, at: Int, first: Int, last: Int) -> Bool {
 }
 
 spec fn Search.is_one_sentence(self, first: Int, last: Int) -> Bool {
-  every at in first + 1..last + 1 { @document.seen().opens_sentence.get(at) == :no }
+  every at in first + 1..last + 1 { @document.seen().boundaries.get(at) == :absent }
 }
 
 // A word that the target already spells this way is left as it was typed.

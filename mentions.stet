@@ -221,13 +221,13 @@ fn Search.keys_near(self, protection: Protection, first: Size, last: Size) -> Li
 
   (seen, distance) = (@document.seen(), @request.clue_distance)
   var low = first, high = last
-  while first - low < distance and seen.opens_sentence[low] is :no {
+  while first - low < distance and seen.surely_continues_sentence(low) {
     invariant 0 <= low <= first and first - low <= distance and @is_one_sentence(low, first)
 
     low -= 1
   }
 
-  while high - last < distance and seen.opens_sentence.get(high + 1) == :no {
+  while high - last < distance and seen.surely_continues_sentence(high + 1) {
     // As above, the words that have been reached are near, and in the same sentence.
     invariant last <= high < seen.words.size
       and high - last <= distance

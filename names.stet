@@ -53,7 +53,7 @@ internal fn likely(prose: Prose, titles: [Span] = [], styled: [Span] = []) -> Li
       known.has(words.key(prose.word(at))) or (name_from(prose, at) is some(it) and openers.has(it))
     } else {
       // Any word has a capital when it opens a sentence, so there it takes another sign.
-      prose.opens_sentence[at] is not :yes
+      not prose.surely_opens_sentence(at)
         or next_in_name(prose, at) is not none
         or known.has(words.key(prose.word(at)))
         or (span.find_in(titles) is some(title)
@@ -68,7 +68,7 @@ internal fn likely(prose: Prose, titles: [Span] = [], styled: [Span] = []) -> Li
 
 // Nothing else explains the word's capital, as a colon or an opening mark before it would.
 fn is_plainly_name(prose: Prose, at: Size) -> Bool {
-  prose.opens_sentence[at] is not :yes
+  not prose.surely_opens_sentence(at)
     and capitals.is_capitalized(prose.word(at))
     and not prose.gap_before(at).has(':')
     and not quote_marks.ends_with_opener(prose.gap_before(at))
@@ -77,8 +77,8 @@ fn is_plainly_name(prose: Prose, at: Size) -> Bool {
 // Gives the names that open a sentence outside the titles.
 fn names_that_open(prose: Prose, titles: [Span]) -> Set<Text> {
   var found = Set<Text>()
-  for at, opens_sentence in prose.opens_sentence {
-    if opens_sentence is :yes
+  for at in 0..prose.words.size {
+    if prose.surely_opens_sentence(at)
         and capitals.is_capitalized(prose.word(at))
         and not prose.span(at).overlaps_any(titles)
         and name_from(prose, at) is some(name) {
@@ -110,7 +110,7 @@ fn next_in_name(prose: Prose, at: Size) -> Size? {
 
 // There's a word at this position, and it could be part of one name with the word before it.
 fn is_joined(prose: Prose, at: Size) -> Bool {
-  if prose.opens_sentence.get(at) != :no { return false }
+  if not prose.surely_continues_sentence(at) { return false }
 
   gap = prose.gap_before(at)
   link = unicode.trim(gap)

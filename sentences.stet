@@ -23,18 +23,18 @@ const name_parts: Set<Text> = Set.of([
   "Wm",
 ])
 
-// Whether one sentence ends and another opens. Where that's only possible, both harms are avoided:
-// clues stop, and a capital still shows a name.
-internal type Boundary = no | maybe | yes
+// How sure it is that one sentence ends and another opens. Where that's only possible, as after
+// "Inc.", both harms are avoided: clues stop, and a capital still shows a name.
+internal type Boundary = absent | possible | certain
 
-// A text with its words, and whether each of them opens a sentence.
+// A text with its words, and the boundary before each of them.
 internal type Prose {
   internal readonly text: Str,
   internal readonly words: List<Word>,
-  internal readonly opens_sentence: List<Boundary>,
+  internal readonly boundaries: List<Boundary>,
   // The offsets, in order, where a paragraph starts or ends though there may be no blank line.
   internal readonly edges: [Size],
-} where opens_sentence.size == words.size
+} where boundaries.size == words.size
   claim words.are_words_of(@text, @edges, @words)
   claim every word in @words {
     @text.is_boundary(word.start) and @text.is_boundary(word.end)
@@ -53,13 +53,22 @@ internal fn Prose.new(text: Str, edges: [Size] = [], hints: Hints = Hints {}) ->
   claim result.text == text
 
   found = words.split(text, edges)
-  Prose { text, words: found, opens_sentence: sentence_starts(text, found, hints), edges }
+  Prose { text, words: found, boundaries: sentence_starts(text, found, hints), edges }
 }
 
 internal fn Prose.word(self, at: Size) -> Str { @words[at].text(@text) }
 
 internal fn Prose.span(self, at: Size) -> Span {
   Span { start: @words[at].start, end: @words[at].end }
+}
+
+// Only then does the word's place explain its capital.
+internal fn Prose.surely_opens_sentence(self, at: Size) -> Bool { @boundaries[at] is :certain }
+
+// There's a word at this position, in one sentence with the word before it. Only then can a clue or
+// a name reach from one to the other.
+internal fn Prose.surely_continues_sentence(self, at: Size) -> Bool {
+  @boundaries.get(at) == :absent
 }
 
 // Returns what lies between a word and the one before it.
@@ -78,14 +87,14 @@ internal fn Prose.link_before(self, at: Size) -> Str {
 // that it's never a clue or part of a name.
 fn sentence_starts(text: Str, found: [Word], hints: Hints) -> List<Boundary> {
   noted_gaps = footnotes.gaps(text, found, hints.footnotes)
-  var next_noted = 0, after_notes = 0, noted_stop: Boundary = :no
+  var next_noted = 0, after_notes = 0, noted_stop: Boundary = :absent
   var starts = List<Boundary>(), is_in_list = false, label_end = 0
   var previous: Str = "", last: Str = "", gap_start = 0
   for at, word in found {
     gap = text[gap_start..word.start]
     follows_label = at > 0 and gap_start <= label_end
     follows_break = at == 0 or words.has_edge(hints.breaks, found[at - 1].start, word.start)
-    var stop: Boundary = if follows_break { :yes } else { stop_in(previous, last, gap) }
+    var stop: Boundary = if follows_break { :certain } else { stop_in(previous, last, gap) }
 
     // A stop before footnotes opens the next sentence after them, but clues already end at it.
     if noted_gaps.get(next_noted) is some(noted) and noted.word_before == at - 1 {
@@ -94,10 +103,10 @@ fn sentence_starts(text: Str, found: [Word], hints: Hints) -> List<Boundary> {
       next_noted += 1
     }
 
-    if stop is :no and at == after_notes { stop = noted_stop }
-    is_in_last_notes = at < after_notes and noted_stop is not :no
-    if stop is :no and is_in_last_notes and stop_in(previous, last, gap + " ") is not :no {
-      stop = :maybe
+    if stop is :absent and at == after_notes { stop = noted_stop }
+    is_in_last_notes = at < after_notes and noted_stop is not :absent
+    if stop is :absent and is_in_last_notes and stop_in(previous, last, gap + " ") is not :absent {
+      stop = :possible
     }
 
     (line_before, line) = gap.cut_last('\n')
@@ -107,14 +116,14 @@ fn sentence_starts(text: Str, found: [Word], hints: Hints) -> List<Boundary> {
 
       // Where it wouldn't count, what looks like a label is wrapped prose.
       follows_colon = unicode.trim(line_before).ends_with(":")
-      would_count = starts_paragraph or follows_colon or stop is not :no or is_in_list
+      would_count = starts_paragraph or follows_colon or stop is not :absent or is_in_list
       if would_count and labels.end_of(text, word.start - (line else gap).size) is some(end) {
         (is_in_list, label_end) = (true, end)
       }
     }
 
     is_label = word.end <= label_end
-    starts.push(if is_label or follows_label or starts_block(gap) { :yes } else { stop })
+    starts.push(if is_label or follows_label or starts_block(gap) { :certain } else { stop })
     (previous, last, gap_start) = (last, if is_label { "" } else { word.text(text) }, word.end)
   }
 
@@ -129,10 +138,10 @@ fn has_blank_line(gap: Str) -> Bool {
 
 // `previous` is the word before `word`, and `gap` is what lies between `word` and the next one.
 fn stop_in(previous: Str, word: Str, gap: Str) -> Boundary {
-  if not has_final_stop(gap, follows_abbreviation: false) { return :no }
-  if has_final_stop(gap, follows_abbreviation: true) { return :yes }
-  if is_abbreviation(previous, word) { return :no }
-  if gap.starts_with(".") and name_parts.has(words.normalize(word)) { :maybe } else { :yes }
+  if not has_final_stop(gap, follows_abbreviation: false) { return :absent }
+  if has_final_stop(gap, follows_abbreviation: true) { return :certain }
+  if is_abbreviation(previous, word) { return :absent }
+  if gap.starts_with(".") and name_parts.has(words.normalize(word)) { :possible } else { :certain }
 }
 
 fn has_final_stop(gap: Str, follows_abbreviation: Bool) -> Bool {

@@ -1,8 +1,8 @@
 fn openers(text: Str) -> Text {
   prose = Prose.new(text)
   var found = List<Text>()
-  for at, opens in prose.opens_sentence {
-    if opens is :yes { found.push(prose.word(at)) }
+  for at in 0..prose.words.size {
+    if prose.surely_opens_sentence(at) { found.push(prose.word(at)) }
   }
 
   found.join(" ")
