@@ -1,10 +1,38 @@
-// Knows the labels of a list's items by their shape, such as "1)", "(ii)" and "4.1.3".
+// Finds the labels of a list's items, such as "1)", "(ii)" and "4.1.3".
 
 import unicode
-import ./words
+import ./words { Word }
+
+// Follows a text's lists from the left, and remembers where the latest label that counted ends.
+internal type Lists { text: Str, is_in_list: Bool = false, label_end: Size = 0 }
+
+internal fn Lists.new(text: Str) -> Lists { Lists { text } }
+
+// Takes the first word of each line in turn, with the gap before it.
+internal fn Lists.start_line(edit self, gap: Str, word: Word, follows_sentence: Bool) {
+  (line_before, lead) = gap.cut_last('\n')
+  starts_paragraph = has_blank_line(gap)
+  if starts_paragraph { @is_in_list = false }
+
+  // Where it wouldn't count, what looks like a label is wrapped prose.
+  follows_colon = unicode.trim(line_before).ends_with(":")
+  would_count = starts_paragraph or follows_colon or follows_sentence or @is_in_list
+  if would_count and end_of(@text, word.start - (lead else gap).size) is some(end) {
+    (@is_in_list, @label_end) = (true, end)
+  }
+}
+
+// The word must be on the line that was started last.
+internal fn Lists.is_in_label(self, word: Word) -> Bool { word.end <= @label_end }
+
+fn has_blank_line(gap: Str) -> Bool {
+  after_break = gap.cut('\n').1 else return false
+  (whole_lines, rest) = after_break.cut_last('\n')
+  rest is not none and whole_lines.split('\n').any(line => words.after_spaces(line).is_empty())
+}
 
 // Gives the end of the label that stands at the start of a line, if one does.
-internal fn end_of(text: Str, line_start: Size) -> Size? {
+fn end_of(text: Str, line_start: Size) -> Size? {
   line = words.after_spaces(text[line_start..])
   (label, rest) = unicode.split_prefix_where(line, c => not c.is_space())
   has_space = not (rest.is_empty() or rest.starts_with("\n") or rest.starts_with("\r\n"))

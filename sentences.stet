@@ -1,9 +1,8 @@
 // Finds where sentences start. Where that's unclear, the sentence is taken to go on, since a
 // capital in the middle of one is then spared as a name.
 
-import unicode
 import ./footnotes
-import ./labels
+import ./labels { Lists }
 import ./protection { Span }
 import ./stops { Boundary, Ending, Stops }
 import ./words { Word }
@@ -34,7 +33,7 @@ internal fn Prose.new(text: Str, edges: [Size] = [], hints: Hints = Hints {}) ->
   claim result.text == text
 
   found = words.split(text, edges)
-  Prose { text, words: found, boundaries: sentence_starts(text, found, hints), edges }
+  Prose { text, words: found, boundaries: boundaries_of(text, found, hints), edges }
 }
 
 internal fn Prose.word(self, at: Size) -> Str { @words[at].text(@text) }
@@ -64,45 +63,31 @@ internal fn Prose.link_before(self, at: Size) -> Str {
   if words.has_edge(@edges, start - gap.size, start) { "\n\n" } else { gap }
 }
 
-// Says whether each word opens a sentence. Each word of a list's label is a sentence by itself, so
-// that it's never a clue or part of a name.
-fn sentence_starts(text: Str, found: [Word], hints: Hints) -> List<Boundary> {
-  var punctuation = Stops.new(footnotes.gaps(text, found, hints.footnotes))
-  var starts = List<Boundary>(), is_in_list = false, label_end = 0
-  var ending = Ending {}, gap_start = 0
+// Gives the boundary before each word. Stops and labels are read side by side, since a stop can
+// make a label count, and a label can change what a later period means.
+fn boundaries_of(text: Str, found: [Word], hints: Hints) -> List<Boundary> {
+  var punctuation = Stops.new(footnotes.gaps(text, found, hints.footnotes)), lists = Lists.new(text)
+  var boundaries = List<Boundary>(), ending = Ending {}
   for at, word in found {
-    gap = text[gap_start..word.start]
-    follows_label = at > 0 and gap_start <= label_end
+    gap = text[if at == 0 { 0 } else { found[at - 1].end }..word.start]
+    stop = punctuation.read(at, ending, gap)
     follows_break = at == 0 or words.has_edge(hints.breaks, found[at - 1].start, word.start)
-    written_stop = punctuation.read(at, ending, gap)
-    stop: Boundary = if follows_break { :certain } else { written_stop }
-
-    (line_before, line) = gap.cut_last('\n')
-    if at == 0 or line is not none {
-      starts_paragraph = has_blank_line(gap)
-      if starts_paragraph { is_in_list = false }
-
-      // Where it wouldn't count, what looks like a label is wrapped prose.
-      follows_colon = unicode.trim(line_before).ends_with(":")
-      would_count = starts_paragraph or follows_colon or stop is not :absent or is_in_list
-      if would_count and labels.end_of(text, word.start - (line else gap).size) is some(end) {
-        (is_in_list, label_end) = (true, end)
-      }
+    follows_label = at > 0 and lists.is_in_label(found[at - 1])
+    starts_line = at == 0 or gap.has('\n')
+    if starts_line {
+      lists.start_line(gap, word, follows_sentence: follows_break or stop is not :absent)
     }
 
-    is_label = word.end <= label_end
-    starts.push(if is_label or follows_label or starts_block(gap) { :certain } else { stop })
+    // Each word of a label is a sentence by itself, so that it's never a clue or part of a name.
+    is_label = lists.is_in_label(word)
+    is_set_apart = is_label or follows_label or follows_break or (starts_line and starts_block(gap))
+    boundaries.push(if is_set_apart { :certain } else { stop })
+
+    // Nor is it part of its item's text, or the "I." of "a) I. Gray" would read as in "so do I."
     ending = Ending { previous: ending.last, last: if is_label { "" } else { word.text(text) } }
-    gap_start = word.end
   }
 
-  starts
-}
-
-fn has_blank_line(gap: Str) -> Bool {
-  after_break = gap.cut('\n').1 else return false
-  (whole_lines, rest) = after_break.cut_last('\n')
-  rest is not none and whole_lines.split('\n').any(line => words.after_spaces(line).is_empty())
+  boundaries
 }
 
 // A line break alone may only be wrapping, so it takes a blank line, a bullet or a heading's mark.

@@ -20,6 +20,10 @@ test "an abbreviation or a number doesn't end a sentence" {
 
 expect openers("Ask John I. Gray, E\u{301}. Gray or Adm. Gray") == "Ask"
 
+test "a label's small letter doesn't turn the initial after it into a pronoun" {
+  expect openers("a) I. Gray") == "a I" and openers("am I. Gray") == "am Gray"
+}
+
 expect openers("\"Why?\" Gray asked") == "Why"
 expect openers("„Why?“ Gray asked") == "Why" and openers("« Why ? » Gray asked") == "Why"
 
