@@ -1,36 +1,36 @@
 // Converts texts whose emoji are typed with U+FE0F.
 
-import respell { Conversion, Format, Options }
+import respell { Format, Options }
 import unicode
-import ./pages { convert }
-
-fn as_plain(text: Str) -> Conversion { respell.convert(text, pages.lexicon(), "GB") }
+import ./helpers { convert_as, convert_page, convert_plain, spared }
 
 test "a link points to a heading with or without its emoji" {
   target = each("#-notes-on-color", "#%EF%B8%8F-notes-on-color")
   page = "# ⚠\u{fe0f} Notes on color\n\nSee [it]({target})."
-  expect convert(page).text == page
-  expect pages.spared(convert(page)) == "color:linked_heading color:markup"
+  expect convert_page(page).text == page
+  expect spared(convert_page(page)) == "color:linked_heading color:markup"
 }
 
-expect convert("# ⚠\u{fe0f} Choosing a Color", "GB", Options { converts_title_case: true }).text
-  == "# ⚠\u{fe0f} Choosing a Colour"
+expect convert_page("# ⚠\u{fe0f} Choosing a Color", "GB", Options {
+  converts_title_case: true,
+}).text == "# ⚠\u{fe0f} Choosing a Colour"
 
 test "an emoji is no word, and no part of one" {
   text = "⚠\u{fe0f} Color matters.\n\nℹ\u{fe0f} Center it.\n\n"
     + "1\u{fe0f}\u{20e3} Color it ✔\u{fe0f}gray."
-  expect as_plain(text).changes.map(it => it.replacement) == ["Colour", "Centre", "Colour", "grey"]
+  expect convert_plain(text).changes.map(it => it.replacement)
+    == ["Colour", "Centre", "Colour", "grey"]
 }
 
-expect as_plain("⚠\u{fe0f} ‘The boys’ color ran.\n\n‘All did.’").changes.is_empty()
+expect convert_plain("⚠\u{fe0f} ‘The boys’ color ran.\n\n‘All did.’").changes.is_empty()
 
 // All that's reported for the text with this emoji for each 🎨, apart from offsets.
 fn outcome(text: Str, emoji: Str, options: Options) -> Text {
-  conversion = respell.convert(text.replace("🎨", emoji), pages.lexicon(), "GB", options)
+  conversion = convert_as(options.format, text.replace("🎨", emoji), "GB", options)
   changes = conversion.changes.map(it => (it.replacement, it.at.line))
   doubts = conversion.doubts.map(it => (it.at.word, it.reason))
   strays = conversion.inconsistencies.map(it => it.at.word)
-  "{changes} {doubts} {pages.spared(conversion)} {conversion.variety} {strays}"
+  "{changes} {doubts} {spared(conversion)} {conversion.variety} {strays}"
 }
 
 test "each of Unicode's emoji reads alike" {
@@ -111,15 +111,15 @@ test "a link protects its heading whichever parts of the emoji its anchor keeps"
     if keeps_letters and (is_letter or (is_mark and keeps_marks)) { anchor.push_char(c) }
   }
 
-  expect convert("# {emoji} a_b color\n[a](#{anchor}-a_b-color)").changes.is_empty()
-  expect convert("# {emoji} color\n# {emoji} colour\n[a](#{anchor}-colour)").changes.is_empty()
+  expect convert_page("# {emoji} a_b color\n[a](#{anchor}-a_b-color)").changes.is_empty()
+  expect convert_page("# {emoji} color\n# {emoji} colour\n[a](#{anchor}-colour)").changes.is_empty()
 }
 
 test "a link protects its heading whether or not underscores beside an emoji are emphasis" {
   anchor = each("color", "\u{fe0f}color", "\u{fe0f}_color_")
-  expect convert("# ⚠\u{fe0f}_color_\n[a](#{anchor})").changes.is_empty()
+  expect convert_page("# ⚠\u{fe0f}_color_\n[a](#{anchor})").changes.is_empty()
 }
 
 test "a selector that strays into a word doesn't split it" {
-  expect as_plain("dis{"\u{fe0f}".repeat(each(1..4))}color").changes.is_empty()
+  expect convert_plain("dis{"\u{fe0f}".repeat(each(1..4))}color").changes.is_empty()
 }

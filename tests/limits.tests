@@ -2,7 +2,7 @@
 // may well improve on one. README.md then has to change with it.
 
 import respell { Family, Lexicon, Options }
-import ./pages { convert, spared }
+import ./helpers { convert_page, convert_plain, spared }
 
 test "a quotation ends too soon at a fraction or a name's apostrophe, or is hidden by a footnote" {
   text = each(
@@ -11,27 +11,26 @@ test "a quotation ends too soon at a fraction or a name's apostrophe, or is hidd
     "It read ‘20 gray cats.’1",
   )
 
-  conversion = respell.convert(text, pages.lexicon(), "GB")
+  conversion = convert_plain(text)
   expect conversion.text == text.replace("gray", "grey") and conversion.spared.is_empty()
 }
 
 test "an address ends at an em dash" {
-  expect respell.convert("See https://example.com/paint—color today.", pages.lexicon(), "GB").text
+  expect convert_plain("See https://example.com/paint—color today.").text
     == "See https://example.com/paint—colour today."
 }
 
 test "a word in all capitals carries on no name, and a listed name matches in no mixed case" {
   text = "Labor MP Smith left the McDONALD CENTER for the MCDONALD CENTER."
-  expect respell.convert(text, pages.lexicon(), "GB", Options { names: ["McDonald Center"] }).text
+  expect convert_plain(text, "GB", Options { names: ["McDonald Center"] }).text
     == "Labour MP Smith left the McDONALD CENTRE for the MCDONALD CENTER."
 }
 
 test "a byte order mark hides the first label of plain text" {
   (mark, list) = ("\u{feff}", "1) Run a check\n2) Go to the bank")
-  expect respell.convert(mark + list, pages.lexicon(), "GB").text
-    == mark + list.replace("check", "cheque")
+  expect convert_plain(mark + list).text == mark + list.replace("check", "cheque")
 
-  conversion = each(respell.convert(list, pages.lexicon(), "GB"), convert(mark + list))
+  conversion = each(convert_plain(list), convert_page(mark + list))
   expect conversion.changes.is_empty() and conversion.doubts.map(it => it.at.word) == ["check"]
 }
 
@@ -49,18 +48,18 @@ test "German in all capitals counts as Swiss" {
 
 test "the source changes the variety where it decides whether a word is spared for a link" {
   page = "# Cash a check\n\n# Cash a cheque\n\nThe colour is [here](#cash-a-cheque)."
-  unstated = convert(page)
+  unstated = convert_page(page)
   expect unstated.text == page and spared(unstated) == "check:linked_heading"
   expect unstated.variety == :identified("GB") and unstated.inconsistencies.is_empty()
 
-  stated = convert(page, "GB", Options { source: "GB" })
+  stated = convert_page(page, "GB", Options { source: "GB" })
   expect stated.text == page and stated.spared.is_empty()
   expect stated.variety == :tied(["US", "GB"])
   expect stated.inconsistencies.map(it => it.at.word) == ["check", "colour"]
 }
 
 test "an alert is a quotation, a key is prose, and a link by the page's own name isn't seen" {
-  conversion = convert(
+  conversion = convert_page(
     "> [!NOTE]\n> The color.\n\nPress <kbd>gray</kbd>.\n\n"
       + "# The center\n\n[Go](README.md#the-center)"
   )

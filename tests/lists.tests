@@ -1,12 +1,9 @@
 // Converts lists whose items have labels, and wrapped prose that only looks like one.
 
-import respell { Conversion }
-import ./everyday
-
-fn to_british(text: Str) -> Conversion { respell.convert(text, everyday.lexicon(), "GB") }
+import ./helpers { convert_plain, to_british }
 
 test "the first word of a list item isn't taken for a name" {
-  conversion = to_british(
+  conversion = convert_plain(
     "Steps:\n1) Color the page\n(ii) Center the title\n\n1.2 Organize files\n\nColor matters."
   )
 
@@ -17,21 +14,21 @@ test "the first word of a list item isn't taken for a name" {
 
 test "neither a label nor a word of another item is a clue" {
   text = "(a) License it at the bank\n(b) Check it"
-  conversion = to_british(text)
+  conversion = convert_plain(text)
   expect conversion.text == text
   expect conversion.doubts.map(it => (it.at.word, it.reason))
     == [("License", :no_clue), ("Check", :no_clue)]
 }
 
 test "a bracketed number in wrapped prose isn't a label" {
-  conversion = to_british("We wrote to\n(1) Gray and (2) Smith about the color.")
+  conversion = convert_plain("We wrote to\n(1) Gray and (2) Smith about the color.")
   expect conversion.text == "We wrote to\n(1) Gray and (2) Smith about the colour."
   expect conversion.spared.map(it => (it.at.word, it.reason)) == [("Gray", :likely_name)]
 }
 
 test "a name that opens an item is spared by the usual rules" {
   text = "1) Gray Smith spoke.\n2) Gray left.\n3) We met Gray."
-  conversion = to_british(text)
+  conversion = convert_plain(text)
   expect conversion.text == text
   expect conversion.spared.map(it => (it.at.word, it.reason))
     == [("Gray", :likely_name), ("Gray", :likely_name), ("Gray", :likely_name)]
@@ -39,7 +36,7 @@ test "a name that opens an item is spared by the usual rules" {
 
 // Gives the words that changed, the words that were flagged and the words that were spared.
 fn outcome(text: Str) -> (List<Text>, List<Text>, List<Text>) {
-  conversion = to_british(text)
+  conversion = convert_plain(text)
   (
     conversion.changes.map(it => it.at.word),
     conversion.doubts.map(it => it.at.word),
@@ -60,10 +57,9 @@ fn all_labels() -> List<Text> {
 }
 
 test "every label ends the sentence before it, opens another and is no clue" {
-  lexicon = everyday.lexicon()
   missed = all_labels().filter(label => {
     text = "{label} Color the bank\n{label} Check a color\n{label} License"
-    conversion = respell.convert(text, lexicon, "GB")
+    conversion = convert_plain(text)
     conversion.changes.size != 2 or conversion.doubts.size != 2
   })
 
@@ -103,7 +99,7 @@ test "a list reads the same with labels as with bullets" (picks: List<(u8, u8)>)
 
 test "an initial may open an item" {
   text = "{each(some_labels)} {each("I", "J")}. Gray spoke"
-  expect to_british(text).text == text
+  expect to_british(text) == text
 }
 
 test "other kinds of label are read as prose" {
@@ -158,7 +154,7 @@ test "a name in prose is spared wherever a line wraps before a number" (
     text.add("{some_labels[Int(label) % some_labels.size]} Gray")
   }
 
-  expect to_british(text).text == text
+  expect to_british(text) == text
 }
 
 expect outcome("We need\n(a) license") == (["license"], [], [])

@@ -1,7 +1,7 @@
 // Converts pages that have each of Markdown's kinds of block.
 
 import respell { Options, Span }
-import ./pages { convert, expect_spares_color, spared }
+import ./helpers { convert_page, convert_plain, expect_spares_color, spared }
 
 test "front matter and code blocks are markup" {
   page = each(
@@ -21,24 +21,24 @@ test "front matter and code blocks are markup" {
 }
 
 test "a code block ends a paragraph, and has no say in the prose" {
-  expect spared(convert("So \"color\n~~~\n\"\n~~~\nGray")) == "color:unclosed_quotation"
+  expect spared(convert_page("So \"color\n~~~\n\"\n~~~\nGray")) == "color:unclosed_quotation"
   expect_spares_color("    Mr Color said \"no\n\ngray")
-  expect convert("    cash to Mr Gray\ncheck it. Gray it.").text
+  expect convert_page("    cash to Mr Gray\ncheck it. Gray it.").text
     == "    cash to Mr Gray\ncheck it. Grey it."
 }
 
 test "a span refers to the page, and comes before markup" {
   options = Options { protected: [Span { start: 4, end: 5 }, Span { start: 16, end: 17 }] }
-  expect spared(convert("    color gray\n\ncenter", "GB", options))
+  expect spared(convert_page("    color gray\n\ncenter", "GB", options))
     == "color:marked gray:markup center:marked"
 }
 
 test "text is plain unless it's said to be Markdown" {
-  expect respell.convert("    color", pages.lexicon(), "GB").text == "    colour"
+  expect convert_plain("    color").text == "    colour"
 }
 
 test "a list item's indented paragraph is prose, among code that isn't" {
-  conversion = convert(
+  conversion = convert_page(
     "---\nlayout: center\n---\nColor it gray.\n\n~~~\ncolor: gray\n~~~\n\n    center it\n\n"
       + "- Item\n\n    The color."
   )
@@ -74,7 +74,7 @@ test "code in a list is measured from its item's indent" {
 
 test "a block quotation takes in the rest of its paragraph" {
   page = "> The colour was grey,\nshe said of the centre.\n\nThe color is gray."
-  conversion = convert(page, "US")
+  conversion = convert_page(page, "US")
   expect conversion.text == page
   expect spared(conversion) == "colour:quotation grey:quotation centre:quotation"
   expect conversion.variety == :identified("US") and conversion.inconsistencies.is_empty()
@@ -94,7 +94,7 @@ test "a block quotation is a paragraph of its own" {
   )
 }
 
-expect spared(convert("> ~~~\n> color\n> ~~~\n>\n>     color\n> gray"))
+expect spared(convert_page("> ~~~\n> color\n> ~~~\n>\n>     color\n> gray"))
   == "color:markup color:markup gray:quotation"
 
 test "an item starts a sentence, whatever comes before it" {
@@ -102,9 +102,9 @@ test "an item starts a sentence, whatever comes before it" {
   expect_spares_color("1) One\n(a) Gray it")
 }
 
-expect spared(convert("[x] Color")) == "Color:likely_name"
-expect spared(convert("We wrote to\n2) Gray")) == "Gray:likely_name"
-expect spared(convert("- \"So\n- color\n\n- gray")) == "color:unclosed_quotation"
+expect spared(convert_page("[x] Color")) == "Color:likely_name"
+expect spared(convert_page("We wrote to\n2) Gray")) == "Gray:likely_name"
+expect spared(convert_page("- \"So\n- color\n\n- gray")) == "color:unclosed_quotation"
 
 test "a heading and a table's cell are each a paragraph of their own" {
   expect_spares_color(
@@ -138,9 +138,9 @@ test "code may come straight after a heading or a table" {
 
 test "a spelling of several words may wrap, but doesn't run from one block to another" {
   page = each("# Ten per\ncent", "    per\ncent", "# per\n    cent", "a|b\n-|-\na|per\ncent|b")
-  conversion = convert(page, "US")
+  conversion = convert_page(page, "US")
   expect conversion.text == page and conversion.spared.is_empty()
-  expect convert("- ten per\n  cent", "US").text == "- ten percent"
+  expect convert_page("- ten per\n  cent", "US").text == "- ten percent"
 }
 
 test "a soft hyphen joins no word to one in another block" {
@@ -163,17 +163,17 @@ test "a soft hyphen joins no word to one in another block" {
 
 test "a soft hyphen still joins the lines of one block" {
   (before, after) = each(("", ""), ("- ", ""), ("", "\n==="))
-  expect convert("{before}col\u{ad}\n  or{after}").text == "{before}colour{after}"
-  expect convert("{before}dis\u{ad}\n  color{after}").changes.is_empty()
+  expect convert_page("{before}col\u{ad}\n  or{after}").text == "{before}colour{after}"
+  expect convert_page("{before}dis\u{ad}\n  color{after}").changes.is_empty()
 }
 
 test "the word after a soft hyphen that ends code or a heading is converted" {
   before = each("Run:\n\n    x\u{ad}\n", "# A x\u{ad}\n")
-  expect convert("{before}color it").text == "{before}colour it"
+  expect convert_page("{before}color it").text == "{before}colour it"
 }
 
 test "a page in Title Case has its other words converted" {
-  conversion = convert(
+  conversion = convert_page(
     "# Choosing a Color\nColor matters.\n\n| Item | Use |\n|-|-|\n| Gray | Center it |\n\n"
       + "- [x] Organize it"
   )
@@ -196,8 +196,8 @@ test "a capital in a heading or a header row makes a name only there" {
   )
 
   title = each("# A Color", "A Color\n=", "b | A Color\n-|-")
-  expect convert("Color|b\n-|-\n\n{title}\n# Color\nColor").text
+  expect convert_page("Color|b\n-|-\n\n{title}\n# Color\nColor").text
     == "Colour|b\n-|-\n\n{title}\n# Colour\nColour"
 }
 
-expect convert("# 1.2 Color it").text == "# 1.2 Colour it"
+expect convert_page("# 1.2 Color it").text == "# 1.2 Colour it"

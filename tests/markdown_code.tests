@@ -1,13 +1,12 @@
 // Converts pages that have code in backticks, escapes and entities.
 
-import respell
-import ./pages { convert, expect_spares_color, spared }
+import ./helpers { convert_page, convert_plain, expect_spares_color, spared }
 
 test "a quotation mark in code opens nothing" {
   page = "Type `\"` for a gray string, and set `color`."
   expect_spares_color(page)
 
-  as_plain = respell.convert(page, pages.lexicon(), "GB")
+  as_plain = convert_plain(page)
   expect as_plain.text == page
   expect spared(as_plain) == "gray:unclosed_quotation color:unclosed_quotation"
 }
@@ -29,8 +28,8 @@ test "code ends at the next run of as many backticks in its block" {
 
 test "code is one word in small letters, and never a clue" {
   code = "`{each("bank", "Mr", "A. Long Name, of it all!", "?", "of", "i", "a/b.c")}`"
-  expect convert("cash a b c {code} check").changes.size == 1
-  expect convert("cash a b c d {code} check").doubts.size == 1
+  expect convert_page("cash a b c {code} check").changes.size == 1
+  expect convert_page("cash a b c d {code} check").doubts.size == 1
   expect_spares_color("{code} Color. Gray {code} Color {code}. Gray", "likely_name")
   expect_spares_color("({code}) Color", "likely_name")
   expect_spares_color("gray{code}gray, and {code}'s gray")
@@ -41,7 +40,7 @@ test "an escape or an entity is read as its character" {
   expect_spares_color("&quot;color&#34; gray \\\"color\\\"", "quotation")
   expect_spares_color("Color{each("&nbsp;", " &amp; ", "&#10;&#10;", "\\\n")}Day", "likely_name")
   expect_spares_color("C:\\color color\\.png", "address")
-  expect spared(convert("cash &check;")) == "check:markup"
+  expect spared(convert_page("cash &check;")) == "check:markup"
 }
 
 test "part of a word doesn't change because an escape or an entity is beside it" {
@@ -49,6 +48,6 @@ test "part of a word doesn't change because an escape or an entity is beside it"
 }
 
 test "a word in backticks has the clues around it, and one that isn't seen has none" {
-  expect spared(convert("`check` the oil")) == ""
-  expect spared(convert("[oil](check)\n\n    check oil")) == "check:markup check:markup"
+  expect spared(convert_page("`check` the oil")) == ""
+  expect spared(convert_page("[oil](check)\n\n    check oil")) == "check:markup check:markup"
 }

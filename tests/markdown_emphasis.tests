@@ -1,7 +1,7 @@
 // Converts pages that have emphasis.
 
 import ../markdown/pages as markdown
-import ./pages { convert, expect_spares_color }
+import ./helpers { convert_page, expect_spares_color }
 
 fn seen(page: Str) -> Text { markdown.Page.new(page).view.text }
 
@@ -21,11 +21,11 @@ test "emphasis takes up no room" {
   )
   expect_spares_color("{mark}'color'{mark} gray and {mark}Ann{mark}'s gray", "quotation")
   expect_spares_color("{mark}color{mark}.png", "address")
-  expect convert("per {mark}cent{mark}, {mark}per cent{mark}", "US").text
+  expect convert_page("per {mark}cent{mark}, {mark}per cent{mark}", "US").text
     == "per {mark}cent{mark}, {mark}percent{mark}"
 }
 
 test "emphasis still separates words" {
   expect_spares_color("dis*gray*ed")
-  expect convert("a*bank* check").changes.size == 1
+  expect convert_page("a*bank* check").changes.size == 1
 }

@@ -1,10 +1,10 @@
 // Converts pages that link to their own headings.
 
 import respell { Options, Span }
-import ./pages { convert, expect_spares_color, spared }
+import ./helpers { convert_page, expect_spares_color, spared }
 
 test "a linked heading is spared, unless it has its own id" {
-  conversion = convert(
+  conversion = convert_page(
     "# Center the logo\n\n# Gray pages \{#gray}\n\n# Organize it\n\n"
       + "See [how to center](#center-the-logo) and [this](#gray)."
   )
@@ -15,7 +15,7 @@ test "a linked heading is spared, unless it has its own id" {
   expect spared(conversion) == "Center:linked_heading gray:markup center:markup gray:markup"
 }
 
-fn is_linked(page: Str) -> Bool { spared(convert(page)).contains("olor:linked_heading") }
+fn is_linked(page: Str) -> Bool { spared(convert_page(page)).contains("olor:linked_heading") }
 
 test "each kind of link can point to each kind of heading" {
   heading = each("## Color ##", "Color \n--", "- # Color", "> # Color", "<h2>Color</h2>")
@@ -61,7 +61,7 @@ test "a heading changes if nothing points to it" {
     "<a title='href=#color'>",
   )
 
-  expect convert("# Color\n\n{link}").text == "# Colour\n\n{link}"
+  expect convert_page("# Color\n\n{link}").text == "# Colour\n\n{link}"
 }
 
 test "only an id that ends a heading is markup" {
@@ -79,7 +79,7 @@ test "only an id that ends a heading is markup" {
 test "the caller's spans come first, then markup, then a linked heading" {
   options = Options { names: ["Harbor"], protected: [Span { start: 2, end: 3 }] }
   page = "# color `gray` Harbor \"labor\"\n[a](#color-gray-harbor-labor)"
-  expect spared(convert(page, "GB", options))
+  expect spared(convert_page(page, "GB", options))
     .starts_with("color:marked gray:markup Harbor:linked_heading labor:linked_heading")
 }
 
@@ -92,7 +92,7 @@ test "a heading isn't respelled into the anchor of a later place that's linked" 
   )
 
   expect_spares_color("# Gray\n# *Color* `it`\n{later} gray", "linked_heading")
-  expect convert("{later}\n# Color it").text == "{later}\n# Colour it"
+  expect convert_page("{later}\n# Color it").text == "{later}\n# Colour it"
 }
 
-expect convert("# Color\n# Colour\n# A\n[a](#a)").text == "# Colour\n# Colour\n# A\n[a](#a)"
+expect convert_page("# Color\n# Colour\n# A\n[a](#a)").text == "# Colour\n# Colour\n# A\n[a](#a)"

@@ -1,8 +1,8 @@
 // Converts pages that have HTML in them.
 
-import ./pages { convert, expect_spares_color }
+import ./helpers { convert_page, expect_spares_color }
 
-expect convert(`<center>Color is <b class="gray">gray</b>.</center> <code>color</code>`).text
+expect convert_page(`<center>Color is <b class="gray">gray</b>.</center> <code>color</code>`).text
   == `<center>Colour is <b class="gray">grey</b>.</center> <code>color</code>`
 
 test "tags and comments are markup, and the text between them is prose" {
@@ -59,11 +59,11 @@ test "in a block of HTML, a tag or a comment runs as far as a browser takes it" 
 test "tags take up no room" {
   tag = each("<b title=\"A. b c d e f 'g\">", "<!-- oil. \"No -->", "<style>a b c d e</style>")
   gap = each("{tag}", " {tag} ", "\n{tag}\n".replace("\n<", "\n<i><"))
-  expect convert("cash a b c d{gap}check").changes.size == 1
-  expect convert("cash a b c d e{gap}check").doubts.size == 1
+  expect convert_page("cash a b c d{gap}check").changes.size == 1
+  expect convert_page("cash a b c d e{gap}check").doubts.size == 1
   expect_spares_color("Color{gap}Day is gray", "likely_name")
   expect_spares_color("\"color{gap}color\" gray", "quotation")
-  expect convert("per{gap}cent", "US").changes.is_empty()
+  expect convert_page("per{gap}cent", "US").changes.is_empty()
 }
 
 test "a tag that breaks the line reads as a space, and any other doesn't split an address" {

@@ -1,7 +1,7 @@
 // Gives the package Markdown that nobody would write.
 
 import respell { Conversion, Options }
-import ./pages { convert }
+import ./helpers { convert_page, convert_plain }
 
 const scraps: List<Text> = (
   "color,Color,check,bank,é,s,1, , ,    ,\t,\n,\n,\n\n,\r\n,\r,\u{a0},.,\",',“,”,\\,&amp;,&eacute;,"
@@ -16,12 +16,12 @@ test "any jumble is converted, at the page's own lines and offsets, and converts
   picks: List<u8>,
 ) {
   page = jumble(picks)
-  conversion = convert(page)
+  conversion = convert_page(page)
   for at in conversion.changes.map(it => it.at) + conversion.spared.map(it => it.at) {
     expect page[at.start..at.end] == at.word and at.line == page[..at.start].count("\n") + 1
   }
 
-  expect convert(conversion.text, "US").text == page
+  expect convert_page(conversion.text, "US").text == page
 }
 
 fn outside_markup(conversion: Conversion) -> Text {
@@ -59,9 +59,10 @@ test "code comes through as it is, and has no say in the prose around it" (
   ) else panic("there are two")
   form = each(0..5)
   code = as_code(jumble(inside), form)
-  conversion = convert(left + code + right)
+  conversion = convert_page(left + code + right)
   expect conversion.text.contains(code)
-  expect outside_markup(conversion) == outside_markup(convert(left + as_code("", form) + right))
+  expect outside_markup(conversion)
+    == outside_markup(convert_page(left + as_code("", form) + right))
 }
 
 const title_words: List<Text> = ("Color,Gray,Check,Cash,Per Cent,color,check,of,Mr.,`a`,\",\u{ad},[Color],[,](a),[a](#color-grey)").split(
@@ -88,10 +89,9 @@ test "the option for Title Case changes nothing outside headings, or in plain te
 ) {
   (page, options) = (page_of(lines), Options { converts_title_case: true })
   target = each("US", "GB")
-  [with_option, without] = [convert(page, target, options), convert(page, target)].map(
+  [with_option, without] = [convert_page(page, target, options), convert_page(page, target)].map(
     it => it.text.lines().filter(line => not line.starts_with("#")).join("\n")
   ) else panic("there are two")
   expect with_option == without
-  expect respell.convert(page, pages.lexicon(), target, options)
-    == respell.convert(page, pages.lexicon(), target)
+  expect convert_plain(page, target, options) == convert_plain(page, target)
 }

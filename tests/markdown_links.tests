@@ -1,12 +1,12 @@
 // Converts pages that have links, images and definitions.
 
 import respell { Options }
-import ./pages { convert, expect_spares_color, spared }
+import ./helpers { convert_page, expect_spares_color, spared }
 
 test "a link's text changes, unless it's a label" {
   page = "See [the color](docs/color \"Gray\") and ![a harbor][gray], or [Center].\n\n"
     + "[gray]: img/harbor\n[center]: help"
-  conversion = convert(page)
+  conversion = convert_page(page)
   expect conversion.text
     == page.replace("[the color]", "[the colour]").replace("![a harbor]", "![a harbour]")
   expect conversion.spared.map(it => it.reason) == List.filled(7, respell.SpareReason.markup)
@@ -59,22 +59,22 @@ test "brackets that make no link are prose" {
 
 test "a link's brackets and target take up no room" {
   conversion =
-    convert("Cash [it](a/b/c/d/e/f) as a check. Check the `bank` now. [Labor](x) Day came.")
+    convert_page("Cash [it](a/b/c/d/e/f) as a check. Check the `bank` now. [Labor](x) Day came.")
   expect conversion.changes.map(it => (it.at.word, it.replacement)) == [("check", "cheque")]
   expect conversion.doubts.map(it => (it.at.word, it.reason)) == [("Check", :no_clue)]
   expect spared(conversion) == "Labor:likely_name"
 }
 
-expect spared(convert("[pearl](a.b) ![harbor](c)", "GB", Options { names: ["pearl harbor"] }))
+expect spared(convert_page("[pearl](a.b) ![harbor](c)", "GB", Options { names: ["pearl harbor"] }))
   == "harbor:listed_name"
 
 test "a label that's seen takes up room, but is no clue and opens no quotation" {
   definitions = "\n\n[bank]: a\n[a b c d's]: a\n[\"a]: a"
-  expect convert("[bank] check{definitions}").doubts.size == 1
-  expect convert("cash [a b c d's] check{definitions}").changes.size == 1
-  expect convert("cash [a b c d's] e check{definitions}").doubts.size == 1
+  expect convert_page("[bank] check{definitions}").doubts.size == 1
+  expect convert_page("cash [a b c d's] check{definitions}").changes.size == 1
+  expect convert_page("cash [a b c d's] e check{definitions}").doubts.size == 1
   expect_spares_color("[\"a] gray{definitions}")
 }
 
 // Respelling may make a new link.
-expect convert("[color]\n\n[colour]: a").text == "[colour]\n\n[colour]: a"
+expect convert_page("[color]\n\n[colour]: a").text == "[colour]\n\n[colour]: a"

@@ -1,13 +1,13 @@
 // Converts pages where respelling a word could make a new link.
 
 import respell { Family, Lexicon, Options }
-import ./pages { convert, expect_spares_color, spared }
+import ./helpers { convert_page, expect_spares_color, spared }
 
 const definitions = "\n\n[colour]: x\n[a colour]: x\n[colour `]: x\n[b]: x"
 
 test "a word is spared where it would make a link inside another" {
   options = Options { converts_title_case: each(false, true) }
-  conversion = convert("[a [color] b](y) and [color]\n\n[colour]: x", "GB", options)
+  conversion = convert_page("[a [color] b](y) and [color]\n\n[colour]: x", "GB", options)
   expect conversion.text == "[a [color] b](y) and [colour]\n\n[colour]: x"
   expect conversion.spared.map(it => (it.at.start, it.reason)) == [(4, :markup)]
 }
@@ -53,7 +53,7 @@ test "a new link mustn't leave its heading with the anchor of a later one that's
   expect_spares_color("# {each("[gr][color]", "gr![color]")}\n# Gr{link}{definitions}")
 
   page = each("# Gr\n# [gr][color]", "# [color]\n# Gr") + link + definitions
-  expect convert(page).text == page.replace("color", "colour")
+  expect convert_page(page).text == page.replace("color", "colour")
 }
 
 test "a new link is made where it undoes none" {
@@ -67,25 +67,25 @@ test "a new link is made where it undoes none" {
     "[a [dark color] \\[color\\] b](y)",
   )
 
-  expect convert(page + definitions).text == page.replace("color", "colour") + definitions
+  expect convert_page(page + definitions).text == page.replace("color", "colour") + definitions
 }
 
 test "the words that a label depends on are all spared, and are no evidence of the variety" {
   conversion =
-    convert("[a [gray color centre] b](y)\n\n[grey colour centre]: x\n[gray colour centre]: x")
+    convert_page("[a [gray color centre] b](y)\n\n[grey colour centre]: x\n[gray colour centre]: x")
   expect spared(conversion) == "gray:markup color:markup gray:markup"
   expect conversion.variety == :identified("GB")
 }
 
 test "a word that wouldn't change is reported as it was before" {
-  expect convert("[a [check] b](y)\n\n[cheque]: x").doubts.size == 1
-  expect spared(convert("[cash [check] b](y)\n\n[cheque]: x")) == "check:markup"
-  expect spared(convert("[a [Color] b](y){definitions}")) == "Color:likely_name"
+  expect convert_page("[a [check] b](y)\n\n[cheque]: x").doubts.size == 1
+  expect spared(convert_page("[cash [check] b](y)\n\n[cheque]: x")) == "check:markup"
+  expect spared(convert_page("[a [Color] b](y){definitions}")) == "Color:likely_name"
 }
 
 test "a word in a Title Case heading is spared in the same way" {
   page = "# [The [Color] Gray](y){definitions}"
-  conversion = convert(page, "GB", Options { converts_title_case: true })
+  conversion = convert_page(page, "GB", Options { converts_title_case: true })
   expect conversion.text == page.replace("Gray", "Grey") and spared(conversion) == "Color:markup"
 }
 
@@ -108,13 +108,13 @@ test "a spelling keeps its space where a new target would undo a link" {
   page = each("[a [c](_) d](y)", "[b](_)", "![b](_ 'c')", "[c](_ '[d](y)')", "![[c](y)](_)")
       .replace("_", each("per cent", "a/per\ncent", "colo\u{ad}\nur"))
     + definitions
-  conversion = convert(page, "US")
+  conversion = convert_page(page, "US")
   expect conversion.text == page and conversion.spared[0].reason is :markup
 }
 
 test "a spelling loses its space where that undoes no link" {
   page = each("[c](per cent) [d](y)", "[b](per cent of it)", "[![c](per cent)](y)") + definitions
-  expect convert(page, "US").text == page.replace("per cent", "percent")
+  expect convert_page(page, "US").text == page.replace("per cent", "percent")
 }
 
 test "a spelling keeps its space where a new definition would undo or redirect a link" {
@@ -125,17 +125,17 @@ test "a spelling keeps its space where a new definition would undo or redirect a
     "[harbour]: per cent\n\n[harbor]\n\n[harbor]: y",
   ) + definitions
 
-  conversion = convert(page, "US")
+  conversion = convert_page(page, "US")
   expect conversion.text == page and spared(conversion).contains("per cent:markup")
 }
 
 test "a new definition is made where it undoes no link" {
   page = each("[c]: per cent\n[c] [d](y)", "[b]: per cent of it", "a\n[b]: per cent") + definitions
-  expect convert(page, "US").text == page.replace("per cent", "percent")
+  expect convert_page(page, "US").text == page.replace("per cent", "percent")
 }
 
 test "a heading that would become a definition is spared, and the prose is converted all the same" {
   page = "[Color]: Per Cent\n===\n\n[a [colour] b](y)"
   options = Options { converts_title_case: each(false, true) }
-  expect convert(page, "US", options).text == page.replace("colour", "color")
+  expect convert_page(page, "US", options).text == page.replace("colour", "color")
 }

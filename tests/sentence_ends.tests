@@ -1,11 +1,7 @@
 // Ends sentences with footnotes, and with the tags of HTML's blocks.
 
 import respell { Conversion, Format, Options }
-import ./pages { spared }
-
-fn convert(text: Str, format: Format = :markdown) -> Conversion {
-  respell.convert(text, pages.lexicon(), "GB", Options { format })
-}
+import ./helpers { convert_as, convert_page, convert_plain, spared }
 
 fn expect_colour_and_doubt(conversion: Conversion) {
   expect conversion.changes.map(it => it.replacement) == ["Colour"]
@@ -14,20 +10,21 @@ fn expect_colour_and_doubt(conversion: Conversion) {
 
 test "a footnote doesn't keep a sentence from ending" {
   text = "Go to the bank.[1] Then check the door.[2][^a] Color matters."
-  expect_colour_and_doubt(convert(text, each(Format.all)))
-  expect_colour_and_doubt(convert(text.replace("[1]", "<sup>1</sup>")))
+  expect_colour_and_doubt(convert_as(each(Format.all), text))
+  expect_colour_and_doubt(convert_page(text.replace("[1]", "<sup>1</sup>")))
 }
 
 test "the tag of a block ends a sentence, and a line break's doesn't" {
-  conversion =
-    convert("<ul><li>Run a check</li><li>Go to the bank</li><li>Color it for<br>Gray</li></ul>")
+  conversion = convert_page(
+    "<ul><li>Run a check</li><li>Go to the bank</li><li>Color it for<br>Gray</li></ul>"
+  )
   expect_colour_and_doubt(conversion)
   expect spared(conversion) == "Gray:likely_name"
 }
 
 // Any clue in the sentence is near enough, however many words its footnotes add.
 fn outcome(text: Str, format: Format = :markdown) -> Text {
-  conversion = respell.convert(text, pages.lexicon(), "GB", Options { format, clue_distance: 99 })
+  conversion = convert_as(format, text, "GB", Options { clue_distance: 99 })
   doubts = conversion.doubts.map(it => (it.at.word, it.reason))
   "{conversion.changes.map(it => it.replacement)} {doubts} {spared(conversion)}"
 }
@@ -95,30 +92,30 @@ test "any other form of footnote keeps its sentence going" {
     "<sup>1",
   )
 
-  expect convert("bank so.{note} check").changes.size == 1
+  expect convert_page("bank so.{note} check").changes.size == 1
 }
 
-expect convert("bank.<sup>1</sup> Then check", :plain).changes.size == 1
-expect convert("A bank “so.”[1] Then check").doubts.size == 1
+expect convert_plain("bank.<sup>1</sup> Then check").changes.size == 1
+expect convert_page("A bank “so.”[1] Then check").doubts.size == 1
 
 // README.md gives this limit, for a closing mark with a number straight after it.
-expect spared(convert("A bank “so.”<sup>1</sup> Then check")) == "check:unclosed_quotation"
-expect convert("bank.[1](#note) Then check").doubts.size == 1
+expect spared(convert_page("A bank “so.”<sup>1</sup> Then check")) == "check:unclosed_quotation"
+expect convert_page("bank.[1](#note) Then check").doubts.size == 1
 
 test "a footnote's label shares no clues with the sentence on either side" {
   text = each("A check.[^bank] A check", "A bank.[1][^check] A bank")
-  expect convert(text, each(Format.all)).changes.is_empty()
+  expect convert_as(each(Format.all), text).changes.is_empty()
 }
 
 test "a footnote after the space opens the next sentence" {
   text = "It ran.{each("", "[1]", "[^†]")}{each(" [2]", "\n[2]", " ([2])", " [^†][2]")} Gray ran.[3] Color it."
-  expect convert(text, each(Format.all)).changes.map(it => it.replacement) == ["Colour"]
+  expect convert_as(each(Format.all), text).changes.map(it => it.replacement) == ["Colour"]
 }
 
 test "a footnote inside a sentence ends nothing, and counts toward a clue's distance" {
   note = each("[1]", "[^a]", "<sup>1</sup>")
-  expect convert("bank{note} b c d check").changes.size == 1
-  expect convert("bank{note} b c d e check").doubts.size == 1
+  expect convert_page("bank{note} b c d check").changes.size == 1
+  expect convert_page("bank{note} b c d e check").doubts.size == 1
 }
 
 test "the tag of any block is like a period, whatever is beside it" {
@@ -142,6 +139,6 @@ test "the tag of any block is like a period, whatever is beside it" {
 
 test "a block's tag in code or a comment ends nothing, and nor does any other tag" {
   markup = each("`<p>`", "<code></p></code>", "<!-- <p> -->", "<br>", "</br>", "<span>")
-  expect convert("bank {markup} check").changes.size == 1
-  expect convert("bank <p> check", :plain).changes.size == 1
+  expect convert_page("bank {markup} check").changes.size == 1
+  expect convert_plain("bank <p> check").changes.size == 1
 }

@@ -1,10 +1,10 @@
 // Checks what a stated source decides, and what it leaves to the text.
 
 import respell { Conversion, Options }
-import ./everyday
+import ./helpers { convert_plain }
 
 fn from_british(text: Str, target: Str) -> Conversion {
-  respell.convert(text, everyday.lexicon(), target, Options { source: "GB" })
+  convert_plain(text, target, Options { source: "GB" })
 }
 
 test "a word that clues show to be foreign is listed, though the source leaves it unchanged" {
@@ -36,9 +36,9 @@ const scraps: List<Text> = [
 
 test "stating a source never changes the variety or the inconsistencies" (picks: List<u8>) {
   text = picks.map(pick => scraps[Int(pick) % scraps.size]).join(" ")
-  (lexicon, target) = (everyday.lexicon(), each("US", "GB"))
-  unstated = respell.convert(text, lexicon, target)
-  stated = respell.convert(text, lexicon, target, Options { source: each("US", "GB") })
+  target = each("US", "GB")
+  unstated = convert_plain(text, target)
+  stated = convert_plain(text, target, Options { source: each("US", "GB") })
   expect stated.variety == unstated.variety
   expect stated.inconsistencies == unstated.inconsistencies
 }

@@ -1,0 +1,57 @@
+// Converts a text with a small American and British lexicon, and says what became of it.
+
+import respell { Conversion, Family, Format, Lexicon, Options }
+
+const lexicon = Lexicon.new(
+  ["US", "GB"],
+  [
+    Family { stems: ["color", "colour"], endings: ["", "s"] },
+    Family { stems: ["center", "centre"], endings: ["", "s"] },
+    Family { stems: ["gray", "grey"], endings: ["", "s"] },
+    Family { stems: ["harbor", "harbour"], endings: ["", "s"] },
+    Family { stems: ["neighbor", "neighbour"], endings: ["", "s"] },
+    Family { stems: ["labor", "labour"] },
+    Family { stems: ["organize", "organise"] },
+    Family { stems: ["percent", "per cent"] },
+    Family { stems: ["check", "cheque"], clues: ["bank", "cash"] },
+    Family { stems: ["check", "check"], clues: ["oil"] },
+    Family { stems: ["license", "licence"], clues: ["a"] },
+    Family { stems: ["license", "license"], clues: ["to"] },
+  ],
+) catch e {
+  panic("{e}")
+}
+
+pub fn convert_as(
+  format: Format,
+  text: Str,
+  target: Str = "GB",
+  options: Options = Options {},
+) -> Conversion {
+  respell.convert(text, lexicon, target, Options { ..options, format })
+}
+
+pub fn convert_plain(text: Str, target: Str = "GB", options: Options = Options {}) -> Conversion {
+  convert_as(:plain, text, target, options)
+}
+
+pub fn convert_page(page: Str, target: Str = "GB", options: Options = Options {}) -> Conversion {
+  convert_as(:markdown, page, target, options)
+}
+
+pub fn to_british(text: Str, options: Options = Options {}) -> Text {
+  convert_plain(text, "GB", options).text
+}
+
+// Gives each spared word with its reason, as in "color:markup".
+pub fn spared(conversion: Conversion) -> Text {
+  conversion.spared.map(it => "{it.at.word}:{it.reason.name}").join(" ")
+}
+
+// The page has "gray" wherever it must change, and "color" wherever it must be spared.
+pub fn expect_spares_color(page: Str, reason: Str = "markup") {
+  conversion = convert_page(page)
+  expect conversion.text == page.replace("gray", "grey").replace("Gray", "Grey")
+  expect spared(conversion).lower_ascii()
+    == List.filled(page.lower_ascii().count("color"), "color:{reason}").join(" ")
+}
