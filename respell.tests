@@ -14,7 +14,7 @@ fn english() -> Lexicon {
   )
 }
 
-fn to_british(text: Str) -> Text { convert(text, english(), "GB").text }
+fn british_text(text: Str) -> Text { convert(text, english(), "GB").text }
 
 test "listed words change, from and to any variety" {
   texts = [("US", "organize colors"), ("GB", "organise colours"), ("CA", "organize colours")]
@@ -25,14 +25,14 @@ test "listed words change, from and to any variety" {
 
 test "only whole listed words change" {
   text = "discolor colorful color2 text_color écolor color\u{301} dis\u{ad}color"
-  expect to_british(text) == text
-  expect to_british("color-blind, color's (_gray_)\r\n") == "colour-blind, colour's (_grey_)\r\n"
+  expect british_text(text) == text
+  expect british_text("color-blind, color's (_gray_)\r\n") == "colour-blind, colour's (_grey_)\r\n"
 }
 
-expect to_british("dis\u{ad}\ncolor, color\u{ad}\nful") == "dis\u{ad}\ncolor, color\u{ad}\nful"
+expect british_text("dis\u{ad}\ncolor, color\u{ad}\nful") == "dis\u{ad}\ncolor, color\u{ad}\nful"
 
-expect to_british("Color or COLOR or coLOR") == "Colour or COLOUR or coLOUR"
-expect to_british("") == ""
+expect british_text("Color or COLOR or coLOR") == "Colour or COLOUR or coLOUR"
+expect british_text("") == ""
 
 test "each change is reported where it was in the original" {
   expect convert("é color\ngrey gray", english(), "GB").changes == [
@@ -44,15 +44,15 @@ test "each change is reported where it was in the original" {
 expect convert("color", english(), "AU") fails :unknown_variety("AU")
 
 // Gives the converted text, and the reason for each doubt.
-fn outcome(text: Str, options: Options = Options {}) -> (Text, List<DoubtReason>) {
+fn text_and_doubts(text: Str, options: Options = Options {}) -> (Text, List<DoubtReason>) {
   conversion = convert(text, english(), "GB", options)
   (conversion.text, conversion.doubts.map(doubt => doubt.reason))
 }
 
 test "a clue on either side settles a word" {
-  expect outcome("CASH the check") == ("CASH the cheque", [])
-  expect outcome("Checks from the bank's vault") == ("Cheques from the bank's vault", [])
-  expect outcome("check the oil") == ("check the oil", [])
+  expect text_and_doubts("CASH the check") == ("CASH the cheque", [])
+  expect text_and_doubts("Checks from the bank's vault") == ("Cheques from the bank's vault", [])
+  expect text_and_doubts("check the oil") == ("check the oil", [])
 }
 
 test "a word with no clue is flagged, with its choices" {
@@ -63,7 +63,7 @@ test "a word with no clue is flagged, with its choices" {
 }
 
 test "clues for two targets leave a doubt, even at two against one" {
-  expect outcome("bank cash check oil") == ("bank cash check oil", [:conflicting_clues])
+  expect text_and_doubts("bank cash check oil") == ("bank cash check oil", [:conflicting_clues])
 }
 
 test "a word whose meanings agree on the target needs no clue" {
@@ -72,22 +72,25 @@ test "a word whose meanings agree on the target needs no clue" {
 }
 
 test "a clue reaches five words, or as far as the caller says" {
-  expect outcome("bank 1 2 3 4 check 1 2 3 4 5 oil").0 == "bank 1 2 3 4 cheque 1 2 3 4 5 oil"
-  expect outcome("oil 1 2 3 4 5 check 1 2 3 4 bank").0 == "oil 1 2 3 4 5 cheque 1 2 3 4 bank"
-  expect outcome("cash the check", Options { clue_distance: 1 }) == ("cash the check", [:no_clue])
+  expect text_and_doubts("bank 1 2 3 4 check 1 2 3 4 5 oil").0
+    == "bank 1 2 3 4 cheque 1 2 3 4 5 oil"
+  expect text_and_doubts("oil 1 2 3 4 5 check 1 2 3 4 bank").0
+    == "oil 1 2 3 4 5 cheque 1 2 3 4 bank"
+  expect text_and_doubts("cash the check", Options { clue_distance: 1 })
+    == ("cash the check", [:no_clue])
 }
 
 test "a clue doesn't reach into another sentence" {
   text = each("We had no cash. Check it.", "Go and check. Cash is short.", "cash\n\ncheck")
-  expect outcome(text) == (text, [:no_clue])
+  expect text_and_doubts(text) == (text, [:no_clue])
 }
 
 fn marking(start: Size, end: Size) -> Options { Options { protected: [Span { start, end }] } }
 
 test "a word is spared if any of it is in a passage that the caller marks" {
-  expect outcome("color color color", marking(5, 12)).0 == "colour color colour"
-  expect outcome("color color color", marking(4, 7)).0 == "color color colour"
-  expect outcome("color", marking(2, 2)).0 == "colour"
+  expect text_and_doubts("color color color", marking(5, 12)).0 == "colour color colour"
+  expect text_and_doubts("color color color", marking(4, 7)).0 == "color color colour"
+  expect text_and_doubts("color", marking(2, 2)).0 == "colour"
 }
 
 test "a protected word is reported as spared only if it would have been changed or flagged" {
@@ -97,21 +100,22 @@ test "a protected word is reported as spared only if it would have been changed 
   expect conversion.doubts.is_empty()
 }
 
-expect outcome("cash check", marking(0, 4)) == ("cash check", [:no_clue])
+expect text_and_doubts("cash check", marking(0, 4)) == ("cash check", [:no_clue])
 
 test "a marked passage must be a range of the text" {
   (start, end) = each((0, 3), (2, 0), (0, 1))
-  expect outcome("é", marking(start, end)) fails :bad_span(Span { start, end })
+  expect text_and_doubts("é", marking(start, end)) fails :bad_span(Span { start, end })
 }
 
-fn spared(text: Str, options: Options = Options {}) -> List<(Text, SpareReason)> {
+fn spared_reasons(text: Str, options: Options = Options {}) -> List<(Text, SpareReason)> {
   convert(text, english(), "GB", options).spared.map(it => (it.at.word, it.reason))
 }
 
 test "quotations are spared, and the words around them aren't" {
   text = "color “gray check” color 'the boys' harbor' color \"colors"
-  expect outcome(text) == ("colour “gray check” colour 'the boys' harbor' colour \"colors", [])
-  expect spared(text) == [
+  expect text_and_doubts(text)
+    == ("colour “gray check” colour 'the boys' harbor' colour \"colors", [])
+  expect spared_reasons(text) == [
     ("gray", :quotation),
     ("check", :quotation),
     ("harbor", :quotation),
@@ -121,19 +125,20 @@ test "quotations are spared, and the words around them aren't" {
 
 test "listed names are spared" {
   options = Options { names: ["Pearl Harbor"] }
-  expect outcome("PEARL HARBOR is a harbor", options).0 == "PEARL HARBOR is a harbour"
-  expect spared("Pearl Harbor", options) == [("Harbor", :listed_name)]
+  expect text_and_doubts("PEARL HARBOR is a harbor", options).0 == "PEARL HARBOR is a harbour"
+  expect spared_reasons("Pearl Harbor", options) == [("Harbor", :listed_name)]
 }
 
 test "likely names and addresses are spared" {
   text = "Gray skies met Mr Cash at Pearl Harbor to check color.org"
-  expect outcome(text) == ("Grey skies met Mr Cash at Pearl Harbor to check color.org", [:no_clue])
-  expect spared(text) == [("Harbor", :likely_name), ("color", :address)]
+  expect text_and_doubts(text)
+    == ("Grey skies met Mr Cash at Pearl Harbor to check color.org", [:no_clue])
+  expect spared_reasons(text) == [("Harbor", :likely_name), ("color", :address)]
 }
 
 test "with guessing off, a heading is converted apart from its listed names" {
   options = Options { guesses_names: false, names: ["Pearl Harbor"] }
-  expect outcome("The Color of Pearl Harbor", options).0 == "The Colour of Pearl Harbor"
+  expect text_and_doubts("The Color of Pearl Harbor", options).0 == "The Colour of Pearl Harbor"
 }
 
 // Gives the text's variety, and the words that depart from it.
@@ -170,20 +175,20 @@ test "a clue can make a shared spelling regional" {
 
 test "a stated source rules out meanings, and stray words still change" {
   text = "check with the bank. Then check the color"
-  expect outcome(text, Options { source: "CA" })
+  expect text_and_doubts(text, Options { source: "CA" })
     == ("check with the bank. Then check the colour", [])
-  expect outcome(text, Options { source: "US" })
+  expect text_and_doubts(text, Options { source: "US" })
     == ("cheque with the bank. Then check the colour", [:no_clue])
-  expect outcome(text, Options { source: "AU" }) fails :unknown_variety("AU")
+  expect text_and_doubts(text, Options { source: "AU" }) fails :unknown_variety("AU")
 }
 
 test "the identified variety rules out nothing" {
-  expect outcome("organise a grey check") == ("organise a grey check", [:no_clue])
+  expect text_and_doubts("organise a grey check") == ("organise a grey check", [:no_clue])
 }
 
 test "a spelling may have a hyphen or a space" {
   (american, british) = ("Cooperate 5 PERCENT", "Co-operate 5 PER CENT")
-  expect to_british(american) == british
+  expect british_text(american) == british
   expect convert(british, english(), "US").text == american
   expect convert("co\u{2011}operate per\ncent", english(), "US").text == "cooperate percent"
 }

@@ -1,25 +1,13 @@
 // Reads a page again once it's been converted, to see that it still has its links.
 
-import ../respell { Conversion, Family, Lexicon, Options }
+import ../respell { Options }
+import ../tests/helpers { convert_page }
 import ./pages { Page }
 
 const scraps: List<Text> = (
   "[,[,[,],],![,[color],[color],[grey],[Color],[b],[c],[],(y),(y),](y),(,),(per cent),(percent),"
     + "color, , ,`,',\\,<ab:c>,<a href=y>,</a>,\n,\n\n,# ,: per cent"
 ).split(',').map(scrap => "{scrap}")
-
-fn convert(page: Str, target: Str, options: Options) -> Conversion {
-  lexicon = Lexicon.new(
-    ["US", "GB"],
-    [
-      Family { stems: ["color", "colour"] },
-      Family { stems: ["gray", "grey"] },
-      Family { stems: ["percent", "per cent"] },
-    ],
-  )
-
-  respell.convert(page, lexicon, target, Options { ..options, format: :markdown })
-}
 
 fn moved(span: Span, changes: [Change]) -> Span {
   [start, end] = [span.start, span.end].map(at => {
@@ -32,7 +20,8 @@ fn moved(span: Span, changes: [Change]) -> Span {
 test "every link is still there, and no link in HTML has a new one inside it" (picks: List<u8>) {
   page = picks.map(pick => scraps[Int(pick) % scraps.size]).join("")
     + "\n\n[colour]: x\n[gray]: x\n[b]: x"
-  conversion = convert(page, each("US", "GB"), Options { converts_title_case: each(false, true) })
+  conversion =
+    convert_page(page, each("US", "GB"), Options { converts_title_case: each(false, true) })
   (before, after) = (Page.new(page).near_links, Page.new(conversion.text).near_links)
 
   working = before.working.map(link => moved(link, conversion.changes))

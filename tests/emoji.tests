@@ -2,7 +2,7 @@
 
 import respell { Format, Options }
 import unicode
-import ./helpers { convert_as, convert_page, convert_plain, spared }
+import ./helpers { convert_as, convert_page, convert_plain, report, spared }
 
 test "a link points to a heading with or without its emoji" {
   target = each("#-notes-on-color", "#%EF%B8%8F-notes-on-color")
@@ -24,24 +24,20 @@ test "an emoji is no word, and no part of one" {
 
 expect convert_plain("⚠\u{fe0f} ‘The boys’ color ran.\n\n‘All did.’").changes.is_empty()
 
-// All that's reported for the text with this emoji for each 🎨, apart from offsets.
-fn outcome(text: Str, emoji: Str, options: Options) -> Text {
-  conversion = convert_as(options.format, text.replace("🎨", emoji), "GB", options)
-  changes = conversion.changes.map(it => (it.replacement, it.at.line))
-  doubts = conversion.doubts.map(it => (it.at.word, it.reason))
-  strays = conversion.inconsistencies.map(it => it.at.word)
-  "{changes} {doubts} {spared(conversion)} {conversion.variety} {strays}"
+// Reports on the text with this emoji for each 🎨.
+fn report_with(text: Str, emoji: Str, options: Options) -> Text {
+  report(convert_as(options.format, text.replace("🎨", emoji), "GB", options))
 }
 
 test "each of Unicode's emoji reads alike" {
   text = "# 🎨 Color\n\n🎨 Gray🎨gray, cash 🎨 a b c d check [it](#-color)"
   options = Options { format: each(Format.all) }
-  wanted = outcome(text, "🎨", options)
+  wanted = report_with(text, "🎨", options)
   ranges = unicode.property_ranges("Emoji") else panic("Unicode has this property")
   for range in ranges.chunks(2) {
     for code in range[0]..=range[1] {
       base = Char.of(u32(code)) else panic("these are all characters")
-      expect outcome(text, "{base}\u{fe0f}", options) == wanted
+      expect report_with(text, "{base}\u{fe0f}", options) == wanted
     }
   }
 }
@@ -70,8 +66,8 @@ const scraps: List<Text> = (
 test "which emoji a jumble has never changes how it's converted" (picks: List<u8>) {
   text = picks.map(pick => scraps[Int(pick) % scraps.size]).join("")
   options = Options { format: each(Format.all), converts_title_case: true }
-  wanted = outcome(text, "🎨", options)
-  for emoji in sequences { expect outcome(text, emoji, options) == wanted }
+  wanted = report_with(text, "🎨", options)
+  for emoji in sequences { expect report_with(text, emoji, options) == wanted }
 }
 
 test "each rule that looks at a neighboring character sees any emoji alike" {
@@ -98,7 +94,7 @@ test "each rule that looks at a neighboring character sees any emoji alike" {
   )
 
   options = Options { format: each(Format.all) }
-  expect outcome(text, each(sequences), options) == outcome(text, "🎨", options)
+  expect report_with(text, each(sequences), options) == report_with(text, "🎨", options)
 }
 
 test "a link protects its heading whichever parts of the emoji its anchor keeps" {

@@ -48,6 +48,25 @@ pub fn spared(conversion: Conversion) -> Text {
   conversion.spared.map(it => "{it.at.word}:{it.reason.name}").join(" ")
 }
 
+// The words that changed, that were flagged and that were spared, as they were written.
+pub data Outcome { changed: List<Text> = [], doubted: List<Text> = [], spared: List<Text> = [] }
+
+pub fn outcome(conversion: Conversion) -> Outcome {
+  Outcome {
+    changed: conversion.changes.map(it => it.at.word),
+    doubted: conversion.doubts.map(it => it.at.word),
+    spared: conversion.spared.map(it => it.at.word),
+  }
+}
+
+// Gives what's reported, without the offsets, so that two texts can be shown to convert alike.
+pub fn report(conversion: Conversion) -> Text {
+  changes = conversion.changes.map(it => (it.replacement, it.at.line))
+  doubts = conversion.doubts.map(it => (it.at.word, it.reason))
+  strays = conversion.inconsistencies.map(it => it.at.word)
+  "{changes} {doubts} {spared(conversion)} {conversion.variety} {strays}"
+}
+
 // The page has "gray" wherever it must change, and "color" wherever it must be spared.
 pub fn expect_spares_color(page: Str, reason: Str = "markup") {
   conversion = convert_page(page)

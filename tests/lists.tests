@@ -1,6 +1,6 @@
 // Converts lists whose items have labels, and wrapped prose that only looks like one.
 
-import ./helpers { convert_plain, to_british }
+import ./helpers { Outcome, convert_plain, outcome, to_british }
 
 test "the first word of a list item isn't taken for a name" {
   conversion = convert_plain(
@@ -32,16 +32,6 @@ test "a name that opens an item is spared by the usual rules" {
   expect conversion.text == text
   expect conversion.spared.map(it => (it.at.word, it.reason))
     == [("Gray", :likely_name), ("Gray", :likely_name), ("Gray", :likely_name)]
-}
-
-// Gives the words that changed, the words that were flagged and the words that were spared.
-fn outcome(text: Str) -> (List<Text>, List<Text>, List<Text>) {
-  conversion = convert_plain(text)
-  (
-    conversion.changes.map(it => it.at.word),
-    conversion.doubts.map(it => it.at.word),
-    conversion.spared.map(it => it.at.word),
-  )
 }
 
 fn all_labels() -> List<Text> {
@@ -94,7 +84,8 @@ test "a list reads the same with labels as with bullets" (picks: List<(u8, u8)>)
     bulleted.add("{indent}-{rest}")
   }
 
-  expect outcome(labeled.replace("\n", line_end)) == outcome(bulleted.replace("\n", line_end))
+  expect outcome(convert_plain(labeled.replace("\n", line_end)))
+    == outcome(convert_plain(bulleted.replace("\n", line_end)))
 }
 
 test "an initial may open an item" {
@@ -132,12 +123,14 @@ test "other kinds of label are read as prose" {
     "So:\u{2028}1) ",
   )
 
-  expect outcome("{label}Color it") == ([], [], ["Color"])
+  expect outcome(convert_plain("{label}Color it")) == Outcome { spared: ["Color"] }
 }
 
 test "a list ends with its paragraph, and not before" {
-  expect outcome("1) Go\n{each("", " ", "\u{a0}\r")}\nWe wrote to\n(2) Gray") == ([], [], ["Gray"])
-  expect outcome("1) Go\n{each("and on", "—", "* * *")}\n2) Color it") == (["Color"], [], [])
+  expect outcome(convert_plain("1) Go\n{each("", " ", "\u{a0}\r")}\nWe wrote to\n(2) Gray"))
+    == Outcome { spared: ["Gray"] }
+  expect outcome(convert_plain("1) Go\n{each("and on", "—", "* * *")}\n2) Color it"))
+    == Outcome { changed: ["Color"] }
 }
 
 // None of these ends a sentence, or ends its line in a colon.
@@ -157,8 +150,10 @@ test "a name in prose is spared wherever a line wraps before a number" (
   expect to_british(text) == text
 }
 
-expect outcome("We need\n(a) license") == (["license"], [], [])
+expect outcome(convert_plain("We need\n(a) license")) == Outcome { changed: ["license"] }
 
 // These two are the limits in README.md, and change with it.
-expect outcome("# Steps\n1) Color it") == ([], [], ["Color"])
-expect outcome("1.5 million people wrote to\n(1) Gray") == (["Gray"], [], [])
+expect outcome(convert_plain("# Steps\n1) Color it")) == Outcome { spared: ["Color"] }
+
+expect outcome(convert_plain("1.5 million people wrote to\n(1) Gray"))
+  == Outcome { changed: ["Gray"] }

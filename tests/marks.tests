@@ -1,17 +1,12 @@
 // Tries every quotation mark that Unicode has.
 
-import respell { Family, Lexicon }
 import unicode
+import ./helpers { to_british }
 
 const pairs: List<Text> = (
   "\"|\",'|',“|”,‘|’,„|“,‚|‘,”|”,\u{201f}|”,‛|’,⹂|\u{201f},«|»,‹|›,»|«,›|‹,« | »,‹ | ›,"
     + "「|」,『|』,｢|｣,﹁|﹂,﹃|﹄,\u{301d}|\u{301e},\u{301d}|\u{301f},\u{ff02}|\u{ff02},＇|＇"
 ).split(',').map(pair => "{pair}")
-
-fn to_british(text: Str) -> Text {
-  lexicon = Lexicon.new(["US", "GB"], [Family { stems: ["gray", "grey"] }])
-  respell.convert(text, lexicon, "GB").text
-}
 
 test "the pairs have each of Unicode's quotation marks" {
   ranges = unicode.property_ranges("Quotation_Mark") else panic("Unicode defines it")

@@ -1,16 +1,8 @@
 // Sets names in all sorts of prose, and checks that they come through as written.
 
-import respell { Family, Lexicon, Options }
+import respell { Options }
 import unicode
-
-fn to_british(text: Str, options: Options = Options {}) -> Text {
-  families = [("gray", "grey"), ("center", "centre")].map(((us, gb)) => Family {
-    stems: [us, gb],
-    endings: ["", "s"],
-  })
-
-  respell.convert(text, Lexicon.new(["US", "GB"], families), "GB", options).text
-}
+import ./helpers { to_british }
 
 // None of these ends a sentence, or calls for a capital after it.
 const closings: List<Text> = ["", ",", ";", "'s", "s’", " \"a,\"", " ‘a’", " « a »", " (a)", " a…,"]

@@ -1,67 +1,56 @@
 // Converts news and fiction, where a quotation often starts the next paragraph or a later line.
 
-import respell { Conversion, Family, Lexicon }
+import ./helpers { Outcome, convert_plain, outcome }
 
-fn converted(text: Str, target: Str = "US") -> Conversion {
-  families = [
-    ("color", "colour"),
-    ("gray", "grey"),
-    ("center", "centre"),
-    ("harbor", "harbour"),
-    ("neighbor", "neighbour"),
-  ].map(((us, gb)) => Family { stems: [us, gb], endings: ["", "s"] })
-
-  respell.convert(text, Lexicon.new(["US", "GB"], families), target)
-}
-
-// Gives the words that changed, and the words that were spared.
-fn outcome(text: Str, target: Str = "US") -> (List<Text>, List<Text>) {
-  conversion = converted(text, target)
-  (conversion.changes.map(it => it.at.word), conversion.spared.map(it => it.at.word))
-}
+fn american_outcome(text: Str) -> Outcome { outcome(convert_plain(text, "US")) }
 
 test "the words after a quoted phrase change, though the next paragraph opens with a mark" {
   (open, close) = each(("‘", "’"), ("'", "'"))
   text = "Residents called it {open}ridiculous{close} after the centre was painted grey.\n\n"
     + "{open}It is the wrong colour,{close} said a neighbour."
-  expect outcome(text) == (["centre", "grey", "neighbour"], ["colour"])
-  expect converted(text).spared[0].reason == :quotation
+  expect american_outcome(text)
+    == Outcome { changed: ["centre", "grey", "neighbour"], spared: ["colour"] }
+  expect convert_plain(text, "US").spared[0].reason == :quotation
 }
 
-expect outcome("The film “Apollo 13” was shot in color.\n\n“It looked gray,” he said.", "GB")
-  == (["color"], ["gray"])
+expect outcome(
+  convert_plain("The film “Apollo 13” was shot in color.\n\n“It looked gray,” he said.")
+) == Outcome { changed: ["color"], spared: ["gray"] }
 
-expect outcome("The ‘experts’ chose a grey colour for the\n‘harbour’ wall.")
-  == (["grey", "colour"], ["harbour"])
+expect american_outcome("The ‘experts’ chose a grey colour for the\n‘harbour’ wall.")
+  == Outcome { changed: ["grey", "colour"], spared: ["harbour"] }
 
 test "a speech ends at a mark that punctuation follows" {
   gap = each("\n\n", "\n")
-  expect outcome("‘Come in’, said a neighbour.{gap}‘It is the wrong colour’, he said.")
-    == (["neighbour"], ["colour"])
+  expect american_outcome("‘Come in’, said a neighbour.{gap}‘It is the wrong colour’, he said.")
+    == Outcome { changed: ["neighbour"], spared: ["colour"] }
 }
 
 test "a later closing mark in the paragraph still gives the longer quotation" {
   text = "He praised ‘the boys’ grey colours’ in the centre.\n\n‘So is the harbour,’ he said."
-  expect outcome(text) == (["centre"], ["grey", "colours", "harbour"])
+  expect american_outcome(text)
+    == Outcome { changed: ["centre"], spared: ["grey", "colours", "harbour"] }
 }
 
 test "the words after a quoted phrase count toward the variety" {
   text = "They called it ‘ridiculous’ and the color was grey in the centre.\n\n"
     + "‘Yes,’ he said of the harbour."
-  expect outcome(text) == (["grey", "centre", "harbour"], [])
-  expect converted(text).variety == :identified("GB")
-  expect converted(text).inconsistencies.map(it => it.at.word) == ["color"]
+  expect american_outcome(text) == Outcome { changed: ["grey", "centre", "harbour"] }
+  expect convert_plain(text, "US").variety == :identified("GB")
+  expect convert_plain(text, "US").inconsistencies.map(it => it.at.word) == ["color"]
 }
 
 test "a speech goes on past an apostrophe" {
   lead = each("He said: ", "")
-  expect outcome("{lead}‘The boys’ colours are grey.\n\n‘So is the harbour.’ The centre agreed.")
-    == (["centre"], ["colours", "grey", "harbour"])
+  expect american_outcome(
+    "{lead}‘The boys’ colours are grey.\n\n‘So is the harbour.’ The centre agreed."
+  ) == Outcome { changed: ["centre"], spared: ["colours", "grey", "harbour"] }
 }
 
 test "a quotation with no mark that could close it is protected" {
-  expect outcome("He said that ‘the colour is grey.\n\n‘So is the harbour.’ The centre agreed.")
-    == (["centre"], ["colour", "grey", "harbour"])
+  expect american_outcome(
+    "He said that ‘the colour is grey.\n\n‘So is the harbour.’ The centre agreed."
+  ) == Outcome { changed: ["centre"], spared: ["colour", "grey", "harbour"] }
 }
 
 // These three are the examples in README.md, and change with it.
@@ -75,7 +64,7 @@ test "a word can still be spared needlessly" {
     "In the '90s it was grey.\n\n'No.'",
   )
 
-  (changed, spared) = outcome(text)
+  Outcome { changed, spared, .. } = american_outcome(text)
   expect changed.is_empty() and spared.size == 1
 }
 
@@ -96,7 +85,7 @@ test "a quotation that ends too soon has to be marked" {
     "\"I like \" grey \" best\"",
   )
 
-  (changed, spared) = outcome(text)
+  Outcome { changed, spared, .. } = american_outcome(text)
   expect changed.size == 1 and spared.is_empty()
 }
 
@@ -112,5 +101,5 @@ test "a name or an address that looks like prose has to be listed or marked" {
     "dis-\ncolor",
   )
 
-  expect outcome(text, "GB").0.size == 1
+  expect outcome(convert_plain(text)).changed.size == 1
 }

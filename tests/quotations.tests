@@ -1,6 +1,7 @@
 // Builds quotations from pieces, so that where each one starts and ends is known.
 
-import respell { Family, Lexicon, Options }
+import respell { Options }
+import ./helpers { to_british }
 
 type Kind = double | single | double_angle | single_angle
 
@@ -82,14 +83,12 @@ fn Quotation.unclosed(self, spaced: Kind?) -> Text {
   "{@style.open}{inside.trim()}"
 }
 
-fn to_british(text: Str) -> Text {
-  lexicon = Lexicon.new(["US", "GB"], [Family { stems: ["color", "colour"], endings: ["", "s"] }])
-  respell.convert(text, lexicon, "GB", Options { guesses_names: false }).text
-}
+// With no names guessed, a word's capital can't hide that its quotation was missed.
+fn respelled(text: Str) -> Text { to_british(text, Options { guesses_names: false }) }
 
 test "a quotation stays whole, whatever it holds" (quotation: Quotation, setting: Setting) {
   written = quotation.written(setting)
-  expect to_british("color {written} color") == "colour {written} colour"
+  expect respelled("color {written} color") == "colour {written} colour"
 }
 
 test "each of several quotations stays whole" (quotations: List<(Quotation, Setting, Filler)>) {
@@ -99,7 +98,7 @@ test "each of several quotations stays whole" (quotations: List<(Quotation, Sett
     text.add("{quotation.written(setting)} and{filler.written} ")
   }
 
-  converted = to_british(text)
+  converted = respelled(text)
   for written in wanted { expect converted.count(written) == text.count(written) }
 }
 
@@ -112,7 +111,7 @@ test "a speech stays whole when only its last paragraph is closed" (
   unclosed = paragraphs.map(it => Quotation { ..it, style }.unclosed(spaced: style.kind))
   written = (unclosed + [last.written(:spaced)]).join("\n\n")
   lead = each(": ", "\n\n")
-  expect to_british("color{lead}{written} color") == "colour{lead}{written} colour"
+  expect respelled("color{lead}{written} color") == "colour{lead}{written} colour"
 }
 
 test "a quotation with no mark that could close it goes on after a word too" (
@@ -122,7 +121,7 @@ test "a quotation with no mark that could close it goes on after a word too" (
 ) {
   first = Quotation { style: last.style, opening, parts: [], ending }
   written = "{first.unclosed(spaced: none)}\n\n{last.written(:spaced)}"
-  expect to_british("color {written} color") == "colour {written} colour"
+  expect respelled("color {written} color") == "colour {written} colour"
 }
 
 // The quotation is followed by a word, and then by another that starts a line or a paragraph.
@@ -134,7 +133,7 @@ fn expect_ends_at_its_mark(lead: Str, quotation: Quotation, after: Str, next: Qu
   )
 
   written = "{lead}{quotation.written(:spaced)}{after}"
-  expect to_british("{written} color.{following} color") == "{written} colour.{following} colour"
+  expect respelled("{written} color.{following} color") == "{written} colour.{following} colour"
 }
 
 test "a quoted phrase ends at its mark, whatever follows" (phrase: Quotation, next: Quotation) {
@@ -186,8 +185,8 @@ test "a paragraph of quoted phrases converts alike, however it's wrapped and wha
     text.add("\n\n{Quotation { ..it, style: first.style }.written(:spaced)}")
   }
 
-  (paragraph, _) = to_british(text).cut_text("\n\n")
-  expect paragraph.replace("\n", " ") == to_british(line)
+  (paragraph, _) = respelled(text).cut_text("\n\n")
+  expect paragraph.replace("\n", " ") == respelled(line)
 }
 
 test "a quotation stays whole if there's a space inside either of its marks" {
@@ -206,5 +205,5 @@ test "a quotation stays whole if there's a space inside either of its marks" {
 
   written = "{setting.before}{style.open}{left}color{ending.written}{right}{style.close}"
   text = "{earlier}{written}{setting.after}"
-  expect to_british("color {text} so") == "colour {text} so"
+  expect respelled("color {text} so") == "colour {text} so"
 }

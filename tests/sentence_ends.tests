@@ -1,7 +1,7 @@
 // Ends sentences with footnotes, and with the tags of HTML's blocks.
 
 import respell { Conversion, Format, Options }
-import ./helpers { convert_as, convert_page, convert_plain, spared }
+import ./helpers { convert_as, convert_page, convert_plain, report, spared }
 
 fn expect_colour_and_doubt(conversion: Conversion) {
   expect conversion.changes.map(it => it.replacement) == ["Colour"]
@@ -23,10 +23,8 @@ test "the tag of a block ends a sentence, and a line break's doesn't" {
 }
 
 // Any clue in the sentence is near enough, however many words its footnotes add.
-fn outcome(text: Str, format: Format = :markdown) -> Text {
-  conversion = convert_as(format, text, "GB", Options { clue_distance: 99 })
-  doubts = conversion.doubts.map(it => (it.at.word, it.reason))
-  "{conversion.changes.map(it => it.replacement)} {doubts} {spared(conversion)}"
+fn report_by_sentence(text: Str, format: Format = :markdown) -> Text {
+  report(convert_as(format, text, "GB", Options { clue_distance: 99 }))
 }
 
 // Footnotes go at the "|". Not all of these end a sentence.
@@ -73,7 +71,8 @@ test "a sentence ends with footnotes just where it would without them" (
       ("a", "\n1) Color"),
     ] {
       text = "{before} {ending}{after}{if is_defined { definitions } else { "" }}"
-      expect outcome(text.replace("|", notes), format) == outcome(text.replace("|", ""), format)
+      expect report_by_sentence(text.replace("|", notes), format)
+        == report_by_sentence(text.replace("|", ""), format)
     }
   }
 }
@@ -134,7 +133,7 @@ test "the tag of any block is like a period, whatever is beside it" {
     "“color|color” gray",
   )
 
-  expect outcome(text.replace("|", tag)) == outcome(text.replace("|", " . "))
+  expect report_by_sentence(text.replace("|", tag)) == report_by_sentence(text.replace("|", " . "))
 }
 
 test "a block's tag in code or a comment ends nothing, and nor does any other tag" {
