@@ -1,7 +1,7 @@
 // Reads a page again once it's been converted, to see that it still has its links.
 
 import ../respell { Options }
-import ../tests/helpers { convert_page }
+import ../tests/helpers { convert_page, jumble }
 import ./pages { Page }
 
 const scraps: List<Text> = (
@@ -18,8 +18,7 @@ fn moved(span: Span, changes: [Change]) -> Span {
 }
 
 test "every link is still there, and no link in HTML has a new one inside it" (picks: List<u8>) {
-  page = picks.map(pick => scraps[Int(pick) % scraps.size]).join("")
-    + "\n\n[colour]: x\n[gray]: x\n[b]: x"
+  page = jumble(scraps, picks) + "\n\n[colour]: x\n[gray]: x\n[b]: x"
   conversion =
     convert_page(page, each("US", "GB"), Options { converts_title_case: each(false, true) })
   (before, after) = (Page.new(page).near_links, Page.new(conversion.text).near_links)

@@ -2,7 +2,7 @@
 
 import respell { Format, Options }
 import unicode
-import ./helpers { convert_as, convert_page, convert_plain, report, spared }
+import ./helpers { convert_as, convert_page, convert_plain, jumble, report, spared }
 
 test "a link points to a heading with or without its emoji" {
   target = each("#-notes-on-color", "#%EF%B8%8F-notes-on-color")
@@ -64,7 +64,7 @@ const scraps: List<Text> = (
 ).split(',').map(scrap => "{scrap}")
 
 test "which emoji a jumble has never changes how it's converted" (picks: List<u8>) {
-  text = picks.map(pick => scraps[Int(pick) % scraps.size]).join("")
+  text = jumble(scraps, picks)
   options = Options { format: each(Format.all), converts_title_case: true }
   wanted = report_with(text, "🎨", options)
   for emoji in sequences { expect report_with(text, emoji, options) == wanted }

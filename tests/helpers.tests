@@ -1,4 +1,5 @@
-// Converts a text with a small American and British lexicon, and says what became of it.
+// Helps the tests to make a text, to convert it with a small American and British lexicon, and to
+// say what became of it.
 
 import respell { Conversion, Family, Format, Lexicon, Options }
 
@@ -73,4 +74,11 @@ pub fn expect_spares_color(page: Str, reason: Str = "markup") {
   expect conversion.text == page.replace("gray", "grey").replace("Gray", "Grey")
   expect spared(conversion).lower_ascii()
     == List.filled(page.lower_ascii().count("color"), "color:{reason}").join(" ")
+}
+
+// Turns a generated byte into one of the choices.
+pub fn picked<T: Owned + Copy>(choices: [T], pick: u8) -> T { choices[Int(pick) % choices.size] }
+
+pub fn jumble(scraps: [Text], picks: [u8], between: Str = "") -> Text {
+  picks.map(pick => picked(scraps, pick)).join(between)
 }

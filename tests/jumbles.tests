@@ -2,7 +2,10 @@
 
 import respell { Family, Lexicon, Options }
 import unicode
+import ./helpers { jumble }
 
+// Unlike the helpers' lexicon, this has no plurals, so the scrap "s" makes a word that isn't
+// listed.
 fn lexicon() -> Lexicon {
   Lexicon.new(
     ["US", "GB"],
@@ -49,7 +52,7 @@ const scraps: List<Text> = [
 ]
 
 test "any jumble of words and marks is converted, and converts back" (picks: List<u8>, name: Text) {
-  text = picks.map(pick => scraps[Int(pick) % scraps.size]).join("")
+  text = jumble(scraps, picks)
   options = Options { names: [name] }
   conversion = respell.convert(text, lexicon(), "GB", options)
   for change in conversion.changes {
@@ -170,7 +173,7 @@ const lines: List<Text> = [
 ]
 
 test "any kind of space reads like a plain one" (picks: List<u8>) {
-  text = picks.map(pick => lines[Int(pick) % lines.size]).join("\n")
+  text = jumble(lines, picks, between: "\n")
   space = each("\t", "\u{a0}", "\u{2003}", "\u{202f}", "\u{3000}")
   expect respell.convert(text.replace(" ", space), lexicon(), "GB").text.replace(space, " ")
     == respell.convert(text, lexicon(), "GB").text

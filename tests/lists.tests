@@ -1,6 +1,6 @@
 // Converts lists whose items have labels, and wrapped prose that only looks like one.
 
-import ./helpers { Outcome, convert_plain, outcome, to_british }
+import ./helpers { Outcome, convert_plain, outcome, picked, to_british }
 
 test "the first word of a list item isn't taken for a name" {
   conversion = convert_plain(
@@ -79,8 +79,8 @@ test "a list reads the same with labels as with bullets" (picks: List<(u8, u8)>)
     each(("", " ", "\n"), ("  ", "\t", "\r\n"), ("\u{2003}", "\u{a0}", "\n"))
   var labeled = "{lead}", bulleted = "{lead}"
   for (label, item) in picks.first_items(8) {
-    rest = "{space}{items[Int(item) % items.size]}\n"
-    labeled.add(indent + some_labels[Int(label) % some_labels.size] + rest)
+    rest = "{space}{picked(items, item)}\n"
+    labeled.add(indent + picked(some_labels, label) + rest)
     bulleted.add("{indent}-{rest}")
   }
 
@@ -143,8 +143,8 @@ test "a name in prose is spared wherever a line wraps before a number" (
 ) {
   var text = "{each("", "1) A list\n\n", "Names:\n", "It ended.\n")}We wrote"
   for (lead, label, wraps) in picks {
-    text.add(" {leads[Int(lead) % leads.size]}{if wraps { "\n" } else { " " }}")
-    text.add("{some_labels[Int(label) % some_labels.size]} Gray")
+    text.add(" {picked(leads, lead)}{if wraps { "\n" } else { " " }}")
+    text.add("{picked(some_labels, label)} Gray")
   }
 
   expect to_british(text) == text

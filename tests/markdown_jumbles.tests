@@ -1,7 +1,7 @@
 // Gives the package Markdown that nobody would write.
 
 import respell { Conversion, Options }
-import ./helpers { convert_page, convert_plain }
+import ./helpers { convert_page, convert_plain, jumble }
 
 const scraps: List<Text> = (
   "color,Color,check,bank,é,s,1, , ,    ,\t,\n,\n,\n\n,\r\n,\r,\u{a0},.,\",',“,”,\\,&amp;,&eacute;,"
@@ -10,12 +10,10 @@ const scraps: List<Text> = (
     + ",\u{ad},\u{fe0f},[^a],[^,[1],<sup>,</sup>,<q>,</q>,</p>,<blockquote>,</blockquote>"
 ).split(',').map(scrap => "{scrap}")
 
-fn jumble(picks: [u8]) -> Text { picks.map(pick => scraps[Int(pick) % scraps.size]).join("") }
-
 test "any jumble is converted, at the page's own lines and offsets, and converts back" (
   picks: List<u8>,
 ) {
-  page = jumble(picks)
+  page = jumble(scraps, picks)
   conversion = convert_page(page)
   for at in conversion.changes.map(it => it.at) + conversion.spared.map(it => it.at) {
     expect page[at.start..at.end] == at.word and at.line == page[..at.start].count("\n") + 1
@@ -54,11 +52,9 @@ test "code comes through as it is, and has no say in the prose around it" (
   inside: List<u8>,
   after: List<u8>,
 ) {
-  [left, right] = [before, after].map(
-    picks => picks.map(it => prose[Int(it) % prose.size]).join(" ")
-  ) else panic("there are two")
+  (left, right) = (jumble(prose, before, between: " "), jumble(prose, after, between: " "))
   form = each(0..5)
-  code = as_code(jumble(inside), form)
+  code = as_code(jumble(scraps, inside), form)
   conversion = convert_page(left + code + right)
   expect conversion.text.contains(code)
   expect outside_markup(conversion)
@@ -73,7 +69,7 @@ const title_words: List<Text> = ("Color,Gray,Check,Cash,Per Cent,color,check,of,
 fn page_of(lines: [List<u8>]) -> Text {
   var page = "[colour]: a\n"
   for at, picks in lines {
-    text = picks.first_items(4).map(it => title_words[Int(it) % title_words.size]).join(" ")
+    text = jumble(title_words, picks.first_items(4), between: " ")
     page.add(match at % 4 {
       0 => "# {text}\n"
       2 => "\n#a | {text}\n-|-\n"

@@ -1,6 +1,6 @@
 // Converts pages that have HTML's `blockquote` and `q` elements.
 
-import ./helpers { convert_page, expect_spares_color, spared }
+import ./helpers { convert_page, expect_spares_color, picked, spared }
 
 test "a blockquote element may hold paragraphs, and others of its kind" {
   page = "<BLOCKQUOTE class=\"post\">\n\nThe color.\n\n<blockquote>It is gray.</blockquote>\n\n"
@@ -53,10 +53,10 @@ fn written(pieces: [Piece], word: Str = "gray") -> Text {
   for piece in pieces {
     match piece {
       :prose => page.add(" a {word} ")
-      :decoy(pick) => page.add(decoys()[Int(pick) % decoys().size])
+      :decoy(pick) => page.add(picked(decoys(), pick))
       :blank_line => page.add("\n\n")
       :element(pick, inside) => {
-        (open, close) = elements[Int(pick) % elements.size]
+        (open, close) = picked(elements, pick)
         page.add("a " + open + written(inside, "color") + close)
       }
     }

@@ -1,7 +1,7 @@
 // Ends sentences with footnotes, and with the tags of HTML's blocks.
 
 import respell { Conversion, Format, Options }
-import ./helpers { convert_as, convert_page, convert_plain, report, spared }
+import ./helpers { convert_as, convert_page, convert_plain, picked, report, spared }
 
 fn expect_colour_and_doubt(conversion: Conversion) {
   expect conversion.changes.map(it => it.replacement) == ["Colour"]
@@ -53,7 +53,7 @@ test "a sentence ends with footnotes just where it would without them" (
   is_defined: Bool,
 ) {
   forms = if format is :plain { plain_notes } else { markdown_notes }
-  notes = [some(first), second].filter_map(pick => forms[Int(try pick) % forms.size]).join("")
+  notes = [some(first), second].filter_map(pick => picked(forms, try pick)).join("")
   for ending in endings {
     // This is how an image is written.
     if format is :markdown

@@ -1,7 +1,7 @@
 // Checks what a stated source decides, and what it leaves to the text.
 
 import respell { Conversion, Options }
-import ./helpers { convert_plain }
+import ./helpers { convert_plain, jumble }
 
 fn from_british(text: Str, target: Str) -> Conversion {
   convert_plain(text, target, Options { source: "GB" })
@@ -35,7 +35,7 @@ const scraps: List<Text> = [
 ]
 
 test "stating a source never changes the variety or the inconsistencies" (picks: List<u8>) {
-  text = picks.map(pick => scraps[Int(pick) % scraps.size]).join(" ")
+  text = jumble(scraps, picks, between: " ")
   target = each("US", "GB")
   unstated = convert_plain(text, target)
   stated = convert_plain(text, target, Options { source: each("US", "GB") })
