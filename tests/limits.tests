@@ -2,7 +2,46 @@
 // may well improve on one. README.md then has to change with it.
 
 import respell { Family, Lexicon, Options }
-import ./helpers { convert_page, convert_plain, spared }
+import ./helpers { Outcome, convert_page, convert_plain, outcome, spared }
+
+test "a word can still be spared needlessly" {
+  text = each(
+    "He said ‘yes’ to the colour of the boys’ room.",
+    "‘Come in’ said a neighbour.\n\n‘No.’",
+    "‘Yes’ he said, calling it ‘odd’ in the centre.\n\n‘No.’",
+    "He said ‘go.\n\nThe colour of the boys’ room.",
+    "“Go.”1 It was grey.",
+    "In the '90s it was grey.\n\n'No.'",
+  )
+
+  Outcome { changed, spared, .. } = outcome(convert_plain(text, "US"))
+  expect changed.is_empty() and spared.size == 1
+}
+
+test "a quotation that ends too soon has to be marked" {
+  text = each(
+    "He said that ‘the boys’ colours ran.\n\n‘All did.’",
+    "‘They are the boys’, and grey.\n\n‘All are.’",
+    "‘I like ‘the boys’ room’, in grey.\n\n‘I do.’",
+    "It was 'odd' that '5 were grey.\n\n'All are.'",
+    "‘The boys’ colours ran.\n\nAll did.’",
+    "“It ran.\n\nThe grey “dye” did.”",
+    "‘1984 was grey.\n\nIt was.’",
+    "It was ’grey’.",
+    "‘My dar’ grey cats’",
+    "‘Yes’ so—‘ grey cats’",
+    "»Yes« to « grey »",
+    "so—\" grey \"—so",
+    "\"I like \" grey \" best\"",
+  )
+
+  Outcome { changed, spared, .. } = outcome(convert_plain(text, "US"))
+  expect changed.size == 1 and spared.is_empty()
+}
+
+test "a footnote's number straight after a closing mark leaves its quotation open" {
+  expect spared(convert_page("A bank “so.”<sup>1</sup> Then check")) == "check:unclosed_quotation"
+}
 
 test "a quotation ends too soon at a fraction or a name's apostrophe, or is hidden by a footnote" {
   text = each(
@@ -15,6 +54,21 @@ test "a quotation ends too soon at a fraction or a name's apostrophe, or is hidd
   expect conversion.text == text.replace("gray", "grey") and conversion.spared.is_empty()
 }
 
+test "a name or an address that looks like prose has to be listed or marked" {
+  text = each(
+    "Gray Smith came. Gray left.",
+    "Center on Budget",
+    "Gray and Sons",
+    "src/color",
+    ".color",
+    "color.7z",
+    "10.0.0.1/color",
+    "dis-\ncolor",
+  )
+
+  expect outcome(convert_plain(text)).changed.size == 1
+}
+
 test "an address ends at an em dash" {
   expect convert_plain("See https://example.com/paint—color today.").text
     == "See https://example.com/paint—colour today."
@@ -24,6 +78,12 @@ test "a word in all capitals carries on no name, and a listed name matches in no
   text = "Labor MP Smith left the McDONALD CENTER for the MCDONALD CENTER."
   expect convert_plain(text, "GB", Options { names: ["McDonald Center"] }).text
     == "Labour MP Smith left the McDONALD CENTRE for the MCDONALD CENTER."
+}
+
+test "a label doesn't count under a heading, and a decimal passes for one" {
+  expect outcome(convert_plain("# Steps\n1) Color it")) == Outcome { spared: ["Color"] }
+  expect outcome(convert_plain("1.5 million people wrote to\n(1) Gray"))
+    == Outcome { changed: ["Gray"] }
 }
 
 test "a byte order mark hides the first label of plain text" {
@@ -56,6 +116,13 @@ test "the source changes the variety where it decides whether a word is spared f
   expect stated.text == page and stated.spared.is_empty()
   expect stated.variety == :tied(["US", "GB"])
   expect stated.inconsistencies.map(it => it.at.word) == ["check", "colour"]
+}
+
+test "a name that's only in headings is converted in Title Case" {
+  options = Options { converts_title_case: true }
+  expect convert_page("# Meet Dr. Gray", "GB", options).text == "# Meet Dr. Grey"
+  expect convert_page("# Gray Smith\n\n# Gray Smith is here", "GB", options).text
+    == "# Grey Smith\n\n# Gray Smith is here"
 }
 
 test "an alert is a quotation, a key is prose, and a link by the page's own name isn't seen" {

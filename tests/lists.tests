@@ -151,9 +151,3 @@ test "a name in prose is spared wherever a line wraps before a number" (
 }
 
 expect outcome(convert_plain("We need\n(a) license")) == Outcome { changed: ["license"] }
-
-// These two are the limits in README.md, and change with it.
-expect outcome(convert_plain("# Steps\n1) Color it")) == Outcome { spared: ["Color"] }
-
-expect outcome(convert_plain("1.5 million people wrote to\n(1) Gray"))
-  == Outcome { changed: ["Gray"] }

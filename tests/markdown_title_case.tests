@@ -113,9 +113,3 @@ test "a name that opens a sentence of the prose is spared where a heading repeat
   expect conversion.text == "# On {name}\n\n# The Grey Centre Line\n\n{name} is here."
   expect conversion.spared.map(it => it.at.line) == [1, 5]
 }
-
-// README.md gives these as limits.
-expect with_option("# Gray Smith\n\n# Gray Smith is here").text
-  == "# Grey Smith\n\n# Gray Smith is here"
-
-expect with_option("# Meet Dr. Gray").text == "# Meet Dr. Grey"

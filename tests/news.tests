@@ -52,54 +52,3 @@ test "a quotation with no mark that could close it is protected" {
     "He said that ‘the colour is grey.\n\n‘So is the harbour.’ The centre agreed."
   ) == Outcome { changed: ["centre"], spared: ["colour", "grey", "harbour"] }
 }
-
-// These three are the examples in README.md, and change with it.
-test "a word can still be spared needlessly" {
-  text = each(
-    "He said ‘yes’ to the colour of the boys’ room.",
-    "‘Come in’ said a neighbour.\n\n‘No.’",
-    "‘Yes’ he said, calling it ‘odd’ in the centre.\n\n‘No.’",
-    "He said ‘go.\n\nThe colour of the boys’ room.",
-    "“Go.”1 It was grey.",
-    "In the '90s it was grey.\n\n'No.'",
-  )
-
-  Outcome { changed, spared, .. } = american_outcome(text)
-  expect changed.is_empty() and spared.size == 1
-}
-
-test "a quotation that ends too soon has to be marked" {
-  text = each(
-    "He said that ‘the boys’ colours ran.\n\n‘All did.’",
-    "‘They are the boys’, and grey.\n\n‘All are.’",
-    "‘I like ‘the boys’ room’, in grey.\n\n‘I do.’",
-    "It was 'odd' that '5 were grey.\n\n'All are.'",
-    "‘The boys’ colours ran.\n\nAll did.’",
-    "“It ran.\n\nThe grey “dye” did.”",
-    "‘1984 was grey.\n\nIt was.’",
-    "It was ’grey’.",
-    "‘My dar’ grey cats’",
-    "‘Yes’ so—‘ grey cats’",
-    "»Yes« to « grey »",
-    "so—\" grey \"—so",
-    "\"I like \" grey \" best\"",
-  )
-
-  Outcome { changed, spared, .. } = american_outcome(text)
-  expect changed.size == 1 and spared.is_empty()
-}
-
-test "a name or an address that looks like prose has to be listed or marked" {
-  text = each(
-    "Gray Smith came. Gray left.",
-    "Center on Budget",
-    "Gray and Sons",
-    "src/color",
-    ".color",
-    "color.7z",
-    "10.0.0.1/color",
-    "dis-\ncolor",
-  )
-
-  expect outcome(convert_plain(text)).changed.size == 1
-}

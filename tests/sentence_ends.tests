@@ -96,9 +96,6 @@ test "any other form of footnote keeps its sentence going" {
 
 expect convert_plain("bank.<sup>1</sup> Then check").changes.size == 1
 expect convert_page("A bank “so.”[1] Then check").doubts.size == 1
-
-// README.md gives this limit, for a closing mark with a number straight after it.
-expect spared(convert_page("A bank “so.”<sup>1</sup> Then check")) == "check:unclosed_quotation"
 expect convert_page("bank.[1](#note) Then check").doubts.size == 1
 
 test "a footnote's label shares no clues with the sentence on either side" {
