@@ -105,8 +105,8 @@ fn Heading.new(span: Span, roles: Roles) -> Heading {
   var parts = List<Part>(), start = span.start, images = 0
   while start < span.end {
     end = roles.run_end(start, span.end)
-    if roles.of[start] is :image_start { images += 1 }
-    if roles.of[start] is :image_end { images -= end - start }
+    if roles.of[start] is :image_start | :exclaimed_footnote_start { images += 1 }
+    if roles.of[start] is :image_end | :exclaimed_footnote_end { images -= end - start }
     text = roles.text(start, end)
     if not text.is_empty() {
       parts.push(Part { text, source: Span { start, end }, describes_image: images > 0 })

@@ -8,7 +8,7 @@ import ./emphasis { Run }
 import ./escapes
 import ./headings { Sightings }
 import ./lines
-import ./links { Targets }
+import ./links { Reference, Targets }
 import ./near_links { NearLinks, Pair }
 import ./quote_elements { QuoteElements }
 import ./roles { Role, Roles }
@@ -46,6 +46,17 @@ type BlockState {
 
 // A "[" that hasn't been closed, and how many runs of emphasis marks come before it.
 data Bracket { at: Size, is_image: Bool, runs: Size }
+
+// A link or an image. If it has no target, it has a label, which may be the text that it shows.
+data Link { end: Size, target: Span? = none, shows_label: Bool = false }
+
+// What a link is to its reader, and the roles of the markup on either side of its text.
+table LinkKind       | opening: Role             | closing: Role {
+  ordinary           | :unseen                   | :unseen
+  image              | :image_start              | :image_end
+  footnote           | :footnote_start           | :footnote_end
+  exclaimed_footnote | :exclaimed_footnote_start | :exclaimed_footnote_end
+}
 
 internal fn scan(outline: Outline) -> (Roles, Sightings, NearLinks, QuoteElements) {
   var scanner = Scanner {
@@ -131,45 +142,58 @@ fn Scanner.close_bracket(edit self, last: Size) -> Size? {
   Bracket { at: first, is_image, runs } = try @block.brackets.pop()
   if not is_image and first < @block.last_link { return none }
 
-  pointer = @block.targets.read_in_brackets(@block.bytes, last + 1)
-  link_end = pointer?.end else @read_reference(first, last + 1)
-  if pointer is none {
-    pair = Pair { first, last, limit: @block.bytes.size, is_image }
-    @near_links.add_pair(@block.bytes, pair, is_link: link_end is not none)
-  }
+  pair = Pair { first, last, limit: @block.bytes.size, is_image }
+  found = @read_link(pair)
+  @collect_brackets(pair, found)
 
-  end = try link_end
-  @near_links.add_link(Span { start: first, end }, is_image)
-  if pointer is some(it) { @sightings.add_target(@block.bytes, it.target) }
-  emphasis.hide_pairs(@block.runs.split_off(runs), edit @roles)
-  if is_image {
-    @roles.hide(first - 1, first + 1, :image_start)
-    @roles.hide(last, end, :image_end)
-  } else {
-    @roles.hide(first, first + 1)
-    @roles.hide(last, end)
-    @block.last_link = first
-  }
-
-  if footnotes.end_of(@block.bytes, first) == last + 1 { @mark_footnote(first, last, is_image) }
-
-  end
+  link = try found
+  @set_link_roles(pair, link, @block.runs.split_off(runs))
+  if not is_image { @block.last_link = first }
+  link.end
 }
 
-// A footnote's definition may make a link of it, or an image of the "![^1]" in "No![^1]".
-fn Scanner.mark_footnote(edit self, first: Size, last: Size, is_image: Bool) {
-  if is_image and @block.bytes[first + 1] != '^' { return }
-  @roles.of[first] = :footnote_start
-  if not is_image { @roles.of[last] = :footnote_end }
-}
+// Returns none unless the brackets have a target, or have or are a label that's defined.
+fn Scanner.read_link(edit self, pair: Pair) -> Link? {
+  if @block.targets.read_in_brackets(@block.bytes, pair.last + 1) is some(pointer) {
+    return Link { end: pointer.end, target: pointer.target }
+  }
 
-// Returns none unless the brackets have or are a label that's defined.
-fn Scanner.read_reference(edit self, start: Size, end: Size) -> Size? {
-  reference = try links.reference(@block.bytes, start, end)
-  label = reference.label
+  Reference { label, end } = try links.reference(@block.bytes, pair.first, pair.last + 1)
   if not @near_links.labels.has(links.key(@block.bytes, label.start, label.end)) { return none }
-  if label.start == start { @roles.set_label(start + 1, end - 1) }
-  reference.end
+  Link { end, shows_label: label.start == pair.first }
+}
+
+// Brackets with no target could get one, or a label that's defined, once their words are respelled.
+fn Scanner.collect_brackets(edit self, pair: Pair, found: Link?) {
+  if found is some(link) and link.target is some(target) {
+    @sightings.add_target(@block.bytes, target)
+  } else {
+    @near_links.add_pair(@block.bytes, pair, is_link: found is not none)
+  }
+
+  link = found else return
+  @near_links.add_link(Span { start: pair.first, end: link.end }, pair.is_image)
+}
+
+// The runs of emphasis marks are those between the brackets, which pair only with each other.
+fn Scanner.set_link_roles(edit self, pair: Pair, link: Link, take runs: List<Run>) {
+  if link.shows_label { @roles.set_label(pair.first + 1, pair.last) }
+  emphasis.hide_pairs(runs, edit @roles)
+
+  kind = kind_of(pair, @block.bytes)
+  @roles.hide(if pair.is_image { pair.first - 1 } else { pair.first }, pair.first + 1, kind.opening)
+  @roles.hide(pair.last, link.end, kind.closing)
+}
+
+// A footnote's definition makes a link of it, or an image of the "![^1]" in "No![^1]". Without the
+// caret, "![1]" may well be meant as an image.
+fn kind_of(pair: Pair, bytes: [u8]) -> LinkKind {
+  is_footnote = footnotes.end_of(bytes, pair.first) == pair.last + 1
+  if not pair.is_image {
+    return if is_footnote { :footnote } else { :ordinary }
+  }
+
+  if is_footnote and bytes[pair.first + 1] == '^' { :exclaimed_footnote } else { :image }
 }
 
 fn Scanner.read_angle(edit self, start: Size) -> Size {
@@ -255,7 +279,7 @@ fn role_of(tag: Tag) -> Role {
   if tag.name == "code" and not tag.is_closing { return :word }
   if tag.name == "br" { return :space }
   if tag.name == "sup" {
-    return if tag.is_closing { :footnote_end } else { :footnote_start }
+    return if tag.is_closing { :footnote_end } else { :sup_start }
   }
 
   if tag.is_of_block() { :sentence_break } else { :unseen }

@@ -19,8 +19,11 @@ internal type Role =
   | paragraph_break
   | image_start  // These two are unseen, and lie around an image's description.
   | image_end
-  | footnote_start  // So are these, which lie around what may be a footnote.
+  | footnote_start  // So are these three, which lie around a footnote or a `sup` element.
+  | sup_start
   | footnote_end
+  | exclaimed_footnote_start  // These lie around the "![^1]" of "No![^1]", where that's an image.
+  | exclaimed_footnote_end
 
 internal data Roles { bytes: [u8], of: List<Role>, is_code: List<Bool> }
 
@@ -76,7 +79,8 @@ internal fn Roles.text(self, start: Size, end: Size) -> Text {
     :prose | :label => @bytes[start..end].utf8() else panic("markup ends between characters")
     :entity => (escapes.entity(@bytes, start) else panic("it was read as one")).0.replace("\n", " ")
     :unseen | :escape | :word | :space | :sentence_break | :paragraph_break => ""
-    :image_start | :image_end | :footnote_start | :footnote_end => ""
+    :image_start | :image_end | :footnote_start | :sup_start | :footnote_end => ""
+    :exclaimed_footnote_start | :exclaimed_footnote_end => ""
   }
 }
 

@@ -97,13 +97,17 @@ fn View.add_block(edit self, roles: Roles, span: Span) {
 fn View.add_run(edit self, roles: Roles, source: Span) {
   match roles.of[source.start] {
     :prose | :label | :entity => @add_text(roles.text(source.start, source.end), source)
-    :unseen => @follows_markup = true
-    :image_start => {
-      if roles.of[source.end] is :footnote_start { @add_text("!", source) }
-      @follows_markup = true
+    :unseen | :image_start => @follows_markup = true
+    :sup_start => @start_footnote(is_in_brackets: false)
+    :footnote_start => @start_footnote(is_in_brackets: true)
+    // To CommonMark, the "!" of "No![^1]" is an image's mark. To the reader, it ends the sentence.
+    :exclaimed_footnote_start => {
+      @add_text("!", source)
+      @start_footnote(is_in_brackets: true)
     }
-    :footnote_start => @start_footnote(is_in_brackets: roles.bytes[source.start] == '[')
-    :footnote_end | :image_end => @end_footnote()
+    :footnote_end | :exclaimed_footnote_end => @end_footnote()
+    // A `sup` that holds an image, as in "<sup>![1](one.png)</sup>", is judged at the image's end.
+    :image_end => @end_footnote()
     :escape => {}
     :space => @insert(" ")
     :sentence_break => {

@@ -98,6 +98,15 @@ expect convert_plain("bank.<sup>1</sup> Then check").changes.size == 1
 expect convert_page("A bank “so.”[1] Then check").doubts.size == 1
 expect convert_page("bank.[1](#note) Then check").doubts.size == 1
 
+test "an image's mark ends a sentence only before a footnote's caret" {
+  expect convert_page("A bank![^4] Then check{definitions}").doubts.size == 1
+  expect convert_page("A bank![4](a) Then check").changes.size == 1
+}
+
+test "a sup element is judged by what it shows up to the end of its first image" {
+  expect convert_page("bank.<sup>![1](a){each("", "†")}</sup> Then check").doubts.size == 1
+}
+
 test "a footnote's label shares no clues with the sentence on either side" {
   text = each("A check.[^bank] A check", "A bank.[1][^check] A bank")
   expect convert_as(each(Format.all), text).changes.is_empty()
