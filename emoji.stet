@@ -43,13 +43,14 @@ fn ends_with_letter(text: [u8]) -> Bool {
   words.is_word_char(c) and not is_base(c) and not is_mark(c)
 }
 
-internal fn with_stand_ins(text: Str) -> Text {
-  if text.is_ascii() { return text }
+// Returns none if the text has no such part.
+internal fn with_stand_ins(text: Str) -> Text? {
+  if text.is_ascii() { return none }
 
   var read = ""
   for (at, c) in unicode.char_indices(text) {
     read.push_char(if has_part_at(text, at) { stand_in } else { c })
   }
 
-  read
+  if read == text { none } else { read }
 }

@@ -1,22 +1,21 @@
 // Finds the headings that a page's own links point to.
 
 import html
-import unicode
 import ../changes as edits { Change }
 import ../emoji
 import ../protection { Span }
-import ../words
+import ./anchors { AnchorKey }
 import ./roles { Roles }
 import ./tags { Tag }
 
 // What's gathered while a page is read.
 internal data Sightings {
-  // What follows the "#" of each target that starts with one.
-  fragments: Set<Text> = Set(),
+  // The keys of what follows the "#" of each target that starts with one.
+  fragments: Set<AnchorKey> = Set(),
   // The text of each heading that has no id of its own.
   headings: List<Span> = [],
-  // The last offset that has each id.
-  ids: Map<Text, Size> = Map(),
+  // The last offset that has each key of an id.
+  ids: Map<AnchorKey, Size> = Map(),
   open_heading: Size? = none,
 }
 
@@ -24,45 +23,11 @@ internal fn Sightings.add_target(edit self, bytes: [u8], target: Span) {
   written = bytes[target.start..target.end].utf8_lossy()
   address = html.unescape_attribute(written.trim().replace("\\", ""))
   fragment = address.strip_prefix("#") else return
-  @fragments.extend(keys_of(fragment.percent_decode_lenient()))
+  @fragments.extend(anchors.keys_of_fragment(fragment.percent_decode_lenient()))
 }
 
 fn Sightings.add_id(edit self, id: [u8], offset: Size) {
-  for key in keys_of(id) { @ids[key] = offset }
-}
-
-fn keys_of(fragment: [u8]) -> List<Text> {
-  text = fragment.utf8_lossy()
-  key = key_of(text)
-  var keys: List<Text> = [loosened(key), key]
-  if not text.is_ascii() { keys.push(key_of(emoji.with_stand_ins(text))) }
-  keys
-}
-
-// Where an emoji is several characters, sites differ on whether an anchor keeps its marks, and on
-// whether underscores beside it are emphasis. This key matches only a heading that has such an
-// emoji.
-fn loosened(key: Str) -> Text {
-  var loose = "{emoji.stand_in}"
-  for c in key.chars {
-    if c != '_' and not emoji.is_mark(c) { loose.push_char(c) }
-  }
-
-  loose
-}
-
-// Sites differ on whether an anchor keeps an emoji, and on whether a link's capitals matter.
-fn key_of(fragment: Str) -> Text {
-  var key = ""
-  for c in small_letters(fragment).chars {
-    if Int(c) < 128 or words.is_word_char(c) { key.push_char(c) }
-  }
-
-  key
-}
-
-fn small_letters(text: Str) -> Text {
-  if text.is_ascii() { text.lower_ascii() } else { unicode.nfc(unicode.lower(text)) }
+  for key in anchors.keys_of_fragment(id) { @ids[key] = offset }
 }
 
 internal fn Sightings.add_tag(edit self, bytes: [u8], tag: Tag) {
@@ -118,80 +83,48 @@ fn Heading.new(span: Span, roles: Roles) -> Heading {
   Heading { span, parts }
 }
 
-// Sites differ on an image's description, on the space that an image or a tag leaves at either end,
-// and on a no-break space. So a heading may have several anchors.
-fn anchors_of(parts: [Part]) -> List<Text> {
+fn keys_of(parts: [Part]) -> List<AnchorKey> {
   var described = "", visible = ""
   for part in parts {
     described.add(part.text)
     if not part.describes_image { visible.add(part.text) }
   }
 
-  var texts: List<Str> = [visible]
-  texts.push_unique(visible.trim())
-  texts.push_unique(described.trim())
-  var anchors = List<Text>()
-  for text in texts { add_anchors(edit anchors, text) }
-  if visible.contains("\u{a0}") { add_anchors(edit anchors, visible.replace("\u{a0}", "")) }
-  anchors
-}
-
-fn add_anchors(edit anchors: List<Text>, text: Str) {
-  anchor = anchor_of(text)
-  simpler = emoji.with_stand_ins(text)
-  if simpler != text { anchors.append([loosened(anchor), anchor_of(simpler)]) }
-  anchors.push(anchor)
-}
-
-fn anchor_of(text: Str) -> Text {
-  line: Text = if text.has('\n') { text.lines().map(it => it.trim()).join(" ") } else { text }
-  var anchor = ""
-  for c in small_letters(line).chars {
-    if c.is_space() { anchor.push('-') }
-    if c is '-' | '_' or words.is_word_char(c) { anchor.push_char(c) }
-  }
-
-  anchor
-}
-
-fn without_repeat(fragment: Str) -> Str {
-  (anchor, number) = fragment.cut_last('-')
-  is_repeat =
-    number is some(digits) and not digits.is_empty() and digits.bytes.all(it => it.is_digit())
-  if is_repeat { anchor } else { fragment }
+  anchors.keys_of_heading(visible, described)
 }
 
 pub type Headings {
   pub readonly linked: List<Span> = [],
   others: List<Heading> = [],
-  // For each anchor that a link depends on, the offset of the last place that it may lead to.
-  taken: Map<Text, Size> = Map(),
+  // For each key that a link depends on, the offset of the last place that it may lead to.
+  taken: Map<AnchorKey, Size> = Map(),
 }
 
 internal fn Headings.new(sightings: Sightings, roles: Roles) -> Headings {
   var found = Headings {}
   if sightings.fragments.is_empty() { return found }
 
-  repeated = Set.of(sightings.fragments.map(it => "{without_repeat(it)}"))
+  repeated = Set.of(sightings.fragments.filter_map(it => it.without_repeat()))
   var places = copy sightings.ids
   for span in sightings.headings {
     heading = Heading.new(span, roles)
-    wanted = anchors_of(heading.parts).filter(it => sightings.fragments.has(it) or repeated.has(it))
-    for anchor in wanted { keep_last(edit places, anchor, span.start) }
+    wanted = keys_of(heading.parts).filter(it => sightings.fragments.has(it) or repeated.has(it))
+    for key in wanted { keep_last(edit places, key, span.start) }
     if wanted.is_empty() { found.others.push(heading) } else { found.linked.push(span) }
   }
 
   for fragment in sightings.fragments {
-    anchors: List<Str> = [fragment, without_repeat(fragment)]
-    last = anchors.filter_map(it => places.get(it)).max() else continue
-    for anchor in anchors { keep_last(edit found.taken, anchor, last) }
+    keys = [fragment, fragment.without_repeat() else fragment]
+    last = keys.filter_map(it => places.get(it)).max() else continue
+    for key in keys { keep_last(edit found.taken, key, last) }
   }
 
   found
 }
 
-fn keep_last(edit offsets: Map<Text, Size>, anchor: Str, offset: Size) {
-  offsets[anchor] = max(offset, offsets.get(anchor) else offset)
+fn keep_last(edit offsets: Map<AnchorKey, Size>, key: AnchorKey, offset: Size) {
+  edit last = offsets.get_or_insert(key, offset)
+  last = max(last, offset)
 }
 
 pub fn Headings.may_have_rivals(self) -> Bool { not @others.is_empty() and not @taken.is_empty() }
@@ -206,9 +139,8 @@ internal fn Headings.possible_rivals(self) -> List<Span> {
 pub fn Headings.rivals(self, changes: [Change]) -> List<Span> {
   @others.filter_map(heading => {
     if edits.within(heading.span, changes).is_empty() { return none }
-    anchors =
-      anchors_of(heading.parts.map(part => part.respelled(edits.within(part.source, changes))))
-    is_rival = anchors.any(it => @taken.get(it) is some(last) and heading.span.end <= last)
+    keys = keys_of(heading.parts.map(part => part.respelled(edits.within(part.source, changes))))
+    is_rival = keys.any(it => @taken.get(it) is some(last) and heading.span.end <= last)
     if is_rival { heading.span } else { none }
   })
 }
