@@ -30,12 +30,15 @@ fn Sightings.add_id(edit self, id: [u8], offset: Size) {
   for key in anchors.keys_of_fragment(id) { @ids[key] = offset }
 }
 
-internal fn Sightings.add_tag(edit self, bytes: [u8], tag: Tag) {
+internal fn Sightings.add_attributes(edit self, bytes: [u8], tag: Tag) {
   if tag.value(bytes, "href") is some(target) { @add_target(bytes, target) }
   for attribute in ["id", "name"] {
     if tag.value(bytes, attribute) is some(id) { @add_id(bytes[id.start..id.end], tag.start) }
   }
+}
 
+internal fn Sightings.add_tag(edit self, bytes: [u8], tag: Tag) {
+  @add_attributes(bytes, tag)
   if tag.name.bytes is not ['h', '1'..='6'] { return }
 
   if not tag.is_closing {

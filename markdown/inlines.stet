@@ -259,19 +259,30 @@ fn Scanner.is_in_script(self) -> Bool {
 }
 
 fn Scanner.read_tag(edit self, tag: Tag) -> Size {
+  // Code and comments have no say in the prose around them, so a tag in one starts no quotation.
+  is_in_prose = @code_element is none and tag.start >= @comment_end
+  if is_in_prose { @quote_elements.add_tag(tag) }
+
+  if tag.is_cut_off { @read_cut_off_tag(tag) } else { @read_whole_tag(tag) }
+  tag.end
+}
+
+// It may hold a link or an id, but it opens and closes no element other than a quotation.
+fn Scanner.read_cut_off_tag(edit self, tag: Tag) {
+  @roles.hide(tag.start, tag.end)
+  @sightings.add_attributes(@roles.bytes, tag)
+}
+
+fn Scanner.read_whole_tag(edit self, tag: Tag) {
   @roles.hide(tag.start, tag.end, role_of(tag))
+
+  // Unlike a quotation, a link counts even in `code` or `pre`, since a browser follows it there.
   if not @is_in_script() {
     @sightings.add_tag(@roles.bytes, tag)
     @near_links.add_tag(@roles.bytes, tag)
   }
 
-  if @code_element is none and tag.start >= @comment_end {
-    @quote_elements.add_tag(@roles.bytes, tag)
-  }
-
   if tag.is_closing { @close_element(tag) } else if not @is_in_script() { @open_element(tag) }
-
-  tag.end
 }
 
 fn role_of(tag: Tag) -> Role {

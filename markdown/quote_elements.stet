@@ -13,12 +13,11 @@ internal data QuoteElements {
 }
 
 // Takes the page's tags in order, apart from those in code or a comment.
-internal fn QuoteElements.add_tag(edit self, page: [u8], tag: Tag) {
-  name = tag.name_if_finished(page)
-  if name == "p" and not @open_qs.is_empty() { @p_tags.push(tag) }
-  if name is not "blockquote" | "q" { return }
+internal fn QuoteElements.add_tag(edit self, tag: Tag) {
+  if tag.name == "p" and not @open_qs.is_empty() { @p_tags.push(tag) }
+  if tag.name is not "blockquote" | "q" { return }
 
-  edit open = if name == "q" { @open_qs } else { @open_blockquotes }
+  edit open = if tag.name == "q" { @open_qs } else { @open_blockquotes }
   if not tag.is_closing {
     open.push(tag.start)
   } else if open.pop() is some(start) {

@@ -26,6 +26,8 @@ const block_elements: Set<Text> = Set.of([
 internal data Tag {
   name: Text,
   is_closing: Bool,
+  // Its block ends before its ">", though a browser would finish it in the next block.
+  is_cut_off: Bool,
   start: Size,
   end: Size,
   attributes: List<scan.Attribute>,
@@ -36,20 +38,15 @@ internal fn read(bytes: [u8], start: Size) -> Tag? {
   first = try name_start(bytes, start)
   var attributes = List<scan.Attribute>()
   found = scan.tag(bytes, first, edit attributes)
+  name_end = found?.name_end else bytes.skip(first, tag_name)
   Tag {
-    name: bytes[first..(found?.name_end else first)].utf8_lossy().lower_ascii(),
+    name: bytes[first..name_end].utf8_lossy().lower_ascii(),
     is_closing: bytes[start + 1] == '/',
+    is_cut_off: found is none,
     start,
     end: found?.end else bytes.size,
     attributes,
   }
-}
-
-// A tag that its block cuts off has no `name`, though a browser would finish it in the next block.
-internal fn Tag.name_if_finished(self, bytes: [u8]) -> Text {
-  if not @name.is_empty() { return @name }
-  first = @start + if @is_closing { 2 } else { 1 }
-  bytes[first..bytes.skip(first, tag_name)].utf8_lossy().lower_ascii()
 }
 
 internal fn Tag.value(self, bytes: [u8], name: Str) -> Span? {

@@ -56,6 +56,11 @@ test "in a block of HTML, a tag or a comment runs as far as a browser takes it" 
   )
 }
 
+test "a tag that its block cuts off still has its link, but starts no code" {
+  expect_spares_color("<div><code a='\n\ngray")
+  expect convert_page("<div><a href='#color' b='\n\n# Color").changes.is_empty()
+}
+
 test "tags take up no room" {
   tag = each("<b title=\"A. b c d e f 'g\">", "<!-- oil. \"No -->", "<style>a b c d e</style>")
   gap = each("{tag}", " {tag} ", "\n{tag}\n".replace("\n<", "\n<i><"))
