@@ -18,6 +18,8 @@ const marks = ascii_set("\\&`<![]*_")
 
 type Scanner {
   roles: Roles,
+  // The keys of the labels that the page defines.
+  defined_labels: Frozen<Set<Text>>,
   sightings: Sightings = Sightings {},
   near_links: NearLinks,
   quote_elements: QuoteElements = QuoteElements {},
@@ -59,9 +61,11 @@ table LinkKind       | opening: Role             | closing: Role {
 }
 
 internal fn scan(outline: Outline) -> (Roles, Sightings, NearLinks, QuoteElements) {
+  defined_labels = Frozen.of(Set.of(outline.definitions.map(it => it.label)))
   var scanner = Scanner {
     roles: Roles.new(outline.bytes),
-    near_links: NearLinks.new(outline),
+    defined_labels,
+    near_links: NearLinks.new(outline, defined_labels),
     block: BlockState { bytes: outline.bytes },
   }
 
@@ -159,7 +163,7 @@ fn Scanner.read_link(edit self, pair: Pair) -> Link? {
   }
 
   Reference { label, end } = try links.reference(@block.bytes, pair.first, pair.last + 1)
-  if not @near_links.labels.has(links.key(@block.bytes, label.start, label.end)) { return none }
+  if not @defined_labels.has(links.key(@block.bytes, label.start, label.end)) { return none }
   Link { end, shows_label: label.start == pair.first }
 }
 

@@ -17,7 +17,7 @@ fn Pair.may_get_target(self, page: [u8]) -> Bool { page[@last + 1..@limit].start
 
 pub type NearLinks {
   // The keys of the labels that are defined.
-  internal readonly labels: Set<Text>,
+  labels: Frozen<Set<Text>>,
   // The links that work, in Markdown and in HTML, and the first byte of each link and image.
   working: List<Span> = [],
   elements: List<Span> = [],
@@ -29,9 +29,9 @@ pub type NearLinks {
   near_definitions: List<Span> = [],
 }
 
-internal fn NearLinks.new(outline: Outline) -> NearLinks {
+internal fn NearLinks.new(outline: Outline, take labels: Frozen<Set<Text>>) -> NearLinks {
   NearLinks {
-    labels: Set.of(outline.definitions.map(it => it.label)),
+    labels,
     near_definitions: outline.blocks.filter_map(block => {
       is_near = block.kind is not :cell | :html
         and links.is_near_definition(outline.bytes[..block.span.end], block.span.start)
