@@ -55,7 +55,7 @@ internal fn Document.likely_names(self, converts_title_case: Bool) -> List<Passa
   rendering = @rendering else return names.likely(@written)
   view = rendering.page.view
   styled = if converts_title_case { title_case.headings(view, rendering.seen) } else { [] }
-  @as_written(names.likely(rendering.seen, view.titles, styled))
+  @as_written(names.likely(rendering.seen, view.headings_by_row, styled))
 }
 
 internal fn Document.listed_names(self, listed: [Text]) -> List<Passage> {

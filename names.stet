@@ -28,22 +28,22 @@ internal fn listed(prose: Prose, names: [Text]) -> List<Passage> {
   passages
 }
 
-// Guesses at names from their capitals. A word in all capitals gives nothing to go on. A
-// capital in one of the titles, which are in order, says nothing about the word outside that title.
-// In the parts of them that are `styled`, it takes the text outside the titles to show a name.
-internal fn likely(prose: Prose, titles: [Span] = [], styled: [Span] = []) -> List<Passage> {
-  var known = Set<Text>(), known_in_title = Set<(Size, Text)>()
+// Guesses at names from their capitals. A word in all capitals gives nothing to go on. A capital in
+// one of the headings, which are in order, says nothing about the word outside that heading. In the
+// parts of them that are `styled`, it takes the text outside the headings to show a name.
+internal fn likely(prose: Prose, headings: [Span] = [], styled: [Span] = []) -> List<Passage> {
+  var known = Set<Text>(), known_in_heading = Set<(Size, Text)>()
   for at in 0..prose.words.size {
     if not is_plainly_name(prose, at) { continue }
     key = words.key(prose.word(at))
-    if prose.span(at).find_in(titles) is some(title) {
-      known_in_title.add((title, key))
+    if prose.span(at).find_in(headings) is some(heading) {
+      known_in_heading.add((heading, key))
     } else {
       known.add(key)
     }
   }
 
-  openers = if styled.is_empty() { Set<Text>() } else { names_that_open(prose, titles) }
+  openers = if styled.is_empty() { Set<Text>() } else { names_that_open(prose, headings) }
   var passages = List<Passage>()
   for at in 0..prose.words.size {
     if not capitals.is_capitalized(prose.word(at)) { continue }
@@ -56,8 +56,8 @@ internal fn likely(prose: Prose, titles: [Span] = [], styled: [Span] = []) -> Li
       not prose.surely_opens_sentence(at)
         or next_in_name(prose, at) is not none
         or known.has(words.key(prose.word(at)))
-        or (span.find_in(titles) is some(title)
-          and known_in_title.has((title, words.key(prose.word(at)))))
+        or (span.find_in(headings) is some(heading)
+          and known_in_heading.has((heading, words.key(prose.word(at)))))
     }
 
     if is_name { passages.push(Passage { span, reason: :likely_name }) }
@@ -74,13 +74,13 @@ fn is_plainly_name(prose: Prose, at: Size) -> Bool {
     and not quote_marks.ends_with_opener(prose.gap_before(at))
 }
 
-// Gives the names that open a sentence outside the titles.
-fn names_that_open(prose: Prose, titles: [Span]) -> Set<Text> {
+// Gives the names that open a sentence outside the headings.
+fn names_that_open(prose: Prose, headings: [Span]) -> Set<Text> {
   var found = Set<Text>()
   for at in 0..prose.words.size {
     if prose.surely_opens_sentence(at)
         and capitals.is_capitalized(prose.word(at))
-        and not prose.span(at).overlaps_any(titles)
+        and not prose.span(at).overlaps_any(headings)
         and name_from(prose, at) is some(name) {
       found.add(name)
     }

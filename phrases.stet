@@ -30,7 +30,7 @@ internal fn Phrases.add(edit self, phrase: Str) {
   for at in 0..prose.words.size {
     if at > 0 {
       @prefixes.add(key)
-      key.add(@gap_key(prose.link_before(at)))
+      key.add(@gap_key(prose.phrase_gap_before(at)))
     }
 
     key.add(@word_key(prose.word(at)))
@@ -81,7 +81,7 @@ internal fn Phrases.longest(self, prose: Prose, first: Size) -> Match? {
     }
 
     if last > first {
-      key.add(@gap_key(prose.link_before(last)) + @word_key(prose.word(last)))
+      key.add(@gap_key(prose.phrase_gap_before(last)) + @word_key(prose.word(last)))
     }
 
     if @keys.has(key) { found = Match { key, last } }
@@ -123,7 +123,7 @@ internal spec fn Phrases.has_phrase(self, prose: Prose, first: Int, last: Int) -
   require 0 <= first <= last < prose.words.size
 
   has_bytes(@keys, @key_of(prose, first, last))
-    and every at in first + 1..=last { @gap_key(prose.link_before(at)) is " " | "-" }
+    and every at in first + 1..=last { @gap_key(prose.phrase_gap_before(at)) is " " | "-" }
 }
 
 // The key of the words `first..=last`, with what lies between them.
@@ -133,7 +133,7 @@ internal spec fn Phrases.key_of(self, prose: Prose, first: Int, last: Int) -> [u
 
   key = @word_key(prose.word(last)).bytes
   if last == first { return key }
-  @key_of(prose, first, last - 1) + @gap_key(prose.link_before(last)).bytes + key
+  @key_of(prose, first, last - 1) + @gap_key(prose.phrase_gap_before(last)).bytes + key
 }
 
 spec fn has_bytes(texts: Set<Text>, bytes: [u8]) -> Bool {
@@ -154,7 +154,7 @@ proof fn start_is_prefix(phrases: Phrases, prose: Prose, first: Size, last: Size
 proof fn key_goes_on(phrases: Phrases, prose: Prose, first: Size, last: Size, later: Size) {
   require first <= last < later < prose.words.size
   claim (
-    phrases.key_of(prose, first, last) + phrases.gap_key(prose.link_before(last + 1)).bytes
+    phrases.key_of(prose, first, last) + phrases.gap_key(prose.phrase_gap_before(last + 1)).bytes
   ).is_prefix_of(phrases.key_of(prose, first, later))
 
   if later > last + 1 { key_goes_on(phrases, prose, first, last, later - 1) }

@@ -57,7 +57,7 @@ internal fn Prose.gap_before(self, at: Size) -> Str {
 }
 
 // The same, but a paragraph's edge reads as a blank line, so that no phrase runs across it.
-internal fn Prose.link_before(self, at: Size) -> Str {
+internal fn Prose.phrase_gap_before(self, at: Size) -> Str {
   gap = @gap_before(at)
   start = @words[at].start
   if words.has_edge(@edges, start - gap.size, start) { "\n\n" } else { gap }

@@ -6,7 +6,7 @@ import ./quote_marks
 import ./words
 
 // Abbreviations that come before a name, so that their period doesn't end the sentence.
-const titles: Set<Text> = Set.of([
+const name_prefixes: Set<Text> = Set.of([
   "adm", "amb", "atty", "brig", "capt", "cdr", "cllr", "cmdr", "col", "cpl", "det", "dr", "drs",
   "fr", "ft", "gen", "gov", "hon", "insp", "lt", "maj", "messrs", "mlle", "mme", "mr", "mrs", "ms",
   "msgr", "mt", "mx", "pres", "prof", "pte", "pvt", "rep", "reps", "rev", "sen", "sens", "sgt",
@@ -14,7 +14,7 @@ const titles: Set<Text> = Set.of([
 ])
 
 // These may come before a name too, but their period may also end the sentence. They only count
-// with these capitals, since "5 sec." is no title.
+// with these capitals, since "5 sec." is no part of a name.
 const name_parts: Set<Text> = Set.of([
   "Ave", "Bros", "Co", "Corp", "Dept", "Inc", "Jr", "Lieut", "Ltd", "Revd", "Sec", "Sr", "Univ",
   "Wm",
@@ -100,5 +100,5 @@ fn starts_with_closer(rest: Str) -> Bool {
 fn Ending.is_abbreviation(self) -> Bool {
   // This tells "so do I." from "John I. Gray".
   if @last == "I" { return not unicode.is_lower(words.first_char(@previous)) }
-  words.is_one_letter(@last) or titles.has(words.key(@last))
+  words.is_one_letter(@last) or name_prefixes.has(words.key(@last))
 }

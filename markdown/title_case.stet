@@ -14,7 +14,7 @@ const small_words: Set<Text> = Set.of([
 
 // Gives the view's headings and header cells that are in Title Case. `seen` is the view's text.
 pub fn headings(view: View, seen: Prose) -> List<Span> {
-  view.headings.filter(heading => {
+  view.headings_by_cell.filter(heading => {
     first = seen.words.partition_point(word => word.start < heading.start)
     end = seen.words.partition_point(word => word.start < heading.end)
     every at in first..end { fits(view, seen, at) }

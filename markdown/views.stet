@@ -16,10 +16,10 @@ const seam = "\u{b}"
 
 pub type View {
   pub readonly text: Text = "",
-  // The parts of the text that are headings, or tables' header rows.
-  pub readonly titles: List<Span> = [],
-  // The same, but with each cell by itself.
-  pub readonly headings: List<Span> = [],
+  // The parts of the text that are headings. A table's header row is one heading when names are
+  // guessed, but each of its cells is judged for Title Case by itself.
+  pub readonly headings_by_row: List<Span> = [],
+  pub readonly headings_by_cell: List<Span> = [],
   pub readonly hints: Hints = Hints {},
   open_footnote: OpenFootnote? = none,
   stand_ins: List<Span> = [],
@@ -53,18 +53,23 @@ internal fn View.new(roles: Roles, blocks: [Block]) -> View {
     view.add_block(roles, block.span)
     if block.kind is not :heading | :header_cell { continue }
 
-    view.headings.push(Span { start, end: view.text.size })
-    if block.kind is :header_cell
-        and at > 0
-        and lines_between(blocks[at - 1], block, roles.bytes) == 0 {
-      view.titles[view.titles.size - 1].end = view.text.size
-    } else {
-      view.titles.push(Span { start, end: view.text.size })
-    }
+    continues_row = block.kind is :header_cell
+      and at > 0
+      and lines_between(blocks[at - 1], block, roles.bytes) == 0
+    view.add_heading(Span { start, end: view.text.size }, continues_row)
   }
 
   view.paragraph_ends.push(roles.bytes.size)
   view
+}
+
+fn View.add_heading(edit self, heading: Span, continues_row: Bool) {
+  @headings_by_cell.push(heading)
+  if continues_row {
+    @headings_by_row[@headings_by_row.size - 1].end = heading.end
+  } else {
+    @headings_by_row.push(heading)
+  }
 }
 
 // As in plain text, a list's item starts a sentence, but it takes a blank line to start a
