@@ -30,7 +30,7 @@ fn starts_word(letters: [Char], at: Size) -> Bool {
   at == 0 or (is_separator(letters[at - 1]) and not is_separator(letters[at]))
 }
 
-fn is_separator(c: Char) -> Bool { c.is_space() or c is '-' | '\u{2010}' | '\u{2011}' }
+fn is_separator(c: Char) -> Bool { c.is_space() or words.is_hyphen(c) }
 
 // The word starts with a capital, and has a small letter after it.
 internal fn is_capitalized(word: Str) -> Bool {

@@ -15,8 +15,7 @@ internal fn Lists.start_line(edit self, gap: Str, word: Word, follows_sentence: 
   if starts_paragraph { @is_in_list = false }
 
   // Where it wouldn't count, what looks like a label is wrapped prose.
-  follows_colon = unicode.trim(line_before).ends_with(":")
-  would_count = starts_paragraph or follows_colon or follows_sentence or @is_in_list
+  would_count = starts_paragraph or follows_sentence or @is_in_list or ends_in_colon(line_before)
   if would_count and end_of(@text, word.start - (lead else gap).size) is some(end) {
     (@is_in_list, @label_end) = (true, end)
   }
@@ -25,10 +24,12 @@ internal fn Lists.start_line(edit self, gap: Str, word: Word, follows_sentence: 
 // The word must be on the line that was started last.
 internal fn Lists.is_in_label(self, word: Word) -> Bool { word.end <= @label_end }
 
+fn ends_in_colon(line: Str) -> Bool { unicode.trim(line).ends_with(":") }
+
 fn has_blank_line(gap: Str) -> Bool {
   after_break = gap.cut('\n').1 else return false
   (whole_lines, rest) = after_break.cut_last('\n')
-  rest is not none and whole_lines.split('\n').any(line => words.after_spaces(line).is_empty())
+  rest is not none and whole_lines.split('\n').any(words.is_all_spaces)
 }
 
 // Gives the end of the label that stands at the start of a line, if one does.

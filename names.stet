@@ -113,10 +113,11 @@ fn is_joined(prose: Prose, at: Size) -> Bool {
   if not prose.surely_continues_sentence(at) { return false }
 
   gap = prose.gap_before(at)
-  link = unicode.trim(gap)
-  link is "" | "-" | "\u{2010}" | "\u{2011}" | "–" | "&" | "'s" | "’s"
-    or (link is "'" | "’" and gap.starts_with(link))
-    or (link is "." | ".-" and is_initial(prose.word(at - 1)))
+  between = unicode.trim(gap)
+  between is "" | "–" | "&" | "'s" | "’s"
+    or (words.is_hyphen(words.first_char(between)) and between.char_count() == 1)
+    or (between is "'" | "’" and gap.starts_with(between))
+    or (between is "." | ".-" and is_initial(prose.word(at - 1)))
 }
 
 fn is_initial(word: Str) -> Bool {

@@ -110,7 +110,7 @@ fn Phrases.gap_key(self, gap: Str) -> Text {
     if c.is_space() {
       if not key.ends_with(" ") { key.push(' ') }
     } else {
-      key.push_char(if c is '\u{2010}' | '\u{2011}' { '-' } else { c })
+      key.push_char(if words.is_hyphen(c) { '-' } else { c })
     }
   }
 

@@ -184,7 +184,7 @@ fn tightness(neighbor: Char) -> Int {
 fn paragraph_size(text: Str) -> Size {
   var size = 0
   for line in text.split('\n') {
-    if size > 0 and words.after_spaces(line).is_empty() { return size }
+    if size > 0 and words.is_all_spaces(line) { return size }
     size += line.size + 1
   }
 

@@ -147,12 +147,15 @@ internal fn is_joiner(c: Char) -> Bool {
   c is '_' | '\u{ad}' | '\u{200c}' | '\u{200d}' | '\u{2060}' | '\u{fe0f}'
 }
 
+// Unicode's hyphens count, but its dashes and the soft hyphen don't.
+internal fn is_hyphen(c: Char) -> Bool { c is '-' | '\u{2010}' | '\u{2011}' }
+
 // The gap is a soft hyphen and the end of its line, so the word goes on in the next.
 fn is_hyphenation(gap: [u8]) -> Bool {
   gap.starts_with(soft_hyphen)
     and gap[soft_hyphen.size..].utf8() is some(rest)
     and rest.count("\n") == 1
-    and after_spaces(rest).is_empty()
+    and is_all_spaces(rest)
 }
 
 // One of the edges lies in `start..=end`.
@@ -200,6 +203,9 @@ internal fn after_spaces(text: Str) -> Str {
 
   unicode.split_prefix_where(text, c => c.is_space()).1
 }
+
+// This is the test for a blank line, which any of Unicode's spaces may fill.
+internal fn is_all_spaces(text: Str) -> Bool { after_spaces(text).is_empty() }
 
 // The letter may have accents.
 internal fn is_one_letter(word: Str) -> Bool {

@@ -24,6 +24,6 @@ pub fn headings(view: View, seen: Prose) -> List<Span> {
 fn fits(view: View, seen: Prose, at: Size) -> Bool {
   seen.word(at).chars.any(c => capitals.is_capital(c) or unicode.is_digit(c))
     or view.has_code(seen.span(at))
-    or words.last_char(seen.gap_before(at)) is '-' | '\u{2010}' | '\u{2011}'
+    or words.is_hyphen(words.last_char(seen.gap_before(at)))
     or small_words.has(words.key(seen.word(at)))
 }

@@ -164,10 +164,10 @@ fn could_join(c: Char) -> Bool { words.is_word_char(c) or words.is_joiner(c) }
 
 fn View.add(edit self, text: Str, source: Span) {
   // A line that has only markup mustn't pass for a blank one.
-  ends_blank_line = @is_line_blank and is_blank(text.cut('\n').0)
+  ends_blank_line = @is_line_blank and words.is_all_spaces(text.cut('\n').0)
   if ends_blank_line { @text.add(text.replace_first("\n", " ")) } else { @text.add(text) }
   @is_line_blank = if text.cut_last('\n').1 is some(line) {
-    is_blank(line)
+    words.is_all_spaces(line)
   } else {
     ends_blank_line
   }
@@ -175,8 +175,6 @@ fn View.add(edit self, text: Str, source: Span) {
   @pieces.push(Piece { seen_end: @text.size, source })
   (@follows_markup, @follows_stand_in) = (false, false)
 }
-
-fn is_blank(text: Str) -> Bool { words.after_spaces(text).is_empty() }
 
 // Adds text that the page doesn't have.
 fn View.insert(edit self, text: Str) {
