@@ -2,7 +2,11 @@
 // may well improve on one. README.md then has to change with it.
 
 import respell { Family, Lexicon, Options }
-import ./helpers { Outcome, convert_page, convert_plain, outcome, spared }
+import ./helpers { Outcome, convert_page, convert_plain, outcome, spared, to_british }
+
+test "one clue is enough, even if it misleads" {
+  expect to_british("Check your bank balance.") == "Cheque your bank balance."
+}
 
 test "a word can still be spared needlessly" {
   text = each(
@@ -59,14 +63,22 @@ test "a name or an address that looks like prose has to be listed or marked" {
     "Gray Smith came. Gray left.",
     "Center on Budget",
     "Gray and Sons",
+    "Gray et al. found it.",
+    "PEARL HARBOR",
     "src/color",
     ".color",
+    "--color",
+    "localhost:8080/color",
     "color.7z",
     "10.0.0.1/color",
     "dis-\ncolor",
   )
 
   expect outcome(convert_plain(text)).changed.size == 1
+}
+
+test "a mail's quoted line is prose in plain text" {
+  expect to_british("> The color.") == "> The colour."
 }
 
 test "an address ends at an em dash" {
@@ -133,6 +145,41 @@ test "an alert is a quotation, a key is prose, and a link by the page's own name
 
   expect conversion.changes.map(it => (it.at.word, it.at.line)) == [("gray", 4), ("center", 6)]
   expect spared(conversion) == "color:quotation center:markup"
+}
+
+test "Markdown's extensions are prose, and so is a sample of output" {
+  page = each(
+    "A.[^color]",
+    "$color$",
+    "\{\{ color }}",
+    "[[color]]",
+    ":color:",
+    "+++\ncolor = 1\n+++",
+    "# A \{ #color }",
+    "A <samp>color</samp>",
+  )
+
+  expect convert_page(page).text == page.replace("color", "colour")
+}
+
+test "a heading changes under an anchor that only some sites make" {
+  page = each(
+    "# Color & size\n[a](#color-size)",
+    "# 🎨 Color\n[a](#color)",
+    "# Color\n[a](#user-content-color)",
+  )
+
+  expect convert_page(page).text == page.replace("Color", "Colour")
+}
+
+test "a word with a ligature is neither converted nor reported" {
+  lexicon = Lexicon.new(["US", "GB"], [Family { stems: ["flavor", "flavour"] }])
+  expect outcome(respell.convert("\u{fb02}avor", lexicon, "GB")) == Outcome {}
+}
+
+test "a spelling can't have a possessive inside it" {
+  family = Family { stems: ["traveler's check", "traveller's cheque"] }
+  expect Lexicon.new(["US", "GB"], [family]) fails :not_a_word(0, _)
 }
 
 test "regional endings leave the bare stem listed, unless the shared endings are given" {
