@@ -209,4 +209,4 @@ A speech is a quotation that doesn't open straight after a word of its paragraph
 ### Time and memory
 Ten megabytes of prose take about half a second and 140 MB. Ten megabytes of Markdown take under a second and up to 500 MB. The worst pages that were tried, of nothing but marks, took a second and a half and 1 GB.
 
-With a huge `clue_distance`, the time grows with the square of a sentence's length. A sentence of 8,000 words, half of them doubtful, then takes half a second.
+With a huge `clue_distance`, the time grows with the square of a sentence's length. A sentence of 8,000 words, half of them doubtful, then takes most of a second.
